@@ -1,0 +1,17 @@
+// Places on the typed page. Lines and columns count from 1, as an editor shows them.
+
+pub data Position { line: Int, column: Int }
+
+pub Position is Ordered
+
+pub fn Position.moved(self, down: Int = 0, right: Int = 0) -> Position {
+  Position { line: @line + down, column: @column + right }
+}
+
+// A rectangle. `bottom` and `right` are the first line and column that are outside it.
+pub data Area { top: Int, bottom: Int, left: Int, right: Int }
+
+// The area of `width` columns on one line.
+pub fn Area.new(start: Position, width: Int = 1) -> Area {
+  Area { top: start.line, bottom: start.line + 1, left: start.column, right: start.column + width }
+}

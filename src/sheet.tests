@@ -1,0 +1,18 @@
+fn listed(notes: Str) -> Text {
+  split(notes)
+    .map(sheet => sheet.glyphs.map((at, glyph) => "{glyph}@{at.line}:{at.column}").join(" "))
+    .join(" / ")
+}
+
+test "blank lines separate formulas" {
+  expect listed("") == ""
+  expect listed("\n 2\nx\n \t\n\u{c}\ny") == "2@2:2 x@3:1 / y@6:1"
+}
+
+test "columns are counted as they look on the page" {
+  expect listed("a\tb\t\tc") == "a@1:1 b@1:9 c@1:25"
+  expect listed("π\u{a0}e\u{323}\u{301}x") == "π@1:1 e\u{323}\u{301}@1:3 x@1:4"
+  expect listed("\u{feff}a\r\nb\r\n") == "a@1:1 b@2:1"
+}
+
+test "an invisible character isn't lost" { expect listed("\u{1}a") == "\u{1}@1:1 a@1:2" }
