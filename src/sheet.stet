@@ -5,7 +5,7 @@ import ./geometry { Position }
 const tab_width = 8
 
 // The characters of one formula, in reading order. Each is kept together with its accents.
-pub data Sheet { glyphs: Map<Position, Text> = Map() }
+pub data Sheet { glyphs: Map<Position, Text> = Map(), width: Int = 0 }
 
 // Returns the character that's typed at a position, which is a space if there's none.
 pub fn Sheet.at(self, position: Position) -> Str {
@@ -17,7 +17,11 @@ pub fn split(notes: Str) -> List<Sheet> {
   var sheets = List<Sheet>(), current = Sheet {}
   for index, line in notes.trim_prefix("\u{feff}").lines() {
     typed = glyphs_of(line, index + 1)
-    for (position, glyph) in typed { current.glyphs[position] = glyph }
+    for (position, glyph) in typed {
+      current.glyphs[position] = glyph
+      current.width = max(current.width, position.column)
+    }
+
     if typed.is_empty() and not current.glyphs.is_empty() {
       sheets.push(replace(edit current, Sheet {}))
     }

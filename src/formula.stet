@@ -1,0 +1,11 @@
+// The structure of a formula, once it has been recovered from its layout.
+import ./geometry { Position }
+import ./vocabulary { Symbol }
+
+// Parts that follow each other on one baseline. A part that wasn't typed is an empty row.
+pub type Row = List<Node>
+
+// `ink` is where the node's own characters were typed. The rows inside it account for theirs.
+pub data Node { form: Form, ink: List<Position> }
+
+pub type Form = | symbol(Symbol)

@@ -1,0 +1,141 @@
+// Joins the characters on each line into numbers, names, signs and runs of dashes.
+import unicode
+import ./geometry { Area, Position }
+import ./piece { Kind, Piece }
+import ./problem { Problem }
+import ./sheet { Sheet }
+import ./vocabulary { Symbol }
+
+const longest_sign = 3
+
+// More letters than this in a row are likelier to be a word than a product such as "mgh".
+const longest_product = 3
+
+data Token { kind: Kind, width: Int }
+
+pub fn tokenize(sheet: Sheet) -> List<Piece> {
+  var pieces = List<Piece>(), next = Position { line: 0, column: 0 }
+  for start, _ in sheet.glyphs {
+    if start < next { continue }
+    token = token_at(sheet, start)
+    next = start.moved(right: token.width)
+
+    var ink = List.filled_by(token.width, offset => start.moved(right: offset))
+    ink.retain(position => sheet.glyphs.has(position))
+    area = Area(start, token.width)
+    pieces.push(Piece { kind: token.kind, ink, area, head: area })
+  }
+
+  pieces
+}
+
+fn token_at(sheet: Sheet, start: Position) -> Token {
+  first = sheet.at(start)
+  if first == "\"" { return quotation_at(sheet, start) }
+  if is_letter(first) { return name_at(sheet, start) }
+  if (number_at(sheet, start) else sign_at(sheet, start)) is some(token) { return token }
+  if is_dash(first) {
+    return Token { kind: :dashes, width: run(sheet, start, is_dash).char_count() }
+  }
+
+  fail Problem { at: start, reason: :unknown_symbol(first) }
+}
+
+fn number_at(sheet: Sheet, start: Position) -> Token? {
+  var typed = run(sheet, start, is_digit)
+  if 1 <= typed.size <= 3 {
+    while digits_after(sheet, start.moved(right: typed.size), ",") is some(group)
+        and group.size == 3 {
+      typed += ",{group}"
+    }
+  }
+
+  // A dot straight after a term, as in "x.5", isn't a decimal point.
+  before = sheet.at(start.moved(right: -1))
+  if typed.is_empty() and (is_letter(before) or is_digit(before) or before == ")") { return none }
+  if digits_after(sheet, start.moved(right: typed.size), ".") is some(decimals) {
+    typed += ".{decimals}"
+  }
+
+  if typed.is_empty() { none } else { symbol_token(vocabulary.number(typed), typed.size) }
+}
+
+// Returns the digits that follow `mark`, if it's typed at `start` and there are any.
+fn digits_after(sheet: Sheet, start: Position, mark: Str) -> Text? {
+  if sheet.at(start) != mark { return none }
+  digits = run(sheet, start.moved(right: 1), is_digit)
+  if digits.is_empty() { none } else { digits }
+}
+
+fn sign_at(sheet: Sheet, start: Position) -> Token? {
+  ahead = List.filled_by(longest_sign, offset => sheet.at(start.moved(right: offset)))
+  for width in reverse 1..=longest_sign {
+    var typed = ahead[..width].join("")
+
+    // "n!=6" has a factorial in it, but "n != 6" doesn't.
+    if typed == "!=" and sheet.at(start.moved(right: -1)) == " " { typed = "≠" }
+    if not is_dash(typed) and vocabulary.find(typed) is some(symbol) {
+      return symbol_token(symbol, width)
+    }
+  }
+
+  none
+}
+
+// Reads a name such as "sin", or else one letter.
+fn name_at(sheet: Sheet, start: Position) -> Token {
+  if not is_letter(sheet.at(start.moved(right: -1))) {
+    word = run(sheet, start, is_letter)
+    if vocabulary.find(word) is some(symbol) { return symbol_token(symbol, word.size) }
+
+    // A function may touch its argument, as in "sinx" or "cosA", but "cost" is a word.
+    last = word.size - 1
+    if word[last] is 'x' | 'y' | 'A'..='Z' and vocabulary.find(word[..last]) is some(symbol) {
+      if symbol.class is :function { return symbol_token(symbol, last) }
+    }
+
+    if word.size > longest_product and word != word.upper_ascii() {
+      fail Problem { at: start, reason: :unknown_word(word) }
+    }
+  }
+
+  symbol_token(vocabulary.find(sheet.at(start)) else panic("every Latin letter is a symbol"), 1)
+}
+
+fn quotation_at(sheet: Sheet, start: Position) -> Token {
+  var text = "", width = 1
+  loop {
+    at = start.moved(right: width)
+    glyph = sheet.at(at)
+    if glyph == "\"" { break }
+    if at.column > sheet.width { fail Problem { at: start, reason: :bad_quotes } }
+    if not glyph.char_list().all(unicode.is_printable) {
+      fail Problem { at, reason: :unknown_symbol(glyph) }
+    }
+
+    text += glyph
+    width += max(unicode.display_width(glyph), 1)
+  }
+
+  if text.is_blank() { fail Problem { at: start, reason: :bad_quotes } }
+  symbol_token(vocabulary.quoted(text.words().list()), width + 1)
+}
+
+fn symbol_token(symbol: Symbol, width: Int) -> Token {
+  Token { kind: :part(:symbol(symbol)), width }
+}
+
+// Returns the characters from `start` up to the first that doesn't belong.
+fn run(sheet: Sheet, start: Position, belongs: fn(Str) -> Bool) -> Text {
+  var text = "", at = start
+  while belongs(sheet.at(at)) {
+    text += sheet.at(at)
+    at = at.moved(right: 1)
+  }
+
+  text
+}
+
+fn is_digit(glyph: Str) -> Bool { glyph.size == 1 and glyph[0].is_digit() }
+fn is_letter(glyph: Str) -> Bool { glyph.size == 1 and glyph[0].is_letter() }
+fn is_dash(glyph: Str) -> Bool { glyph is "-" | "−" | "–" | "—" | "─" }
