@@ -1,6 +1,6 @@
 // The structure of a formula, once it has been recovered from its layout.
 import ./geometry { Position }
-import ./vocabulary { Symbol }
+import ./vocabulary { Class, Symbol }
 
 // Parts that follow each other on one baseline. A part that wasn't typed is an empty row.
 pub type Row = List<Node>
@@ -9,3 +9,12 @@ pub type Row = List<Node>
 pub data Node { form: Form, ink: List<Position> }
 
 pub type Form = | symbol(Symbol)
+
+pub fn Form.class(self) -> Class? {
+  match self {
+    :symbol(symbol) => symbol.class
+  }
+}
+
+pub fn Form.starts_term(self) -> Bool { @class()?.starts_term else true }
+pub fn Form.ends_term(self) -> Bool { @class()?.ends_term else true }

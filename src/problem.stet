@@ -3,7 +3,7 @@ import ./geometry { Position }
 
 pub data Problem { at: Position, reason: Reason }
 
-pub type Reason = unknown_symbol(Text) | unknown_word(Text) | bad_quotes
+pub type Reason = unknown_symbol(Text) | unknown_word(Text) | bad_quotes | stray(Text)
 
 pub fn Problem.message(self) -> Text {
   match @reason {
@@ -11,5 +11,6 @@ pub fn Problem.message(self) -> Text {
     :unknown_word(typed) =>
       "\"{typed}\" isn't a known name: put it in double quotes, or put spaces between its parts"
     :bad_quotes => "a quotation needs some words, and a closing quote on the same line"
+    :stray(name) => "{name} is off the baseline, and belongs to no part of the formula"
   }
 }

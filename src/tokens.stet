@@ -99,7 +99,7 @@ fn name_at(sheet: Sheet, start: Position) -> Token {
     }
   }
 
-  symbol_token(vocabulary.find(sheet.at(start)) else panic("every Latin letter is a symbol"), 1)
+  symbol_token(vocabulary.known(sheet.at(start)), 1)
 }
 
 fn quotation_at(sheet: Sheet, start: Position) -> Token {

@@ -20,6 +20,8 @@ pub data Symbol { class: Class, shown: Text, spoken: Text }
 // Returns the symbol for a sign or a name, such as "<=", "θ" or "sin".
 pub fn find(typed: Str) -> Symbol? { symbols.get(typed) }
 
+pub fn known(typed: Str) -> Symbol { find(typed) else panic("the symbol isn't in the vocabulary") }
+
 pub fn number(digits: Str) -> Symbol { Symbol { class: :number, shown: digits, spoken: digits } }
 
 // Quoted words are counted aloud, so that no word in them can be mistaken for part of the formula.

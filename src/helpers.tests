@@ -1,0 +1,20 @@
+import ./mathml
+import ./reader
+import ./sheet
+import ./speech
+
+// The sentence for one formula without its full stop, or else the report on it.
+pub fn said(typed: Str) -> Text {
+  [only] = sheet.split(typed) else panic("expected one formula")
+  formula = reader.read_formula(only) catch problem {
+    return "{problem.at.line}:{problem.at.column}: {problem.message()}"
+  }
+
+  speech.sentence(formula).trim_suffix(".")
+}
+
+// The MathML for one formula, without the <math> around it.
+pub fn markup(typed: Str) -> Text {
+  whole = mathml.write(reader.read_formula(sheet.split(typed)[0]), "")
+  (whole.cut('>').1 else panic("expected a tag")).trim_suffix("</math>")
+}
