@@ -18,3 +18,10 @@ pub fn Form.class(self) -> Class? {
 
 pub fn Form.starts_term(self) -> Bool { @class()?.starts_term else true }
 pub fn Form.ends_term(self) -> Bool { @class()?.ends_term else true }
+
+// The rows directly inside it.
+pub fn Form.rows(self) -> List<[Node]> {
+  match self {
+    :symbol(_) => []
+  }
+}

@@ -1,0 +1,39 @@
+// Checks a finished reading against the page, without relying on how it was found.
+import ./formula { Node }
+import ./geometry { Position }
+import ./sheet { Sheet }
+
+// Where each character that the row accounts for was typed.
+pub fn ink_of(row: [Node]) -> List<Position> {
+  var ink = List<Position>()
+  for node in row {
+    ink.extend(node.ink)
+    for inner in node.form.rows() { ink.append(ink_of(inner)) }
+  }
+
+  ink
+}
+
+pub spec fn has_each_once(ink: [Position], sheet: Sheet) -> Bool {
+  every at: Position {
+    ink.count_of(at) == if sheet.glyphs.has(at) { 1 } else { 0 }
+  }
+}
+
+pub fn matches_sheet(ink: [Position], sheet: Sheet) -> Bool {
+  claim if result { has_each_once(ink, sheet) }
+
+  var seen = Set<Position>()
+  for index, position in ink {
+    invariant every at: Position {
+      ink[..index].count_of(at) == if seen.has(at) { 1 } else { 0 }
+    }
+
+    invariant every at in seen { sheet.glyphs.has(at) }
+
+    if seen.has(position) or not sheet.glyphs.has(position) { return false }
+    seen.add(position)
+  }
+
+  sheet.glyphs.all((position, _) => seen.has(position))
+}

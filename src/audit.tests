@@ -1,0 +1,12 @@
+import ./sheet as sheets
+
+fn accepts(columns: [Int]) -> Bool {
+  matches_sheet(columns.map(column => Position { line: 1, column }), sheets.split("ab c")[0])
+}
+
+test "a reading that drops, repeats or invents a character is caught" {
+  expect accepts([4, 1, 2])
+  expect not accepts([1, 2])
+  expect not accepts([1, 2, 2, 4])
+  expect not accepts([1, 2, 3, 4])
+}
