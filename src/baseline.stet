@@ -1,11 +1,99 @@
-// Finds the main baseline of a region, and reads along it.
-import ./formula { Row }
-import ./piece { Piece }
+// Finds the main baseline of a region, and gives each raised or lowered piece to a part on it.
+// Every exponent and subscript is then a region of its own.
+import ./formula { Node, Row }
+import ./piece { Piece, area_of }
+import ./vocabulary
 
 // The main baseline is the line of the leftmost piece, since nothing to its left could own it.
 pub fn arrange(take pieces: List<Piece>) -> Row {
   pieces.sort_by(piece => piece.reading_order())
   line = pieces.first()?.line() else return []
-  if pieces.first_where(piece => piece.line() != line) is some(stray) { fail stray.as_stray() }
-  pieces.flat_map(piece => piece.nodes())
+
+  var baseline = Baseline(pieces, line)
+  for piece in pieces {
+    if piece.line() == line { continue }
+    match baseline.place(piece) {
+      :script(owner) | :overhang(owner) => baseline.attach(owner, piece)
+      :contested(owner, rival) =>
+        fail piece.as_ambiguous(baseline.bases[owner].piece, baseline.bases[rival].piece)
+      :stray => fail piece.as_stray()
+    }
+  }
+
+  baseline.bases.flat_map(base => base.nodes())
+}
+
+pub data Baseline { line: Int, bases: List<Base> }
+
+// A piece on a baseline, and the pieces of its scripts so far.
+pub data Base { piece: Piece, lowered: List<Piece> = [], raised: List<Piece> = [] }
+
+// Where a piece that's off the baseline belongs. The numbers are positions in `bases`.
+pub type Placement =
+  | script(Int)
+  | overhang(Int)  // a script that runs on above or below a sign, which can't own it
+  | contested(Int, Int)
+  | stray
+
+// The pieces have to be in reading order.
+pub fn Baseline.new(pieces: [Piece], line: Int) -> Baseline {
+  Baseline {
+    line,
+    bases: pieces.filter(piece => piece.line() == line).map(piece => Base { piece }),
+  }
+}
+
+pub fn Baseline.place(self, piece: Piece) -> Placement {
+  area = piece.area
+  if area.has_line(@line) { return :stray }
+
+  reached = @bases[..@bases.partition_point(base => base.piece.head.left < area.right)]
+  owner = reached.find_last_where(
+    base => base.piece.takes_scripts() and base.piece.area.right <= area.left
+  ) else return :stray
+  passed = reached[owner + 1..]
+  if passed.find_where(base => base.piece.takes_scripts()) is some(rival) {
+    return :contested(owner, owner + 1 + rival)
+  }
+
+  // A script starts at its owner's corner, and may have single spaces inside it.
+  base = @bases[owner]
+  previous = if piece.line() < @line { base.raised.last() } else { base.lowered.last() }
+  gap = area.left - (previous?.area.right else base.piece.area.right)
+  if not passed.is_empty() {
+    return if gap <= 0 { :overhang(owner) } else { :stray }
+  }
+
+  if gap <= 0 or (gap == 1 and previous is not none) { return :script(owner) }
+
+  is_between_terms = @bases.get(owner + 1)?.piece.starts_term() == true
+  if is_between_terms { :contested(owner, owner + 1) } else { :stray }
+}
+
+pub fn Baseline.attach(edit self, owner: Int, piece: Piece) {
+  edit base = @bases[owner]
+  if piece.line() < base.piece.line() { base.raised.push(piece) } else { base.lowered.push(piece) }
+}
+
+fn Base.nodes(self) -> Row {
+  with_scripts(@piece.nodes(), @read_script(@lowered), @read_script(@raised))
+}
+
+fn Base.read_script(self, script: [Piece]) -> Row {
+  area = area_of(script) else return []
+  if area.bottom < @piece.area.top or area.top > @piece.area.bottom { fail script[0].as_stray() }
+  arrange(script)
+}
+
+fn with_scripts(take base: Row, take subscript: Row, take exponent: Row) -> Row {
+  if subscript.is_empty() and exponent.is_empty() { return base }
+
+  // A typewriter has no degree sign, so typists raise an "o".
+  if base is [number] and number.form.class() == :number and subscript.is_empty() {
+    if exponent is [letter] and letter.form == :symbol(vocabulary.known("o")) {
+      return [number, Node { form: :symbol(vocabulary.known("°")), ink: letter.ink }]
+    }
+  }
+
+  [Node { form: :scripted(base, subscript, exponent), ink: [] }]
 }

@@ -8,11 +8,12 @@ pub type Row = List<Node>
 // `ink` is where the node's own characters were typed. The rows inside it account for theirs.
 pub data Node { form: Form, ink: List<Position> }
 
-pub type Form = | symbol(Symbol)
+pub type Form = symbol(Symbol) | scripted(base: Row, subscript: Row, exponent: Row)
 
 pub fn Form.class(self) -> Class? {
   match self {
     :symbol(symbol) => symbol.class
+    :scripted(base, _, _) => base[0].form.class()
   }
 }
 
@@ -23,5 +24,14 @@ pub fn Form.ends_term(self) -> Bool { @class()?.ends_term else true }
 pub fn Form.rows(self) -> List<[Node]> {
   match self {
     :symbol(_) => []
+    :scripted(base, subscript, exponent) => [base, subscript, exponent]
+  }
+}
+
+// What a report calls it.
+pub fn Form.title(self) -> Text {
+  match self {
+    :symbol(symbol) => "\"{symbol.shown}\""
+    :scripted(base, _, _) => base[0].form.title()
   }
 }

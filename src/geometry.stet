@@ -15,3 +15,14 @@ pub data Area { top: Int, bottom: Int, left: Int, right: Int }
 pub fn Area.new(start: Position, width: Int = 1) -> Area {
   Area { top: start.line, bottom: start.line + 1, left: start.column, right: start.column + width }
 }
+
+pub fn Area.has_line(self, line: Int) -> Bool { @top <= line < @bottom }
+
+pub fn Area.union(self, other: Area) -> Area {
+  Area {
+    top: min(@top, other.top),
+    bottom: max(@bottom, other.bottom),
+    left: min(@left, other.left),
+    right: max(@right, other.right),
+  }
+}

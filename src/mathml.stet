@@ -56,7 +56,28 @@ fn needs_space(left: Form, right: Form) -> Bool {
 fn add_form(edit out: Text, form: Form, follows_term: Bool) {
   match form {
     :symbol(symbol) => out += symbol_element(symbol, follows_term)
+    :scripted(base, subscript, exponent) =>
+      add_scripted(edit out, :beside, base, subscript, exponent)
   }
+}
+
+table ScriptStyle | lower: Str | upper: Str | both: Str {
+  beside          | "msub"     | "msup"     | "msubsup"
+}
+
+fn add_scripted(edit out: Text, style: ScriptStyle, base: [Node], lower: [Node], upper: [Node]) {
+  match (lower.is_empty(), upper.is_empty()) {
+    (true, true) => add_row(edit out, base)
+    (false, true) => add_element(edit out, style.lower, [base, lower])
+    (true, false) => add_element(edit out, style.upper, [base, upper])
+    (false, false) => add_element(edit out, style.both, [base, lower, upper])
+  }
+}
+
+fn add_element(edit out: Text, tag: Str, parts: [[Node]]) {
+  out += "<{tag}>"
+  for part in parts { add_row(edit out, part) }
+  out += "</{tag}>"
 }
 
 fn symbol_element(symbol: Symbol, follows_term: Bool) -> Text {

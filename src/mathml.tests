@@ -15,3 +15,9 @@ test "names don't run into their neighbors" {
 test "quoted words can't act as markup" {
   expect markup(`"<b>&"`) == "<mtext>&lt;b&gt;&amp;</mtext>"
 }
+
+test "scripts" {
+  expect markup(" 2n\nx") == "<msup><mi>x</mi><mrow><mn>2</mn><mi>n</mi></mrow></msup>"
+  expect markup("x\n i") == "<msub><mi>x</mi><mi>i</mi></msub>"
+  expect markup(" 2\nx\n i") == "<msubsup><mi>x</mi><mi>i</mi><mn>2</mn></msubsup>"
+}

@@ -9,5 +9,24 @@ fn say(row: [Node]) -> Text { row.map(node => say_form(node.form)).join(" ") }
 fn say_form(form: Form) -> Text {
   match form {
     :symbol(symbol) => symbol.spoken
+    :scripted(base, subscript, exponent) =>
+      say(base) + say_between(" sub ", subscript, " end sub") + say_power(exponent)
   }
+}
+
+fn say_power(exponent: [Node]) -> Text {
+  match lone_symbol(exponent) {
+    some("2") => " squared"
+    some("3") => " cubed"
+    else => say_between(" to the power ", exponent, " end power")
+  }
+}
+
+// Says nothing at all for a part that wasn't typed.
+fn say_between(before: Str, part: [Node], after: Str = "") -> Text {
+  if part.is_empty() { "" } else { "{before}{say(part)}{after}" }
+}
+
+fn lone_symbol(row: [Node]) -> Str? {
+  if row is [only] and only.form is :symbol(symbol) { symbol.shown } else { none }
 }
