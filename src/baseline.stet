@@ -15,7 +15,7 @@ pub fn arrange(take pieces: List<Piece>) -> Row {
     match baseline.place(piece) {
       :script(owner) | :overhang(owner) => baseline.attach(owner, piece)
       :contested(owner, rival) =>
-        fail piece.as_ambiguous(baseline.bases[owner].piece, baseline.bases[rival].piece)
+        fail piece.as_ambiguous(baseline.bases[owner].piece, baseline.bases[rival].piece.located())
       :stray => fail piece.as_stray()
     }
   }
@@ -76,12 +76,15 @@ pub fn Baseline.attach(edit self, owner: Int, piece: Piece) {
 }
 
 fn Base.nodes(self) -> Row {
-  with_scripts(@piece.nodes(), @read_script(@lowered), @read_script(@raised))
+  with_scripts([@piece.node()], @read_script(@lowered), @read_script(@raised))
 }
 
 fn Base.read_script(self, script: [Piece]) -> Row {
   area = area_of(script) else return []
   if area.bottom < @piece.area.top or area.top > @piece.area.bottom { fail script[0].as_stray() }
+
+  // Only brackets show that a script applies to the whole of a fraction.
+  if @piece.kind is :part(:fraction(_, _)) { fail script[0].as_ambiguous(@piece, "a part of it") }
   arrange(script)
 }
 

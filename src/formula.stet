@@ -8,12 +8,16 @@ pub type Row = List<Node>
 // `ink` is where the node's own characters were typed. The rows inside it account for theirs.
 pub data Node { form: Form, ink: List<Position> }
 
-pub type Form = symbol(Symbol) | scripted(base: Row, subscript: Row, exponent: Row)
+pub type Form =
+  | symbol(Symbol)
+  | scripted(base: Row, subscript: Row, exponent: Row)
+  | fraction(numerator: Row, denominator: Row)
 
 pub fn Form.class(self) -> Class? {
   match self {
     :symbol(symbol) => symbol.class
     :scripted(base, _, _) => base[0].form.class()
+    else => none
   }
 }
 
@@ -25,6 +29,7 @@ pub fn Form.rows(self) -> List<[Node]> {
   match self {
     :symbol(_) => []
     :scripted(base, subscript, exponent) => [base, subscript, exponent]
+    :fraction(first, second) => [first, second]
   }
 }
 
@@ -33,5 +38,6 @@ pub fn Form.title(self) -> Text {
   match self {
     :symbol(symbol) => "\"{symbol.shown}\""
     :scripted(base, _, _) => base[0].form.title()
+    :fraction(_, _) => "the fraction"
   }
 }

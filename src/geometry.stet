@@ -16,7 +16,17 @@ pub fn Area.new(start: Position, width: Int = 1) -> Area {
   Area { top: start.line, bottom: start.line + 1, left: start.column, right: start.column + width }
 }
 
+pub fn Area.width(self) -> Int { @right - @left }
 pub fn Area.has_line(self, line: Int) -> Bool { @top <= line < @bottom }
+
+pub fn Area.meets(self, other: Area) -> Bool {
+  @left < other.right and other.left < @right and @top < other.bottom and other.top < @bottom
+}
+
+pub fn Area.holds(self, other: Area) -> Bool { @union(other) == self }
+
+// The same columns, on one line.
+pub fn Area.on_line(self, line: Int) -> Area { Area { ..self, top: line, bottom: line + 1 } }
 
 pub fn Area.union(self, other: Area) -> Area {
   Area {

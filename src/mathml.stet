@@ -58,6 +58,7 @@ fn add_form(edit out: Text, form: Form, follows_term: Bool) {
     :symbol(symbol) => out += symbol_element(symbol, follows_term)
     :scripted(base, subscript, exponent) =>
       add_scripted(edit out, :beside, base, subscript, exponent)
+    :fraction(numerator, denominator) => add_element(edit out, "mfrac", [numerator, denominator])
   }
 }
 

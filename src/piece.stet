@@ -1,8 +1,7 @@
 // A piece is something on the page whose place in the formula isn't settled yet.
 import ./formula { Form, Node }
 import ./geometry { Area, Position }
-import ./problem { Problem }
-import ./vocabulary
+import ./problem { Problem, Reason }
 
 pub type Kind =
   | part(Form)  // a symbol, or a structure whose inside has been read
@@ -14,6 +13,13 @@ pub data Piece {
   area: Area,           // All that it covers.
   head: Area,           // The part of that which stands on a baseline.
 }
+
+pub fn Piece.new(take kind: Kind, take ink: List<Position>, area: Area) -> Piece {
+  Piece { kind, head: area.on_line(ink[0].line), ink, area }
+}
+
+// No two pieces have the same start.
+pub fn Piece.start(self) -> Position { @ink[0] }
 
 pub fn Piece.line(self) -> Int { @head.top }
 
@@ -32,11 +38,9 @@ pub fn area_of(pieces: [Piece]) -> Area? {
   area
 }
 
-pub fn Piece.nodes(self) -> List<Node> {
-  match @kind {
-    :part(form) => [Node { form, ink: @ink }]
-    :dashes => @ink.map(at => Node { form: :symbol(vocabulary.known("−")), ink: [at] })
-  }
+pub fn Piece.node(self) -> Node {
+  :part(form) = @kind else panic("the piece hasn't been read yet")
+  Node { form, ink: @ink }
 }
 
 // What a report calls it.
@@ -47,14 +51,12 @@ pub fn Piece.name(self) -> Text {
   }
 }
 
-pub fn Piece.as_stray(self) -> Problem { Problem { at: @ink[0], reason: :stray(@name()) } }
+pub fn Piece.located(self) -> Text { "{@name()} at {@start().line}:{@start().column}" }
 
-pub fn Piece.as_ambiguous(self, first: Piece, second: Piece) -> Problem {
-  level = if @line() < first.line() { "raised" } else { "lowered" }
-  Problem {
-    at: @ink[0],
-    reason: :ambiguous("{@name()} is {level}", first.located(), second.located()),
-  }
+pub fn Piece.problem(self, take reason: Reason) -> Problem { Problem { at: @start(), reason } }
+pub fn Piece.as_stray(self) -> Problem { @problem(:stray(@name())) }
+
+pub fn Piece.as_ambiguous(self, owner: Piece, rival: Str) -> Problem {
+  level = if @line() <= owner.line() { "raised" } else { "lowered" }
+  @problem(:ambiguous("{@name()} is {level}", owner.located(), rival))
 }
-
-fn Piece.located(self) -> Text { "{@name()} at {@ink[0].line}:{@ink[0].column}" }

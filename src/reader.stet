@@ -2,6 +2,9 @@
 import ./audit
 import ./baseline
 import ./formula { Row }
+import ./fractions
+import ./piece { Piece }
+import ./region { Region }
 import ./sheet { Sheet }
 import ./tokens
 
@@ -10,10 +13,33 @@ pub fn read_formula(sheet: Sheet) -> Row {
   // Every typed character is used exactly once.
   claim if succeeds { audit.has_each_once(audit.ink_of(result), sheet) }
 
-  formula = baseline.arrange(tokens.tokenize(sheet))
+  formula = read_region(tokens.tokenize(sheet))
   if not audit.matches_sheet(audit.ink_of(formula), sheet) {
     panic("a symbol was lost or used twice")
   }
 
   formula
+}
+
+// Each structure calls this again for the parts inside it.
+pub fn read_region(take pieces: List<Piece>) -> Row {
+  var region = Region { pieces }
+  gather(edit region)
+  baseline.arrange(region.pieces)
+}
+
+// Turns each structure in the region, with all that it holds, into a single piece.
+fn gather(edit region: Region) {
+  // A structure is wider than those inside it, so the widest go first.
+  frames = region.pieces.filter(piece => piece.kind is :dashes)
+  for frame in frames.sorted_by(piece => -piece.area.width()) {
+    if not region.has(frame) { continue }
+    pieces = read_frame(edit region, frame)
+    region.replace(frame, pieces)
+  }
+}
+
+fn read_frame(edit region: Region, frame: Piece) -> List<Piece> {
+  fraction = fractions.read_fraction(edit region, frame) else return fractions.minus_signs(frame)
+  [fraction]
 }

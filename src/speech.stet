@@ -11,6 +11,8 @@ fn say_form(form: Form) -> Text {
     :symbol(symbol) => symbol.spoken
     :scripted(base, subscript, exponent) =>
       say(base) + say_between(" sub ", subscript, " end sub") + say_power(exponent)
+    :fraction(numerator, denominator) =>
+      "the fraction {say(numerator)} over {say(denominator)} end fraction"
   }
 }
 

@@ -22,8 +22,7 @@ pub fn tokenize(sheet: Sheet) -> List<Piece> {
 
     var ink = List.filled_by(token.width, offset => start.moved(right: offset))
     ink.retain(position => sheet.glyphs.has(position))
-    area = Area(start, token.width)
-    pieces.push(Piece { kind: token.kind, ink, area, head: area })
+    pieces.push(Piece(token.kind, ink, Area(start, token.width)))
   }
 
   pieces

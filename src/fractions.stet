@@ -1,0 +1,54 @@
+// Decides whether a run of dashes is a fraction bar or a minus sign.
+import ./geometry { Area }
+import ./piece { Piece }
+import ./reader
+import ./region { Region, Side }
+import ./vocabulary
+
+// Two can stand together, as in "5--3". A longer run is a bar that has lost one of its parts.
+const most_minus_signs = 2
+
+spec fn has_piece_on(pieces: [Piece], line: Int, bar: Area) -> Bool {
+  any piece in pieces {
+    piece.area.top <= line < piece.area.bottom
+      and piece.area.left < bar.right
+      and bar.left < piece.area.right
+  }
+}
+
+fn is_bar(region: Region, dashes: Piece) -> Bool {
+  bar = dashes.area
+  region.has_material(bar.on_line(bar.top - 1)) and region.has_material(bar.on_line(bar.bottom))
+}
+
+// If the dashes are a bar, takes its parts out of the region and returns the fraction.
+pub fn read_fraction(edit region: Region, dashes: Piece) -> Piece? {
+  // Dashes become a bar only if something is typed directly above them, and directly below.
+  claim if succeeds and result is not none {
+    has_piece_on((old region).pieces, dashes.area.top - 1, dashes.area)
+      and has_piece_on((old region).pieces, dashes.area.bottom, dashes.area)
+  }
+
+  if not is_bar(region, dashes) { return none }
+  above = region.stretch(dashes.area, :above)
+  below = region.stretch(dashes.area, :below)
+  numerator = reader.read_region(remove_part(edit region, dashes, above))
+  denominator = reader.read_region(remove_part(edit region, dashes, below))
+  Piece { ..dashes, kind: :part(:fraction(numerator, denominator)), area: above.union(below) }
+}
+
+fn remove_part(edit region: Region, bar: Piece, area: Area) -> List<Piece> {
+  part = Region { pieces: region.remove_contents(bar, area) }
+  for piece in part.pieces {
+    if piece.kind is :dashes and piece.area.width() == bar.area.width() and is_bar(part, piece) {
+      fail bar.problem(:equal_bars(piece.located()))
+    }
+  }
+
+  part.pieces
+}
+
+pub fn minus_signs(dashes: Piece) -> List<Piece> {
+  if dashes.ink.size > most_minus_signs { fail dashes.problem(:not_a_bar) }
+  dashes.ink.map(at => Piece(:part(:symbol(vocabulary.known("−"))), [at], Area(at)))
+}
