@@ -2,7 +2,9 @@
 // Every exponent and subscript is then a region of its own.
 import ./formula { Node, Row }
 import ./piece { Piece, area_of }
+import ./phrase
 import ./vocabulary
+import ./geometry
 
 // The main baseline is the line of the leftmost piece, since nothing to its left could own it.
 pub fn arrange(take pieces: List<Piece>) -> Row {
@@ -20,7 +22,7 @@ pub fn arrange(take pieces: List<Piece>) -> Row {
     }
   }
 
-  baseline.bases.flat_map(base => base.nodes())
+  phrase.join(phrase.terms(baseline.bases))
 }
 
 pub data Baseline { line: Int, bases: List<Base> }
@@ -75,7 +77,17 @@ pub fn Baseline.attach(edit self, owner: Int, piece: Piece) {
   if piece.line() < base.piece.line() { base.raised.push(piece) } else { base.lowered.push(piece) }
 }
 
-fn Base.nodes(self) -> Row {
+pub fn Base.scripts(self) -> List<Piece> { @raised + @lowered }
+
+pub fn Base.area(self) -> geometry.Area {
+  var area = @piece.area
+  for script in @scripts() { area = area.union(script.area) }
+  area
+}
+
+pub fn Base.space_before(self, next: Base) -> Int { next.area().left - @area().right }
+
+pub fn Base.nodes(self) -> Row {
   with_scripts([@piece.node()], @read_script(@lowered), @read_script(@raised))
 }
 

@@ -12,6 +12,14 @@ pub type Form =
   | symbol(Symbol)
   | scripted(base: Row, subscript: Row, exponent: Row)
   | fraction(numerator: Row, denominator: Row)
+  | group(Fence, Row, Fence)
+
+pub table Fence | opener: Str | closer: Str | spoken: Str {
+  round         | "("         | ")"         | "bracket"
+  square        | "["         | "]"         | "square bracket"
+  curly         | "\{"        | "}"         | "brace"
+  uprights      | "|"         | "|"         | "modulus"
+}
 
 pub fn Form.class(self) -> Class? {
   match self {
@@ -30,6 +38,7 @@ pub fn Form.rows(self) -> List<[Node]> {
     :symbol(_) => []
     :scripted(base, subscript, exponent) => [base, subscript, exponent]
     :fraction(first, second) => [first, second]
+    :group(_, inside, _) => [inside]
   }
 }
 
@@ -39,5 +48,6 @@ pub fn Form.title(self) -> Text {
     :symbol(symbol) => "\"{symbol.shown}\""
     :scripted(base, _, _) => base[0].form.title()
     :fraction(_, _) => "the fraction"
+    :group(_, _, _) => "the brackets"
   }
 }

@@ -59,6 +59,11 @@ fn add_form(edit out: Text, form: Form, follows_term: Bool) {
     :scripted(base, subscript, exponent) =>
       add_scripted(edit out, :beside, base, subscript, exponent)
     :fraction(numerator, denominator) => add_element(edit out, "mfrac", [numerator, denominator])
+    :group(left, inside, right) => {
+      out += "<mrow><mo>{left.opener}</mo>"
+      add_row(edit out, inside)
+      out += "<mo>{right.closer}</mo></mrow>"
+    }
   }
 }
 
@@ -88,6 +93,7 @@ fn symbol_element(symbol: Symbol, follows_term: Bool) -> Text {
     :letter | :function => "<mi>{text}</mi>"
     :words => "<mtext>{text}</mtext>"
     :connective => "<mtext>&#xA0;{text}&#xA0;</mtext>"
+    :space => `<mspace width="2em"/>`
     :sign if not follows_term => "<mo form=\"prefix\">{text}</mo>"
     :postfix => "<mo form=\"postfix\">{text}</mo>"
     :sign | :operator | :relation | :punctuation => "<mo>{text}</mo>"

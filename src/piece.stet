@@ -1,11 +1,15 @@
 // A piece is something on the page whose place in the formula isn't settled yet.
-import ./formula { Form, Node }
+import ./formula { Fence, Form, Node }
 import ./geometry { Area, Position }
 import ./problem { Problem, Reason }
+import ./vocabulary { Class }
 
 pub type Kind =
   | part(Form)  // a symbol, or a structure whose inside has been read
   | dashes      // a fraction bar or a minus sign
+  | opening(Fence)
+  | closing(Fence)
+  | upright  // a "|", which may open, close or stand alone
 
 pub data Piece {
   kind: Kind,
@@ -26,10 +30,26 @@ pub fn Piece.line(self) -> Int { @head.top }
 // From left to right, and then from the bottom up.
 pub fn Piece.reading_order(self) -> (Int, Int) { (@head.left, -@line()) }
 
-pub fn Piece.starts_term(self) -> Bool { @kind is :part(form) and form.starts_term() }
+pub fn Piece.class(self) -> Class? {
+  if @kind is :part(form) { form.class() } else { none }
+}
+
+pub fn Piece.ends_term(self) -> Bool { @kind is :part(form) and form.ends_term() }
+
+pub fn Piece.starts_term(self) -> Bool {
+  @kind is :opening(_) or (@kind is :part(form) and form.starts_term())
+}
 
 pub fn Piece.takes_scripts(self) -> Bool {
-  @kind is :part(form) and (form.class()?.takes_scripts else true)
+  @kind is :part(_) | :closing(_) | :upright and (@class()?.takes_scripts else true)
+}
+
+pub fn Piece.fence(self) -> Fence {
+  match @kind {
+    :opening(fence) | :closing(fence) => fence
+    :upright => :uprights
+    else => panic("the piece isn't a bracket")
+  }
 }
 
 pub fn area_of(pieces: [Piece]) -> Area? {
@@ -48,6 +68,8 @@ pub fn Piece.name(self) -> Text {
   match @kind {
     :part(form) => form.title()
     :dashes => "the run of dashes"
+    :opening(_) | :upright => "\"{@fence().opener}\""
+    :closing(fence) => "\"{fence.closer}\""
   }
 }
 

@@ -12,6 +12,8 @@ pub type Reason =
   | sticks_out(name: Text, frame: Text)
   | equal_bars(other: Text)
   | not_a_bar
+  | unmatched(Text)
+  | two_numbers(Text, Text)
 
 pub fn Problem.message(self) -> Text {
   match @reason {
@@ -24,5 +26,7 @@ pub fn Problem.message(self) -> Text {
     :sticks_out(name, frame) => "{name} sticks out of {frame}"
     :equal_bars(other) => "this bar is as long as {other}: make the main one longer"
     :not_a_bar => "these dashes need something both above and below them to be a fraction bar"
+    :unmatched(name) => "{name} has no matching bracket on its baseline"
+    :two_numbers(first, second) => "{first} and {second} have no sign between them"
   }
 }

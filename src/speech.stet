@@ -13,6 +13,8 @@ fn say_form(form: Form) -> Text {
       say(base) + say_between(" sub ", subscript, " end sub") + say_power(exponent)
     :fraction(numerator, denominator) =>
       "the fraction {say(numerator)} over {say(denominator)} end fraction"
+    :group(left, inside, right) =>
+      "open {left.spoken}{say_between(" ", inside)} close {right.spoken}"
   }
 }
 

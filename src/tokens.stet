@@ -1,5 +1,6 @@
 // Joins the characters on each line into numbers, names, signs and runs of dashes.
 import unicode
+import ./formula { Fence }
 import ./geometry { Area, Position }
 import ./piece { Kind, Piece }
 import ./problem { Problem }
@@ -14,10 +15,13 @@ const longest_product = 3
 data Token { kind: Kind, width: Int }
 
 pub fn tokenize(sheet: Sheet) -> List<Piece> {
-  var pieces = List<Piece>(), next = Position { line: 0, column: 0 }
+  var pieces = List<Piece>(), next = Position { line: 0, column: 0 }, depth = 0
   for start, _ in sheet.glyphs {
     if start < next { continue }
-    token = token_at(sheet, start)
+    if start.line != next.line { depth = 0 }
+    token = token_at(sheet, start, is_bracketed: depth > 0)
+    if token.kind is :opening(_) { depth += 1 }
+    if token.kind is :closing(_) { depth -= 1 }
     next = start.moved(right: token.width)
 
     var ink = List.filled_by(token.width, offset => start.moved(right: offset))
@@ -28,11 +32,15 @@ pub fn tokenize(sheet: Sheet) -> List<Piece> {
   pieces
 }
 
-fn token_at(sheet: Sheet, start: Position) -> Token {
+fn token_at(sheet: Sheet, start: Position, is_bracketed: Bool) -> Token {
   first = sheet.at(start)
   if first == "\"" { return quotation_at(sheet, start) }
   if is_letter(first) { return name_at(sheet, start) }
-  if (number_at(sheet, start) else sign_at(sheet, start)) is some(token) { return token }
+  if bracket(first) is some(kind) { return Token { kind, width: 1 } }
+  if (number_at(sheet, start, is_bracketed) else sign_at(sheet, start)) is some(token) {
+    return token
+  }
+
   if is_dash(first) {
     return Token { kind: :dashes, width: run(sheet, start, is_dash).char_count() }
   }
@@ -40,9 +48,21 @@ fn token_at(sheet: Sheet, start: Position) -> Token {
   fail Problem { at: start, reason: :unknown_symbol(first) }
 }
 
-fn number_at(sheet: Sheet, start: Position) -> Token? {
+fn bracket(glyph: Str) -> Kind? {
+  fence = try Fence.all.first_where(fence => glyph == fence.opener or glyph == fence.closer)
+  if fence is :uprights {
+    :upright
+  } else if glyph == fence.opener {
+    :opening(fence)
+  } else {
+    :closing(fence)
+  }
+}
+
+// Commas group thousands, except in brackets, where "(100,200)" may be a pair.
+fn number_at(sheet: Sheet, start: Position, is_bracketed: Bool) -> Token? {
   var typed = run(sheet, start, is_digit)
-  if 1 <= typed.size <= 3 {
+  if 1 <= typed.size <= 3 and not is_bracketed {
     while digits_after(sheet, start.moved(right: typed.size), ",") is some(group)
         and group.size == 3 {
       typed += ",{group}"

@@ -13,9 +13,12 @@ pub table Class | starts_term: Bool | ends_term: Bool | takes_scripts: Bool {
   relation      | false             | false           | false
   connective    | false             | false           | false
   punctuation   | false             | false           | false
+  space         | false             | false           | false
 }
 
 pub data Symbol { class: Class, shown: Text, spoken: Text }
+
+pub const space = Symbol { class: :space, shown: " ", spoken: "followed by" }
 
 // Returns the symbol for a sign or a name, such as "<=", "θ" or "sin".
 pub fn find(typed: Str) -> Symbol? { symbols.get(typed) }
