@@ -4,12 +4,12 @@ import ./formula { Node, Row }
 import ./piece { Piece, area_of }
 import ./phrase
 import ./vocabulary
-import ./geometry
+import ./geometry { Area }
 
 // The main baseline is the line of the leftmost piece, since nothing to its left could own it.
-pub fn arrange(take pieces: List<Piece>) -> Row {
+pub fn find(take pieces: List<Piece>) -> Baseline? {
   pieces.sort_by(piece => piece.reading_order())
-  line = pieces.first()?.line() else return []
+  line = try pieces.first()?.line()
 
   var baseline = Baseline(pieces, line)
   for piece in pieces {
@@ -22,7 +22,7 @@ pub fn arrange(take pieces: List<Piece>) -> Row {
     }
   }
 
-  phrase.join(phrase.terms(baseline.bases))
+  baseline
 }
 
 pub data Baseline { line: Int, bases: List<Base> }
@@ -44,6 +44,8 @@ pub fn Baseline.new(pieces: [Piece], line: Int) -> Baseline {
     bases: pieces.filter(piece => piece.line() == line).map(piece => Base { piece }),
   }
 }
+
+pub fn Baseline.row(self) -> Row { phrase.join(phrase.terms(@bases)) }
 
 pub fn Baseline.place(self, piece: Piece) -> Placement {
   area = piece.area
@@ -79,7 +81,7 @@ pub fn Baseline.attach(edit self, owner: Int, piece: Piece) {
 
 pub fn Base.scripts(self) -> List<Piece> { @raised + @lowered }
 
-pub fn Base.area(self) -> geometry.Area {
+pub fn Base.area(self) -> Area {
   var area = @piece.area
   for script in @scripts() { area = area.union(script.area) }
   area
@@ -95,9 +97,12 @@ fn Base.read_script(self, script: [Piece]) -> Row {
   area = area_of(script) else return []
   if area.bottom < @piece.area.top or area.top > @piece.area.bottom { fail script[0].as_stray() }
 
-  // Only brackets show that a script applies to the whole of a fraction.
-  if @piece.kind is :part(:fraction(_, _)) { fail script[0].as_ambiguous(@piece, "a part of it") }
-  arrange(script)
+  // Only brackets show that a script applies to the whole of a fraction or a root.
+  if @piece.kind is :part(:fraction(_, _) | :root(_, _)) {
+    fail script[0].as_ambiguous(@piece, "a part of it")
+  }
+
+  find(script)?.row() else []
 }
 
 fn with_scripts(take base: Row, take subscript: Row, take exponent: Row) -> Row {

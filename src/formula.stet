@@ -12,6 +12,7 @@ pub type Form =
   | symbol(Symbol)
   | scripted(base: Row, subscript: Row, exponent: Row)
   | fraction(numerator: Row, denominator: Row)
+  | root(index: Row, radicand: Row)
   | group(Fence, Row, Fence)
 
 pub table Fence | opener: Str | closer: Str | spoken: Str {
@@ -37,7 +38,7 @@ pub fn Form.rows(self) -> List<[Node]> {
   match self {
     :symbol(_) => []
     :scripted(base, subscript, exponent) => [base, subscript, exponent]
-    :fraction(first, second) => [first, second]
+    :fraction(first, second) | :root(first, second) => [first, second]
     :group(_, inside, _) => [inside]
   }
 }
@@ -48,6 +49,7 @@ pub fn Form.title(self) -> Text {
     :symbol(symbol) => "\"{symbol.shown}\""
     :scripted(base, _, _) => base[0].form.title()
     :fraction(_, _) => "the fraction"
+    :root(_, _) => "the root"
     :group(_, _, _) => "the brackets"
   }
 }

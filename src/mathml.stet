@@ -59,6 +59,8 @@ fn add_form(edit out: Text, form: Form, follows_term: Bool) {
     :scripted(base, subscript, exponent) =>
       add_scripted(edit out, :beside, base, subscript, exponent)
     :fraction(numerator, denominator) => add_element(edit out, "mfrac", [numerator, denominator])
+    :root([], radicand) => add_element(edit out, "msqrt", [radicand])
+    :root(index, radicand) => add_element(edit out, "mroot", [radicand, index])
     :group(left, inside, right) => {
       out += "<mrow><mo>{left.opener}</mo>"
       add_row(edit out, inside)

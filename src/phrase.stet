@@ -3,6 +3,7 @@ import ./baseline { Base }
 import ./formula { Form, Node, Row }
 import ./piece { Piece }
 import ./problem { Problem }
+import ./roots
 import ./vocabulary
 
 // A space this wide parts two things on a line, such as an equation and its number.
@@ -30,7 +31,7 @@ pub fn terms(take bases: List<Base>) -> List<Base> {
 
   nesting.release_uprights()
   if nesting.opened.last() is some(open) { fail unmatched(open.opener.piece) }
-  nesting.outside
+  roots.apply_bare_signs(nesting.outside)
 }
 
 pub fn join(terms: [Base]) -> Row {
@@ -88,7 +89,7 @@ fn Nesting.close(edit self, take closer: Base) {
     and open.inside.any(base => base.piece.class() == :punctuation)
   if left != right and not is_interval { fail unmatched(closer.piece) }
 
-  form = Form.group(left, join(open.inside), right)
+  form = Form.group(left, join(roots.apply_bare_signs(open.inside)), right)
   var area = opener.area.union(closer.piece.area)
   for base in open.inside { area = area.union(base.area()) }
   @add(Base { ..closer, piece: Piece(:part(form), opener.ink + closer.piece.ink, area) })

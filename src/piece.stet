@@ -1,5 +1,5 @@
 // A piece is something on the page whose place in the formula isn't settled yet.
-import ./formula { Fence, Form, Node }
+import ./formula { Fence, Form, Node, Row }
 import ./geometry { Area, Position }
 import ./problem { Problem, Reason }
 import ./vocabulary { Class }
@@ -7,6 +7,8 @@ import ./vocabulary { Class }
 pub type Kind =
   | part(Form)  // a symbol, or a structure whose inside has been read
   | dashes      // a fraction bar or a minus sign
+  | radical(roof: Area)
+  | root_sign(index: Row)  // one with no roof
   | opening(Fence)
   | closing(Fence)
   | upright  // a "|", which may open, close or stand alone
@@ -37,7 +39,7 @@ pub fn Piece.class(self) -> Class? {
 pub fn Piece.ends_term(self) -> Bool { @kind is :part(form) and form.ends_term() }
 
 pub fn Piece.starts_term(self) -> Bool {
-  @kind is :opening(_) or (@kind is :part(form) and form.starts_term())
+  @kind is :opening(_) | :root_sign(_) or (@kind is :part(form) and form.starts_term())
 }
 
 pub fn Piece.takes_scripts(self) -> Bool {
@@ -68,6 +70,7 @@ pub fn Piece.name(self) -> Text {
   match @kind {
     :part(form) => form.title()
     :dashes => "the run of dashes"
+    :radical(_) | :root_sign(_) => "the root"
     :opening(_) | :upright => "\"{@fence().opener}\""
     :closing(fence) => "\"{fence.closer}\""
   }

@@ -12,6 +12,7 @@ pub type Reason =
   | sticks_out(name: Text, frame: Text)
   | equal_bars(other: Text)
   | not_a_bar
+  | empty_root
   | unmatched(Text)
   | two_numbers(Text, Text)
 
@@ -26,6 +27,7 @@ pub fn Problem.message(self) -> Text {
     :sticks_out(name, frame) => "{name} sticks out of {frame}"
     :equal_bars(other) => "this bar is as long as {other}: make the main one longer"
     :not_a_bar => "these dashes need something both above and below them to be a fraction bar"
+    :empty_root => "this root sign has no term under it"
     :unmatched(name) => "{name} has no matching bracket on its baseline"
     :two_numbers(first, second) => "{first} and {second} have no sign between them"
   }

@@ -1,10 +1,11 @@
 // Recovers a formula's structure from its layout.
 import ./audit
-import ./baseline
+import ./baseline { Baseline }
 import ./formula { Row }
 import ./fractions
 import ./piece { Piece }
 import ./region { Region }
+import ./roots
 import ./sheet { Sheet }
 import ./tokens
 
@@ -22,16 +23,18 @@ pub fn read_formula(sheet: Sheet) -> Row {
 }
 
 // Each structure calls this again for the parts inside it.
-pub fn read_region(take pieces: List<Piece>) -> Row {
+pub fn read_region(take pieces: List<Piece>) -> Row { read_baseline(pieces)?.row() else [] }
+
+pub fn read_baseline(take pieces: List<Piece>) -> Baseline? {
   var region = Region { pieces }
   gather(edit region)
-  baseline.arrange(region.pieces)
+  baseline.find(region.pieces)
 }
 
 // Turns each structure in the region, with all that it holds, into a single piece.
 fn gather(edit region: Region) {
   // A structure is wider than those inside it, so the widest go first.
-  frames = region.pieces.filter(piece => piece.kind is :dashes)
+  frames = region.pieces.filter(piece => piece.kind is :dashes | :radical(_))
   for frame in frames.sorted_by(piece => -piece.area.width()) {
     if not region.has(frame) { continue }
     pieces = read_frame(edit region, frame)
@@ -40,6 +43,7 @@ fn gather(edit region: Region) {
 }
 
 fn read_frame(edit region: Region, frame: Piece) -> List<Piece> {
+  if frame.kind is :radical(roof) { return [roots.read_roofed(edit region, frame, roof)] }
   fraction = fractions.read_fraction(edit region, frame) else return fractions.minus_signs(frame)
   [fraction]
 }

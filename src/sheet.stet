@@ -1,21 +1,48 @@
 // Divides the notes into formulas, and gives each typed character its line and column.
 import unicode
-import ./geometry { Position }
+import ./geometry { Area, Position }
 
 const tab_width = 8
 
-// The characters of one formula, in reading order. Each is kept together with its accents.
-pub data Sheet { glyphs: Map<Position, Text> = Map(), width: Int = 0 }
+// The characters of one formula. Each is kept together with its accents.
+pub data Sheet { glyphs: Map<Position, Text> = Map(), first_line: Int = 0, width: Int = 0 }
 
 // Returns the character that's typed at a position, which is a space if there's none.
 pub fn Sheet.at(self, position: Position) -> Str {
   if @glyphs.get(position) is some(glyph) { glyph } else { " " }
 }
 
+// Returns the characters from `start` up to the first that doesn't belong.
+pub fn Sheet.run(self, start: Position, belongs: fn(Str) -> Bool) -> Text {
+  var text = "", at = start
+  while belongs(@at(at)) {
+    text += @at(at)
+    at = at.moved(right: 1)
+  }
+
+  text
+}
+
+pub fn Sheet.typed_in(self, area: Area) -> List<Position> {
+  var typed = List<Position>()
+  for line in area.top..area.bottom {
+    for column in area.left..area.right {
+      if @glyphs.has(Position { line, column }) { typed.push(Position { line, column }) }
+    }
+  }
+
+  typed
+}
+
+pub fn Sheet.erase(edit self, ink: [Position]) {
+  for position in ink { _ = @glyphs.swap_remove(position) }
+}
+
 // Returns a sheet for each run of lines that aren't blank.
 pub fn split(notes: Str) -> List<Sheet> {
   var sheets = List<Sheet>(), current = Sheet {}
   for index, line in notes.trim_prefix("\u{feff}").lines() {
+    if current.glyphs.is_empty() { current.first_line = index + 1 }
     typed = glyphs_of(line, index + 1)
     for (position, glyph) in typed {
       current.glyphs[position] = glyph

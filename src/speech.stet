@@ -13,6 +13,7 @@ fn say_form(form: Form) -> Text {
       say(base) + say_between(" sub ", subscript, " end sub") + say_power(exponent)
     :fraction(numerator, denominator) =>
       "the fraction {say(numerator)} over {say(denominator)} end fraction"
+    :root(index, radicand) => "the {say_root(index)} of {say(radicand)} end root"
     :group(left, inside, right) =>
       "open {left.spoken}{say_between(" ", inside)} close {right.spoken}"
   }
@@ -24,6 +25,11 @@ fn say_power(exponent: [Node]) -> Text {
     some("3") => " cubed"
     else => say_between(" to the power ", exponent, " end power")
   }
+}
+
+fn say_root(index: [Node]) -> Text {
+  if index.is_empty() { return "square root" }
+  if lone_symbol(index) == "3" { "cube root" } else { "root with index {say(index)}" }
 }
 
 // Says nothing at all for a part that wasn't typed.

@@ -4,6 +4,7 @@ import ./formula { Fence }
 import ./geometry { Area, Position }
 import ./piece { Kind, Piece }
 import ./problem { Problem }
+import ./radicals
 import ./sheet { Sheet }
 import ./vocabulary { Symbol }
 
@@ -14,27 +15,53 @@ const longest_product = 3
 
 data Token { kind: Kind, width: Int }
 
-pub fn tokenize(sheet: Sheet) -> List<Piece> {
+// Quotations go first, so that nothing in one is taken for a stroke of a drawn shape.
+pub fn tokenize(take sheet: Sheet) -> List<Piece> {
+  var pieces = lift_quotations(edit sheet)
+  pieces.append(radicals.lift(edit sheet))
+  pieces + read_lines(sheet)
+}
+
+fn lift_quotations(edit sheet: Sheet) -> List<Piece> {
+  var quotations = List<Piece>()
+  for start in sheet.glyphs.keys().sorted() {
+    if sheet.at(start) != "\"" { continue }
+    quotation = quotation_at(sheet, start).placed(sheet, start)
+    sheet.erase(quotation.ink)
+    quotations.push(quotation)
+  }
+
+  quotations
+}
+
+fn read_lines(sheet: Sheet) -> List<Piece> {
   var pieces = List<Piece>(), next = Position { line: 0, column: 0 }, depth = 0
-  for start, _ in sheet.glyphs {
+  for start in sheet.glyphs.keys().sorted() {
     if start < next { continue }
     if start.line != next.line { depth = 0 }
     token = token_at(sheet, start, is_bracketed: depth > 0)
     if token.kind is :opening(_) { depth += 1 }
     if token.kind is :closing(_) { depth -= 1 }
     next = start.moved(right: token.width)
-
-    var ink = List.filled_by(token.width, offset => start.moved(right: offset))
-    ink.retain(position => sheet.glyphs.has(position))
-    pieces.push(Piece(token.kind, ink, Area(start, token.width)))
+    pieces.push(token.placed(sheet, start))
   }
 
   pieces
 }
 
+fn Token.placed(self, sheet: Sheet, start: Position) -> Piece {
+  area = Area(start, @width)
+  Piece(@kind, sheet.typed_in(area), area)
+}
+
 fn token_at(sheet: Sheet, start: Position, is_bracketed: Bool) -> Token {
   first = sheet.at(start)
-  if first == "\"" { return quotation_at(sheet, start) }
+  for sign in ["√", `\/`, "sqrt"] {
+    if is_typed_at(sheet, start, sign) {
+      return Token { kind: :root_sign([]), width: sign.char_count() }
+    }
+  }
+
   if is_letter(first) { return name_at(sheet, start) }
   if bracket(first) is some(kind) { return Token { kind, width: 1 } }
   if (number_at(sheet, start, is_bracketed) else sign_at(sheet, start)) is some(token) {
@@ -42,7 +69,7 @@ fn token_at(sheet: Sheet, start: Position, is_bracketed: Bool) -> Token {
   }
 
   if is_dash(first) {
-    return Token { kind: :dashes, width: run(sheet, start, is_dash).char_count() }
+    return Token { kind: :dashes, width: sheet.run(start, is_dash).char_count() }
   }
 
   fail Problem { at: start, reason: :unknown_symbol(first) }
@@ -61,7 +88,7 @@ fn bracket(glyph: Str) -> Kind? {
 
 // Commas group thousands, except in brackets, where "(100,200)" may be a pair.
 fn number_at(sheet: Sheet, start: Position, is_bracketed: Bool) -> Token? {
-  var typed = run(sheet, start, is_digit)
+  var typed = sheet.run(start, is_digit)
   if 1 <= typed.size <= 3 and not is_bracketed {
     while digits_after(sheet, start.moved(right: typed.size), ",") is some(group)
         and group.size == 3 {
@@ -82,7 +109,7 @@ fn number_at(sheet: Sheet, start: Position, is_bracketed: Bool) -> Token? {
 // Returns the digits that follow `mark`, if it's typed at `start` and there are any.
 fn digits_after(sheet: Sheet, start: Position, mark: Str) -> Text? {
   if sheet.at(start) != mark { return none }
-  digits = run(sheet, start.moved(right: 1), is_digit)
+  digits = sheet.run(start.moved(right: 1), is_digit)
   if digits.is_empty() { none } else { digits }
 }
 
@@ -104,7 +131,7 @@ fn sign_at(sheet: Sheet, start: Position) -> Token? {
 // Reads a name such as "sin", or else one letter.
 fn name_at(sheet: Sheet, start: Position) -> Token {
   if not is_letter(sheet.at(start.moved(right: -1))) {
-    word = run(sheet, start, is_letter)
+    word = sheet.run(start, is_letter)
     if vocabulary.find(word) is some(symbol) { return symbol_token(symbol, word.size) }
 
     // A function may touch its argument, as in "sinx" or "cosA", but "cost" is a word.
@@ -144,15 +171,14 @@ fn symbol_token(symbol: Symbol, width: Int) -> Token {
   Token { kind: :part(:symbol(symbol)), width }
 }
 
-// Returns the characters from `start` up to the first that doesn't belong.
-fn run(sheet: Sheet, start: Position, belongs: fn(Str) -> Bool) -> Text {
-  var text = "", at = start
-  while belongs(sheet.at(at)) {
-    text += sheet.at(at)
+fn is_typed_at(sheet: Sheet, start: Position, text: Str) -> Bool {
+  var at = start
+  for glyph in unicode.graphemes(text) {
+    if sheet.at(at) != glyph { return false }
     at = at.moved(right: 1)
   }
 
-  text
+  true
 }
 
 fn is_digit(glyph: Str) -> Bool { glyph.size == 1 and glyph[0].is_digit() }
