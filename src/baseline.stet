@@ -1,7 +1,7 @@
 // Finds the main baseline of a region, and gives each raised or lowered piece to a part on it.
 // Every exponent and subscript is then a region of its own.
 import ./formula { Node, Row }
-import ./piece { Piece, area_of }
+import ./piece { Piece }
 import ./phrase
 import ./vocabulary
 import ./geometry { Area }
@@ -81,11 +81,7 @@ pub fn Baseline.attach(edit self, owner: Int, piece: Piece) {
 
 pub fn Base.scripts(self) -> List<Piece> { @raised + @lowered }
 
-pub fn Base.area(self) -> Area {
-  var area = @piece.area
-  for script in @scripts() { area = area.union(script.area) }
-  area
-}
+pub fn Base.area(self) -> Area { @piece.area_with(@raised).union(@piece.area_with(@lowered)) }
 
 pub fn Base.space_before(self, next: Base) -> Int { next.area().left - @area().right }
 
@@ -94,7 +90,7 @@ pub fn Base.nodes(self) -> Row {
 }
 
 fn Base.read_script(self, script: [Piece]) -> Row {
-  area = area_of(script) else return []
+  area = script.first()?.area_with(script) else return []
   if area.bottom < @piece.area.top or area.top > @piece.area.bottom { fail script[0].as_stray() }
 
   // Only brackets show that a script applies to the whole of a fraction or a root.

@@ -13,6 +13,7 @@ pub type Form =
   | scripted(base: Row, subscript: Row, exponent: Row)
   | fraction(numerator: Row, denominator: Row)
   | root(index: Row, radicand: Row)
+  | operation(Symbol, lower: Row, upper: Row)  // a sum or the like, and its limits
   | group(Fence, Row, Fence)
 
 pub table Fence | opener: Str | closer: Str | spoken: Str {
@@ -24,7 +25,7 @@ pub table Fence | opener: Str | closer: Str | spoken: Str {
 
 pub fn Form.class(self) -> Class? {
   match self {
-    :symbol(symbol) => symbol.class
+    :symbol(symbol) | :operation(symbol, _, _) => symbol.class
     :scripted(base, _, _) => base[0].form.class()
     else => none
   }
@@ -38,7 +39,10 @@ pub fn Form.rows(self) -> List<[Node]> {
   match self {
     :symbol(_) => []
     :scripted(base, subscript, exponent) => [base, subscript, exponent]
-    :fraction(first, second) | :root(first, second) => [first, second]
+    :fraction(first, second) | :root(first, second) | :operation(_, first, second) => [
+      first,
+      second,
+    ]
     :group(_, inside, _) => [inside]
   }
 }
@@ -46,7 +50,7 @@ pub fn Form.rows(self) -> List<[Node]> {
 // What a report calls it.
 pub fn Form.title(self) -> Text {
   match self {
-    :symbol(symbol) => "\"{symbol.shown}\""
+    :symbol(symbol) | :operation(symbol, _, _) => "\"{symbol.shown}\""
     :scripted(base, _, _) => base[0].form.title()
     :fraction(_, _) => "the fraction"
     :root(_, _) => "the root"

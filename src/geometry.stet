@@ -23,6 +23,15 @@ pub fn Area.meets(self, other: Area) -> Bool {
   @left < other.right and other.left < @right and @top < other.bottom and other.top < @bottom
 }
 
+pub fn Area.is_within_a_line_of(self, other: Area) -> Bool {
+  @top <= other.bottom and other.top <= @bottom
+}
+
+// Whether it's where a script of `base` would start.
+pub fn Area.covers_corner_of(self, base: Area) -> Bool {
+  @left <= base.right < @right and @is_within_a_line_of(base)
+}
+
 pub fn Area.holds(self, other: Area) -> Bool { @union(other) == self }
 
 // The same columns, on one line.

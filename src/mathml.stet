@@ -61,6 +61,10 @@ fn add_form(edit out: Text, form: Form, follows_term: Bool) {
     :fraction(numerator, denominator) => add_element(edit out, "mfrac", [numerator, denominator])
     :root([], radicand) => add_element(edit out, "msqrt", [radicand])
     :root(index, radicand) => add_element(edit out, "mroot", [radicand, index])
+    :operation(symbol, lower, upper) => {
+      style = if symbol.class is :integral { ScriptStyle.beside } else { :stacked }
+      add_scripted(edit out, style, [Node { form: :symbol(symbol), ink: [] }], lower, upper)
+    }
     :group(left, inside, right) => {
       out += "<mrow><mo>{left.opener}</mo>"
       add_row(edit out, inside)
@@ -71,6 +75,7 @@ fn add_form(edit out: Text, form: Form, follows_term: Bool) {
 
 table ScriptStyle | lower: Str | upper: Str | both: Str {
   beside          | "msub"     | "msup"     | "msubsup"
+  stacked         | "munder"   | "mover"    | "munderover"
 }
 
 fn add_scripted(edit out: Text, style: ScriptStyle, base: [Node], lower: [Node], upper: [Node]) {
@@ -98,6 +103,7 @@ fn symbol_element(symbol: Symbol, follows_term: Bool) -> Text {
     :space => `<mspace width="2em"/>`
     :sign if not follows_term => "<mo form=\"prefix\">{text}</mo>"
     :postfix => "<mo form=\"postfix\">{text}</mo>"
-    :sign | :operator | :relation | :punctuation => "<mo>{text}</mo>"
+    :limit => "<mo lspace=\"0\" rspace=\"0.167em\">{text}</mo>"
+    :sign | :operator | :relation | :punctuation | :series | :integral => "<mo>{text}</mo>"
   }
 }

@@ -36,7 +36,9 @@ pub fn Piece.class(self) -> Class? {
   if @kind is :part(form) { form.class() } else { none }
 }
 
-pub fn Piece.ends_term(self) -> Bool { @kind is :part(form) and form.ends_term() }
+pub fn Piece.ends_term(self) -> Bool {
+  @kind is :closing(_) or (@kind is :part(form) and form.ends_term())
+}
 
 pub fn Piece.starts_term(self) -> Bool {
   @kind is :opening(_) | :root_sign(_) or (@kind is :part(form) and form.starts_term())
@@ -54,8 +56,12 @@ pub fn Piece.fence(self) -> Fence {
   }
 }
 
-pub fn area_of(pieces: [Piece]) -> Area? {
-  var area = try pieces.first()?.area
+pub fn Piece.awaits_limits(self) -> Bool {
+  @kind is :part(:symbol(symbol)) and symbol.class is :series | :integral | :limit
+}
+
+pub fn Piece.area_with(self, pieces: [Piece]) -> Area {
+  var area = @area
   for piece in pieces { area = area.union(piece.area) }
   area
 }

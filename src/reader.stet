@@ -3,6 +3,7 @@ import ./audit
 import ./baseline { Baseline }
 import ./formula { Row }
 import ./fractions
+import ./limits
 import ./piece { Piece }
 import ./region { Region }
 import ./roots
@@ -40,6 +41,8 @@ fn gather(edit region: Region) {
     pieces = read_frame(edit region, frame)
     region.replace(frame, pieces)
   }
+
+  limits.read_all(edit region)
 }
 
 fn read_frame(edit region: Region, frame: Piece) -> List<Piece> {

@@ -17,12 +17,21 @@ pub fn Region.has_material(self, area: Area) -> Bool {
 // columns. That gap is what keeps a fraction in an exponent apart from the subscript under it.
 pub fn Region.stretch(self, start: Area, side: Side) -> Area {
   var area = start, line = start.on_line(start.top + side.step)
-  while @has_material(line) {
+  while @has_material(line) and not @ends_with_operation(line) {
     area = area.union(line)
     line = line.on_line(line.top + side.step)
   }
 
   area
+}
+
+// A sum inside a fraction has its term beside it. If it has none, the fraction is its limit.
+fn Region.ends_with_operation(self, line: Area) -> Bool {
+  @pieces.any(
+    sign => sign.area.meets(line)
+      and sign.awaits_limits()
+      and not @has_material(Area { ..sign.area, left: sign.area.right, right: line.right })
+  )
 }
 
 pub fn Region.remove_where(edit self, matches: fn(Piece) -> Bool) -> List<Piece> {

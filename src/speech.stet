@@ -1,6 +1,7 @@
 // Words a formula for reading aloud. A listener can't hear punctuation, so the words alone say
 // where each part begins and ends.
 import ./formula { Form, Node }
+import ./vocabulary { Symbol }
 
 pub fn sentence(formula: [Node]) -> Text { "{say(formula)}." }
 
@@ -14,6 +15,7 @@ fn say_form(form: Form) -> Text {
     :fraction(numerator, denominator) =>
       "the fraction {say(numerator)} over {say(denominator)} end fraction"
     :root(index, radicand) => "the {say_root(index)} of {say(radicand)} end root"
+    :operation(symbol, lower, upper) => say_operation(symbol, lower, upper)
     :group(left, inside, right) =>
       "open {left.spoken}{say_between(" ", inside)} close {right.spoken}"
   }
@@ -30,6 +32,18 @@ fn say_power(exponent: [Node]) -> Text {
 fn say_root(index: [Node]) -> Text {
   if index.is_empty() { return "square root" }
   if lone_symbol(index) == "3" { "cube root" } else { "root with index {say(index)}" }
+}
+
+fn say_operation(sign: Symbol, lower: [Node], upper: [Node]) -> Text {
+  lead = if sign.shown == "lim" {
+    " as "
+  } else if sign.class is :limit {
+    " across "
+  } else {
+    " from "
+  }
+
+  "{sign.spoken}{say_between(lead, lower)}{say_between(" up to ", upper)} of"
 }
 
 // Says nothing at all for a part that wasn't typed.

@@ -7,6 +7,9 @@ pub table Class | starts_term: Bool | ends_term: Bool | takes_scripts: Bool {
   letter        | true              | true            | true
   words         | true              | true            | true
   function      | true              | false           | true
+  series        | true              | false           | false
+  integral      | true              | false           | false
+  limit         | true              | false           | false
   postfix       | false             | true            | true
   sign          | false             | false           | false
   operator      | false             | false           | false
@@ -98,6 +101,13 @@ const signs: List<(Class, Text, Text)> = [
   (:function, "ln", "natural log"),
   (:function, "exp", "exponential"),
   (:function, "det", "determinant"),
+  (:series, "∑ Σ sum", "the sum"),
+  (:series, "∏ Π prod", "the product"),
+  (:integral, "∫ int", "the integral"),
+  (:integral, "∮", "the contour integral"),
+  (:limit, "lim", "the limit"),
+  (:limit, "max", "the maximum"),
+  (:limit, "min", "the minimum"),
   (:connective, "mod", "modulo"),
   (:connective, "and", "and"),
   (:connective, "or", "or else"),  // Or "+ or -" would sound like "±".

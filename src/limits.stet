@@ -1,0 +1,78 @@
+// Reads the limits of sums, products, integrals and "lim". They may be over and under the sign, or
+// at its right-hand corners.
+import ./formula { Form }
+import ./geometry { Area }
+import ./neighbors
+import ./piece { Piece }
+import ./reader
+import ./region { Region, Side }
+
+pub fn read_all(edit region: Region) {
+  signs = region.pieces.filter(piece => piece.awaits_limits())
+  for sign in signs.sorted_by(piece => piece.reading_order()) {
+    :part(:symbol(symbol)) = sign.kind else panic("only a symbol awaits limits")
+    upper = remove_limit(edit region, sign, :above)
+    lower = remove_limit(edit region, sign, :below)
+    form = Form.operation(symbol, reader.read_region(lower), reader.read_region(upper))
+    area = sign.area_with(upper + lower)
+    region.replace(sign, [Piece { ..sign, kind: :part(form), area }])
+  }
+}
+
+// Where a limit usually has some of its characters.
+fn limit_zone(sign: Piece, side: Side) -> Area {
+  line = if side is :above { sign.area.top - 1 } else { sign.area.bottom }
+  Area { ..sign.area.on_line(line), right: sign.area.right + 1 }
+}
+
+// A limit at a corner stands a line further out if its own script comes between.
+fn limit_start(region: Region, sign: Piece, side: Side) -> Area {
+  zone = limit_zone(sign, side)
+  script = Area { ..zone, left: zone.right, right: zone.right + 1 }
+  if region.has_material(zone) or not region.has_material(script) { return zone }
+  zone.on_line(zone.top + side.step)
+}
+
+fn remove_limit(edit region: Region, sign: Piece, side: Side) -> List<Piece> {
+  start = limit_start(region, sign, side)
+  limit = neighbors.remove_cluster(edit region, start, piece => match side {
+    :above => piece.area.bottom <= sign.area.top
+    :below => piece.area.top >= sign.area.bottom
+  })
+
+  if limit.is_empty() { return limit }
+
+  refuse_if_shared(region, limit, sign, side)
+  for index, piece in limit {
+    if piece.awaits_limits() or is_dangling(limit, index) { fail piece.as_stray() }
+    if not is_needed(limit, index) { neighbors.refuse_if_contested(region, piece, sign) }
+  }
+
+  // What looks like the start of a limit may have the sign, limits and all, as its script.
+  first = limit[0]
+  if first.area.right <= sign.area.left and not first.area.is_within_a_line_of(sign.area) {
+    fail sign.as_ambiguous(first, "the main baseline")
+  }
+
+  limit
+}
+
+fn refuse_if_shared(region: Region, limit: [Piece], sign: Piece, side: Side) {
+  for other in region.pieces {
+    if not other.awaits_limits() or other.start() == sign.start() { continue }
+    if limit.first_where(piece => piece.area.meets(limit_zone(other, side))) is some(piece) {
+      fail piece.as_ambiguous(sign, other.located())
+    }
+  }
+}
+
+fn is_dangling(limit: [Piece], index: Int) -> Bool {
+  limit[index].class() == :relation and (index == 0 or index == limit.size - 1)
+}
+
+// A limit such as "x -> 0" can't spare any of its pieces for a neighbor's script.
+fn is_needed(limit: [Piece], index: Int) -> Bool {
+  limit.get(index - 1)?.ends_term() == false
+    or limit[index].kind is :closing(_)
+    or limit[index..].first_items(2).any(piece => piece.class() == :relation)
+}

@@ -1,0 +1,91 @@
+import ./helpers { markup, said }
+
+test "limits stand over and under their sign" {
+  expect said("""
+     n   m   2
+     ∑   ∑  a
+    i=1 j=1  ij
+    """)
+    == "the sum from i equals 1 up to n of the sum from j equals 1 up to m of a sub i j end sub squared"
+
+  expect said("""
+      n - 1
+    2  sum  k
+      k = 0
+    """)
+    == "2 the sum from k equals 0 up to n minus 1 of k"
+
+  expect said("""
+    lim f(x)
+    x -> 0
+    """)
+    == "the limit as x tends to 0 of f open bracket x close bracket"
+}
+
+test "limits may stand at the corners, and have parts of their own" {
+  expect said("""
+     ∞ -x
+    ∫ e   dx
+     0
+    """)
+    == "the integral from 0 up to infinity of e to the power minus x end power d x"
+
+  expect said("""
+     pi
+     --
+     2
+     ∫  sin x dx
+     0
+    """)
+    == "the integral from 0 up to the fraction pi over 2 end fraction of sine x d x"
+
+  expect said("""
+     x
+      1
+    ∫   y dx
+     x
+      0
+    """)
+    == "the integral from x sub 0 end sub up to x sub 1 end sub of y d x"
+}
+
+test "a sum inside a fraction stays there" {
+  expect said("""
+    ∑fx
+    ---
+    ∑f
+    """)
+    == "the fraction the sum of f x over the sum of f end fraction"
+}
+
+test "a limit that could be another part's is reported" {
+  expect said("""
+     n
+    x∑ k
+    """)
+    == `1:2: "n" is raised, and could belong to "x" at 2:1 or to "∑" at 2:2`
+
+  expect said("""
+     12
+    ∫x dx
+    """)
+    == `1:2: "12" is raised, and could belong to "x" at 2:2 or to "∫" at 2:1`
+
+  expect said("""
+     n
+    ∑∑ k
+    """)
+    == `1:2: "n" is raised, and could belong to "∑" at 2:1 or to "∑" at 2:2`
+
+  expect said("""
+      ∑ k
+     k=1
+    e
+    """)
+    == `1:3: "∑" is raised, and could belong to "e" at 3:1 or to the main baseline`
+}
+
+test "an integral's limits go beside it in the book, and the others' above and below" {
+  expect markup("b\n∫\na") == "<msubsup><mo>∫</mo><mi>a</mi><mi>b</mi></msubsup>"
+  expect markup("b\n∑\na") == "<munderover><mo>∑</mo><mi>a</mi><mi>b</mi></munderover>"
+}
