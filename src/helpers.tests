@@ -13,9 +13,6 @@ pub fn said(typed: Str) -> Text {
   speech.sentence(formula).trim_suffix(".")
 }
 
-// For drawings with backslashes, which only line up in raw strings.
-pub fn said_lines(lines: [Str]) -> Text { said(lines.join("\n")) }
-
 // The MathML for one formula, without the <math> around it.
 pub fn markup(typed: Str) -> Text {
   whole = mathml.write(reader.read_formula(sheet.split(typed)[0]), "")

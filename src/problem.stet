@@ -13,6 +13,7 @@ pub type Reason =
   | equal_bars(other: Text)
   | not_a_bar
   | empty_root
+  | index_or_factor(root: Text)
   | unmatched(Text)
   | two_numbers(Text, Text)
 
@@ -28,6 +29,7 @@ pub fn Problem.message(self) -> Text {
     :equal_bars(other) => "this bar is as long as {other}: make the main one longer"
     :not_a_bar => "these dashes need something both above and below them to be a fraction bar"
     :empty_root => "this root sign has no term under it"
+    :index_or_factor(root) => "this could be a factor, or the index of {root}: move it left or up"
     :unmatched(name) => "{name} has no matching bracket on its baseline"
     :two_numbers(first, second) => "{first} and {second} have no sign between them"
   }

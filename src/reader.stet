@@ -43,6 +43,7 @@ fn gather(edit region: Region) {
   }
 
   limits.read_all(edit region)
+  roots.read_indexes(edit region)
 }
 
 fn read_frame(edit region: Region, frame: Piece) -> List<Piece> {

@@ -1,8 +1,9 @@
-// Reads what's under a root sign.
+// Reads what's under a root sign, and the index in its crook.
 import ./baseline { Base }
 import ./formula { Form }
 import ./geometry { Area }
-import ./piece { Piece }
+import ./neighbors
+import ./piece { Kind, Piece }
 import ./reader
 import ./region { Region }
 
@@ -14,6 +15,48 @@ pub fn read_roofed(edit region: Region, sign: Piece, roof: Area) -> Piece {
     reader.read_baseline(region.remove_contents(sign, under)) else fail sign.problem(:empty_root)
   area = sign.area.union(under)
   Piece { ..sign, kind: :part(:root([], inside.row())), area, head: area.on_line(inside.line) }
+}
+
+pub fn read_indexes(edit region: Region) {
+  roots = region.pieces.filter(piece => piece.kind is :root_sign([]) | :part(:root([], _)))
+  for root in roots {
+    if not region.has(root) { continue }
+    pieces = remove_index(edit region, root)
+    if pieces.is_empty() { continue }
+
+    index = reader.read_region(pieces)
+    kind: Kind = if root.kind is :part(:root(_, radicand)) {
+      :part(:root(index, radicand))
+    } else {
+      :root_sign(index)
+    }
+
+    region.replace(root, [Piece { ..root, kind, area: root.area_with(pieces) }])
+  }
+}
+
+fn remove_index(edit region: Region, root: Piece) -> List<Piece> {
+  foot = root.start()
+  crook = Area { ..root.area, top: min(root.area.top, foot.line - 1), bottom: foot.line }
+
+  // An index may also end just left of the sign, unless that puts it on the baseline.
+  corner = Area(foot.moved(down: -1, right: -1))
+  last = region.pieces.first_where(
+    piece => piece.class() is some(:number | :letter)
+      and (piece.area.meets(crook) or (piece.area.meets(corner) and piece.line() < root.line()))
+  )?.area else return []
+
+  index = neighbors.remove_cluster(
+    edit region,
+    last,
+    piece => piece.area.bottom <= last.bottom and piece.area.right <= root.area.right,
+  )
+  if last.top >= root.line() {
+    fail index[index.size - 1].problem(:index_or_factor(root.located()))
+  }
+
+  for piece in index { neighbors.refuse_if_contested(region, piece, root) }
+  index
 }
 
 // A sign with no roof covers the one term that follows it.

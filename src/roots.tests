@@ -1,16 +1,20 @@
-import ./helpers { markup, said, said_lines }
+import ./helpers { markup, said }
 
 test "a roof shows how far a root reaches" {
-  expect said_lines([
-    `              ________`,
-    `             / 2      `,
-    `    -b +/- \/ b  - 4ac`,
-    `x = ------------------`,
-    `           2a         `,
-  ])
+  expect said(`
+                  ________
+                 / 2
+        -b +/- \/ b  - 4ac
+    x = ------------------
+               2a
+    `)
     == "x equals the fraction minus b plus or minus the square root of b squared minus 4 a c end root over 2 a end fraction"
 
-  expect said_lines([`   _________    `, `  /      ___    `, `\/ 1 + \/ x  + 2`])
+  expect said(`
+       _________
+      /      ___
+    \/ 1 + \/ x  + 2
+    `)
     == "the square root of 1 plus the square root of x end root end root plus 2"
 
   expect said("""
@@ -23,7 +27,12 @@ test "a roof shows how far a root reaches" {
 }
 
 test "a root stands on the baseline of what's under it" {
-  expect said_lines([`           ___`, `          / l `, `T = 2pi  /  - `, `       \/   g `])
+  expect said(`
+               ___
+              / l
+    T = 2pi  /  -
+           \/   g
+    `)
     == "capital T equals 2 pi the square root of the fraction l over g end fraction end root"
 }
 
@@ -61,4 +70,43 @@ test "a roof that doesn't fit is reported" {
     == "2:1: this root sign has no term under it"
 }
 
-test "a root's MathML" { expect markup("√x") == "<msqrt><mi>x</mi></msqrt>" }
+test "a root's MathML" {
+  expect markup("√x") == "<msqrt><mi>x</mi></msqrt>"
+  expect markup("n\n√x") == "<mroot><mi>x</mi><mi>n</mi></mroot>"
+}
+
+test "an index stands in the crook of its sign" {
+  expect said(`
+    3 ___   n+1 ___
+    \/ x  +   \/ y
+    `)
+    == "the cube root of x end root plus the root with index n plus 1 of y end root"
+
+  expect said("""
+     2 5 _
+    x   √y ∛z
+    """)
+    == "x squared the root with index 5 of y end root the cube root of z end root"
+}
+
+test "an index that could be something else is reported" {
+  expect said(`
+     3 ___
+    x\/ y
+    `)
+    == `1:2: "3" is raised, and could belong to "x" at 2:1 or to the root at 2:2`
+
+  expect said("""
+     n + 1 _
+    x     √y
+    """)
+    == `1:2: "n" is raised, and could belong to "x" at 2:1 or to the root at 2:7`
+
+  expect said(`
+        ___
+       / 1
+    3 /  -
+    \/   2
+    `)
+    == "3:1: this could be a factor, or the index of the root at 4:1: move it left or up"
+}

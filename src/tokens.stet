@@ -1,6 +1,6 @@
 // Joins the characters on each line into numbers, names, signs and runs of dashes.
 import unicode
-import ./formula { Fence }
+import ./formula { Fence, Node, Row }
 import ./geometry { Area, Position }
 import ./piece { Kind, Piece }
 import ./problem { Problem }
@@ -12,6 +12,14 @@ const longest_sign = 3
 
 // More letters than this in a row are likelier to be a word than a product such as "mgh".
 const longest_product = 3
+
+// Each sign that needs no roof, and the index that's built into it.
+const root_signs: List<(Text, Row)> = [
+  ("√", []),
+  (`\/`, []),
+  ("sqrt", []),
+  ("∛", [Node { form: :symbol(vocabulary.number("3")), ink: [] }]),
+]
 
 data Token { kind: Kind, width: Int }
 
@@ -56,9 +64,9 @@ fn Token.placed(self, sheet: Sheet, start: Position) -> Piece {
 
 fn token_at(sheet: Sheet, start: Position, is_bracketed: Bool) -> Token {
   first = sheet.at(start)
-  for sign in ["√", `\/`, "sqrt"] {
+  for (sign, index) in root_signs {
     if is_typed_at(sheet, start, sign) {
-      return Token { kind: :root_sign([]), width: sign.char_count() }
+      return Token { kind: :root_sign(index), width: sign.char_count() }
     }
   }
 
