@@ -54,6 +54,6 @@ pub fn Form.title(self) -> Text {
     :scripted(base, _, _) => base[0].form.title()
     :fraction(_, _) => "the fraction"
     :root(_, _) => "the root"
-    :group(_, _, _) => "the brackets"
+    :group(_, _, _) => "the bracketed part"
   }
 }

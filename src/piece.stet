@@ -9,6 +9,7 @@ pub type Kind =
   | dashes      // a fraction bar or a minus sign
   | radical(roof: Area)
   | root_sign(index: Row)  // one with no roof
+  | tall_brackets(Fence)   // a pair of them
   | opening(Fence)
   | closing(Fence)
   | upright  // a "|", which may open, close or stand alone
@@ -77,6 +78,7 @@ pub fn Piece.name(self) -> Text {
     :part(form) => form.title()
     :dashes => "the run of dashes"
     :radical(_) | :root_sign(_) => "the root"
+    :tall_brackets(_) => "the bracketed part"
     :opening(_) | :upright => "\"{@fence().opener}\""
     :closing(fence) => "\"{fence.closer}\""
   }

@@ -4,6 +4,7 @@ import ./baseline { Baseline }
 import ./formula { Row }
 import ./fractions
 import ./limits
+import ./matrices
 import ./piece { Piece }
 import ./region { Region }
 import ./roots
@@ -35,7 +36,7 @@ pub fn read_baseline(take pieces: List<Piece>) -> Baseline? {
 // Turns each structure in the region, with all that it holds, into a single piece.
 fn gather(edit region: Region) {
   // A structure is wider than those inside it, so the widest go first.
-  frames = region.pieces.filter(piece => piece.kind is :dashes | :radical(_))
+  frames = region.pieces.filter(piece => piece.kind is :dashes | :radical(_) | :tall_brackets(_))
   for frame in frames.sorted_by(piece => -piece.area.width()) {
     if not region.has(frame) { continue }
     pieces = read_frame(edit region, frame)
@@ -47,7 +48,13 @@ fn gather(edit region: Region) {
 }
 
 fn read_frame(edit region: Region, frame: Piece) -> List<Piece> {
-  if frame.kind is :radical(roof) { return [roots.read_roofed(edit region, frame, roof)] }
-  fraction = fractions.read_fraction(edit region, frame) else return fractions.minus_signs(frame)
-  [fraction]
+  match frame.kind {
+    :radical(roof) => [roots.read_roofed(edit region, frame, roof)]
+    :tall_brackets(fence) => [matrices.read_bracketed(edit region, frame, fence)]
+    else => {
+      fraction =
+        fractions.read_fraction(edit region, frame) else return fractions.minus_signs(frame)
+      [fraction]
+    }
+  }
 }

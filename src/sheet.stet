@@ -23,6 +23,14 @@ pub fn Sheet.run(self, start: Position, belongs: fn(Str) -> Bool) -> Text {
   text
 }
 
+// Follows a stroke down from `top`, through any number of `middle`s, to a `bottom`.
+pub fn Sheet.upright_stroke(self, top: Position, middle: Str, bottom: Str) -> Area? {
+  var last = top
+  while @at(last.moved(down: 1)) == middle { last = last.moved(down: 1) }
+  if bottom != middle { last = last.moved(down: 1) }
+  if last != top and @at(last) == bottom { Area(top).union(Area(last)) } else { none }
+}
+
 pub fn Sheet.typed_in(self, area: Area) -> List<Position> {
   var typed = List<Position>()
   for line in area.top..area.bottom {

@@ -6,6 +6,7 @@ import ./piece { Kind, Piece }
 import ./problem { Problem }
 import ./radicals
 import ./sheet { Sheet }
+import ./tall_brackets
 import ./vocabulary { Symbol }
 
 const longest_sign = 3
@@ -27,6 +28,7 @@ data Token { kind: Kind, width: Int }
 pub fn tokenize(take sheet: Sheet) -> List<Piece> {
   var pieces = lift_quotations(edit sheet)
   pieces.append(radicals.lift(edit sheet))
+  pieces.append(tall_brackets.lift(edit sheet))
   pieces + read_lines(sheet)
 }
 

@@ -1,0 +1,35 @@
+import ./helpers { said }
+
+test "tall brackets stand on the baseline of what's inside" {
+  expect said("""
+         (      r  )n
+    A = P( 1 + --- )
+         (     100 )
+    """)
+    == "capital A equals capital P open bracket 1 plus the fraction r over 100 end fraction close bracket to the power n end power"
+
+  expect said(`
+             3
+     / 2    \
+    2\x  + 1/
+    `)
+    == "2 open bracket x squared plus 1 close bracket cubed"
+}
+
+test "tall brackets nest" {
+  expect said("""
+    ⎡|1|   (a)⎤
+    ⎢|-| + (-)⎥
+    ⎣|x|   (b)⎦
+    """)
+    == "open square bracket open modulus the fraction 1 over x end fraction close modulus plus open bracket the fraction a over b end fraction close bracket close square bracket"
+}
+
+test "a tall bracket needs a partner of its own height" {
+  expect said(`
+    / 1
+    | - )
+    \ 2
+    `)
+    == `3:1: "\" isn't a known symbol, or part of a shape that's known`
+}
