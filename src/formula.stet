@@ -15,6 +15,7 @@ pub type Form =
   | root(index: Row, radicand: Row)
   | operation(Symbol, lower: Row, upper: Row)  // a sum or the like, and its limits
   | group(Fence, Row, Fence)
+  | matrix(Fence, rows: List<List<Row>>)
 
 pub table Fence | opener: Str | closer: Str | spoken: Str {
   round         | "("         | ")"         | "bracket"
@@ -44,6 +45,7 @@ pub fn Form.rows(self) -> List<[Node]> {
       second,
     ]
     :group(_, inside, _) => [inside]
+    :matrix(_, rows) => rows.flat_map(entries => entries.map(entry => entry[..]))
   }
 }
 
@@ -55,5 +57,6 @@ pub fn Form.title(self) -> Text {
     :fraction(_, _) => "the fraction"
     :root(_, _) => "the root"
     :group(_, _, _) => "the bracketed part"
+    :matrix(_, _) => "the matrix"
   }
 }

@@ -70,6 +70,16 @@ fn add_form(edit out: Text, form: Form, follows_term: Bool) {
       add_row(edit out, inside)
       out += "<mo>{right.closer}</mo></mrow>"
     }
+    :matrix(fence, rows) => {
+      out += "<mrow><mo>{fence.opener}</mo><mtable>"
+      for entries in rows {
+        out += "<mtr>"
+        for entry in entries { add_element(edit out, "mtd", [entry]) }
+        out += "</mtr>"
+      }
+
+      out += "</mtable><mo>{fence.closer}</mo></mrow>"
+    }
   }
 }
 

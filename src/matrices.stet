@@ -1,15 +1,136 @@
-// Reads what's between a pair of tall brackets.
-import ./formula { Fence }
+// Reads what's between a pair of tall brackets: a matrix, or else one bracketed expression.
+import ./baseline { Base }
+import ./formula { Fence, Form }
+import ./matrix_rows
+import ./phrase
 import ./piece { Piece }
 import ./reader
 import ./region { Region }
 
 pub fn read_bracketed(edit region: Region, brackets: Piece, fence: Fence) -> Piece {
-  inside = reader.read_baseline(region.remove_contents(brackets, brackets.area))
-    else fail brackets.as_stray()
-  Piece {
-    ..brackets,
-    kind: :part(:group(fence, inside.row(), fence)),
-    head: brackets.area.on_line(inside.line),
+  var inside = Region { pieces: region.remove_contents(brackets, brackets.area) }
+  reader.gather(edit inside)
+  baselines = matrix_rows.find(inside.pieces)
+  line = baselines.first()?.line else fail brackets.as_stray()
+  form = bracketed(brackets, fence, baselines.map(baseline => phrase.terms(baseline.bases)))
+  Piece { ..brackets, kind: :part(form), head: brackets.area.on_line(line) }
+}
+
+pub fn bracketed(opener: Piece, fence: Fence, rows: [List<Base>]) -> Form {
+  if rows is [terms] and not (fence is :round | :square and is_row_vector(terms)) {
+    return :group(fence, phrase.join(terms), fence)
   }
+
+  entries = rows.map(terms => split_entries(terms))
+  refuse_if_uneven(entries)
+  if fence is :uprights and entries.size != entries[0].size { fail opener.problem(:not_square) }
+  :matrix(fence, entries.map(row => row.map(entry => phrase.join(entry))))
+}
+
+// One space may just be part of a product, as in "(2 x)", so a single row needs a plainer sign.
+fn is_row_vector(terms: [Base]) -> Bool {
+  for index in 1..terms.size {
+    is_plain = terms[index - 1].space_before(terms[index]) > 1
+      or phrase.are_two_numbers(terms[index - 1], terms[index])
+    if is_plain and starts_entry(terms, index) { return true }
+  }
+
+  false
+}
+
+fn split_entries(terms: [Base]) -> List<[Base]> {
+  var entries = List<[Base]>(), start = 0
+  for index in 1..=terms.size {
+    if index == terms.size or starts_entry(terms, index) {
+      entries.push(terms[start..index])
+      start = index
+    }
+  }
+
+  entries
+}
+
+fn starts_entry(terms: [Base], index: Int) -> Bool {
+  term = terms[index]
+  space = terms[index - 1].space_before(term)
+  if space <= 0 or not terms[index - 1].piece.ends_term() { return false }
+
+  // "a -b" is two entries, and "a - b" is one. A minus can't touch a fraction bar, though.
+  if term.piece.class() == :sign and terms.get(index + 1) is some(next) {
+    return term.space_before(next) == 0
+      or (next.piece.kind is :part(:fraction(_, _)) and term.space_before(next) < space)
+  }
+
+  // "r cos t" is one entry.
+  term.piece.starts_term() and (space > 1 or term.piece.ends_term())
+}
+
+// Every row needs the same number of entries, and those of a column have to line up.
+fn refuse_if_uneven(rows: [List<[Base]>]) {
+  count = rows[0].size
+  if rows.first_where(row => row.size != count) is some(row) {
+    fail row[0][0].piece.problem(:ragged_row(row.size, count))
+  }
+
+  for column in 1..count {
+    for index, row in rows {
+      for neighbor in rows[max(index - 1, 0)..].first_items(3) {
+        first = row[column][0]
+        if neighbor[column - 1].any(term => term.area().right > first.area().left) {
+          fail first.piece.problem(:misaligned_entry)
+        }
+      }
+    }
+  }
+}
+
+// A matrix has no baseline of its own, so it takes the line of what stands beside it.
+pub fn settle_all(edit region: Region) {
+  for matrix in region.pieces.filter(is_tall_matrix) {
+    exponent = corner_exponent(region, matrix)
+    beside = region.pieces
+      .filter(piece => matrix.area.has_line(piece.line()) and not is_tall_matrix(piece))
+      .filter(piece => not is_corner_exponent(region, piece))
+    line = beside.min_by(piece => piece.reading_order())?.line() else shared_middle(region, matrix)
+    if exponent is some(raised) and raised.line() == line {
+      fail raised.as_ambiguous(matrix, "the main baseline")
+    }
+
+    region.replace(matrix, [Piece { ..matrix, head: matrix.area.on_line(line) }])
+  }
+}
+
+fn is_tall_matrix(piece: Piece) -> Bool { piece.kind is :part(:matrix(_, rows)) and rows.size > 1 }
+
+// The start of a "T" or a "-1" that touches the end of the matrix's top line.
+fn corner_exponent(region: Region, matrix: Piece) -> Piece? {
+  first = try region.starting_at(matrix.area.top, matrix.area.right)
+  term = if first.class() == :sign {
+    try region.starting_at(first.line(), first.area.right)
+  } else {
+    first
+  }
+
+  if term.starts_term() and not is_tall_matrix(term) { first } else { none }
+}
+
+fn is_corner_exponent(region: Region, piece: Piece) -> Bool {
+  before = region.pieces.first_where(
+    other => other.area.right == piece.area.left and other.area.top == piece.line()
+  ) else return false
+  if is_tall_matrix(before) {
+    corner_exponent(region, before) is not none
+  } else {
+    is_corner_exponent(region, before)
+  }
+}
+
+// The middle of the shortest matrix beside this one, which the taller ones are likely to span.
+fn shared_middle(region: Region, matrix: Piece) -> Int {
+  areas = region.pieces.filter(is_tall_matrix)
+    .map(piece => piece.area)
+    .filter(area => area.top < matrix.area.bottom and matrix.area.top < area.bottom)
+  shortest = areas.min_by(area => (area.bottom - area.top, area.left))
+    else panic("a matrix is beside itself")
+  (shortest.top + shortest.bottom) / 2
 }

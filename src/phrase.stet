@@ -1,6 +1,7 @@
 // Reads along a baseline whose scripts have been placed: pairs its brackets, and joins its terms.
 import ./baseline { Base }
 import ./formula { Form, Node, Row }
+import ./matrices
 import ./piece { Piece }
 import ./problem { Problem }
 import ./roots
@@ -56,7 +57,7 @@ fn is_boundary(left: Base, right: Base) -> Bool {
   left.piece.ends_term() and right.piece.starts_term()
 }
 
-fn are_two_numbers(left: Base, right: Base) -> Bool {
+pub fn are_two_numbers(left: Base, right: Base) -> Bool {
   left.piece.class() == :number and right.piece.class() == :number and left.scripts().is_empty()
 }
 
@@ -89,7 +90,13 @@ fn Nesting.close(edit self, take closer: Base) {
     and open.inside.any(base => base.piece.class() == :punctuation)
   if left != right and not is_interval { fail unmatched(closer.piece) }
 
-  form = Form.group(left, join(roots.apply_bare_signs(open.inside)), right)
+  inside = roots.apply_bare_signs(open.inside)
+  form = if is_interval {
+    Form.group(left, join(inside), right)
+  } else {
+    matrices.bracketed(opener, left, [inside])
+  }
+
   var area = opener.area.union(closer.piece.area)
   for base in open.inside { area = area.union(base.area()) }
   @add(Base { ..closer, piece: Piece(:part(form), opener.ink + closer.piece.ink, area) })

@@ -34,7 +34,7 @@ pub fn read_baseline(take pieces: List<Piece>) -> Baseline? {
 }
 
 // Turns each structure in the region, with all that it holds, into a single piece.
-fn gather(edit region: Region) {
+pub fn gather(edit region: Region) {
   // A structure is wider than those inside it, so the widest go first.
   frames = region.pieces.filter(piece => piece.kind is :dashes | :radical(_) | :tall_brackets(_))
   for frame in frames.sorted_by(piece => -piece.area.width()) {
@@ -45,6 +45,7 @@ fn gather(edit region: Region) {
 
   limits.read_all(edit region)
   roots.read_indexes(edit region)
+  matrices.settle_all(edit region)
 }
 
 fn read_frame(edit region: Region, frame: Piece) -> List<Piece> {

@@ -50,6 +50,10 @@ pub fn Region.remove_contents(edit self, frame: Piece, area: Area) -> List<Piece
   contents
 }
 
+pub fn Region.starting_at(self, line: Int, column: Int) -> Piece? {
+  @pieces.first_where(piece => piece.area.top == line and piece.area.left == column)
+}
+
 pub fn Region.has(self, wanted: Piece) -> Bool {
   @pieces.any(piece => piece.start() == wanted.start())
 }

@@ -1,6 +1,6 @@
 // Words a formula for reading aloud. A listener can't hear punctuation, so the words alone say
 // where each part begins and ends.
-import ./formula { Form, Node }
+import ./formula { Fence, Form, Node, Row }
 import ./vocabulary { Symbol }
 
 pub fn sentence(formula: [Node]) -> Text { "{say(formula)}." }
@@ -18,6 +18,7 @@ fn say_form(form: Form) -> Text {
     :operation(symbol, lower, upper) => say_operation(symbol, lower, upper)
     :group(left, inside, right) =>
       "open {left.spoken}{say_between(" ", inside)} close {right.spoken}"
+    :matrix(fence, rows) => say_matrix(fence, rows)
   }
 }
 
@@ -44,6 +45,12 @@ fn say_operation(sign: Symbol, lower: [Node], upper: [Node]) -> Text {
   }
 
   "{sign.spoken}{say_between(lead, lower)}{say_between(" up to ", upper)} of"
+}
+
+fn say_matrix(fence: Fence, rows: [List<Row>]) -> Text {
+  name = if fence is :uprights { "determinant" } else { "matrix" }
+  entries = rows.map(row => row.map(entry => say(entry)).join(", then ")).join("; next row, ")
+  "the {rows.size} by {rows[0].size} {name} with {entries}; end {name}"
 }
 
 // Says nothing at all for a part that wasn't typed.

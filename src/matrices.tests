@@ -1,0 +1,94 @@
+import ./helpers { markup, said }
+
+test "a matrix may stand on any of its lines" {
+  expect said("""
+    A = [ 1 -2 ] ( x )
+        [ 30 4 ] ( y )
+    """)
+    == "capital A equals the 2 by 2 matrix with 1, then minus 2; next row, 30, then 4; end matrix the 2 by 1 matrix with x; next row, y; end matrix"
+
+  expect said("""
+    |a b|
+    |c d| = 0
+    """)
+    == "the 2 by 2 determinant with a, then b; next row, c, then d; end determinant equals 0"
+}
+
+test "an entry may be a whole expression" {
+  expect said("""
+    ( cos(t)  -r sin(t) )
+    ( sin(t)   a - 2b   )
+    """)
+    == "the 2 by 2 matrix with cosine open bracket t close bracket, then minus r sine open bracket t close bracket; next row, sine open bracket t close bracket, then a minus 2 b; end matrix"
+
+  expect said("""
+    [  2    1 ]
+    [ x   - - ]
+    [       2 ]
+    [         ]
+    [ 0    y  ]
+    """)
+    == "the 2 by 2 matrix with x squared, then minus the fraction 1 over 2 end fraction; next row, 0, then y; end matrix"
+}
+
+test "one line is a matrix only if it's plainly not a product" {
+  expect said("(1 2)(a  b)(2 x)")
+    == "the 1 by 2 matrix with 1, then 2; end matrix the 1 by 2 matrix with a, then b; end matrix open bracket 2 x close bracket"
+}
+
+test "an exponent may touch the end of the top line, unless that's the baseline" {
+  expect said("""
+    [1]-1
+    [2]   = B
+    """)
+    == "the 2 by 1 matrix with 1; next row, 2; end matrix to the power minus 1 end power equals capital B"
+
+  expect said("""
+    B = [1]T
+        [2]
+    """)
+    == `1:8: "T" is raised, and could belong to the matrix at 1:5 or to the main baseline`
+}
+
+test "a script between two rows is reported, until a blank line parts them" {
+  expect said("""
+    [ a  ]
+    [  1 ]
+    [ b  ]
+    """)
+    == `2:4: "1" is raised, and could belong to "b" at 3:3 or to "a" at 1:3`
+
+  expect said("""
+    [ a  ]
+    [  1 ]
+    [    ]
+    [ b  ]
+    """)
+    == "the 2 by 1 matrix with a sub 1 end sub; next row, b; end matrix"
+}
+
+test "an uneven matrix is reported" {
+  expect said("""
+    [ 1 2 ]
+    [ 3   ]
+    """)
+    == "2:3: this row of the matrix has 1 entry, but the first has 2"
+
+  expect said("""
+    [ 1 2   ]
+    [   3 4 ]
+    """)
+    == "1:5: this entry doesn't line up with its column of the matrix"
+
+  expect said("""
+    |x|
+    |y|
+    """)
+    == "1:1: a determinant needs as many columns as rows"
+}
+
+test "a matrix's MathML" {
+  expect markup("[a]\n[b]")
+    == "<mrow><mo>[</mo><mtable><mtr><mtd><mi>a</mi></mtd></mtr>"
+      + "<mtr><mtd><mi>b</mi></mtd></mtr></mtable><mo>]</mo></mrow>"
+}

@@ -1,0 +1,87 @@
+// Between tall brackets there may be several baselines. This tells them from lines of scripts.
+import ./baseline { Baseline }
+import ./piece { Piece }
+
+// Returns the rows from top to bottom, with their scripts attached.
+pub fn find(take pieces: List<Piece>) -> List<Baseline> {
+  bands(pieces).flat_map(band => rows_in(band))
+}
+
+// Splits the pieces at blank lines, which no script crosses. Each band is in reading order.
+fn bands(take pieces: List<Piece>) -> List<List<Piece>> {
+  var found = List<List<Piece>>(), bottom = 0
+  for piece in pieces.sorted_by(each => each.area.top) {
+    if found.is_empty() or piece.area.top > bottom { found.push([]) }
+    bottom = max(bottom, piece.area.bottom)
+    found[found.size - 1].push(piece)
+  }
+
+  found.map(band => band.sorted_by(piece => piece.reading_order()))
+}
+
+// A base in one of the rows.
+data Owner { row: Int, base: Int, is_overhung: Bool }
+
+fn rows_in(band: [Piece]) -> List<Baseline> {
+  var rows = row_lines(band).map(line => Baseline(band, line))
+  for piece in band {
+    if rows.any(row => row.line == piece.line()) {
+      if rows.count(row => piece.area.has_line(row.line)) > 1 {
+        fail piece.problem(:rows_overlap(piece.name()))
+      }
+
+      continue
+    }
+
+    owners = owners_of(rows, piece)
+    owner = owners.first() else fail piece.as_stray()
+    first = rows[owner.row].bases[owner.base].piece
+    if owners.get(1) is some(rival) {
+      fail piece.as_ambiguous(first, rows[rival.row].bases[rival.base].piece.located())
+    }
+
+    if owner.is_overhung { fail piece.as_ambiguous(first, "a row of its own") }
+    rows[owner.row].attach(owner.base, piece)
+  }
+
+  rows
+}
+
+// A line is a row if it has any piece that can't be a script.
+fn row_lines(band: [Piece]) -> List<Int> {
+  var rows = List<Baseline>()
+  for piece in band {
+    if rows.any(row => row.line == piece.line()) { continue }
+    if owners_of(rows, piece) is [owner, ..] {
+      rows[owner.row].attach(owner.base, piece)
+    } else {
+      rows.insert(
+        rows.partition_point(row => row.line < piece.line()),
+        Baseline(band, piece.line()),
+      )
+    }
+  }
+
+  rows.map(row => row.line)
+}
+
+// The piece may be raised in the row below it, and lowered in the row above.
+fn owners_of(rows: [Baseline], piece: Piece) -> List<Owner> {
+  below = rows.partition_point(row => row.line < piece.line())
+  [below, below - 1].filter_map(row => owner_in(rows, row, piece))
+}
+
+fn owner_in(rows: [Baseline], row: Int, piece: Piece) -> Owner? {
+  baseline = try rows.get(row)
+  match baseline.place(piece) {
+    :script(base) => Owner { row, base, is_overhung: false }
+
+    // What starts straight above a sign is an entry of another row, and not a script.
+    :overhang(base) if not baseline.bases[base].scripts().is_empty() => Owner {
+      row,
+      base,
+      is_overhung: true,
+    }
+    else => none
+  }
+}
