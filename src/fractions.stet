@@ -1,5 +1,5 @@
 // Decides whether a run of dashes is a fraction bar or a minus sign.
-import ./geometry { Area }
+import ./geometry { Area, Position }
 import ./piece { Piece }
 import ./reader
 import ./region { Region, Side }
@@ -30,11 +30,38 @@ pub fn read_fraction(edit region: Region, dashes: Piece) -> Piece? {
   }
 
   if not is_bar(region, dashes) { return none }
+  if region.may_have_rows and dashes.ink.size == 1 and is_sign_in_matrix(region, dashes) {
+    return none
+  }
+
   above = region.stretch(dashes.area, :above)
   below = region.stretch(dashes.area, :below)
   numerator = reader.read_region(remove_part(edit region, dashes, above))
   denominator = reader.read_region(remove_part(edit region, dashes, below))
   Piece { ..dashes, kind: :part(:fraction(numerator, denominator)), area: above.union(below) }
+}
+
+// In a matrix, a minus sign also has material above and below it: the other rows.
+fn is_sign_in_matrix(region: Region, dash: Piece) -> Bool {
+  at = dash.start()
+  is_between_terms =
+    Side.all.all(side => region.piece_at(at.moved(down: side.step))?.starts_term() == true)
+  touching = region.piece_at(at.moved(right: 1))
+  if not is_between_terms or touching?.class() == :number { return true }
+
+  before = region.piece_at(at.moved(right: -1)) else region.piece_at(at.moved(right: -2))
+  after = touching else region.piece_at(at.moved(right: 2))
+  if after?.starts_term() == true and (touching is not none or before?.ends_term() == true) {
+    // A bar has to be as wide as its parts, so a wider neighbor settles it.
+    if Side.all.any(side => is_wider_than_dash(region, at.moved(down: side.step))) { return true }
+    fail dash.problem(:sign_or_bar)
+  }
+
+  false
+}
+
+fn is_wider_than_dash(region: Region, at: Position) -> Bool {
+  [-1, 1].any(step => region.has_material(Area(at.moved(right: step))))
 }
 
 fn remove_part(edit region: Region, bar: Piece, area: Area) -> List<Piece> {

@@ -1,6 +1,7 @@
 // Reads what's between a pair of tall brackets: a matrix, or else one bracketed expression.
 import ./baseline { Base }
 import ./formula { Fence, Form }
+import ./geometry { Position }
 import ./matrix_rows
 import ./phrase
 import ./piece { Piece }
@@ -8,7 +9,11 @@ import ./reader
 import ./region { Region }
 
 pub fn read_bracketed(edit region: Region, brackets: Piece, fence: Fence) -> Piece {
-  var inside = Region { pieces: region.remove_contents(brackets, brackets.area) }
+  var inside = Region {
+    pieces: region.remove_contents(brackets, brackets.area),
+    may_have_rows: true,
+  }
+
   reader.gather(edit inside)
   baselines = matrix_rows.find(inside.pieces)
   line = baselines.first()?.line else fail brackets.as_stray()
@@ -104,9 +109,10 @@ fn is_tall_matrix(piece: Piece) -> Bool { piece.kind is :part(:matrix(_, rows)) 
 
 // The start of a "T" or a "-1" that touches the end of the matrix's top line.
 fn corner_exponent(region: Region, matrix: Piece) -> Piece? {
-  first = try region.starting_at(matrix.area.top, matrix.area.right)
+  first = try region.piece_at(Position { line: matrix.area.top, column: matrix.area.right })
+  if first.line() != matrix.area.top { return none }
   term = if first.class() == :sign {
-    try region.starting_at(first.line(), first.area.right)
+    try region.piece_at(first.start().moved(right: 1))
   } else {
     first
   }

@@ -92,3 +92,38 @@ test "a matrix's MathML" {
     == "<mrow><mo>[</mo><mtable><mtr><mtd><mi>a</mi></mtd></mtr>"
       + "<mtr><mtd><mi>b</mi></mtd></mtr></mtable><mo>]</mo></mrow>"
 }
+
+test "a minus sign between two rows isn't a fraction bar" {
+  expect said("""
+    [ 1   x + y ]
+    [ -2  x - y ]
+    [ 3   x + z ]
+    """)
+    == "the 3 by 2 matrix with 1, then x plus y; next row, minus 2, then x minus y; next row, 3, then x plus z; end matrix"
+
+  expect said("""
+    [ 2a ]
+    [ -b ]
+    [ 3c ]
+    """)
+    == "the 3 by 1 matrix with 2 a; next row, minus b; next row, 3 c; end matrix"
+}
+
+test "a dash that could be a minus sign or a bar is reported" {
+  expect said("""
+    ( 1      )
+    ( -x + 1 )
+    ( 2      )
+    """)
+    == "2:3: this could be a minus sign in a matrix, or a fraction bar: put blank lines between the rows, or lengthen the bar"
+}
+
+test "a root leaves the rows above and below it alone" {
+  expect said("""
+    [  _ ]
+    [ √5 ]
+    [  3 ]
+    [  √7]
+    """)
+    == "the 3 by 1 matrix with the square root of 5 end root; next row, 3; next row, the square root of 7 end root; end matrix"
+}

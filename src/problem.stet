@@ -12,6 +12,7 @@ pub type Reason =
   | sticks_out(name: Text, frame: Text)
   | equal_bars(other: Text)
   | not_a_bar
+  | sign_or_bar
   | empty_root
   | index_or_factor(root: Text)
   | unmatched(Text)
@@ -32,6 +33,8 @@ pub fn Problem.message(self) -> Text {
     :sticks_out(name, frame) => "{name} sticks out of {frame}"
     :equal_bars(other) => "this bar is as long as {other}: make the main one longer"
     :not_a_bar => "these dashes need something both above and below them to be a fraction bar"
+    :sign_or_bar => "this could be a minus sign in a matrix, or a fraction bar: "
+      + "put blank lines between the rows, or lengthen the bar"
     :empty_root => "this root sign has no term under it"
     :index_or_factor(root) => "this could be a factor, or the index of {root}: move it left or up"
     :unmatched(name) => "{name} has no matching bracket on its baseline"

@@ -1,8 +1,11 @@
 // A part of the page that's read as one expression: a whole formula, a numerator and so on.
-import ./geometry { Area }
+import ./geometry { Area, Position }
 import ./piece { Piece }
 
-pub data Region { pieces: List<Piece> }
+pub data Region {
+  pieces: List<Piece>,
+  may_have_rows: Bool = false,  // If so, what's straight above a piece may be another entry.
+}
 
 pub table Side | step: Int {
   above        | -1
@@ -50,8 +53,8 @@ pub fn Region.remove_contents(edit self, frame: Piece, area: Area) -> List<Piece
   contents
 }
 
-pub fn Region.starting_at(self, line: Int, column: Int) -> Piece? {
-  @pieces.first_where(piece => piece.area.top == line and piece.area.left == column)
+pub fn Region.piece_at(self, position: Position) -> Piece? {
+  @pieces.first_where(piece => piece.area.meets(Area(position)))
 }
 
 pub fn Region.has(self, wanted: Piece) -> Bool {

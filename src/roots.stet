@@ -10,7 +10,8 @@ import ./region { Region }
 // Takes what's under the roof out of the region, and returns the root.
 pub fn read_roofed(edit region: Region, sign: Piece, roof: Area) -> Piece {
   // A subscript or a denominator may hang below the foot of the sign.
-  under = roof.union(region.stretch(roof.on_line(sign.start().line), :below))
+  floor = roof.on_line(sign.start().line)
+  under = roof.union(if region.may_have_rows { floor } else { region.stretch(floor, :below) })
   inside =
     reader.read_baseline(region.remove_contents(sign, under)) else fail sign.problem(:empty_root)
   area = sign.area.union(under)
@@ -20,7 +21,8 @@ pub fn read_roofed(edit region: Region, sign: Piece, roof: Area) -> Piece {
 pub fn read_indexes(edit region: Region) {
   roots = region.pieces.filter(piece => piece.kind is :root_sign([]) | :part(:root([], _)))
   for root in roots {
-    if not region.has(root) { continue }
+    // In a matrix, what's above a sign with no roof is the previous row.
+    if not region.has(root) or (region.may_have_rows and root.kind is :root_sign(_)) { continue }
     pieces = remove_index(edit region, root)
     if pieces.is_empty() { continue }
 
