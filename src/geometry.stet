@@ -17,6 +17,7 @@ pub fn Area.new(start: Position, width: Int = 1) -> Area {
 }
 
 pub fn Area.width(self) -> Int { @right - @left }
+pub fn Area.middle_line(self) -> Int { (@top + @bottom) / 2 }
 pub fn Area.has_line(self, line: Int) -> Bool { @top <= line < @bottom }
 
 pub fn Area.meets(self, other: Area) -> Bool {

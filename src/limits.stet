@@ -6,10 +6,12 @@ import ./neighbors
 import ./piece { Piece }
 import ./reader
 import ./region { Region, Side }
+import ./roots
 
 pub fn read_all(edit region: Region) {
   signs = region.pieces.filter(piece => piece.awaits_limits())
-  for sign in signs.sorted_by(piece => piece.reading_order()) {
+  for typed in signs.sorted_by(piece => piece.reading_order()) {
+    sign = Piece { ..typed, head: typed.area.on_line(line_of(region, typed)) }
     :part(:symbol(symbol)) = sign.kind else panic("only a symbol awaits limits")
     upper = remove_limit(edit region, sign, :above)
     lower = remove_limit(edit region, sign, :below)
@@ -19,10 +21,29 @@ pub fn read_all(edit region: Region) {
   }
 }
 
+// A drawn integral has room for limits beside its two ends, so those lines aren't its baseline.
+fn body(sign: Piece) -> Area {
+  area = sign.area
+  has_ends = sign.class() == :integral and area.bottom - area.top >= 3
+  if has_ends { Area { ..area, top: area.top + 1, bottom: area.bottom - 1 } } else { area }
+}
+
+// A sign that's several lines tall stands on the line of the term after it.
+fn line_of(region: Region, sign: Piece) -> Int {
+  lines = body(sign)
+  if lines.bottom - lines.top == 1 { return lines.top }
+  beside =
+    region.pieces.filter(piece => piece.area.left >= lines.right and lines.has_line(piece.line()))
+  beside.min_by(piece => piece.reading_order())?.line() else sign.line()
+}
+
 // Where a limit usually has some of its characters.
 fn limit_zone(sign: Piece, side: Side) -> Area {
-  line = if side is :above { sign.area.top - 1 } else { sign.area.bottom }
-  Area { ..sign.area.on_line(line), right: sign.area.right + 1 }
+  right = sign.area.right + if body(sign) == sign.area { 1 } else { 2 }
+  match side {
+    :above => Area { ..sign.area, top: sign.area.top - 1, bottom: body(sign).top, right }
+    :below => Area { ..sign.area, top: body(sign).bottom, bottom: sign.area.bottom + 1, right }
+  }
 }
 
 // A limit at a corner stands a line further out if its own script comes between.
@@ -30,14 +51,14 @@ fn limit_start(region: Region, sign: Piece, side: Side) -> Area {
   zone = limit_zone(sign, side)
   script = Area { ..zone, left: zone.right, right: zone.right + 1 }
   if region.has_material(zone) or not region.has_material(script) { return zone }
-  zone.on_line(zone.top + side.step)
+  Area { ..zone, top: zone.top + side.step, bottom: zone.bottom + side.step }
 }
 
 fn remove_limit(edit region: Region, sign: Piece, side: Side) -> List<Piece> {
   start = limit_start(region, sign, side)
   limit = neighbors.remove_cluster(edit region, start, piece => match side {
-    :above => piece.area.bottom <= sign.area.top
-    :below => piece.area.top >= sign.area.bottom
+    :above => piece.area.bottom <= body(sign).top
+    :below => piece.area.top >= body(sign).bottom
   })
 
   if limit.is_empty() { return limit }
@@ -59,8 +80,12 @@ fn remove_limit(edit region: Region, sign: Piece, side: Side) -> List<Piece> {
 
 fn refuse_if_shared(region: Region, limit: [Piece], sign: Piece, side: Side) {
   for other in region.pieces {
-    if not other.awaits_limits() or other.start() == sign.start() { continue }
-    if limit.first_where(piece => piece.area.meets(limit_zone(other, side))) is some(piece) {
+    if not (other.awaits_limits() or roots.awaits_index(other)) or other.start() == sign.start() {
+      continue
+    }
+
+    zone = if other.awaits_limits() { limit_zone(other, side) } else { roots.crook(other) }
+    if limit.first_where(piece => piece.area.meets(zone)) is some(piece) {
       fail piece.as_ambiguous(sign, other.located())
     }
   }

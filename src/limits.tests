@@ -89,3 +89,11 @@ test "an integral's limits go beside it in the book, and the others' above and b
   expect markup("b\n∫\na") == "<msubsup><mo>∫</mo><mi>a</mi><mi>b</mi></msubsup>"
   expect markup("b\n∑\na") == "<munderover><mo>∑</mo><mi>a</mi><mi>b</mi></munderover>"
 }
+
+test "a limit that could be a root's index is reported" {
+  expect said("""
+     3
+    ∫√x dx
+    """)
+    == `1:2: "3" is raised, and could belong to "∫" at 2:1 or to the root at 2:2`
+}

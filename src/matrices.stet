@@ -138,5 +138,5 @@ fn shared_middle(region: Region, matrix: Piece) -> Int {
     .filter(area => area.top < matrix.area.bottom and matrix.area.top < area.bottom)
   shortest = areas.min_by(area => (area.bottom - area.top, area.left))
     else panic("a matrix is beside itself")
-  (shortest.top + shortest.bottom) / 2
+  shortest.middle_line()
 }

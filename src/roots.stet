@@ -18,8 +18,16 @@ pub fn read_roofed(edit region: Region, sign: Piece, roof: Area) -> Piece {
   Piece { ..sign, kind: :part(:root([], inside.row())), area, head: area.on_line(inside.line) }
 }
 
+pub fn awaits_index(piece: Piece) -> Bool { piece.kind is :root_sign([]) | :part(:root([], _)) }
+
+// Where a root's index can be, once all that's under its roof has been taken away.
+pub fn crook(root: Piece) -> Area {
+  foot = root.start().line
+  Area { ..root.area, top: min(root.area.top, foot - 1), bottom: foot }
+}
+
 pub fn read_indexes(edit region: Region) {
-  roots = region.pieces.filter(piece => piece.kind is :root_sign([]) | :part(:root([], _)))
+  roots = region.pieces.filter(awaits_index)
   for root in roots {
     // In a matrix, what's above a sign with no roof is the previous row.
     if not region.has(root) or (region.may_have_rows and root.kind is :root_sign(_)) { continue }
@@ -38,14 +46,12 @@ pub fn read_indexes(edit region: Region) {
 }
 
 fn remove_index(edit region: Region, root: Piece) -> List<Piece> {
-  foot = root.start()
-  crook = Area { ..root.area, top: min(root.area.top, foot.line - 1), bottom: foot.line }
-
   // An index may also end just left of the sign, unless that puts it on the baseline.
-  corner = Area(foot.moved(down: -1, right: -1))
+  corner = Area(root.start().moved(down: -1, right: -1))
   last = region.pieces.first_where(
     piece => piece.class() is some(:number | :letter)
-      and (piece.area.meets(crook) or (piece.area.meets(corner) and piece.line() < root.line()))
+      and (piece.area.meets(crook(root))
+        or (piece.area.meets(corner) and piece.line() < root.line()))
   )?.area else return []
 
   index = neighbors.remove_cluster(

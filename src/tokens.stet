@@ -1,5 +1,6 @@
 // Joins the characters on each line into numbers, names, signs and runs of dashes.
 import unicode
+import ./drawn_signs
 import ./formula { Fence, Node, Row }
 import ./geometry { Area, Position }
 import ./piece { Kind, Piece }
@@ -28,6 +29,7 @@ data Token { kind: Kind, width: Int }
 pub fn tokenize(take sheet: Sheet) -> List<Piece> {
   var pieces = lift_quotations(edit sheet)
   pieces.append(radicals.lift(edit sheet))
+  pieces.append(drawn_signs.lift(edit sheet))
   pieces.append(tall_brackets.lift(edit sheet))
   pieces + read_lines(sheet)
 }

@@ -1,0 +1,66 @@
+import ./helpers { said }
+
+test "an integral may be drawn" {
+  expect said("""
+     b
+     /
+     | x dx
+     /
+     a
+    """)
+    == "the integral from a up to b of x d x"
+
+  expect said("""
+       1
+      /  2
+     |  x dx
+    /
+    0
+    """)
+    == "the integral from 0 up to 1 of x squared d x"
+
+  expect said("""
+    ⌠
+    ⎮ y dx
+    ⌡
+    """)
+    == "the integral of y d x"
+}
+
+test "a drawn integral may have its limits beside its ends" {
+  expect said("""
+     /b
+     |  x dx
+     /a
+    """)
+    == "the integral from a up to b of x d x"
+
+  expect said("""
+          / 2
+    y =  |    x dx
+        / 1
+    """)
+    == "y equals the integral from 1 up to 2 of x d x"
+}
+
+test "a sigma may be drawn" {
+  expect said(`
+     n
+    ___
+    \    2
+    /__ k
+    k=1
+    `)
+    == "the sum from k equals 1 up to n of k squared"
+
+  expect said(`
+         oo
+        ====
+        \     1
+    S =  >    -
+        /     k
+        ====
+        k = 1
+    `)
+    == "capital S equals the sum from k equals 1 up to infinity of the fraction 1 over k end fraction"
+}
