@@ -62,13 +62,13 @@ pub fn Baseline.place(self, piece: Piece) -> Placement {
 
   // A script starts at its owner's corner, and may have single spaces inside it.
   base = @bases[owner]
-  previous = if piece.line() < @line { base.raised.last() } else { base.lowered.last() }
-  gap = area.left - (previous?.area.right else base.piece.area.right)
+  script = if piece.line() < @line { base.raised[..] } else { base.lowered[..] }
+  gap = area.left - base.piece.area_with(script).right
   if not passed.is_empty() {
     return if gap <= 0 { :overhang(owner) } else { :stray }
   }
 
-  if gap <= 0 or (gap == 1 and previous is not none) { return :script(owner) }
+  if gap <= 0 or (gap == 1 and not script.is_empty()) { return :script(owner) }
 
   is_between_terms = @bases.get(owner + 1)?.piece.starts_term() == true
   if is_between_terms { :contested(owner, owner + 1) } else { :stray }

@@ -96,3 +96,13 @@ test "a script with no owner is reported" {
     """)
     == `1:2: "2" is off the baseline, and belongs to no part of the formula`
 }
+
+test "a script reaches as far as its longest line" {
+  expect said("""
+    x
+      3 + 1
+     y
+      2 - 45 + 1
+    """)
+    == "x sub y sub 2 minus 45 plus 1 end sub to the power 3 plus 1 end power end sub"
+}

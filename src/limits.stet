@@ -63,19 +63,25 @@ fn remove_limit(edit region: Region, sign: Piece, side: Side) -> List<Piece> {
 
   if limit.is_empty() { return limit }
 
+  refuse_if_script(limit, sign)
   refuse_if_shared(region, limit, sign, side)
   for index, piece in limit {
     if piece.awaits_limits() or is_dangling(limit, index) { fail piece.as_stray() }
     if not is_needed(limit, index) { neighbors.refuse_if_contested(region, piece, sign) }
   }
 
-  // What looks like the start of a limit may have the sign, limits and all, as its script.
-  first = limit[0]
-  if first.area.right <= sign.area.left and not first.area.is_within_a_line_of(sign.area) {
-    fail sign.as_ambiguous(first, "the main baseline")
-  }
-
   limit
+}
+
+// If a limit's baseline is some way off and has nothing in line with the sign, it may be an outer
+// baseline, which has the sign and its true limit in a script.
+fn refuse_if_script(limit: [Piece], sign: Piece) {
+  last = limit.last_where(
+    piece => piece.line() == limit[0].line() and piece.area.left <= sign.area.right
+  ) else return
+  if last.area.right <= sign.area.left and not last.head.is_within_a_line_of(sign.area) {
+    fail sign.as_ambiguous(last, "the main baseline")
+  }
 }
 
 fn refuse_if_shared(region: Region, limit: [Piece], sign: Piece, side: Side) {

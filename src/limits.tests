@@ -97,3 +97,13 @@ test "a limit that could be a root's index is reported" {
     """)
     == `1:2: "3" is raised, and could belong to "∫" at 2:1 or to the root at 2:2`
 }
+
+test "a limit doesn't swallow the baseline that its sign hangs from" {
+  expect said("""
+    3
+    ∑ y + x
+    1      n
+           ∑ k
+    """)
+    == `4:8: "∑" is lowered, and could belong to "x" at 2:7 or to the main baseline`
+}

@@ -1,7 +1,7 @@
 // Reads what's between a pair of tall brackets: a matrix, or else one bracketed expression.
 import ./baseline { Base }
 import ./formula { Fence, Form }
-import ./geometry { Position }
+import ./geometry { Area, Position }
 import ./matrix_rows
 import ./phrase
 import ./piece { Piece }
@@ -96,7 +96,7 @@ pub fn settle_all(edit region: Region) {
     beside = region.pieces
       .filter(piece => matrix.area.has_line(piece.line()) and not is_tall_matrix(piece))
       .filter(piece => not is_corner_exponent(region, piece))
-    line = beside.min_by(piece => piece.reading_order())?.line() else shared_middle(region, matrix)
+    line = neighbors_line(beside, matrix.area) else shared_middle(region, matrix)
     if exponent is some(raised) and raised.line() == line {
       fail raised.as_ambiguous(matrix, "the main baseline")
     }
@@ -105,7 +105,35 @@ pub fn settle_all(edit region: Region) {
   }
 }
 
-fn is_tall_matrix(piece: Piece) -> Bool { piece.kind is :part(:matrix(_, rows)) and rows.size > 1 }
+// An operator next to the matrix is on its line. A term next to it may be another's script, but the
+// leftmost term can't be.
+fn neighbors_line(beside: [Piece], matrix: Area) -> Int? {
+  var operators = List<(Int, Int)>()  // Each one's distance and line.
+  before = beside.filter(piece => piece.area.right <= matrix.left).max_by(piece => piece.area.right)
+  if before is some(left) and not left.ends_term() {
+    operators.push((matrix.left - left.area.right, left.line()))
+  }
+
+  after = beside.filter(piece => piece.area.left >= matrix.right).min_by(piece => piece.area.left)
+  if after is some(right) and right.area.left > matrix.right and not right.starts_term() {
+    operators.push((right.area.left - matrix.right, right.line()))
+  }
+
+  if operators.min() is some((_, line)) { return line }
+  beside.min_by(piece => piece.reading_order())?.line()
+}
+
+fn is_tall_matrix(piece: Piece) -> Bool { piece.kind is :part(form) and has_no_baseline(form) }
+
+// A root or brackets around nothing but matrices have no baseline either.
+fn has_no_baseline(form: Form) -> Bool {
+  match form {
+    :matrix(_, rows) => rows.size > 1
+    :root(_, row) | :group(_, row, _) | :scripted(row, _, _) =>
+      not row.is_empty() and row.all(node => has_no_baseline(node.form))
+    else => false
+  }
+}
 
 // The start of a "T" or a "-1" that touches the end of the matrix's top line.
 fn corner_exponent(region: Region, matrix: Piece) -> Piece? {
@@ -135,7 +163,7 @@ fn is_corner_exponent(region: Region, piece: Piece) -> Bool {
 fn shared_middle(region: Region, matrix: Piece) -> Int {
   areas = region.pieces.filter(is_tall_matrix)
     .map(piece => piece.area)
-    .filter(area => area.top < matrix.area.bottom and matrix.area.top < area.bottom)
+    .filter(area => matrix.area.has_line(area.middle_line()))
   shortest = areas.min_by(area => (area.bottom - area.top, area.left))
     else panic("a matrix is beside itself")
   shortest.middle_line()

@@ -127,3 +127,24 @@ test "a root leaves the rows above and below it alone" {
     """)
     == "the 3 by 1 matrix with the square root of 5 end root; next row, 3; next row, the square root of 7 end root; end matrix"
 }
+
+test "a root around a matrix may stand on any of its lines too" {
+  expect said(`
+        _____
+       /|a b| = 1
+     \/ |c d|
+    `)
+    == "the square root of the 2 by 2 determinant with a, then b; next row, c, then d; end determinant end root equals 1"
+}
+
+test "a matrix in a subscript doesn't take another matrix's line" {
+  expect said("""
+    (1)
+    (2) + x
+    (3)    (a)
+           (b)
+           (c)
+           (d)
+    """)
+    == "the 3 by 1 matrix with 1; next row, 2; next row, 3; end matrix plus x sub the 4 by 1 matrix with a; next row, b; next row, c; next row, d; end matrix end sub"
+}

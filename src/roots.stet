@@ -57,13 +57,14 @@ fn remove_index(edit region: Region, root: Piece) -> List<Piece> {
   index = neighbors.remove_cluster(
     edit region,
     last,
-    piece => piece.area.bottom <= last.bottom and piece.area.right <= root.area.right,
+    piece => piece.area == piece.area.on_line(last.top) and piece.area.right <= root.area.right,
   )
   if last.top >= root.line() {
     fail index[index.size - 1].problem(:index_or_factor(root.located()))
   }
 
   for piece in index { neighbors.refuse_if_contested(region, piece, root) }
+  if not index[0].starts_term() { fail index[0].as_stray() }
   index
 }
 

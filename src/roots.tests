@@ -110,3 +110,12 @@ test "an index that could be something else is reported" {
     `)
     == "3:1: this could be a factor, or the index of the root at 4:1: move it left or up"
 }
+
+test "an index in a subscript doesn't take the base with it" {
+  expect said(`
+    x
+     n __
+     \/ 2
+    `)
+    == "x sub the root with index n of 2 end root end sub"
+}

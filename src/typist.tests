@@ -1,0 +1,170 @@
+// Makes up formulas and types them out as README.md describes. It shares no code with the reader.
+//
+// An outline is a formula's structure in MathML's terms, such as "mfrac< 1 ; msup< x ; 2 > >".
+import random { Rng }
+
+// Characters by their line and column. The baseline is line 0.
+pub data Typed {
+  cells: Map<(Int, Int), Char> = Map(),
+  outline: Text = "",
+  may_be_ambiguous: Bool = false,
+}
+
+pub fn outline_of(tag: Str, parts: [Str]) -> Text { "{tag}< {parts.join(" ; ")} >" }
+
+pub fn Typed.page(self) -> Text {
+  var lines = List.filled(@bottom() - @top() + 1, List.filled(@width(), Char(32)))
+  top = @top()
+  for (line, column), glyph in @cells { lines[line - top][column] = glyph }
+  lines.map(line => line.map(glyph => "{glyph}").join("")).join("\n")
+}
+
+fn Typed.top(self) -> Int { @cells.keys().map(at => at.0).min() else 0 }
+fn Typed.bottom(self) -> Int { @cells.keys().map(at => at.0).max() else 0 }
+fn Typed.width(self) -> Int { @cells.keys().map(at => at.1 + 1).max() else 0 }
+
+fn Typed.put(edit self, part: Typed, down: Int, right: Int) {
+  for (line, column), glyph in part.cells { @cells[(line + down, column + right)] = glyph }
+  if part.may_be_ambiguous { @may_be_ambiguous = true }
+}
+
+fn Typed.put_above(edit self, part: Typed, line: Int, right: Int) {
+  @put(part, line - 1 - part.bottom(), right)
+}
+
+fn Typed.put_below(edit self, part: Typed, line: Int, right: Int) {
+  @put(part, line + 1 - part.top(), right)
+}
+
+fn plain(text: Str) -> Typed {
+  var typed = Typed { outline: text.replace("-", "−") }
+  for column, glyph in text.char_list() { typed.cells[(0, column)] = glyph }
+  typed
+}
+
+fn one_of(edit rng: Rng, choices: Str) -> Typed {
+  words = choices.words().list()
+  plain(words[rng.below(words.size)])
+}
+
+fn Typed.then(edit self, space: Int, next: Typed) {
+  @put(next, 0, @width() + space)
+  @outline += " {next.outline}"
+}
+
+pub fn expression(edit rng: Rng, depth: Int) -> Typed {
+  var typed = term(edit rng, depth)
+  for _ in 0..rng.below(3) {
+    typed.then(1, one_of(edit rng, "+ - ="))
+    typed.then(1, term(edit rng, depth))
+  }
+
+  typed
+}
+
+fn term(edit rng: Rng, depth: Int) -> Typed {
+  match if depth == 0 { 0 } else { rng.below(9) } {
+    1 => fraction(expression(edit rng, depth - 1), expression(edit rng, depth - 1))
+    2 => scripted(edit rng, one_of(edit rng, "x y 7"), depth - 1)
+    3 => scripted(edit rng, bracketed(expression(edit rng, depth - 1)), depth - 1)
+    4 => root(edit rng, expression(edit rng, depth - 1))
+    5 => series(edit rng, depth - 1)
+    6 => matrix(edit rng, depth - 1)
+    7 => product(edit rng, depth - 1)
+    else => one_of(edit rng, "a b x 1 2 3 45 6.5")
+  }
+}
+
+fn product(edit rng: Rng, depth: Int) -> Typed {
+  var typed = scripted(edit rng, plain("a"), depth)
+  typed.then(0, scripted(edit rng, plain("b"), depth))
+  typed
+}
+
+fn fraction(numerator: Typed, denominator: Typed) -> Typed {
+  width = max(numerator.width(), denominator.width()) + 2
+  var typed = plain("-".repeat(width))
+  typed.put_above(numerator, 0, (width - numerator.width()) / 2)
+  typed.put_below(denominator, 0, (width - denominator.width()) / 2)
+  Typed { ..typed, outline: outline_of("mfrac", [numerator.outline, denominator.outline]) }
+}
+
+fn scripted(edit rng: Rng, base: Typed, depth: Int) -> Typed {
+  tag: Str = ["", "msub", "msup", "msubsup"][rng.below(4)]
+  if tag.is_empty() { return base }
+  var typed = copy base, parts: List<Text> = [base.outline]
+  if tag.contains("sub") {
+    subscript = expression(edit rng, depth)
+    typed.put_below(subscript, base.bottom(), base.width())
+    parts.push(subscript.outline)
+  }
+
+  if tag.contains("sup") {
+    exponent = expression(edit rng, depth)
+    typed.put_above(exponent, base.top(), base.width())
+    parts.push(exponent.outline)
+  }
+
+  if parts[1..].any(script => script.contains("∑") or script.contains("mroot")) {
+    typed.may_be_ambiguous = true
+  }
+
+  Typed { ..typed, outline: outline_of(tag, parts.map(part => part[..])) }
+}
+
+fn bracketed(inside: Typed) -> Typed {
+  var typed = Typed { outline: "( {inside.outline} )" }
+  typed.put(inside, 0, 2)
+  end = inside.width() + 3
+  for line in inside.top()..=inside.bottom() {
+    typed.cells[(line, 0)] = '('
+    typed.cells[(line, end)] = ')'
+  }
+
+  typed
+}
+
+fn root(edit rng: Rng, inside: Typed) -> Typed {
+  (top, bottom) = (inside.top(), inside.bottom())
+  height = bottom - top + 1
+  var typed = Typed { outline: outline_of("msqrt", [inside.outline]) }
+  typed.cells[(bottom, 0)] = '\\'
+  for step in 0..height { typed.cells[(bottom - step, 1 + step)] = '/' }
+  typed.put(plain("_".repeat(inside.width() + 1)), top - 1, height + 1)
+  typed.put(inside, 0, height + 2)
+  if rng.chance(0.3) {
+    typed.cells[(-1, bottom)] = 'n'
+    typed.outline = outline_of("mroot", [inside.outline, "n"])
+  }
+
+  typed
+}
+
+fn series(edit rng: Rng, depth: Int) -> Typed {
+  (lower, upper) = (expression(edit rng, 0), expression(edit rng, 0))
+  width = max(lower.width(), upper.width())
+  var typed = Typed { outline: outline_of("munderover", ["∑", lower.outline, upper.outline]) }
+  typed.put(plain("∑"), 0, (width - 1) / 2)
+  typed.put_above(upper, 0, (width - upper.width()) / 2)
+  typed.put_below(lower, 0, (width - lower.width()) / 2)
+  typed.then(1, term(edit rng, depth))
+  typed
+}
+
+fn matrix(edit rng: Rng, depth: Int) -> Typed {
+  columns = 1 + rng.below(2)
+  rows =
+    List.filled_by(2 + rng.below(2), _ => List.filled_by(columns, _ => expression(edit rng, depth)))
+  width = rows.flatten().map(entry => entry.width()).max() else 0
+  var typed = Typed {}, last_line = -2
+  for entries in rows {
+    var row = Typed {}
+    for column, entry in entries { row.put(entry, 0, column * (width + 2)) }
+    typed.put_below(row, last_line, 0)
+    last_line = typed.bottom() + 1
+  }
+
+  outlines =
+    rows.map(entries => "mtr< {entries.map(entry => "mtd< {entry.outline} >").join(" ; ")} >")
+  bracketed(Typed { ..typed, outline: "mtable< {outlines.join(" ; ")} >" })
+}
