@@ -96,6 +96,7 @@ pub fn settle_all(edit region: Region) {
     beside = region.pieces
       .filter(piece => matrix.area.has_line(piece.line()) and not is_tall_matrix(piece))
       .filter(piece => not is_corner_exponent(region, piece))
+      .sorted_by(piece => piece.reading_order())
     line = neighbors_line(beside, matrix.area) else shared_middle(region, matrix)
     if exponent is some(raised) and raised.line() == line {
       fail raised.as_ambiguous(matrix, "the main baseline")
@@ -109,18 +110,18 @@ pub fn settle_all(edit region: Region) {
 // leftmost term can't be.
 fn neighbors_line(beside: [Piece], matrix: Area) -> Int? {
   var operators = List<(Int, Int)>()  // Each one's distance and line.
-  before = beside.filter(piece => piece.area.right <= matrix.left).max_by(piece => piece.area.right)
+  before = beside.last_where(piece => piece.area.right <= matrix.left)
   if before is some(left) and not left.ends_term() {
     operators.push((matrix.left - left.area.right, left.line()))
   }
 
-  after = beside.filter(piece => piece.area.left >= matrix.right).min_by(piece => piece.area.left)
+  after = beside.first_where(piece => piece.area.left >= matrix.right)
   if after is some(right) and right.area.left > matrix.right and not right.starts_term() {
     operators.push((right.area.left - matrix.right, right.line()))
   }
 
   if operators.min() is some((_, line)) { return line }
-  beside.min_by(piece => piece.reading_order())?.line()
+  beside.first()?.line()
 }
 
 fn is_tall_matrix(piece: Piece) -> Bool { piece.kind is :part(form) and has_no_baseline(form) }

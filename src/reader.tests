@@ -1,6 +1,10 @@
 import random
-import ./helpers { markup }
+import ./helpers { markup, said }
+import ./listener { outline_of_sentence }
+import ./mathml
 import ./mathml_outline { outline_of_markup }
+import ./sheet { split }
+import ./speech
 import ./typist { Typed }
 
 // Several for each seed, so that a run sees a few thousand.
@@ -9,7 +13,7 @@ fn samples(seed: Int) -> List<Typed> {
   List.filled_by(12, index => typist.expression(edit rng, 1 + index % 3))
 }
 
-test "a formula's MathML has the structure that was typed" (seed: Int) {
+test "a formula's MathML and its sentence both have the structure that was typed" (seed: Int) {
   for typed in samples(seed) {
     written = markup(typed.page()) catch problem {
       // A limit or an index inside a script may touch the script's base, which gives it two
@@ -19,5 +23,43 @@ test "a formula's MathML has the structure that was typed" (seed: Int) {
     }
 
     expect outline_of_markup(written) == typed.outline
+    expect outline_of_sentence(said(typed.page())) == typed.outline
   }
+}
+
+const slips = `-_/\|()[]{}√∑∫∛"<&.,x1oCP    `
+
+// The reader panics if it loses or repeats a symbol, and so does the outline on bad MathML.
+test "a mistyped formula is either read in full, or reported at a typed character" (seed: Int) {
+  var rng = random.new(seed)
+  for typed in samples(seed) {
+    var page = typed.page().char_list()
+    for _ in 0..=rng.below(4) {
+      page[rng.below(page.size)] = rng.choice(slips.char_list()) else panic("there are slips")
+    }
+
+    for damaged in split(page.map(glyph => "{glyph}").join("")) { expect_sound_reading(damaged) }
+  }
+}
+
+test "so is a jumble of characters" (seed: Int) {
+  var rng = random.new(seed)
+  for _ in 0..100 {
+    few = rng.sample(slips.char_list(), 4) + [' ', 'x']
+    width = 1 + rng.below(6)
+    lines = List.filled_by(
+      1 + rng.below(4),
+      _ => List.filled_by(width, _ => "{few[rng.below(few.size)]}").join(""),
+    )
+    for jumble in split(lines.join("\n")) { expect_sound_reading(jumble) }
+  }
+}
+
+fn expect_sound_reading(typed: Sheet) {
+  formula = read_formula(typed) catch problem {
+    expect typed.glyphs.has(problem.at)
+    return
+  }
+
+  expect outline_of_markup(mathml.write(formula, speech.sentence(formula))).starts_with("math<")
 }

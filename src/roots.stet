@@ -45,24 +45,21 @@ pub fn read_indexes(edit region: Region) {
   }
 }
 
-fn remove_index(edit region: Region, root: Piece) -> List<Piece> {
-  // An index may also end just left of the sign, unless that puts it on the baseline.
+// An index may also end just left of the sign, unless that puts it on the baseline.
+fn can_end_index(piece: Piece, root: Piece) -> Bool {
   corner = Area(root.start().moved(down: -1, right: -1))
-  last = region.pieces.first_where(
-    piece => piece.class() is some(:number | :letter)
-      and (piece.area.meets(crook(root))
-        or (piece.area.meets(corner) and piece.line() < root.line()))
-  )?.area else return []
+  is_at_corner = piece.area.meets(corner) and piece.line() < root.line()
+  (is_at_corner or piece.area.meets(crook(root))) and piece.class() is some(:number | :letter)
+}
 
-  index = neighbors.remove_cluster(
-    edit region,
-    last,
-    piece => piece.area == piece.area.on_line(last.top) and piece.area.right <= root.area.right,
-  )
-  if last.top >= root.line() {
-    fail index[index.size - 1].problem(:index_or_factor(root.located()))
-  }
+// An index is one line tall.
+fn remove_index(edit region: Region, root: Piece) -> List<Piece> {
+  last = region.pieces.first_where(piece => can_end_index(piece, root)) else return []
+  if last.line() >= root.line() { fail last.problem(:index_or_factor(root.located())) }
 
+  room = Area { ..last.head, left: 0, right: root.area.right }
+  if not room.holds(last.area) { fail last.problem(:sticks_out(last.name(), root.located())) }
+  index = neighbors.remove_cluster(edit region, last.area, piece => room.holds(piece.area))
   for piece in index { neighbors.refuse_if_contested(region, piece, root) }
   if not index[0].starts_term() { fail index[0].as_stray() }
   index

@@ -119,3 +119,11 @@ test "an index in a subscript doesn't take the base with it" {
     `)
     == "x sub the root with index n of 2 end root end sub"
 }
+
+test "an index that runs past its sign is reported" {
+  expect said("""
+    11
+    √x
+    """)
+    == `1:1: "11" sticks out of the root at 2:1`
+}
