@@ -13,7 +13,8 @@ pub type Form =
   | scripted(base: Row, subscript: Row, exponent: Row)
   | fraction(numerator: Row, denominator: Row)
   | root(index: Row, radicand: Row)
-  | operation(Symbol, lower: Row, upper: Row)  // a sum or the like, and its limits
+  | operation(Symbol, lower: Row, upper: Row)   // a sum or the like, and its limits
+  | selection(Symbol, total: Row, chosen: Row)  // a count of combinations or permutations
   | group(Fence, Row, Fence)
   | matrix(Fence, rows: List<List<Row>>)
 
@@ -40,10 +41,8 @@ pub fn Form.rows(self) -> List<[Node]> {
   match self {
     :symbol(_) => []
     :scripted(base, subscript, exponent) => [base, subscript, exponent]
-    :fraction(first, second) | :root(first, second) | :operation(_, first, second) => [
-      first,
-      second,
-    ]
+    :fraction(first, second) | :root(first, second) => [first, second]
+    :operation(_, first, second) | :selection(_, first, second) => [first, second]
     :group(_, inside, _) => [inside]
     :matrix(_, rows) => rows.flat_map(entries => entries.map(entry => entry[..]))
   }
@@ -52,7 +51,7 @@ pub fn Form.rows(self) -> List<[Node]> {
 // What a report calls it.
 pub fn Form.title(self) -> Text {
   match self {
-    :symbol(symbol) | :operation(symbol, _, _) => "\"{symbol.shown}\""
+    :symbol(symbol) | :operation(symbol, _, _) | :selection(symbol, _, _) => "\"{symbol.shown}\""
     :scripted(base, _, _) => base[0].form.title()
     :fraction(_, _) => "the fraction"
     :root(_, _) => "the root"

@@ -65,6 +65,13 @@ fn add_form(edit out: Text, form: Form, follows_term: Bool) {
       style = if symbol.class is :integral { ScriptStyle.beside } else { :stacked }
       add_scripted(edit out, style, [Node { form: :symbol(symbol), ink: [] }], lower, upper)
     }
+    :selection(letter, total, chosen) => {
+      out += "<mmultiscripts>{symbol_element(letter, follows_term)}"
+      add_row(edit out, chosen)
+      out += "<mrow/><mprescripts/><mrow/>"
+      add_row(edit out, total)
+      out += "</mmultiscripts>"
+    }
     :group(left, inside, right) => {
       out += "<mrow><mo>{left.opener}</mo>"
       add_row(edit out, inside)

@@ -8,6 +8,7 @@ import ./matrices
 import ./piece { Piece }
 import ./region { Region }
 import ./roots
+import ./selections
 import ./sheet { Sheet }
 import ./tokens
 
@@ -45,6 +46,7 @@ pub fn gather(edit region: Region) {
 
   limits.read_all(edit region)
   roots.read_indexes(edit region)
+  selections.read_all(edit region)
   matrices.settle_all(edit region)
 }
 

@@ -16,6 +16,10 @@ fn say_form(form: Form) -> Text {
       "the fraction {say(numerator)} over {say(denominator)} end fraction"
     :root(index, radicand) => "the {say_root(index)} of {say(radicand)} end root"
     :operation(symbol, lower, upper) => say_operation(symbol, lower, upper)
+    :selection(letter, total, chosen) => {
+      name = if letter.shown == "C" { "combination" } else { "permutation" }
+      "the {name} of {say(total)} taking {say(chosen)} end {name}"
+    }
     :group(left, inside, right) =>
       "open {left.spoken}{say_between(" ", inside)} close {right.spoken}"
     :matrix(fence, rows) => say_matrix(fence, rows)

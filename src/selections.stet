@@ -1,0 +1,51 @@
+// Reads combinations and permutations, which are the only symbols with a raised part on their left.
+//
+//    n        5
+//     C        P
+//      r        2
+import ./formula { Form }
+import ./geometry { Area }
+import ./neighbors
+import ./piece { Piece }
+import ./reader
+import ./region { Region }
+
+pub fn read_all(edit region: Region) {
+  letters = region.pieces.filter(
+    piece => piece.kind is :part(:symbol(symbol)) and symbol.shown is "C" | "P"
+  )
+  for letter in letters {
+    if region.has(letter) and is_selection(region, letter) { read_one(edit region, letter) }
+  }
+}
+
+fn upper_left(letter: Piece) -> Area { Area(letter.start().moved(down: -1, right: -1)) }
+fn lower_right(letter: Piece) -> Area { Area(letter.start().moved(down: 1, right: 1)) }
+
+fn is_selection(region: Region, letter: Piece) -> Bool {
+  [upper_left(letter), lower_right(letter)].all(
+    corner => region.has_material(corner) and not region.has_material(corner.on_line(letter.line()))
+  )
+}
+
+fn read_one(edit region: Region, letter: Piece) {
+  :part(:symbol(symbol)) = letter.kind else panic("the piece isn't a letter")
+  line = letter.line()
+  total = neighbors.remove_cluster(
+    edit region,
+    upper_left(letter),
+    piece => piece.area == piece.area.on_line(line - 1) and piece.area.right <= letter.area.left,
+  )
+  chosen = neighbors.remove_cluster(
+    edit region,
+    lower_right(letter),
+    piece => piece.area == piece.area.on_line(line + 1) and piece.area.left >= letter.area.right,
+  )
+  if total.is_empty() or chosen.is_empty() { fail letter.as_stray() }
+  for piece in total + chosen { neighbors.refuse_if_contested(region, piece, letter) }
+
+  form = Form.selection(symbol, reader.read_region(total), reader.read_region(chosen))
+  region.replace(letter, [
+    Piece { ..letter, kind: :part(form), area: letter.area_with(total + chosen) },
+  ])
+}

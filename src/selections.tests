@@ -1,0 +1,31 @@
+import ./helpers { markup, said }
+
+test "a C or a P has its total on the upper left" {
+  expect said("""
+    n      n+1
+     C   =    P
+      r        n-r
+    """)
+    == "the combination of n taking r end combination equals the permutation of n plus 1 taking n minus r end permutation"
+
+  expect said("""
+     2
+    x  C
+        1
+    """)
+    == "x squared capital C sub 1 end sub"
+}
+
+test "a total that could be an exponent is reported" {
+  expect said("""
+     5
+    x C
+       2
+    """)
+    == `1:2: "5" is raised, and could belong to "x" at 2:1 or to "C" at 2:3`
+}
+
+test "a selection's MathML" {
+  expect markup("n\n C\n  r")
+    == "<mmultiscripts><mi>C</mi><mi>r</mi><mrow/><mprescripts/><mrow/><mi>n</mi></mmultiscripts>"
+}
