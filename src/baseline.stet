@@ -93,6 +93,9 @@ fn Base.read_script(self, script: [Piece]) -> Row {
   area = script.first()?.area_with(script) else return []
   if area.bottom < @piece.area.top or area.top > @piece.area.bottom { fail script[0].as_stray() }
 
+  // This is a line of working, such as "= 5", that happens to start at a corner.
+  if script[0].class() == :relation { fail script[0].as_stray() }
+
   // Only brackets show that a script applies to the whole of a fraction or a root.
   if @piece.kind is :part(:fraction(_, _) | :root(_, _)) {
     fail script[0].as_ambiguous(@piece, "a part of it")

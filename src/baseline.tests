@@ -106,3 +106,11 @@ test "a script reaches as far as its longest line" {
     """)
     == "x sub y sub 2 minus 45 plus 1 end sub to the power 3 plus 1 end power end sub"
 }
+
+test "a second line of working isn't a subscript" {
+  expect said("""
+    x
+     = 5
+    """)
+    == `2:2: "=" is off the baseline, and belongs to no part of the formula`
+}

@@ -34,6 +34,9 @@ pub fn bracketed(opener: Piece, fence: Fence, rows: [List<Base>]) -> Form {
 
 // One space may just be part of a product, as in "(2 x)", so a single row needs a plainer sign.
 fn is_row_vector(terms: [Base]) -> Bool {
+  // The "dx" of an integral is often set well apart.
+  if terms.any(term => term.piece.class() == :integral) { return false }
+
   for index in 1..terms.size {
     is_plain = terms[index - 1].space_before(terms[index]) > 1
       or phrase.are_two_numbers(terms[index - 1], terms[index])

@@ -148,3 +148,7 @@ test "a matrix in a subscript doesn't take another matrix's line" {
     """)
     == "the 3 by 1 matrix with 1; next row, 2; next row, 3; end matrix plus x sub the 4 by 1 matrix with a; next row, b; next row, c; next row, d; end matrix end sub"
 }
+
+test "a bracketed integral isn't a row vector" {
+  expect said("(∫ x  dx)") == "open bracket the integral of x d x close bracket"
+}

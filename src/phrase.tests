@@ -35,3 +35,7 @@ test "things that were typed apart don't run together" {
 test "a group's MathML" {
   expect markup("   2\n(x)") == "<msup><mrow><mo>(</mo><mi>x</mi><mo>)</mo></mrow><mn>2</mn></msup>"
 }
+
+test "dots may lead to an equation's number" {
+  expect said("x = 8 ....... (1)") == "x equals 8 dotted line open bracket 1 close bracket"
+}

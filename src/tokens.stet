@@ -11,6 +11,7 @@ import ./tall_brackets
 import ./vocabulary { Symbol }
 
 const longest_sign = 3
+const shortest_leader = 4
 
 // More letters than this in a row are likelier to be a word than a product such as "mgh".
 const longest_product = 3
@@ -74,6 +75,8 @@ fn token_at(sheet: Sheet, start: Position, is_bracketed: Bool) -> Token {
     }
   }
 
+  dots = sheet.run(start, glyph => glyph == ".").size
+  if dots >= shortest_leader { return symbol_token(vocabulary.leader(dots), dots) }
   if is_letter(first) { return name_at(sheet, start) }
   if bracket(first) is some(kind) { return Token { kind, width: 1 } }
   if (number_at(sheet, start, is_bracketed) else sign_at(sheet, start)) is some(token) {

@@ -30,6 +30,11 @@ pub fn known(typed: Str) -> Symbol { find(typed) else panic("the symbol isn't in
 
 pub fn number(digits: Str) -> Symbol { Symbol { class: :number, shown: digits, spoken: digits } }
 
+// A line of dots that leads to an equation's number.
+pub fn leader(dots: Int) -> Symbol {
+  Symbol { class: :connective, shown: ".".repeat(dots), spoken: "dotted line" }
+}
+
 // Quoted words are counted aloud, so that no word in them can be mistaken for part of the formula.
 pub fn quoted(words: [Str]) -> Symbol {
   shown = words.join(" ")
