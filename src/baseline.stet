@@ -47,7 +47,23 @@ pub fn Baseline.new(pieces: [Piece], line: Int) -> Baseline {
 
 pub fn Baseline.row(self) -> Row { phrase.join(phrase.terms(@bases)) }
 
+pub spec fn Baseline.is_in_order(self) -> Bool {
+  every later in 0..@bases.size {
+    every earlier in 0..later {
+      @bases[earlier].piece.head.left <= @bases[later].piece.head.left
+    }
+  }
+}
+
 pub fn Baseline.place(self, piece: Piece) -> Placement {
+  // A piece only goes to a part on its left, and never if another part that can have scripts stands
+  // between them, or in line with the piece.
+  claim if @is_in_order() and result is :script(chosen) | :overhang(chosen) {
+    @bases[chosen].piece.area.right <= piece.area.left and every other in chosen + 1..@bases.size {
+      if @bases[other].piece.takes_scripts() { @bases[other].piece.head.left >= piece.area.right }
+    }
+  }
+
   area = piece.area
   if area.has_line(@line) { return :stray }
 
