@@ -23,6 +23,11 @@ printf 'a plus 1.\nb.\n' > expected
 expect_exit 0 "$PROGRAM" in --format speech
 diff expected out
 
+printf ' 2\nxy\n' > unclear
+expect_exit 1 "$PROGRAM" unclear
+expect_text err 'unclear:1:2: "2" is raised, and could belong to "x" at 2:1 or to "y" at 2:2'
+expect_text out '<merror>'
+
 expect_exit 2 "$PROGRAM" missing
 expect_text err 'no such file or folder'
 

@@ -1,0 +1,22 @@
+#!/bin/sh
+# Runs the built program on a shelf of books' worth of formulas, and on some outsize ones.
+set -e
+
+repeat() { awk -v count="$1" -v text="$2" 'BEGIN { while (count--) printf "%s", text }'; }
+
+expect_count() {
+  found=$(grep -oF -- "$2" out | wc -l)
+  [ "$found" -eq "$1" ] || { echo "expected '$2' $1 times, but found it $found times"; exit 1; }
+}
+
+repeat 100000 ' 2\nx  + 1\n------\n  y\n\n' | "$PROGRAM" --format speech > out
+expect_count 100000 'the fraction x squared plus 1 over y end fraction.'
+
+{ repeat 1000 '1   '; echo; repeat 1000 '- + '; echo x; repeat 1000 '2   '; } | "$PROGRAM" > out
+expect_count 1000 '<mfrac>'
+
+repeat 50 "[ $(repeat 50 '-1 ')]\n" | "$PROGRAM" > out
+expect_count 2500 '<mtd>'
+
+{ repeat 1000 '('; printf x; repeat 1000 ')'; } | "$PROGRAM" > out
+expect_count 1000 '<mo>(</mo>'
