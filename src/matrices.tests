@@ -72,7 +72,7 @@ test "an uneven matrix is reported" {
     [ 1 2 ]
     [ 3   ]
     """)
-    == "2:3: this row of the matrix has 1 entry, but the first has 2"
+    == "2:3: this matrix row has 1 entry, but the first has 2"
 
   expect said("""
     [ 1 2   ]
@@ -151,4 +151,26 @@ test "a matrix in a subscript doesn't take another matrix's line" {
 
 test "a bracketed integral isn't a row vector" {
   expect said("(∫ x  dx)") == "open bracket the integral of x d x close bracket"
+}
+
+test "what may or may not be a row is reported" {
+  expect said("""
+    ( n+1   )
+    (x + 1  )
+    """)
+    == `1:4: "+" is raised, and could belong to "x" at 2:2 or to a row of its own`
+
+  expect said("""
+    ( 1  a )
+    ( -  b )
+    ( 2  c )
+    """)
+    == "2:3: the fraction reaches into what looks like another row of a matrix"
+
+  expect said("""
+    [   1   ]
+    [ a - b ]
+    [   2   ]
+    """)
+    == "2:5: this could be a minus sign in a matrix, or a fraction bar: put blank lines between the rows, or lengthen the bar"
 }

@@ -39,7 +39,8 @@ pub fn Problem.message(self) -> Text {
     :index_or_factor(root) => "this could be a factor, or the index of {root}: move it left or up"
     :unmatched(name) => "{name} has no matching bracket on its baseline"
     :two_numbers(first, second) => "{first} and {second} have no sign between them"
-    :ragged_row(count, expected) => "this row of the matrix has {count.with_noun("entry", "entries")}, but the first has {expected}"
+    :ragged_row(count, expected) =>
+      "this matrix row has {count.with_noun("entry", "entries")}, but the first has {expected}"
     :misaligned_entry => "this entry doesn't line up with its column of the matrix"
     :rows_overlap(name) => "{name} reaches into what looks like another row of a matrix"
     :not_square => "a determinant needs as many columns as rows"

@@ -55,6 +55,10 @@ test "so is a jumble of characters" (seed: Int) {
   }
 }
 
+test "so is any text at all, quoted or not" (text: Text) {
+  for typed in split("{text}\n\n\"{text}\" = 1") { expect_sound_reading(typed) }
+}
+
 fn expect_sound_reading(typed: Sheet) {
   formula = read_formula(typed) catch problem {
     expect typed.glyphs.has(problem.at)
