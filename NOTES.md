@@ -11,3 +11,21 @@
 4. Two different formulas are never read aloud in the same words.
 5. The MathML is well formed, whatever I typed, and has the structure that I laid out.
 6. A formula that can't be read never goes missing silently, and doesn't cost me the others.
+
+## Other rules
+- Only the first problem in a formula is reported.
+- Columns are counted as they look on the page, with a tab stop every eight.
+- The reader recovers layout, and doesn't judge the mathematics: `= 2x +` is read as it stands, and `1/2x` is said with "slash".
+- One or two dashes that aren't a bar are minus signs. Three or more are reported, and so are two stacked bars of equal length.
+- A lowered symbol with two possible owners is reported, just as a raised one is.
+- A script straight after a fraction or a root is reported, since only brackets show that it applies to the whole.
+- An exponent may run on above an operator, except between tall brackets, where it could be another row.
+- What stands over a sum or an integral, or at its corner, is its limit, even if a root sign comes next. It's reported if it's also in that root's crook or at another symbol's corner.
+- A sum with limits, or a root with an index, may be reported when it's inside a script and touches the script's base.
+- Between tall brackets, a single dash that could be a minus sign or a bar is reported, and a root needs a roof to have an index.
+- On one line, round or square brackets hold a row vector if two terms are two spaces apart, or two numbers stand side by side, unless they hold an integral.
+- Elsewhere, three spaces between terms are kept, and said as "followed by". Two numbers any closer than that are reported.
+- Four or more letters together are reported unless they're a known name or all capitals. Fewer are a product.
+- Commas group thousands, except after an open bracket on the same line.
+- A raised `o` after a number is a degree sign. `!=` means "not equal" only after a space. `Σ` and `Π` are a sum and a product.
+- A matrix is said in the same words whether its brackets are round, square or curly. A binomial coefficient in brackets is read as a column of two.
