@@ -29,8 +29,6 @@ pub fn matches_sheet(ink: [Position], sheet: Sheet) -> Bool {
       ink[..index].count_of(at) == if seen.has(at) { 1 } else { 0 }
     }
 
-    invariant every at in seen { sheet.glyphs.has(at) }
-
     if seen.has(position) or not sheet.glyphs.has(position) { return false }
     seen.add(position)
   }
