@@ -95,3 +95,81 @@ test "what lies past the end of a bar is reported" {
 test "a fraction's MathML" {
   expect markup("1\n-\nx") == "<mfrac><mn>1</mn><mi>x</mi></mfrac>"
 }
+
+test "a bar may be exactly as long as the root above it" {
+  expect said(`
+                _
+              \/3
+    sin 60° = ---
+               2
+    `)
+    == "sine 60 degrees equals the fraction the square root of 3 end root over 2 end fraction"
+
+  expect markup(" _\n√3\n--\n2") == "<mfrac><msqrt><mn>3</mn></msqrt><mn>2</mn></mfrac>"
+  expect markup("__\n√3\n--\n2") == "<mfrac><msqrt><mn>3</mn></msqrt><mn>2</mn></mfrac>"
+
+  expect said(`
+    3 ___
+    \/ 27
+    ----- = 1
+      3
+    `)
+    == "the fraction the cube root of 27 end root over 3 end fraction equals 1"
+
+  expect said(`
+      ___
+    \/ 12
+    ----- = 2
+      ___
+    \/ 3
+    `)
+    == "the fraction the square root of 12 end root over the square root of 3 end root end fraction equals 2"
+
+  expect said(`
+    (   _ )2
+    ( \/3 )
+    ( --- )
+    (  2  )
+    `)
+    == "open bracket the fraction the square root of 3 end root over 2 end fraction close bracket squared"
+}
+
+test "the root above a bar of its own length may have any height" {
+  expect said(`
+           _______
+          / 2
+        \/ x  + 1
+    y = ----------
+            2x
+    `)
+    == "y equals the fraction the square root of x squared plus 1 end root over 2 x end fraction"
+
+  expect said(`
+        ___
+       / 3
+      /  -
+    \/   4
+    -------
+       2
+    `)
+    == "the fraction the square root of the fraction 3 over 4 end fraction end root over 2 end fraction"
+
+  expect said(`
+    (   ___ )
+    ( \/ x  )
+    (     i )
+    ( ----- )
+    (   2   )
+    `)
+    == "open bracket the fraction the square root of x sub i end sub end root over 2 end fraction close bracket"
+}
+
+test "a bar that isn't under the sign stays inside the root" {
+  inside = "the square root of the fraction 1 over 2 end fraction end root"
+  expect said(" ___\n√ 1\n ---\n  2") == inside
+  expect said("___\n 1\n---\n√2") == inside
+}
+
+test "dashes under a root are reported if there's nothing below them" {
+  expect said("  _\n\\/3\n---") == "3:1: the run of dashes sticks out of the root at 2:1"
+}
