@@ -63,14 +63,15 @@ pub fn expression(edit rng: Rng, depth: Int) -> Typed {
 }
 
 fn term(edit rng: Rng, depth: Int) -> Typed {
-  match if depth == 0 { 0 } else { rng.below(9) } {
-    1 => fraction(expression(edit rng, depth - 1), expression(edit rng, depth - 1))
+  match if depth == 0 { 0 } else { rng.below(10) } {
+    1 => fraction(edit rng, expression(edit rng, depth - 1), expression(edit rng, depth - 1))
     2 => scripted(edit rng, one_of(edit rng, "x y 7"), depth - 1)
     3 => scripted(edit rng, bracketed(expression(edit rng, depth - 1)), depth - 1)
     4 => root(edit rng, expression(edit rng, depth - 1))
     5 => series(edit rng, depth - 1)
     6 => matrix(edit rng, depth - 1)
     7 => product(edit rng, depth - 1)
+    8 => surd_fraction(edit rng, depth - 1)
     else => one_of(edit rng, "a b x 1 2 3 45 6.5")
   }
 }
@@ -81,12 +82,25 @@ fn product(edit rng: Rng, depth: Int) -> Typed {
   typed
 }
 
-fn fraction(numerator: Typed, denominator: Typed) -> Typed {
-  width = max(numerator.width(), denominator.width()) + 2
+// A bar is at least as long as its part, and longer than any bar in it.
+fn Typed.shortest_bar(self) -> Int {
+  @width() + if @page().contains("-".repeat(@width())) { 1 } else { 0 }
+}
+
+fn fraction(edit rng: Rng, numerator: Typed, denominator: Typed) -> Typed {
+  // In a matrix, a single dash could be a minus sign.
+  width = max(max(numerator.shortest_bar(), denominator.shortest_bar()), 2) + rng.below(3)
   var typed = plain("-".repeat(width))
   typed.put_above(numerator, 0, (width - numerator.width()) / 2)
   typed.put_below(denominator, 0, (width - denominator.width()) / 2)
   Typed { ..typed, outline: outline_of("mfrac", [numerator.outline, denominator.outline]) }
+}
+
+fn surd_fraction(edit rng: Rng, depth: Int) -> Typed {
+  numerator = root(edit rng, expression(edit rng, depth), may_hang: true)
+  var denominator = term(edit rng, 0)
+  if rng.chance(0.5) { denominator = root(edit rng, denominator) }
+  fraction(edit rng, numerator, denominator)
 }
 
 fn scripted(edit rng: Rng, base: Typed, depth: Int) -> Typed {
@@ -124,16 +138,19 @@ fn bracketed(inside: Typed) -> Typed {
   typed
 }
 
-fn root(edit rng: Rng, inside: Typed) -> Typed {
-  (top, bottom) = (inside.top(), inside.bottom())
-  height = bottom - top + 1
+// If `may_hang`, the sign may stop at the baseline, with subscripts and denominators below its
+// foot.
+fn root(edit rng: Rng, inside: Typed, may_hang: Bool = false) -> Typed {
+  top = inside.top()
+  foot = if may_hang and rng.chance(0.5) { 0 } else { inside.bottom() }
+  slashes = if rng.chance(0.3) { 0 } else { foot - top + 1 }
   var typed = Typed { outline: outline_of("msqrt", [inside.outline]) }
-  typed.cells[(bottom, 0)] = '\\'
-  for step in 0..height { typed.cells[(bottom - step, 1 + step)] = '/' }
-  typed.put(plain("_".repeat(inside.width() + 1)), top - 1, height + 1)
-  typed.put(inside, 0, height + 2)
+  typed.put(plain(if slashes == 0 { "√" } else { `\` }), foot, 0)
+  for step in 0..slashes { typed.cells[(foot - step, 1 + step)] = '/' }
+  typed.put(plain("_".repeat(inside.width() + 1)), top - 1, slashes + 1)
+  typed.put(inside, 0, slashes + 2)
   if rng.chance(0.3) {
-    typed.cells[(-1, bottom)] = 'n'
+    typed.cells[(-1, min(foot, slashes))] = 'n'
     typed.outline = outline_of("mroot", [inside.outline, "n"])
   }
 
