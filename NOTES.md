@@ -3,6 +3,7 @@
 ## Open questions
 - **Do the notes hold prose between their formulas?** SPEC.md doesn't say how to tell the two apart. The input is taken to be formulas alone, with blank lines between them.
 - **How did the typists draw roots, sums and tall brackets?** There are no samples. README.md lists the shapes that are read.
+- **If a roof starts directly over a `√`, is a bar of the same length below them inside the root?** It lies under the sign too, so it's taken to be outside.
 
 ## Rules that must always hold
 1. Every symbol that I typed is used exactly once. None is dropped, and none is repeated.
@@ -11,6 +12,7 @@
 4. Two different formulas are never read aloud in the same words.
 5. The MathML is well formed, whatever I typed, and has the structure that I laid out.
 6. A formula that can't be read never goes missing silently, and doesn't cost me the others.
+7. A bar that's exactly as long as the root above it gives the same MathML and sentence as a bar that's one dash longer at each end.
 
 ## Other rules
 - Only the first problem in a formula is reported.

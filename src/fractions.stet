@@ -21,6 +21,16 @@ fn is_bar(region: Region, dashes: Piece) -> Bool {
   region.has_material(bar.on_line(bar.top - 1)) and region.has_material(bar.on_line(bar.bottom))
 }
 
+// The bar that has a roofed root in its numerator, and is exactly as long as it.
+pub fn fitted_bar(region: Region, root: Piece) -> Piece? {
+  region.pieces.first_where(
+    piece => piece.kind is :dashes
+      and piece.area == root.area.on_line(piece.line())
+      and is_bar(region, piece)
+      and region.stretch(piece.area, :above).holds(root.area)
+  )
+}
+
 // If the dashes are a bar, takes its parts out of the region and returns the fraction.
 pub fn read_fraction(edit region: Region, dashes: Piece) -> Piece? {
   // Dashes become a bar only if something is typed directly above them, and directly below.

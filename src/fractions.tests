@@ -164,6 +164,13 @@ test "the root above a bar of its own length may have any height" {
     == "open bracket the fraction the square root of x sub i end sub end root over 2 end fraction close bracket"
 }
 
+test "a fraction isn't the limit of a sign that's under a roof" {
+  root = "  ____\n  v\n √ max"
+  spoken = said(root)
+  bar: Str = each(" -----", "-------")
+  expect said("{root}\n{bar}\n{root}") == "the fraction {spoken} over {spoken} end fraction"
+}
+
 test "a bar that isn't under the sign stays inside the root" {
   inside = "the square root of the fraction 1 over 2 end fraction end root"
   expect said(" ___\n√ 1\n ---\n  2") == inside

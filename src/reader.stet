@@ -36,9 +36,7 @@ pub fn read_baseline(take pieces: List<Piece>) -> Baseline? {
 
 // Turns each structure in the region, with all that it holds, into a single piece.
 pub fn gather(edit region: Region) {
-  // A structure is wider than those inside it, so the widest go first.
-  frames = region.pieces.filter(piece => piece.kind is :dashes | :radical(_) | :tall_brackets(_))
-  for frame in frames.sorted_by(piece => -piece.area.width()) {
+  for frame in frames_from_outside_in(region) {
     if not region.has(frame) { continue }
     pieces = read_frame(edit region, frame)
     region.replace(frame, pieces)
@@ -48,6 +46,14 @@ pub fn gather(edit region: Region) {
   roots.read_indexes(edit region)
   selections.read_all(edit region)
   matrices.settle_all(edit region)
+}
+
+// A structure is wider than those inside it, except that a bar may be only as long as its root.
+fn frames_from_outside_in(region: Region) -> List<Piece> {
+  frames = region.pieces.filter(piece => piece.kind is :dashes | :radical(_) | :tall_brackets(_))
+  radicals = frames.filter(piece => piece.kind is :radical(_))
+  fitted = Set.of(radicals.filter_map(root => fractions.fitted_bar(region, root)?.start()))
+  frames.sorted_by(frame => (-frame.area.width(), not fitted.has(frame.start())))
 }
 
 fn read_frame(edit region: Region, frame: Piece) -> List<Piece> {

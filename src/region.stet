@@ -28,12 +28,14 @@ pub fn Region.stretch(self, start: Area, side: Side) -> Area {
   area
 }
 
-// A sum inside a fraction has its term beside it. If it has none, the fraction is its limit.
+// A sum inside a fraction has its term beside it. If it has none, the fraction is its limit, unless
+// a roof keeps them apart.
 fn Region.ends_with_operation(self, line: Area) -> Bool {
   @pieces.any(
     sign => sign.area.meets(line)
       and sign.awaits_limits()
       and not @has_material(Area { ..sign.area, left: sign.area.right, right: line.right })
+      and not @pieces.any(root => root.kind is :radical(_) and root.area.holds(sign.area))
   )
 }
 
