@@ -1,0 +1,1 @@
+// A root's index may stick out past the left end of its fraction's bar.

@@ -1,0 +1,88 @@
+import ./helpers { said }
+
+test "a bar only has to reach the foot of a root, and not the start of its index" {
+  bar: Str = each("  ----", "  -----", " ------")
+  expect said("n+1 __\n  \\/ y\n{bar}\n   2")
+    == "the fraction the root with index n plus 1 of y end root over 2 end fraction"
+
+  expect said(" 12 __\n  \\/ y\n{bar}\n 3  __\n  \\/ 2")
+    == "the fraction the root with index 12 of y end root over the cube root of 2 end root end fraction"
+}
+
+test "an index may overhang the sign before its fraction" {
+  expect said(`
+      n+1 _
+        \/y
+    x - ---
+      n+1 _
+        \/2
+    `)
+    == "x minus the fraction the root with index n plus 1 of y end root over the root with index n plus 1 of 2 end root end fraction"
+}
+
+test "a script may start with an overhanging index" {
+  fraction = " 3 _\n  √8\n  --\n  2"
+  spoken = "the fraction the cube root of 8 end root over 2 end fraction"
+  expect said("{fraction}\nx") == "x to the power {spoken} end power"
+  expect said("x\n{fraction}") == "x sub {spoken} end sub"
+}
+
+test "an overhanging index that could end a neighbor's script is reported" {
+  expect said("""
+      2 _
+     x √3
+    e  --
+       2
+    """)
+    == `1:3: "2" is raised, and could belong to "e" at 3:1 or to the root at 2:4`
+
+  expect said("""
+       _
+      √3
+    x --
+     3 _
+      √2
+    """)
+    == `4:2: "3" is lowered, and could belong to "x" at 3:1 or to the root at 5:3`
+}
+
+test "the neighbor keeps its script beside a longer bar, and between tall brackets" {
+  spoken = "x sub i j end sub the fraction the square root of 3 end root over the square root of 2 end root end fraction"
+  expect said("""
+         _
+        √3
+    x   ---
+     i j _
+        √2
+    """)
+    == spoken
+
+  expect said("""
+    (      _ )
+    (     √3 )
+    ( x   -- )
+    (  i j _ )
+    (     √2 )
+    """)
+    == "open bracket {spoken} close bracket"
+}
+
+test "a limit isn't taken for an overhanging index" {
+  expect said("""
+     b _
+    / √x
+    | -- dx
+    / 2
+     a
+    """)
+    == "the integral from a to b of the fraction the square root of x end root over 2 end fraction d x"
+
+  expect said("""
+         _
+        √x
+    lim --
+    x->0 _
+        √y
+    """)
+    == "the limit as x tends to 0 of the fraction the square root of x end root over the square root of y end root end fraction"
+}
