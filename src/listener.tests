@@ -64,6 +64,7 @@ fn Listener.term(edit self) -> Text {
   }
 
   if @hears("the square root of") { return "msqrt< {@until("end root")} >" }
+  if @hears("the cube root of") { return "mroot< {@until("end root")} ; 3 >" }
   if @hears("the root with index") {
     index = @until("of")
     return "mroot< {@until("end root")} ; {index} >"

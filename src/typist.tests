@@ -96,7 +96,25 @@ fn fraction(edit rng: Rng, numerator: Typed, denominator: Typed) -> Typed {
   Typed { ..typed, outline: outline_of("mfrac", [numerator.outline, denominator.outline]) }
 }
 
+// The index starts to the left of the sign, and perhaps of the bar.
+fn overhung_fraction(edit rng: Rng) -> Typed {
+  (index, radicand) = (expression(edit rng, 0), expression(edit rng, 0))
+  var numerator = Typed { outline: outline_of("mroot", [radicand.outline, index.outline]) }
+  numerator.put(plain(`\/`), 0, 0)
+  numerator.put(plain("_".repeat(radicand.width())), -1, 2)
+  numerator.put(radicand, 0, 2)
+  body = fraction(edit rng, numerator, term(edit rng, 0))
+
+  foot = (body.width() - numerator.width()) / 2
+  start = foot + rng.below(3) - index.width()
+  var typed = Typed { outline: body.outline }
+  typed.put(index, -2, max(start, 0))
+  typed.put(body, 0, max(-start, 0))
+  typed
+}
+
 fn surd_fraction(edit rng: Rng, depth: Int) -> Typed {
+  if rng.chance(0.3) { return overhung_fraction(edit rng) }
   numerator = root(edit rng, expression(edit rng, depth), may_hang: true)
   var denominator = term(edit rng, 0)
   if rng.chance(0.5) { denominator = root(edit rng, denominator) }
