@@ -4,6 +4,7 @@
 - **Do the notes hold prose between their formulas?** SPEC.md doesn't say how to tell the two apart. The input is taken to be formulas alone, with blank lines between them.
 - **How did the typists draw roots, sums and tall brackets?** There are no samples. README.md lists the shapes that are read.
 - **If a roof starts directly over a `√`, is a bar of the same length below them inside the root?** It lies under the sign too, so it's taken to be outside.
+- **Whose is a symbol just past the left end of a bar, if it could be a neighbor's script or the index of a root in the fraction?** If it touches the neighbor or its script, and the bar exactly fits the root above it, it's reported: rule 3 outranks rule 7. Between tall brackets, or beside a longer bar, it's the script, even after a space, since the ticket on roots asked that such formulas keep their answers. Should those be reported too?
 
 ## Rules that must always hold
 1. Every symbol that I typed is used exactly once. None is dropped, and none is repeated.
@@ -19,6 +20,8 @@
 - Columns are counted as they look on the page, with a tab stop every eight.
 - The reader recovers layout, and doesn't judge the mathematics: `= 2x +` is read as it stands, and `1/2x` is said with "slash".
 - One or two dashes that aren't a bar are minus signs. Three or more are reported, and so are two stacked bars of equal length.
+- A bar that exactly fits a root still has to be as long as its denominator, and can't be stacked with a bar of the same length.
+- If a numerator has a roofed root, the index of a root that's no wider in the denominator may stick out past the bar too.
 - A lowered symbol with two possible owners is reported, just as a raised one is.
 - A script straight after a fraction or a root is reported, since only brackets show that it applies to the whole.
 - An exponent may run on above an operator, except between tall brackets, where it could be another row.

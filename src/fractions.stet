@@ -1,8 +1,10 @@
 // Decides whether a run of dashes is a fraction bar or a minus sign.
 import ./geometry { Area, Position }
+import ./overhangs
 import ./piece { Piece }
 import ./reader
 import ./region { Region, Side }
+import ./roots
 import ./vocabulary
 
 // Two can stand together, as in "5--3". A longer run is a bar that has lost one of its parts.
@@ -16,19 +18,24 @@ spec fn has_piece_on(pieces: [Piece], line: Int, bar: Area) -> Bool {
   }
 }
 
-fn is_bar(region: Region, dashes: Piece) -> Bool {
-  bar = dashes.area
+pub fn is_bar(region: Region, piece: Piece) -> Bool {
+  if piece.kind is not :dashes { return false }
+  bar = piece.area
   region.has_material(bar.on_line(bar.top - 1)) and region.has_material(bar.on_line(bar.bottom))
 }
 
 // The bar that has a roofed root in its numerator, and is exactly as long as it.
 pub fn fitted_bar(region: Region, root: Piece) -> Piece? {
   region.pieces.first_where(
-    piece => piece.kind is :dashes
-      and piece.area == root.area.on_line(piece.line())
+    piece => piece.area == root.area.on_line(piece.line())
       and is_bar(region, piece)
       and region.stretch(piece.area, :above).holds(root.area)
   )
+}
+
+pub fn fits_its_root(region: Region, bar: Piece) -> Bool {
+  root = roots.first_roofed(region, region.stretch(bar.area, :above)) else return false
+  fitted_bar(region, root)?.start() == bar.start()
 }
 
 // If the dashes are a bar, takes its parts out of the region and returns the fraction.
@@ -46,9 +53,24 @@ pub fn read_fraction(edit region: Region, dashes: Piece) -> Piece? {
 
   above = region.stretch(dashes.area, :above)
   below = region.stretch(dashes.area, :below)
-  numerator = reader.read_region(remove_part(edit region, dashes, above))
-  denominator = reader.read_region(remove_part(edit region, dashes, below))
-  Piece { ..dashes, kind: :part(:fraction(numerator, denominator)), area: above.union(below) }
+  has_root_above = roots.first_roofed(region, above) is not none
+  upper = overhangs.remove(edit region, dashes, above)
+  lower: List<Piece> = if has_root_above {
+    overhangs.remove(edit region, dashes, below)
+  } else {
+    []
+  }
+
+  numerator = reader.read_region(remove_part(edit region, dashes, above) + upper)
+  denominator = reader.read_region(remove_part(edit region, dashes, below) + lower)
+  var fraction = Piece {
+    ..dashes,
+    kind: :part(:fraction(numerator, denominator)),
+    area: above.union(below),
+  }
+
+  fraction.area = overhangs.area_with(region, fraction, upper + lower)
+  fraction
 }
 
 // In a matrix, a minus sign also has material above and below it: the other rows.
@@ -77,7 +99,7 @@ fn is_wider_than_dash(region: Region, at: Position) -> Bool {
 fn remove_part(edit region: Region, bar: Piece, area: Area) -> List<Piece> {
   part = Region { pieces: region.remove_contents(bar, area) }
   for piece in part.pieces {
-    if piece.kind is :dashes and piece.area.width() == bar.area.width() and is_bar(part, piece) {
+    if piece.area.width() == bar.area.width() and is_bar(part, piece) {
       fail bar.problem(:equal_bars(piece.located()))
     }
   }

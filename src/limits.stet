@@ -38,7 +38,7 @@ fn line_of(region: Region, sign: Piece) -> Int {
 }
 
 // Where a limit usually has some of its characters.
-fn limit_zone(sign: Piece, side: Side) -> Area {
+pub fn limit_zone(sign: Piece, side: Side) -> Area {
   right = sign.area.right + if body(sign) == sign.area { 1 } else { 2 }
   match side {
     :above => Area { ..sign.area, top: sign.area.top - 1, bottom: body(sign).top, right }

@@ -46,6 +46,16 @@ test "an overhanging index that could end a neighbor's script is reported" {
     == `4:2: "3" is lowered, and could belong to "x" at 3:1 or to the root at 5:3`
 }
 
+test "a space parts an overhanging index from a neighbor's script" {
+  expect said("""
+      2 3 _
+     x   √5
+    e    --
+         2
+    """)
+    == "e to the power x squared end power the fraction the cube root of 5 end root over 2 end fraction"
+}
+
 test "the neighbor keeps its script beside a longer bar, and between tall brackets" {
   spoken = "x sub i j end sub the fraction the square root of 3 end root over the square root of 2 end root end fraction"
   expect said("""
@@ -75,7 +85,7 @@ test "a limit isn't taken for an overhanging index" {
     / 2
      a
     """)
-    == "the integral from a to b of the fraction the square root of x end root over 2 end fraction d x"
+    == "the integral from a up to b of the fraction the square root of x end root over 2 end fraction d x"
 
   expect said("""
          _
@@ -85,4 +95,15 @@ test "a limit isn't taken for an overhanging index" {
         √y
     """)
     == "the limit as x tends to 0 of the fraction the square root of x end root over the square root of y end root end fraction"
+}
+
+test "a neighbor's bar isn't taken for part of an overhanging index" {
+  expect said("""
+     1
+     - 3 ___
+     2  √ 27
+    --  ----
+     5   4
+    """)
+    == "the fraction the fraction 1 over 2 end fraction over 5 end fraction the fraction the cube root of 27 end root over 4 end fraction"
 }

@@ -52,6 +52,26 @@ fn can_end_index(piece: Piece, root: Piece) -> Bool {
   (is_at_corner or piece.area.meets(crook(root))) and piece.class() is some(:number | :letter)
 }
 
+// The leftmost roofed root in the area whose inside hasn't been read.
+pub fn first_roofed(region: Region, area: Area) -> Piece? {
+  radicals = region.pieces.filter(piece => piece.kind is :radical(_) and area.holds(piece.area))
+  radicals.min_by(piece => piece.area.left)
+}
+
+// The pieces that stand where such a root would have its index, in reading order.
+pub fn possible_index(region: Region, root: Piece) -> List<Piece> {
+  :radical(roof) = root.kind else panic("the piece isn't a roofed sign")
+  sign = Piece { ..root, area: Area { ..root.area, right: roof.left } }
+  last = region.pieces.first_where(piece => can_end_index(piece, sign)) else return []
+  joined_to(region, last, Area { ..last.head, left: 0, right: roof.left })
+}
+
+// Only what's in `room` counts, since the root's own area covers the spaces in its index.
+fn joined_to(region: Region, last: Piece, room: Area) -> List<Piece> {
+  var line = Region { pieces: region.pieces.filter(piece => room.holds(piece.area)) }
+  neighbors.remove_cluster(edit line, last.area, _ => true)
+}
+
 // An index is one line tall.
 fn remove_index(edit region: Region, root: Piece) -> List<Piece> {
   last = region.pieces.first_where(piece => can_end_index(piece, root)) else return []
@@ -59,7 +79,8 @@ fn remove_index(edit region: Region, root: Piece) -> List<Piece> {
 
   room = Area { ..last.head, left: 0, right: root.area.right }
   if not room.holds(last.area) { fail last.problem(:sticks_out(last.name(), root.located())) }
-  index = neighbors.remove_cluster(edit region, last.area, piece => room.holds(piece.area))
+  index = joined_to(region, last, room)
+  for piece in index { region.replace(piece, []) }
   for piece in index { neighbors.refuse_if_contested(region, piece, root) }
   if not index[0].starts_term() { fail index[0].as_stray() }
   index

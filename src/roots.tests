@@ -89,6 +89,14 @@ test "an index stands in the crook of its sign" {
     == "x squared the root with index 5 of y end root the cube root of z end root"
 }
 
+test "an index may have a space above the foot of its sign" {
+  expect said(`
+    2 + x_____
+       \/a + 1
+    `)
+    == "the root with index 2 plus x of a plus 1 end root"
+}
+
 test "an index that could be something else is reported" {
   expect said(`
      3 ___
