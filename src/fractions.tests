@@ -76,6 +76,11 @@ test "dashes without material on both sides are never a bar" {
     == `2:3: "b" is off the baseline, and belongs to no part of the formula`
 }
 
+test "a sign that has no term isn't material for a bar" {
+  expect said(each("max\n---\n 2", " 2\n---\nmax"))
+    == "2:1: these dashes need something both above and below them to be a fraction bar"
+}
+
 test "what lies past the end of a bar is reported" {
   expect said("""
      x2
