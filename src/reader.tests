@@ -1,4 +1,5 @@
 import random
+import ./formula { Node }
 import ./helpers { markup, said }
 import ./listener { outline_of_sentence }
 import ./mathml
@@ -66,4 +67,12 @@ fn expect_sound_reading(typed: Sheet) {
   }
 
   expect outline_of_markup(mathml.write(formula, speech.sentence(formula))).starts_with("math<")
+  expect not has_half_a_fraction(formula)
+}
+
+fn has_half_a_fraction(row: [Node]) -> Bool {
+  row.any(
+    node => node.form is :fraction([], _) | :fraction(_, [])
+      or node.form.rows().any(has_half_a_fraction)
+  )
 }
