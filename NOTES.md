@@ -22,6 +22,7 @@
 - One or two dashes that aren't a bar are minus signs. Three or more are reported, and so are two stacked bars of equal length.
 - A bar that exactly fits a root still has to be as long as its denominator, and can't be stacked with a bar of the same length.
 - If a numerator has a roofed root, the index of a root that's no wider in the denominator may stick out past the bar too.
+- A sum, an integral, `lim`, `max` or `min` with no term beside it can't be a numerator or a denominator.
 - A lowered symbol with two possible owners is reported, just as a raised one is.
 - A script straight after a fraction or a root is reported, since only brackets show that it applies to the whole.
 - An exponent may run on above an operator, except between tall brackets, where it could be another row.

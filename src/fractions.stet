@@ -53,6 +53,10 @@ pub fn read_fraction(edit region: Region, dashes: Piece) -> Piece? {
 
   above = region.stretch(dashes.area, :above)
   below = region.stretch(dashes.area, :below)
+
+  // What's on one side may be just a sum's sign, which stays out of the fraction.
+  if above == dashes.area or below == dashes.area { return none }
+
   has_root_above = roots.first_roofed(region, above) is not none
   upper = overhangs.remove(edit region, dashes, above)
   lower: List<Piece> = if has_root_above {

@@ -15,6 +15,10 @@ expect_count 100000 'the fraction x squared plus 1 over y end fraction.'
 { repeat 1000 '1   '; echo; repeat 1000 '- + '; echo x; repeat 1000 '2   '; } | "$PROGRAM" > out
 expect_count 1000 '<mfrac>'
 
+{ repeat 1000 ' _   '; echo; repeat 1000 '√3   '; echo; repeat 1000 '-- + '; echo x; repeat 1000 '2    '; } |
+  "$PROGRAM" > out
+expect_count 1000 '<mfrac><msqrt>'
+
 repeat 50 "[ $(repeat 50 '-1 ')]\n" | "$PROGRAM" > out
 expect_count 2500 '<mtd>'
 
