@@ -1,4 +1,7 @@
+import random
 import ./helpers { markup, said }
+import ./sheet
+import ./typist
 
 test "an operator's word is a plain name if it's the whole of a subscript" {
   word: Str = each("max", "min", "lim", "sum", "prod", "int")
@@ -94,4 +97,30 @@ test "a word that only looks like a subscript is still an operator" {
 
   expect said("x\n int y") == "x sub the integral of y end sub"
   expect said("x\n ∑") == "x sub the sum of end sub"
+}
+
+// Some lines are moved sideways, so that a subscript meets neighbors that the typist would avoid.
+test "a formula with such subscripts is read just as it is with letters for them" (seed: Int) {
+  var rng = random.new(seed)
+  for _ in 0..20 {
+    lines = typist.expression(edit rng, 2).page().lines()
+    page = lines.map(line => " ".repeat(if rng.chance(0.2) { rng.below(3) } else { 1 }) + line)
+    if sheet.split(page.join("\n")).size == 1 { expect_same_as_letters(page.join("\n")) }
+  }
+}
+
+// Capitals are never a name, and the typist has no others. It may use "sum" as an operator.
+fn expect_same_as_letters(page: Str) {
+  words = typist.operator_words.words().filter(word => word != "sum")
+  var lettered = "{page}"
+  for word in words { lettered = lettered.replace(word, word.upper_ascii()) }
+
+  _ = markup(lettered) catch _ { return }
+  var expected = said(lettered)
+  for word in words {
+    letters = word.upper_ascii().char_list().map(letter => "capital {letter}").join(" ")
+    expected = expected.replace("sub {letters} end sub", "sub {word} end sub")
+  }
+
+  if not expected.contains("capital") { expect said(page) == expected }
 }

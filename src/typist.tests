@@ -10,6 +10,8 @@ pub data Typed {
   may_be_ambiguous: Bool = false,
 }
 
+pub const operator_words = "max min lim sum prod int"
+
 pub fn outline_of(tag: Str, parts: [Str]) -> Text { "{tag}< {parts.join(" ; ")} >" }
 
 pub fn Typed.page(self) -> Text {
@@ -126,7 +128,12 @@ fn scripted(edit rng: Rng, base: Typed, depth: Int) -> Typed {
   if tag.is_empty() { return base }
   var typed = copy base, parts: List<Text> = [base.outline]
   if tag.contains("sub") {
-    subscript = expression(edit rng, depth)
+    subscript = if rng.chance(0.3) {
+      one_of(edit rng, operator_words)
+    } else {
+      expression(edit rng, depth)
+    }
+
     typed.put_below(subscript, base.bottom(), base.width())
     parts.push(subscript.outline)
   }
@@ -177,9 +184,10 @@ fn root(edit rng: Rng, inside: Typed, may_hang: Bool = false) -> Typed {
 
 fn series(edit rng: Rng, depth: Int) -> Typed {
   (lower, upper) = (expression(edit rng, 0), expression(edit rng, 0))
-  width = max(lower.width(), upper.width())
+  sign = one_of(edit rng, "∑ sum")
+  width = max(max(lower.width(), upper.width()), sign.width())
   var typed = Typed { outline: outline_of("munderover", ["∑", lower.outline, upper.outline]) }
-  typed.put(plain("∑"), 0, (width - 1) / 2)
+  typed.put(sign, 0, (width - sign.width()) / 2)
   typed.put_above(upper, 0, (width - upper.width()) / 2)
   typed.put_below(lower, 0, (width - lower.width()) / 2)
   typed.then(1, term(edit rng, depth))
