@@ -14,6 +14,7 @@
 5. The MathML is well formed, whatever I typed, and has the structure that I laid out.
 6. A formula that can't be read never goes missing silently, and doesn't cost me the others.
 7. A bar that's exactly as long as the root above it gives the same MathML and sentence as a bar that's one dash longer at each end.
+8. A formula with `max`, `min`, `lim`, `sum`, `prod` or `int` as a whole subscript has the same structure as it has with ordinary letters in that place, such as `rms`.
 
 ## Other rules
 - Only the first problem in a formula is reported.
@@ -23,6 +24,8 @@
 - A bar that exactly fits a root still has to be as long as its denominator, and can't be stacked with a bar of the same length.
 - If a numerator has a roofed root, the index of a root that's no wider in the denominator may stick out past the bar too.
 - A sum, an integral, `lim`, `max` or `min` with no term beside it can't be a numerator or a denominator.
+- The lower part of a combination or a permutation counts as a subscript, so it may be a plain name.
+- If a formula can't be read with a word as a subscript, the word is tried as an operator only where it has a term close after it, or two of these: something over it, something under it, and something later on its line.
 - A lowered symbol with two possible owners is reported, just as a raised one is.
 - A script straight after a fraction or a root is reported, since only brackets show that it applies to the whole.
 - An exponent may run on above an operator, except between tall brackets, where it could be another row.

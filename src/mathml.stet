@@ -114,7 +114,7 @@ fn symbol_element(symbol: Symbol, follows_term: Bool) -> Text {
   text = escaped(symbol.shown)
   match symbol.class {
     :number => "<mn>{text}</mn>"
-    :letter | :function => "<mi>{text}</mi>"
+    :letter | :name | :function => "<mi>{text}</mi>"
     :words => "<mtext>{text}</mtext>"
     :connective => "<mtext>&#xA0;{text}&#xA0;</mtext>"
     :space => `<mspace width="2em"/>`

@@ -76,12 +76,18 @@ fn owner_in(rows: [Baseline], row: Int, piece: Piece) -> Owner? {
   match baseline.place(piece) {
     :script(base) => Owner { row, base, is_overhung: false }
 
-    // What starts straight above a sign is an entry of another row, and not a script.
-    :overhang(base) if not baseline.bases[base].scripts().is_empty() => Owner {
+    :overhang(base) if is_script_begun(baseline, base, piece) => Owner {
       row,
       base,
       is_overhung: true,
     }
     else => none
   }
+}
+
+// What starts straight above a sign is an entry of another row, and not a script. A name that
+// starts before the sign has begun its script, as its first letter would have.
+fn is_script_begun(baseline: Baseline, base: Int, piece: Piece) -> Bool {
+  not baseline.bases[base].scripts().is_empty()
+    or (piece.class() == :name and piece.area.left < baseline.bases[base + 1].piece.area.left)
 }

@@ -95,6 +95,12 @@ test "a word that only looks like a subscript is still an operator" {
     """)
     == "the sum from k equals 0 up to n minus 1 of k"
 
+  expect said("""
+    n + 100
+     sum     k
+    """)
+    == "the sum up to n plus 100 of k"
+
   expect said("x\n int y") == "x sub the integral of y end sub"
   expect said("x\n ∑") == "x sub the sum of end sub"
 }

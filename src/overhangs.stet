@@ -56,7 +56,7 @@ fn script_before(region: Region, bar: Piece, part: Area, overhang: Area) -> Scri
   bases = region.pieces.filter(
     piece => piece.area.has_line(bar.line())
       and piece.area.right <= overhang.left
-      and (piece.takes_scripts() or piece.kind is :tall_brackets(_))
+      and piece.may_own_script()
   )
   base = try bases.max_by(piece => piece.area.right)
   if overhang.covers_corner_of(base.area) { return Script { owner: base, is_touching: true } }

@@ -49,6 +49,9 @@ pub fn Piece.takes_scripts(self) -> Bool {
   @kind is :part(_) | :closing(_) | :upright and (@class()?.takes_scripts else true)
 }
 
+// Tall brackets take scripts too, once they have been read.
+pub fn Piece.may_own_script(self) -> Bool { @takes_scripts() or @kind is :tall_brackets(_) }
+
 pub fn Piece.fence(self) -> Fence {
   match @kind {
     :opening(fence) | :closing(fence) => fence

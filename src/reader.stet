@@ -5,6 +5,7 @@ import ./formula { Row }
 import ./fractions
 import ./limits
 import ./matrices
+import ./names
 import ./piece { Piece }
 import ./region { Region }
 import ./roots
@@ -17,7 +18,7 @@ pub fn read_formula(sheet: Sheet) -> Row {
   // Every typed character is used exactly once.
   claim if succeeds { audit.has_each_once(audit.ink_of(result), sheet) }
 
-  formula = read_region(tokens.tokenize(sheet))
+  formula = names.read_page(sheet, Region { pieces: tokens.tokenize(sheet) })
   if not audit.matches_sheet(audit.ink_of(formula), sheet) {
     panic("a symbol was lost or used twice")
   }

@@ -49,7 +49,8 @@ pub fn read_indexes(edit region: Region) {
 fn can_end_index(piece: Piece, root: Piece) -> Bool {
   corner = Area(root.start().moved(down: -1, right: -1))
   is_at_corner = piece.area.meets(corner) and piece.line() < root.line()
-  (is_at_corner or piece.area.meets(crook(root))) and piece.class() is some(:number | :letter)
+  (is_at_corner or piece.area.meets(crook(root)))
+    and piece.class() is some(:number | :letter | :name)
 }
 
 // The leftmost roofed root in the area whose inside hasn't been read.

@@ -5,6 +5,7 @@ import unicode
 pub table Class | starts_term: Bool | ends_term: Bool | takes_scripts: Bool {
   number        | true              | true            | true
   letter        | true              | true            | true
+  name          | true              | true            | true
   words         | true              | true            | true
   function      | true              | false           | true
   series        | true              | false           | false
@@ -29,6 +30,12 @@ pub fn find(typed: Str) -> Symbol? { symbols.get(typed) }
 pub fn known(typed: Str) -> Symbol { find(typed) else panic("the symbol isn't in the vocabulary") }
 
 pub fn number(digits: Str) -> Symbol { Symbol { class: :number, shown: digits, spoken: digits } }
+
+// An operator that's typed as a word may also be a plain name, as in "5 min".
+pub fn plain_name(word: Str) -> Symbol? {
+  if word is not "max" | "min" | "lim" | "sum" | "prod" | "int" { return none }
+  Symbol { class: :name, shown: word, spoken: word }
+}
 
 // A line of dots that leads to an equation's number.
 pub fn leader(dots: Int) -> Symbol {

@@ -7,8 +7,9 @@ test "a symbol has several spellings" {
 }
 
 test "no symbol's words are another's, or the start of another's" {
-  for _, first in symbols {
-    for _, second in symbols {
+  all = symbols.values() + symbols.keys().filter_map(plain_name)
+  for first in all {
+    for second in all {
       if first == second or not "{second.spoken} ".starts_with("{first.spoken} ") { continue }
 
       // These go on with "or minus" and "or plus", which are no symbol's words.
