@@ -130,3 +130,95 @@ fn expect_same_as_letters(page: Str) {
 
   if not expected.contains("capital") { expect said(page) == expected }
 }
+
+test "max and min are plain names if they have no limit and no term" {
+  expect said("t = 5 min") == "t equals 5 min"
+  expect said("5 min + 3 min = 8 min") == "5 min plus 3 min equals 8 min"
+  expect said("max -min") == "max minus min"
+  expect said("(min, max)") == "open bracket min comma max close bracket"
+  expect said("|5 min| + |x|")
+    == "open modulus 5 min close modulus plus open modulus x close modulus"
+
+  expect said("min   x") == "min followed by x"
+  expect said("√max") == "the square root of max end root"
+  expect said("x\n i,max") == "x sub i comma max end sub"
+  expect said("[ max ]\n[ min ]") == "the 2 by 1 matrix with max; next row, min; end matrix"
+  expect said("max\n---\n 2") == "the fraction max over 2 end fraction"
+  expect said("""
+        300 m
+    v = -----
+        5 min
+    """)
+    == "v equals the fraction 300 m over 5 min end fraction"
+}
+
+test "what's in another part of the formula isn't their limit or their term" {
+  expect said("""
+     1   2
+    --- ---
+    min  x
+    """)
+    == "the fraction 1 over min end fraction the fraction 2 over x end fraction"
+
+  expect said("""
+     max 2
+    x   y
+    """)
+    == "x to the power max end power y squared"
+
+  expect said(" max\nx = 5") == "x to the power max end power equals 5"
+  expect said(" ___\n√min x") == "the square root of min end root x"
+  expect said("max\n ∫ x dx\nmin") == "the integral from min up to max of x d x"
+}
+
+test "a plain name may have a power, but no limit over it" {
+  expect said("""
+             -1
+    300 m min
+    """)
+    == "300 m min to the power minus 1 end power"
+
+  expect said("   2\nmin   x") == "min squared x"
+  expect said("   2\n5 min")
+    == `1:4: "2" is raised, and could belong to "5" at 2:1 or to "min" at 2:3`
+  expect said("   2\n5 min 30") == said("   2\n5 min")
+}
+
+test "min is a plain name between two numbers" {
+  expect said("t = 5 min 30 s") == "t equals 5 min 30 s"
+  expect said("(5min30s)") == "open bracket 5 min 30 s close bracket"
+  expect said("5 max 30") == "5 the maximum of 30"
+  expect said("x min 30") == "x the minimum of 30"
+  expect said("x = 5   min 3y") == "x equals 5 followed by the minimum of 3 y"
+  expect said("5 min 3x\n   x") == "5 the minimum across x of 3 x"
+}
+
+test "a plain name is one identifier, set apart from the terms beside it" {
+  thin = `<mspace width="0.167em"/>`
+  expect markup("t = 5 min 30 s")
+    == "<mrow><mi>t</mi><mo>=</mo><mn>5</mn>{thin}<mi>min</mi>{thin}<mn>30</mn><mi>s</mi></mrow>"
+
+  expect markup("max - min") == "<mrow><mi>max</mi><mo>−</mo><mi>min</mi></mrow>"
+  expect markup("     2\nm min")
+    == "<mrow><mi>m</mi>{thin}<msup><mi>min</mi><mn>2</mn></msup></mrow>"
+}
+
+test "anywhere else these words are operators" {
+  expect said("max 3x + 4y") == "the maximum of 3 x plus 4 y"
+  expect said("max  x") == "the maximum of x"
+  expect said("2 min(a, b)") == "2 the minimum of open bracket a comma b close bracket"
+  expect said("int -x dx") == "the integral of minus x d x"
+  expect said("5 sum") == "5 the sum of"
+  expect said("max\n x") == "the maximum across x of"
+  expect said("max  -x\n   x") == "the maximum across x of minus x"
+  expect said(" max f\nx ∈ S") == "the maximum across x is a member of capital S of f"
+  expect said(" n\nmax x") == "the maximum up to n of x"
+  expect said("    1\nmax -\n    x") == "the maximum of the fraction 1 over x end fraction"
+  expect said("|max|x||")
+    == "open modulus the maximum of open modulus x close modulus close modulus"
+
+  expect said("[ max x ]\n[       ]\n[ min y ]")
+    == "the 2 by 1 matrix with the maximum of x; next row, the minimum of y; end matrix"
+
+  expect said("√max(a, b)") == "1:1: this root sign has no term under it"
+}
