@@ -74,6 +74,11 @@ fn Listener.term(edit self) -> Text {
     return "munderover< ∑ ; {@until("up to")} ; {@until("of")} >"
   }
 
+  for word in ["max", "min"] {
+    if @hears("the {word}imum across") { return "munder< {word} ; {@until("of")} >" }
+    if @hears("the {word}imum of") { return word }
+  }
+
   if @hears("open bracket") { return "( {@until("close bracket")} )" }
   if @hears("the") { return @matrix() }
   @word().replace("plus", "+").replace("minus", "−").replace("equals", "=")

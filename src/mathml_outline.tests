@@ -33,7 +33,7 @@ fn element(edit tags: List<Text>) -> Text {
 
   if child_count(name) == 0 { return text }
   if name == "mrow" {
-    children.join(" ")
+    children.filter(child => not child.is_empty()).join(" ")
   } else {
     outline_of(name, children.map(child => child[..]))
   }

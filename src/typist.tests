@@ -65,7 +65,7 @@ pub fn expression(edit rng: Rng, depth: Int) -> Typed {
 }
 
 fn term(edit rng: Rng, depth: Int) -> Typed {
-  match if depth == 0 { 0 } else { rng.below(10) } {
+  match if depth == 0 { 0 } else { rng.below(12) } {
     1 => fraction(edit rng, expression(edit rng, depth - 1), expression(edit rng, depth - 1))
     2 => scripted(edit rng, one_of(edit rng, "x y 7"), depth - 1)
     3 => scripted(edit rng, bracketed(expression(edit rng, depth - 1)), depth - 1)
@@ -74,6 +74,8 @@ fn term(edit rng: Rng, depth: Int) -> Typed {
     6 => matrix(edit rng, depth - 1)
     7 => product(edit rng, depth - 1)
     8 => surd_fraction(edit rng, depth - 1)
+    9 => named(edit rng)
+    10 => extremum(edit rng, depth - 1)
     else => one_of(edit rng, "a b x 1 2 3 45 6.5")
   }
 }
@@ -81,6 +83,41 @@ fn term(edit rng: Rng, depth: Int) -> Typed {
 fn product(edit rng: Rng, depth: Int) -> Typed {
   var typed = scripted(edit rng, plain("a"), depth)
   typed.then(0, scripted(edit rng, plain("b"), depth))
+  typed
+}
+
+// "max" or "min" as a plain name. It touches its numbers, or a matrix would part them.
+fn named(edit rng: Rng) -> Typed {
+  if rng.chance(0.5) {
+    var time = plain("5")
+    time.then(0, plain("min"))
+    if rng.chance(0.5) { time.then(0, plain("30")) }
+    return time
+  }
+
+  var typed = one_of(edit rng, "max min")
+  if rng.chance(0.3) {
+    power = expression(edit rng, 0)
+    typed.put_above(power, 0, typed.width())
+    typed.outline = outline_of("msup", [typed.outline, power.outline])
+  }
+
+  typed
+}
+
+// "max" or "min" as an operator, with or without a limit.
+fn extremum(edit rng: Rng, depth: Int) -> Typed {
+  word = one_of(edit rng, "max min")
+  var typed = copy word
+  if rng.chance(0.5) {
+    lower = expression(edit rng, 0)
+    width = max(lower.width(), word.width())
+    typed = Typed { outline: outline_of("munder", [word.outline, lower.outline]) }
+    typed.put(word, 0, (width - word.width()) / 2)
+    typed.put_below(lower, 0, (width - lower.width()) / 2)
+  }
+
+  typed.then(1, term(edit rng, depth))
   typed
 }
 
@@ -144,7 +181,7 @@ fn scripted(edit rng: Rng, base: Typed, depth: Int) -> Typed {
     parts.push(exponent.outline)
   }
 
-  if parts[1..].any(script => script.contains("∑") or script.contains("mroot")) {
+  if parts[1..].any(script => script.contains("munder") or script.contains("mroot")) {
     typed.may_be_ambiguous = true
   }
 
@@ -199,10 +236,18 @@ fn matrix(edit rng: Rng, depth: Int) -> Typed {
   rows =
     List.filled_by(2 + rng.below(2), _ => List.filled_by(columns, _ => expression(edit rng, depth)))
   width = rows.flatten().map(entry => entry.width()).max() else 0
+
+  // Two spaces don't part "max" or "min" from the entry beside it.
+  has_word_at_edge = rows.flatten().any(
+    entry => ["max", "min"].any(
+      word => entry.outline.starts_with(word) or entry.outline.ends_with(word)
+    )
+  )
+  space = if has_word_at_edge { 3 } else { 2 }
   var typed = Typed {}, last_line = -2
   for entries in rows {
     var row = Typed {}
-    for column, entry in entries { row.put(entry, 0, column * (width + 2)) }
+    for column, entry in entries { row.put(entry, 0, column * (width + space)) }
     typed.put_below(row, last_line, 0)
     last_line = typed.bottom() + 1
   }
