@@ -23,9 +23,13 @@
 - One or two dashes that aren't a bar are minus signs. Three or more are reported, and so are two stacked bars of equal length.
 - A bar that exactly fits a root still has to be as long as its denominator, and can't be stacked with a bar of the same length.
 - If a numerator has a roofed root, the index of a root that's no wider in the denominator may stick out past the bar too.
-- A sum, an integral, `lim`, `max` or `min` with no term beside it can't be a numerator or a denominator.
+- A sum, an integral or `lim` with no term beside it can't be a numerator or a denominator.
 - The lower part of a combination or a permutation counts as a subscript, so it may be a plain name.
-- If a formula can't be read with a word as a subscript, the word is tried as an operator only where it has a term close after it, or two of these: something over it, something under it, and something later on its line.
+- If a formula can't be read with a word as a plain name, the word is tried as an operator only where it has a term close after it, or two of these: something under it, something over it (except for `max` and `min`), and something later on its line.
+- The two spaces after `max` or `min` are counted from the word and not from its power, up to the term's leftmost character on any line. A matrix row counts as one part, so it takes three spaces to end an entry with either word.
+- Three spaces before `min` part it from a number, so `x = 5   min 3y` has an operator.
+- A term directly under `max` or `min` is its limit, even in a matrix. So is a sign, if the word has more on its line, or else the word is an exponent that runs on over the sign.
+- An upright after `max` or `min` opens its term if it touches that term and another upright follows, as in `|max|x||`.
 - A lowered symbol with two possible owners is reported, just as a raised one is.
 - A script straight after a fraction or a root is reported, since only brackets show that it applies to the whole.
 - An exponent may run on above an operator, except between tall brackets, where it could be another row.

@@ -77,7 +77,7 @@ test "dashes without material on both sides are never a bar" {
 }
 
 test "a sign that has no term isn't material for a bar" {
-  expect said(each("max\n---\n 2", " 2\n---\nmax"))
+  expect said(each("lim\n---\n 2", " 2\n---\nlim"))
     == "2:1: these dashes need something both above and below them to be a fraction bar"
 }
 

@@ -50,7 +50,8 @@ fn add_row(edit out: Text, row: [Node]) {
 
 // Names of several letters would otherwise run into the terms beside them.
 fn needs_space(left: Form, right: Form) -> Bool {
-  right.class() is some(:function | :words) or (left.class() == :words and right.starts_term())
+  right.class() is some(:function | :name | :words)
+    or (left.class() is some(:name | :words) and right.starts_term())
 }
 
 fn add_form(edit out: Text, form: Form, follows_term: Bool) {

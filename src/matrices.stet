@@ -3,6 +3,7 @@ import ./baseline { Base }
 import ./formula { Fence, Form }
 import ./geometry { Area, Position }
 import ./matrix_rows
+import ./names
 import ./phrase
 import ./piece { Piece }
 import ./reader
@@ -63,6 +64,8 @@ fn starts_entry(terms: [Base], index: Int) -> Bool {
   space = terms[index - 1].space_before(term)
   if space <= 0 or not terms[index - 1].piece.ends_term() { return false }
 
+  if is_term_of_word(terms, index) { return false }
+
   // "a -b" is two entries, and "a - b" is one. A minus can't touch a fraction bar, though.
   if term.piece.class() == :sign and terms.get(index + 1) is some(next) {
     return term.space_before(next) == 0
@@ -71,6 +74,16 @@ fn starts_entry(terms: [Base], index: Int) -> Bool {
 
   // "r cos t" is one entry.
   term.piece.starts_term() and (space > 1 or term.piece.ends_term())
+}
+
+// "max x" is one entry, even while its word is being tried as a name.
+fn is_term_of_word(terms: [Base], index: Int) -> Bool {
+  word = terms[index - 1].piece
+  term = terms[index]
+  word.class() == :name
+    and term.piece.starts_term()
+    and term.area().left - word.area.right <= names.reach
+    and not (terms.get(index - 2)?.piece.class() == :number and term.piece.class() == :number)
 }
 
 // Every row needs the same number of entries, and those of a column have to line up.

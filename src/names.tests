@@ -212,6 +212,7 @@ test "anywhere else these words are operators" {
   expect said("max\n x") == "the maximum across x of"
   expect said("max  -x\n   x") == "the maximum across x of minus x"
   expect said(" max f\nx ∈ S") == "the maximum across x is a member of capital S of f"
+  expect said(" min x\nn - 1") == "the minimum across n minus 1 of x"
   expect said(" n\nmax x") == "the maximum up to n of x"
   expect said("    1\nmax -\n    x") == "the maximum of the fraction 1 over x end fraction"
   expect said("|max|x||")

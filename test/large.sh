@@ -19,6 +19,13 @@ expect_count 1000 '<mfrac>'
   "$PROGRAM" > out
 expect_count 1000 '<mfrac><msqrt>'
 
+{ repeat 500 'v    + 5 min - max x + '; echo y; repeat 500 ' int                   '; } | "$PROGRAM" -f speech > out
+expect_count 500 'v sub int end sub plus 5 min minus the maximum of x'
+
+{ repeat 300 'n - 1      '; echo; repeat 300 ' sum  k +  '; echo y; repeat 300 'k = 0      '; } |
+  "$PROGRAM" -f speech > out
+expect_count 300 'the sum from k equals 0 up to n minus 1 of k'
+
 repeat 50 "[ $(repeat 50 '-1 ')]\n" | "$PROGRAM" > out
 expect_count 2500 '<mtd>'
 

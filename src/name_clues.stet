@@ -1,0 +1,137 @@
+// What the neighbors of a word such as "max" suggest about it, before the formula has been read.
+import ./fractions
+import ./geometry { Area }
+import ./limits
+import ./names
+import ./piece { Piece }
+import ./region { Region, Side }
+
+pub fn may_be_name(page: Region, word: Piece) -> Bool {
+  if is_at_lower_corner(page, word) { return true }
+  is_extremum(word)
+    and not is_over_limit(page, word)
+    and not is_plainly_before_term(page, word)
+    and not is_before_modulus(page, word)
+}
+
+fn is_extremum(word: Piece) -> Bool {
+  word.kind is :part(form) and form.name() is some("max" | "min")
+}
+
+// Whether the piece is where a subscript would start.
+fn is_at_lower_corner(page: Region, piece: Piece) -> Bool {
+  page.pieces.any(base => {
+    if base.area.right != piece.area.left or base.area.top >= piece.line() { return false }
+    if piece.line() <= base.area.bottom { return base.may_own_script() }
+
+    // Brackets on one line reach as far down as the scripts inside them.
+    under = Area { ..base.area, top: base.area.bottom, bottom: piece.line() }
+    base.kind is :closing(_) | :upright
+      and page.pieces.all(other => not other.area.meets(under) or other.area.holds(piece.area))
+  })
+}
+
+// A name may stand over a bar or an integral. An exponent may run on over a sign, but with more on
+// its line that's likelier to be the middle of a limit, such as "x ∈ S".
+fn is_over_limit(page: Region, word: Piece) -> Bool {
+  under = word.area.on_line(word.area.bottom)
+  page.pieces.any(piece => {
+    if piece.area.top != under.top or not piece.area.meets(under) { return false }
+    if piece.awaits_limits() or is_bar_of(page, word, piece) { return false }
+    piece.may_own_script() or piece.kind is :radical(_) or not later_on_line(page, word).is_empty()
+  })
+}
+
+// With nothing else in their columns, the word and the term can't be in different parts.
+fn is_plainly_before_term(page: Region, word: Piece) -> Bool {
+  next = next_on_line(page, word) else return false
+  next.starts_term()
+    and is_own_term(page, word, next)
+    and page.pieces.count(
+      piece => piece.area.right >= word.area.right and piece.area.left <= next.area.left
+    ) == 2
+}
+
+// After a name, the upright in "|max|x||" would close a modulus instead of opening one.
+fn is_before_modulus(page: Region, word: Piece) -> Bool {
+  upright = next_on_line(page, word) else return false
+  if upright.kind is not :upright or space_between(word, upright) > names.reach { return false }
+  first = next_on_line(page, upright) else return false
+  space_between(upright, first) == 0
+    and (opens_term(page, first) or space_between(word, upright) > 0)
+    and later_on_line(page, first).any(piece => piece.kind is :upright)
+}
+
+// Counts the word's limits and its term, if it has enough to be an operator. One limit alone isn't
+// enough: as an operator, a name could hide a true problem by taking the formula for its limit.
+pub fn suspicion(whole: Region, word: Piece) -> Int? {
+  // The brackets and roots that hold the word would be material on every side of it.
+  page = Region {
+    pieces: whole.pieces.filter(
+      piece => piece.area == word.area or not piece.area.holds(word.area)
+    ),
+  }
+
+  limit_count = Side.all.count(
+    side => has_limit(page, word, side) and not (side is :above and is_extremum(word))
+  )
+  next = next_on_line(page, word)
+  if next is some(term) and is_own_term(page, word, term) { return limit_count + 1 }
+  if limit_count == 2 or (limit_count == 1 and next is not none) { limit_count } else { none }
+}
+
+// Tall brackets reach a subscript's line whether or not they stand on it.
+fn is_own_term(page: Region, word: Piece, next: Piece) -> Bool {
+  space_between(word, next) <= names.reach
+    and opens_term(page, next)
+    and not (next.kind is :tall_brackets(_) and is_at_lower_corner(page, word))
+    and not is_in_duration(page, word, next)
+}
+
+// As in "5 min 30 s".
+fn is_in_duration(page: Region, word: Piece, next: Piece) -> Bool {
+  before = Area { ..word.area, left: word.area.left - names.reach - 1, right: word.area.left }
+  near = page.pieces.filter(piece => piece.area.meets(before) and piece.line() == word.line())
+  word.kind is :part(form)
+    and form.name() == "min"
+    and near.max_by(piece => piece.area.left)?.class() == :number
+    and next.class() == :number
+}
+
+fn later_on_line(page: Region, first: Piece) -> List<Piece> {
+  page.pieces.filter(
+    piece => piece.area.has_line(first.line()) and piece.area.left >= first.area.right
+  )
+}
+
+// What follows the piece on its line, unless that looks like another part's subscript or
+// denominator.
+fn next_on_line(page: Region, piece: Piece) -> Piece? {
+  next = try later_on_line(page, piece).min_by(each => each.area.left)
+  is_denominator = page.piece_at(next.start().moved(down: -1)) is some(above)
+    and above.area.left >= piece.area.right
+    and fractions.is_bar(page, above)
+  are_subscripts = is_at_lower_corner(page, piece) and is_at_lower_corner(page, next)
+  if is_denominator or are_subscripts { none } else { next }
+}
+
+fn space_between(left: Piece, right: Piece) -> Int { right.area.left - left.area.right }
+
+fn opens_term(page: Region, piece: Piece) -> Bool {
+  piece.starts_term()
+    or piece.kind is :radical(_) | :tall_brackets(_) | :upright
+    or fractions.is_bar(page, piece)
+}
+
+fn has_limit(page: Region, word: Piece, side: Side) -> Bool {
+  zone = limits.limit_start(page, word, side)
+  page.pieces.any(
+    piece => piece.area.meets(zone)
+      and not piece.area.has_line(word.line())
+      and not is_bar_of(page, word, piece)
+  )
+}
+
+fn is_bar_of(page: Region, word: Piece, piece: Piece) -> Bool {
+  piece.area.width() >= word.area.width() and fractions.is_bar(page, piece)
+}
