@@ -56,7 +56,7 @@ test "a space parts an overhanging index from a neighbor's script" {
     == "e to the power x squared end power the fraction the cube root of 5 end root over 2 end fraction"
 }
 
-test "the neighbor keeps its script beside a longer bar, and between tall brackets" {
+test "the neighbor keeps its script beside a longer bar, even between tall brackets" {
   spoken = "x sub i j end sub the fraction the square root of 3 end root over the square root of 2 end root end fraction"
   expect said("""
          _
@@ -68,11 +68,11 @@ test "the neighbor keeps its script beside a longer bar, and between tall bracke
     == spoken
 
   expect said("""
-    (      _ )
-    (     √3 )
-    ( x   -- )
-    (  i j _ )
-    (     √2 )
+    (      _  )
+    (     √3  )
+    ( x   --- )
+    (  i j _  )
+    (     √2  )
     """)
     == "open bracket {spoken} close bracket"
 }
@@ -106,4 +106,60 @@ test "a neighbor's bar isn't taken for part of an overhanging index" {
      5   4
     """)
     == "the fraction the fraction 1 over 2 end fraction over 5 end fraction the fraction the cube root of 27 end root over 4 end fraction"
+}
+
+test "between tall brackets, a space parts an overhanging index from a script too" {
+  expect said("""
+    (   2 n _ )
+    (  x   √5 )
+    ( e    -- )
+    (      2  )
+    """)
+    == "open bracket e to the power x squared end power the fraction the root with index n of 5 end root over 2 end fraction close bracket"
+
+  expect said("""
+    (      _ )
+    (     √3 )
+    ( x   -- )
+    (  i j _ )
+    (     √2 )
+    """)
+    == "open bracket x sub i end sub the fraction the square root of 3 end root over the root with index j of 2 end root end fraction close bracket"
+}
+
+test "between tall brackets, an overhanging index that touches a script is reported too" {
+  expect said("""
+    (   2 _ )
+    (  x √3 )
+    ( e  -- )
+    (    2  )
+    """)
+    == `1:5: "2" is raised, and could belong to "e" at 3:3 or to the root at 2:6`
+}
+
+test "an overhanging index that could be in another row is reported" {
+  expect said("""
+    [ x    ]
+    [  3 _ ]
+    [   √5 ]
+    [   -- ]
+    [   2  ]
+    """)
+    == `2:4: "3" is raised, and could belong to the root at 3:5 or to another row of a matrix`
+
+  expect said("""
+    [ x    ]
+    [      ]
+    [  3 _ ]
+    [   √5 ]
+    [   -- ]
+    [   2  ]
+    """)
+    == "the 2 by 1 matrix with x; next row, the fraction the cube root of 5 end root over 2 end fraction; end matrix"
+}
+
+test "a dash more at each end of the bar doesn't split an index" {
+  bar: Str = each(" --", "----")
+  expect said("  2 n+1 _\n x     √5\ne     {bar}\n       2")
+    == "e to the power x squared end power the fraction the root with index n plus 1 of 5 end root over 2 end fraction"
 }
