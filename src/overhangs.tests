@@ -163,3 +163,58 @@ test "a dash more at each end of the bar doesn't split an index" {
   expect said("  2 n+1 _\n x     √5\ne     {bar}\n       2")
     == "e to the power x squared end power the fraction the root with index n plus 1 of 5 end root over 2 end fraction"
 }
+
+// Some text, after its line and column.
+type Stroke = (Int, Int, Str)
+
+// The fraction's bar is on line 4, and its roots start in this column.
+const foot = 9
+
+const neighbors: List<List<Stroke>> = [
+  [(4, 0, "e")],
+  [(4, 0, "e"), (3, 1, "x")],
+  [(4, 0, "e"), (3, 1, "x"), (2, 2, "y")],
+  [(4, 0, "e"), (3, 1, "x"), (2, 2, "y z")],
+  [(4, 0, "e"), (5, 1, "x")],
+  [(4, 0, "e"), (5, 1, "x y")],
+  [(3, 0, "1"), (4, 0, "-- "), (5, 0, "2")],
+  [(1, 0, "a")],
+  [(1, 0, "a"), (4, 0, "e")],
+]
+
+test "an exact bar reads as one with a dash more at each end, unless a symbol has two owners" {
+  index: Str = each("n", "ij", "12", "n+1")
+  start: Stroke = (each(2, 5), each(foot, foot + 1) - index.size, index)
+  fence: Str = each("  ", "()")
+  roots: List<Stroke> = [(2, foot + 1, "_"), (3, foot, "√5"), (5, foot + 1, "_"), (6, foot, "√2")]
+  for neighbor in neighbors {
+    for shift in 1..foot {
+      moved = neighbor.map(((line, column, text)) => (line, column + shift, text))
+      if moved.any(((_, column, text)) => column + text.size >= foot) { continue }
+      strokes = roots + moved + [start]
+      exact = said(typed_out(strokes + [(4, foot, "--")], fence) else continue)
+      longer = said(typed_out(strokes + [(4, foot - 1, "----")], fence) else continue)
+      are_both_refused = exact.contains(":") and longer.contains(":")
+      if are_both_refused or "{exact} {longer}".contains("could belong") { continue }
+      expect exact == longer
+    }
+  }
+}
+
+// Returns none if two strokes cross.
+fn typed_out(strokes: [Stroke], fence: Str) -> Text? {
+  var cells = Map<(Int, Int), Char>()
+  for (line, left, text) in strokes {
+    for offset, glyph in text.char_list() {
+      if cells.has((line, left + offset)) { return none }
+      cells[(line, left + offset)] = glyph
+    }
+  }
+
+  lines = List.filled_by(6, above => {
+    glyphs = List.filled_by(foot + 4, column => "{cells.get((above + 1, column)) else ' '}")
+    "{fence[..1]}{glyphs.join("")}{fence[1..]}"
+  })
+
+  lines.join("\n")
+}
