@@ -1,10 +1,8 @@
 # Notes
 
 ## Open questions
-- **Do the notes hold prose between their formulas?** SPEC.md doesn't say how to tell the two apart. The input is taken to be formulas alone, with blank lines between them.
-- **How did the typists draw roots, sums and tall brackets?** There are no samples. README.md lists the shapes that are read.
-- **If a roof starts directly over a `√`, is a bar of the same length below them inside the root?** It lies under the sign too, so it's taken to be outside.
-- **Whose is a symbol just past the left end of a bar, if it could be a neighbor's script or the index of a root in the fraction?** If it touches the neighbor or its script, and the bar exactly fits the root above it, it's reported: rule 3 outranks rule 7. Between tall brackets, or beside a longer bar, it's the script, even after a space, since the ticket on roots asked that such formulas keep their answers. Should those be reported too?
+- **Beside a bar that's just one dash longer at each end, whose is the start of an index such as `n+1`, if it sticks out and a space parts it from a neighbor's script?** The ticket leaves a symbol beside a longer bar to the neighbor, but rule 7 asks for the exact bar's answer. Rule 7 is followed, so the index stays whole.
+- **Does rule 7 cover what the two extra dashes themselves run into?** It's taken not to. They use up a space, which can end a row vector or a "followed by", and they take in whatever is then over or under them, such as the limit at an integral's corner.
 
 ## Rules that must always hold
 1. Every symbol that I typed is used exactly once. None is dropped, and none is repeated.
@@ -13,7 +11,7 @@
 4. Two different formulas are never read aloud in the same words.
 5. The MathML is well formed, whatever I typed, and has the structure that I laid out.
 6. A formula that can't be read never goes missing silently, and doesn't cost me the others.
-7. A bar that's exactly as long as the root above it gives the same MathML and sentence as a bar that's one dash longer at each end.
+7. A bar that's exactly as long as the root above it gives the same MathML and sentence as a bar that's one dash longer at each end, unless a symbol is reported for having two possible owners.
 8. A formula with `max`, `min`, `lim`, `sum`, `prod` or `int` as a whole subscript has the same structure as it has with ordinary letters in that place, such as `rms`.
 
 ## Other rules
@@ -22,6 +20,8 @@
 - The reader recovers layout, and doesn't judge the mathematics: `= 2x +` is read as it stands, and `1/2x` is said with "slash".
 - One or two dashes that aren't a bar are minus signs. Three or more are reported, and so are two stacked bars of equal length.
 - A bar that exactly fits a root still has to be as long as its denominator, and can't be stacked with a bar of the same length.
+- A bar that lies under a root's sign as well as its roof is outside the root, even if the roof starts directly over a `√`.
+- Just past the left end of a bar that exactly fits its root, a symbol that could be a neighbor's script or a root's index is the index after a space, and is reported if it touches the neighbor or its script. Between tall brackets, it's also reported if it touches the line above the fraction, which could be another row. Beside a longer bar, it's the neighbor's script.
 - If a numerator has a roofed root, the index of a root that's no wider in the denominator may stick out past the bar too.
 - A sum, an integral or `lim` with no term beside it can't be a numerator or a denominator.
 - The lower part of a combination or a permutation counts as a subscript, so it may be a plain name.

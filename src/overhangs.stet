@@ -24,13 +24,19 @@ pub fn remove(edit region: Region, bar: Piece, part: Area) -> List<Piece> {
   area = first.area_with(overhang)
   if not first.starts_term() or is_limit(region, bar, area) { return [] }
 
+  // A bar that just fits its root doesn't show whether the index was meant to be left out.
+  is_exact = fractions.fits_its_root(region, bar)
   if script_before(region, bar, part, area) is some(script) {
-    // A bar that just fits its root doesn't show whether the index was meant to be left out.
-    if region.may_have_rows or not fractions.fits_its_root(region, bar) { return [] }
-    if script.is_touching { fail first.as_ambiguous(script.owner, root.located()) }
+    if is_exact and script.is_touching { fail first.as_ambiguous(script.owner, root.located()) }
+    if script.is_touching or not (is_exact or reads_as_exact(region, bar, root)) { return [] }
   }
 
   if touches_neighbor(region, bar, part, area) { return [] }
+  if region.may_have_rows and touches_line_above(region, part, area) {
+    if is_exact { fail first.as_ambiguous(root, "another row of a matrix") }
+    return []
+  }
+
   region.remove_where(piece => area.holds(piece.area))
 }
 
@@ -39,6 +45,15 @@ pub fn area_with(region: Region, fraction: Piece, overhangs: [Piece]) -> Area {
   area = fraction.area_with(overhangs)
   margin = Area { ..area, right: fraction.area.left }
   if overhangs.is_empty() or region.has_material(margin) { fraction.area } else { area }
+}
+
+// A dash more at each end of an exact bar mustn't change the answer. Such a bar reaches under the
+// end of the root's index, so the rest of the index comes with it.
+fn reads_as_exact(region: Region, bar: Piece, root: Piece) -> Bool {
+  top = roots.first_roofed(region, region.stretch(bar.area, :above)) else return false
+  top.area.left == bar.area.left + 1
+    and top.area.right == bar.area.right - 1
+    and root.area.left > bar.area.left
 }
 
 fn is_limit(region: Region, bar: Piece, overhang: Area) -> Bool {
@@ -73,13 +88,17 @@ fn script_before(region: Region, bar: Piece, part: Area, overhang: Area) -> Scri
   Script { owner: base, is_touching: reach > overhang.left }
 }
 
-// Symbols on the bar's line don't count, and nor does what's above the fraction, except in a
-// matrix.
+// Symbols on the bar's line don't count, and nor does what's above the fraction.
 fn touches_neighbor(region: Region, bar: Piece, part: Area, overhang: Area) -> Bool {
-  top = if region.may_have_rows { overhang.top - 1 } else { max(overhang.top - 1, part.top) }
+  top = max(overhang.top - 1, part.top)
   around = Area { top, bottom: overhang.bottom + 1, left: overhang.left - 1, right: part.left }
   region.pieces.any(piece => {
     if not piece.area.meets(around) or overhang.holds(piece.area) { return false }
     piece.area != piece.area.on_line(bar.line()) or fractions.is_bar(region, piece)
   })
+}
+
+fn touches_line_above(region: Region, part: Area, overhang: Area) -> Bool {
+  above = Area { ..overhang, left: overhang.left - 1, right: part.left }.on_line(overhang.top - 1)
+  overhang.top == part.top and region.has_material(above)
 }

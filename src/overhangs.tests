@@ -148,6 +148,15 @@ test "an overhanging index that could be in another row is reported" {
     == `2:4: "3" is raised, and could belong to the root at 3:5 or to another row of a matrix`
 
   expect said("""
+    [   x     ]
+    [    3 _  ]
+    [     √5  ]
+    [ 1 + --  ]
+    [     2   ]
+    """)
+    == `2:6: "3" is raised, and could belong to the root at 3:7 or to another row of a matrix`
+
+  expect said("""
     [ x    ]
     [      ]
     [  3 _ ]
@@ -179,26 +188,34 @@ const neighbors: List<List<Stroke>> = [
   [(4, 0, "e"), (5, 1, "x y")],
   [(3, 0, "1"), (4, 0, "-- "), (5, 0, "2")],
   [(1, 0, "a")],
-  [(1, 0, "a"), (4, 0, "e")],
+  [(1, 0, "a"), (4, 0, "+")],
 ]
 
 test "an exact bar reads as one with a dash more at each end, unless a symbol has two owners" {
   index: Str = each("n", "ij", "12", "n+1")
   start: Stroke = (each(2, 5), each(foot, foot + 1) - index.size, index)
-  fence: Str = each("  ", "()")
+
+  // Between round or square brackets, the space that a dash takes up could make a row vector.
+  fence: Str = each("  ", `{}`)
   roots: List<Stroke> = [(2, foot + 1, "_"), (3, foot, "√5"), (5, foot + 1, "_"), (6, foot, "√2")]
   for neighbor in neighbors {
     for shift in 1..foot {
-      moved = neighbor.map(((line, column, text)) => (line, column + shift, text))
+      moved = shifted(neighbor, shift)
       if moved.any(((_, column, text)) => column + text.size >= foot) { continue }
-      strokes = roots + moved + [start]
-      exact = said(typed_out(strokes + [(4, foot, "--")], fence) else continue)
-      longer = said(typed_out(strokes + [(4, foot - 1, "----")], fence) else continue)
+      exact = said(typed_out(roots + [start, (4, foot, "--")] + moved, fence) else continue)
+
+      // If the extra dash widens the fraction, its neighbor makes room.
+      parted = if start.1 < foot { moved } else { shifted(moved, -1) }
+      longer = said(typed_out(roots + [start, (4, foot - 1, "----")] + parted, fence) else continue)
       are_both_refused = exact.contains(":") and longer.contains(":")
       if are_both_refused or "{exact} {longer}".contains("could belong") { continue }
       expect exact == longer
     }
   }
+}
+
+fn shifted(strokes: [Stroke], right: Int) -> List<Stroke> {
+  strokes.map(((line, column, text)) => (line, column + right, text))
 }
 
 // Returns none if two strokes cross.
