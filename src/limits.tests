@@ -107,3 +107,13 @@ test "a limit doesn't swallow the baseline that its sign hangs from" {
     """)
     == `4:8: "∑" is lowered, and could belong to "x" at 2:7 or to the main baseline`
 }
+
+test "nor does it swallow a baseline that starts with a matrix" {
+  expect said("""
+          1 - 2
+            ∑  1
+    (1)   x - b
+    (2)= x
+    """)
+    == `2:9: "∑" is raised, and could belong to "x" at 4:6 or to the main baseline`
+}
