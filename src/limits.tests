@@ -117,3 +117,15 @@ test "nor does it swallow a baseline that starts with a matrix" {
     """)
     == `2:9: "∑" is raised, and could belong to "x" at 4:6 or to the main baseline`
 }
+
+test "whatever a baseline starts with, a sum in its exponent is reported or stays there" {
+  (top, bottom) = (each(0..=3), each(3..=4))
+  start: Str = each("(1)", "[a]", " y ")
+  rest: List<Str> = ["   1 - 2", "     ∑  1", "   x - b", "= x", ""]
+  lines = List.filled_by(bottom + 1, line => {
+    is_typed = line == 3 or (line >= top and start != " y ")
+    "{if is_typed { start } else { "   " }}{rest[line]}"
+  })
+
+  expect not said(lines.join("\n").trim_end()).starts_with("the sum")
+}
