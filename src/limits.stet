@@ -2,6 +2,7 @@
 // at its right-hand corners.
 import ./formula { Form }
 import ./geometry { Area }
+import ./matrices
 import ./neighbors
 import ./piece { Piece }
 import ./reader
@@ -76,8 +77,10 @@ fn remove_limit(edit region: Region, sign: Piece, side: Side) -> List<Piece> {
 // If a limit's baseline is some way off and has nothing in line with the sign, it may be an outer
 // baseline, which has the sign and its true limit in a script.
 fn refuse_if_script(limit: [Piece], sign: Piece) {
+  // A matrix hasn't been given its line yet.
+  first = limit.first_where(piece => not matrices.is_tall_matrix(piece)) else limit[0]
   last = limit.last_where(
-    piece => piece.line() == limit[0].line() and piece.area.left <= sign.area.right
+    piece => piece.line() == first.line() and piece.area.left <= sign.area.right
   ) else return
   if last.area.right <= sign.area.left and not last.head.is_within_a_line_of(sign.area) {
     fail sign.as_ambiguous(last, "the main baseline")

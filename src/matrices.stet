@@ -140,7 +140,7 @@ fn neighbors_line(beside: [Piece], matrix: Area) -> Int? {
   beside.first()?.line()
 }
 
-fn is_tall_matrix(piece: Piece) -> Bool { piece.kind is :part(form) and has_no_baseline(form) }
+pub fn is_tall_matrix(piece: Piece) -> Bool { piece.kind is :part(form) and has_no_baseline(form) }
 
 // A root or brackets around nothing but matrices have no baseline either.
 fn has_no_baseline(form: Form) -> Bool {
