@@ -1,3 +1,5 @@
+import ./problem { Problem }
+import ./reader
 import ./sheet as sheets
 
 fn accepts(columns: [Int]) -> Bool {
@@ -9,4 +11,11 @@ test "a reading that drops, repeats or invents a character is caught" {
   expect not accepts([1, 2])
   expect not accepts([1, 2, 2, 4])
   expect not accepts([1, 2, 3, 4])
+}
+
+test "a formula that fails the check is reported" {
+  // No input has a line -1, and the reader overlooks it.
+  var damaged = copy sheets.split("x")[0]
+  damaged.glyphs[Position { line: -1, column: 1 }] = "y"
+  expect reader.read_formula(damaged) fails Problem { reason: :failed_audit, .. }
 }

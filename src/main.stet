@@ -1,7 +1,9 @@
 // formulas [FILE] [--format both|mathml|speech]
 import cli
 import io
+import tasks
 import ./mathml
+import ./problem { Problem }
 import ./reader
 import ./sheet { Sheet, split }
 import ./speech
@@ -28,14 +30,22 @@ table Outcome      | exit_code: u8 {
 data Conversion { markup: Text, sentence: Text, report: Text? }
 
 fn convert(sheet: Sheet) -> Conversion {
-  formula = reader.read_formula(sheet) catch problem {
-    apology = "The formula at line {problem.at.line} could not be read."
-    report = "{problem.at.line}:{problem.at.column}: {problem.message()}"
-    return Conversion { markup: mathml.write_error(apology), sentence: apology, report }
-  }
-
+  formula = reader.read_formula(sheet) catch problem { return placeholder(problem) }
   sentence = speech.sentence(formula)
   Conversion { markup: mathml.write(formula, sentence), sentence, report: none }
+}
+
+// A panic, such as running out of stack, costs only the formula that it happens in.
+fn contained(sheet: Sheet, work: concurrent fn(Sheet) -> Conversion) -> Conversion {
+  tasks.isolated(() => work(sheet)) catch _ {
+    placeholder(Problem { at: sheet.start(), reason: :stopped })
+  }
+}
+
+fn placeholder(problem: Problem) -> Conversion {
+  apology = "The formula at line {problem.at.line} could not be read."
+  report = "{problem.at.line}:{problem.at.column}: {problem.message()}"
+  Conversion { markup: mathml.write_error(apology), sentence: apology, report }
 }
 
 fn Conversion.lines(self, format: Format) -> Text {
@@ -61,7 +71,7 @@ fn run(options: Options) -> Outcome {
   var outcome = Outcome.converted
   io.with_stdout(
     add => for sheet in split(notes) {
-      conversion = convert(sheet)
+      conversion = contained(sheet, convert)
       add(conversion.lines(options.format))
       if conversion.report is some(report) {
         io.print_error("{name}:{report}")

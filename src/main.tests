@@ -1,4 +1,5 @@
 // These tests run the real main on a simulated machine.
+import sim
 import server/scenarios { CommandResult, run_command, start_command }
 
 fn with_tool(scene: fn()) {
@@ -34,6 +35,19 @@ test "a formula that can't be read is reported, and keeps its place among the ot
     expect run_command("bad -f mathml").stdout.lines().map(line => line.contains("<merror>"))
       == [false, true, false]
   })
+}
+
+test "a panic costs only the formula that it happens in" {
+  sim.allow_panics(1)
+  conversions = split("a\n\n  b\n\nc").map(sheet => contained(sheet, only => {
+    if only.first_line == 3 { panic("a fault in the reader") }
+    convert(only)
+  }))
+
+  expect conversions.map(conversion => conversion.lines(:speech)).join("")
+    == "a.\nThe formula at line 3 could not be read.\nc.\n"
+  expect conversions.filter_map(conversion => conversion.report)
+    == ["3:3: this formula is too large to read, or has met a fault in this program"]
 }
 
 test "bad arguments and unreadable input exit with 2" with scenarios {

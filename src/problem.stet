@@ -21,6 +21,8 @@ pub type Reason =
   | misaligned_entry
   | rows_overlap(Text)
   | not_square
+  | failed_audit
+  | stopped
 
 pub fn Problem.message(self) -> Text {
   match @reason {
@@ -44,5 +46,8 @@ pub fn Problem.message(self) -> Text {
     :misaligned_entry => "this entry doesn't line up with its column of the matrix"
     :rows_overlap(name) => "{name} reaches into what looks like another row of a matrix"
     :not_square => "a determinant needs as many columns as rows"
+    :failed_audit =>
+      "reading this formula lost or repeated a symbol, which is a fault in this program"
+    :stopped => "this formula is too large to read, or has met a fault in this program"
   }
 }

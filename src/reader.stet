@@ -7,6 +7,7 @@ import ./limits
 import ./matrices
 import ./names
 import ./piece { Piece }
+import ./problem { Problem }
 import ./region { Region }
 import ./roots
 import ./selections
@@ -20,7 +21,7 @@ pub fn read_formula(sheet: Sheet) -> Row {
 
   formula = names.read_page(sheet, Region { pieces: tokens.tokenize(sheet) })
   if not audit.matches_sheet(audit.ink_of(formula), sheet) {
-    panic("a symbol was lost or used twice")
+    fail Problem { at: sheet.start(), reason: :failed_audit }
   }
 
   formula

@@ -12,6 +12,9 @@ pub fn Sheet.at(self, position: Position) -> Str {
   if @glyphs.get(position) is some(glyph) { glyph } else { " " }
 }
 
+// Where its first character is.
+pub fn Sheet.start(self) -> Position { @glyphs.keys().min() else panic("a formula isn't blank") }
+
 // Returns the characters from `start` up to the first that doesn't belong.
 pub fn Sheet.run(self, start: Position, belongs: fn(Str) -> Bool) -> Text {
   var text = "", at = start
