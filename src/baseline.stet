@@ -8,6 +8,10 @@ import ./geometry { Area }
 
 // The main baseline is the line of the leftmost piece, since nothing to its left could own it.
 pub fn find(take pieces: List<Piece>) -> Baseline? {
+  claim if succeeds and not (old pieces).is_empty() {
+    result is some(main) and not main.bases.is_empty()
+  }
+
   pieces.sort_by(piece => piece.reading_order())
   line = try pieces.first()?.line()
 
@@ -45,7 +49,11 @@ pub fn Baseline.new(pieces: [Piece], line: Int) -> Baseline {
   }
 }
 
-pub fn Baseline.row(self) -> Row { phrase.join(phrase.terms(@bases)) }
+pub fn Baseline.row(self) -> Row {
+  claim if succeeds and not @bases.is_empty() { not result.is_empty() }
+
+  phrase.join(phrase.terms(@bases))
+}
 
 pub spec fn Baseline.is_in_order(self) -> Bool {
   every later in 0..@bases.size {
@@ -102,6 +110,8 @@ pub fn Base.area(self) -> Area { @piece.area_with(@raised).union(@piece.area_wit
 pub fn Base.space_before(self, next: Base) -> Int { next.area().left - @area().right }
 
 pub fn Base.nodes(self) -> Row {
+  claim if succeeds { not result.is_empty() }
+
   with_scripts([@piece.node()], @read_script(@lowered), @read_script(@raised))
 }
 

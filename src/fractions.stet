@@ -46,6 +46,11 @@ pub fn read_fraction(edit region: Region, dashes: Piece) -> Piece? {
       and has_piece_on((old region).pieces, dashes.area.bottom, dashes.area)
   }
 
+  // No fraction has an empty numerator or denominator.
+  claim if succeeds and result is some(made) {
+    made.kind is :part(:fraction(over, under)) and not over.is_empty() and not under.is_empty()
+  }
+
   if not is_bar(region, dashes) { return none }
   if region.may_have_rows and dashes.ink.size == 1 and is_sign_in_matrix(region, dashes) {
     return none
@@ -102,6 +107,7 @@ fn is_wider_than_dash(region: Region, at: Position) -> Bool {
 
 fn remove_part(edit region: Region, bar: Piece, area: Area) -> List<Piece> {
   part = Region { pieces: region.remove_contents(bar, area) }
+  if part.pieces.is_empty() { fail bar.problem(:not_a_bar) }
   for piece in part.pieces {
     if piece.area.width() == bar.area.width() and is_bar(part, piece) {
       fail bar.problem(:equal_bars(piece.located()))

@@ -10,6 +10,8 @@ import ./region { Region, Side }
 import ./roots
 
 pub fn read_all(edit region: Region) {
+  claim if succeeds and not (old region).pieces.is_empty() { not region.pieces.is_empty() }
+
   signs = region.pieces.filter(piece => piece.awaits_limits())
   for typed in signs.sorted_by(piece => piece.reading_order()) {
     sign = Piece { ..typed, head: typed.area.on_line(line_of(region, typed)) }

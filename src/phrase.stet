@@ -16,8 +16,12 @@ data Nesting { outside: List<Base> = [], opened: List<Opened> = [] }
 
 // Turns each pair of brackets into one term, which takes the closing bracket's scripts.
 pub fn terms(take bases: List<Base>) -> List<Base> {
+  claim if succeeds and not (old bases).is_empty() { not result.is_empty() }
+
   var nesting = Nesting {}
-  for base in take bases {
+  for index, base in take bases {
+    invariant index == 0 or not nesting.is_empty()
+
     match base.piece.kind {
       :opening(_) => nesting.opened.push(Opened { opener: base })
       :upright if nesting.expects_upright() => nesting.close(base)
@@ -36,6 +40,8 @@ pub fn terms(take bases: List<Base>) -> List<Base> {
 }
 
 pub fn join(terms: [Base]) -> Row {
+  claim if succeeds and not terms.is_empty() { not result.is_empty() }
+
   var row = Row()
   for index, term in terms {
     if terms.get(index - 1) is some(previous) and is_boundary(previous, term) {
@@ -61,6 +67,8 @@ pub fn are_two_numbers(left: Base, right: Base) -> Bool {
   left.piece.class() == :number and right.piece.class() == :number and left.scripts().is_empty()
 }
 
+spec fn Nesting.is_empty(self) -> Bool { @outside.is_empty() and @opened.is_empty() }
+
 fn Nesting.add(edit self, take base: Base) {
   if edit @opened.last() is some(open) { open.inside.push(base) } else { @outside.push(base) }
 }
@@ -72,6 +80,8 @@ fn Nesting.expects_upright(self) -> Bool {
 
 // A "|" that has no partner is a sign, as in "P(A|B)".
 fn Nesting.release_uprights(edit self) {
+  claim if succeeds and not (old self).is_empty() { not @is_empty() }
+
   while @opened.last()?.opener.piece.kind is some(:upright) and @opened.pop() is some(open) {
     refuse_scripts(open.opener)
     @add(Base { piece: Piece { ..open.opener.piece, kind: :part(:symbol(vocabulary.known("|"))) } })
@@ -80,6 +90,8 @@ fn Nesting.release_uprights(edit self) {
 }
 
 fn Nesting.close(edit self, take closer: Base) {
+  claim if succeeds { not @is_empty() }
+
   open = @opened.pop() else fail unmatched(closer.piece)
   refuse_scripts(open.opener)
   opener = open.opener.piece

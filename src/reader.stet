@@ -28,9 +28,18 @@ pub fn read_formula(sheet: Sheet) -> Row {
 }
 
 // Each structure calls this again for the parts inside it.
-pub fn read_region(take pieces: List<Piece>) -> Row { read_baseline(pieces)?.row() else [] }
+pub fn read_region(take pieces: List<Piece>) -> Row {
+  // A part in which something was typed is never read as nothing.
+  claim if succeeds and not (old pieces).is_empty() { not result.is_empty() }
+
+  read_baseline(pieces)?.row() else []
+}
 
 pub fn read_baseline(take pieces: List<Piece>) -> Baseline? {
+  claim if succeeds and not (old pieces).is_empty() {
+    result is some(main) and not main.bases.is_empty()
+  }
+
   var region = Region { pieces }
   gather(edit region)
   baseline.find(region.pieces)
@@ -38,6 +47,8 @@ pub fn read_baseline(take pieces: List<Piece>) -> Baseline? {
 
 // Turns each structure in the region, with all that it holds, into a single piece.
 pub fn gather(edit region: Region) {
+  claim if succeeds and not (old region).pieces.is_empty() { not region.pieces.is_empty() }
+
   for frame in frames_from_outside_in(region) {
     if not region.has(frame) { continue }
     pieces = read_frame(edit region, frame)
@@ -59,6 +70,8 @@ fn frames_from_outside_in(region: Region) -> List<Piece> {
 }
 
 fn read_frame(edit region: Region, frame: Piece) -> List<Piece> {
+  claim if succeeds and not frame.ink.is_empty() { not result.is_empty() }
+
   match frame.kind {
     :radical(roof) => [roots.read_roofed(edit region, frame, roof)]
     :tall_brackets(fence) => [matrices.read_bracketed(edit region, frame, fence)]

@@ -27,6 +27,8 @@ pub fn crook(root: Piece) -> Area {
 }
 
 pub fn read_indexes(edit region: Region) {
+  claim if succeeds and not (old region).pieces.is_empty() { not region.pieces.is_empty() }
+
   roots = region.pieces.filter(awaits_index)
   for root in roots {
     // In a matrix, what's above a sign with no roof is the previous row.

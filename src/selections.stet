@@ -11,6 +11,8 @@ import ./reader
 import ./region { Region }
 
 pub fn read_all(edit region: Region) {
+  claim if succeeds and not (old region).pieces.is_empty() { not region.pieces.is_empty() }
+
   letters = region.pieces.filter(
     piece => piece.kind is :part(:symbol(symbol)) and symbol.shown is "C" | "P"
   )
@@ -29,6 +31,8 @@ fn is_selection(region: Region, letter: Piece) -> Bool {
 }
 
 fn read_one(edit region: Region, letter: Piece) {
+  claim if succeeds { not region.pieces.is_empty() }
+
   :part(:symbol(symbol)) = letter.kind else panic("the piece isn't a letter")
   line = letter.line()
   total = neighbors.remove_cluster(
