@@ -1,8 +1,12 @@
 // Finds the main baseline of a region, and gives each raised or lowered piece to a part on it.
 // Every exponent and subscript is then a region of its own.
 import ./formula { Node, Row }
+import ./ownership {
+  has_one_owner, has_rival, is_candidate, is_contested, is_left_to_right, is_nearest,
+}
 import ./piece { Piece }
 import ./phrase
+import ./problem { Problem }
 import ./vocabulary
 import ./geometry { Area }
 
@@ -12,24 +16,36 @@ pub fn find(take pieces: List<Piece>) -> Baseline? {
     result is some(main) and not main.bases.is_empty()
   }
 
+  // Every piece on the line is a part of it, and no piece off the line has two possible owners.
+  claim if succeeds and result is some(main) {
+    every piece in old pieces {
+      if piece.line() == main.line {
+        main.parts().has(piece)
+      } else {
+        has_one_owner(main.parts(), piece.area)
+      }
+    }
+  }
+
   pieces.sort_by(piece => piece.reading_order())
   line = try pieces.first()?.line()
 
   var baseline = Baseline(pieces, line)
-  for piece in pieces {
-    if piece.line() == line { continue }
-    match baseline.place(piece) {
-      :script(owner) | :overhang(owner) => baseline.attach(owner, piece)
-      :contested(owner, rival) =>
-        fail piece.as_ambiguous(baseline.bases[owner].piece, baseline.bases[rival].piece.located())
-      :stray => fail piece.as_stray()
+  spec parts = baseline.parts()
+  for index, piece in pieces {
+    invariant baseline.line == line and baseline.parts() == parts
+    invariant every placed in pieces[..index] {
+      placed.line() == line or has_one_owner(parts, placed.area)
     }
+
+    if piece.line() != line { baseline.add_script(piece) }
   }
 
   baseline
 }
 
-pub data Baseline { line: Int, bases: List<Base> }
+pub type Baseline { pub readonly line: Int, pub readonly bases: List<Base> }
+  claim is_left_to_right(@bases.map(base => base.piece))
 
 // A piece on a baseline, and the pieces of its scripts so far.
 pub data Base { piece: Piece, lowered: List<Piece> = [], raised: List<Piece> = [] }
@@ -41,8 +57,11 @@ pub type Placement =
   | contested(Int, Int)
   | stray
 
-// The pieces have to be in reading order.
+pub spec fn Baseline.parts(self) -> [Piece] { @bases.map(base => base.piece) }
+
 pub fn Baseline.new(pieces: [Piece], line: Int) -> Baseline {
+  proved require is_left_to_right(pieces)
+
   Baseline {
     line,
     bases: pieces.filter(piece => piece.line() == line).map(piece => Base { piece }),
@@ -55,20 +74,34 @@ pub fn Baseline.row(self) -> Row {
   phrase.join(phrase.terms(@bases))
 }
 
-pub spec fn Baseline.is_in_order(self) -> Bool {
-  every later in 0..@bases.size {
-    every earlier in 0..later {
-      @bases[earlier].piece.head.left <= @bases[later].piece.head.left
-    }
-  }
-}
-
 pub fn Baseline.place(self, piece: Piece) -> Placement {
   // A piece only goes to a part on its left, and never if another part that can have scripts stands
   // between them, or in line with the piece.
-  claim if @is_in_order() and result is :script(chosen) | :overhang(chosen) {
-    @bases[chosen].piece.area.right <= piece.area.left and every other in chosen + 1..@bases.size {
-      if @bases[other].piece.takes_scripts() { @bases[other].piece.head.left >= piece.area.right }
+  claim if result is :script(chosen) | :overhang(chosen) {
+    is_nearest(@parts(), chosen, piece.area) and not has_rival(@parts(), chosen, piece.area)
+  }
+
+  // A piece with two possible owners is never called stray, and both owners are named.
+  claim every nearest in 0..@bases.size {
+    if is_contested(self, nearest, piece.area) {
+      result is :contested(first, second)
+        and first == nearest
+        and nearest < second < @bases.size
+        and if has_rival(@parts(), nearest, piece.area) {
+          is_candidate(@bases[second].piece, piece.area)
+        } else {
+          second == nearest + 1
+        }
+    }
+  }
+
+  // A piece at the corner of its only possible owner is never refused.
+  claim every nearest in 0..@bases.size {
+    if is_nearest(@parts(), nearest, piece.area)
+        and not has_rival(@parts(), nearest, piece.area)
+        and @bases[nearest].piece.area.right == piece.area.left
+        and not piece.area.has_line(@line) {
+      result is :script(_) | :overhang(_)
     }
   }
 
@@ -76,9 +109,21 @@ pub fn Baseline.place(self, piece: Piece) -> Placement {
   if area.has_line(@line) { return :stray }
 
   reached = @bases[..@bases.partition_point(base => base.piece.head.left < area.right)]
+
+  // The search is exact, because the baseline is sorted.
+  prove every index in 0..@bases.size {
+    (index < reached.size) == (@bases[index].piece.head.left < area.right)
+  }
+
   owner = reached.find_last_where(
     base => base.piece.takes_scripts() and base.piece.area.right <= area.left
   ) else return :stray
+
+  // There's only one nearest part, so the claims are all about `owner`.
+  prove every nearest in 0..@bases.size {
+    is_nearest(@parts(), nearest, area) == (nearest == owner)
+  }
+
   passed = reached[owner + 1..]
   if passed.find_where(base => base.piece.takes_scripts()) is some(rival) {
     return :contested(owner, owner + 1 + rival)
@@ -88,6 +133,8 @@ pub fn Baseline.place(self, piece: Piece) -> Placement {
   base = @bases[owner]
   script = if piece.line() < @line { base.raised[..] } else { base.lowered[..] }
   gap = area.left - base.piece.area_with(script).right
+  prove not has_rival(@parts(), owner, area)
+  prove if is_contested(self, owner, area) { passed.is_empty() and script.is_empty() and gap > 0 }
   if not passed.is_empty() {
     return if gap <= 0 { :overhang(owner) } else { :stray }
   }
@@ -98,7 +145,28 @@ pub fn Baseline.place(self, piece: Piece) -> Placement {
   if is_between_terms { :contested(owner, owner + 1) } else { :stray }
 }
 
+fn Baseline.add_script(edit self, piece: Piece) {
+  claim @line == old @line and @parts() == (old self).parts()
+  claim if succeeds { has_one_owner(@parts(), piece.area) }
+
+  // A piece with two possible owners is reported as that, at its own line and column.
+  claim every nearest in 0..@bases.size {
+    if is_contested(old self, nearest, piece.area) {
+      fails Problem { at, reason: :ambiguous(_, _, _) } and at == piece.ink[0]
+    }
+  }
+
+  match @place(piece) {
+    :script(owner) | :overhang(owner) => @attach(owner, piece)
+    :contested(owner, rival) =>
+      fail piece.as_ambiguous(@bases[owner].piece, @bases[rival].piece.located())
+    :stray => fail piece.as_stray()
+  }
+}
+
 pub fn Baseline.attach(edit self, owner: Int, piece: Piece) {
+  claim @line == old @line and @parts() == (old self).parts()
+
   edit base = @bases[owner]
   if piece.line() < base.piece.line() { base.raised.push(piece) } else { base.lowered.push(piece) }
 }

@@ -1,5 +1,6 @@
 // Between tall brackets there may be several baselines. This tells them from lines of scripts.
 import ./baseline { Baseline }
+import ./ownership { is_left_to_right }
 import ./piece { Piece }
 
 // Returns the rows from top to bottom, with their scripts attached.
@@ -9,6 +10,8 @@ pub fn find(take pieces: List<Piece>) -> List<Baseline> {
 
 // Splits the pieces at blank lines, which no script crosses. Each band is in reading order.
 fn bands(take pieces: List<Piece>) -> List<List<Piece>> {
+  claim every band in result { is_left_to_right(band) }
+
   var found = List<List<Piece>>(), bottom = 0
   for piece in pieces.sorted_by(each => each.area.top) {
     if found.is_empty() or piece.area.top > bottom { found.push([]) }
@@ -23,6 +26,8 @@ fn bands(take pieces: List<Piece>) -> List<List<Piece>> {
 data Owner { row: Int, base: Int, is_overhung: Bool }
 
 fn rows_in(band: [Piece]) -> List<Baseline> {
+  proved require is_left_to_right(band)
+
   var rows = row_lines(band).map(line => Baseline(band, line))
   for piece in band {
     if rows.any(row => row.line == piece.line()) {
@@ -49,6 +54,8 @@ fn rows_in(band: [Piece]) -> List<Baseline> {
 
 // A line is a row if it has any piece that can't be a script.
 fn row_lines(band: [Piece]) -> List<Int> {
+  proved require is_left_to_right(band)
+
   var rows = List<Baseline>()
   for piece in band {
     if rows.any(row => row.line == piece.line()) { continue }

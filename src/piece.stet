@@ -46,6 +46,19 @@ pub fn Piece.starts_term(self) -> Bool {
 }
 
 pub fn Piece.takes_scripts(self) -> Bool {
+  // The claims about a script's owners go by this, so it mustn't overlook the end of a term.
+  claim if @kind is :closing(_)
+      | :upright
+      | :part(
+        :fraction(_, _) | :root(_, _) | :selection(_, _, _) | :group(_, _, _) | :matrix(_, _)
+      ) {
+    result
+  }
+
+  claim if @kind is :part(:symbol(symbol)) {
+    result == (symbol.class is :number | :letter | :name | :words | :function | :postfix)
+  }
+
   @kind is :part(_) | :closing(_) | :upright and (@class()?.takes_scripts else true)
 }
 
@@ -65,6 +78,9 @@ pub fn Piece.awaits_limits(self) -> Bool {
 }
 
 pub fn Piece.area_with(self, pieces: [Piece]) -> Area {
+  claim result.right >= @area.right
+  claim if pieces.is_empty() { result == @area }
+
   var area = @area
   for piece in pieces { area = area.union(piece.area) }
   area
