@@ -67,6 +67,22 @@ test "a script between two rows is reported, until a blank line parts them" {
     == "the 2 by 1 matrix with a sub 1 end sub; next row, b; end matrix"
 }
 
+test "a script that's contested in one row isn't just given to the other" {
+  expect said("""
+    [ a  ]
+    [  2 ]
+    [ xy ]
+    """)
+    == `2:4: "2" is raised, and could belong to "x" at 3:3 or to "y" at 3:4`
+
+  expect said("""
+    [ xy ]
+    [  2 ]
+    [ a  ]
+    """)
+    == `2:4: "2" is lowered, and could belong to "x" at 1:3 or to "y" at 1:4`
+}
+
 test "an uneven matrix is reported" {
   expect said("""
     [ 1 2 ]

@@ -38,6 +38,7 @@ fn rows_in(band: [Piece]) -> List<Baseline> {
       continue
     }
 
+    refuse_if_contested(rows, piece)
     owners = owners_of(rows, piece)
     owner = owners.first() else fail piece.as_stray()
     first = rows[owner.row].bases[owner.base].piece
@@ -73,9 +74,25 @@ fn row_lines(band: [Piece]) -> List<Int> {
 }
 
 // The piece may be raised in the row below it, and lowered in the row above.
-fn owners_of(rows: [Baseline], piece: Piece) -> List<Owner> {
+fn rows_beside(rows: [Baseline], piece: Piece) -> [Int; 2] {
   below = rows.partition_point(row => row.line < piece.line())
-  [below, below - 1].filter_map(row => owner_in(rows, row, piece))
+  [below, below - 1]
+}
+
+// A part that has the piece at its corner could own it, even if the next part could too.
+fn refuse_if_contested(rows: [Baseline], piece: Piece) {
+  for index in rows_beside(rows, piece) {
+    row = rows.get(index) else continue
+    :contested(owner, rival) = row.place(piece) else continue
+    base = row.bases[owner].piece
+    if piece.area.covers_corner_of(base.area) {
+      fail piece.as_ambiguous(base, row.bases[rival].piece.located())
+    }
+  }
+}
+
+fn owners_of(rows: [Baseline], piece: Piece) -> List<Owner> {
+  rows_beside(rows, piece).filter_map(row => owner_in(rows, row, piece))
 }
 
 fn owner_in(rows: [Baseline], row: Int, piece: Piece) -> Owner? {
