@@ -1,51 +1,96 @@
 // Writes a formula as presentation MathML, which can go into an EPUB page as it is.
-import ./formula { Form, Node }
+import ./formula { Form, Node, Row }
 import ./vocabulary { Symbol }
-
-const thin_space = `<mspace width="0.167em"/>`
-const applied_to = `<mo rspace="0.167em">&#x2061;</mo>`
+import ./xml { Writer, escaped }
+import ./xml_reading { is_balanced, is_name, read, visible }
 
 // `sentence` becomes the alttext, for reading systems that can't speak MathML.
 pub fn write(formula: [Node], sentence: Str) -> Text {
-  var out = opening_tag(sentence)
+  claim is_balanced(result)
+
+  // Between its tags, the text has each of the formula's symbols once, and nothing else.
+  claim read(result).texts == printed(formula)
+
+  var out = opened(sentence)
   add_row(edit out, formula)
-  out + "</math>"
+  out.close("math")
+  out.text
 }
 
 // Holds the place of a formula that couldn't be read.
 pub fn write_error(sentence: Str) -> Text {
-  "{opening_tag(sentence)}<merror><mtext>{escaped(sentence)}</mtext></merror></math>"
+  claim is_balanced(result)
+
+  var out = opened(sentence)
+  out.open("merror")
+  out.add_leaf("mtext", escaped(sentence))
+  out.close("merror")
+  out.close("math")
+  out.text
 }
 
-fn opening_tag(sentence: Str) -> Text {
-  `<math xmlns="http://www.w3.org/1998/Math/MathML" display="block" alttext="`
-    + escaped(sentence)
-    + `">`
+// The symbols and brackets of a row, in the order that MathML wants them.
+pub spec fn printed(row: [Node]) -> [List<u8>] { row.flat_map(node => printed_form(node.form)) }
+
+spec fn printed_form(form: Form) -> [List<u8>] {
+  match form {
+    :symbol(symbol) => printed_symbol(symbol)
+    :scripted(base, subscript, exponent) => printed(base) + printed(subscript) + printed(exponent)
+    :fraction(numerator, denominator) => printed(numerator) + printed(denominator)
+    :root(index, radicand) => printed(radicand) + printed(index)
+    :operation(sign, lower, upper) => printed_symbol(sign) + printed(lower) + printed(upper)
+    :selection(letter, total, chosen) => printed_symbol(letter) + printed(chosen) + printed(total)
+    :group(left, inside, right) => visible(left.opener) + printed(inside) + visible(right.closer)
+    :matrix(fence, rows) => visible(fence.opener)
+      + rows.flat_map(entries => printed_entries(entries))
+      + visible(fence.closer)
+  }
 }
 
-fn escaped(text: Str) -> Text {
-  // Nothing that's typed can act as markup, and escaping loses none of it.
-  claim has_no_markup(result)
-  claim text.has(0) or result.html_decoded() == some(text)
+spec fn printed_entries(entries: [Row]) -> [List<u8>] { entries.flat_map(entry => printed(entry)) }
 
-  var out = ""
-  out.add_html_escaped(text)
+spec fn printed_symbol(symbol: Symbol) -> [List<u8>] {
+  match symbol.class {
+    :space => []
+    :connective => visible("&#xA0;".bytes + symbol.shown.html_escaped() + "&#xA0;".bytes)
+    else => visible(symbol.shown.html_escaped())
+  }
+}
+
+fn opened(sentence: Str) -> Writer {
+  claim result.unclosed() == ["math".bytes] and result.texts() == []
+
+  var out = Writer()
+  out.open(
+    "math",
+    ` xmlns="http://www.w3.org/1998/Math/MathML" display="block" alttext="`
+      + escaped(sentence)
+      + `"`,
+  )
   out
 }
 
 // A row always becomes one element, since MathML tells a structure's parts by their order.
-fn add_row(edit out: Text, row: [Node]) {
-  if row.size != 1 { out += "<mrow>" }
+fn add_row(edit out: Writer, row: [Node]) {
+  claim out.has_added(old out, printed(row))
+
+  if row.size != 1 { out.open("mrow") }
+  spec start = out
   for index, node in row {
+    invariant out.has_added(start, printed(row[..index]))
+
     follows_term = index > 0 and row[index - 1].form.ends_term()
-    if follows_term and needs_space(row[index - 1].form, node.form) { out += thin_space }
+    if follows_term and needs_space(row[index - 1].form, node.form) {
+      out.add_empty("mspace", ` width="0.167em"`)
+    }
+
     add_form(edit out, node.form, follows_term)
     if node.form.class() == :function and row.get(index + 1)?.form.starts_term() == true {
-      out += applied_to
+      out.add_leaf("mo", "&#x2061;", ` rspace="0.167em"`)
     }
   }
 
-  if row.size != 1 { out += "</mrow>" }
+  if row.size != 1 { out.close("mrow") }
 }
 
 // Names of several letters would otherwise run into the terms beside them.
@@ -54,9 +99,11 @@ fn needs_space(left: Form, right: Form) -> Bool {
     or (left.class() is some(:name | :words) and right.starts_term())
 }
 
-fn add_form(edit out: Text, form: Form, follows_term: Bool) {
+fn add_form(edit out: Writer, form: Form, follows_term: Bool) {
+  claim out.has_added(old out, printed_form(form))
+
   match form {
-    :symbol(symbol) => out += symbol_element(symbol, follows_term)
+    :symbol(symbol) => add_symbol(edit out, symbol, follows_term)
     :scripted(base, subscript, exponent) =>
       add_scripted(edit out, :beside, base, subscript, exponent)
     :fraction(numerator, denominator) => add_element(edit out, "mfrac", [numerator, denominator])
@@ -66,27 +113,20 @@ fn add_form(edit out: Text, form: Form, follows_term: Bool) {
       style = if symbol.class is :integral { ScriptStyle.beside } else { :stacked }
       add_scripted(edit out, style, [Node { form: :symbol(symbol), ink: [] }], lower, upper)
     }
-    :selection(letter, total, chosen) => {
-      out += "<mmultiscripts>{symbol_element(letter, follows_term)}"
-      add_row(edit out, chosen)
-      out += "<mrow/><mprescripts/><mrow/>"
-      add_row(edit out, total)
-      out += "</mmultiscripts>"
-    }
+    :selection(letter, total, chosen) => add_selection(edit out, letter, total, chosen)
     :group(left, inside, right) => {
-      out += "<mrow><mo>{left.opener}</mo>"
+      out.open("mrow")
+      out.add_leaf("mo", left.opener)
       add_row(edit out, inside)
-      out += "<mo>{right.closer}</mo></mrow>"
+      out.add_leaf("mo", right.closer)
+      out.close("mrow")
     }
     :matrix(fence, rows) => {
-      out += "<mrow><mo>{fence.opener}</mo><mtable>"
-      for entries in rows {
-        out += "<mtr>"
-        for entry in entries { add_element(edit out, "mtd", [entry]) }
-        out += "</mtr>"
-      }
-
-      out += "</mtable><mo>{fence.closer}</mo></mrow>"
+      out.open("mrow")
+      out.add_leaf("mo", fence.opener)
+      add_table(edit out, rows)
+      out.add_leaf("mo", fence.closer)
+      out.close("mrow")
     }
   }
 }
@@ -96,7 +136,9 @@ table ScriptStyle | lower: Str | upper: Str | both: Str {
   stacked         | "munder"   | "mover"    | "munderover"
 }
 
-fn add_scripted(edit out: Text, style: ScriptStyle, base: [Node], lower: [Node], upper: [Node]) {
+fn add_scripted(edit out: Writer, style: ScriptStyle, base: [Node], lower: [Node], upper: [Node]) {
+  claim out.has_added(old out, printed(base) + printed(lower) + printed(upper))
+
   match (lower.is_empty(), upper.is_empty()) {
     (true, true) => add_row(edit out, base)
     (false, true) => add_element(edit out, style.lower, [base, lower])
@@ -105,23 +147,75 @@ fn add_scripted(edit out: Text, style: ScriptStyle, base: [Node], lower: [Node],
   }
 }
 
-fn add_element(edit out: Text, tag: Str, parts: [[Node]]) {
-  out += "<{tag}>"
-  for part in parts { add_row(edit out, part) }
-  out += "</{tag}>"
+fn add_selection(edit out: Writer, letter: Symbol, total: [Node], chosen: [Node]) {
+  claim out.has_added(old out, printed_symbol(letter) + printed(chosen) + printed(total))
+
+  out.open("mmultiscripts")
+  add_symbol(edit out, letter, follows_term: false)
+  add_row(edit out, chosen)
+  out.add_empty("mrow")
+  out.add_empty("mprescripts")
+  out.add_empty("mrow")
+  add_row(edit out, total)
+  out.close("mmultiscripts")
 }
 
-fn symbol_element(symbol: Symbol, follows_term: Bool) -> Text {
+fn add_table(edit out: Writer, rows: [List<Row>]) {
+  claim out.has_added(old out, rows.flat_map(entries => printed_entries(entries)))
+
+  out.open("mtable")
+  spec start = out
+  for index, entries in rows {
+    invariant out.has_added(start, rows[..index].flat_map(done => printed_entries(done)))
+
+    add_table_row(edit out, entries)
+  }
+
+  out.close("mtable")
+}
+
+fn add_table_row(edit out: Writer, entries: [Row]) {
+  claim out.has_added(old out, printed_entries(entries))
+
+  out.open("mtr")
+  spec start = out
+  for index, entry in entries {
+    invariant out.has_added(start, printed_entries(entries[..index]))
+
+    add_element(edit out, "mtd", [entry])
+  }
+
+  out.close("mtr")
+}
+
+fn add_element(edit out: Writer, tag: Str, parts: [[Node]]) {
+  proved require is_name(tag)
+  claim out.has_added(old out, parts.flat_map(part => printed(part)))
+
+  out.open(tag)
+  spec start = out
+  for index, part in parts {
+    invariant out.has_added(start, parts[..index].flat_map(done => printed(done)))
+
+    add_row(edit out, part)
+  }
+
+  out.close(tag)
+}
+
+fn add_symbol(edit out: Writer, symbol: Symbol, follows_term: Bool) {
+  claim out.has_added(old out, printed_symbol(symbol))
+
   text = escaped(symbol.shown)
   match symbol.class {
-    :number => "<mn>{text}</mn>"
-    :letter | :name | :function => "<mi>{text}</mi>"
-    :words => "<mtext>{text}</mtext>"
-    :connective => "<mtext>&#xA0;{text}&#xA0;</mtext>"
-    :space => `<mspace width="2em"/>`
-    :sign if not follows_term => "<mo form=\"prefix\">{text}</mo>"
-    :postfix => "<mo form=\"postfix\">{text}</mo>"
-    :limit => "<mo lspace=\"0\" rspace=\"0.167em\">{text}</mo>"
-    :sign | :operator | :relation | :punctuation | :series | :integral => "<mo>{text}</mo>"
+    :number => out.add_leaf("mn", text)
+    :letter | :name | :function => out.add_leaf("mi", text)
+    :words => out.add_leaf("mtext", text)
+    :connective => out.add_leaf("mtext", "&#xA0;{text}&#xA0;")
+    :space => out.add_empty("mspace", ` width="2em"`)
+    :sign if not follows_term => out.add_leaf("mo", text, ` form="prefix"`)
+    :postfix => out.add_leaf("mo", text, ` form="postfix"`)
+    :limit => out.add_leaf("mo", text, ` lspace="0" rspace="0.167em"`)
+    :sign | :operator | :relation | :punctuation | :series | :integral => out.add_leaf("mo", text)
   }
 }

@@ -1,5 +1,8 @@
 import ./helpers { markup }
 
+const thin_space = `<mspace width="0.167em"/>`
+const applied_to = `<mo rspace="0.167em">&#x2061;</mo>`
+
 test "each kind of symbol has its element" {
   expect markup("x") == "<mi>x</mi>"
   expect markup("-2 - n!")
