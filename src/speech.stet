@@ -1,65 +1,152 @@
 // Words a formula for reading aloud. A listener can't hear punctuation, so the words alone say
 // where each part begins and ends.
 import ./formula { Fence, Form, Node, Row }
+import ./spoken_symbols { spoken, spoken_entries, spoken_form }
 import ./vocabulary { Symbol }
 
-pub fn sentence(formula: [Node]) -> Text { "{say(formula)}." }
+// The words for one symbol or bracket, or else some that show how the symbols are arranged.
+spec data Phrase { words: List<u8>, is_symbol: Bool }
 
-fn say(row: [Node]) -> Text { row.map(node => say_form(node.form)).join(" ") }
+type Speech { text: Text = "", phrases: ProofOnly<List<Phrase>> = proof_only([]) }
+  claim @text.bytes == @phrases.flat_map(phrase => phrase.words)
 
-fn say_form(form: Form) -> Text {
-  match form {
-    :symbol(symbol) => symbol.spoken
-    :scripted(base, subscript, exponent) =>
-      say(base) + say_between(" sub ", subscript, " end sub") + say_power(exponent)
-    :fraction(numerator, denominator) =>
-      "the fraction {say(numerator)} over {say(denominator)} end fraction"
-    :root(index, radicand) => "the {say_root(index)} of {say(radicand)} end root"
-    :operation(symbol, lower, upper) => say_operation(symbol, lower, upper)
-    :selection(letter, total, chosen) => {
-      name = if letter.shown == "C" { "combination" } else { "permutation" }
-      "the {name} of {say(total)} taking {say(chosen)} end {name}"
-    }
-    :group(left, inside, right) =>
-      "open {left.spoken}{say_between(" ", inside)} close {right.spoken}"
-    :matrix(fence, rows) => say_matrix(fence, rows)
-  }
+pub fn sentence(formula: [Node]) -> Text { speech_for(formula).text + "." }
+
+fn speech_for(formula: [Node]) -> Speech {
+  // Each of the formula's symbols is said once, in its turn.
+  claim result.symbols() == spoken(formula)
+
+  var speech = Speech {}
+  speech.say(formula)
+  speech
 }
 
-fn say_power(exponent: [Node]) -> Text {
-  match lone_symbol(exponent) {
-    some("2") => " squared"
-    some("3") => " cubed"
-    else => say_between(" to the power ", exponent, " end power")
-  }
+spec fn Speech.symbols(self) -> [List<u8>] {
+  @phrases.flat_map(phrase => if phrase.is_symbol { [phrase.words] } else { [] })
 }
 
-fn say_root(index: [Node]) -> Text {
-  if index.is_empty() { return "square root" }
-  if lone_symbol(index) == "3" { "cube root" } else { "root with index {say(index)}" }
+fn Speech.symbol(edit self, words: Str) {
+  claim @symbols() == (old self).symbols() + [words.bytes]
+
+  @text += words
+  @phrases = proof_only(@phrases + [Phrase { words: words.bytes, is_symbol: true }])
 }
 
-fn say_operation(sign: Symbol, lower: [Node], upper: [Node]) -> Text {
-  lead = if sign.shown == "lim" {
-    " as "
-  } else if sign.class is :limit {
-    " across "
-  } else {
-    " from "
-  }
+fn Speech.wording(edit self, words: Str) {
+  claim @symbols() == (old self).symbols()
 
-  "{sign.spoken}{say_between(lead, lower)}{say_between(" up to ", upper)} of"
-}
-
-fn say_matrix(fence: Fence, rows: [List<Row>]) -> Text {
-  name = if fence is :uprights { "determinant" } else { "matrix" }
-  entries = rows.map(row => row.map(entry => say(entry)).join(", then ")).join("; next row, ")
-  "the {rows.size} by {rows[0].size} {name} with {entries}; end {name}"
+  @text += words
+  @phrases = proof_only(@phrases + [Phrase { words: words.bytes, is_symbol: false }])
 }
 
 // Says nothing at all for a part that wasn't typed.
-fn say_between(before: Str, part: [Node], after: Str = "") -> Text {
-  if part.is_empty() { "" } else { "{before}{say(part)}{after}" }
+fn Speech.say(edit self, row: [Node], before: Str = "", after: Str = "") {
+  claim @symbols() == (old self).symbols() + spoken(row)
+
+  for index, node in row {
+    invariant @symbols() == (old self).symbols() + spoken(row[..index])
+
+    @wording(if index == 0 { before } else { " " })
+    @say_form(node.form)
+  }
+
+  if not row.is_empty() { @wording(after) }
+}
+
+fn Speech.say_form(edit self, form: Form) {
+  claim @symbols() == (old self).symbols() + spoken_form(form)
+
+  match form {
+    :symbol(symbol) => @symbol(symbol.spoken)
+    :scripted(base, subscript, exponent) => {
+      @say(base)
+      @say(subscript, " sub ", " end sub")
+      @say_power(exponent)
+    }
+    :fraction(numerator, denominator) => {
+      @say(numerator, "the fraction ")
+      @say(denominator, " over ", " end fraction")
+    }
+    :root(index, radicand) => {
+      @say_index(index)
+      @say(radicand, " of ", " end root")
+    }
+    :operation(sign, lower, upper) => {
+      @symbol(sign.spoken)
+      @say(lower, before_lower_limit(sign))
+      @say(upper, " up to ")
+      @wording(" of")
+    }
+    :selection(letter, total, chosen) => {
+      name = if letter.shown == "C" { "combination" } else { "permutation" }
+      @wording("the ")
+      @symbol(name)
+      @say(total, " of ")
+      @say(chosen, " taking ", " end {name}")
+    }
+    :group(left, inside, right) => {
+      @wording("open ")
+      @symbol(left.spoken)
+      @say(inside, " ")
+      @wording(" close ")
+      @symbol(right.spoken)
+    }
+    :matrix(fence, rows) => @say_matrix(fence, rows)
+  }
+}
+
+fn Speech.say_power(edit self, exponent: [Node]) {
+  match lone_symbol(exponent) {
+    some("2") => @say_next("squared")
+    some("3") => @say_next("cubed")
+    else => @say(exponent, " to the power ", " end power")
+  }
+}
+
+fn Speech.say_index(edit self, index: [Node]) {
+  @wording("the")
+  if index.is_empty() {
+    @wording(" square root")
+  } else if lone_symbol(index) == "3" {
+    @say_next("cube root")
+  } else {
+    @say(index, " root with index ")
+  }
+}
+
+fn Speech.say_next(edit self, symbol: Str) {
+  @wording(" ")
+  @symbol(symbol)
+}
+
+fn Speech.say_matrix(edit self, fence: Fence, rows: [List<Row>]) {
+  claim @symbols() == (old self).symbols() + rows.flat_map(entries => spoken_entries(entries))
+
+  name = if fence is :uprights { "determinant" } else { "matrix" }
+  @wording("the {rows.size} by {rows[0].size} {name} with ")
+  for index, entries in rows {
+    invariant @symbols()
+      == (old self).symbols() + rows[..index].flat_map(done => spoken_entries(done))
+
+    if index > 0 { @wording("; next row, ") }
+    @say_entries(entries)
+  }
+
+  @wording("; end {name}")
+}
+
+fn Speech.say_entries(edit self, entries: [Row]) {
+  claim @symbols() == (old self).symbols() + spoken_entries(entries)
+
+  for index, entry in entries {
+    invariant @symbols() == (old self).symbols() + spoken_entries(entries[..index])
+
+    @say(entry, if index > 0 { ", then " } else { "" })
+  }
+}
+
+fn before_lower_limit(sign: Symbol) -> Str {
+  if sign.shown == "lim" { " as " } else if sign.class is :limit { " across " } else { " from " }
 }
 
 fn lone_symbol(row: [Node]) -> Str? {
