@@ -1,33 +1,52 @@
 // Writes down the outline of a formula from hearing its sentence, with no punctuation to go by. If
 // that always gives what was typed, then no two formulas sound alike.
-import ./typist { outline_of }
+import ./outline { of_quotation, of_table, outline_of, with_limits, with_scripts }
+import ./vocabulary { Symbol }
 
-data Listener { rest: Text }
+data Listener { rest: Str }
 
 pub fn outline_of_sentence(sentence: Str) -> Text {
-  var listener = Listener { rest: sentence.replace(",", "").replace(";", "") + " " }
-  outline = listener.row()
+  words = sentence.replace(", ", " ").replace("; ", " ") + " "
+  var listener = Listener { rest: words }
+  whole = listener.row()
   if not listener.rest.is_empty() { panic("some words are left over") }
-  outline
+  whole
 }
 
-const endings = ["end", "over", "of", "up to", "close", "then", "next row"]
+const endings = ["end", "over", "of", "up to", "taking", "close", "then", "next row"]
+
+const by_words: Map<Text, Symbol> = Map.of(
+  vocabulary.spellings().map(vocabulary.known)
+    + vocabulary.spellings().filter_map(vocabulary.plain_name),
+  symbol => (symbol.spoken, symbol),
+)
+
+// "is equal to or a subset of" has the most.
+const most_words = 7
+
+fn Listener.is_at(self, words: Str) -> Bool { @rest.strip_prefix(words)?.starts_with(" ") == true }
 
 fn Listener.hears(edit self, words: Str) -> Bool {
-  rest = @rest.strip_prefix("{words} ") else return false
-  @rest = "{rest}"
+  if not @is_at(words) { return false }
+  @rest = @rest[words.size + 1..]
   true
+}
+
+fn Listener.must_hear(edit self, words: Str) {
+  if not @hears(words) { panic("the sentence doesn't go on as it should") }
 }
 
 fn Listener.word(edit self) -> Text {
   word = "{@rest.cut(' ').0}"
-  if not @hears(word) { panic("the sentence ends too soon") }
+  @must_hear(word)
   word
 }
 
+fn Listener.count(edit self) -> Int { @word().to_int() else panic("expected a count") }
+
 fn Listener.row(edit self) -> Text {
   var terms = List<Text>()
-  while not @rest.is_empty() and not endings.any(ending => @rest.starts_with("{ending} ")) {
+  while not @rest.is_empty() and not endings.any(ending => @is_at(ending)) {
     terms.push(@scripted())
   }
 
@@ -36,20 +55,14 @@ fn Listener.row(edit self) -> Text {
 
 fn Listener.until(edit self, ending: Str) -> Text {
   row = @row()
-  if not @hears(ending) { panic("a part doesn't end as it should") }
+  @must_hear(ending)
   row
 }
 
 fn Listener.scripted(edit self) -> Text {
   base = @term()
   subscript = if @hears("sub") { @until("end sub") } else { "" }
-  exponent = @exponent()
-  match (subscript.is_empty(), exponent.is_empty()) {
-    (true, true) => base
-    (false, true) => outline_of("msub", [base, subscript])
-    (true, false) => outline_of("msup", [base, exponent])
-    (false, false) => outline_of("msubsup", [base, subscript, exponent])
-  }
+  with_scripts(base, subscript, @exponent())
 }
 
 fn Listener.exponent(edit self) -> Text {
@@ -59,54 +72,91 @@ fn Listener.exponent(edit self) -> Text {
 }
 
 fn Listener.term(edit self) -> Text {
-  if @hears("the fraction") {
-    return "mfrac< {@until("over")} ; {@until("end fraction")} >"
+  if @symbol() is some(symbol) {
+    return if symbol.class is :series | :integral | :limit {
+      @limits(symbol.shown)
+    } else {
+      symbol.shown
+    }
   }
 
-  if @hears("the square root of") { return "msqrt< {@until("end root")} >" }
-  if @hears("the cube root of") { return "mroot< {@until("end root")} ; 3 >" }
-  if @hears("the root with index") {
-    index = @until("of")
-    return "mroot< {@until("end root")} ; {index} >"
+  if @hears("followed by") { return "wide" }
+  if @hears("dotted line") { return "leader" }
+  if @hears("open") {
+    parts: List<Text> = [@fence()[..1], @until("close"), @fence()[1..]]
+    return parts.filter(part => not part.is_empty()).join(" ")
   }
 
-  if @hears("the sum from") {
-    return "munderover< ∑ ; {@until("up to")} ; {@until("of")} >"
-  }
-
-  for word in ["max", "min"] {
-    if @hears("the {word}imum across") { return "munder< {word} ; {@until("of")} >" }
-    if @hears("the {word}imum of") { return word }
-  }
-
-  if @hears("open bracket") { return "( {@until("close bracket")} )" }
-  if @hears("the") { return @matrix() }
-  @word().replace("plus", "+").replace("minus", "−").replace("equals", "=")
+  if @hears("the") { @structure() } else { @word() }
 }
 
-fn Listener.matrix(edit self) -> Text {
-  height = @word().to_int() else panic("expected the number of rows")
-  if not @hears("by") { panic("expected a matrix's size") }
-  width = @word().to_int() else panic("expected the number of columns")
-  if not @hears("matrix with") { panic("expected a matrix") }
-
-  var rows = List<Text>()
-  for row in 1..=height {
-    var entries = List<Text>()
-    for column in 1..=width {
-      ending = if column < width {
-        "then"
-      } else if row < height {
-        "next row"
-      } else {
-        "end matrix"
-      }
-
-      entries.push("mtd< {@until(ending)} >")
-    }
-
-    rows.push("mtr< {entries.join(" ; ")} >")
+fn Listener.structure(edit self) -> Text {
+  if @hears("fraction") {
+    return outline_of("mfrac", [@until("over"), @until("end fraction")])
   }
 
-  "( mtable< {rows.join(" ; ")} > )"
+  if @hears("square root of") { return outline_of("msqrt", [@until("end root")]) }
+  if @hears("cube root of") { return outline_of("mroot", [@until("end root"), "3"]) }
+  if @hears("root with index") {
+    index = @until("of")
+    return outline_of("mroot", [@until("end root"), index])
+  }
+
+  for (name, letter) in [("combination", "C"), ("permutation", "P")] {
+    if not @hears("{name} of") { continue }
+    total = @until("taking")
+    return outline_of("mmultiscripts", [letter, @until("end {name}"), total])
+  }
+
+  if @hears("word") { return of_quotation(@word()) }
+  count = @count()
+  if not @hears("words") { return @matrix(count) }
+  of_quotation(List.filled_by(count, _ => @word()).join(" "))
+}
+
+// The longest match wins, so that "plus or minus" isn't heard as "plus".
+fn Listener.symbol(edit self) -> Symbol? {
+  var found: Symbol? = none, end = 0
+  for _ in 0..most_words {
+    end += @rest[end..].find(' ') else break
+    found = by_words.get(@rest[..end]) else found
+    end += 1
+  }
+
+  @must_hear(try found?.spoken)
+  found
+}
+
+fn Listener.limits(edit self, sign: Str) -> Text {
+  lower = if @hears("from") or @hears("as") or @hears("across") { @row() } else { "" }
+  upper = if @hears("up to") { @row() } else { "" }
+  @must_hear("of")
+  with_limits(sign, lower, upper)
+}
+
+fn Listener.fence(edit self) -> Text {
+  for (words, pair) in [
+    ("bracket", "()"),
+    ("square bracket", "[]"),
+    ("brace", `{}`),
+    ("modulus", "||"),
+  ] {
+    if @hears(words) { return pair }
+  }
+
+  panic("expected a kind of bracket")
+}
+
+fn Listener.matrix(edit self, height: Int) -> Text {
+  @must_hear("by")
+  width = @count()
+  name = @word()
+  @must_hear("with")
+
+  rows = List.filled_by(height, row => {
+    ending = if row + 1 < height { "next row" } else { "end {name}" }
+    List.filled_by(width, column => @until(if column + 1 < width { "then" } else { ending }))
+  })
+
+  (if name == "determinant" { "||" } else { "()" }) + of_table(rows)
 }

@@ -1,12 +1,11 @@
 import random
-import ./formula { Node }
 import ./helpers { markup, said }
 import ./listener { outline_of_sentence }
-import ./mathml
 import ./mathml_outline { outline_of_markup }
+import ./proofreader { expect_sound_reading }
 import ./sheet { split }
-import ./speech
 import ./typist { Typed }
+import ./vocabulary
 
 // Several for each seed, so that a run sees a few thousand.
 fn samples(seed: Int) -> List<Typed> {
@@ -30,7 +29,6 @@ test "a formula's MathML and its sentence both have the structure that was typed
 
 const slips = `-_/\|()[]{}√∑∫∛"<&.,x1oCP    `
 
-// The reader panics if it loses or repeats a symbol, and so does the outline on bad MathML.
 test "a mistyped formula is either read in full, or reported at a typed character" (seed: Int) {
   var rng = random.new(seed)
   for typed in samples(seed) {
@@ -60,19 +58,12 @@ test "so is any text at all, quoted or not" (text: Text) {
   for typed in split("{text}\n\n\"{text}\" = 1") { expect_sound_reading(typed) }
 }
 
-fn expect_sound_reading(typed: Sheet) {
-  formula = read_formula(typed) catch problem {
-    expect typed.glyphs.has(problem.at)
-    return
+test "so is any line of known symbols" (seed: Int) {
+  var rng = random.new(seed)
+  words =
+    vocabulary.spellings() + `2 1,000 .5 - ( ) .... "the" "of," sqrt`.words().map(word => "{word}")
+  for _ in 0..30 {
+    line = rng.sample(words, 4).map(word => word + " ".repeat(rng.below(4))).join("")
+    expect_sound_reading(split(line)[0])
   }
-
-  expect outline_of_markup(mathml.write(formula, speech.sentence(formula))).starts_with("math<")
-  expect not has_half_a_fraction(formula)
-}
-
-fn has_half_a_fraction(row: [Node]) -> Bool {
-  row.any(
-    node => node.form is :fraction([], _) | :fraction(_, [])
-      or node.form.rows().any(has_half_a_fraction)
-  )
 }

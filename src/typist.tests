@@ -1,7 +1,6 @@
 // Makes up formulas and types them out as README.md describes. It shares no code with the reader.
-//
-// An outline is a formula's structure in MathML's terms, such as "mfrac< 1 ; msup< x ; 2 > >".
 import random { Rng }
+import ./outline { of_table, outline_of }
 
 // Characters by their line and column. The baseline is line 0.
 pub data Typed {
@@ -11,8 +10,6 @@ pub data Typed {
 }
 
 pub const operator_words = "max min lim sum prod int"
-
-pub fn outline_of(tag: Str, parts: [Str]) -> Text { "{tag}< {parts.join(" ; ")} >" }
 
 pub fn Typed.page(self) -> Text {
   var lines = List.filled(@bottom() - @top() + 1, List.filled(@width(), Char(32)))
@@ -185,7 +182,7 @@ fn scripted(edit rng: Rng, base: Typed, depth: Int) -> Typed {
     typed.may_be_ambiguous = true
   }
 
-  Typed { ..typed, outline: outline_of(tag, parts.map(part => part[..])) }
+  Typed { ..typed, outline: outline_of(tag, parts) }
 }
 
 fn bracketed(inside: Typed) -> Typed {
@@ -252,7 +249,8 @@ fn matrix(edit rng: Rng, depth: Int) -> Typed {
     last_line = typed.bottom() + 1
   }
 
-  outlines =
-    rows.map(entries => "mtr< {entries.map(entry => "mtd< {entry.outline} >").join(" ; ")} >")
-  bracketed(Typed { ..typed, outline: "mtable< {outlines.join(" ; ")} >" })
+  Typed {
+    ..bracketed(typed),
+    outline: "()" + of_table(rows.map(entries => entries.map(entry => entry.outline))),
+  }
 }

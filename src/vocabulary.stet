@@ -27,6 +27,8 @@ pub const space = Symbol { class: :space, shown: " ", spoken: "followed by" }
 // Returns the symbol for a sign or a name, such as "<=", "θ" or "sin".
 pub fn find(typed: Str) -> Symbol? { symbols.get(typed) }
 
+pub fn spellings() -> List<Text> { symbols.keys() }
+
 pub fn known(typed: Str) -> Symbol { find(typed) else panic("the symbol isn't in the vocabulary") }
 
 pub fn number(digits: Str) -> Symbol { Symbol { class: :number, shown: digits, spoken: digits } }
