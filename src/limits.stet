@@ -79,13 +79,17 @@ fn remove_limit(edit region: Region, sign: Piece, side: Side) -> List<Piece> {
 // If a limit's baseline is some way off and has nothing in line with the sign, it may be an outer
 // baseline, which has the sign and its true limit in a script.
 fn refuse_if_script(limit: [Piece], sign: Piece) {
-  // A matrix hasn't been given its line yet.
+  // A matrix hasn't been given its line yet, so it may be on that baseline wherever it is.
   first = limit.first_where(piece => not matrices.is_tall_matrix(piece)) else limit[0]
-  last = limit.last_where(
-    piece => piece.line() == first.line() and piece.area.left <= sign.area.right
-  ) else return
-  if last.area.right <= sign.area.left and not last.head.is_within_a_line_of(sign.area) {
-    fail sign.as_ambiguous(last, "the main baseline")
+  last =
+    limit.last_where(piece => piece.line() == first.line() and piece.area.left <= sign.area.right)
+  if last is some(base) { refuse_if_far_left(base, sign) }
+  if limit.last_where(matrices.is_tall_matrix) is some(matrix) { refuse_if_far_left(matrix, sign) }
+}
+
+fn refuse_if_far_left(base: Piece, sign: Piece) {
+  if base.area.right <= sign.area.left and not base.head.is_within_a_line_of(sign.area) {
+    fail sign.as_ambiguous(base, "the main baseline")
   }
 }
 
@@ -108,6 +112,9 @@ fn is_dangling(limit: [Piece], index: Int) -> Bool {
 
 // A limit such as "x -> 0" can't spare any of its pieces for a neighbor's script.
 fn is_needed(limit: [Piece], index: Int) -> Bool {
+  // As a plain name, a later "max" could end a script instead of joining it to the limit.
+  if limit[index..].any(piece => piece.class() == :limit) { return false }
+
   limit.get(index - 1)?.ends_term() == false
     or limit[index].kind is :closing(_)
     or limit[index..].first_items(2).any(piece => piece.class() == :relation)

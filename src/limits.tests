@@ -129,3 +129,29 @@ test "whatever a baseline starts with, a sum in its exponent is reported or stay
 
   expect not said(lines.join("\n").trim_end()).starts_with("the sum")
 }
+
+test "a sum in a matrix's own script doesn't take the matrix for its limit" {
+  expect said("""
+        ∑ k
+       k=1
+    (1)
+    (2)
+    """)
+    == `1:5: "∑" is raised, and could belong to the matrix at 3:1 or to the main baseline`
+}
+
+test "a limit that starts with a sign doesn't take the exponent before it" {
+  expect said("""
+     a = n -12
+    x       ∑  k
+    """)
+    == "x to the power a equals n end power the sum up to minus 12 of k"
+}
+
+test "a limit that could hold the exponent before it is reported" {
+  expect said("""
+     a=min b+1+2
+    x         ∑  k
+    """)
+    == `1:2: "a" is raised, and could belong to "x" at 2:1 or to "∑" at 2:11`
+}

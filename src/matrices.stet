@@ -136,8 +136,19 @@ fn neighbors_line(beside: [Piece], matrix: Area) -> Int? {
     operators.push((right.area.left - matrix.right, right.line()))
   }
 
-  if operators.min() is some((_, line)) { return line }
-  beside.first()?.line()
+  // What touches the matrix between its corners isn't its script. That matters when the matrix is
+  // in a script itself, where what's further off may be in another part of the formula.
+  if after is some(next)
+      and touches_side(next, matrix)
+      and operators.all(((distance, _)) => distance > 2) {
+    return next.line()
+  }
+
+  operators.min()?.1 else beside.first()?.line()
+}
+
+fn touches_side(piece: Piece, matrix: Area) -> Bool {
+  piece.area.left == matrix.right and matrix.top < piece.line() < matrix.bottom - 1
 }
 
 pub fn is_tall_matrix(piece: Piece) -> Bool { piece.kind is :part(form) and has_no_baseline(form) }
@@ -146,8 +157,8 @@ pub fn is_tall_matrix(piece: Piece) -> Bool { piece.kind is :part(form) and has_
 fn has_no_baseline(form: Form) -> Bool {
   match form {
     :matrix(_, rows) => rows.size > 1
-    :root(_, row) | :group(_, row, _) | :scripted(row, _, _) =>
-      not row.is_empty() and row.all(node => has_no_baseline(node.form))
+    :root(_, row) | :group(_, row, _) | :scripted(row, _, _) => not row.is_empty()
+      and row.all(node => node.form.class() == :space or has_no_baseline(node.form))
     else => false
   }
 }

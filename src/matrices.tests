@@ -190,3 +190,27 @@ test "what may or may not be a row is reported" {
     """)
     == "2:5: this could be a minus sign in a matrix, or a fraction bar: put blank lines between the rows, or lengthen the bar"
 }
+
+test "a matrix may hold nothing but quotations" {
+  expect said("[\"a\"]\n[\"b\"]")
+    == "the 2 by 1 matrix with the word a; next row, the word b; end matrix"
+}
+
+test "what touches the side of a matrix in a script isn't its exponent" {
+  expect said("""
+          (1)
+          (2)y
+     2    (3)
+    x  + e
+    """)
+    == "x squared plus e to the power the 3 by 1 matrix with 1; next row, 2; next row, 3; end matrix y end power"
+}
+
+test "a root around two matrices may stand on any line, however far apart they are" {
+  expect said("""
+         _________
+         (1)   (3)
+    x = √(2)   (4)
+    """)
+    == "x equals the square root of the 2 by 1 matrix with 1; next row, 2; end matrix followed by the 2 by 1 matrix with 3; next row, 4; end matrix end root"
+}

@@ -1,5 +1,6 @@
 import random
 import ./helpers { markup, said }
+import ./layout { stand_ins, with_words }
 import ./sheet
 import ./typist
 
@@ -109,26 +110,22 @@ test "a word that only looks like a subscript is still an operator" {
 test "a formula with such subscripts is read just as it is with letters for them" (seed: Int) {
   var rng = random.new(seed)
   for _ in 0..20 {
-    lines = typist.expression(edit rng, 2).page().lines()
+    lines = typist.expression(edit rng, 2).lettered_page().lines()
     page = lines.map(line => " ".repeat(if rng.chance(0.2) { rng.below(3) } else { 1 }) + line)
     if sheet.split(page.join("\n")).size == 1 { expect_same_as_letters(page.join("\n")) }
   }
 }
 
-// Capitals are never a name, and the typist has no others. It may use "sum" as an operator.
-fn expect_same_as_letters(page: Str) {
-  words = typist.operator_words.words().filter(word => word != "sum")
-  var lettered = "{page}"
-  for word in words { lettered = lettered.replace(word, word.upper_ascii()) }
-
+fn expect_same_as_letters(lettered: Str) {
   _ = markup(lettered) catch _ { return }
   var expected = said(lettered)
-  for word in words {
-    letters = word.upper_ascii().char_list().map(letter => "capital {letter}").join(" ")
-    expected = expected.replace("sub {letters} end sub", "sub {word} end sub")
+  for (letters, word) in stand_ins {
+    spoken = letters.char_list().map(letter => "capital {letter}").join(" ")
+    expected = expected.replace("sub {spoken} end sub", "sub {word} end sub")
+    if expected.contains(spoken) { return }
   }
 
-  if not expected.contains("capital") { expect said(page) == expected }
+  expect said(with_words(lettered)) == expected
 }
 
 test "max and min are plain names if they have no limit and no term" {

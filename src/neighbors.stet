@@ -13,8 +13,9 @@ pub fn remove_cluster(
   var cluster = region.remove_where(piece => is_allowed(piece) and piece.area.meets(start))
   var next = 0
   while next < cluster.size {
-    joined =
-      region.pieces.filter(piece => is_allowed(piece) and are_joined(region, cluster[next], piece))
+    joined = region.pieces.filter(
+      piece => is_allowed(piece) and are_joined(region, cluster, cluster[next], piece)
+    )
     for piece in joined { region.replace(piece, []) }
     cluster.append(joined)
     next += 1
@@ -24,15 +25,17 @@ pub fn remove_cluster(
 }
 
 // Pieces are joined if they touch, or if one space parts a term from its operator.
-fn are_joined(region: Region, left: Piece, right: Piece) -> Bool {
-  if right.area.left < left.area.left { return are_joined(region, right, left) }
+fn are_joined(region: Region, taken: [Piece], left: Piece, right: Piece) -> Bool {
+  if right.area.left < left.area.left { return are_joined(region, taken, right, left) }
   gap = right.area.left - left.area.right
   if gap > 1 or not left.area.is_within_a_line_of(right.area) { return false }
   if gap <= 0 or not left.ends_term() { return true }
 
+  if right.class() != :sign { return not right.starts_term() }
+
   // A sign that touches what follows it, as in "n -x", starts a term of its own.
   after = Area(right.start().moved(right: right.area.width()))
-  not (right.starts_term() or (right.class() == :sign and region.has_material(after)))
+  not region.has_material(after) and not taken.any(piece => piece.area.meets(after))
 }
 
 // Fails if a part on `owner`'s baseline could have `piece` in its exponent or its subscript.

@@ -1,10 +1,11 @@
 import random
 import ./helpers { markup, said }
+import ./layout { Typed }
 import ./listener { outline_of_sentence }
 import ./mathml_outline { outline_of_markup }
 import ./proofreader { expect_sound_reading }
 import ./sheet { split }
-import ./typist { Typed }
+import ./typist
 import ./vocabulary
 
 // Several for each seed, so that a run sees a few thousand.

@@ -5,6 +5,7 @@
 //      r        2
 import ./formula { Form }
 import ./geometry { Area }
+import ./matrices
 import ./neighbors
 import ./piece { Piece }
 import ./reader
@@ -16,7 +17,7 @@ pub fn read_all(edit region: Region) {
   letters = region.pieces.filter(
     piece => piece.kind is :part(:symbol(symbol)) and symbol.shown is "C" | "P"
   )
-  for letter in letters {
+  for letter in letters.sorted_by(piece => piece.reading_order()) {
     if region.has(letter) and is_selection(region, letter) { read_one(edit region, letter) }
   }
 }
@@ -45,6 +46,11 @@ fn read_one(edit region: Region, letter: Piece) {
     lower_right(letter),
     piece => piece.area == piece.area.on_line(line + 1) and piece.area.left >= letter.area.right,
   )
+  if is_subscript(region, letter, total) {
+    region.pieces.append(total + chosen)
+    return
+  }
+
   if total.is_empty() or chosen.is_empty() { fail letter.as_stray() }
   for piece in total + chosen { neighbors.refuse_if_contested(region, piece, letter) }
 
@@ -52,4 +58,12 @@ fn read_one(edit region: Region, letter: Piece) {
   region.replace(letter, [
     Piece { ..letter, kind: :part(form), area: letter.area_with(total + chosen) },
   ])
+}
+
+// A subscript has a neighbor on its upper left too. But an equation isn't a total, and a selection
+// doesn't reach down to the main baseline.
+fn is_subscript(region: Region, letter: Piece, total: [Piece]) -> Bool {
+  first = region.pieces.min_by(piece => piece.reading_order()) else return false
+  total.any(piece => piece.class() == :relation)
+    or (first.line() == letter.line() + 1 and not matrices.is_tall_matrix(first))
 }

@@ -29,3 +29,19 @@ test "a selection's MathML" {
   expect markup("n\n C\n  r")
     == "<mmultiscripts><mi>C</mi><mi>r</mi><mrow/><mprescripts/><mrow/><mi>n</mi></mmultiscripts>"
 }
+
+test "a C or a P in a subscript doesn't take the main baseline for a part of its own" {
+  expect said("""
+    y = V
+         C
+          1
+    """)
+    == "y equals capital V sub capital C sub 1 end sub end sub"
+
+  expect said("""
+     a
+      P
+    e  x
+    """)
+    == "e to the power a sub capital P end sub end power x"
+}

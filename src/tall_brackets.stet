@@ -27,8 +27,9 @@ table Shape            | top: Str | middle: Str | bottom: Str | fence: Fence | f
 // One bracket, or a pair of them with all that's between.
 data Found { shape: Shape, area: Area }
 
-pub fn lift(edit sheet: Sheet) -> List<Piece> {
-  pairs = pair_up(sheet, find_brackets(sheet))
+// `lifted` is what has already been taken off the sheet, which brackets may still enclose.
+pub fn lift(edit sheet: Sheet, lifted: [Piece]) -> List<Piece> {
+  pairs = pair_up(sheet, lifted, find_brackets(sheet))
   pieces = pairs.filter(pair => not is_coincidence(sheet, pair, pairs)).map(pair => {
     left = Area { ..pair.area, right: pair.area.left + 1 }
     right = Area { ..pair.area, left: pair.area.right - 1 }
@@ -55,7 +56,7 @@ fn find_brackets(sheet: Sheet) -> List<Found> {
 }
 
 // A bracket with no partner of its own height stays on the sheet, as ordinary characters.
-fn pair_up(sheet: Sheet, brackets: [Found]) -> List<Found> {
+fn pair_up(sheet: Sheet, lifted: [Piece], brackets: [Found]) -> List<Found> {
   var pairs = List<Found>()
   for _, alike in brackets.group_by(
     found => (found.area.top, found.area.bottom, found.shape.fence)
@@ -65,7 +66,7 @@ fn pair_up(sheet: Sheet, brackets: [Found]) -> List<Found> {
       partner = if bracket.shape.facing is :opens {
         none
       } else {
-        opened.find_last_where(left => can_enclose(sheet, left.area.union(bracket.area)))
+        opened.find_last_where(left => can_enclose(sheet, lifted, left.area.union(bracket.area)))
       }
 
       if partner is some(index) {
@@ -80,9 +81,9 @@ fn pair_up(sheet: Sheet, brackets: [Found]) -> List<Found> {
   pairs
 }
 
-fn can_enclose(sheet: Sheet, pair: Area) -> Bool {
+fn can_enclose(sheet: Sheet, lifted: [Piece], pair: Area) -> Bool {
   lines = lines_between(sheet, pair)
-  lines.any(line => not line.is_blank())
+  (lines.any(line => not line.is_blank()) or lifted.any(piece => pair.holds(piece.area)))
     and lines.all(
       line => line.bytes.count(c => c is '(' | '[') == line.bytes.count(c => c is ')' | ']')
     )

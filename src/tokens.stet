@@ -31,7 +31,7 @@ pub fn tokenize(take sheet: Sheet) -> List<Piece> {
   var pieces = lift_quotations(edit sheet)
   pieces.append(radicals.lift(edit sheet))
   pieces.append(drawn_signs.lift(edit sheet))
-  pieces.append(tall_brackets.lift(edit sheet))
+  pieces.append(tall_brackets.lift(edit sheet, pieces))
   pieces + read_lines(sheet)
 }
 

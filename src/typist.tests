@@ -1,149 +1,208 @@
-// Makes up formulas and types them out as README.md describes. It shares no code with the reader.
+// Makes up formulas and types them out as README.md describes. It shares only the vocabulary with
+// the reader.
 import random { Rng }
-import ./outline { of_table, outline_of }
+import ./outline { of_table, outline_of, with_scripts }
+import ./layout { Typed, plain, stand_ins }
+import ./typist_words as words { one_of }
 
-// Characters by their line and column. The baseline is line 0.
-pub data Typed {
-  cells: Map<(Int, Int), Char> = Map(),
-  outline: Text = "",
-  may_be_ambiguous: Bool = false,
+// Where an expression stands. The numbers are the most spaces that it can have there.
+pub table Place | between_terms: Int | beside_sign: Int {
+  open          | 4                  | 2
+  script        | 1                  | 1
+  bracketed     | 1                  | 1
+  entry         | 0                  | 1
+  index         | 0                  | 1
+  attached      | 0                  | 1  // a limit or a part of a selection, which no bar or roof holds together
 }
 
-pub const operator_words = "max min lim sum prod int"
-
-pub fn Typed.page(self) -> Text {
-  var lines = List.filled(@bottom() - @top() + 1, List.filled(@width(), Char(32)))
-  top = @top()
-  for (line, column), glyph in @cells { lines[line - top][column] = glyph }
-  lines.map(line => line.map(glyph => "{glyph}").join("")).join("\n")
-}
-
-fn Typed.top(self) -> Int { @cells.keys().map(at => at.0).min() else 0 }
-fn Typed.bottom(self) -> Int { @cells.keys().map(at => at.0).max() else 0 }
-fn Typed.width(self) -> Int { @cells.keys().map(at => at.1 + 1).max() else 0 }
-
-fn Typed.put(edit self, part: Typed, down: Int, right: Int) {
-  for (line, column), glyph in part.cells { @cells[(line + down, column + right)] = glyph }
-  if part.may_be_ambiguous { @may_be_ambiguous = true }
-}
-
-fn Typed.put_above(edit self, part: Typed, line: Int, right: Int) {
-  @put(part, line - 1 - part.bottom(), right)
-}
-
-fn Typed.put_below(edit self, part: Typed, line: Int, right: Int) {
-  @put(part, line + 1 - part.top(), right)
-}
-
-fn plain(text: Str) -> Typed {
-  var typed = Typed { outline: text.replace("-", "−") }
-  for column, glyph in text.char_list() { typed.cells[(0, column)] = glyph }
-  typed
-}
-
-fn one_of(edit rng: Rng, choices: Str) -> Typed {
-  words = choices.words().list()
-  plain(words[rng.below(words.size)])
-}
-
-fn Typed.then(edit self, space: Int, next: Typed) {
-  @put(next, 0, @width() + space)
-  @outline += " {next.outline}"
-}
-
-pub fn expression(edit rng: Rng, depth: Int) -> Typed {
-  var typed = term(edit rng, depth)
-  for _ in 0..rng.below(3) {
-    typed.then(1, one_of(edit rng, "+ - ="))
-    typed.then(1, term(edit rng, depth))
+pub fn expression(edit rng: Rng, depth: Int, place: Place = :open) -> Typed {
+  var line = term(edit rng, depth, place)
+  sign = words.sign(edit rng)
+  if place is not :index and rng.chance(0.1) and sign.may_touch(line) {
+    line = joined(sign, 0, line)
   }
 
-  typed
+  for _ in 0..[0, 0, 0, 1, 1, 2][rng.below(6)] {
+    next = term(edit rng, depth, place)
+    if not (rng.chance(0.3) and add_factor(edit rng, edit line, next, place)) {
+      add_operand(edit rng, edit line, next, place)
+    }
+  }
+
+  line
 }
 
-fn term(edit rng: Rng, depth: Int) -> Typed {
-  match if depth == 0 { 0 } else { rng.below(12) } {
+pub fn joined(take left: Typed, space: Int, right: Typed) -> Typed {
+  left.then(space, right)
+  left
+}
+
+fn product(take left: Typed, space: Int, right: Typed) -> Typed {
+  if space >= 3 { left.outline += " wide" }
+  left.then(space, right)
+
+  // Only a sign beside a matrix shows for sure which line it stands on.
+  if left.outline.contains("mtable") {
+    left.is_fragile = true
+    if left.outline.contains("msu") { left.may_be_ambiguous = true }
+  }
+
+  left
+}
+
+// Returns false if the two terms need a sign between them.
+fn add_factor(edit rng: Rng, edit line: Typed, next: Typed, place: Place) -> Bool {
+  space = rng.between(0, place.between_terms)
+  if not line.may_precede(space, next) { return false }
+  line = product(line, space, next)
+  true
+}
+
+fn add_operand(edit rng: Rng, edit line: Typed, next: Typed, place: Place) {
+  sign = words.infix(edit rng)
+  least = if line.may_touch(sign) and sign.may_touch(next) { 0 } else { 1 }
+  before = rng.between(least, place.beside_sign)
+  line.then(before, sign)
+
+  // Elsewhere, a sign that's nearer to the next term starts something new.
+  line.then(if place is :open | :script { rng.between(0, place.beside_sign) } else { before }, next)
+}
+
+pub fn term(edit rng: Rng, depth: Int, place: Place) -> Typed {
+  if depth == 0 { return simple_term(edit rng, place) }
+  match rng.below(12) {
     1 => fraction(edit rng, expression(edit rng, depth - 1), expression(edit rng, depth - 1))
-    2 => scripted(edit rng, one_of(edit rng, "x y 7"), depth - 1)
-    3 => scripted(edit rng, bracketed(expression(edit rng, depth - 1)), depth - 1)
+    2 => {
+      // In a subscript, a C or a P with a subscript of its own is laid out just as a selection is.
+      base = words.atom(edit rng)
+      if place is :script and base.outline is "C" | "P" {
+        base
+      } else {
+        scripted(edit rng, base, depth - 1)
+      }
+    }
+    3 => scripted(edit rng, bracketed(expression(edit rng, depth - 1, :bracketed)), depth - 1)
     4 => root(edit rng, expression(edit rng, depth - 1))
-    5 => series(edit rng, depth - 1)
+    5 => applied(edit rng, series(edit rng), depth - 1, place)
     6 => matrix(edit rng, depth - 1)
-    7 => product(edit rng, depth - 1)
+    7 => {
+      function = scripted(edit rng, words.of_class(edit rng, :function), 0)
+      applied(edit rng, function, depth - 1, place, rng.below(2))
+    }
     8 => surd_fraction(edit rng, depth - 1)
-    9 => named(edit rng)
-    10 => extremum(edit rng, depth - 1)
-    else => one_of(edit rng, "a b x 1 2 3 45 6.5")
+    9 => name_with_power(edit rng)
+    10 => applied(edit rng, extremum(edit rng), depth - 1, place)
+    else => simple_term(edit rng, place)
   }
 }
 
-fn product(edit rng: Rng, depth: Int) -> Typed {
-  var typed = scripted(edit rng, plain("a"), depth)
-  typed.then(0, scripted(edit rng, plain("b"), depth))
-  typed
+// Gives a function or a sum its term.
+fn applied(edit rng: Rng, head: Typed, depth: Int, place: Place, space: Int = 1) -> Typed {
+  argument = term(edit rng, depth, place)
+  if head.may_precede(space, argument) {
+    product(head, space, argument)
+  } else {
+    joined(head, 1, plain("x"))
+  }
 }
 
-// "max" or "min" as a plain name. It touches its numbers, or a matrix would part them.
-fn named(edit rng: Rng) -> Typed {
-  if rng.chance(0.5) {
-    var time = plain("5")
-    time.then(0, plain("min"))
-    if rng.chance(0.5) { time.then(0, plain("30")) }
-    return time
+// A term that's one line tall.
+fn simple_term(edit rng: Rng, place: Place = :open) -> Typed {
+  if place is :index { return words.index_term(edit rng) }
+  match rng.below(20) {
+    0 => joined(words.of_class(edit rng, :function), rng.below(2), words.atom(edit rng))
+    1 => joined(words.atom(edit rng), 0, words.of_class(edit rng, :postfix))
+    2 => words.name(edit rng)
+    3 => Typed { ..plain("5min30", "5 min 30"), ending: :number }
+    4 => plain("mgh", "m g h")
+    5 if place is not :attached =>
+      joined(plain(one_of(edit rng, "max min")), 1, words.letter(edit rng))
+    else => words.atom(edit rng)
+  }
+}
+
+fn name_with_power(edit rng: Rng) -> Typed {
+  var name = plain(one_of(edit rng, "max min"))
+  power = expression(edit rng, 0, :script)
+  name.put_above(power, 0, name.width)
+  Typed { ..name, outline: with_scripts(name.outline, "", power.outline), ending: :plain_name }
+}
+
+pub fn subscript(edit rng: Rng, depth: Int, place: Place = :script) -> Typed {
+  if rng.chance(0.7) { return expression(edit rng, depth, place) }
+  (letters, word) = stand_ins[rng.below(stand_ins.size)]
+  plain(letters, word)
+}
+
+fn scripted(edit rng: Rng, base: Typed, depth: Int) -> Typed {
+  lower = if rng.chance(0.5) { subscript(edit rng, depth) } else { Typed {} }
+  upper = if rng.chance(0.5) { expression(edit rng, depth, :script) } else { Typed {} }
+  if lower.width + upper.width == 0 { return base }
+
+  var whole = Typed {
+    ..base,
+    outline: with_scripts(base.outline, lower.outline, upper.outline),
+    ending: if base.ending is :number { :scripted_number } else { :other },
   }
 
-  var typed = one_of(edit rng, "max min")
-  if rng.chance(0.3) {
-    power = expression(edit rng, 0)
-    typed.put_above(power, 0, typed.width())
-    typed.outline = outline_of("msup", [typed.outline, power.outline])
+  if base.ending is :number and lower.width == 0 and upper.outline == "o" {
+    whole.outline = "{base.outline} °"
   }
 
-  typed
+  whole.put_below(lower, base.bottom, base.width)
+  whole.put_above(upper, base.top, base.width)
+  if lower.is_fragile or upper.is_fragile { whole.may_be_ambiguous = true }
+  whole
 }
 
 // "max" or "min" as an operator, with or without a limit.
-fn extremum(edit rng: Rng, depth: Int) -> Typed {
-  word = one_of(edit rng, "max min")
+fn extremum(edit rng: Rng) -> Typed {
+  word = plain(one_of(edit rng, "max min"))
   var typed = copy word
-  if rng.chance(0.5) {
-    lower = expression(edit rng, 0)
-    width = max(lower.width(), word.width())
-    typed = Typed { outline: outline_of("munder", [word.outline, lower.outline]) }
-    typed.put(word, 0, (width - word.width()) / 2)
-    typed.put_below(lower, 0, (width - lower.width()) / 2)
+  lower = limit(edit rng)
+
+  // One such word over another is a column of plain names.
+  if rng.chance(0.5) and not lower.may_be_ambiguous {
+    width = max(lower.width, word.width)
+    typed = Typed {
+      outline: outline_of("munder", [word.outline, lower.outline]),
+      needs_room: true,
+      is_fragile: true,
+    }
+
+    typed.put(word, 0, (width - word.width) / 2)
+    typed.put_below(lower, 0, (width - lower.width) / 2)
   }
 
-  typed.then(1, term(edit rng, depth))
   typed
 }
 
 // A bar is at least as long as its part, and longer than any bar in it.
-fn Typed.shortest_bar(self) -> Int {
-  @width() + if @page().contains("-".repeat(@width())) { 1 } else { 0 }
+fn shortest_bar(part: Typed) -> Int {
+  part.width + if part.page().contains("-".repeat(part.width)) { 1 } else { 0 }
 }
 
 fn fraction(edit rng: Rng, numerator: Typed, denominator: Typed) -> Typed {
   // In a matrix, a single dash could be a minus sign.
-  width = max(max(numerator.shortest_bar(), denominator.shortest_bar()), 2) + rng.below(3)
+  width = max(max(shortest_bar(numerator), shortest_bar(denominator)), 2) + rng.below(3)
   var typed = plain("-".repeat(width))
-  typed.put_above(numerator, 0, (width - numerator.width()) / 2)
-  typed.put_below(denominator, 0, (width - denominator.width()) / 2)
+  typed.put_above(numerator, 0, (width - numerator.width) / 2)
+  typed.put_below(denominator, 0, (width - denominator.width) / 2)
   Typed { ..typed, outline: outline_of("mfrac", [numerator.outline, denominator.outline]) }
 }
 
 // The index starts to the left of the sign, and perhaps of the bar.
 fn overhung_fraction(edit rng: Rng) -> Typed {
-  (index, radicand) = (expression(edit rng, 0), expression(edit rng, 0))
+  (index, radicand) = (expression(edit rng, 0, :index), expression(edit rng, 0))
   var numerator = Typed { outline: outline_of("mroot", [radicand.outline, index.outline]) }
   numerator.put(plain(`\/`), 0, 0)
-  numerator.put(plain("_".repeat(radicand.width())), -1, 2)
+  numerator.put(plain("_".repeat(radicand.width)), -1, 2)
   numerator.put(radicand, 0, 2)
-  body = fraction(edit rng, numerator, term(edit rng, 0))
+  body = fraction(edit rng, numerator, simple_term(edit rng))
 
-  foot = (body.width() - numerator.width()) / 2
-  start = foot + rng.below(3) - index.width()
-  var typed = Typed { outline: body.outline }
+  foot = (body.width - numerator.width) / 2
+  start = foot + rng.below(3) - index.width
+  var typed = Typed { outline: body.outline, needs_room: true, is_fragile: true }
   typed.put(index, -2, max(start, 0))
   typed.put(body, 0, max(-start, 0))
   typed
@@ -152,46 +211,18 @@ fn overhung_fraction(edit rng: Rng) -> Typed {
 fn surd_fraction(edit rng: Rng, depth: Int) -> Typed {
   if rng.chance(0.3) { return overhung_fraction(edit rng) }
   numerator = root(edit rng, expression(edit rng, depth), may_hang: true)
-  var denominator = term(edit rng, 0)
+  var denominator = simple_term(edit rng)
   if rng.chance(0.5) { denominator = root(edit rng, denominator) }
   fraction(edit rng, numerator, denominator)
-}
-
-fn scripted(edit rng: Rng, base: Typed, depth: Int) -> Typed {
-  tag: Str = ["", "msub", "msup", "msubsup"][rng.below(4)]
-  if tag.is_empty() { return base }
-  var typed = copy base, parts: List<Text> = [base.outline]
-  if tag.contains("sub") {
-    subscript = if rng.chance(0.3) {
-      one_of(edit rng, operator_words)
-    } else {
-      expression(edit rng, depth)
-    }
-
-    typed.put_below(subscript, base.bottom(), base.width())
-    parts.push(subscript.outline)
-  }
-
-  if tag.contains("sup") {
-    exponent = expression(edit rng, depth)
-    typed.put_above(exponent, base.top(), base.width())
-    parts.push(exponent.outline)
-  }
-
-  if parts[1..].any(script => script.contains("munder") or script.contains("mroot")) {
-    typed.may_be_ambiguous = true
-  }
-
-  Typed { ..typed, outline: outline_of(tag, parts) }
 }
 
 fn bracketed(inside: Typed) -> Typed {
   var typed = Typed { outline: "( {inside.outline} )" }
   typed.put(inside, 0, 2)
-  end = inside.width() + 3
-  for line in inside.top()..=inside.bottom() {
-    typed.cells[(line, 0)] = '('
-    typed.cells[(line, end)] = ')'
+  end = inside.width + 3
+  for line in inside.top..=inside.bottom {
+    typed.strike((line, 0), '(')
+    typed.strike((line, end), ')')
   }
 
   typed
@@ -200,39 +231,52 @@ fn bracketed(inside: Typed) -> Typed {
 // If `may_hang`, the sign may stop at the baseline, with subscripts and denominators below its
 // foot.
 fn root(edit rng: Rng, inside: Typed, may_hang: Bool = false) -> Typed {
-  top = inside.top()
-  foot = if may_hang and rng.chance(0.5) { 0 } else { inside.bottom() }
+  top = inside.top
+  foot = if may_hang and rng.chance(0.5) { 0 } else { inside.bottom }
   slashes = if rng.chance(0.3) { 0 } else { foot - top + 1 }
   var typed = Typed { outline: outline_of("msqrt", [inside.outline]) }
   typed.put(plain(if slashes == 0 { "√" } else { `\` }), foot, 0)
-  for step in 0..slashes { typed.cells[(foot - step, 1 + step)] = '/' }
-  typed.put(plain("_".repeat(inside.width() + 1)), top - 1, slashes + 1)
+  for step in 0..slashes { typed.strike((foot - step, 1 + step), '/') }
+  typed.put(plain("_".repeat(inside.width + 1)), top - 1, slashes + 1)
   typed.put(inside, 0, slashes + 2)
   if rng.chance(0.3) {
-    typed.cells[(-1, min(foot, slashes))] = 'n'
+    typed.strike((-1, min(foot, slashes)), 'n')
     typed.outline = outline_of("mroot", [inside.outline, "n"])
+    typed.needs_room = true
+    typed.is_fragile = true
   }
 
   typed
 }
 
-fn series(edit rng: Rng, depth: Int) -> Typed {
-  (lower, upper) = (expression(edit rng, 0), expression(edit rng, 0))
-  sign = one_of(edit rng, "∑ sum")
-  width = max(max(lower.width(), upper.width()), sign.width())
-  var typed = Typed { outline: outline_of("munderover", ["∑", lower.outline, upper.outline]) }
-  typed.put(sign, 0, (width - sign.width()) / 2)
-  typed.put_above(upper, 0, (width - upper.width()) / 2)
-  typed.put_below(lower, 0, (width - lower.width()) / 2)
-  typed.then(1, term(edit rng, depth))
+fn limit(edit rng: Rng) -> Typed {
+  typed = expression(edit rng, 0, :attached)
+  Typed { ..typed, may_be_ambiguous: typed.outline.words().any(word => word is "max" | "min") }
+}
+
+fn series(edit rng: Rng) -> Typed {
+  (lower, upper) = (limit(edit rng), limit(edit rng))
+  sign = plain(one_of(edit rng, "∑ sum"))
+  width = max(max(lower.width, upper.width), sign.width)
+  var typed = Typed {
+    outline: outline_of("munderover", ["∑", lower.outline, upper.outline]),
+    needs_room: true,
+    is_fragile: true,
+  }
+
+  typed.put(sign, 0, (width - sign.width) / 2)
+  typed.put_above(upper, 0, (width - upper.width) / 2)
+  typed.put_below(lower, 0, (width - lower.width) / 2)
   typed
 }
 
 fn matrix(edit rng: Rng, depth: Int) -> Typed {
   columns = 1 + rng.below(2)
-  rows =
-    List.filled_by(2 + rng.below(2), _ => List.filled_by(columns, _ => expression(edit rng, depth)))
-  width = rows.flatten().map(entry => entry.width()).max() else 0
+  rows = List.filled_by(
+    2 + rng.below(2),
+    _ => List.filled_by(columns, _ => expression(edit rng, depth, :entry)),
+  )
+  width = rows.flatten().map(entry => entry.width).max() else 0
 
   // Two spaces don't part "max" or "min" from the entry beside it.
   has_word_at_edge = rows.flatten().any(
@@ -246,7 +290,7 @@ fn matrix(edit rng: Rng, depth: Int) -> Typed {
     var row = Typed {}
     for column, entry in entries { row.put(entry, 0, column * (width + space)) }
     typed.put_below(row, last_line, 0)
-    last_line = typed.bottom() + 1
+    last_line = typed.bottom + 1
   }
 
   Typed {
