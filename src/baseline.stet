@@ -1,6 +1,7 @@
 // Finds the main baseline of a region, and gives each raised or lowered piece to a part on it.
 // Every exponent and subscript is then a region of its own.
 import ./formula { Node, Row }
+import ./matrices
 import ./ownership {
   has_one_owner, has_rival, is_candidate, is_contested, is_left_to_right, is_nearest,
 }
@@ -189,6 +190,13 @@ fn Base.read_script(self, script: [Piece]) -> Row {
 
   // This is a line of working, such as "= 5", that happens to start at a corner.
   if script[0].class() == :relation { fail script[0].as_stray() }
+
+  // Two matrices side by side can be given different lines, but neither is the other's script.
+  if matrices.is_tall_matrix(script[0])
+      and area.top < @piece.area.bottom - 1
+      and @piece.area.top < area.bottom - 1 {
+    fail script[0].as_stray()
+  }
 
   // Only brackets show that a script applies to the whole of a fraction or a root.
   if @piece.kind is :part(:fraction(_, _) | :root(_, _)) {

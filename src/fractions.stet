@@ -13,6 +13,7 @@ const most_minus_signs = 2
 spec fn has_piece_on(pieces: [Piece], line: Int, bar: Area) -> Bool {
   any piece in pieces {
     piece.area.top <= line < piece.area.bottom
+      and (piece.area.bottom <= bar.top or bar.top < piece.area.top)
       and piece.area.left < bar.right
       and bar.left < piece.area.right
   }
@@ -21,7 +22,14 @@ spec fn has_piece_on(pieces: [Piece], line: Int, bar: Area) -> Bool {
 pub fn is_bar(region: Region, piece: Piece) -> Bool {
   if piece.kind is not :dashes { return false }
   bar = piece.area
-  region.has_material(bar.on_line(bar.top - 1)) and region.has_material(bar.on_line(bar.bottom))
+  has_material_on(region, bar.top - 1, bar) and has_material_on(region, bar.bottom, bar)
+}
+
+// A root or a pair of brackets that surrounds the dashes is neither above nor below them.
+fn has_material_on(region: Region, line: Int, bar: Area) -> Bool {
+  region.pieces.any(
+    piece => piece.area.meets(bar.on_line(line)) and not piece.area.has_line(bar.top)
+  )
 }
 
 // The bar that has a roofed root in its numerator, and is exactly as long as it.

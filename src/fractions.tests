@@ -185,3 +185,12 @@ test "a bar that isn't under the sign stays inside the root" {
 test "dashes under a root are reported if there's nothing below them" {
   expect said("  _\n\\/3\n---") == "3:1: the run of dashes sticks out of the root at 2:1"
 }
+
+test "a tall root isn't material above and below the minus sign in its index" {
+  expect said(`
+        ___
+    n-1/ 2
+     \/ x
+    `)
+    == "the root with index n minus 1 of x squared end root"
+}

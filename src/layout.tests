@@ -14,6 +14,7 @@ pub data Typed {
   outline: Text = "",
   ending: Ending = :other,
   needs_room: Bool = false,  // It starts with a limit or the like, which could pass for a script.
+  looks_like_rows: Bool = false,  // Between tall brackets, it could pass for a matrix.
   is_fragile: Bool = false,  // NOTES.md allows it to be reported if it's in a script.
   may_be_ambiguous: Bool = false,  // NOTES.md allows it to be reported.
 }
@@ -51,6 +52,13 @@ pub fn Typed.lettered_page(self) -> Text {
     .join("\n")
 }
 
+pub fn Typed.may_be_reported(self) -> Bool {
+  // A roof that starts directly over a "√" also starts just after one in the column before.
+  signs = @cells.keys().filter(cell => @at(cell) == '√')
+  @may_be_ambiguous
+    or signs.any(left => signs.any(right => right.1 == left.1 + 1 and right.0 <= left.0))
+}
+
 pub fn Typed.height(self) -> Int { @bottom - @top + 1 }
 pub fn Typed.at(self, cell: Cell) -> Char { @cells.get(cell) else ' ' }
 
@@ -64,6 +72,7 @@ pub fn Typed.strike(edit self, cell: Cell, glyph: Char) {
 
 pub fn Typed.put(edit self, part: Typed, down: Int, right: Int) {
   for (line, column), glyph in part.cells { @strike((line + down, column + right), glyph) }
+  if part.looks_like_rows { @looks_like_rows = true }
   if part.is_fragile { @is_fragile = true }
   if part.may_be_ambiguous { @may_be_ambiguous = true }
 }
@@ -117,11 +126,13 @@ pub fn Typed.may_touch(self, next: Typed) -> Bool {
     if cell.1 > 0 { return true }
 
     // What ends at a root sign's corner is its index.
-    is_root = glyph is '√' | '∛' | '\\' or next.outline.starts_with("msqrt")
+    is_root = glyph is '√' | '∛' | '\\' or next.starts_with_root()
     not run_together(@at((cell.0, @width - 1)), glyph)
       and not (is_root and @at((cell.0 - 1, @width - 1)) != ' ')
   })
 }
+
+pub fn Typed.starts_with_root(self) -> Bool { @outline.cut('<').0 is "msqrt" | "mroot" }
 
 fn run_together(left: Char, right: Char) -> Bool {
   if left is 'a'..='z' | 'A'..='Z' { return right is 'a'..='z' | 'A'..='Z' }

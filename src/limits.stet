@@ -8,6 +8,7 @@ import ./piece { Piece }
 import ./reader
 import ./region { Region, Side }
 import ./roots
+import ./selections
 
 pub fn read_all(edit region: Region) {
   claim if succeeds and not (old region).pieces.is_empty() { not region.pieces.is_empty() }
@@ -79,12 +80,23 @@ fn remove_limit(edit region: Region, sign: Piece, side: Side) -> List<Piece> {
 // If a limit's baseline is some way off and has nothing in line with the sign, it may be an outer
 // baseline, which has the sign and its true limit in a script.
 fn refuse_if_script(limit: [Piece], sign: Piece) {
+  line = baseline_of(limit)
+  if limit.last_where(piece => piece.line() == line and piece.area.left <= sign.area.right)
+      is some(last) {
+    refuse_if_far_left(last, sign)
+  }
+
   // A matrix hasn't been given its line yet, so it may be on that baseline wherever it is.
-  first = limit.first_where(piece => not matrices.is_tall_matrix(piece)) else limit[0]
-  last =
-    limit.last_where(piece => piece.line() == first.line() and piece.area.left <= sign.area.right)
-  if last is some(base) { refuse_if_far_left(base, sign) }
   if limit.last_where(matrices.is_tall_matrix) is some(matrix) { refuse_if_far_left(matrix, sign) }
+}
+
+// The first pieces are on the baseline, unless they're a root's index or a selection's total.
+fn baseline_of(limit: [Piece]) -> Int {
+  settled = Region { pieces: limit.filter(piece => not matrices.is_tall_matrix(piece)) }
+  first = settled.pieces.first() else limit[0]
+  next = settled.pieces.first_where(piece => piece.line() != first.line()) else return first.line()
+  owns_first = roots.awaits_index(next) or selections.is_selection(settled, next)
+  if owns_first { max(first.line(), next.line()) } else { first.line() }
 }
 
 fn refuse_if_far_left(base: Piece, sign: Piece) {

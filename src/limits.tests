@@ -155,3 +155,22 @@ test "a limit that could hold the exponent before it is reported" {
     """)
     == `1:2: "a" is raised, and could belong to "x" at 2:1 or to "∑" at 2:11`
 }
+
+test "nor does a sum in a script swallow a baseline that starts with an index" {
+  expect said("""
+    3 _    2
+     √y + x
+           n
+           ∑ k
+    """)
+    == `4:8: "∑" is lowered, and could belong to "x" at 2:7 or to the main baseline`
+}
+
+test "a limit may have a root or a C in a script" {
+  expect said("""
+     C
+    2  + 1
+        ∑  k
+    """)
+    == "the sum up to 2 to the power capital C end power plus 1 of k"
+}

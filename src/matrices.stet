@@ -83,7 +83,16 @@ fn is_term_of_word(terms: [Base], index: Int) -> Bool {
   word.class() == :name
     and term.piece.starts_term()
     and term.area().left - word.area.right <= names.reach
-    and not (terms.get(index - 2)?.piece.class() == :number and term.piece.class() == :number)
+    and not (terms.get(index - 2) is some(before) and is_duration(before, terms[index - 1], term))
+}
+
+// As in "5 min 30".
+fn is_duration(before: Base, word: Base, after: Base) -> Bool {
+  word.piece.kind is :part(form)
+    and form.name() == "min"
+    and before.piece.class() == :number
+    and after.piece.class() == :number
+    and before.space_before(word) <= names.reach
 }
 
 // Every row needs the same number of entries, and those of a column have to line up.

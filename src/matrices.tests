@@ -214,3 +214,13 @@ test "a root around two matrices may stand on any line, however far apart they a
     """)
     == "x equals the square root of the 2 by 1 matrix with 1; next row, 2; end matrix followed by the 2 by 1 matrix with 3; next row, 4; end matrix end root"
 }
+
+test "one of two matrices in a script is never the other's exponent" {
+  expect said("""
+     (1)(4)
+     (2)(5)
+     (3)       2
+    e       + x
+    """)
+    == "1:5: the matrix is off the baseline, and belongs to no part of the formula"
+}

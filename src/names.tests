@@ -220,3 +220,13 @@ test "anywhere else these words are operators" {
 
   expect said("√max(a, b)") == "1:1: this root sign has no term under it"
 }
+
+test "three spaces part min from a number in a matrix too" {
+  expect said("""
+    [  ___          ]
+    [ √max4   min 2 ]
+    [               ]
+    [ 1       3     ]
+    """)
+    == "the 2 by 2 matrix with the square root of max end root 4, then the minimum of 2; next row, 1, then 3; end matrix"
+}

@@ -19,7 +19,7 @@ test "a formula's MathML and its sentence both have the structure that was typed
     written = markup(typed.page()) catch problem {
       // A limit or an index inside a script may touch the script's base, which gives it two
       // readings. It may then be reported, but never misread.
-      if typed.may_be_ambiguous { continue }
+      if typed.may_be_reported() { continue }
       fail problem
     }
 

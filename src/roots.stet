@@ -83,6 +83,9 @@ fn remove_index(edit region: Region, root: Piece) -> List<Piece> {
   room = Area { ..last.head, left: 0, right: root.area.right }
   if not room.holds(last.area) { fail last.problem(:sticks_out(last.name(), root.located())) }
   index = joined_to(region, last, room)
+
+  // An equation isn't an index. It has the root in a subscript.
+  if index.any(piece => piece.class() == :relation) { return [] }
   for piece in index { region.replace(piece, []) }
   for piece in index { neighbors.refuse_if_contested(region, piece, root) }
   if not index[0].starts_term() { fail index[0].as_stray() }

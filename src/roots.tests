@@ -135,3 +135,11 @@ test "an index that runs past its sign is reported" {
     """)
     == `1:1: "11" sticks out of the root at 2:1`
 }
+
+test "an equation isn't the index of a root in its subscript" {
+  expect said("""
+    y = log  x = a
+           √3     √2
+    """)
+    == "y equals log sub the square root of 3 end root end sub x equals a sub the square root of 2 end root end sub"
+}

@@ -14,21 +14,25 @@ import ./region { Region }
 pub fn read_all(edit region: Region) {
   claim if succeeds and not (old region).pieces.is_empty() { not region.pieces.is_empty() }
 
-  letters = region.pieces.filter(
-    piece => piece.kind is :part(:symbol(symbol)) and symbol.shown is "C" | "P"
-  )
+  letters = region.pieces.filter(is_letter)
   for letter in letters.sorted_by(piece => piece.reading_order()) {
     if region.has(letter) and is_selection(region, letter) { read_one(edit region, letter) }
   }
 }
 
+fn is_letter(piece: Piece) -> Bool {
+  piece.kind is :part(:symbol(symbol)) and symbol.shown is "C" | "P"
+}
+
 fn upper_left(letter: Piece) -> Area { Area(letter.start().moved(down: -1, right: -1)) }
 fn lower_right(letter: Piece) -> Area { Area(letter.start().moved(down: 1, right: 1)) }
 
-fn is_selection(region: Region, letter: Piece) -> Bool {
-  [upper_left(letter), lower_right(letter)].all(
-    corner => region.has_material(corner) and not region.has_material(corner.on_line(letter.line()))
-  )
+pub fn is_selection(region: Region, letter: Piece) -> Bool {
+  is_letter(letter)
+    and [upper_left(letter), lower_right(letter)].all(
+      corner => region.has_material(corner)
+        and not region.has_material(corner.on_line(letter.line()))
+    )
 }
 
 fn read_one(edit region: Region, letter: Piece) {

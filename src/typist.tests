@@ -3,6 +3,7 @@
 import random { Rng }
 import ./outline { of_table, outline_of, with_scripts }
 import ./layout { Typed, plain, stand_ins }
+import ./typist_fractions { bare_root, fraction, roofed, surd_fraction }
 import ./typist_words as words { one_of }
 
 // Where an expression stands. The numbers are the most spaces that it can have there.
@@ -59,7 +60,7 @@ fn add_factor(edit rng: Rng, edit line: Typed, next: Typed, place: Place) -> Boo
 }
 
 fn add_operand(edit rng: Rng, edit line: Typed, next: Typed, place: Place) {
-  sign = words.infix(edit rng)
+  sign = if place is :index { words.sign(edit rng) } else { words.infix(edit rng) }
   least = if line.may_touch(sign) and sign.may_touch(next) { 0 } else { 1 }
   before = rng.between(least, place.beside_sign)
   line.then(before, sign)
@@ -70,8 +71,8 @@ fn add_operand(edit rng: Rng, edit line: Typed, next: Typed, place: Place) {
 
 pub fn term(edit rng: Rng, depth: Int, place: Place) -> Typed {
   if depth == 0 { return simple_term(edit rng, place) }
-  match rng.below(12) {
-    1 => fraction(edit rng, expression(edit rng, depth - 1), expression(edit rng, depth - 1))
+  match rng.below(13) {
+    1 => fraction(edit rng, depth - 1)
     2 => {
       // In a subscript, a C or a P with a subscript of its own is laid out just as a selection is.
       base = words.atom(edit rng)
@@ -82,7 +83,8 @@ pub fn term(edit rng: Rng, depth: Int, place: Place) -> Typed {
       }
     }
     3 => scripted(edit rng, bracketed(expression(edit rng, depth - 1, :bracketed)), depth - 1)
-    4 => root(edit rng, expression(edit rng, depth - 1))
+    0 => bare_root(edit rng, depth - 1)
+    4 => roofed(edit rng, expression(edit rng, depth - 1))
     5 => applied(edit rng, series(edit rng), depth - 1, place)
     6 => matrix(edit rng, depth - 1)
     7 => {
@@ -129,7 +131,9 @@ fn name_with_power(edit rng: Rng) -> Typed {
 }
 
 pub fn subscript(edit rng: Rng, depth: Int, place: Place = :script) -> Typed {
-  if rng.chance(0.7) { return expression(edit rng, depth, place) }
+  // If it started with a roofless root, its base would be that root's index.
+  typed = expression(edit rng, depth, place)
+  if rng.chance(0.7) and not (typed.starts_with_root() and typed.top == 0) { return typed }
   (letters, word) = stand_ins[rng.below(stand_ins.size)]
   plain(letters, word)
 }
@@ -177,73 +181,14 @@ fn extremum(edit rng: Rng) -> Typed {
   typed
 }
 
-// A bar is at least as long as its part, and longer than any bar in it.
-fn shortest_bar(part: Typed) -> Int {
-  part.width + if part.page().contains("-".repeat(part.width)) { 1 } else { 0 }
-}
-
-fn fraction(edit rng: Rng, numerator: Typed, denominator: Typed) -> Typed {
-  // In a matrix, a single dash could be a minus sign.
-  width = max(max(shortest_bar(numerator), shortest_bar(denominator)), 2) + rng.below(3)
-  var typed = plain("-".repeat(width))
-  typed.put_above(numerator, 0, (width - numerator.width) / 2)
-  typed.put_below(denominator, 0, (width - denominator.width) / 2)
-  Typed { ..typed, outline: outline_of("mfrac", [numerator.outline, denominator.outline]) }
-}
-
-// The index starts to the left of the sign, and perhaps of the bar.
-fn overhung_fraction(edit rng: Rng) -> Typed {
-  (index, radicand) = (expression(edit rng, 0, :index), expression(edit rng, 0))
-  var numerator = Typed { outline: outline_of("mroot", [radicand.outline, index.outline]) }
-  numerator.put(plain(`\/`), 0, 0)
-  numerator.put(plain("_".repeat(radicand.width)), -1, 2)
-  numerator.put(radicand, 0, 2)
-  body = fraction(edit rng, numerator, simple_term(edit rng))
-
-  foot = (body.width - numerator.width) / 2
-  start = foot + rng.below(3) - index.width
-  var typed = Typed { outline: body.outline, needs_room: true, is_fragile: true }
-  typed.put(index, -2, max(start, 0))
-  typed.put(body, 0, max(-start, 0))
-  typed
-}
-
-fn surd_fraction(edit rng: Rng, depth: Int) -> Typed {
-  if rng.chance(0.3) { return overhung_fraction(edit rng) }
-  numerator = root(edit rng, expression(edit rng, depth), may_hang: true)
-  var denominator = simple_term(edit rng)
-  if rng.chance(0.5) { denominator = root(edit rng, denominator) }
-  fraction(edit rng, numerator, denominator)
-}
-
-fn bracketed(inside: Typed) -> Typed {
+pub fn bracketed(inside: Typed) -> Typed {
   var typed = Typed { outline: "( {inside.outline} )" }
   typed.put(inside, 0, 2)
   end = inside.width + 3
   for line in inside.top..=inside.bottom {
+    if inside.looks_like_rows and line != 0 { continue }
     typed.strike((line, 0), '(')
     typed.strike((line, end), ')')
-  }
-
-  typed
-}
-
-// If `may_hang`, the sign may stop at the baseline, with subscripts and denominators below its
-// foot.
-fn root(edit rng: Rng, inside: Typed, may_hang: Bool = false) -> Typed {
-  top = inside.top
-  foot = if may_hang and rng.chance(0.5) { 0 } else { inside.bottom }
-  slashes = if rng.chance(0.3) { 0 } else { foot - top + 1 }
-  var typed = Typed { outline: outline_of("msqrt", [inside.outline]) }
-  typed.put(plain(if slashes == 0 { "√" } else { `\` }), foot, 0)
-  for step in 0..slashes { typed.strike((foot - step, 1 + step), '/') }
-  typed.put(plain("_".repeat(inside.width + 1)), top - 1, slashes + 1)
-  typed.put(inside, 0, slashes + 2)
-  if rng.chance(0.3) {
-    typed.strike((-1, min(foot, slashes)), 'n')
-    typed.outline = outline_of("mroot", [inside.outline, "n"])
-    typed.needs_room = true
-    typed.is_fragile = true
   }
 
   typed
@@ -274,7 +219,7 @@ fn matrix(edit rng: Rng, depth: Int) -> Typed {
   columns = 1 + rng.below(2)
   rows = List.filled_by(
     2 + rng.below(2),
-    _ => List.filled_by(columns, _ => expression(edit rng, depth, :entry)),
+    _ => List.filled_by(columns, _ => matrix_entry(edit rng, depth)),
   )
   width = rows.flatten().map(entry => entry.width).max() else 0
 
@@ -297,4 +242,9 @@ fn matrix(edit rng: Rng, depth: Int) -> Typed {
     ..bracketed(typed),
     outline: "()" + of_table(rows.map(entries => entries.map(entry => entry.outline))),
   }
+}
+
+fn matrix_entry(edit rng: Rng, depth: Int) -> Typed {
+  entry = expression(edit rng, depth, :entry)
+  if entry.looks_like_rows { matrix_entry(edit rng, depth) } else { entry }
 }
