@@ -64,3 +64,13 @@ test "a sigma may be drawn" {
     `)
     == "capital S equals the sum from k equals 1 up to infinity of the fraction 1 over k end fraction"
 }
+
+test "a drawn sign doesn't stand on the first row of the matrix after it" {
+  expect said(`
+    ___
+    \   (1)
+    /   (2)x
+    --- (3)
+    `)
+    == "the sum of the 3 by 1 matrix with 1; next row, 2; next row, 3; end matrix x"
+}

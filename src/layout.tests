@@ -4,7 +4,7 @@
 pub type Cell = (Int, Int)
 
 // What a formula ends with, as far as that limits what can follow it.
-pub type Ending = other | number | scripted_number | plain_name
+pub type Ending = other | number | scripted_number | plain_name | drawn_sign
 
 pub data Typed {
   cells: Map<Cell, Char> = Map(),
@@ -53,10 +53,15 @@ pub fn Typed.lettered_page(self) -> Text {
 }
 
 pub fn Typed.may_be_reported(self) -> Bool {
-  // A roof that starts directly over a "√" also starts just after one in the column before.
-  signs = @cells.keys().filter(cell => @at(cell) == '√')
-  @may_be_ambiguous
-    or signs.any(left => signs.any(right => right.1 == left.1 + 1 and right.0 <= left.0))
+  // A "√" may take the roof of a sign in the next column, or the top of a drawn sigma.
+  @may_be_ambiguous or @cells.any((sign, glyph) => glyph == '√' and @has_rival_roof(sign))
+}
+
+fn Typed.has_rival_roof(self, sign: Cell) -> Bool {
+  @cells.any((cell, glyph) => {
+    is_sigma = glyph == '\\' and @at((cell.0 - 1, cell.1)) == '_'
+    (is_sigma and cell.1 == sign.1) or ((is_sigma or glyph == '√') and cell.1 == sign.1 + 1)
+  })
 }
 
 pub fn Typed.height(self) -> Int { @bottom - @top + 1 }
@@ -98,12 +103,14 @@ pub fn Typed.may_precede(self, space: Int, next: Typed) -> Bool {
   if @ending is :plain_name or (@ending is :number and next.at((0, 0)).is_digit()) { return false }
 
   // Between two numbers, "min" would be a plain name.
-  if @ending is not :other and next.outline.starts_with("min ") and next.at((0, 4)).is_digit() {
+  if @ending is :number | :scripted_number
+      and next.outline.starts_with("min ")
+      and next.at((0, 4)).is_digit() {
     return false
   }
 
   if space == 0 { return @may_touch(next) }
-  space == 2 or not next.needs_room or not @has_loose_end(next)
+  space == 2 or not next.needs_room or not (@ending is :drawn_sign or @has_loose_end(next))
 }
 
 // A script may run on over one space, into an overhanging index or a term for its last word.

@@ -38,7 +38,16 @@ fn line_of(region: Region, sign: Piece) -> Int {
   if lines.bottom - lines.top == 1 { return lines.top }
   beside =
     region.pieces.filter(piece => piece.area.left >= lines.right and lines.has_line(piece.line()))
-  beside.min_by(piece => piece.reading_order())?.line() else sign.line()
+  term = beside.min_by(piece => piece.reading_order()) else return sign.line()
+
+  if not matrices.is_tall_matrix(term) { return term.line() }
+
+  // A matrix hasn't been given its line yet, so its first row counts only if the rest is on that.
+  rest = region.pieces.filter(
+    piece => piece.start() != sign.start() and not matrices.is_tall_matrix(piece)
+  )
+  [sign.line(), term.line()].first_where(line => rest.any(piece => piece.line() == line))
+    else sign.line()
 }
 
 // Where a limit usually has some of its characters.
@@ -94,9 +103,14 @@ fn refuse_if_script(limit: [Piece], sign: Piece) {
 fn baseline_of(limit: [Piece]) -> Int {
   settled = Region { pieces: limit.filter(piece => not matrices.is_tall_matrix(piece)) }
   first = settled.pieces.first() else limit[0]
-  next = settled.pieces.first_where(piece => piece.line() != first.line()) else return first.line()
-  owns_first = roots.awaits_index(next) or selections.is_selection(settled, next)
-  if owns_first { max(first.line(), next.line()) } else { first.line() }
+  count = settled.pieces.find_where(piece => piece.line() != first.line()) else return first.line()
+  (last, next) = (settled.pieces[count - 1], settled.pieces[count])
+  is_index = roots.awaits_index(next) and roots.can_end_index(last, next)
+  if is_index or selections.is_selection(settled, next) {
+    max(first.line(), next.line())
+  } else {
+    first.line()
+  }
 }
 
 fn refuse_if_far_left(base: Piece, sign: Piece) {

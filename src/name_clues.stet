@@ -5,6 +5,7 @@ import ./limits
 import ./names
 import ./piece { Piece }
 import ./region { Region, Side }
+import ./selections
 
 pub fn may_be_name(page: Region, word: Piece) -> Bool {
   if is_at_lower_corner(page, word) { return true }
@@ -12,6 +13,13 @@ pub fn may_be_name(page: Region, word: Piece) -> Bool {
     and not is_over_limit(page, word)
     and not is_plainly_before_term(page, word)
     and not is_before_modulus(page, word)
+}
+
+// Whether a word that has been made an operator could well be a name after all.
+pub fn is_in_doubt(page: Region, word: Piece) -> Bool {
+  has_term =
+    next_on_line(page, word) is some(next) and next.starts_term() and is_own_term(page, word, next)
+  not has_term or (is_at_lower_corner(page, word) and suspicion(page, word) != 3)
 }
 
 fn is_extremum(word: Piece) -> Bool {
@@ -111,7 +119,12 @@ fn next_on_line(page: Region, piece: Piece) -> Piece? {
   is_denominator = page.piece_at(next.start().moved(down: -1)) is some(above)
     and above.area.left >= piece.area.right
     and fractions.is_bar(page, above)
-  are_subscripts = is_at_lower_corner(page, piece) and is_at_lower_corner(page, next)
+
+  // A root stands at the corner of its own index, and a selection at that of its total.
+  are_subscripts = is_at_lower_corner(page, piece)
+    and is_at_lower_corner(page, next)
+    and next.kind is not :radical(_) | :root_sign(_)
+    and not selections.is_selection(page, next)
   if is_denominator or are_subscripts { none } else { next }
 }
 

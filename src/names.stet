@@ -19,22 +19,70 @@ import ./vocabulary
 // The most spaces between an operator that has no limit and its term.
 pub const reach = 2
 
+// Trying each choice of this many words takes 63 readings.
+const most_doubts = 6
+
 pub fn read_page(sheet: Sheet, page: Region) -> Row {
-  var names = page.pieces.filter_map(piece => possible_name(sheet, page, piece))
+  words = page.pieces.filter_map(piece => possible_name(sheet, page, piece))
+  var names = copy words
+  formula = read_with_blame(page, edit names) catch problem {
+    return reconsider(page, words, names) else fail problem
+  }
+
+  reconsider(page, words, names) else formula
+}
+
+fn read_with_blame(page: Region, edit names: List<Piece>) -> Row {
   var blame = Blame {}
   loop {
-    formula = reader.read_region(with_names(page, names)) catch problem {
+    return read_with_rightful(page, edit names) catch problem {
       culprits = blame.culprits(page, names, problem.at)
       if culprits.is_empty() { fail problem }
       names.retain(name => not culprits.has(name.start()))
       continue
     }
+  }
+}
 
+// Makes operators of the names that the rules don't allow, until they allow all that are left.
+fn read_with_rightful(page: Region, edit names: List<Piece>) -> Row {
+  loop {
+    formula = reader.read_region(with_names(page, names))
     if names.is_empty() { return formula }
     confirmed = Set.of(rightful_names(formula))
     if confirmed.size == names.size { return formula }
     names.retain(name => confirmed.has(name.start()))
   }
+}
+
+// While one word was wrongly a name, others may have been made operators for no fault of their own.
+// Returns the reading that keeps the most of them as names, if any can be.
+fn reconsider(page: Region, words: [Piece], names: [Piece]) -> Row? {
+  if words.size - names.size < 2 { return none }
+  kept = Set.of(names.map(name => name.start()))
+  var doubts = List<Piece>()
+  for word in words {
+    if not kept.has(word.start()) and name_clues.is_in_doubt(page, word) { doubts.push(word) }
+    if doubts.size > most_doubts { return none }
+  }
+
+  for choice in choices(doubts) {
+    var trial = names + choice
+    formula = read_with_rightful(page, edit trial) catch _ { continue }
+    if choice.all(word => trial.has(word)) { return formula }
+  }
+
+  none
+}
+
+// Each way to choose at least one of the words, with the largest first.
+fn choices(words: [Piece]) -> List<List<Piece>> {
+  var found = List<List<Piece>>()
+  for word in words {
+    found.append(found.map(choice => choice + [word]) + [[word]])
+  }
+
+  found.sorted_by(choice => -choice.size)
 }
 
 // What's known of the names in a formula that couldn't be read.

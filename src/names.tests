@@ -230,3 +230,21 @@ test "three spaces part min from a number in a matrix too" {
     """)
     == "the 2 by 2 matrix with the square root of max end root 4, then the minimum of 2; next row, 1, then 3; end matrix"
 }
+
+test "an operator's term may be a combination, though both look like subscripts" {
+  expect said("""
+    1 + 2 n
+     max   C
+      k     k
+    """)
+    == "the maximum across k up to 1 plus 2 of the combination of n taking k end combination"
+}
+
+test "a subscript isn't blamed for another word that proves to be an operator" {
+  expect said("""
+    ( n + 100    2   )
+    (  sum      v    )
+    ( k = 100    int )
+    """)
+    == "open bracket the sum from k equals 100 up to n plus 100 of v sub int end sub squared close bracket"
+}

@@ -48,7 +48,7 @@ pub fn read_indexes(edit region: Region) {
 }
 
 // An index may also end just left of the sign, unless that puts it on the baseline.
-fn can_end_index(piece: Piece, root: Piece) -> Bool {
+pub fn can_end_index(piece: Piece, root: Piece) -> Bool {
   corner = Area(root.start().moved(down: -1, right: -1))
   is_at_corner = piece.area.meets(corner) and piece.line() < root.line()
   (is_at_corner or piece.area.meets(crook(root)))

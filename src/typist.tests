@@ -4,6 +4,7 @@ import random { Rng }
 import ./outline { of_table, outline_of, with_scripts }
 import ./layout { Typed, plain, stand_ins }
 import ./typist_fractions { bare_root, fraction, roofed, surd_fraction }
+import ./typist_limits { operation, selection }
 import ./typist_words as words { one_of }
 
 // Where an expression stands. The numbers are the most spaces that it can have there.
@@ -71,7 +72,7 @@ fn add_operand(edit rng: Rng, edit line: Typed, next: Typed, place: Place) {
 
 pub fn term(edit rng: Rng, depth: Int, place: Place) -> Typed {
   if depth == 0 { return simple_term(edit rng, place) }
-  match rng.below(13) {
+  match rng.below(14) {
     1 => fraction(edit rng, depth - 1)
     2 => {
       // In a subscript, a C or a P with a subscript of its own is laid out just as a selection is.
@@ -85,7 +86,7 @@ pub fn term(edit rng: Rng, depth: Int, place: Place) -> Typed {
     3 => scripted(edit rng, bracketed(expression(edit rng, depth - 1, :bracketed)), depth - 1)
     0 => bare_root(edit rng, depth - 1)
     4 => roofed(edit rng, expression(edit rng, depth - 1))
-    5 => applied(edit rng, series(edit rng), depth - 1, place)
+    5 | 11 => applied(edit rng, operation(edit rng, depth - 1), depth - 1, place)
     6 => matrix(edit rng, depth - 1)
     7 => {
       function = scripted(edit rng, words.of_class(edit rng, :function), 0)
@@ -93,7 +94,7 @@ pub fn term(edit rng: Rng, depth: Int, place: Place) -> Typed {
     }
     8 => surd_fraction(edit rng, depth - 1)
     9 => name_with_power(edit rng)
-    10 => applied(edit rng, extremum(edit rng), depth - 1, place)
+    10 => selection(edit rng)
     else => simple_term(edit rng, place)
   }
 }
@@ -131,16 +132,17 @@ fn name_with_power(edit rng: Rng) -> Typed {
 }
 
 pub fn subscript(edit rng: Rng, depth: Int, place: Place = :script) -> Typed {
-  // If it started with a roofless root, its base would be that root's index.
+  // Its base could be the index of a roofless root, or the total of a selection, that started it.
   typed = expression(edit rng, depth, place)
-  if rng.chance(0.7) and not (typed.starts_with_root() and typed.top == 0) { return typed }
+  takes_base = (typed.starts_with_root() and typed.top == 0) or typed.outline.starts_with("mmulti")
+  if rng.chance(0.7) and not takes_base { return typed }
   (letters, word) = stand_ins[rng.below(stand_ins.size)]
   plain(letters, word)
 }
 
-fn scripted(edit rng: Rng, base: Typed, depth: Int) -> Typed {
-  lower = if rng.chance(0.5) { subscript(edit rng, depth) } else { Typed {} }
-  upper = if rng.chance(0.5) { expression(edit rng, depth, :script) } else { Typed {} }
+pub fn scripted(edit rng: Rng, base: Typed, depth: Int, place: Place = :script) -> Typed {
+  lower = if rng.chance(0.5) { subscript(edit rng, depth, place) } else { Typed {} }
+  upper = if rng.chance(0.5) { expression(edit rng, depth, place) } else { Typed {} }
   if lower.width + upper.width == 0 { return base }
 
   var whole = Typed {
@@ -159,28 +161,6 @@ fn scripted(edit rng: Rng, base: Typed, depth: Int) -> Typed {
   whole
 }
 
-// "max" or "min" as an operator, with or without a limit.
-fn extremum(edit rng: Rng) -> Typed {
-  word = plain(one_of(edit rng, "max min"))
-  var typed = copy word
-  lower = limit(edit rng)
-
-  // One such word over another is a column of plain names.
-  if rng.chance(0.5) and not lower.may_be_ambiguous {
-    width = max(lower.width, word.width)
-    typed = Typed {
-      outline: outline_of("munder", [word.outline, lower.outline]),
-      needs_room: true,
-      is_fragile: true,
-    }
-
-    typed.put(word, 0, (width - word.width) / 2)
-    typed.put_below(lower, 0, (width - lower.width) / 2)
-  }
-
-  typed
-}
-
 pub fn bracketed(inside: Typed) -> Typed {
   var typed = Typed { outline: "( {inside.outline} )" }
   typed.put(inside, 0, 2)
@@ -191,27 +171,6 @@ pub fn bracketed(inside: Typed) -> Typed {
     typed.strike((line, end), ')')
   }
 
-  typed
-}
-
-fn limit(edit rng: Rng) -> Typed {
-  typed = expression(edit rng, 0, :attached)
-  Typed { ..typed, may_be_ambiguous: typed.outline.words().any(word => word is "max" | "min") }
-}
-
-fn series(edit rng: Rng) -> Typed {
-  (lower, upper) = (limit(edit rng), limit(edit rng))
-  sign = plain(one_of(edit rng, "∑ sum"))
-  width = max(max(lower.width, upper.width), sign.width)
-  var typed = Typed {
-    outline: outline_of("munderover", ["∑", lower.outline, upper.outline]),
-    needs_room: true,
-    is_fragile: true,
-  }
-
-  typed.put(sign, 0, (width - sign.width) / 2)
-  typed.put_above(upper, 0, (width - upper.width) / 2)
-  typed.put_below(lower, 0, (width - lower.width) / 2)
   typed
 }
 

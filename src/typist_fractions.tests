@@ -36,7 +36,11 @@ fn divided(edit rng: Rng, numerator: Typed, denominator: Typed, overhang: Int = 
   typed.put_below(denominator, 0, overhang + rng.between(0, width - denominator.width))
 
   // Between tall brackets, a single dash could be a minus sign.
-  Typed { ..typed, needs_room: overhang > 0, looks_like_rows: width == 1 }
+  Typed {
+    ..typed,
+    needs_room: numerator.needs_room or denominator.needs_room,
+    looks_like_rows: width == 1,
+  }
 }
 
 // A bar is at least as long as its part, and longer than any bar in it.
