@@ -99,6 +99,12 @@ pub fn Typed.then(edit self, space: Int, next: Typed) {
 
 // Whether `next` can be a factor or an argument, with that much space before it.
 pub fn Typed.may_precede(self, space: Int, next: Typed) -> Bool {
+  // With no sign between two matrices, only their heights show that they share a line.
+  is_staggered = (@top - next.top) * (@bottom - next.bottom) > 0
+  if is_staggered and @outline.contains("mtable") and next.outline.contains("mtable") {
+    return false
+  }
+
   if space >= 3 { return true }
   if @ending is :plain_name or (@ending is :number and next.at((0, 0)).is_digit()) { return false }
 
@@ -125,6 +131,13 @@ fn Typed.has_loose_end(self, next: Typed) -> Bool {
 
 pub fn Typed.may_touch(self, next: Typed) -> Bool {
   if next.needs_room { return false }
+
+  // What touches a matrix's corner is its script.
+  if @outline.contains("mtable") and [-1, 1].any(line => @at((line, @width - 1)) == ' ') {
+    return false
+  }
+
+  // An exponent would be the total of a selection.
   if next.at((0, 0)) is 'C' | 'P' and next.at((1, 1)) != ' ' and @at((-1, @width - 1)) != ' ' {
     return false
   }
@@ -143,7 +156,7 @@ pub fn Typed.starts_with_root(self) -> Bool { @outline.cut('<').0 is "msqrt" | "
 
 fn run_together(left: Char, right: Char) -> Bool {
   if left is 'a'..='z' | 'A'..='Z' { return right is 'a'..='z' | 'A'..='Z' }
-  ["0123456789.,", `-−–—─+/\<=>~!`, "_"].any(
+  ["0123456789.,", `-−–—─+/\<=>~!|`, "_"].any(
     family => family.contains("{left}") and family.contains("{right}")
   )
 }

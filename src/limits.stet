@@ -1,6 +1,7 @@
 // Reads the limits of sums, products, integrals and "lim". They may be over and under the sign, or
 // at its right-hand corners.
-import ./formula { Form }
+import ./baseline { Baseline }
+import ./formula { Form, Row }
 import ./geometry { Area }
 import ./matrices
 import ./neighbors
@@ -8,7 +9,6 @@ import ./piece { Piece }
 import ./reader
 import ./region { Region, Side }
 import ./roots
-import ./selections
 
 pub fn read_all(edit region: Region) {
   claim if succeeds and not (old region).pieces.is_empty() { not region.pieces.is_empty() }
@@ -19,7 +19,7 @@ pub fn read_all(edit region: Region) {
     :part(:symbol(symbol)) = sign.kind else panic("only a symbol awaits limits")
     upper = remove_limit(edit region, sign, :above)
     lower = remove_limit(edit region, sign, :below)
-    form = Form.operation(symbol, reader.read_region(lower), reader.read_region(upper))
+    form = Form.operation(symbol, read_limit(lower, sign), read_limit(upper, sign))
     area = sign.area_with(upper + lower)
     region.replace(sign, [Piece { ..sign, kind: :part(form), area }])
   }
@@ -76,7 +76,6 @@ fn remove_limit(edit region: Region, sign: Piece, side: Side) -> List<Piece> {
 
   if limit.is_empty() { return limit }
 
-  refuse_if_script(limit, sign)
   refuse_if_shared(region, limit, sign, side)
   for index, piece in limit {
     if piece.awaits_limits() or is_dangling(limit, index) { fail piece.as_stray() }
@@ -86,36 +85,19 @@ fn remove_limit(edit region: Region, sign: Piece, side: Side) -> List<Piece> {
   limit
 }
 
+fn read_limit(limit: [Piece], sign: Piece) -> Row {
+  baseline = reader.read_baseline(limit) else return []
+  refuse_if_script(baseline, sign)
+  baseline.row()
+}
+
 // If a limit's baseline is some way off and has nothing in line with the sign, it may be an outer
 // baseline, which has the sign and its true limit in a script.
-fn refuse_if_script(limit: [Piece], sign: Piece) {
-  line = baseline_of(limit)
-  if limit.last_where(piece => piece.line() == line and piece.area.left <= sign.area.right)
-      is some(last) {
-    refuse_if_far_left(last, sign)
-  }
-
-  // A matrix hasn't been given its line yet, so it may be on that baseline wherever it is.
-  if limit.last_where(matrices.is_tall_matrix) is some(matrix) { refuse_if_far_left(matrix, sign) }
-}
-
-// The first pieces are on the baseline, unless they're a root's index or a selection's total.
-fn baseline_of(limit: [Piece]) -> Int {
-  settled = Region { pieces: limit.filter(piece => not matrices.is_tall_matrix(piece)) }
-  first = settled.pieces.first() else limit[0]
-  count = settled.pieces.find_where(piece => piece.line() != first.line()) else return first.line()
-  (last, next) = (settled.pieces[count - 1], settled.pieces[count])
-  is_index = roots.awaits_index(next) and roots.can_end_index(last, next)
-  if is_index or selections.is_selection(settled, next) {
-    max(first.line(), next.line())
-  } else {
-    first.line()
-  }
-}
-
-fn refuse_if_far_left(base: Piece, sign: Piece) {
-  if base.area.right <= sign.area.left and not base.head.is_within_a_line_of(sign.area) {
-    fail sign.as_ambiguous(base, "the main baseline")
+fn refuse_if_script(limit: Baseline, sign: Piece) {
+  last = limit.bases.last_where(base => base.piece.area.left <= sign.area.right) else return
+  if last.piece.area.right <= sign.area.left
+      and not last.piece.head.is_within_a_line_of(sign.area) {
+    fail sign.as_ambiguous(last.piece, "the main baseline")
   }
 }
 

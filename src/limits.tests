@@ -174,3 +174,14 @@ test "a limit may have a root or a C in a script" {
     """)
     == "the sum up to 2 to the power capital C end power plus 1 of k"
 }
+
+test "nor does it swallow a matrix that has a subscript too" {
+  expect said("""
+        ∑ k
+       k=1
+    (1)
+    (2)
+       n
+    """)
+    == `1:5: "∑" is raised, and could belong to the matrix at 3:1 or to the main baseline`
+}

@@ -3,6 +3,7 @@ import ./helpers { markup, said }
 import ./layout { Typed }
 import ./listener { outline_of_sentence }
 import ./mathml_outline { outline_of_markup }
+import ./outline { as_heard }
 import ./proofreader { expect_sound_reading }
 import ./sheet { split }
 import ./typist
@@ -17,15 +18,21 @@ fn samples(seed: Int) -> List<Typed> {
 test "a formula's MathML and its sentence both have the structure that was typed" (seed: Int) {
   for typed in samples(seed) {
     written = markup(typed.page()) catch problem {
-      // A limit or an index inside a script may touch the script's base, which gives it two
-      // readings. It may then be reported, but never misread.
+      // Some layouts have two readings. They may then be reported, but never misread.
       if typed.may_be_reported() { continue }
       fail problem
     }
 
     expect outline_of_markup(written) == typed.outline
-    expect outline_of_sentence(said(typed.page())) == typed.outline
+    expect outline_of_sentence(said(typed.page())) == as_heard(typed.outline)
   }
+}
+
+test "most of the formulas that may be reported are read all the same" {
+  doubtful =
+    List.filled_by(60, seed => samples(seed)).flatten().filter(typed => typed.may_be_reported())
+  reported = doubtful.count(typed => markup(typed.page()).is_empty() catch _ { true })
+  expect doubtful.size >= 100 and reported * 5 <= doubtful.size
 }
 
 const slips = `-_/\|()[]{}√∑∫∛"<&.,x1oCP    `

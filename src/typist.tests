@@ -1,8 +1,9 @@
 // Makes up formulas and types them out as README.md describes. It shares only the vocabulary with
 // the reader.
 import random { Rng }
-import ./outline { of_table, outline_of, with_scripts }
+import ./outline { with_scripts }
 import ./layout { Typed, plain, stand_ins }
+import ./typist_brackets { bracketed, matrix, row_vector }
 import ./typist_fractions { bare_root, fraction, roofed, surd_fraction }
 import ./typist_limits { operation, selection }
 import ./typist_words as words { one_of }
@@ -46,7 +47,9 @@ fn product(take left: Typed, space: Int, right: Typed) -> Typed {
   // Only a sign beside a matrix shows for sure which line it stands on.
   if left.outline.contains("mtable") {
     left.is_fragile = true
-    if left.outline.contains("msu") { left.may_be_ambiguous = true }
+    if left.outline.contains("msu") or left.outline.count("mtable") > 1 {
+      left.may_be_ambiguous = true
+    }
   }
 
   left
@@ -72,7 +75,7 @@ fn add_operand(edit rng: Rng, edit line: Typed, next: Typed, place: Place) {
 
 pub fn term(edit rng: Rng, depth: Int, place: Place) -> Typed {
   if depth == 0 { return simple_term(edit rng, place) }
-  match rng.below(14) {
+  match rng.below(15) {
     1 => fraction(edit rng, depth - 1)
     2 => {
       // In a subscript, a C or a P with a subscript of its own is laid out just as a selection is.
@@ -83,7 +86,7 @@ pub fn term(edit rng: Rng, depth: Int, place: Place) -> Typed {
         scripted(edit rng, base, depth - 1)
       }
     }
-    3 => scripted(edit rng, bracketed(expression(edit rng, depth - 1, :bracketed)), depth - 1)
+    3 => scripted(edit rng, bracketed(edit rng, depth - 1), depth - 1)
     0 => bare_root(edit rng, depth - 1)
     4 => roofed(edit rng, expression(edit rng, depth - 1))
     5 | 11 => applied(edit rng, operation(edit rng, depth - 1), depth - 1, place)
@@ -95,6 +98,7 @@ pub fn term(edit rng: Rng, depth: Int, place: Place) -> Typed {
     8 => surd_fraction(edit rng, depth - 1)
     9 => name_with_power(edit rng)
     10 => selection(edit rng)
+    12 => row_vector(edit rng)
     else => simple_term(edit rng, place)
   }
 }
@@ -102,7 +106,10 @@ pub fn term(edit rng: Rng, depth: Int, place: Place) -> Typed {
 // Gives a function or a sum its term.
 fn applied(edit rng: Rng, head: Typed, depth: Int, place: Place, space: Int = 1) -> Typed {
   argument = term(edit rng, depth, place)
-  if head.may_precede(space, argument) {
+
+  // A matrix could stand on the line of an upper limit, with a word such as "sum" as its subscript.
+  could_hang = head.top < 0 and head.bottom == 0 and argument.outline.contains("mtable")
+  if head.may_precede(space, argument) and not (could_hang and head.needs_room) {
     product(head, space, argument)
   } else {
     joined(head, 1, plain("x"))
@@ -157,53 +164,9 @@ pub fn scripted(edit rng: Rng, base: Typed, depth: Int, place: Place = :script) 
 
   whole.put_below(lower, base.bottom, base.width)
   whole.put_above(upper, base.top, base.width)
+
+  // The spaces in a row vector end a script.
+  if (lower.outline + upper.outline).contains("mtable") { whole.looks_like_rows = true }
   if lower.is_fragile or upper.is_fragile { whole.may_be_ambiguous = true }
   whole
-}
-
-pub fn bracketed(inside: Typed) -> Typed {
-  var typed = Typed { outline: "( {inside.outline} )" }
-  typed.put(inside, 0, 2)
-  end = inside.width + 3
-  for line in inside.top..=inside.bottom {
-    if inside.looks_like_rows and line != 0 { continue }
-    typed.strike((line, 0), '(')
-    typed.strike((line, end), ')')
-  }
-
-  typed
-}
-
-fn matrix(edit rng: Rng, depth: Int) -> Typed {
-  columns = 1 + rng.below(2)
-  rows = List.filled_by(
-    2 + rng.below(2),
-    _ => List.filled_by(columns, _ => matrix_entry(edit rng, depth)),
-  )
-  width = rows.flatten().map(entry => entry.width).max() else 0
-
-  // Two spaces don't part "max" or "min" from the entry beside it.
-  has_word_at_edge = rows.flatten().any(
-    entry => ["max", "min"].any(
-      word => entry.outline.starts_with(word) or entry.outline.ends_with(word)
-    )
-  )
-  space = if has_word_at_edge { 3 } else { 2 }
-  var typed = Typed {}, last_line = -2
-  for entries in rows {
-    var row = Typed {}
-    for column, entry in entries { row.put(entry, 0, column * (width + space)) }
-    typed.put_below(row, last_line, 0)
-    last_line = typed.bottom + 1
-  }
-
-  Typed {
-    ..bracketed(typed),
-    outline: "()" + of_table(rows.map(entries => entries.map(entry => entry.outline))),
-  }
-}
-
-fn matrix_entry(edit rng: Rng, depth: Int) -> Typed {
-  entry = expression(edit rng, depth, :entry)
-  if entry.looks_like_rows { matrix_entry(edit rng, depth) } else { entry }
 }

@@ -2,7 +2,8 @@
 import random { Rng }
 import ./layout { Typed, plain }
 import ./outline { outline_of }
-import ./typist { bracketed, expression, term }
+import ./typist { expression, term }
+import ./typist_brackets { bracketed }
 import ./typist_words as words { one_of }
 
 const dashes = "- - - − – — ─"
@@ -39,7 +40,7 @@ fn divided(edit rng: Rng, numerator: Typed, denominator: Typed, overhang: Int = 
   Typed {
     ..typed,
     needs_room: numerator.needs_room or denominator.needs_room,
-    looks_like_rows: width == 1,
+    looks_like_rows: typed.looks_like_rows or width == 1,
   }
 }
 
@@ -54,7 +55,9 @@ pub fn roofed(edit rng: Rng, inside: Typed) -> Typed {
   // The sign may stop at the baseline, with subscripts and denominators below its foot.
   foot = if rng.chance(0.3) { 0 } else { inside.bottom }
   slashes = if rng.chance(0.4) { 0 } else { foot - inside.top + 1 }
-  has_index = rng.chance(0.3)
+
+  // A root around a matrix may stand on any line, so its index could be a factor.
+  has_index = rng.chance(0.3) and not inside.outline.contains("mtable")
   var typed = Typed { outline: outline_of("msqrt", [inside.outline]) }
   typed.strike((foot, 0), if slashes == 0 { '√' } else { '\\' })
   for step in 0..slashes { typed.strike((foot - step, 1 + step), '/') }
@@ -62,7 +65,7 @@ pub fn roofed(edit rng: Rng, inside: Typed) -> Typed {
 
   roof = if slashes == 0 and not has_index { rng.below(2) } else { slashes + 1 }
   typed.put(plain("_".repeat(typed.width - roof + rng.below(2))), inside.top - 1, roof)
-  typed.looks_like_rows = foot < inside.bottom
+  if foot < inside.bottom { typed.looks_like_rows = true }
   if not has_index { return typed }
 
   // Just left of a sign that goes below the baseline, it wouldn't be at the sign's corner.
@@ -76,11 +79,7 @@ pub fn roofed(edit rng: Rng, inside: Typed) -> Typed {
 }
 
 pub fn bare_root(edit rng: Rng, depth: Int) -> Typed {
-  inside = if rng.chance(0.7) {
-    words.atom(edit rng)
-  } else {
-    bracketed(expression(edit rng, depth, :bracketed))
-  }
+  inside = if rng.chance(0.7) { words.atom(edit rng) } else { bracketed(edit rng, depth) }
 
   var typed = plain(one_of(edit rng, `√ ∛ \/ sqrt`))
   is_cube = typed.outline == "∛"

@@ -111,6 +111,9 @@ fn cornered(head: Typed, lower: Typed, upper: Typed) -> Typed {
 
 pub fn selection(edit rng: Rng) -> Typed {
   (total, chosen) = (expression(edit rng, 0, :index), subscript(edit rng, 0, :attached))
+
+  // The letter would be a limit, at the lower corner of "max" or "min".
+  if total.ending is :plain_name { return selection(edit rng) }
   letter = one_of(edit rng, "C P")
   var typed = Typed {
     outline: outline_of("mmultiscripts", [letter, chosen.outline, total.outline]),

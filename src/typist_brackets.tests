@@ -1,0 +1,146 @@
+// The typist's brackets and matrices.
+import random { Rng }
+import ./layout { Typed, plain }
+import ./outline { of_table }
+import ./typist { expression, joined }
+import ./typist_words { one_of }
+
+// `left` and `right` have a bracket's top, middle and bottom.
+table Brackets     | opener: Str | closer: Str | left: Str | right: Str {
+  round            | "("         | ")"         | "((("     | ")))"
+  square           | "["         | "]"         | "[[["     | "]]]"
+  curly            | `{`         | "}"         | `{{{`     | "}}}"
+  uprights         | "|"         | "|"         | "|||"     | "|||"
+  drawn            | "("         | ")"         | `/|\`     | `\|/`
+  unicode_round    | "("         | ")"         | "⎛⎜⎝"     | "⎞⎟⎠"
+  unicode_square   | "["         | "]"         | "⎡⎢⎣"     | "⎤⎥⎦"
+  unicode_uprights | "|"         | "|"         | "│││"     | "│││"
+}
+
+// Nothing shows which way an upright faces, so those in `inside` could pair with the outer ones.
+fn brackets_for(edit rng: Rng, inside: Typed, allows_uprights: Bool = true) -> Brackets {
+  brackets = Brackets.all[rng.below(Brackets.all.size)]
+  is_allowed = brackets.opener != "|"
+    or (allows_uprights and not inside.cells.any((_, glyph) => glyph is '|' | '│'))
+  if is_allowed { brackets } else { :round }
+}
+
+pub fn bracketed(edit rng: Rng, depth: Int) -> Typed {
+  inside = expression(edit rng, depth, :bracketed)
+  if rng.chance(0.1) {
+    pair = one_of(edit rng, "[) (]")
+    ends = joined(joined(inside, 0, plain(",")), 1, expression(edit rng, depth, :bracketed))
+    return on_one_line(edit rng, pair[..1], ends, pair[1..])
+  }
+
+  brackets = brackets_for(edit rng, inside)
+  if inside.height() == 1 or inside.looks_like_rows or rng.chance(0.2) {
+    return on_one_line(edit rng, brackets.opener, inside, brackets.closer)
+  }
+
+  Typed {
+    ..tall(edit rng, brackets, inside),
+    outline: "{brackets.opener} {inside.outline} {brackets.closer}",
+  }
+}
+
+fn on_one_line(edit rng: Rng, opener: Str, inside: Typed, closer: Str) -> Typed {
+  joined(joined(plain(opener), rng.below(2), inside), rng.below(2), plain(closer))
+}
+
+fn tall(edit rng: Rng, brackets: Brackets, inside: Typed) -> Typed {
+  var typed = Typed {}
+  typed.put(inside, 0, rng.between(1, 2))
+  end = typed.width + rng.below(2)
+  for line in inside.top..=inside.bottom {
+    part = if line == inside.top { 0 } else if line < inside.bottom { 1 } else { 2 }
+    typed.strike((line, 0), brackets.left.char_list()[part])
+    typed.strike((line, end), brackets.right.char_list()[part])
+  }
+
+  // With no space inside them, they could be those of entries such as "f(x)" and "g(x)".
+  is_flush = typed.cells.all(
+    (cell, _) => typed.at((cell.0, 1)) != ' ' and typed.at((cell.0, end - 1)) != ' '
+  )
+  if is_flush and brackets is :round | :uprights { typed.looks_like_rows = true }
+
+  typed
+}
+
+fn entry(edit rng: Rng, depth: Int) -> Typed {
+  typed = expression(edit rng, depth, :entry)
+
+  // If an inner matrix stood on its first or last line, it could pass for another row.
+  is_staggered = typed.outline.contains("mtable") and (typed.top == 0) != (typed.bottom == 0)
+  if typed.looks_like_rows or is_staggered { entry(edit rng, depth) } else { typed }
+}
+
+// The fewest spaces that can part two entries of a row.
+fn least_space(left: Typed, right: Typed) -> Int {
+  // Two don't part "max" or "min" from the entry beside it, and "r cos t" is one entry.
+  if left.ending is :plain_name or right.outline.starts_with("min") { return 3 }
+  if right.height() > 1 or right.outline.contains(" ") { 2 } else { 1 }
+}
+
+pub fn row_vector(edit rng: Rng) -> Typed {
+  (left, right) = (entry(edit rng, 0), entry(edit rng, 0))
+  are_numbers = left.ending is :number and right.at((0, 0)).is_digit()
+  row = joined(left, if are_numbers { 1 } else { max(least_space(left, right), 2) }, right)
+  pair = one_of(edit rng, "() []")
+  Typed {
+    ..on_one_line(edit rng, pair[..1], row, pair[1..]),
+    outline: pair + of_table([[left.outline, right.outline]]),
+    is_fragile: true,
+  }
+}
+
+pub fn matrix(edit rng: Rng, depth: Int) -> Typed {
+  height = if depth == 0 { rng.between(2, 3) } else { 2 }
+  width = rng.between(1, height)
+  rows = List.filled_by(height, _ => List.filled_by(width, _ => entry(edit rng, depth)))
+  inside = in_columns(edit rng, rows)
+  brackets = brackets_for(edit rng, inside, allows_uprights: width == height)
+  whole = tall(edit rng, brackets, inside)
+
+  // It may stand on any of its lines.
+  var typed = Typed {}
+  typed.put(whole, -rng.between(whole.top, whole.bottom), 0)
+  typed.outline = brackets.opener
+    + brackets.closer
+    + of_table(rows.map(entries => entries.map(each => each.outline)))
+  typed
+}
+
+// With no blank line, a script could be in the next row, and that row could be a word's limit.
+fn needs_blank_line(typed: Typed) -> Bool {
+  typed.height() > 1 or typed.is_fragile or typed.outline.words().any(word => word is "max" | "min")
+}
+
+fn in_columns(edit rng: Rng, rows: [List<Typed>]) -> Typed {
+  blank_lines = if rows.flatten().any(needs_blank_line) { 1 } else { rng.below(2) }
+  var lines = List.filled(rows.size, Typed {}), left = 0
+  for column in 0..rows[0].size {
+    if column > 0 {
+      left += (rows.map(row => least_space(row[column - 1], row[column])).max() else 0)
+        + rng.below(2)
+    }
+
+    // Entries are set to the left or the right, or else in the middle if they have room.
+    halves = if blank_lines == 0 { 2 * rng.below(2) } else { rng.below(3) }
+    width = rows.map(row => row[column].width).max() else 0
+    for index, row in rows {
+      lines[index].put(row[column], 0, left + (width - row[column].width) * halves / 2)
+    }
+
+    left += width
+
+    // In close rows, a minus sign could be a bar, and an entry could start at another's corner.
+    is_crowded = rows.any(row => row[column].outline.contains(" "))
+      and (halves > 0 or (rows.size > 2 and rows[1][column].outline.contains("−")))
+    if blank_lines == 0 and is_crowded { lines[0].may_be_ambiguous = true }
+  }
+
+  var typed = copy lines[0]
+  for line in lines[1..] { typed.put_below(line, typed.bottom + blank_lines, 0) }
+  typed
+}
