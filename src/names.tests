@@ -110,7 +110,7 @@ test "a word that only looks like a subscript is still an operator" {
 test "a formula with such subscripts is read just as it is with letters for them" (seed: Int) {
   var rng = random.new(seed)
   for _ in 0..20 {
-    lines = typist.expression(edit rng, 2).lettered_page().lines()
+    lines = typist.formula(edit rng, 2).lettered_page().lines()
     page = lines.map(line => " ".repeat(if rng.chance(0.2) { rng.below(3) } else { 1 }) + line)
     if sheet.split(page.join("\n")).size == 1 { expect_same_as_letters(page.join("\n")) }
   }

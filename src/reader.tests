@@ -12,7 +12,7 @@ import ./vocabulary
 // Several for each seed, so that a run sees a few thousand.
 fn samples(seed: Int) -> List<Typed> {
   var rng = random.new(seed)
-  List.filled_by(12, index => typist.expression(edit rng, 1 + index % 3))
+  List.filled_by(12, index => typist.formula(edit rng, 1 + index % 3))
 }
 
 test "a formula's MathML and its sentence both have the structure that was typed" (seed: Int) {

@@ -18,6 +18,17 @@ pub table Place | between_terms: Int | beside_sign: Int {
   attached      | 0                  | 1  // a limit or a part of a selection, which no bar or roof holds together
 }
 
+// A whole formula, which may have what no part of one can.
+pub fn formula(edit rng: Rng, depth: Int) -> Typed {
+  body = expression(edit rng, depth)
+  match rng.below(12) {
+    0 => joined(plain("1,250,000.5 ="), 1, body)
+    1 => joined(body, 1, plain("!= .5", "≠ .5"))
+    2 => joined(body, 1, plain("..... (1)", "leader ( 1 )"))
+    else => body
+  }
+}
+
 pub fn expression(edit rng: Rng, depth: Int, place: Place = :open) -> Typed {
   var line = term(edit rng, depth, place)
   sign = words.sign(edit rng)
@@ -75,7 +86,7 @@ fn add_operand(edit rng: Rng, edit line: Typed, next: Typed, place: Place) {
 
 pub fn term(edit rng: Rng, depth: Int, place: Place) -> Typed {
   if depth == 0 { return simple_term(edit rng, place) }
-  match rng.below(15) {
+  match rng.below(17) {
     1 => fraction(edit rng, depth - 1)
     2 => {
       // In a subscript, a C or a P with a subscript of its own is laid out just as a selection is.
@@ -99,6 +110,8 @@ pub fn term(edit rng: Rng, depth: Int, place: Place) -> Typed {
     9 => name_with_power(edit rng)
     10 => selection(edit rng)
     12 => row_vector(edit rng)
+    13 => overhung_sign(edit rng)
+    14 => degrees(edit rng)
     else => simple_term(edit rng, place)
   }
 }
@@ -124,11 +137,27 @@ fn simple_term(edit rng: Rng, place: Place = :open) -> Typed {
     1 => joined(words.atom(edit rng), 0, words.of_class(edit rng, :postfix))
     2 => words.name(edit rng)
     3 => Typed { ..plain("5min30", "5 min 30"), ending: :number }
-    4 => plain("mgh", "m g h")
+    4 => [plain("mgh", "m g h"), plain("ABDE", "A B D E"), plain("sinx", "sin x")][rng.below(3)]
     5 if place is not :attached =>
       joined(plain(one_of(edit rng, "max min")), 1, words.letter(edit rng))
     else => words.atom(edit rng)
   }
+}
+
+// An exponent that runs on above the sign after its base. It can't have spaces there.
+fn overhung_sign(edit rng: Rng) -> Typed {
+  power = [plain("n+1", "n + 1"), plain("-2x", "− 2 x"), words.atom(edit rng)][rng.below(3)]
+  sign = words.sign(edit rng)
+  var typed = joined(plain("x"), rng.below(2), sign)
+  typed.put(power, -1, 1)
+  typed.outline = "{with_scripts("x", "", power.outline)} {sign.outline}"
+  Typed { ..joined(typed, 1, words.atom(edit rng)), looks_like_rows: true }
+}
+
+fn degrees(edit rng: Rng) -> Typed {
+  var typed = words.number(edit rng)
+  typed.strike((-1, typed.width), 'o')
+  Typed { ..typed, outline: "{typed.outline} °", ending: :scripted_number }
 }
 
 fn name_with_power(edit rng: Rng) -> Typed {
@@ -162,8 +191,15 @@ pub fn scripted(edit rng: Rng, base: Typed, depth: Int, place: Place = :script) 
     whole.outline = "{base.outline} °"
   }
 
-  whole.put_below(lower, base.bottom, base.width)
-  whole.put_above(upper, base.top, base.width)
+  // Scripts may be level with the ends of tall brackets.
+  inset = if base.at((base.top, 0)) != ' ' and not base.outline.contains("mtable") {
+    rng.below(2)
+  } else {
+    0
+  }
+
+  whole.put_below(lower, max(base.bottom - inset, 0), base.width)
+  whole.put_above(upper, min(base.top + inset, 0), base.width)
 
   // The spaces in a row vector end a script.
   if (lower.outline + upper.outline).contains("mtable") { whole.looks_like_rows = true }

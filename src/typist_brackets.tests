@@ -111,9 +111,12 @@ pub fn matrix(edit rng: Rng, depth: Int) -> Typed {
   typed
 }
 
-// With no blank line, a script could be in the next row, and that row could be a word's limit.
+// With no blank line, a script could be in the next row, that row could be a word's limit, and two
+// entries' brackets could make a tall pair.
 fn needs_blank_line(typed: Typed) -> Bool {
-  typed.height() > 1 or typed.is_fragile or typed.outline.words().any(word => word is "max" | "min")
+  typed.height() > 1
+    or typed.is_fragile
+    or typed.outline.words().any(word => word is "max" | "min" | "(" | "[" | `{` | "|")
 }
 
 fn in_columns(edit rng: Rng, rows: [List<Typed>]) -> Typed {
