@@ -78,7 +78,7 @@ fn remove_limit(edit region: Region, sign: Piece, side: Side) -> List<Piece> {
 
   refuse_if_shared(region, limit, sign, side)
   for index, piece in limit {
-    if piece.awaits_limits() or is_dangling(limit, index) { fail piece.as_stray() }
+    if piece.awaits_limits() { fail piece.as_stray() }
     if not is_needed(limit, index) { neighbors.refuse_if_contested(region, piece, sign) }
   }
 
@@ -88,6 +88,10 @@ fn remove_limit(edit region: Region, sign: Piece, side: Side) -> List<Piece> {
 fn read_limit(limit: [Piece], sign: Piece) -> Row {
   baseline = reader.read_baseline(limit) else return []
   refuse_if_script(baseline, sign)
+  for base in baseline.bases.first_items(1) + baseline.bases.last_items(1) {
+    if base.piece.class() == :relation { fail base.piece.as_stray() }
+  }
+
   baseline.row()
 }
 
@@ -114,16 +118,14 @@ fn refuse_if_shared(region: Region, limit: [Piece], sign: Piece, side: Side) {
   }
 }
 
-fn is_dangling(limit: [Piece], index: Int) -> Bool {
-  limit[index].class() == :relation and (index == 0 or index == limit.size - 1)
-}
-
 // A limit such as "x -> 0" can't spare any of its pieces for a neighbor's script.
 fn is_needed(limit: [Piece], index: Int) -> Bool {
   // As a plain name, a later "max" could end a script instead of joining it to the limit.
   if limit[index..].any(piece => piece.class() == :limit) { return false }
 
-  limit.get(index - 1)?.ends_term() == false
+  line = limit[index].line()
+  limit[..index].last_where(piece => piece.line() == line)?.ends_term() == false
     or limit[index].kind is :closing(_)
-    or limit[index..].first_items(2).any(piece => piece.class() == :relation)
+    or limit[index].class() == :relation
+    or limit[index + 1..].first_where(piece => piece.line() == line)?.class() == :relation
 }

@@ -135,7 +135,8 @@ pub fn settle_all(edit region: Region) {
 // leftmost term can't be.
 fn neighbors_line(beside: [Piece], matrix: Area) -> Int? {
   var operators = List<(Int, Int)>()  // Each one's distance and line.
-  before = beside.last_where(piece => piece.area.right <= matrix.left)
+  on_left = beside.filter(piece => piece.area.right <= matrix.left)
+  before = on_left.max_by(piece => (piece.area.right, -piece.line()))
   if before is some(left) and not left.ends_term() {
     operators.push((matrix.left - left.area.right, left.line()))
   }

@@ -2,6 +2,7 @@
 import ./baseline { Baseline }
 import ./ownership { is_left_to_right }
 import ./piece { Piece }
+import ./geometry { Area }
 
 // Returns the rows from top to bottom, with their scripts attached.
 pub fn find(take pieces: List<Piece>) -> List<Baseline> {
@@ -25,6 +26,8 @@ fn bands(take pieces: List<Piece>) -> List<List<Piece>> {
 // A base in one of the rows.
 data Owner { row: Int, base: Int, is_overhung: Bool }
 
+fn Owner.piece(self, rows: [Baseline]) -> read Piece { rows[@row].bases[@base].piece }
+
 fn rows_in(band: [Piece]) -> List<Baseline> {
   proved require is_left_to_right(band)
 
@@ -41,12 +44,11 @@ fn rows_in(band: [Piece]) -> List<Baseline> {
     refuse_if_contested(rows, piece)
     owners = owners_of(rows, piece)
     owner = owners.first() else fail piece.as_stray()
-    first = rows[owner.row].bases[owner.base].piece
-    if owners.get(1) is some(rival) {
-      fail piece.as_ambiguous(first, rows[rival.row].bases[rival.base].piece.located())
-    }
+    first = owner.piece(rows)
+    if owners.get(1) is some(rival) { fail piece.as_ambiguous(first, rival.piece(rows).located()) }
 
     if owner.is_overhung { fail piece.as_ambiguous(first, "a row of its own") }
+    refuse_if_split(rows, piece, owner)
     rows[owner.row].attach(owner.base, piece)
   }
 
@@ -88,6 +90,17 @@ fn refuse_if_contested(rows: [Baseline], piece: Piece) {
     if piece.area.covers_corner_of(base.area) {
       fail piece.as_ambiguous(base, row.bases[rival].piece.located())
     }
+  }
+}
+
+// A name is treated as its letters would be, and a later one may be at a corner in the other row.
+fn refuse_if_split(rows: [Baseline], name: Piece, owner: Owner) {
+  if name.class() != :name { return }
+  for at in name.ink[1..] {
+    letter = Piece { ..copy name, area: Area(at), head: Area(at) }
+    refuse_if_contested(rows, letter)
+    rival = owners_of(rows, letter).first_where(other => other.row != owner.row) else continue
+    fail name.as_ambiguous(rival.piece(rows), owner.piece(rows).located())
   }
 }
 

@@ -26,10 +26,10 @@ pub fn read_page(sheet: Sheet, page: Region) -> Row {
   words = page.pieces.filter_map(piece => possible_name(sheet, page, piece))
   var names = copy words
   formula = read_with_blame(page, edit names) catch problem {
-    return reconsider(page, words, names) else fail problem
+    return reconsider(page, words, names, has_failed: true) else fail problem
   }
 
-  reconsider(page, words, names) else formula
+  reconsider(page, words, names, has_failed: false) else formula
 }
 
 fn read_with_blame(page: Region, edit names: List<Piece>) -> Row {
@@ -57,12 +57,15 @@ fn read_with_rightful(page: Region, edit names: List<Piece>) -> Row {
 
 // While one word was wrongly a name, others may have been made operators for no fault of their own.
 // Returns the reading that keeps the most of them as names, if any can be.
-fn reconsider(page: Region, words: [Piece], names: [Piece]) -> Row? {
-  if words.size - names.size < 2 { return none }
+fn reconsider(page: Region, words: [Piece], names: [Piece], has_failed: Bool) -> Row? {
+  dropped = words.size - names.size
+  if dropped < 2 { return none }
+  doubts_all = has_failed and dropped <= most_doubts
   kept = Set.of(names.map(name => name.start()))
   var doubts = List<Piece>()
   for word in words {
-    if not kept.has(word.start()) and name_clues.is_in_doubt(page, word) { doubts.push(word) }
+    if kept.has(word.start()) { continue }
+    if doubts_all or name_clues.is_in_doubt(page, word) { doubts.push(word) }
     if doubts.size > most_doubts { return none }
   }
 

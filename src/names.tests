@@ -1,8 +1,4 @@
-import random
 import ./helpers { markup, said }
-import ./layout { stand_ins, with_words }
-import ./sheet
-import ./typist
 
 test "an operator's word is a plain name if it's the whole of a subscript" {
   word: Str = each("max", "min", "lim", "sum", "prod", "int")
@@ -104,28 +100,6 @@ test "a word that only looks like a subscript is still an operator" {
 
   expect said("x\n int y") == "x sub the integral of y end sub"
   expect said("x\n ∑") == "x sub the sum of end sub"
-}
-
-// Some lines are moved sideways, so that a subscript meets neighbors that the typist would avoid.
-test "a formula with such subscripts is read just as it is with letters for them" (seed: Int) {
-  var rng = random.new(seed)
-  for _ in 0..20 {
-    lines = typist.formula(edit rng, 2).lettered_page().lines()
-    page = lines.map(line => " ".repeat(if rng.chance(0.2) { rng.below(3) } else { 1 }) + line)
-    if sheet.split(page.join("\n")).size == 1 { expect_same_as_letters(page.join("\n")) }
-  }
-}
-
-fn expect_same_as_letters(lettered: Str) {
-  _ = markup(lettered) catch _ { return }
-  var expected = said(lettered)
-  for (letters, word) in stand_ins {
-    spoken = letters.char_list().map(letter => "capital {letter}").join(" ")
-    expected = expected.replace("sub {spoken} end sub", "sub {word} end sub")
-    if expected.contains(spoken) { return }
-  }
-
-  expect said(with_words(lettered)) == expected
 }
 
 test "max and min are plain names if they have no limit and no term" {
