@@ -1,4 +1,9 @@
-import ./helpers { said }
+import random
+import ./helpers { markup, said }
+import ./layout { Typed, plain }
+import ./typist { expression, joined, term }
+import ./typist_brackets { Brackets, tall }
+import ./typist_fractions { foot_of, roofed }
 
 test "a bar only has to reach the foot of a root, and not the start of its index" {
   bar: Str = each("  ----", "  -----", " ------")
@@ -194,14 +199,13 @@ const neighbors: List<List<Stroke>> = [
 test "an exact bar reads as one with a dash more at each end, unless a symbol has two owners" {
   index: Str = each("n", "ij", "12", "n+1")
   start: Stroke = (each(2, 5), each(foot, foot + 1) - index.size, index)
-
-  // Between round or square brackets, the space that a dash takes up could make a row vector.
-  fence: Str = each("  ", `{}`)
+  fence: Brackets? = each([none] + Brackets.all.map(kind => some(kind)))
   roots: List<Stroke> = [(2, foot + 1, "_"), (3, foot, "√5"), (5, foot + 1, "_"), (6, foot, "√2")]
   for neighbor in neighbors {
     for shift in 1..foot {
       moved = shifted(neighbor, shift)
-      if moved.any(((_, column, text)) => column + text.size >= foot) { continue }
+      end = moved.map(((_, column, text)) => column + text.size).max() else 0
+      if end >= foot { continue }
       exact = said(typed_out(roots + [start, (4, foot, "--")] + moved, fence) else continue)
 
       // If the extra dash widens the fraction, its neighbor makes room.
@@ -209,9 +213,51 @@ test "an exact bar reads as one with a dash more at each end, unless a symbol ha
       longer = said(typed_out(roots + [start, (4, foot - 1, "----")] + parted, fence) else continue)
       are_both_refused = exact.contains(":") and longer.contains(":")
       if are_both_refused or "{exact} {longer}".contains("could belong") { continue }
-      expect exact == longer
+
+      // Under an overhanging index, the dash takes up one of the two spaces of a row vector.
+      if start.1 < end and end == foot - 2 {
+        expect as_product(exact, fence) == longer
+      } else {
+        expect exact == longer
+      }
     }
   }
+}
+
+test "so does any made-up root's bar, between any brackets" (seed: Int) {
+  var rng = random.new(seed)
+  for brackets in Brackets.all {
+    numerator = roofed(edit rng, expression(edit rng, 1))
+    denominator = if rng.chance(0.5) { plain("2") } else { roofed(edit rng, plain("2")) }
+    if denominator.width > numerator.width - foot_of(numerator) { continue }
+
+    before = joined(term(edit rng, 1, :bracketed), 1, plain("+"))
+    readings = [0, 1].map(spare => {
+      inside = joined(before, 1, over_fitted_bar(numerator, denominator, spare))
+      markup(tall(brackets, inside, padding: (1, 1)).page()) catch _ { "reported" }
+    })
+
+    expect readings[0] == readings[1]
+  }
+}
+
+fn over_fitted_bar(root: Typed, denominator: Typed, spare: Int) -> Typed {
+  start = foot_of(root)
+  margin = max(spare - start, 0)
+  var typed = Typed {}
+  typed.put(plain("-".repeat(root.width - start + 2 * spare)), 0, margin + start - spare)
+  typed.put_above(root, 0, margin)
+  typed.put_below(denominator, 0, margin + start)
+  typed
+}
+
+fn as_product(spoken: Str, fence: Brackets?) -> Text {
+  if not spoken.starts_with("the 1 by 2") { return spoken }
+  name = if fence?.opener == "[" { "square bracket" } else { "bracket" }
+  spoken
+    .replace("the 1 by 2 matrix with", "open {name}")
+    .replace(", then", "")
+    .replace("; end matrix", " close {name}")
 }
 
 fn shifted(strokes: [Stroke], right: Int) -> List<Stroke> {
@@ -219,7 +265,7 @@ fn shifted(strokes: [Stroke], right: Int) -> List<Stroke> {
 }
 
 // Returns none if two strokes cross.
-fn typed_out(strokes: [Stroke], fence: Str) -> Text? {
+fn typed_out(strokes: [Stroke], fence: Brackets?) -> Text? {
   var cells = Map<(Int, Int), Char>()
   for (line, left, text) in strokes {
     for offset, glyph in text.char_list() {
@@ -230,7 +276,8 @@ fn typed_out(strokes: [Stroke], fence: Str) -> Text? {
 
   lines = List.filled_by(6, above => {
     glyphs = List.filled_by(foot + 4, column => "{cells.get((above + 1, column)) else ' '}")
-    "{fence[..1]}{glyphs.join("")}{fence[1..]}"
+    (left, right) = fence?.on_line(above, 0, 5) else (' ', ' ')
+    "{left}{glyphs.join("")}{right}"
   })
 
   lines.join("\n")

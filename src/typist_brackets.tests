@@ -6,7 +6,7 @@ import ./typist { expression, joined }
 import ./typist_words { one_of }
 
 // `left` and `right` have a bracket's top, middle and bottom.
-table Brackets     | opener: Str | closer: Str | left: Str | right: Str {
+pub table Brackets | opener: Str | closer: Str | left: Str | right: Str {
   round            | "("         | ")"         | "((("     | ")))"
   square           | "["         | "]"         | "[[["     | "]]]"
   curly            | `{`         | "}"         | `{{{`     | "}}}"
@@ -15,6 +15,12 @@ table Brackets     | opener: Str | closer: Str | left: Str | right: Str {
   unicode_round    | "("         | ")"         | "⎛⎜⎝"     | "⎞⎟⎠"
   unicode_square   | "["         | "]"         | "⎡⎢⎣"     | "⎤⎥⎦"
   unicode_uprights | "|"         | "|"         | "│││"     | "│││"
+}
+
+// The two characters on one line of a tall pair.
+pub fn Brackets.on_line(self, line: Int, top: Int, bottom: Int) -> (Char, Char) {
+  part = if line == top { 0 } else if line < bottom { 1 } else { 2 }
+  (@left.char_list()[part], @right.char_list()[part])
 }
 
 // Nothing shows which way an upright faces, so those in `inside` could pair with the outer ones.
@@ -39,7 +45,7 @@ pub fn bracketed(edit rng: Rng, depth: Int) -> Typed {
   }
 
   Typed {
-    ..tall(edit rng, brackets, inside),
+    ..tall(brackets, inside, (rng.below(2), rng.below(2))),
     outline: "{brackets.opener} {inside.outline} {brackets.closer}",
   }
 }
@@ -48,14 +54,14 @@ fn on_one_line(edit rng: Rng, opener: Str, inside: Typed, closer: Str) -> Typed 
   joined(joined(plain(opener), rng.below(2), inside), rng.below(2), plain(closer))
 }
 
-fn tall(edit rng: Rng, brackets: Brackets, inside: Typed) -> Typed {
+pub fn tall(brackets: Brackets, inside: Typed, padding: (Int, Int)) -> Typed {
   var typed = Typed {}
-  typed.put(inside, 0, rng.between(1, 2))
-  end = typed.width + rng.below(2)
+  typed.put(inside, 0, 1 + padding.0)
+  end = typed.width + padding.1
   for line in inside.top..=inside.bottom {
-    part = if line == inside.top { 0 } else if line < inside.bottom { 1 } else { 2 }
-    typed.strike((line, 0), brackets.left.char_list()[part])
-    typed.strike((line, end), brackets.right.char_list()[part])
+    (left, right) = brackets.on_line(line, inside.top, inside.bottom)
+    typed.strike((line, 0), left)
+    typed.strike((line, end), right)
   }
 
   // With no space inside them, they could be those of entries such as "f(x)" and "g(x)".
@@ -100,7 +106,7 @@ pub fn matrix(edit rng: Rng, depth: Int) -> Typed {
   rows = List.filled_by(height, _ => List.filled_by(width, _ => entry(edit rng, depth)))
   inside = in_columns(edit rng, rows)
   brackets = brackets_for(edit rng, inside, allows_uprights: width == height)
-  whole = tall(edit rng, brackets, inside)
+  whole = tall(brackets, inside, (rng.below(2), rng.below(2)))
 
   // It may stand on any of its lines.
   var typed = Typed {}

@@ -18,11 +18,18 @@ pub fn surd_fraction(edit rng: Rng, depth: Int) -> Typed {
   if rng.chance(0.5) { denominator = roofed(edit rng, denominator) }
 
   // The bar needn't reach under an index that starts to the left of the sign.
-  foot = numerator.cells
-      .filter_map((cell, glyph) => if glyph is '√' | '\\' { some(cell.1) } else { none })
-      .min()
-    else 0
-  divided(edit rng, numerator, denominator, overhang: if rng.chance(0.5) { foot } else { 0 })
+  divided(
+    edit rng,
+    numerator,
+    denominator,
+    overhang: if rng.chance(0.5) { foot_of(numerator) } else { 0 },
+  )
+}
+
+// The column where a root's sign starts.
+pub fn foot_of(root: Typed) -> Int {
+  root.cells.keys().filter(cell => root.at(cell) is '√' | '\\').map(cell => cell.1).min()
+    else panic("a root has a sign")
 }
 
 fn divided(edit rng: Rng, numerator: Typed, denominator: Typed, overhang: Int = 0) -> Typed {
