@@ -47,13 +47,16 @@ fn is_over_limit(page: Region, word: Piece) -> Bool {
     if piece.area.top != under.top or not piece.area.meets(under) { return false }
     if is_bar_of(page, word, piece) { return false }
 
-    // Another word counts only if it may be a subscript, as letters in its place would.
-    if piece.awaits_limits() { return is_at_lower_corner(page, piece) and is_spelled(piece) }
+    // The lower part of a selection is a plain name, so it counts as letters in its place would.
+    if piece.awaits_limits() { return is_in_selection(page, piece) }
     piece.may_own_script() or piece.kind is :radical(_) or not later_on_line(page, word).is_empty()
   })
 }
 
-fn is_spelled(sign: Piece) -> Bool { sign.ink.size > 1 and sign.area == sign.head }
+fn is_in_selection(page: Region, piece: Piece) -> Bool {
+  corner = piece.start().moved(down: -1, right: -1)
+  page.pieces.any(letter => letter.start() == corner and selections.is_letter(letter))
+}
 
 // With nothing else in their columns, the word and the term can't be in different parts.
 fn is_plainly_before_term(page: Region, word: Piece) -> Bool {

@@ -222,3 +222,7 @@ test "a subscript isn't blamed for another word that proves to be an operator" {
     """)
     == "open bracket the sum from k equals 100 up to n plus 100 of v sub int end sub squared close bracket"
 }
+
+test "a plain name may stand over a spelled-out sign" {
+  expect said("5min30\n sum  y\n  k") == "the sum from k up to 5 min 30 of y"
+}

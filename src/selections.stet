@@ -20,7 +20,7 @@ pub fn read_all(edit region: Region) {
   }
 }
 
-fn is_letter(piece: Piece) -> Bool {
+pub fn is_letter(piece: Piece) -> Bool {
   piece.kind is :part(:symbol(symbol)) and symbol.shown is "C" | "P"
 }
 
