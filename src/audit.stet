@@ -24,6 +24,7 @@ pub fn matches_sheet(ink: [Position], sheet: Sheet) -> Bool {
   claim if result { has_each_once(ink, sheet) }
 
   var seen = Set<Position>()
+  seen.reserve(ink.size)
   for index, position in ink {
     invariant every at: Position {
       ink[..index].count_of(at) == if seen.has(at) { 1 } else { 0 }

@@ -65,7 +65,11 @@ pub fn Baseline.new(pieces: [Piece], line: Int) -> Baseline {
 
   Baseline {
     line,
-    bases: pieces.filter(piece => piece.line() == line).map(piece => Base { piece }),
+    bases: pieces.filter_map(piece => if piece.line() == line {
+      some(Base { piece })
+    } else {
+      none
+    }),
   }
 }
 

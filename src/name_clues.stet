@@ -49,7 +49,9 @@ fn is_over_limit(page: Region, word: Piece) -> Bool {
 
     // The lower part of a selection is a plain name, so it counts as letters in its place would.
     if piece.awaits_limits() { return is_in_selection(page, piece) }
-    piece.may_own_script() or piece.kind is :radical(_) or not later_on_line(page, word).is_empty()
+    piece.may_own_script()
+      or piece.kind is :radical(_)
+      or page.pieces.any(other => is_later_on_line(other, word))
   })
 }
 
@@ -75,7 +77,7 @@ fn is_before_modulus(page: Region, word: Piece) -> Bool {
   first = next_on_line(page, upright) else return false
   space_between(upright, first) == 0
     and (opens_term(page, first) or space_between(word, upright) > 0)
-    and later_on_line(page, first).any(piece => piece.kind is :upright)
+    and page.pieces.any(piece => piece.kind is :upright and is_later_on_line(piece, first))
 }
 
 // Counts the word's limits and its term, if it has enough to be an operator. One limit alone isn't
@@ -114,16 +116,15 @@ fn is_in_duration(page: Region, word: Piece, next: Piece) -> Bool {
     and next.class() == :number
 }
 
-fn later_on_line(page: Region, first: Piece) -> List<Piece> {
-  page.pieces.filter(
-    piece => piece.area.has_line(first.line()) and piece.area.left >= first.area.right
-  )
+fn is_later_on_line(piece: Piece, first: Piece) -> Bool {
+  piece.area.has_line(first.line()) and piece.area.left >= first.area.right
 }
 
 // What follows the piece on its line, unless that looks like another part's subscript or
 // denominator.
 fn next_on_line(page: Region, piece: Piece) -> Piece? {
-  next = try later_on_line(page, piece).min_by(each => each.area.left)
+  next = try page.pieces.min_by(each => (not is_later_on_line(each, piece), each.area.left))
+  if not is_later_on_line(next, piece) { return none }
   is_denominator = page.piece_at(next.start().moved(down: -1)) is some(above)
     and above.area.left >= piece.area.right
     and fractions.is_bar(page, above)

@@ -22,8 +22,10 @@ pub const reach = 2
 // Trying each choice of this many words takes 63 readings.
 const most_doubts = 6
 
-pub fn read_page(sheet: Sheet, page: Region) -> Row {
+pub fn read_page(sheet: Sheet, take page: Region) -> Row {
   words = page.pieces.filter_map(piece => possible_name(sheet, page, piece))
+  if words.is_empty() { return reader.read_region(page.pieces) }
+
   var names = copy words
   formula = read_with_blame(page, edit names) catch problem {
     return reconsider(page, words, names, has_failed: true) else fail problem
