@@ -7,6 +7,7 @@ import ./problem { Problem }
 import ./reader
 import ./sheet { Sheet, split }
 import ./speech
+import ./xml_reading
 
 // Turns typewritten formulas into MathML and a sentence for reading aloud.
 // Blank lines separate the formulas. With no FILE, it reads standard input.
@@ -30,6 +31,17 @@ table Outcome      | exit_code: u8 {
 data Conversion { markup: Text, sentence: Text, report: Text? }
 
 fn convert(sheet: Sheet) -> Conversion {
+  claim xml_reading.is_balanced(result.markup)
+
+  // A formula is either written out in full, or else reported.
+  claim if reader.read_formula(sheet) returns row {
+    result.report is none
+      and xml_reading.read(result.markup).texts == mathml.printed(row)
+      and result.sentence == speech.sentence(row)
+  } else {
+    result.report is not none
+  }
+
   formula = reader.read_formula(sheet) catch problem { return placeholder(problem) }
   sentence = speech.sentence(formula)
   Conversion { markup: mathml.write(formula, sentence), sentence, report: none }

@@ -1,6 +1,8 @@
 // These tests run the real main on a simulated machine.
+import random
 import sim
 import server/scenarios { CommandResult, run_command, start_command }
+import ./typist
 
 fn with_tool(scene: fn()) {
   scenarios.run(
@@ -35,6 +37,24 @@ test "a formula that can't be read is reported, and keeps its place among the ot
     expect run_command("bad -f mathml").stdout.lines().map(line => line.contains("<merror>"))
       == [false, true, false]
   })
+}
+
+test "whatever is typed, each formula gets the lines that it would get alone" (seed: Int)
+    with scenarios {
+  var rng = random.new(seed), notes = "", expected = CommandResult {}
+  for _ in 0..4 {
+    page = typist.formula(edit rng, 1).page() + if rng.chance(0.3) { " @" } else { "" }
+    alone = convert(split("\n".repeat(notes.count("\n")) + page)[0])
+    expected.stdout += "{alone.markup}\n{alone.sentence}\n"
+    if alone.report is some(report) {
+      expected.stderr += "stdin:{report}\n"
+      expected.exit_code = 1
+    }
+
+    notes += page + ["\n\n", "\r\n\r\n", "\n \t\n\n"][rng.below(3)]
+  }
+
+  with_tool(() => { expect run_command("", input: notes) == expected })
 }
 
 test "a panic costs only the formula that it happens in" {
