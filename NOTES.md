@@ -3,6 +3,8 @@
 ## Open questions
 - **Beside a bar that's just one dash longer at each end, whose is the start of an index such as `n+1`, if it sticks out and a space parts it from a neighbor's script?** The ticket leaves a symbol beside a longer bar to the neighbor, but rule 7 asks for the exact bar's answer. Rule 7 is followed, so the index stays whole.
 - **Does rule 7 cover what the two extra dashes themselves run into?** It's taken not to. They use up a space, which can end a row vector or a "followed by", and they take in whatever is then over or under them, such as the limit at an integral's corner.
+- **Does rule 3 cover a symbol that one space parts from a neighbor's script, and that is also a limit, an index or a total?** Scripts may have single spaces in them, so it could be either. It's taken to be the limit, index or total, and isn't reported, as a ticket ruled for an index beside an exact bar.
+- **Should a layout that's typed exactly like another be reported?** A roofless root that starts a subscript looks like a root with an index, and a subscript `C` or `P` with its own subscript looks like a combination. They're read as the latter, unless the index or total would hold a relation such as `=`.
 
 ## Rules that must always hold
 1. Every symbol that I typed is used exactly once. None is dropped, and none is repeated.
@@ -32,9 +34,17 @@
 - An upright after `max` or `min` opens its term if it touches that term and another upright follows, as in `|max|x||`.
 - A lowered symbol with two possible owners is reported, just as a raised one is.
 - A script straight after a fraction or a root is reported, since only brackets show that it applies to the whole.
-- An exponent may run on above an operator, except between tall brackets, where it could be another row.
+- An exponent with no spaces may run on above an operator, except between tall brackets, where it could be another row.
 - What stands over a sum or an integral, or at its corner, is its limit, even if a root sign comes next. It's reported if it's also in that root's crook or at another symbol's corner.
-- A sum with limits, or a root with an index, may be reported when it's inside a script and touches the script's base.
+- A sum or the like, a root with an index, a combination, a row vector, or a matrix with no sign beside it may be reported when it's inside a script.
+- Matrices with no sign between them may be reported if they have scripts, or aren't level with each other.
+- A limit, an index or a part of a combination is held together by touching, with at most one space beside an operator. A sign with a space before it and none after starts something else.
+- A limit may be reported if it holds `max`, `min`, another sign that takes limits, or a root with an index. So may a fraction under `max` or `min`.
+- A root's index starts with a term, and ends with a number, a letter or a plain name.
+- A `C` or `P` in an exponent isn't a combination if its lower part would be on the main baseline.
+- A `√` takes the nearest underscores above it that start in its column or the next, even if they were meant for another sign.
+- A script between two rows of a matrix is reported if a part in each row has it at its corner.
+- Between tall brackets, stacked round brackets or uprights with no space inside them belong to each row's own entry, as in `f(x)` over `g(x)`.
 - Between tall brackets, a single dash that could be a minus sign or a bar is reported, and a root needs a roof to have an index.
 - On one line, round or square brackets hold a row vector if two terms are two spaces apart, or two numbers stand side by side, unless they hold an integral.
 - Elsewhere, three spaces between terms are kept, and said as "followed by". Two numbers any closer than that are reported.
