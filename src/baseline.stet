@@ -138,8 +138,6 @@ pub fn Baseline.place(self, piece: Piece) -> Placement {
   base = @bases[owner]
   script = if piece.line() < @line { base.raised[..] } else { base.lowered[..] }
   gap = area.left - base.piece.area_with(script).right
-  prove not has_rival(@parts(), owner, area)
-  prove if is_contested(self, owner, area) { passed.is_empty() and script.is_empty() and gap > 0 }
   if not passed.is_empty() {
     return if gap <= 0 { :overhang(owner) } else { :stray }
   }

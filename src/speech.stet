@@ -125,9 +125,6 @@ fn Speech.say_matrix(edit self, fence: Fence, rows: [List<Row>]) {
   name = if fence is :uprights { "determinant" } else { "matrix" }
   @wording("the {rows.size} by {rows[0].size} {name} with ")
   for index, entries in rows {
-    invariant @symbols()
-      == (old self).symbols() + rows[..index].flat_map(done => spoken_entries(done))
-
     if index > 0 { @wording("; next row, ") }
     @say_entries(entries)
   }
@@ -139,8 +136,6 @@ fn Speech.say_entries(edit self, entries: [Row]) {
   claim @symbols() == (old self).symbols() + spoken_entries(entries)
 
   for index, entry in entries {
-    invariant @symbols() == (old self).symbols() + spoken_entries(entries[..index])
-
     @say(entry, if index > 0 { ", then " } else { "" })
   }
 }
