@@ -40,6 +40,7 @@
 - Matrices with no sign between them may be reported if they have scripts, or aren't level with each other.
 - A limit, an index or a part of a combination is held together by touching, with at most one space beside an operator. A sign with a space before it and none after starts something else.
 - A limit may be reported if it holds `max`, `min`, another sign that takes limits, or a root with an index. So may a fraction under `max` or `min`.
+- Between tall brackets, an indexed root in a limit, or a row vector in a script, may be read as a row of its own.
 - A root's index starts with a term, and ends with a number, a letter or a plain name.
 - A `C` or `P` in an exponent isn't a combination if its lower part would be on the main baseline.
 - A `√` takes the nearest underscores above it that start in its column or the next, even if they were meant for another sign.
