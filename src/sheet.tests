@@ -1,3 +1,5 @@
+import ./helpers { said }
+
 fn listed(notes: Str) -> Text {
   split(notes)
     .map(sheet => sheet.glyphs.map((at, glyph) => "{glyph}@{at.line}:{at.column}").join(" "))
@@ -25,4 +27,9 @@ test "nor is anything else but white space, and nothing is repeated" (notes: Tex
 // A byte order mark isn't a symbol either.
 fn without_spaces(text: Str) -> List<Char> {
   text.char_list().filter(glyph => Int(glyph) != 0xfeff and not unicode.trim("{glyph}").is_empty())
+}
+
+test "lines that end in a bare carriage return aren't run together" {
+  expect said(each("1\r-\r2\r", "1\r\r2\r"))
+    == "1:2: this kind of line or page break isn't read: replace it with a newline"
 }
