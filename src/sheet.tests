@@ -33,3 +33,18 @@ test "lines that end in a bare carriage return aren't run together" {
   expect said(each("1\r-\r2\r", "1\r\r2\r"))
     == "1:2: this kind of line or page break isn't read: replace it with a newline"
 }
+
+const white_space: List<Text> = List
+  .filled_by(0x3001, code => Char.of(u32(code)))
+  .filter_map(found => found.map(glyph => "{glyph}"))
+  .filter(glyph => unicode.trim(glyph).is_empty())
+
+test "no white space lets two characters touch" {
+  [only] = split("a{each(white_space)}b") else panic("expected one formula")
+  expect only.at(Position { line: 1, column: 2 }) != "b"
+}
+
+test "a break at either end of a line changes nothing" {
+  mark: Str = each("\r", "\u{b}", "\u{c}", "\u{85}", "\u{2028}", "\u{2029}")
+  expect said("  {mark} 2{mark} \r\n{mark}x{mark}") == "x squared"
+}
