@@ -1,5 +1,6 @@
 // The reasons why a formula can't be read, in words for the person who has to mend it.
 import ./geometry { Position }
+import ./sheet
 
 pub data Problem { at: Position, reason: Reason }
 
@@ -26,6 +27,8 @@ pub type Reason =
 
 pub fn Problem.message(self) -> Text {
   match @reason {
+    :unknown_symbol(typed) if sheet.is_odd_break(typed) =>
+      "this kind of line or page break isn't read: replace it with a newline"
     :unknown_symbol(typed) => "\"{typed}\" isn't a known symbol, or part of a shape that's known"
     :unknown_word(typed) =>
       "\"{typed}\" isn't a known name: put it in double quotes, or put spaces between its parts"

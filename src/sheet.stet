@@ -69,12 +69,20 @@ pub fn split(notes: Str) -> List<Sheet> {
   sheets
 }
 
+// Such a break may start a line or a page, or go back to type over this line. Between two
+// characters it's kept as one of them, to be reported.
+pub fn is_odd_break(glyph: Str) -> Bool {
+  glyph is "\r" | "\u{b}" | "\u{c}" | "\u{85}" | "\u{2028}" | "\u{2029}"
+}
+
 fn glyphs_of(text: Str, line: Int) -> List<(Position, Text)> {
   var glyphs = List<(Position, Text)>(), width = 0
   for glyph in unicode.graphemes(text) {
     if glyph == "\t" {
       width = (width + 1).round_up(tab_width)
-    } else if unicode.trim(glyph).is_empty() {
+    } else if is_odd_break(glyph) and glyphs.is_empty() {
+      width = 0
+    } else if unicode.trim(glyph).is_empty() and not is_odd_break(glyph) {
       width += unicode.display_width(glyph)
     } else {
       glyphs.push((Position { line, column: width + 1 }, glyph))
@@ -84,5 +92,6 @@ fn glyphs_of(text: Str, line: Int) -> List<(Position, Text)> {
     }
   }
 
+  while glyphs.last() is some((_, last)) and is_odd_break(last) { _ = glyphs.pop() }
   glyphs
 }
