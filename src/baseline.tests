@@ -114,3 +114,7 @@ test "a second line of working isn't a subscript" {
     """)
     == `2:2: "=" is off the baseline, and belongs to no part of the formula`
 }
+
+test "a quoted digit in an exponent doesn't sound like the number" {
+  expect said(" \"2\"\nx") == "x to the power the word 2 end power"
+}
