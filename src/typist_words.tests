@@ -46,7 +46,7 @@ pub fn index_term(edit rng: Rng) -> Typed {
 pub fn atom(edit rng: Rng) -> Typed {
   match rng.below(12) {
     0 => {
-      words = one_of(edit rng, "kg max end_root <a>&b ---").replace("_", " ")
+      words = one_of(edit rng, "kg max end_root <a>&b --- 2 3 o C").replace("_", " ")
       plain("\"{words}\"", of_quotation(words))
     }
     1..=5 => number(edit rng)
