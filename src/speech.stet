@@ -96,7 +96,7 @@ fn Speech.say_form(edit self, form: Form) {
 }
 
 fn Speech.say_power(edit self, exponent: [Node]) {
-  match lone_symbol(exponent) {
+  match lone_number(exponent) {
     some("2") => @say_next("squared")
     some("3") => @say_next("cubed")
     else => @say(exponent, " to the power ", " end power")
@@ -107,7 +107,7 @@ fn Speech.say_index(edit self, index: [Node]) {
   @wording("the")
   if index.is_empty() {
     @wording(" square root")
-  } else if lone_symbol(index) == "3" {
+  } else if lone_number(index) == "3" {
     @say_next("cube root")
   } else {
     @say(index, " root with index ")
@@ -144,6 +144,10 @@ fn before_lower_limit(sign: Symbol) -> Str {
   if sign.shown == "lim" { " as " } else if sign.class is :limit { " across " } else { " from " }
 }
 
-fn lone_symbol(row: [Node]) -> Str? {
-  if row is [only] and only.form is :symbol(symbol) { symbol.shown } else { none }
+fn lone_number(row: [Node]) -> Str? {
+  if row is [only] and only.form is :symbol(symbol) and symbol.class is :number {
+    symbol.shown
+  } else {
+    none
+  }
 }

@@ -33,5 +33,8 @@ pub spec fn spoken_entries(entries: [Row]) -> [List<u8>] {
 }
 
 spec fn is_just(row: [Node], digit: Str) -> Bool {
-  row.size == 1 and row[0].form is :symbol(symbol) and symbol.class is :number and symbol.shown == digit
+  row.size == 1
+    and row[0].form is :symbol(symbol)
+    and symbol.class is :number
+    and symbol.shown == digit
 }
