@@ -194,3 +194,27 @@ test "a tall root isn't material above and below the minus sign in its index" {
     `)
     == "the root with index n minus 1 of x squared end root"
 }
+
+test "a dash that could be a minus sign between two scripts or limits is reported" {
+  expect said("""
+     1
+    ∫-x dx
+     0
+    """)
+    == `1:2: this is raised, and could belong to "∫" at 2:1 or to the fraction at 2:2`
+
+  expect said("""
+     2n
+    a - b
+     ij
+    """)
+    == `1:3: this is raised, and could belong to "a" at 2:1 or to the fraction at 2:3`
+}
+
+test "but it's a bar in a mixed number, after a function or a space, or with no term after it" {
+  half = "the fraction 1 over 2 end fraction"
+  expect said(" 1\n3-x\n 2") == "3 {half} x"
+  expect said("   1\nsin-x\n   2") == "sine {half} x"
+  expect said("  1\n∫ -x\n  2") == "the integral of {half} x"
+  expect said(" 1\na- + x\n 2") == "a {half} plus x"
+}
