@@ -218,3 +218,20 @@ test "but it's a bar in a mixed number, after a function or a space, or with no 
   expect said("  1\n∫ -x\n  2") == "the integral of {half} x"
   expect said(" 1\na- + x\n 2") == "a {half} plus x"
 }
+
+test "among scripts and limits, a minus sign is read as a plus sign is, or else reported" {
+  owner: Str = each("x", "(x)", "|x|", "n!", "theta", "∑", "∫", "int")
+  scripts: List<Str> = ["", "2", "2n", "abc"]
+  (upper, lower) = (each(scripts), each(scripts))
+  (before, after) = (" ".repeat(each(0..3)), each("y", " y", " (y)"))
+  margin = " ".repeat(owner.char_count())
+  page = "{margin}{upper}\n{owner}{before}+{after}\n{margin}{lower}"
+  with_plus = markup(page) catch _ { return }
+  with_minus = markup(page.replace("+", "-")) catch _ {
+    // Only a dash with something on both sides can be taken for a bar.
+    expect min(upper.size, lower.size) > before.size
+    return
+  }
+
+  expect with_minus == with_plus.replace("+", "−")
+}
