@@ -1,4 +1,5 @@
 // Reads along a baseline whose scripts have been placed: pairs its brackets, and joins its terms.
+import ./audit
 import ./baseline { Base }
 import ./formula { Form, Node, Row }
 import ./matrices
@@ -53,10 +54,34 @@ pub fn join(terms: [Base]) -> Row {
       }
     }
 
+    if row.last() is some(owner) and could_be_minus(owner, term.piece, terms[index + 1..]) {
+      fail Problem {
+        at: term.piece.start().moved(down: -1),
+        reason: :ambiguous(
+          "this is raised",
+          terms[index - 1].piece.located(),
+          term.piece.located(),
+        ),
+      }
+    }
+
     row.append(term.nodes())
   }
 
   row
+}
+
+// A bar of one dash could be a minus sign, with the scripts or limits of `owner` running on over
+// and under it. After a number, it makes a mixed number.
+fn could_be_minus(owner: Node, fraction: Piece, after: [Base]) -> Bool {
+  if fraction.kind is not :part(:fraction(_, _)) or fraction.ink.size > 1 { return false }
+  if after.first()?.piece.starts_term() != true { return false }
+  if owner.form is :fraction(_, _) | :root(_, _) or owner.form.class() == :number { return false }
+  if not (owner.form.ends_term() or owner.form is :operation(_, _, _)) { return false }
+
+  ink = audit.ink_of([owner])
+  left = fraction.start().moved(right: -1)
+  ink.has(left) or (ink.has(left.moved(down: -1)) and ink.has(left.moved(down: 1)))
 }
 
 fn is_boundary(left: Base, right: Base) -> Bool {

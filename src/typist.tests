@@ -53,6 +53,12 @@ pub fn joined(take left: Typed, space: Int, right: Typed) -> Typed {
 
 fn product(take left: Typed, space: Int, right: Typed) -> Typed {
   if space >= 3 { left.outline += " wide" }
+
+  // Its bar could be a minus sign between two scripts.
+  if space == 0 and right.width == 1 and right.height() > 1 and left.ending is not :number {
+    left.may_be_ambiguous = true
+  }
+
   left.then(space, right)
 
   // Only a sign beside a matrix shows for sure which line it stands on.
