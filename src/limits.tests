@@ -185,3 +185,17 @@ test "nor does it swallow a matrix that has a subscript too" {
     """)
     == `1:5: "∑" is raised, and could belong to the matrix at 3:1 or to the main baseline`
 }
+
+test "a limit that's already whole doesn't swallow the script after it" {
+  expect said("""
+    |S| 2
+     ∑ x
+    """)
+    == `1:5: "2" is raised, and could belong to "x" at 2:4 or to "∑" at 2:2`
+
+  expect said("""
+     lim a
+    x->0+ n
+    """)
+    == `2:7: "n" is lowered, and could belong to "a" at 1:6 or to "lim" at 1:2`
+}
