@@ -199,3 +199,13 @@ test "a limit that's already whole doesn't swallow the script after it" {
     """)
     == `2:7: "n" is lowered, and could belong to "a" at 1:6 or to "lim" at 1:2`
 }
+
+test "however a limit ends, its term keeps its script, or else that's reported" {
+  limit: Str = each("k=10", "k<n!", "k<(n)", "k<|n|", "|k|<|n|", "k->0+", "k->a-", `k="a"`)
+  script: Str = each("i", "(i)", "-i", "i+1")
+  width = limit.size + each(0..3)
+  unscripted = "{"lim".pad_end(width - 1)}θ\n{limit.pad_end(width)}"
+  sentence = said(unscripted + script)
+  expect sentence == "{said(unscripted)} sub {said(script)} end sub"
+    or (sentence.starts_with("2:") and sentence.contains(`could belong to "θ"`))
+}
