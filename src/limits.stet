@@ -9,6 +9,7 @@ import ./piece { Piece }
 import ./reader
 import ./region { Region, Side }
 import ./roots
+import ./vocabulary
 
 pub fn read_all(edit region: Region) {
   claim if succeeds and not (old region).pieces.is_empty() { not region.pieces.is_empty() }
@@ -79,7 +80,7 @@ fn remove_limit(edit region: Region, sign: Piece, side: Side) -> List<Piece> {
   refuse_if_shared(region, limit, sign, side)
   for index, piece in limit {
     if piece.awaits_limits() { fail piece.as_stray() }
-    if not is_needed(limit, index) { neighbors.refuse_if_contested(region, piece, sign) }
+    if not is_needed(limit, index, sign) { neighbors.refuse_if_contested(region, piece, sign) }
   }
 
   limit
@@ -119,13 +120,24 @@ fn refuse_if_shared(region: Region, limit: [Piece], sign: Piece, side: Side) {
 }
 
 // A limit such as "x -> 0" can't spare any of its pieces for a neighbor's script.
-fn is_needed(limit: [Piece], index: Int) -> Bool {
+fn is_needed(limit: [Piece], index: Int, sign: Piece) -> Bool {
   // As a plain name, a later "max" could end a script instead of joining it to the limit.
   if limit[index..].any(piece => piece.class() == :limit) { return false }
 
   line = limit[index].line()
-  limit[..index].last_where(piece => piece.line() == line)?.ends_term() == false
+  is_unfinished(limit[..index].filter(piece => piece.line() == line), sign)
     or limit[index].kind is :closing(_)
     or limit[index].class() == :relation
     or limit[index + 1..].first_where(piece => piece.line() == line)?.class() == :relation
+}
+
+// Besides a term, a limit may end with the upright of "|S|", or under "lim" with the sign of "0+".
+fn is_unfinished(start: [Piece], sign: Piece) -> Bool {
+  last = start.last() else return false
+  if last.kind is :upright { return start.count(piece => piece.kind is :upright) % 2 == 1 }
+
+  is_one_sided = sign.kind == :part(:symbol(vocabulary.known("lim")))
+    and last.class() == :sign
+    and start.get(start.size - 2)?.ends_term() == true
+  not last.ends_term() and not is_one_sided
 }
