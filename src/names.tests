@@ -226,3 +226,13 @@ test "a subscript isn't blamed for another word that proves to be an operator" {
 test "a plain name may stand over a spelled-out sign" {
   expect said("5min30\n sum  y\n  k") == "the sum from k up to 5 min 30 of y"
 }
+
+test "a subscript that's typed a column too soon doesn't swallow its formula" {
+  expect said("""
+         1
+    y = ----
+         E
+         int
+    """)
+    == `4:6: "∫" is off the baseline, and belongs to no part of the formula`
+}
