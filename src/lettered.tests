@@ -96,3 +96,13 @@ test "so are the layouts that once differed" {
     )
   )
 }
+
+test "a lone word under a formula is reported wherever letters are" {
+  (letters, _) = each(stand_ins)
+  above: Str = each("  E", "y = 2E", "   2\n  E + 1", "     1\ny = -----\n     E")
+  lettered = "{above}\n{" ".repeat(each(0..9))}{letters}"
+  outlines = [lettered, with_words(lettered)].map(
+    page => outline_with_words(reader.read_formula(split(page)[0]) catch _ { [] })
+  )
+  if outlines[0] == "reported" { expect outlines[1] == "reported" }
+}
