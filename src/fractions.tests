@@ -170,7 +170,7 @@ test "the root above a bar of its own length may have any height" {
 }
 
 test "a fraction isn't the limit of a sign that's under a roof" {
-  root: Str = each("  ____\n  v\n √ max", "  ____\n    v\n √ lim")
+  root: Str = each("  ____\n  v\n √ max", "  ____\n    v\n √  ∑", "  ____\n √ lim")
   spoken = said(root)
   bar: Str = each(" -----", "-------")
   expect said("{root}\n{bar}\n{root}") == "the fraction {spoken} over {spoken} end fraction"

@@ -21,6 +21,8 @@ pub fn read_all(edit region: Region) {
     upper = remove_limit(edit region, sign, :above)
     lower = remove_limit(edit region, sign, :below)
     form = Form.operation(symbol, read_limit(lower, sign), read_limit(upper, sign))
+    if lower.is_empty() and not upper.is_empty() { refuse_if_slipped(region, sign) }
+
     area = sign.area_with(upper + lower)
     region.replace(sign, [Piece { ..sign, kind: :part(form), area }])
   }
@@ -104,6 +106,15 @@ fn refuse_if_script(limit: Baseline, sign: Piece) {
       and not last.piece.head.is_within_a_line_of(sign.area) {
     fail sign.as_ambiguous(last.piece, "the main baseline")
   }
+}
+
+// A word with something over it, but nothing under or after it, is a subscript that's out of place.
+fn refuse_if_slipped(region: Region, sign: Piece) {
+  is_word = sign.area == sign.head and sign.area.width() > 1
+  has_term = region.pieces.any(
+    piece => piece.area.has_line(sign.line()) and piece.area.left >= sign.area.right
+  )
+  if is_word and not has_term { fail sign.as_stray() }
 }
 
 fn refuse_if_shared(region: Region, limit: [Piece], sign: Piece, side: Side) {
