@@ -236,3 +236,14 @@ test "a subscript that's typed a column too soon doesn't swallow its formula" {
     """)
     == `4:6: "∫" is off the baseline, and belongs to no part of the formula`
 }
+
+test "a C in a limit doesn't make its spelled-out sign the lower part of a combination" {
+  expect said("""
+         C = max
+          prod   x
+           k
+    y = -----------
+             2
+    """)
+    == "y equals the fraction the product from k up to capital C equals max of x over 2 end fraction"
+}
