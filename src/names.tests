@@ -247,3 +247,12 @@ test "a C in a limit doesn't make its spelled-out sign the lower part of a combi
     """)
     == "y equals the fraction the product from k up to capital C equals max of x over 2 end fraction"
 }
+
+test "no letter in a limit changes what its plain name is, wherever the sign stands" {
+  sign: Str = each("sum", "prod", "int", "lim")
+  margin = " ".repeat(each(5..12))
+  page = "     Z = max\n{margin}{sign}       x\n{margin}k\ny = {"-".repeat(20)}\n     2"
+  letter = each("ABCDEFGHIJKLMNOPQRSTUVWXY".char_list())
+  expect said(page).starts_with("y equals the fraction")
+  expect said(page.replace("Z", "{letter}")) == said(page).replace("Z", "{letter}")
+}
