@@ -58,6 +58,7 @@ fn is_over_limit(page: Region, word: Piece) -> Bool {
 fn is_in_selection(page: Region, piece: Piece) -> Bool {
   corner = piece.start().moved(down: -1, right: -1)
   page.pieces.any(letter => letter.start() == corner and selections.is_letter(letter))
+    and page.pieces.any(total => total.ink.has(corner.moved(down: -1, right: -1)))
 }
 
 // With nothing else in their columns, the word and the term can't be in different parts.
