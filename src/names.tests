@@ -256,3 +256,12 @@ test "no letter in a limit changes what its plain name is, wherever the sign sta
   expect said(page).starts_with("y equals the fraction")
   expect said(page.replace("Z", "{letter}")) == said(page).replace("Z", "{letter}")
 }
+
+test "a subscript stays a name however many words are in doubt" {
+  sentence = said("""
+    ( n + 100    2   )   ( n + 100    2   )   ( n + 100    2   )   ( n + 100    2   )
+    (  sum      v    ) + (  sum      v    ) + (  sum      v    ) + (  sum      v    )
+    ( k = 100    int )   ( k = 100    int )   ( k = 100    int )   ( k = 100    int )
+    """)
+  expect sentence.count("of v sub int end sub squared") == 4
+}
