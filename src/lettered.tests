@@ -106,3 +106,19 @@ test "a lone word under a formula is reported wherever letters are" {
   )
   if outlines[0] == "reported" { expect outlines[1] == "reported" }
 }
+
+test "a term is read the same with words and with letters, however often it's repeated" {
+  term: Str = each(
+    "( n + 100    2   )\n(  sum      v    )\n( k = 100    QNT )",
+    "n + 100    2\n sum      v\nk = 100    QROD",
+    "n - 1  2\n sum  v\nk = 0  QAX",
+    "n\n C min\n  QIM",
+  )
+  count = each(1..=12)
+  lines = List.filled_by(3, line => {
+    sign = if line == 1 { " + " } else { "   " }
+    (sign + term.lines()[line].pad_end(18)).repeat(count)
+  })
+
+  expect_same_as_letters(lines.join("\n"))
+}
