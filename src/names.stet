@@ -19,7 +19,7 @@ import ./vocabulary
 // The most spaces between an operator that has no limit and its term.
 pub const reach = 2
 
-// Trying each choice of this many words takes 63 readings.
+// Trying each choice of this many words takes 63 readings. Any more are tried one at a time.
 const most_doubts = 6
 
 pub fn read_page(sheet: Sheet, take page: Region) -> Row {
@@ -64,20 +64,34 @@ fn reconsider(page: Region, words: [Piece], names: [Piece], has_failed: Bool) ->
   if dropped < 2 { return none }
   doubts_all = has_failed and dropped <= most_doubts
   kept = Set.of(names.map(name => name.start()))
-  var doubts = List<Piece>()
-  for word in words {
-    if kept.has(word.start()) { continue }
-    if doubts_all or name_clues.is_in_doubt(page, word) { doubts.push(word) }
-    if doubts.size > most_doubts { return none }
-  }
+  doubts = words.filter(
+    word => not kept.has(word.start()) and (doubts_all or name_clues.is_in_doubt(page, word))
+  )
+  if doubts.size > most_doubts { return restore_in_turn(page, names, doubts) }
 
   for choice in choices(doubts) {
-    var trial = names + choice
-    formula = read_with_rightful(page, edit trial) catch _ { continue }
-    if choice.all(word => trial.has(word)) { return formula }
+    if read_restored(page, names, choice) is some(formula) { return formula }
   }
 
   none
+}
+
+fn restore_in_turn(page: Region, take names: List<Piece>, doubts: [Piece]) -> Row? {
+  var best: Row? = none
+  for word in doubts {
+    formula = read_restored(page, names, [word]) else continue
+    names.push(word)
+    best = formula
+  }
+
+  best
+}
+
+// The reading in which the `restored` words are names too, if the rules allow that.
+fn read_restored(page: Region, names: [Piece], restored: [Piece]) -> Row? {
+  var trial = names + restored
+  formula = read_with_rightful(page, edit trial) catch _ { return none }
+  if restored.all(word => trial.has(word)) { formula } else { none }
 }
 
 // Each way to choose at least one of the words, with the largest first.
