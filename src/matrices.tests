@@ -224,3 +224,24 @@ test "one of two matrices in a script is never the other's exponent" {
     """)
     == "1:5: the matrix is off the baseline, and belongs to no part of the formula"
 }
+
+test "entries that aren't under each other don't make a column" {
+  expect said("""
+    [ 1     ]
+    [   2   ]
+    [     3 ]
+    """)
+    == "2:5: this entry doesn't line up with its column of the matrix"
+
+  expect said("""
+    (       2 )
+    ( 1 + x   )
+    """)
+    == "2:3: this entry doesn't line up with its column of the matrix"
+
+  expect said("""
+    [  (a  b) ]
+    [ x       ]
+    """)
+    == "2:3: this entry doesn't line up with its column of the matrix"
+}
