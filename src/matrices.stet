@@ -102,16 +102,33 @@ fn refuse_if_uneven(rows: [List<[Base]>]) {
     fail row[0][0].piece.problem(:ragged_row(row.size, count))
   }
 
+  if count == 1 {
+    for index in 1..rows.size { refuse_if_staggered(rows[index - 1][0], rows[index][0]) }
+  }
+
   for column in 1..count {
     for index, row in rows {
       for neighbor in rows[max(index - 1, 0)..].first_items(3) {
-        first = row[column][0]
-        if neighbor[column - 1].any(term => term.area().right > first.area().left) {
-          fail first.piece.problem(:misaligned_entry)
+        if area_of(neighbor[column - 1]).right > area_of(row[column]).left {
+          fail row[column][0].piece.problem(:misaligned_entry)
         }
       }
     }
   }
+}
+
+// In a single column, it takes a blank line to show that two entries out of line are rows.
+fn refuse_if_staggered(upper: [Base], lower: [Base]) {
+  (above, below) = (area_of(upper), area_of(lower))
+  if above.is_within_a_line_of(below) and not above.meets(below.on_line(above.top)) {
+    fail lower[0].piece.problem(:misaligned_entry)
+  }
+}
+
+fn area_of(entry: [Base]) -> Area {
+  var area = entry[0].area()
+  for term in entry { area = area.union(term.area()) }
+  area
 }
 
 // A matrix has no baseline of its own, so it takes the line of what stands beside it.

@@ -246,12 +246,13 @@ test "entries that aren't under each other don't make a column" {
     == "2:3: this entry doesn't line up with its column of the matrix"
 }
 
-test "two entries make a column just when one is over the other" {
-  entries: List<Str> = ["1", "250", "a + b"]
+test "two entries make a column just when one is over the other, or a blank line parts them" {
+  entries: List<Str> = ["1", "250", "theta"]
   (upper, lower) = (each(entries), each(entries))
   (top, bottom) = (each(0..7), each(0..7))
-  lines: List<Text> = [" ".repeat(top) + upper, "", " ".repeat(bottom) + lower]
-  sentence = said(lines.map(line => "[{line.pad_end(12)}]").join("\n"))
+  parting: Str = each("\n", "\n\n")
+  inside = " ".repeat(top) + upper + parting + " ".repeat(bottom) + lower
+  sentence = said(inside.lines().map(line => "[{line.pad_end(12)}]").join("\n"))
   expect sentence.starts_with("the 2 by 1 matrix")
-    == (top < bottom + lower.size and bottom < top + upper.size)
+    == (parting == "\n\n" or (top < bottom + lower.size and bottom < top + upper.size))
 }
