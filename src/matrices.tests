@@ -256,3 +256,11 @@ test "two entries make a column just when one is over the other, or a blank line
   expect sentence.starts_with("the 2 by 1 matrix")
     == (parting == "\n\n" or (top < bottom + lower.size and bottom < top + upper.size))
 }
+
+test "an augmented matrix is reported" {
+  expect said("""
+    [ 1 2 | 3 ]
+    [ 4 5 | 6 ]
+    """)
+    == "1:7: a line that divides a matrix isn't read: leave it out"
+}
