@@ -264,3 +264,15 @@ test "an augmented matrix is reported" {
     """)
     == "1:7: a line that divides a matrix isn't read: leave it out"
 }
+
+test "a ruled line never joins the columns on either side of it" {
+  (height, left, right) = (each(2..=3), each(1..=3), each(1..=3))
+  (fence, rule, space) = (each("[]", "()", `{}`), each("|", ":"), " ".repeat(each(1..=3)))
+  row = "{fence[..1]}{" 1".repeat(left)}{space}{rule}{space}{"x ".repeat(right)}{fence[1..]}\n"
+  expect said(row.repeat(height)).ends_with("a line that divides a matrix isn't read: leave it out")
+}
+
+test "but an entry may have an upright or a colon of its own" {
+  expect said(each("[ P(A|B) ]\n[ P(B|A) ]", "[ 1:2 ]\n[ 3:4 ]", "[ 1 : 2 ]\n[ 3 + 4 ]"))
+    .starts_with("the 2 by 1 matrix")
+}
