@@ -27,6 +27,7 @@ pub fn bracketed(opener: Piece, fence: Fence, rows: [List<Base>]) -> Form {
     return :group(fence, phrase.join(terms), fence)
   }
 
+  if rows.size > 1 { refuse_if_divided(rows) }
   entries = rows.map(terms => split_entries(terms))
   refuse_if_uneven(entries)
   if fence is :uprights and entries.size != entries[0].size { fail opener.problem(:not_square) }
@@ -93,6 +94,30 @@ fn is_duration(before: Base, word: Base, after: Base) -> Bool {
     and before.piece.class() == :number
     and after.piece.class() == :number
     and before.space_before(word) <= names.reach
+}
+
+// The line down an augmented matrix would be a sign in each row, and join two of its entries.
+fn refuse_if_divided(rows: [List<Base>]) {
+  for top in dividers(rows[0]) {
+    if rows.all(row => dividers(row).any(piece => piece.area.left == top.area.left)) {
+      fail top.problem(:divided_matrix)
+    }
+  }
+}
+
+// The lone uprights, and the colons that have a space before them.
+fn dividers(terms: [Base]) -> List<Piece> {
+  var found = List<Piece>()
+  for index in 1..terms.size {
+    term = terms[index]
+    :part(:symbol(sign)) = term.piece.kind else continue
+    is_spaced = terms[index - 1].space_before(term) > 0
+    if sign.class is :relation and (sign.shown == "|" or (sign.shown == ":" and is_spaced)) {
+      found.push(term.piece)
+    }
+  }
+
+  found
 }
 
 // Every row needs the same number of entries, and those of a column have to line up.

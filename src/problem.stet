@@ -20,6 +20,7 @@ pub type Reason =
   | two_numbers(Text, Text)
   | ragged_row(count: Int, expected: Int)
   | misaligned_entry
+  | divided_matrix
   | rows_overlap(Text)
   | not_square
   | failed_audit
@@ -47,6 +48,7 @@ pub fn Problem.message(self) -> Text {
     :ragged_row(count, expected) =>
       "this matrix row has {count.with_noun("entry", "entries")}, but the first has {expected}"
     :misaligned_entry => "this entry doesn't line up with its column of the matrix"
+    :divided_matrix => "a line that divides a matrix isn't read: leave it out"
     :rows_overlap(name) => "{name} reaches into what looks like another row of a matrix"
     :not_square => "a determinant needs as many columns as rows"
     :failed_audit =>

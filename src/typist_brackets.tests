@@ -149,6 +149,11 @@ fn in_columns(edit rng: Rng, rows: [List<Typed>]) -> Typed {
     if blank_lines == 0 and is_crowded { lines[0].may_be_ambiguous = true }
   }
 
+  // Colons in line with each other could be the line down an augmented matrix.
+  if lines[0].cells.any((cell, _) => cell.0 == 0 and lines.all(line => line.at(cell) == ':')) {
+    lines[0].may_be_ambiguous = true
+  }
+
   var typed = copy lines[0]
   for line in lines[1..] { typed.put_below(line, typed.bottom + blank_lines, 0) }
   typed
