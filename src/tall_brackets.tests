@@ -33,3 +33,23 @@ test "a tall bracket needs a partner of its own height" {
     `)
     == `3:1: "\" isn't a known symbol, or part of a shape that's known`
 }
+
+test "a script that could be a row of a column is reported" {
+  expect said("""
+    (  2  )3
+    ( x+1 )
+    """)
+    == `1:4: "2" is raised, and could belong to "x" at 2:3 or to a row of its own`
+
+  expect said("""
+    (  ______ )2
+    ( √x  + 1 )
+    (   n     )
+    """)
+    == `3:5: "n" is lowered, and could belong to "x" at 2:4 or to a row of its own`
+}
+
+test "a second column shows that it's a row" {
+  expect said(each("[  1   0  ]\n[ a+b c+d ]", "[  _____   ]\n[ √x + 1 0 ]\n[   n    1 ]"))
+    .starts_with("the 2 by 2 matrix")
+}
