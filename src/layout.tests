@@ -15,6 +15,7 @@ pub data Typed {
   ending: Ending = :other,
   needs_room: Bool = false,  // It starts with a limit or the like, which could pass for a script.
   looks_like_rows: Bool = false,  // Between tall brackets, it could pass for a matrix.
+  has_loose_script: Bool = false,  // Between tall brackets, a script may be reported as a row.
   is_fragile: Bool = false,  // NOTES.md allows it to be reported if it's in a script.
   may_be_ambiguous: Bool = false,  // NOTES.md allows it to be reported.
 }
@@ -78,6 +79,7 @@ pub fn Typed.strike(edit self, cell: Cell, glyph: Char) {
 pub fn Typed.put(edit self, part: Typed, down: Int, right: Int) {
   for (line, column), glyph in part.cells { @strike((line + down, column + right), glyph) }
   if part.looks_like_rows { @looks_like_rows = true }
+  if part.has_loose_script { @has_loose_script = true }
   if part.is_fragile { @is_fragile = true }
   if part.may_be_ambiguous { @may_be_ambiguous = true }
 }

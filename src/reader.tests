@@ -7,6 +7,7 @@ import ./outline { as_heard }
 import ./proofreader { expect_sound_reading }
 import ./sheet { split }
 import ./typist
+import ./typist_brackets { tall }
 import ./vocabulary
 
 // Several for each seed, so that a run sees a few thousand.
@@ -25,6 +26,16 @@ test "a formula's MathML and its sentence both have the structure that was typed
 
     expect outline_of_markup(written) == typed.outline
     expect outline_of_sentence(said(typed.page())) == as_heard(typed.outline)
+  }
+}
+
+test "tall brackets never turn a script into a row" (seed: Int) {
+  var rng = random.new(seed)
+  for _ in 0..60 {
+    inside = typist.expression(edit rng, 2, :bracketed)
+    if not inside.has_loose_script or inside.looks_like_rows { continue }
+    written = markup(tall(:square, inside, (1, 1)).page()) catch _ { continue }
+    expect outline_of_markup(written) == "[ {inside.outline} ]"
   }
 }
 

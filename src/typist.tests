@@ -157,7 +157,7 @@ fn overhung_sign(edit rng: Rng) -> Typed {
   var typed = joined(plain("x"), rng.below(2), sign)
   typed.put(power, -1, 1)
   typed.outline = "{with_scripts("x", "", power.outline)} {sign.outline}"
-  Typed { ..joined(typed, 1, words.atom(edit rng)), looks_like_rows: true }
+  Typed { ..joined(typed, 1, words.atom(edit rng)), has_loose_script: true }
 }
 
 fn degrees(edit rng: Rng) -> Typed {

@@ -69,6 +69,7 @@ pub fn tall(brackets: Brackets, inside: Typed, padding: (Int, Int)) -> Typed {
     (cell, _) => typed.at((cell.0, 1)) != ' ' and typed.at((cell.0, end - 1)) != ' '
   )
   if is_flush and brackets is :round | :uprights { typed.looks_like_rows = true }
+  if inside.has_loose_script { typed.may_be_ambiguous = true }
 
   typed
 }
@@ -78,7 +79,11 @@ fn entry(edit rng: Rng, depth: Int) -> Typed {
 
   // If an inner matrix stood on its first or last line, it could pass for another row.
   is_staggered = typed.outline.contains("mtable") and (typed.top == 0) != (typed.bottom == 0)
-  if typed.looks_like_rows or is_staggered { entry(edit rng, depth) } else { typed }
+  if typed.looks_like_rows or typed.has_loose_script or is_staggered {
+    entry(edit rng, depth)
+  } else {
+    typed
+  }
 }
 
 // The fewest spaces that can part two entries of a row.

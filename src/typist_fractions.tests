@@ -72,7 +72,7 @@ pub fn roofed(edit rng: Rng, inside: Typed) -> Typed {
 
   roof = if slashes == 0 and not has_index { rng.below(2) } else { slashes + 1 }
   typed.put(plain("_".repeat(typed.width - roof + rng.below(2))), inside.top - 1, roof)
-  if foot < inside.bottom { typed.looks_like_rows = true }
+  if foot < inside.bottom { typed.has_loose_script = true }
   if not has_index { return typed }
 
   // Just left of a sign that goes below the baseline, it wouldn't be at the sign's corner.
