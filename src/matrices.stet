@@ -19,6 +19,14 @@ pub fn read_bracketed(edit region: Region, brackets: Piece, fence: Fence) -> Pie
   baselines = matrix_rows.find(inside.pieces)
   line = baselines.first()?.line else fail brackets.as_stray()
   form = bracketed(brackets, fence, baselines.map(baseline => phrase.terms(baseline.bases)))
+
+  // Three rows that line up in several columns are no accident.
+  if form is :matrix(_, rows) and (rows.size == 2 or rows[0].size == 1) {
+    for index in 1..baselines.size {
+      matrix_rows.refuse_if_exponents(baselines[index - 1], baselines[index])
+    }
+  }
+
   Piece { ..brackets, kind: :part(form), head: brackets.area.on_line(line) }
 }
 

@@ -9,6 +9,19 @@ pub fn find(take pieces: List<Piece>) -> List<Baseline> {
   bands(pieces).flat_map(band => rows_in(band))
 }
 
+// Fails if all of a row could be exponents that run on over the signs of the row under it.
+pub fn refuse_if_exponents(upper: Baseline, take lower: Baseline) {
+  first = upper.bases[0]
+  owner = lower.bases.find_where(base => first.area().covers_corner_of(base.piece.area)) else return
+  pieces = upper.bases.flat_map(base => [base.piece] + base.scripts())
+  for piece in pieces.sorted_by(each => each.reading_order()) {
+    :script(index) | :overhang(index) = lower.place(piece) else return
+    lower.attach(index, piece)
+  }
+
+  fail first.piece.as_script_or_row(lower.bases[owner].piece)
+}
+
 // Splits the pieces at blank lines, which no script crosses. Each band is in reading order.
 fn bands(take pieces: List<Piece>) -> List<List<Piece>> {
   claim every band in result { is_left_to_right(band) }

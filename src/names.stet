@@ -38,6 +38,9 @@ fn read_with_blame(page: Region, edit names: List<Piece>) -> Row {
   var blame = Blame {}
   loop {
     return read_with_rightful(page, edit names) catch problem {
+      // The names allow two readings, so an operator would only add a third.
+      if problem.reason is :script_or_row(_, _) { fail problem }
+
       culprits = blame.culprits(page, names, problem.at)
       if culprits.is_empty() { fail problem }
       names.retain(name => not culprits.has(name.start()))

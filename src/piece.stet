@@ -109,6 +109,13 @@ pub fn Piece.problem(self, take reason: Reason) -> Problem { Problem { at: @star
 pub fn Piece.as_stray(self) -> Problem { @problem(:stray(@name())) }
 
 pub fn Piece.as_ambiguous(self, owner: Piece, rival: Str) -> Problem {
-  level = if @line() <= owner.line() { "raised" } else { "lowered" }
-  @problem(:ambiguous("{@name()} is {level}", owner.located(), rival))
+  @problem(:ambiguous(@raised_or_lowered(owner), owner.located(), rival))
+}
+
+pub fn Piece.as_script_or_row(self, owner: Piece) -> Problem {
+  @problem(:script_or_row(@raised_or_lowered(owner), owner.located()))
+}
+
+fn Piece.raised_or_lowered(self, owner: Piece) -> Text {
+  "{@name()} is {if @line() <= owner.line() { "raised" } else { "lowered" }}"
 }

@@ -10,6 +10,7 @@ pub type Reason =
   | bad_quotes
   | stray(Text)
   | ambiguous(subject: Text, first: Text, second: Text)
+  | script_or_row(subject: Text, owner: Text)
   | sticks_out(name: Text, frame: Text)
   | equal_bars(other: Text)
   | not_a_bar
@@ -36,6 +37,8 @@ pub fn Problem.message(self) -> Text {
     :bad_quotes => "a quotation needs some words, and a closing quote on the same line"
     :stray(name) => "{name} is off the baseline, and belongs to no part of the formula"
     :ambiguous(subject, first, second) => "{subject}, and could belong to {first} or to {second}"
+    :script_or_row(subject, owner) =>
+      "{subject}, and could belong to {owner} or to a row of its own"
     :sticks_out(name, frame) => "{name} sticks out of {frame}"
     :equal_bars(other) => "this bar is as long as {other}: make the main one longer"
     :not_a_bar => "these dashes need something both above and below them to be a fraction bar"

@@ -11,11 +11,31 @@ import ./region { Region }
 pub fn read_roofed(edit region: Region, sign: Piece, roof: Area) -> Piece {
   // A subscript or a denominator may hang below the foot of the sign.
   floor = roof.on_line(sign.start().line)
-  under = roof.union(if region.may_have_rows { floor } else { region.stretch(floor, :below) })
+  var under = roof.union(region.stretch(floor, :below))
+  if region.may_have_rows {
+    refuse_if_hanging(region, sign, under)
+    under = roof.union(floor)
+  }
+
   inside =
     reader.read_baseline(region.remove_contents(sign, under)) else fail sign.problem(:empty_root)
   area = sign.area.union(under)
   Piece { ..sign, kind: :part(:root([], inside.row())), area, head: area.on_line(inside.line) }
+}
+
+// In a matrix, what's below the foot is the next row. Fails if it could be in the root as well.
+fn refuse_if_hanging(region: Region, sign: Piece, under: Area) {
+  contents =
+    region.pieces.filter(piece => piece.area.meets(under) and piece.start() != sign.start())
+  hanging = contents.first_where(piece => piece.area.top > sign.line()) else return
+  if not contents.all(piece => under.holds(piece.area)) { return }
+
+  // Trying those with tall brackets in them would double the time at each level.
+  if not contents.any(piece => piece.kind is :tall_brackets(_)) {
+    _ = reader.read_region(contents) catch _ { return }
+  }
+
+  fail hanging.as_script_or_row(sign)
 }
 
 pub fn awaits_index(piece: Piece) -> Bool { piece.kind is :root_sign([]) | :part(:root([], _)) }

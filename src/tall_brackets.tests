@@ -46,10 +46,25 @@ test "a script that could be a row of a column is reported" {
     ( √x  + 1 )
     (   n     )
     """)
-    == `3:5: "n" is lowered, and could belong to "x" at 2:4 or to a row of its own`
+    == `3:5: "n" is lowered, and could belong to the root at 2:3 or to a row of its own`
 }
 
-test "a second column shows that it's a row" {
-  expect said(each("[  1   0  ]\n[ a+b c+d ]", "[  _____   ]\n[ √x + 1 0 ]\n[   n    1 ]"))
-    .starts_with("the 2 by 2 matrix")
+test "but centered entries are rows if they can't all be scripts, or there are three of them" {
+  expect said("| x-1  2  |\n|  3  x-4 |").starts_with("the 2 by 2 determinant")
+  expect said("[  _____ ]\n[ √x + 1 ]\n[    n   ]").starts_with("the 2 by 1 matrix")
+  expect said("""
+    |  1   1   1  |
+    |  a   b   c  |
+    | b+c c+a a+b |
+    """)
+    .starts_with("the 3 by 3 determinant")
+}
+
+test "such a subscript isn't made an operator to save reporting it" {
+  expect said("""
+    [  _____ (a) ]
+    [ √E     (b) ]
+    [   int  (c) ]
+    """)
+    == `3:5: "int" is lowered, and could belong to the root at 2:3 or to a row of its own`
 }
