@@ -45,3 +45,12 @@ test "a C or a P in a subscript doesn't take the main baseline for a part of its
     """)
     == "e to the power a sub capital P end sub end power x"
 }
+
+test "a space parts a total from a script that ends with a modulus" {
+  expect said("""
+     a=|b| 3
+    x       P
+             2
+    """)
+    == "x to the power a equals open modulus b close modulus end power the permutation of 3 taking 2 end permutation"
+}
