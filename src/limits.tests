@@ -209,3 +209,17 @@ test "however a limit ends, its term keeps its script, or else that's reported" 
   expect sentence == "{said(unscripted)} sub {said(script)} end sub"
     or (sentence.starts_with("2:") and sentence.contains(`could belong to "θ"`))
 }
+
+test "a modulus ends a limit or a script just as round brackets do" {
+  page: Str = each(
+    "(S) 2\n ∑ x",
+    " ∑ x\n(k) i",
+    "(S) -2\n ∑ x",
+    " (a) n\ne    ∑ k",
+    " (a) 3 _\ne    \\/x",
+    " (a) 3\ne     C\n       2",
+    "n\n C   x\n  (r) i",
+  )
+  expect said(page).contains("close bracket")
+  expect said(page.replace("(", "|").replace(")", "|")) == said(page).replace("bracket", "modulus")
+}
