@@ -191,6 +191,12 @@ test "a limit that's already whole doesn't swallow the script after it" {
     |S| 2
      ∑ x
     """)
+    == "the sum up to open modulus capital S close modulus of x squared"
+
+  expect said("""
+     |S|2
+     ∑ x
+    """)
     == `1:5: "2" is raised, and could belong to "x" at 2:4 or to "∑" at 2:2`
 
   expect said("""

@@ -29,13 +29,23 @@ fn are_joined(region: Region, taken: [Piece], left: Piece, right: Piece) -> Bool
   if right.area.left < left.area.left { return are_joined(region, taken, right, left) }
   gap = right.area.left - left.area.right
   if gap > 1 or not left.area.is_within_a_line_of(right.area) { return false }
-  if gap <= 0 or not left.ends_term() { return true }
+  if gap <= 0 or not (left.ends_term() or closes_modulus(region, taken, left)) { return true }
 
   if right.class() != :sign { return not right.starts_term() }
 
   // A sign that touches what follows it, as in "n -x", starts a term of its own.
   after = Area(right.start().moved(right: right.area.width()))
   not region.has_material(after) and not taken.any(piece => piece.area.meets(after))
+}
+
+fn closes_modulus(region: Region, taken: [Piece], upright: Piece) -> Bool {
+  if upright.kind is not :upright { return false }
+  earlier = (region.pieces + taken).count(
+    piece => piece.kind is :upright
+      and piece.line() == upright.line()
+      and piece.area.left < upright.area.left
+  )
+  earlier % 2 == 1
 }
 
 // Fails if a part on `owner`'s baseline could have `piece` in its exponent or its subscript.
