@@ -4,7 +4,12 @@
 - **Beside a bar that's just one dash longer at each end, whose is the start of an index such as `n+1`, if it sticks out and a space parts it from a neighbor's script?** The ticket leaves a symbol beside a longer bar to the neighbor, but rule 7 asks for the exact bar's answer. Rule 7 is followed, so the index stays whole.
 - **Does rule 7 cover what the two extra dashes themselves run into?** It's taken not to. They use up a space, which can end a row vector or a "followed by", and they take in whatever is then over or under them, such as the limit at an integral's corner.
 - **Does rule 3 cover a symbol that one space parts from a neighbor's script, and that is also a limit, an index or a total?** Scripts may have single spaces in them, so it could be either. It's taken to be the limit, index or total, and isn't reported, as a ticket ruled for an index beside an exact bar.
-- **Should a layout that's typed exactly like another be reported?** A roofless root that starts a subscript looks like a root with an index, and a subscript `C` or `P` with its own subscript looks like a combination. They're read as the latter, unless the index or total would hold a relation such as `=`.
+- **Should a layout that's typed exactly like another be reported?** A roofless root that starts a subscript looks like a root with an index, and a subscript `C` or `P` with its own subscript looks like a combination. They're read as the latter, unless the index or total would hold a relation such as `=`. Likewise, `+2` touching a matrix's top line is its exponent, `2x2` touching its bottom line is a factor, and a limit at a sign's lower left has the sign as its exponent. Reporting these would also report the layouts that they look like.
+- **Between tall brackets, should more of what could be a script be reported?** These are read as rows, since column vectors are typed so: an index over a roofless root, a subscript that starts under a sign, a misplaced exponent that's over its formula, and a limit whose root has an index so long that the root is clear of the sign. Reporting them would also report a column such as `1` over `√3`.
+- **Should commas group thousands inside brackets?** They don't, since `(100,200)` may be a pair, so `(1,000 + 2)` is said with "1 comma 000". The alternative is to report both.
+- **Should commas part the entries of a matrix?** They don't, so `[ 1, 2 ]` over `[ 3, 4 ]` is one column. The alternatives are two columns, or a report.
+- **Should uprights that can pair in two ways be reported?** Each closes as soon as it can, so `|2|x| - 1|` is read as `|2|`, `x` and `|-1|`.
+- **Should a matrix's kind of bracket be said?** It isn't, which is an exception to rule 4 if a binomial coefficient and a column vector count as different formulas.
 
 ## Rules that must always hold
 1. Every symbol that I typed is used exactly once. None is dropped, and none is repeated.
@@ -18,14 +23,17 @@
 
 ## Other rules
 - Only the first problem in a formula is reported.
+- Lines end with LF or CR LF. Any other line or page break is reported if it's between two characters, and is otherwise ignored.
 - Columns are counted as they look on the page, with a tab stop every eight.
 - The reader recovers layout, and doesn't judge the mathematics: `= 2x +` is read as it stands, and `1/2x` is said with "slash".
 - One or two dashes that aren't a bar are minus signs. Three or more are reported, and so are two stacked bars of equal length.
+- A bar of one dash is reported if a term follows it, and it touches the part before it or both of that part's scripts or limits. After a number, a function, a fraction or a root, it's still a bar.
 - A bar that exactly fits a root still has to be as long as its denominator, and can't be stacked with a bar of the same length.
 - A bar that lies under a root's sign as well as its roof is outside the root, even if the roof starts directly over a `√`.
 - Just past the left end of a bar that exactly fits its root, a symbol that could be a neighbor's script or a root's index is the index after a space, and is reported if it touches the neighbor or its script. Between tall brackets, it's also reported if it touches the line above the fraction, which could be another row. Beside a longer bar, it's the neighbor's script.
 - If a numerator has a roofed root, the index of a root that's no wider in the denominator may stick out past the bar too.
 - A sum, an integral or `lim` with no term beside it can't be a numerator or a denominator.
+- An operator that's typed as a word is reported if it has an upper limit, but nothing under it or later on its line.
 - The lower part of a combination or a permutation counts as a subscript, so it may be a plain name.
 - If a formula can't be read with a word as a plain name, the word is tried as an operator only where it has a term close after it, or two of these: something under it, something over it (except for `max` and `min`), and something later on its line.
 - The two spaces after `max` or `min` are counted from the word and not from its power, up to the term's leftmost character on any line. A matrix row counts as one part, so it takes three spaces to end an entry with either word.
@@ -34,22 +42,25 @@
 - An upright after `max` or `min` opens its term if it touches that term and another upright follows, as in `|max|x||`.
 - A lowered symbol with two possible owners is reported, just as a raised one is.
 - A script straight after a fraction or a root is reported, since only brackets show that it applies to the whole.
-- An exponent with no spaces may run on above an operator, except between tall brackets, where it could be another row.
+- An exponent with no spaces may run on above an operator, except between tall brackets, where it could be another row. There it's reported, unless it makes a row of a matrix that has three or more rows and several columns.
+- Between tall brackets, what's just below a root's foot is reported if it could be part of the root.
 - What stands over a sum or an integral, or at its corner, is its limit, even if a root sign comes next. It's reported if it's also in that root's crook or at another symbol's corner.
 - A sum or the like, a root with an index, a combination, a row vector, or a matrix with no sign beside it may be reported when it's inside a script.
 - Matrices with no sign between them may be reported if they have scripts, or aren't level with each other.
 - A limit, an index or a part of a combination is held together by touching, with at most one space beside an operator. A sign with a space before it and none after starts something else.
 - A limit may be reported if it holds `max`, `min`, another sign that takes limits, or a root with an index. So may a fraction under `max` or `min`.
-- Between tall brackets, an indexed root in a limit, or a row vector in a script, may be read as a row of its own.
+- Under `lim`, a limit may end with a sign, as in `x->0+`. What comes next is reported if it could be a neighbor's script.
 - A root's index starts with a term, and ends with a number, a letter or a plain name.
 - A `C` or `P` in an exponent isn't a combination if its lower part would be on the main baseline.
 - A `√` takes the nearest underscores above it that start in its column or the next, even if they were meant for another sign.
+- In a matrix of one column, an entry has to be under the one before it, unless a blank line parts them.
+- A lone upright, or a colon after a space, is reported if every row of a matrix has one in the same column.
 - A script between two rows of a matrix is reported if a part in each row has it at its corner.
 - Between tall brackets, stacked round brackets or uprights with no space inside them belong to each row's own entry, as in `f(x)` over `g(x)`.
 - Between tall brackets, a single dash that could be a minus sign or a bar is reported, and a root needs a roof to have an index.
 - On one line, round or square brackets hold a row vector if two terms are two spaces apart, or two numbers stand side by side, unless they hold an integral.
 - Elsewhere, three spaces between terms are kept, and said as "followed by". Two numbers any closer than that are reported.
 - Four or more letters together are reported unless they're a known name or all capitals. Fewer are a product.
-- Commas group thousands, except after an open bracket on the same line.
+- Commas group thousands, except after an open bracket that's one line tall.
 - A raised `o` after a number is a degree sign. `!=` means "not equal" only after a space. `Σ` and `Π` are a sum and a product.
 - A matrix is said in the same words whether its brackets are round, square or curly. A binomial coefficient in brackets is read as a column of two.
