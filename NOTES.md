@@ -1,24 +1,17 @@
 # Notes
 
 ## Open questions
-- **Beside a bar that's just one dash longer at each end, whose is the start of an index such as `n+1`, if it sticks out and a space parts it from a neighbor's script?** The ticket leaves a symbol beside a longer bar to the neighbor, but rule 7 asks for the exact bar's answer. Rule 7 is followed, so the index stays whole.
-- **Does rule 7 cover what the two extra dashes themselves run into?** It's taken not to. They use up a space, which can end a row vector or a "followed by", and they take in whatever is then over or under them, such as the limit at an integral's corner.
-- **Does rule 3 cover a symbol that one space parts from a neighbor's script, and that is also a limit, an index or a total?** Scripts may have single spaces in them, so it could be either. It's taken to be the limit, index or total, and isn't reported, as a ticket ruled for an index beside an exact bar.
-- **Should a layout that's typed exactly like another be reported?** A roofless root that starts a subscript looks like a root with an index, and a subscript `C` or `P` with its own subscript looks like a combination. They're read as the latter, unless the index or total would hold a relation such as `=`. Likewise, `+2` touching a matrix's top line is its exponent, `2x2` touching its bottom line is a factor, and a limit at a sign's lower left has the sign as its exponent. Reporting these would also report the layouts that they look like.
-- **Between tall brackets, should more of what could be a script be reported?** These are read as rows, since column vectors are typed so: an index over a roofless root, a subscript that starts under a sign, a misplaced exponent that's over its formula, and a limit whose root has an index so long that the root is clear of the sign. Reporting them would also report a column such as `1` over `√3`.
 - **Should commas group thousands inside brackets?** They don't, since `(100,200)` may be a pair, so `(1,000 + 2)` is said with "1 comma 000". The alternative is to report both.
 - **Should commas part the entries of a matrix?** They don't, so `[ 1, 2 ]` over `[ 3, 4 ]` is one column. The alternatives are two columns, or a report.
-- **Should uprights that can pair in two ways be reported?** Each closes as soon as it can, so `|2|x| - 1|` is read as `|2|`, `x` and `|-1|`.
-- **Should a matrix's kind of bracket be said?** It isn't, which is an exception to rule 4 if a binomial coefficient and a column vector count as different formulas.
 
 ## Rules that must always hold
 1. Every symbol that I typed is used exactly once. None is dropped, and none is repeated.
 2. A run of dashes is a fraction bar only when it has material both above and below it.
 3. A raised symbol that could belong to two parts is reported with its line and column, and never guessed at.
-4. Two different formulas are never read aloud in the same words.
+4. Two different formulas are never read aloud in the same words, except that a matrix's kind of bracket (round, square or curly) isn't said.
 5. The MathML is well formed, whatever I typed, and has the structure that I laid out.
 6. A formula that can't be read never goes missing silently, and doesn't cost me the others.
-7. A bar that's exactly as long as the root above it gives the same MathML and sentence as a bar that's one dash longer at each end, unless a symbol is reported for having two possible owners.
+7. A bar that's exactly as long as the root above it gives the same MathML and sentence as a bar that's one dash longer at each end, unless a symbol is reported for having two possible owners. This doesn't cover what the two extra dashes themselves run into, such as a space that they use up, or a limit that's then over or under them.
 8. A formula with `max`, `min`, `lim`, `sum`, `prod` or `int` as a whole subscript has the same structure as it has with ordinary letters in that place, such as `rms`.
 
 ## Other rules
@@ -30,7 +23,7 @@
 - A bar of one dash is reported if a term follows it, and it touches the part before it or both of that part's scripts or limits. After a number, a function, a fraction or a root, it's still a bar.
 - A bar that exactly fits a root still has to be as long as its denominator, and can't be stacked with a bar of the same length.
 - A bar that lies under a root's sign as well as its roof is outside the root, even if the roof starts directly over a `√`.
-- Just past the left end of a bar that exactly fits its root, a symbol that could be a neighbor's script or a root's index is the index after a space, and is reported if it touches the neighbor or its script. Between tall brackets, it's also reported if it touches the line above the fraction, which could be another row. Beside a longer bar, it's the neighbor's script.
+- Just past the left end of a bar that exactly fits its root, a symbol that could be a neighbor's script or a root's index is the index after a space, and is reported if it touches the neighbor or its script. Between tall brackets, it's also reported if it touches the line above the fraction, which could be another row. Beside a longer bar, it's the neighbor's script, unless it starts an index that README.md says stays whole.
 - If a numerator has a roofed root, the index of a root that's no wider in the denominator may stick out past the bar too.
 - A sum, an integral or `lim` with no term beside it can't be a numerator or a denominator.
 - An operator that's typed as a word is reported if it has an upper limit, but nothing under it or later on its line.
@@ -50,6 +43,7 @@
 - A limit, an index or a part of a combination is held together by touching, with at most one space beside an operator. A sign with a space before it and none after starts something else.
 - A limit may be reported if it holds `max`, `min`, another sign that takes limits, or a root with an index. So may a fraction under `max` or `min`.
 - Under `lim`, a limit may end with a sign, as in `x->0+`. What comes next is reported if it could be a neighbor's script.
+- A root's index or a combination's total never holds a relation such as `=`. The root or the letter is then a subscript.
 - A root's index starts with a term, and ends with a number, a letter or a plain name.
 - A `C` or `P` in an exponent isn't a combination if its lower part would be on the main baseline.
 - A `√` takes the nearest underscores above it that start in its column or the next, even if they were meant for another sign.
@@ -63,4 +57,3 @@
 - Four or more letters together are reported unless they're a known name or all capitals. Fewer are a product.
 - Commas group thousands, except after an open bracket that's one line tall.
 - A raised `o` after a number is a degree sign. `!=` means "not equal" only after a space. `Σ` and `Π` are a sum and a product.
-- A matrix is said in the same words whether its brackets are round, square or curly. A binomial coefficient in brackets is read as a column of two.
