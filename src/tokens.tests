@@ -1,3 +1,4 @@
+import ./helpers { markup, said }
 import ./sheet as sheets
 
 fn listed(line: Str) -> Text {
@@ -32,4 +33,26 @@ test "what can't be read is reported where it starts" {
   expect listed(`a " "`) fails Problem { at: third, reason: :bad_quotes }
   expect listed("\"a\u{1}\"") fails Problem { at: third, reason: :unknown_symbol("\u{1}") }
   expect listed("\"a\u{ffff}\"") fails Problem { at: third, reason: :unknown_symbol("\u{ffff}") }
+}
+
+test "a sum of money is one number inside brackets too" {
+  expect said("(₦12,500 - ₦2,250)") == "open bracket naira 12,500 minus naira 2,250 close bracket"
+  expect markup("(12,500 - 2,250)")
+    == "<mrow><mo>(</mo><mrow><mn>12,500</mn><mo>−</mo><mn>2,250</mn></mrow><mo>)</mo></mrow>"
+  expect said("sqrt(10,000)") == "the square root of open bracket 10,000 close bracket end root"
+  expect said("5(1,000+x)") == "5 open bracket 1,000 plus x close bracket"
+  expect said("(₦12,500)") == "open bracket naira 12,500 close bracket"
+  expect said("[1,200  2,500]") == "the 1 by 2 matrix with 1,200, then 2,500; end matrix"
+  expect said("(1,500.75, 2,500)") == "open bracket 1,500.75 comma 2,500 close bracket"
+}
+
+test "a list or a pair is parted at every comma" {
+  expect said("25,50,100") == "25 comma 50 comma 100"
+  expect said("10,100,1000") == "10 comma 100 comma 1000"
+  expect said("0,360") == "0 comma 360"
+  expect said("(100,200)") == "open bracket 100 comma 200 close bracket"
+  expect said("[-180,180]") == "open square bracket minus 180 comma 180 close square bracket"
+  expect said("(f(2,100) + 1)")
+    == "open bracket f open bracket 2 comma 100 close bracket plus 1 close bracket"
+  expect said(`{25,50,100, ...}`) == "open brace 25 comma 50 comma 100 comma ellipsis close brace"
 }
