@@ -1,7 +1,6 @@
 # Notes
 
 ## Open questions
-- **Should commas group thousands inside brackets?** They don't, since `(100,200)` may be a pair, so `(1,000 + 2)` is said with "1 comma 000". The alternative is to report both.
 - **Should commas part the entries of a matrix?** They don't, so `[ 1, 2 ]` over `[ 3, 4 ]` is one column. The alternatives are two columns, or a report.
 
 ## Rules that must always hold
@@ -13,6 +12,7 @@
 6. A formula that can't be read never goes missing silently, and doesn't cost me the others.
 7. A bar that's exactly as long as the root above it gives the same MathML and sentence as a bar that's one dash longer at each end, unless a symbol is reported for having two possible owners. This doesn't cover what the two extra dashes themselves run into, such as a space that they use up, or a limit that's then over or under them.
 8. A formula with `max`, `min`, `lim`, `sum`, `prod` or `int` as a whole subscript has the same structure as it has with ordinary letters in that place, such as `rms`.
+9. A run of digits and commas is either one number, or is parted at every comma.
 
 ## Other rules
 - Only the first problem in a formula is reported.
@@ -55,5 +55,6 @@
 - On one line, round or square brackets hold a row vector if two terms are two spaces apart, or two numbers stand side by side, unless they hold an integral.
 - Elsewhere, three spaces between terms are kept, and said as "followed by". Two numbers any closer than that are reported.
 - Four or more letters together are reported unless they're a known name or all capitals. Fewer are a product.
-- Commas group thousands, except after an open bracket that's one line tall.
+- A run of digits and commas that fits could be a list only if the nearest brackets around it are round, square or curly, one line tall, and on its own line. So it's one number in `|1,200|`, and in a numerator or a script that such brackets hold.
+- A space just inside those brackets, or in a quotation, isn't between two symbols. One under a script, or in inner brackets, is.
 - A raised `o` after a number is a degree sign. `!=` means "not equal" only after a space. `Σ` and `Π` are a sum and a product.

@@ -36,6 +36,10 @@ pub fn Form.class(self) -> Class? {
 pub fn Form.starts_term(self) -> Bool { @class()?.starts_term else true }
 pub fn Form.ends_term(self) -> Bool { @class()?.ends_term else true }
 
+pub fn Form.is_comma(self) -> Bool {
+  self is :symbol(symbol) and symbol.class is :punctuation and symbol.shown == ","
+}
+
 // The word, if it's a plain name.
 pub fn Form.name(self) -> Str? {
   if self is :symbol(symbol) and symbol.class is :name { symbol.shown } else { none }

@@ -37,6 +37,8 @@ pub fn Piece.class(self) -> Class? {
   if @kind is :part(form) { form.class() } else { none }
 }
 
+pub fn Piece.is_comma(self) -> Bool { @kind is :part(form) and form.is_comma() }
+
 pub fn Piece.ends_term(self) -> Bool {
   @kind is :closing(_) or (@kind is :part(form) and form.ends_term())
 }

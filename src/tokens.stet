@@ -8,6 +8,7 @@ import ./problem { Problem }
 import ./radicals
 import ./sheet { Sheet }
 import ./tall_brackets
+import ./thousands
 import ./vocabulary { Symbol }
 
 const longest_sign = 3
@@ -32,7 +33,7 @@ pub fn tokenize(take sheet: Sheet) -> List<Piece> {
   pieces.append(radicals.lift(edit sheet))
   pieces.append(drawn_signs.lift(edit sheet))
   pieces.append(tall_brackets.lift(edit sheet, pieces))
-  pieces + read_lines(sheet)
+  pieces + thousands.join(read_lines(sheet), sheet, pieces)
 }
 
 fn lift_quotations(edit sheet: Sheet) -> List<Piece> {
@@ -48,13 +49,10 @@ fn lift_quotations(edit sheet: Sheet) -> List<Piece> {
 }
 
 fn read_lines(sheet: Sheet) -> List<Piece> {
-  var pieces = List<Piece>(), next = Position { line: 0, column: 0 }, depth = 0
+  var pieces = List<Piece>(), next = Position { line: 0, column: 0 }
   for start in sheet.glyphs.keys().sorted() {
     if start < next { continue }
-    if start.line != next.line { depth = 0 }
-    token = token_at(sheet, start, is_bracketed: depth > 0)
-    if token.kind is :opening(_) { depth += 1 }
-    if token.kind is :closing(_) { depth -= 1 }
+    token = token_at(sheet, start)
     next = start.moved(right: token.width)
     pieces.push(token.placed(sheet, start))
   }
@@ -67,7 +65,7 @@ fn Token.placed(self, sheet: Sheet, start: Position) -> Piece {
   Piece(@kind, sheet.typed_in(area), area)
 }
 
-fn token_at(sheet: Sheet, start: Position, is_bracketed: Bool) -> Token {
+fn token_at(sheet: Sheet, start: Position) -> Token {
   first = sheet.at(start)
   for (sign, index) in root_signs {
     if is_typed_at(sheet, start, sign) {
@@ -79,9 +77,7 @@ fn token_at(sheet: Sheet, start: Position, is_bracketed: Bool) -> Token {
   if dots >= shortest_leader { return symbol_token(vocabulary.leader(dots), dots) }
   if is_letter(first) { return name_at(sheet, start) }
   if bracket(first) is some(kind) { return Token { kind, width: 1 } }
-  if (number_at(sheet, start, is_bracketed) else sign_at(sheet, start)) is some(token) {
-    return token
-  }
+  if (number_at(sheet, start) else sign_at(sheet, start)) is some(token) { return token }
 
   if is_dash(first) {
     return Token { kind: :dashes, width: sheet.run(start, is_dash).char_count() }
@@ -101,15 +97,8 @@ fn bracket(glyph: Str) -> Kind? {
   }
 }
 
-// Commas group thousands, except in brackets, where "(100,200)" may be a pair.
-fn number_at(sheet: Sheet, start: Position, is_bracketed: Bool) -> Token? {
+fn number_at(sheet: Sheet, start: Position) -> Token? {
   var typed = sheet.run(start, is_digit)
-  if 1 <= typed.size <= 3 and not is_bracketed {
-    while digits_after(sheet, start.moved(right: typed.size), ",") is some(group)
-        and group.size == 3 {
-      typed += ",{group}"
-    }
-  }
 
   // A dot straight after a term, as in "x.5", isn't a decimal point.
   before = sheet.at(start.moved(right: -1))

@@ -79,13 +79,13 @@ test "a run of digits and commas is one number if it all fits, or else is parted
   for page in [
     "@",
     "x,@, 5",
-    "(a)@(b)",
+    "(a)+@(b)",
     "|@|",
     "(₦@)",
     "(@ + x)",
     "[x, @)",
     `{@+f(a, b)}`,
-    "((a + b)@)",
+    "((a + b)+@)",
     "  @\n(x                 )",
     "f((@ - x))",
   ] {
@@ -99,11 +99,11 @@ test "where it could be a pair, it also takes a 0 after a comma to make it one n
     "(@)",
     "[-@]",
     `{@}`,
-    "[@)",
+    "[x,@)",
     "( @ )",
     "(@) + (a, b)",
     "(f(@) + 1)",
-    "((a)@)",
+    "((a)+@)",
     "(₦-@)",
     "₦(@)",
     `(@"per day"+x)`,
