@@ -1,0 +1,57 @@
+import ./helpers { markup, said }
+
+test "a comma parts two entries of a matrix or a determinant" {
+  expect markup("[ 1, -2 ]\n[ 3,  4 ]")
+    == `<mrow><mo>[</mo><mtable><mtr><mtd><mn>1</mn></mtd><mtd><mrow><mo form="prefix">−</mo>`
+      + "<mn>2</mn></mrow></mtd></mtr><mtr><mtd><mn>3</mn></mtd><mtd><mn>4</mn></mtd></mtr>"
+      + "</mtable><mo>]</mo></mrow>"
+
+  expect said("[ 1, -2 ]\n[ 3,  4 ]")
+    == "the 2 by 2 matrix with 1, then minus 2; next row, 3, then 4; end matrix"
+
+  expect said("| a,b |\n| c,d |")
+    == "the 2 by 2 determinant with a, then b; next row, c, then d; end determinant"
+}
+
+test "but not inside a number, a script or inner brackets" {
+  expect said("""
+    [ f(x, y),  1,000 ]
+    [       0,  2,500 ]
+    """)
+    == "the 2 by 2 matrix with f open bracket x comma y close bracket, then 1,000; next row, 0, then 2,500; end matrix"
+
+  expect said("""
+    [ a   ,  a    ]
+    [  1,1    1,2 ]
+    [             ]
+    [ a   ,  a    ]
+    [  2,1    2,2 ]
+    """)
+    == "the 2 by 2 matrix with a sub 1 comma 1 end sub, then a sub 1 comma 2 end sub; next row, a sub 2 comma 1 end sub, then a sub 2 comma 2 end sub; end matrix"
+}
+
+test "nor at either end of a row, or in brackets that hold one row" {
+  expect said(`
+    / 1    \
+    | -, 3 |
+    \ 2    /
+    `)
+    == "open bracket the fraction 1 over 2 end fraction comma 3 close bracket"
+
+  expect said(`
+    { x + y = 5, }
+    { x - y = 1  }
+    `)
+    == "the 2 by 1 matrix with x plus y equals 5 comma; next row, x minus y equals 1; end matrix"
+
+  expect said("[ ,a, b, ]\n[  c, d  ]")
+    == "the 2 by 2 matrix with comma a, then b comma; next row, c, then d; end matrix"
+}
+
+test "rows with commas still have to be even, and to line up" {
+  expect said("[ 1, 2, 3 ]\n[ 4, 5    ]")
+    == "2:3: this matrix row has 2 entries, but the first has 3"
+
+  expect said("[ 1, 2    ]\n[    3, 4 ]")
+    == "1:6: this entry doesn't line up with its column of the matrix"
+}
