@@ -13,6 +13,7 @@ pub data Typed {
   width: Int = 0,
   outline: Text = "",
   ending: Ending = :other,
+  is_list: Bool = false,  // It has a comma of its own, which would part it in a matrix.
   needs_room: Bool = false,  // It starts with a limit or the like, which could pass for a script.
   looks_like_rows: Bool = false,  // Between tall brackets, it could pass for a matrix.
   has_loose_script: Bool = false,  // Between tall brackets, a script may be reported as a row.

@@ -1,4 +1,6 @@
+import random
 import ./helpers { markup, said }
+import ./typist_brackets
 
 test "a comma parts two entries of a matrix or a determinant" {
   expect markup("[ 1, -2 ]\n[ 3,  4 ]")
@@ -54,4 +56,20 @@ test "rows with commas still have to be even, and to line up" {
 
   expect said("[ 1, 2    ]\n[    3, 4 ]")
     == "1:6: this entry doesn't line up with its column of the matrix"
+}
+
+// Each "@" is a place between two entries.
+fn expect_same_with_commas(page: Str) {
+  (bare, parted) = (page.replace("@", " "), page.replace("@", ","))
+  written = markup(bare) catch _ { return }
+  expect (parted, said(parted)) == (parted, said(bare))
+  expect markup(parted) == written
+}
+
+test "a matrix is read the same with or without commas between its entries" (seed: Int) {
+  var rng = random.new(seed)
+  for index in 0..20 {
+    typed = typist_brackets.matrix(edit rng, index % 2, comma: '@')
+    expect_same_with_commas(typed.page())
+  }
 }

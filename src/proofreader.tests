@@ -1,6 +1,7 @@
 // What has to be true of any reading, even when nobody knows what the typist meant.
 import ./audit { ink_of }
-import ./formula { Node }
+import ./formula { Node, Row }
+import ./geometry { Position }
 import ./listener { outline_of_sentence }
 import ./mathml
 import ./mathml_outline { outline_of_markup }
@@ -9,6 +10,8 @@ import ./reader
 import ./sheet { Sheet }
 import ./speech
 import ./vocabulary { Symbol }
+
+const bracket_strokes = `()[]{}|/\⎛⎜⎝⎞⎟⎠⎡⎢⎣⎤⎥⎦│`
 
 pub fn expect_sound_reading(page: Sheet) {
   row = reader.read_formula(page) catch problem {
@@ -32,7 +35,30 @@ fn expect_true_to_page(row: [Node], page: Sheet) {
         and ink_of(denominator).all(at => at.line > bar)
     }
 
+    if node.form is :matrix(_, rows) and rows.size > 1 {
+      expect_parted(rows, node.ink.filter(at => page.at(at) == ","))
+    }
+
     for part in node.form.rows() { expect_true_to_page(part, page) }
+  }
+}
+
+// A comma goes unshown just where it's between two entries of a row.
+fn expect_parted(rows: [List<Row>], unshown: [Position]) {
+  for comma in unshown {
+    expect rows.any(entries => {
+      inks = entries.map(entry => ink_of(entry))
+      inks.any(ink => ink.any(at => at.line == comma.line and at.column < comma.column))
+        and inks.any(
+          ink => ink.any(at => at.line == comma.line)
+            and ink.all(at => at.line != comma.line or at.column > comma.column)
+        )
+    })
+  }
+
+  for entries in rows {
+    row = entries.flatten()
+    for index in 1..row.size - 1 { expect not row[index].form.is_comma() }
   }
 }
 
@@ -43,7 +69,8 @@ fn is_made_of(node: Node, typed: Str) -> Bool {
     :scripted(_, _, _) => typed.is_empty()
     :fraction(_, _) => has_only(typed, "-−–—─")
     :root(_, _) => typed == "sqrt" or has_only(typed, `√∛\/_`)
-    :group(_, _, _) | :matrix(_, _) => has_only(typed, `()[]{}|/\⎛⎜⎝⎞⎟⎠⎡⎢⎣⎤⎥⎦│`)
+    :group(_, _, _) | :matrix(_, [_]) => has_only(typed, bracket_strokes)
+    :matrix(_, _) => has_only(typed.replace(",", ""), bracket_strokes)
   }
 }
 

@@ -85,6 +85,7 @@ fn add_operand(edit rng: Rng, edit line: Typed, next: Typed, place: Place) {
   least = if line.may_touch(sign) and sign.may_touch(next) { 0 } else { 1 }
   before = rng.between(least, place.beside_sign)
   line.then(before, sign)
+  if sign.outline == "," { line.is_list = true }
 
   // Elsewhere, a sign that's nearer to the next term starts something new.
   line.then(if place is :open | :script { rng.between(0, place.beside_sign) } else { before }, next)

@@ -105,11 +105,17 @@ pub fn row_vector(edit rng: Rng) -> Typed {
   }
 }
 
-pub fn matrix(edit rng: Rng, depth: Int) -> Typed {
+fn matrix_entry(edit rng: Rng, depth: Int) -> Typed {
+  typed = entry(edit rng, depth)
+  if typed.is_list { matrix_entry(edit rng, depth) } else { typed }
+}
+
+// It has `comma` between none, some or all of its entries.
+pub fn matrix(edit rng: Rng, depth: Int, comma: Char = ',') -> Typed {
   height = if depth == 0 { rng.between(2, 3) } else { 2 }
   width = rng.between(1, height)
-  rows = List.filled_by(height, _ => List.filled_by(width, _ => entry(edit rng, depth)))
-  inside = in_columns(edit rng, rows)
+  rows = List.filled_by(height, _ => List.filled_by(width, _ => matrix_entry(edit rng, depth)))
+  inside = in_columns(edit rng, rows, comma)
   brackets = brackets_for(edit rng, inside, allows_uprights: width == height)
   whole = tall(brackets, inside, (rng.below(2), rng.below(2)))
 
@@ -130,7 +136,18 @@ fn needs_blank_line(typed: Typed) -> Bool {
     or typed.outline.words().any(word => word is "max" | "min" | "(" | "[" | `{` | "|")
 }
 
-fn in_columns(edit rng: Rng, rows: [List<Typed>]) -> Typed {
+// A comma may be anywhere between two entries, even over or under the first one's last script.
+fn comma_column(edit rng: Rng, line: Typed, last: Typed, next_start: Int) -> Int {
+  var first = line.width
+  if not ["msqrt", "mroot", "mmulti", "mtable"].any(tag => last.outline.contains(tag)) {
+    while line.at((0, first - 1)) == ' ' { first -= 1 }
+  }
+
+  if rng.chance(0.5) { first } else { rng.between(first, next_start - 1) }
+}
+
+fn in_columns(edit rng: Rng, rows: [List<Typed>], comma: Char) -> Typed {
+  comma_chance = [0.0, 0.0, 0.5, 1.0][rng.below(4)]
   blank_lines = if rows.flatten().any(needs_blank_line) { 1 } else { rng.below(2) }
   var lines = List.filled(rows.size, Typed {}), left = 0
   for column in 0..rows[0].size {
@@ -143,7 +160,13 @@ fn in_columns(edit rng: Rng, rows: [List<Typed>]) -> Typed {
     halves = if blank_lines == 0 { 2 * rng.below(2) } else { rng.below(3) }
     width = rows.map(row => row[column].width).max() else 0
     for index, row in rows {
-      lines[index].put(row[column], 0, left + (width - row[column].width) * halves / 2)
+      edit line = lines[index]
+      start = left + (width - row[column].width) * halves / 2
+      if column > 0 and rng.chance(comma_chance) {
+        line.strike((0, comma_column(edit rng, line, row[column - 1], start)), comma)
+      }
+
+      line.put(row[column], 0, start)
     }
 
     left += width
