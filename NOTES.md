@@ -1,10 +1,9 @@
 # Notes
 
 ## Open questions
-- **Should commas part the entries of a matrix?** They don't, so `[ 1, 2 ]` over `[ 3, 4 ]` is one column. The alternatives are two columns, or a report.
 
 ## Rules that must always hold
-1. Every symbol that I typed is used exactly once. None is dropped, and none is repeated.
+1. Every symbol that I typed is used exactly once. None is dropped, and none is repeated. A comma goes unshown only where it parts two entries of a matrix.
 2. A run of dashes is a fraction bar only when it has material both above and below it.
 3. A raised symbol that could belong to two parts is reported with its line and column, and never guessed at.
 4. Two different formulas are never read aloud in the same words, except that a matrix's kind of bracket (round, square or curly) isn't said.
@@ -13,6 +12,7 @@
 7. A bar that's exactly as long as the root above it gives the same MathML and sentence as a bar that's one dash longer at each end, unless a symbol is reported for having two possible owners. This doesn't cover what the two extra dashes themselves run into, such as a space that they use up, or a limit that's then over or under them.
 8. A formula with `max`, `min`, `lim`, `sum`, `prod` or `int` as a whole subscript has the same structure as it has with ordinary letters in that place, such as `rms`.
 9. A run of digits and commas is either one number, or is parted at every comma.
+10. A matrix whose entries stand in columns, with spaces between them, has the same MathML and sentence with or without commas between its entries.
 
 ## Other rules
 - Only the first problem in a formula is reported.
@@ -29,7 +29,7 @@
 - An operator that's typed as a word is reported if it has an upper limit, but nothing under it or later on its line.
 - The lower part of a combination or a permutation counts as a subscript, so it may be a plain name.
 - If a formula can't be read with a word as a plain name, the word is tried as an operator only where it has a term close after it, or two of these: something under it, something over it (except for `max` and `min`), and something later on its line.
-- The two spaces after `max` or `min` are counted from the word and not from its power, up to the term's leftmost character on any line. A matrix row counts as one part, so it takes three spaces to end an entry with either word.
+- The two spaces after `max` or `min` are counted from the word and not from its power, up to the term's leftmost character on any line. A matrix row counts as one part, so it takes a comma or three spaces to end an entry with either word.
 - Three spaces before `min` part it from a number, so `x = 5   min 3y` has an operator.
 - A term directly under `max` or `min` is its limit, even in a matrix. So is a sign, if the word has more on its line, or else the word is an exponent that runs on over the sign.
 - An upright after `max` or `min` opens its term if it touches that term and another upright follows, as in `|max|x||`.
@@ -48,7 +48,8 @@
 - A `C` or `P` in an exponent isn't a combination if its lower part would be on the main baseline.
 - A `√` takes the nearest underscores above it that start in its column or the next, even if they were meant for another sign.
 - In a matrix of one column, an entry has to be under the one before it, unless a blank line parts them.
-- A lone upright, or a colon after a space, is reported if every row of a matrix has one in the same column.
+- In a matrix of several rows, two commas with no entry between them are reported.
+- A lone upright, or a colon after a space or a comma, is reported if every row of a matrix has one in the same column.
 - A script between two rows of a matrix is reported if a part in each row has it at its corner.
 - Between tall brackets, stacked round brackets or uprights with no space inside them belong to each row's own entry, as in `f(x)` over `g(x)`.
 - Between tall brackets, a single dash that could be a minus sign or a bar is reported, and a root needs a roof to have an index.

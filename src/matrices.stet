@@ -2,6 +2,7 @@
 import ./baseline { Base }
 import ./formula { Fence, Form }
 import ./geometry { Area, Position }
+import ./matrix_commas
 import ./matrix_rows
 import ./names
 import ./phrase
@@ -18,7 +19,8 @@ pub fn read_bracketed(edit region: Region, brackets: Piece, fence: Fence) -> Pie
   reader.gather(edit inside)
   baselines = matrix_rows.find(inside.pieces)
   line = baselines.first()?.line else fail brackets.as_stray()
-  form = bracketed(brackets, fence, baselines.map(baseline => phrase.terms(baseline.bases)))
+  typed_rows = baselines.map(baseline => phrase.terms(baseline.bases))
+  form = bracketed(brackets, fence, typed_rows)
 
   // Three rows that line up in several columns are no accident.
   if form is :matrix(_, rows) and (rows.size == 2 or rows[0].size == 1) {
@@ -27,7 +29,12 @@ pub fn read_bracketed(edit region: Region, brackets: Piece, fence: Fence) -> Pie
     }
   }
 
-  Piece { ..brackets, kind: :part(form), head: brackets.area.on_line(line) }
+  Piece {
+    ..brackets,
+    kind: :part(form),
+    ink: brackets.ink + matrix_commas.used_up(typed_rows),
+    head: brackets.area.on_line(line),
+  }
 }
 
 pub fn bracketed(opener: Piece, fence: Fence, rows: [List<Base>]) -> Form {
@@ -36,7 +43,12 @@ pub fn bracketed(opener: Piece, fence: Fence, rows: [List<Base>]) -> Form {
   }
 
   if rows.size > 1 { refuse_if_divided(rows) }
-  entries = rows.map(terms => split_entries(terms))
+  entries = rows.map(terms => if rows.size == 1 {
+    split_entries(terms)
+  } else {
+    matrix_commas.split(terms).flat_map(part => split_entries(part))
+  })
+
   refuse_if_uneven(entries)
   if fence is :uprights and entries.size != entries[0].size { fail opener.problem(:not_square) }
   :matrix(fence, entries.map(row => row.map(entry => phrase.join(entry))))
@@ -113,13 +125,13 @@ fn refuse_if_divided(rows: [List<Base>]) {
   }
 }
 
-// The lone uprights, and the colons that have a space before them.
+// The lone uprights, and the colons that have a space or a comma before them.
 fn dividers(terms: [Base]) -> List<Piece> {
   var found = List<Piece>()
   for index in 1..terms.size {
     term = terms[index]
     :part(:symbol(sign)) = term.piece.kind else continue
-    is_spaced = terms[index - 1].space_before(term) > 0
+    is_spaced = terms[index - 1].space_before(term) > 0 or terms[index - 1].piece.is_comma()
     if sign.class is :relation and (sign.shown == "|" or (sign.shown == ":" and is_spaced)) {
       found.push(term.piece)
     }

@@ -73,3 +73,18 @@ test "a matrix is read the same with or without commas between its entries" (see
     expect_same_with_commas(typed.page())
   }
 }
+
+test "a comma ends an entry that's a plain name, and starts one that's an operator" {
+  expect said("[ max,x ]\n[       ]\n[ 1,  2 ]")
+    == "the 2 by 2 matrix with max, then x; next row, 1, then 2; end matrix"
+
+  expect said("[ 5,min 30 ]\n[          ]\n[ 1,2      ]")
+    == "the 2 by 2 matrix with 5, then the minimum of 30; next row, 1, then 2; end matrix"
+}
+
+test "commas don't hide a missing entry, or a ruled line" {
+  expect said("[ 1,,3 ]\n[ 4,,6 ]")
+    == "1:4: two commas in this matrix row have no entry between them"
+  expect said(each("[ 1,|,3 ]\n[ 4,|,6 ]", "[ 1,:,3 ]\n[ 4,:,6 ]"))
+    == "1:5: a line that divides a matrix isn't read: leave it out"
+}

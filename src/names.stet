@@ -160,12 +160,34 @@ fn rightful_names(row: [Node], after: [Node] = []) -> List<Position> {
       // With no roof, nothing parts the radicand from what follows it.
       :root(degree, radicand) if node.ink.all(at => at.line == node.ink[0].line) =>
         found.append(rightful_names(degree) + rightful_names(radicand, rest))
-      :matrix(_, rows) => for entries in rows { found.append(rightful_names(entries.flatten())) }
+      :matrix(_, rows) => for part in rows.flat_map(entries => parts_of_row(node, entries)) {
+        found.append(rightful_names(part))
+      }
       else => for part in node.form.rows() { found.append(rightful_names(part)) }
     }
   }
 
   found
+}
+
+// Entries that only spaces part count as one part of the formula.
+fn parts_of_row(matrix: Node, entries: [Row]) -> List<Row> {
+  var parts: List<Row> = [entries[0]]
+  for index in 1..entries.size {
+    if has_comma_between(matrix, entries[index - 1], entries[index]) { parts.push([]) }
+    parts[parts.size - 1].extend(entries[index])
+  }
+
+  parts
+}
+
+// A matrix has no other ink of its own between two entries.
+fn has_comma_between(matrix: Node, left: [Node], right: [Node]) -> Bool {
+  (before, after) = (audit.ink_of(left), audit.ink_of(right))
+  matrix.ink.any(
+    comma => before.any(at => at.line == comma.line and at < comma)
+      and after.any(at => at.line == comma.line and comma < at)
+  )
 }
 
 fn is_name(node: Node) -> Bool { node.form.name() is not none }

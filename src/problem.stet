@@ -21,6 +21,7 @@ pub type Reason =
   | two_numbers(Text, Text)
   | ragged_row(count: Int, expected: Int)
   | misaligned_entry
+  | missing_entry
   | divided_matrix
   | rows_overlap(Text)
   | not_square
@@ -51,6 +52,7 @@ pub fn Problem.message(self) -> Text {
     :ragged_row(count, expected) =>
       "this matrix row has {count.with_noun("entry", "entries")}, but the first has {expected}"
     :misaligned_entry => "this entry doesn't line up with its column of the matrix"
+    :missing_entry => "two commas in this matrix row have no entry between them"
     :divided_matrix => "a line that divides a matrix isn't read: leave it out"
     :rows_overlap(name) => "{name} reaches into what looks like another row of a matrix"
     :not_square => "a determinant needs as many columns as rows"
