@@ -88,3 +88,42 @@ test "commas don't hide a missing entry, or a ruled line" {
   expect said(each("[ 1,|,3 ]\n[ 4,|,6 ]", "[ 1,:,3 ]\n[ 4,:,6 ]"))
     == "1:5: a line that divides a matrix isn't read: leave it out"
 }
+
+test "a script may run on over or under the comma after its entry" {
+  expect said("""
+    [ a,  b  ]
+    [  1   2 ]
+    [        ]
+    [ c,  d  ]
+    """)
+    == "the 2 by 2 matrix with a sub 1 end sub, then b sub 2 end sub; next row, c, then d; end matrix"
+
+  expect said("""
+    [  n + 1    ]
+    [ a,      b ]
+    [  i,j      ]
+    [           ]
+    [ c,      d ]
+    """)
+    == "the 2 by 2 matrix with a sub i comma j end sub to the power n plus 1 end power, then b; next row, c, then d; end matrix"
+}
+
+test "but a comma that parts no entries is like any other sign" {
+  expect said("""
+    ( x,  y  )
+    (  1   2 )
+    """)
+    == `2:4: "1" is lowered, and could belong to "x" at 1:3 or to a row of its own`
+
+  expect said(each("[ f(x,y) ]\n[    1   ]", "[ |x,y| ]\n[   1   ]"))
+    .ends_with("next row, 1; end matrix")
+}
+
+test "and a row with its own commas isn't a line of scripts, even if it has slipped" {
+  expect said("""
+    [ 1, 2  ]
+    [ 3, 4  ]
+    [  5, 6 ]
+    """)
+    == "the 3 by 2 matrix with 1, then 2; next row, 3, then 4; next row, 5, then 6; end matrix"
+}
