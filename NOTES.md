@@ -49,6 +49,7 @@
 - A `√` takes the nearest underscores above it that start in its column or the next, even if they were meant for another sign.
 - In a matrix of one column, an entry has to be under the one before it, unless a blank line parts them.
 - In a matrix of several rows, two commas with no entry between them are reported.
+- A script may run on over or under a comma that parts two entries. If it then ends with a comma of its own, its line is a row.
 - A lone upright, or a colon after a space or a comma, is reported if every row of a matrix has one in the same column.
 - A script between two rows of a matrix is reported if a part in each row has it at its corner.
 - Between tall brackets, stacked round brackets or uprights with no space inside them belong to each row's own entry, as in `f(x)` over `g(x)`.

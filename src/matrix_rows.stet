@@ -1,12 +1,20 @@
 // Between tall brackets there may be several baselines. This tells them from lines of scripts.
 import ./baseline { Baseline }
+import ./matrix_commas
 import ./ownership { is_left_to_right }
 import ./piece { Piece }
 import ./geometry { Area }
 
 // Returns the rows from top to bottom, with their scripts attached.
 pub fn find(take pieces: List<Piece>) -> List<Baseline> {
-  bands(pieces).flat_map(band => rows_in(band))
+  rows = bands(pieces).flat_map(band => rows_in(band))
+
+  // In a single row, a comma is like any other sign.
+  if rows is [only] and matrix_commas.overruns(only) is [script, ..] {
+    fail script.first.as_script_or_row(script.owner)
+  }
+
+  rows
 }
 
 // Fails if all of a row could be exponents that run on over the signs of the row under it.
@@ -44,7 +52,7 @@ fn Owner.piece(self, rows: [Baseline]) -> read Piece { rows[@row].bases[@base].p
 fn rows_in(band: [Piece]) -> List<Baseline> {
   proved require is_left_to_right(band)
 
-  var rows = row_lines(band).map(line => Baseline(band, line))
+  var rows = row_lines(band).map(line => matrix_commas.row_without(band, line))
   for piece in band {
     if rows.any(row => row.line == piece.line()) {
       if rows.count(row => piece.area.has_line(row.line)) > 1 {
@@ -65,7 +73,7 @@ fn rows_in(band: [Piece]) -> List<Baseline> {
     rows[owner.row].attach(owner.base, piece)
   }
 
-  rows
+  matrix_commas.restore(rows, band)
 }
 
 // A line is a row if it has any piece that can't be a script.
@@ -80,12 +88,21 @@ fn row_lines(band: [Piece]) -> List<Int> {
     } else {
       rows.insert(
         rows.partition_point(row => row.line < piece.line()),
-        Baseline(band, piece.line()),
+        matrix_commas.row_without(band, piece.line()),
       )
     }
   }
 
-  rows.map(row => row.line)
+  var lines = rows.map(row => row.line)
+
+  // What runs past a comma, and ends with another, is an entry of a row that has slipped.
+  for row in matrix_commas.restore(rows, band) {
+    for script in matrix_commas.overruns(row) {
+      if script.last.is_comma() { lines.push_unique(script.last.line()) }
+    }
+  }
+
+  lines.sorted()
 }
 
 // The piece may be raised in the row below it, and lowered in the row above.
