@@ -127,3 +127,38 @@ test "and a row with its own commas isn't a line of scripts, even if it has slip
     """)
     == "the 3 by 2 matrix with 1, then 2; next row, 3, then 4; next row, 5, then 6; end matrix"
 }
+
+test "a comma between entries is never a denominator, a limit or part of a combination" {
+  for page in [
+    """
+      [  1    ]
+      [  --   ]
+      [  2    ]
+      [ x @ y ]
+      [       ]
+      [ z@  w ]
+      """,
+    """
+      [  max n    ]
+      [ x@      y ]
+      [           ]
+      [  min      ]
+      [ z@      w ]
+      """,
+    """
+      [ -A@  1 ]
+      [  C @ 2 ]
+      [  E@  3 ]
+      """,
+    """
+      [ n      ]
+      [  C@  1 ]
+      [   r    ]
+      [        ]
+      [  2@  3 ]
+      """,
+  ] {
+    expect said(page.replace("@", " ")).contains("by 2 matrix")
+    expect_same_with_commas(page)
+  }
+}

@@ -139,7 +139,7 @@ fn needs_blank_line(typed: Typed) -> Bool {
 // A comma may be anywhere between two entries, even over or under the first one's last script.
 fn comma_column(edit rng: Rng, line: Typed, last: Typed, next_start: Int) -> Int {
   var first = line.width
-  if not ["msqrt", "mroot", "mmulti", "mtable"].any(tag => last.outline.contains(tag)) {
+  if not ["msqrt", "mroot", "mtable"].any(tag => last.outline.contains(tag)) {
     while line.at((0, first - 1)) == ' ' { first -= 1 }
   }
 
