@@ -72,6 +72,10 @@ pub fn limit_start(region: Region, sign: Piece, side: Side) -> Area {
 
 fn remove_limit(edit region: Region, sign: Piece, side: Side) -> List<Piece> {
   start = limit_start(region, sign, side)
+
+  // Under a word, a limit such as "x, y" would have more than its comma in line.
+  if sign.class() == :limit and not region.has_substance(start) { return [] }
+
   limit = neighbors.remove_cluster(edit region, start, piece => match side {
     :above => piece.area.bottom <= body(sign).top
     :below => piece.area.top >= body(sign).bottom

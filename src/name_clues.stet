@@ -45,7 +45,7 @@ fn is_over_limit(page: Region, word: Piece) -> Bool {
   under = word.area.on_line(word.area.bottom)
   page.pieces.any(piece => {
     if piece.area.top != under.top or not piece.area.meets(under) { return false }
-    if is_bar_of(page, word, piece) { return false }
+    if is_bar_of(page, word, piece) or may_part_entries(page, piece) { return false }
 
     // The lower part of a selection is a plain name, so it counts as letters in its place would.
     if piece.awaits_limits() { return is_in_selection(page, piece) }
@@ -53,6 +53,12 @@ fn is_over_limit(page: Region, word: Piece) -> Bool {
       or piece.kind is :radical(_)
       or page.pieces.any(other => is_later_on_line(other, word))
   })
+}
+
+// Such a comma may be under a word that's in an entry's exponent, so it's no sign of a limit.
+fn may_part_entries(page: Region, piece: Piece) -> Bool {
+  piece.is_comma()
+    and page.pieces.any(pair => pair.kind is :tall_brackets(_) and pair.area.holds(piece.area))
 }
 
 fn is_in_selection(page: Region, piece: Piece) -> Bool {
@@ -87,7 +93,8 @@ pub fn suspicion(whole: Region, word: Piece) -> Int? {
   // The brackets and roots that hold the word would be material on every side of it.
   page = Region {
     pieces: whole.pieces.filter(
-      piece => piece.area == word.area or not piece.area.holds(word.area)
+      piece => (piece.area == word.area or not piece.area.holds(word.area))
+        and (piece.line() == word.line() or not may_part_entries(whole, piece))
     ),
   }
 

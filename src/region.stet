@@ -16,11 +16,16 @@ pub fn Region.has_material(self, area: Area) -> Bool {
   @pieces.any(piece => piece.area.meets(area))
 }
 
+// The same, but a comma doesn't count where it may only be parting two entries of a matrix.
+pub fn Region.has_substance(self, area: Area) -> Bool {
+  @pieces.any(piece => piece.area.meets(area) and not (@may_have_rows and piece.is_comma()))
+}
+
 // Stretches a one-line area over the lines on one side of it, up to the first that's blank in its
 // columns. That gap is what keeps a fraction in an exponent apart from the subscript under it.
 pub fn Region.stretch(self, start: Area, side: Side) -> Area {
   var area = start, line = start.on_line(start.top + side.step)
-  while @has_material(line) and not @ends_with_operation(line) {
+  while @has_substance(line) and not @ends_with_operation(line) {
     area = area.union(line)
     line = line.on_line(line.top + side.step)
   }

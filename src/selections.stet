@@ -9,7 +9,7 @@ import ./matrices
 import ./neighbors
 import ./piece { Piece }
 import ./reader
-import ./region { Region }
+import ./region { Region, Side }
 
 pub fn read_all(edit region: Region) {
   claim if succeeds and not (old region).pieces.is_empty() { not region.pieces.is_empty() }
@@ -30,8 +30,19 @@ fn lower_right(letter: Piece) -> Area { Area(letter.start().moved(down: 1, right
 pub fn is_selection(region: Region, letter: Piece) -> Bool {
   is_letter(letter)
     and [upper_left(letter), lower_right(letter)].all(
-      corner => region.has_material(corner)
-        and not region.has_material(corner.on_line(letter.line()))
+      corner => region.has_substance(corner)
+        and is_clear(region, letter, corner.on_line(letter.line()))
+    )
+}
+
+// The comma that ends an entry may be over its lower part, unless there are rows close enough to be
+// what's at the corners.
+fn is_clear(region: Region, letter: Piece, beside: Area) -> Bool {
+  if not region.has_material(beside) { return true }
+  beside.left == letter.area.right
+    and not region.has_substance(beside)
+    and not Side.all.any(
+      side => region.has_material(letter.head.on_line(letter.line() + side.step))
     )
 }
 
