@@ -54,3 +54,26 @@ test "a space parts a total from a script that ends with a modulus" {
     """)
     == "x to the power a equals open modulus b close modulus end power the permutation of 3 taking 2 end permutation"
 }
+
+test "a C or a P is a subscript where the formula goes on along the line above it" {
+  expect said("""
+    V   = 5
+     C
+      1
+    """)
+    == "capital V sub capital C sub 1 end sub end sub equals 5"
+
+  expect said("""
+    V   + V   = 12
+     C     P
+      1     2
+    """)
+    == "capital V sub capital C sub 1 end sub end sub plus capital V sub capital P sub 2 end sub end sub equals 12"
+
+  expect said("""
+    n
+     C  = 10
+      2
+    """)
+    == "the combination of n taking 2 end combination equals 10"
+}
