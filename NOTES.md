@@ -1,6 +1,9 @@
 # Notes
 
 ## Open questions
+- **Does a formula "go on along the upper line" if all that it has there could be totals or misplaced exponents?** It's taken not to, so the `C` or `P` isn't made a subscript, and the formula is reported. That keeps rule 3 for ⁵C₂³C₁ typed with no space, and for an exponent that floats between two terms after ⁿCᵣ. The cost is that `V` with the subscript C₁ is reported where its whole part is just two of them that touch, or one that's squared.
+- **Does rule 10 cover a matrix that's reported without its commas?** It's taken not to. Commas can show that a dash is a minus sign, or that a centered entry is no exponent, and the matrix is then read.
+- **In a matrix of several rows, does a combination stay one if a comma is in its total, or starts its exponent?** The comma is taken to part two entries, as rule 10 asks, so the `C` or `P` is a subscript. Anywhere else it's a combination.
 
 ## Rules that must always hold
 1. Every symbol that I typed is used exactly once. None is dropped, and none is repeated. A comma goes unshown only where it parts two entries of a matrix.

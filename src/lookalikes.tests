@@ -55,6 +55,10 @@ test "and whichever part of the formula it's in" {
   for page in [
     "V   + 1\n @\n  1",
     "V   I\n @\n  1",
+    "V    I\n @ E\n  1",
+    "V /V\n R  @\n     1",
+    "V  +V\n @   @\n  1   2",
+    "V  V   = 5\n @  @\n  1  2",
     "Q = k V\n       @\n        1",
     "f(V  )\n   @\n    1",
     "V  , V\n @    @\n  1    2",
@@ -96,7 +100,14 @@ test "a combination that's unclear or mistyped doesn't become a subscript" {
     == `1:2: "5" is raised, and could belong to "x" at 2:1 or to "C" at 2:3`
   expect said("n       2\n C  = x  y\n  r")
     == `1:9: "2" is raised, and could belong to "x" at 2:7 or to "y" at 2:10`
-  for page in [" 2\nn\n C\n  r", "n       2\n C  = x\n  r", "n     -1\n C  x\n  r"] {
+  expect said("5  3\n C  C  = 30\n  2  1")
+    == `1:4: "3" is raised, and could belong to "C" at 2:2 or to "C" at 2:5`
+  for page in [
+    " 2\nn\n C\n  r",
+    "n+1\n   C\n    2 r",
+    "n       2\n C  = x\n  r",
+    "n     -1\n C  x\n  r",
+  ] {
     expect said(page).ends_with("belongs to no part of the formula")
   }
 }

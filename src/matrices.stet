@@ -16,8 +16,13 @@ pub fn read_bracketed(edit region: Region, brackets: Piece, fence: Fence) -> Pie
     may_have_rows: true,
   }
 
-  reader.gather(edit inside)
-  baselines = matrix_rows.find(inside.pieces)
+  reader.gather(edit inside, brackets)
+  enclose(inside.pieces, brackets, fence)
+}
+
+// Makes one piece of the brackets and what has been gathered between them.
+pub fn enclose(take pieces: List<Piece>, brackets: Piece, fence: Fence) -> Piece {
+  baselines = matrix_rows.find(pieces)
   line = baselines.first()?.line else fail brackets.as_stray()
   typed_rows = baselines.map(baseline => phrase.terms(baseline.bases))
   form = bracketed(brackets, fence, typed_rows)

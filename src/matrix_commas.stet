@@ -19,6 +19,8 @@ fn partings(terms: [Base]) -> List<Int> {
 
 // What's between the commas of a row whose brackets have been paired.
 pub fn split(terms: [Base]) -> List<[Base]> {
+  for term in terms { refuse_if_swallowed(term) }
+
   var parts = List<[Base]>(), start = 0
   for index in partings(terms) {
     if terms[index - 1].piece.is_comma() or terms[index + 1].piece.is_comma() {
@@ -31,6 +33,14 @@ pub fn split(terms: [Base]) -> List<[Base]> {
 
   parts.push(terms[start..])
   parts
+}
+
+// If a subscript C has been taken for a selection, its row's comma is in the total or the exponent.
+fn refuse_if_swallowed(term: Base) {
+  :part(:selection(_, total, _)) = term.piece.kind else return
+  if total.any(node => node.form.is_comma()) or (term.raised is [first, ..] and first.is_comma()) {
+    fail term.piece.as_stray()
+  }
 }
 
 // The matrix accounts for those commas, as a fraction does for its dashes.

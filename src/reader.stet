@@ -4,13 +4,13 @@ import ./baseline { Baseline }
 import ./formula { Row }
 import ./fractions
 import ./limits
+import ./lookalikes
 import ./matrices
 import ./names
 import ./piece { Piece }
 import ./problem { Problem }
 import ./region { Region }
 import ./roots
-import ./selections
 import ./sheet { Sheet }
 import ./tokens
 
@@ -45,8 +45,9 @@ pub fn read_baseline(take pieces: List<Piece>) -> Baseline? {
   baseline.find(region.pieces)
 }
 
-// Turns each structure in the region, with all that it holds, into a single piece.
-pub fn gather(edit region: Region) {
+// Turns each structure in the region, with all that it holds, into a single piece. `brackets` are
+// any tall ones that the region is the inside of.
+pub fn gather(edit region: Region, brackets: Piece? = none) {
   claim if succeeds and not (old region).pieces.is_empty() { not region.pieces.is_empty() }
 
   for frame in frames_from_outside_in(region) {
@@ -57,8 +58,18 @@ pub fn gather(edit region: Region) {
 
   limits.read_all(edit region)
   roots.read_indexes(edit region)
-  selections.read_all(edit region)
+  lookalikes.read_selections(edit region, brackets)
   matrices.settle_all(edit region)
+}
+
+// What a region will be read as, once its selections have been.
+pub fn finish(take region: Region, brackets: Piece?) -> Row {
+  matrices.settle_all(edit region)
+  if brackets is some(pair) and pair.kind is :tall_brackets(fence) {
+    [matrices.enclose(region.pieces, pair, fence).node()]
+  } else {
+    baseline.find(region.pieces)?.row() else []
+  }
 }
 
 // A structure is wider than those inside it, except that a bar may be only as long as its root.

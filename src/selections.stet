@@ -4,17 +4,17 @@
 //     C        P
 //      r        2
 import ./formula { Form }
-import ./geometry { Area }
+import ./geometry { Area, Position }
 import ./matrices
 import ./neighbors
 import ./piece { Piece }
 import ./reader
 import ./region { Region, Side }
 
-pub fn read_all(edit region: Region) {
+pub fn read_all(edit region: Region, except: Set<Position>) {
   claim if succeeds and not (old region).pieces.is_empty() { not region.pieces.is_empty() }
 
-  letters = region.pieces.filter(is_letter)
+  letters = region.pieces.filter(piece => is_letter(piece) and not except.has(piece.start()))
   for letter in letters.sorted_by(piece => piece.reading_order()) {
     if region.has(letter) and is_selection(region, letter) { read_one(edit region, letter) }
   }
@@ -51,11 +51,7 @@ fn read_one(edit region: Region, letter: Piece) {
 
   :part(:symbol(symbol)) = letter.kind else panic("the piece isn't a letter")
   line = letter.line()
-  total = neighbors.remove_cluster(
-    edit region,
-    upper_left(letter),
-    piece => piece.area == piece.area.on_line(line - 1) and piece.area.right <= letter.area.left,
-  )
+  total = remove_total(edit region, letter)
   chosen = neighbors.remove_cluster(
     edit region,
     lower_right(letter),
@@ -73,6 +69,15 @@ fn read_one(edit region: Region, letter: Piece) {
   region.replace(letter, [
     Piece { ..letter, kind: :part(form), area: letter.area_with(total + chosen) },
   ])
+}
+
+pub fn remove_total(edit region: Region, letter: Piece) -> List<Piece> {
+  corner = upper_left(letter)
+  neighbors.remove_cluster(
+    edit region,
+    corner,
+    piece => piece.area == piece.area.on_line(corner.top) and piece.area.right <= corner.right,
+  )
 }
 
 // A subscript has a neighbor on its upper left too. But an equation isn't a total, and a selection
