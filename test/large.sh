@@ -29,5 +29,15 @@ expect_count 300 'the sum from k equals 0 up to n minus 1 of k'
 repeat 50 "[ $(repeat 50 '-1 ')]\n" | "$PROGRAM" > out
 expect_count 2500 '<mtd>'
 
+repeat 50 "[ $(repeat 49 '-1, ')1,000 ]\n" | "$PROGRAM" > out
+expect_count 2500 '<mtd>'
+
+{ printf '('; repeat 10000 '2,500+'; echo 'x - y)'; } | "$PROGRAM" > out
+expect_count 10000 '<mn>2,500</mn>'
+
+{ repeat 300 'V   + '; echo '1 = 5'; repeat 300 ' C    '; echo; repeat 300 '  1   '; } |
+  "$PROGRAM" -f speech > out
+expect_count 300 'capital V sub capital C sub 1'
+
 { repeat 1000 '('; printf x; repeat 1000 ')'; } | "$PROGRAM" > out
 expect_count 1000 '<mo>(</mo>'
