@@ -62,4 +62,5 @@
 - Four or more letters together are reported unless they're a known name or all capitals. Fewer are a product.
 - A run of digits and commas that fits could be a list only if the nearest brackets around it are round, square or curly, one line tall, and on its own line. So it's one number in `|1,200|`, and in a numerator or a script that such brackets hold.
 - A space just inside those brackets, or in a quotation, isn't between two symbols. One under a script, or in inner brackets, is.
+- An interval such as `[-180,180 + a)`, whose only comma is in a number, is reported for its unlike brackets.
 - A raised `o` after a number is a degree sign. `!=` means "not equal" only after a space. `Σ` and `Π` are a sum and a product.
