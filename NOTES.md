@@ -1,9 +1,9 @@
 # Notes
 
 ## Open questions
-- **Does a formula "go on along the upper line" if all that it has there could be totals or misplaced exponents?** It's taken not to, so the `C` or `P` isn't made a subscript, and the formula is reported. That keeps rule 3 for ⁵C₂³C₁ typed with no space, and for an exponent that floats between two terms after ⁿCᵣ. The cost is that `V` with the subscript C₁ is reported where its whole part is just two of them that touch, or one that's squared.
-- **Does rule 10 cover a matrix that's reported without its commas?** It's taken not to. Commas can show that a dash is a minus sign, or that a centered entry is no exponent, and the matrix is then read.
-- **In a matrix of several rows, does a combination stay one if a comma is in its total, or starts its exponent?** The comma is taken to part two entries, as rule 10 asks, so the `C` or `P` is a subscript. Anywhere else it's a combination.
+- **Does a numerator "hold" the `=` in a sum's limit?** It's taken not to, so a mean with `i=1` under its sum may share a block. Such a sign anywhere else in a fraction is reported, even in brackets.
+- **Do four capitals need quotes in a subscript?** They never did, so `A` with the subscript `ABCD` is read as it is without `--page`. In a fraction or an exponent they do need them, or a heading could become a numerator or a power.
+- **Is a symbol in doubt if the rest of its line can only belong to one row?** It's taken not to be, since blocks are only cut between lines. It goes with the rest of its line.
 
 ## Rules that must always hold
 1. Every symbol that I typed is used exactly once. None is dropped, and none is repeated. A comma goes unshown only where it parts two entries of a matrix.
@@ -16,6 +16,9 @@
 8. A formula with `max`, `min`, `lim`, `sum`, `prod` or `int` as a whole subscript has the same structure as it has with ordinary letters in that place, such as `rms`.
 9. A run of digits and commas is either one number, or is parted at every comma.
 10. A matrix whose entries stand in columns, with spaces between them, has the same MathML and sentence with or without commas between its entries.
+11. With `--page`, every character is used exactly once, as text or in a formula, with rows in their typed order, or else its block is reported.
+12. A raised or lowered symbol that could belong to two rows is reported, and never guessed at.
+13. A block that's read without `--page`, and has no sure word, gives the same output with it.
 
 ## Other rules
 - Only the first problem in a formula is reported.
@@ -49,6 +52,9 @@
 - A root's index or a combination's total never holds a relation such as `=`. The root or the letter is then a subscript.
 - A root's index starts with a term, and ends with a number, a letter or a plain name.
 - A `C` or `P` in an exponent isn't a combination if its lower part would be on the main baseline.
+- A formula doesn't go on along the line above a `C` or `P` if all that it has there could be totals or misplaced exponents. So `V` with the subscript C₁ is reported where its whole part is just two of them that touch, or one that's squared.
+- In a matrix of several rows, a `C` or `P` is a subscript if, as a combination, it would have the row's comma in its total or at the start of its exponent.
+- A matrix that's reported without commas may be read with them, since they can settle the doubt. Rule 10 doesn't cover it.
 - A `√` takes the nearest underscores above it that start in its column or the next, even if they were meant for another sign.
 - In a matrix of one column, an entry has to be under the one before it, unless a blank line parts them.
 - In a matrix of several rows, two commas with no entry between them are reported.
@@ -64,3 +70,8 @@
 - A space just inside those brackets, or in a quotation, isn't between two symbols. One under a script, or in inner brackets, is.
 - An interval such as `[-180,180 + a)`, whose only comma is in a number, is reported for its unlike brackets.
 - A raised `o` after a number is a degree sign. `!=` means "not equal" only after a space. `Σ` and `Π` are a sum and a product.
+
+With `--page`:
+- A block is cut, between lines, into the fewest rows that can all be read alone. A row is a sentence if its main line has a sure word, and otherwise a formula.
+- A formula with no sign such as `=` shares a block only if it's more than one symbol, and starts no further right than its neighbors' first terms. No fraction in a shared block holds such a sign.
+- A block that can't be cut, or can be cut in two ways, gets one placeholder and one report, which point to the row at fault.
