@@ -45,6 +45,17 @@ pub fn Sheet.typed_in(self, area: Area) -> List<Position> {
   typed
 }
 
+pub fn Sheet.text_of(self, ink: [Position]) -> Text { ink.map(at => @at(at)).join("") }
+
+pub fn Sheet.area_of(self, ink: [Position]) -> Area {
+  var area = Area(ink[0])
+  for at in ink {
+    area = area.union(Area(at, max(unicode.display_width(@at(at)), 1)))
+  }
+
+  area
+}
+
 pub fn Sheet.erase(edit self, ink: [Position]) {
   for position in ink { _ = @glyphs.swap_remove(position) }
 }

@@ -15,7 +15,7 @@ const longest_sign = 3
 const shortest_leader = 4
 
 // More letters than this in a row are likelier to be a word than a product such as "mgh".
-const longest_product = 3
+pub const longest_product = 3
 
 // Each sign that needs no roof, and the index that's built into it.
 const root_signs: List<(Text, Row)> = [
@@ -58,6 +58,12 @@ fn read_lines(sheet: Sheet) -> List<Piece> {
   }
 
   pieces
+}
+
+// Whether a symbol or a word that starts here would be reported.
+pub fn is_unknown(sheet: Sheet, start: Position) -> Bool {
+  _ = token_at(sheet, start) catch _ { return true }
+  false
 }
 
 fn Token.placed(self, sheet: Sheet, start: Position) -> Piece {
