@@ -8,7 +8,7 @@ import ./roots
 import ./vocabulary
 
 // Two can stand together, as in "5--3". A longer run is a bar that has lost one of its parts.
-const most_minus_signs = 2
+pub const most_minus_signs = 2
 
 spec fn has_piece_on(pieces: [Piece], line: Int, bar: Area) -> Bool {
   any piece in pieces {

@@ -231,7 +231,7 @@ fn touches_side(piece: Piece, matrix: Area) -> Bool {
 pub fn is_tall_matrix(piece: Piece) -> Bool { piece.kind is :part(form) and has_no_baseline(form) }
 
 // A root or brackets around nothing but matrices have no baseline either.
-fn has_no_baseline(form: Form) -> Bool {
+pub fn has_no_baseline(form: Form) -> Bool {
   match form {
     :matrix(_, rows) => rows.size > 1
     :root(_, row) | :group(_, row, _) | :scripted(row, _, _) => not row.is_empty()

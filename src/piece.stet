@@ -37,6 +37,10 @@ pub fn Piece.class(self) -> Class? {
   if @kind is :part(form) { form.class() } else { none }
 }
 
+pub fn Piece.shown(self) -> Str? {
+  if @kind is :part(:symbol(symbol)) { symbol.shown } else { none }
+}
+
 pub fn Piece.is_comma(self) -> Bool { @kind is :part(form) and form.is_comma() }
 
 pub fn Piece.ends_term(self) -> Bool {

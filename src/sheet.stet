@@ -56,6 +56,16 @@ pub fn Sheet.area_of(self, ink: [Position]) -> Area {
   area
 }
 
+// A sheet with just these characters.
+pub fn Sheet.only(self, ink: [Position]) -> Sheet {
+  area = @area_of(ink)
+  Sheet {
+    glyphs: Map.of(ink, at => (at, "{@at(at)}")),
+    first_line: area.top,
+    width: area.right - 1,
+  }
+}
+
 pub fn Sheet.erase(edit self, ink: [Position]) {
   for position in ink { _ = @glyphs.swap_remove(position) }
 }

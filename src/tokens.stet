@@ -27,20 +27,33 @@ const root_signs: List<(Text, Row)> = [
 
 data Token { kind: Kind, width: Int }
 
-// Quotations go first, so that nothing in one is taken for a stroke of a drawn shape.
 pub fn tokenize(take sheet: Sheet) -> List<Piece> {
-  var pieces = lift_quotations(edit sheet)
+  scan(sheet, problem => { fail problem })
+}
+
+// Passes over what isn't known, since it may be text. A word comes out as letters.
+pub fn skim(take sheet: Sheet) -> List<Piece> {
+  scan(sheet, _ => {})
+}
+
+// Quotations go first, so that nothing in one is taken for a stroke of a drawn shape.
+fn scan<E>(take sheet: Sheet, on_unknown: fn(Problem) fails E) -> List<Piece> {
+  var pieces = lift_quotations(edit sheet, on_unknown)
   pieces.append(radicals.lift(edit sheet))
   pieces.append(drawn_signs.lift(edit sheet))
   pieces.append(tall_brackets.lift(edit sheet, pieces))
-  pieces + thousands.join(read_lines(sheet), sheet, pieces)
+  pieces + thousands.join(read_lines(sheet, on_unknown), sheet, pieces)
 }
 
-fn lift_quotations(edit sheet: Sheet) -> List<Piece> {
+fn lift_quotations<E>(edit sheet: Sheet, on_unknown: fn(Problem) fails E) -> List<Piece> {
   var quotations = List<Piece>()
   for start in sheet.glyphs.keys().sorted() {
     if sheet.at(start) != "\"" { continue }
-    quotation = quotation_at(sheet, start).placed(sheet, start)
+    quotation = quotation_at(sheet, start).placed(sheet, start) catch problem {
+      on_unknown(problem)
+      continue
+    }
+
     sheet.erase(quotation.ink)
     quotations.push(quotation)
   }
@@ -48,11 +61,15 @@ fn lift_quotations(edit sheet: Sheet) -> List<Piece> {
   quotations
 }
 
-fn read_lines(sheet: Sheet) -> List<Piece> {
+fn read_lines<E>(sheet: Sheet, on_unknown: fn(Problem) fails E) -> List<Piece> {
   var pieces = List<Piece>(), next = Position { line: 0, column: 0 }
   for start in sheet.glyphs.keys().sorted() {
     if start < next { continue }
-    token = token_at(sheet, start)
+    token = token_at(sheet, start) catch problem {
+      on_unknown(problem)
+      continue
+    }
+
     next = start.moved(right: token.width)
     pieces.push(token.placed(sheet, start))
   }

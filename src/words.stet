@@ -1,7 +1,9 @@
 // Tells the words on a line from its mathematics.
 import unicode
+import ./fractions
 import ./geometry { Area, Position }
 import ./problem { Problem }
+import ./region { Region }
 import ./sheet { Sheet }
 import ./tokens
 import ./vocabulary
@@ -15,6 +17,8 @@ pub data Chunk {
   area: Area,
   sure: Letters?,  // what makes it a sure word
 }
+
+pub fn Chunk.is_sure(self) -> Bool { @sure is not none }
 
 pub data Letters { text: Text, start: Position }
 
@@ -52,6 +56,49 @@ fn sure_letters(sheet: Sheet, unquoted: [Position]) -> Letters? {
       word => short.text == word or short.text == word[..1].upper_ascii() + word[1..]
     )
   if is_listed { short } else { none }
+}
+
+// The words among the chunks of a sentence's main line. `skimmed` has the pieces of its row.
+pub fn in_sentence(row: Sheet, skimmed: Region, line: [Chunk]) -> List<Chunk> {
+  var found = List<Chunk>()
+  for index, chunk in line {
+    is_word = chunk.is_sure()
+      or (letters_alone(row, chunk.ink) is some(letters)
+        and not is_symbol(skimmed, letters)
+        and not has_exponent_or_limits(row, skimmed, letters)
+        and not [index - 1, index + 1].any(
+          at => line.get(at) is some(next) and is_sign(skimmed, next)
+        ))
+    if is_word { found.push(chunk) }
+  }
+
+  found
+}
+
+// A function, "lim" or a name such as "pi", or else in a quotation, a root or tall brackets.
+fn is_symbol(skimmed: Region, letters: Letters) -> Bool {
+  piece = skimmed.piece_at(letters.start) else return false
+  piece.kind is :root_sign(_) | :radical(_) | :tall_brackets(_)
+    or piece.shown() == "lim"
+    or (piece.class() is some(:function | :letter | :words) and piece.ink.size > 1)
+}
+
+fn has_exponent_or_limits(row: Sheet, skimmed: Region, letters: Letters) -> Bool {
+  area = Area(letters.start, unicode.display_width(letters.text))
+  above = Area { ..area, top: row.first_line - 1, bottom: area.top }
+  below = Area { ..area, right: area.right + 1 }.on_line(area.bottom)
+  skimmed.has_material(Area { ..above, left: area.right, right: area.right + 1 })
+    or (skimmed.has_material(above) and skimmed.has_material(below))
+}
+
+// Whether the chunk is just an operator or a relation.
+pub fn is_sign(skimmed: Region, chunk: Chunk) -> Bool {
+  piece = skimmed.pieces.first_where(each => each.area == chunk.area) else return false
+  if piece.kind is :dashes {
+    piece.ink.size <= fractions.most_minus_signs and not fractions.is_bar(skimmed, piece)
+  } else {
+    piece.class() is some(:sign | :operator | :relation)
+  }
 }
 
 // Two or more letters with nothing but punctuation, as in "(cm)," or "i.e." or "it's".

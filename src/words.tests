@@ -2,7 +2,7 @@ import ./sheet { split }
 
 fn sure_words(line: Str) -> Text {
   typed = split(line)[0]
-  found = chunks(typed, typed.glyphs.keys().sorted()).filter(chunk => chunk.sure is not none)
+  found = chunks(typed, typed.glyphs.keys().sorted()).filter(chunk => chunk.is_sure())
   found.map(chunk => typed.text_of(chunk.ink)).join(" ")
 }
 

@@ -1,0 +1,17 @@
+// The lines between two blank ones on a page, which may hold several rows.
+import ./geometry { Position }
+import ./sheet { Sheet }
+import ./words { Chunk }
+
+pub data Block { sheet: Sheet, lines: List<Line> }
+pub data Line { number: Int, ink: List<Position>, chunks: List<Chunk>, is_sentence: Bool }
+
+pub fn Block.new(sheet: Sheet) -> Block {
+  var lines = List<Line>()
+  for number, ink in sheet.glyphs.keys().sorted().group_by(at => at.line) {
+    chunks = words.chunks(sheet, ink)
+    lines.push(Line { number, ink, is_sentence: chunks.any(chunk => chunk.is_sure()), chunks })
+  }
+
+  Block { sheet, lines }
+}
