@@ -15,3 +15,10 @@ pub fn Block.new(sheet: Sheet) -> Block {
 
   Block { sheet, lines }
 }
+
+pub fn Block.top(self) -> Int { @lines[0].number }
+pub fn Block.bottom(self) -> Int { @top() + @lines.size }
+
+pub fn Block.lines_in(self, top: Int, bottom: Int) -> [Line] {
+  @lines[top - @top()..bottom - @top()]
+}

@@ -1,10 +1,12 @@
-// formulas [FILE] [--format both|mathml|speech]
+// formulas [FILE] [--page] [--format both|mathml|speech]
 import cli
 import io
 import tasks
 import ./mathml
+import ./page
 import ./problem { Problem }
 import ./reader
+import ./rows { Passage }
 import ./sheet { Sheet, split }
 import ./speech
 import ./xml_reading
@@ -13,6 +15,7 @@ import ./xml_reading
 // Blank lines separate the formulas. With no FILE, it reads standard input.
 data Options {
   file: cli.FileOrDash?,
+  page: Bool,              // read notes as typed, with their sentences and lines of working
   format: Format = :both,  // what to write for each formula
 }
 
@@ -43,14 +46,34 @@ fn convert(sheet: Sheet) -> Conversion {
   }
 
   formula = reader.read_formula(sheet) catch problem { return placeholder(problem) }
-  sentence = speech.sentence(formula)
-  Conversion { markup: mathml.write(formula, sentence), sentence, report: none }
+  written(:formula(formula))
 }
 
-// A panic, such as running out of stack, costs only the formula that it happens in.
-fn contained(sheet: Sheet, work: concurrent fn(Sheet) -> Conversion) -> Conversion {
+fn convert_block(sheet: Sheet) -> List<Conversion> {
+  passages = page.read_block(sheet) catch problem { return [placeholder(problem)] }
+  passages.map(passage => written(passage))
+}
+
+fn written(passage: Passage) -> Conversion {
+  claim xml_reading.is_balanced(result.markup)
+
+  match passage {
+    :formula(formula) => {
+      sentence = speech.sentence(formula)
+      Conversion { markup: mathml.write(formula, sentence), sentence, report: none }
+    }
+    :sentence(typed) => Conversion {
+      markup: mathml.write_paragraph(typed),
+      sentence: speech.paragraph(typed),
+      report: none,
+    }
+  }
+}
+
+// A panic, such as running out of stack, costs only the block that it happens in.
+fn contained(sheet: Sheet, work: concurrent fn(Sheet) -> List<Conversion>) -> List<Conversion> {
   tasks.isolated(() => work(sheet)) catch _ {
-    placeholder(Problem { at: sheet.start(), reason: :stopped })
+    [placeholder(Problem { at: sheet.start(), reason: :stopped })]
   }
 }
 
@@ -83,11 +106,18 @@ fn run(options: Options) -> Outcome {
   var outcome = Outcome.converted
   io.with_stdout(
     add => for sheet in split(notes) {
-      conversion = contained(sheet, convert)
-      add(conversion.lines(options.format))
-      if conversion.report is some(report) {
-        io.print_error("{name}:{report}")
-        outcome = :formula_reported
+      conversions = contained(sheet, block => if options.page {
+        convert_block(block)
+      } else {
+        [convert(block)]
+      })
+
+      for conversion in conversions {
+        add(conversion.lines(options.format))
+        if conversion.report is some(report) {
+          io.print_error("{name}:{report}")
+          outcome = :formula_reported
+        }
       }
     }
   ) catch e {

@@ -59,9 +59,9 @@ test "whatever is typed, each formula gets the lines that it would get alone" (s
 
 test "a panic costs only the formula that it happens in" {
   sim.allow_panics(1)
-  conversions = split("a\n\n  b\n\nc").map(sheet => contained(sheet, only => {
+  conversions = split("a\n\n  b\n\nc").flat_map(sheet => contained(sheet, only => {
     if only.first_line == 3 { panic("a fault in the reader") }
-    convert(only)
+    [convert(only)]
   }))
 
   expect conversions.map(conversion => conversion.lines(:speech)).join("")
@@ -86,5 +86,18 @@ test "a reader that goes away ends the tool with 141" with scenarios {
     process = start_command("good")
     process.close_output()
     expect process.wait_for_exit(1m) == 141
+  })
+}
+
+test "with --page, a sentence is a paragraph with its formulas inline" with scenarios {
+  inline = opening.replace("block", "inline")
+    + `"x is less than 2."><mrow><mi>x</mi><mo>&lt;</mo><mn>2</mn></mrow></math>`
+  with_tool(() => {
+    expect run_command("--page", input: "<Profit> &  loss: x < 2.") == CommandResult {
+      stdout: "<p>&lt;Profit&gt; &amp; loss: {inline}.</p>\n<Profit> & loss: x is less than 2.\n",
+    }
+
+    expect run_command("good --page") == run_command("good")
+    expect run_command("-f speech", input: "so x") == CommandResult { stdout: "s o x.\n" }
   })
 }

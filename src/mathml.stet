@@ -1,8 +1,15 @@
 // Writes a formula as presentation MathML, which can go into an EPUB page as it is.
 import ./formula { Form, Node, Row }
+import ./sentences { Inline, Sentence }
+import ./speech
 import ./vocabulary { Symbol }
 import ./xml { Writer, escaped }
 import ./xml_reading { is_balanced, is_name, read, visible }
+
+table Display | attribute: Str {
+  block       | ` display="block"`
+  inline      | ` display="inline"`
+}
 
 // `sentence` becomes the alttext, for reading systems that can't speak MathML.
 pub fn write(formula: [Node], sentence: Str) -> Text {
@@ -14,6 +21,27 @@ pub fn write(formula: [Node], sentence: Str) -> Text {
   var out = opened(sentence)
   add_row(edit out, formula)
   out.close("math")
+  out.text
+}
+
+pub fn write_paragraph(sentence: Sentence) -> Text {
+  claim is_balanced(result)
+
+  // It has the sentence's text and each formula's symbols once, in order, and nothing else.
+  claim read(result).texts
+    == sentence.inlines.flat_map(each => printed_inline(each))
+      + visible(sentence.ending.html_escaped())
+
+  var out = Writer()
+  out.open("p")
+  spec start = out
+  for index, inline in sentence.inlines {
+    invariant out.has_added(start, sentence.inlines[..index].flat_map(done => printed_inline(done)))
+
+    add_inline(edit out, inline)
+  }
+
+  out.close("p", before: escaped(sentence.ending))
   out.text
 }
 
@@ -47,6 +75,10 @@ spec fn printed_form(form: Form) -> [List<u8>] {
   }
 }
 
+spec fn printed_inline(inline: Inline) -> [List<u8>] {
+  visible(inline.before.html_escaped()) + printed(inline.formula)
+}
+
 spec fn printed_entries(entries: [Row]) -> [List<u8>] { entries.flat_map(entry => printed(entry)) }
 
 spec fn printed_symbol(symbol: Symbol) -> [List<u8>] {
@@ -61,13 +93,28 @@ fn opened(sentence: Str) -> Writer {
   claim result.unclosed() == ["math".bytes] and result.texts() == []
 
   var out = Writer()
-  out.open(
-    "math",
-    ` xmlns="http://www.w3.org/1998/Math/MathML" display="block" alttext="`
-      + escaped(sentence)
-      + `"`,
-  )
+  open_math(edit out, :block, sentence)
   out
+}
+
+fn open_math(edit out: Writer, display: Display, sentence: Str, before: Str = "") {
+  claim out.unclosed() == (old out).unclosed() + ["math".bytes]
+  claim out.texts() == (old out).texts() + visible(before.html_escaped())
+
+  attributes = ` xmlns="http://www.w3.org/1998/Math/MathML"`
+    + display.attribute
+    + ` alttext="`
+    + escaped(sentence)
+    + `"`
+  out.open("math", attributes, escaped(before))
+}
+
+fn add_inline(edit out: Writer, inline: Inline) {
+  claim out.has_added(old out, printed_inline(inline))
+
+  open_math(edit out, :inline, speech.sentence(inline.formula), inline.before)
+  add_row(edit out, inline.formula)
+  out.close("math")
 }
 
 // A row always becomes one element, since MathML tells a structure's parts by their order.

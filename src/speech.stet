@@ -1,6 +1,7 @@
 // Words a formula for reading aloud. A listener can't hear punctuation, so the words alone say
 // where each part begins and ends.
 import ./formula { Fence, Form, Node, Row }
+import ./sentences { Sentence }
 import ./spoken_symbols { spoken, spoken_entries, spoken_form }
 import ./vocabulary { Symbol }
 
@@ -11,6 +12,12 @@ type Speech { text: Text = "", phrases: ProofOnly<List<Phrase>> = proof_only([])
   claim @text.bytes == @phrases.flat_map(phrase => phrase.words)
 
 pub fn sentence(formula: [Node]) -> Text { speech_for(formula).text + "." }
+
+// The text, with each formula's wording in its place.
+pub fn paragraph(typed: Sentence) -> Text {
+  typed.inlines.map(inline => inline.before + speech_for(inline.formula).text).join("")
+    + typed.ending
+}
 
 fn speech_for(formula: [Node]) -> Speech {
   // Each of the formula's symbols is said once, in its turn.

@@ -23,17 +23,23 @@ pub spec fn are_attributes(text: [u8]) -> Bool {
   text.is_empty() or (is_plain(text) and text[0] == ' ' and text[text.size - 1] == '"')
 }
 
-pub fn Writer.open(edit self, name: Str, attributes: Str = "") {
-  proved require is_name(name) and are_attributes(attributes)
-  claim @unclosed() == (old self).unclosed() + [name.bytes] and @texts() == (old self).texts()
+// `before` is any text that leads up to the tag, and has been escaped.
+pub fn Writer.open(edit self, name: Str, attributes: Str = "", before: Str = "") {
+  proved require is_name(name) and are_attributes(attributes) and is_plain(before)
+  claim @unclosed() == (old self).unclosed() + [name.bytes]
+  claim @texts() == (old self).texts() + visible(before)
 
+  add_plain(edit @text, before)
   add_tag(edit @text, name, attributes)
 }
 
-pub fn Writer.close(edit self, name: Str) {
+pub fn Writer.close(edit self, name: Str, before: Str = "") {
   proved require is_name(name) and @unclosed().last() is some(last) and last == name.bytes
-  claim (old self).unclosed() == @unclosed() + [name.bytes] and @texts() == (old self).texts()
+  proved require is_plain(before)
+  claim (old self).unclosed() == @unclosed() + [name.bytes]
+  claim @texts() == (old self).texts() + visible(before)
 
+  add_plain(edit @text, before)
   add_tag(edit @text, "/", name)
 }
 

@@ -1,0 +1,34 @@
+// Reads some lines of a block as one row of the page: a formula or a sentence.
+import ./block { Block }
+import ./formula { Row }
+import ./main_line
+import ./reader
+import ./sentences { Sentence }
+
+// What gets a line of output in each format.
+pub type Passage = formula(Row) | sentence(Sentence)
+
+// `bottom` is the first line that's below it.
+pub data PageRow { passage: Passage, top: Int, bottom: Int, main_line: Int }
+
+pub fn read(block: Block, top: Int, bottom: Int) -> PageRow {
+  lines = block.lines_in(top, bottom)
+  sheet = block.sheet.only(lines.flat_map(line => line.ink))
+  main = lines.first_where(line => line.is_sentence)
+
+  // Words in fractions and scripts need quotes.
+  for line in lines {
+    if line.number == main?.number { continue }
+    if line.chunks.filter_map(chunk => chunk.sure) is [word, ..] { fail word.as_unknown() }
+  }
+
+  if main is some(line) {
+    passage = Passage.sentence(sentences.read(sheet, line.chunks))
+    return PageRow { passage, top, bottom, main_line: line.number }
+  }
+
+  formula = reader.read_formula(sheet)
+  line = lines.first_where(each => main_line.stands_on(formula, each.number))
+    else panic("a formula has a baseline")
+  PageRow { passage: :formula(formula), top, bottom, main_line: line.number }
+}
