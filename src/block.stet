@@ -18,7 +18,12 @@ pub fn Block.new(sheet: Sheet) -> Block {
 
 pub fn Block.top(self) -> Int { @lines[0].number }
 pub fn Block.bottom(self) -> Int { @top() + @lines.size }
+pub fn Block.line(self, number: Int) -> read Line { @lines[number - @top()] }
 
 pub fn Block.lines_in(self, top: Int, bottom: Int) -> [Line] {
   @lines[top - @top()..bottom - @top()]
+}
+
+pub fn Block.part(self, top: Int, bottom: Int) -> Sheet {
+  @sheet.only(@lines_in(top, bottom).flat_map(line => line.ink))
 }

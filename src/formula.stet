@@ -40,6 +40,11 @@ pub fn Form.is_comma(self) -> Bool {
   self is :symbol(symbol) and symbol.class is :punctuation and symbol.shown == ","
 }
 
+// The symbol, unless it's a quotation, which could look like any other.
+pub fn Form.shown(self) -> Str? {
+  if self is :symbol(symbol) and symbol.class is not :words { symbol.shown } else { none }
+}
+
 // The word, if it's a plain name.
 pub fn Form.name(self) -> Str? {
   if self is :symbol(symbol) and symbol.class is :name { symbol.shown } else { none }

@@ -147,7 +147,7 @@ fn next_on_line(page: Region, piece: Piece) -> Piece? {
 
 fn space_between(left: Piece, right: Piece) -> Int { right.area.left - left.area.right }
 
-fn opens_term(page: Region, piece: Piece) -> Bool {
+pub fn opens_term(page: Region, piece: Piece) -> Bool {
   piece.starts_term()
     or piece.kind is :radical(_) | :tall_brackets(_) | :upright
     or fractions.is_bar(page, piece)

@@ -38,7 +38,7 @@ pub fn Piece.class(self) -> Class? {
 }
 
 pub fn Piece.shown(self) -> Str? {
-  if @kind is :part(:symbol(symbol)) { symbol.shown } else { none }
+  if @kind is :part(form) { form.shown() } else { none }
 }
 
 pub fn Piece.is_comma(self) -> Bool { @kind is :part(form) and form.is_comma() }

@@ -25,6 +25,7 @@ pub type Reason =
   | divided_matrix
   | rows_overlap(Text)
   | not_square
+  | ruled_off(Text)
   | failed_audit
   | stopped
 
@@ -56,6 +57,9 @@ pub fn Problem.message(self) -> Text {
     :divided_matrix => "a line that divides a matrix isn't read: leave it out"
     :rows_overlap(name) => "{name} reaches into what looks like another row of a matrix"
     :not_square => "a determinant needs as many columns as rows"
+    :ruled_off(sign) =>
+      "these dashes have \"{sign}\" over or under them, so they may only be a rule: "
+        + "leave them out, or put blank lines around the fraction"
     :failed_audit =>
       "reading this formula lost or repeated a symbol, which is a fault in this program"
     :stopped => "this formula is too large to read, or has met a fault in this program"

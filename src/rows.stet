@@ -1,6 +1,6 @@
 // Reads some lines of a block as one row of the page: a formula or a sentence.
 import ./block { Block }
-import ./formula { Row }
+import ./formula { Node, Row }
 import ./main_line
 import ./reader
 import ./sentences { Sentence }
@@ -8,12 +8,18 @@ import ./sentences { Sentence }
 // What gets a line of output in each format.
 pub type Passage = formula(Row) | sentence(Sentence)
 
+pub fn Passage.formulas(self) -> List<[Node]> {
+  match self {
+    :formula(formula) => [formula]
+    :sentence(sentence) => sentence.inlines.map(inline => inline.formula[..])
+  }
+}
+
 // `bottom` is the first line that's below it.
 pub data PageRow { passage: Passage, top: Int, bottom: Int, main_line: Int }
 
 pub fn read(block: Block, top: Int, bottom: Int) -> PageRow {
   lines = block.lines_in(top, bottom)
-  sheet = block.sheet.only(lines.flat_map(line => line.ink))
   main = lines.first_where(line => line.is_sentence)
 
   // Words in fractions and scripts need quotes.
@@ -22,6 +28,7 @@ pub fn read(block: Block, top: Int, bottom: Int) -> PageRow {
     if line.chunks.filter_map(chunk => chunk.sure) is [word, ..] { fail word.as_unknown() }
   }
 
+  sheet = block.part(top, bottom)
   if main is some(line) {
     passage = Passage.sentence(sentences.read(sheet, line.chunks))
     return PageRow { passage, top, bottom, main_line: line.number }

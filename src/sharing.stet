@@ -1,0 +1,83 @@
+// Which rows may share a block. Without these rules, a misplaced exponent could pass for a row, and
+// two equations with a rule between them for a fraction.
+import unicode
+import ./block { Block }
+import ./formula { Node }
+import ./geometry { Position }
+import ./name_clues
+import ./problem { Problem }
+import ./region { Region }
+import ./rows { PageRow }
+import ./sheet { Sheet }
+import ./tokens
+import ./words { Chunk }
+
+pub data SharedRow {
+  row: PageRow,
+  is_bare: Bool,     // It's a formula with no sign such as "=" on its main line.
+  start: Position,   // its leftmost character
+  first_term: Int?,  // a column
+}
+
+// Fails if the row can't be read, or can't share a block with any other.
+pub fn read(block: Block, top: Int, bottom: Int) -> SharedRow {
+  row = rows.read(block, top, bottom)
+  for formula in row.passage.formulas() { refuse_if_ruled_off(formula) }
+
+  sheet = block.part(top, bottom)
+  skimmed = Region { pieces: tokens.skim(sheet) }
+  is_bare = row.passage is :formula(_)
+    and not skimmed.pieces.any(piece => piece.line() == row.main_line and compares(piece.shown()))
+  if is_bare and skimmed.pieces is [only] { fail only.as_stray() }
+
+  start = sheet.glyphs.keys().min_by(at => (at.column, at.line)) else panic("a row isn't blank")
+  first_term = first_term_of(row, sheet, skimmed, block.line(row.main_line).chunks)
+  SharedRow { row, is_bare, start, first_term }
+}
+
+pub fn SharedRow.fits_beside(self, neighbor: SharedRow) -> Bool {
+  not (@is_bare and neighbor.first_term is some(column) and @start.column > column)
+}
+
+fn compares(shown: Str?) -> Bool { shown is some("=" | "≠" | "<" | ">" | "≤" | "≥" | "≈") }
+
+// `bar` is that of the nearest fraction around the row. The sign in "k=1" belongs to its limit.
+fn refuse_if_ruled_off(row: [Node], bar: Position? = none) {
+  for node in row {
+    match node.form {
+      :symbol(symbol) => if bar is some(at) and compares(node.form.shown()) {
+        fail Problem { at, reason: :ruled_off(symbol.shown) }
+      }
+      :fraction(_, _) => for part in node.form.rows() { refuse_if_ruled_off(part, node.ink[0]) }
+      :operation(_, _, _) => for limit in node.form.rows() { refuse_if_ruled_off(limit) }
+      else => for part in node.form.rows() { refuse_if_ruled_off(part, bar) }
+    }
+  }
+}
+
+fn first_term_of(row: PageRow, sheet: Sheet, skimmed: Region, line: [Chunk]) -> Int? {
+  labels = line.find_where(chunk => not is_label(sheet.text_of(chunk.ink))) else line.size
+  var skipped = copy line[..labels]
+  if row.passage is :sentence(_) { skipped.append(words.in_sentence(sheet, skimmed, line)) }
+
+  terms = skimmed.pieces.filter(
+    piece => piece.area.has_line(row.main_line)
+      and name_clues.opens_term(skimmed, piece)
+      and not skipped.any(chunk => chunk.area.holds(piece.area))
+  )
+  terms.map(piece => piece.area.left).min()
+}
+
+// As in "1.", "(a)", "iv)" or "2(b)".
+fn is_label(typed: Str) -> Bool {
+  marks = unicode
+    .split_where(typed, glyph => glyph is '(' | ')' | '.')
+    .filter(mark => not mark.is_empty())
+  (typed.ends_with(".") or typed.ends_with(")"))
+    and (marks.size == 1 or (marks.size == 2 and typed[0].is_digit()))
+    and marks.all(
+      mark => (mark.size == 1 and mark[0].is_letter())
+        or mark.bytes.all(byte => byte.is_digit())
+        or mark.bytes.all(byte => byte.lower_ascii() is 'i' | 'v' | 'x')
+    )
+}
