@@ -1,4 +1,5 @@
 import ./mathml
+import ./page
 import ./reader
 import ./sheet
 import ./speech
@@ -17,4 +18,19 @@ pub fn said(typed: Str) -> Text {
 pub fn markup(typed: Str) -> Text {
   whole = mathml.write(reader.read_formula(sheet.split(typed)[0]), "")
   (whole.cut('>').1 else panic("expected a tag")).trim_suffix("</math>")
+}
+
+// The speech for one block of a page, or else the report on it.
+pub fn page_said(typed: Str) -> Text {
+  [only] = sheet.split(typed) else panic("expected one block")
+  passages = page.read_block(only) catch problem {
+    return "{problem.at.line}:{problem.at.column}: {problem.message()}"
+  }
+
+  lines = passages.map(passage => match passage {
+    :formula(formula) => speech.sentence(formula)
+    :sentence(sentence) => speech.paragraph(sentence)
+  })
+
+  lines.join("\n")
 }

@@ -1,22 +1,34 @@
 // Reads a block of a page as its formulas and sentences.
 import ./audit
 import ./block { Block }
+import ./cuts
+import ./doubts
 import ./geometry { Position }
 import ./problem { Problem }
-import ./rows { Passage }
+import ./rows { PageRow, Passage }
 import ./sheet { Sheet }
 
 pub fn read_block(sheet: Sheet) -> List<Passage> {
   // Every typed character is used exactly once, as text or in a formula.
   claim if succeeds { audit.has_each_once(ink_of(result), sheet) }
 
-  block = Block(sheet)
-  passages: List<Passage> = [rows.read(block, block.top(), block.bottom()).passage]
+  passages = rows_of(Block(sheet)).map(row => row.passage)
   if not audit.matches_sheet(ink_of(passages), sheet) {
     fail Problem { at: sheet.start(), reason: :failed_audit }
   }
 
   passages
+}
+
+fn rows_of(block: Block) -> List<PageRow> {
+  whole = rows.read(block, block.top(), block.bottom()) catch problem {
+    found = cuts.fewest_rows(block)
+    if found.is_empty() { fail problem }
+    doubts.refuse_if_two_ways(block, found)
+    return found
+  }
+
+  [whole]
 }
 
 fn ink_of(passages: [Passage]) -> List<Position> {

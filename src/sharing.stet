@@ -35,6 +35,10 @@ pub fn read(block: Block, top: Int, bottom: Int) -> SharedRow {
   SharedRow { row, is_bare, start, first_term }
 }
 
+pub fn may_adjoin(upper: SharedRow, lower: SharedRow) -> Bool {
+  upper.fits_beside(lower) and lower.fits_beside(upper)
+}
+
 pub fn SharedRow.fits_beside(self, neighbor: SharedRow) -> Bool {
   not (@is_bare and neighbor.first_term is some(column) and @start.column > column)
 }

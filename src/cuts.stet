@@ -1,0 +1,77 @@
+// Cuts a block, between lines, into the fewest rows that can share it.
+//
+// It works down the block, and finds the fewest rows that end above each line. Reading is what
+// takes the time, so a row is only read if it could be the last of those.
+import ./block { Block }
+import ./rows { PageRow }
+import ./sharing { SharedRow }
+
+// The best ways to cut all that's above some line. `tops` are where their last rows start.
+data Cuts { count: Int, tops: List<Int> }
+
+// A row, and the best cuts above it that it can follow.
+data Placed { shared: SharedRow, above: Cuts }
+
+data Search {
+  fewest: Map<Int, Int> = Map(),  // The number of rows above each line that a cut can reach.
+  tried: Map<(Int, Int), Placed?> = Map(),  // By top and bottom.
+}
+
+// Returns each row that's in any of the best cuts, by top and then by bottom. So if the block can
+// be cut in two ways, some of them overlap, and if in none, there aren't any.
+pub fn fewest_rows(block: Block) -> List<PageRow> {
+  var search = Search {}
+  for line in block.top()..block.bottom() {
+    if search.best(block, line, none) is some(cuts) { search.fewest[line] = cuts.count }
+  }
+
+  last = search.best(block, block.bottom(), none) else return []
+  search.rows_of(last, block.bottom())
+}
+
+// `next` is a row that has to be able to follow them.
+fn Search.best(edit self, block: Block, bottom: Int, next: SharedRow?) -> Cuts? {
+  if bottom == block.top() { return Cuts { count: 0, tops: [] } }
+
+  var starts = List<(Int, Int)>()
+  for top in block.top()..bottom {
+    if @fewest.get(top) is some(count) { starts.push((count, top)) }
+  }
+
+  var best: Cuts? = none
+  for (least, top) in starts.sorted() {
+    if best is some(found) and least >= found.count { break }
+    @try_row(block, top, bottom)
+    placed = @tried[(top, bottom)] else continue
+    if next is some(below) and not sharing.may_adjoin(placed.shared, below) { continue }
+
+    count = placed.above.count + 1
+    if edit best is some(found) and found.count <= count {
+      if found.count == count { found.tops.push(top) }
+    } else {
+      best = Cuts { count, tops: [top] }
+    }
+  }
+
+  best
+}
+
+fn Search.try_row(edit self, block: Block, top: Int, bottom: Int) {
+  if @tried.has((top, bottom)) { return }
+  @tried[(top, bottom)] = none
+  shared = sharing.read(block, top, bottom) catch _ { return }
+  above = @best(block, top, shared) else return
+  @tried[(top, bottom)] = Placed { shared, above }
+}
+
+fn Search.rows_of(self, last: Cuts, bottom: Int) -> List<PageRow> {
+  var found = Map<(Int, Int), PageRow>(), waiting = last.tops.map(top => (top, bottom))
+  while waiting.pop() is some(lines) {
+    if found.has(lines) { continue }
+    placed = @tried[lines] else panic("a cut has only rows that were placed")
+    found[lines] = placed.shared.row
+    waiting.append(placed.above.tops.map(top => (top, lines.0)))
+  }
+
+  found.values().sorted_by(row => (row.top, row.bottom))
+}
