@@ -12,7 +12,7 @@ pub fn read_block(sheet: Sheet) -> List<Passage> {
   // Every typed character is used exactly once, as text or in a formula.
   claim if succeeds { audit.has_each_once(ink_of(result), sheet) }
 
-  passages = rows_of(Block(sheet)).map(row => row.passage)
+  passages = joined(rows_of(Block(sheet)))
   if not audit.matches_sheet(ink_of(passages), sheet) {
     fail Problem { at: sheet.start(), reason: :failed_audit }
   }
@@ -29,6 +29,21 @@ fn rows_of(block: Block) -> List<PageRow> {
   }
 
   [whole]
+}
+
+fn joined(take typed: List<PageRow>) -> List<Passage> {
+  var passages = List<Passage>()
+  for row in take typed {
+    if row.passage is :sentence(next)
+        and next.starts_small()
+        and edit passages.last() is some(:sentence(above)) {
+      above.continue_with(next)
+    } else {
+      passages.push(row.passage)
+    }
+  }
+
+  passages
 }
 
 fn ink_of(passages: [Passage]) -> List<Position> {

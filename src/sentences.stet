@@ -40,6 +40,22 @@ pub fn read(row: Sheet, chunks: [Chunk]) -> Sentence {
   sentence
 }
 
+pub fn Sentence.starts_small(self) -> Bool {
+  opening = @inlines.first()?.before else @ending
+  opening.char_list().first_items(1).any(unicode.is_lower)
+}
+
+pub fn Sentence.continue_with(edit self, next: Sentence) {
+  @add_space()
+  for inline in next.inlines {
+    @ending += inline.before
+    @add_formula(inline.formula)
+  }
+
+  @ending += next.ending
+  @ink.extend(next.ink)
+}
+
 fn Sentence.add_stretch(edit self, row: Sheet, pieces: [Piece], ink: [Position], line: Int) {
   if ink.is_empty() { return }
   @add_space()
@@ -54,9 +70,13 @@ fn Sentence.add_stretch(edit self, row: Sheet, pieces: [Piece], ink: [Position],
   area = row.area_of(stretch.formula)
   @add_text(row, stretch.before)
   if stretch.before.last() is some(last) and last.column + 1 < area.left { @add_space() }
-  @inlines.push(Inline { before: replace(edit @ending, ""), formula })
+  @add_formula(formula)
   if stretch.after.first() is some(first) and first.column > area.right { @add_space() }
   @add_text(row, stretch.after)
+}
+
+fn Sentence.add_formula(edit self, take formula: Row) {
+  @inlines.push(Inline { before: replace(edit @ending, ""), formula })
 }
 
 fn Sentence.add_space(edit self) {
