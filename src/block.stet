@@ -1,16 +1,21 @@
 // The lines between two blank ones on a page, which may hold several rows.
 import ./geometry { Position }
+import ./lowered_words
 import ./sheet { Sheet }
-import ./words { Chunk }
+import ./words { Chunk, Letters }
 
 pub data Block { sheet: Sheet, lines: List<Line> }
-pub data Line { number: Int, ink: List<Position>, chunks: List<Chunk>, is_sentence: Bool }
+pub data Line { number: Int, ink: List<Position>, chunks: List<Chunk>, is_sentence: Bool = false }
+
+pub fn Line.sure_words(self) -> List<Letters> { @chunks.filter_map(chunk => chunk.sure) }
 
 pub fn Block.new(sheet: Sheet) -> Block {
   var lines = List<Line>()
   for number, ink in sheet.glyphs.keys().sorted().group_by(at => at.line) {
-    chunks = words.chunks(sheet, ink)
-    lines.push(Line { number, ink, is_sentence: chunks.any(chunk => chunk.is_sure()), chunks })
+    var line = Line { number, ink, chunks: words.chunks(sheet, ink) }
+    line.is_sentence = line.chunks.any(chunk => chunk.is_sure())
+      and not (lines.last() is some(above) and lowered_words.are_subscripts(sheet, above, line))
+    lines.push(line)
   }
 
   Block { sheet, lines }

@@ -22,10 +22,12 @@ pub fn read(block: Block, top: Int, bottom: Int) -> PageRow {
   lines = block.lines_in(top, bottom)
   main = lines.first_where(line => line.is_sentence)
 
-  // Words in fractions and scripts need quotes.
+  // Words in fractions and scripts need quotes, except for capitals in a subscript.
   for line in lines {
     if line.number == main?.number { continue }
-    if line.chunks.filter_map(chunk => chunk.sure) is [word, ..] { fail word.as_unknown() }
+    for word in line.sure_words() {
+      if line.is_sentence or not word.are_capitals() { fail word.as_unknown() }
+    }
   }
 
   sheet = block.part(top, bottom)
@@ -37,5 +39,6 @@ pub fn read(block: Block, top: Int, bottom: Int) -> PageRow {
   formula = reader.read_formula(sheet)
   line = lines.first_where(each => main_line.stands_on(formula, each.number))
     else panic("a formula has a baseline")
+  if line.sure_words() is [word, ..] { fail word.as_unknown() }
   PageRow { passage: :formula(formula), top, bottom, main_line: line.number }
 }
