@@ -3,6 +3,7 @@
 // It works down the block, and finds the fewest rows that end above each line. Reading is what
 // takes the time, so a row is only read if it could be the last of those.
 import ./block { Block }
+import ./reach { Reach }
 import ./rows { PageRow }
 import ./sharing { SharedRow }
 
@@ -13,6 +14,7 @@ data Cuts { count: Int, tops: List<Int> }
 data Placed { shared: SharedRow, above: Cuts }
 
 data Search {
+  reach: Reach,
   fewest: Map<Int, Int> = Map(),  // The number of rows above each line that a cut can reach.
   tried: Map<(Int, Int), Placed?> = Map(),  // By top and bottom.
 }
@@ -20,7 +22,7 @@ data Search {
 // Returns each row that's in any of the best cuts, by top and then by bottom. So if the block can
 // be cut in two ways, some of them overlap, and if in none, there aren't any.
 pub fn fewest_rows(block: Block) -> List<PageRow> {
-  var search = Search {}
+  var search = Search { reach: Reach(block) }
   for line in block.top()..block.bottom() {
     if search.best(block, line, none) is some(cuts) { search.fewest[line] = cuts.count }
   }
@@ -34,7 +36,7 @@ fn Search.best(edit self, block: Block, bottom: Int, next: SharedRow?) -> Cuts? 
   if bottom == block.top() { return Cuts { count: 0, tops: [] } }
 
   var starts = List<(Int, Int)>()
-  for top in block.top()..bottom {
+  for top in @reach.above(bottom)..bottom {
     if @fewest.get(top) is some(count) { starts.push((count, top)) }
   }
 

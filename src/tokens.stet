@@ -210,4 +210,4 @@ fn is_typed_at(sheet: Sheet, start: Position, text: Str) -> Bool {
 
 fn is_digit(glyph: Str) -> Bool { glyph.size == 1 and glyph[0].is_digit() }
 fn is_letter(glyph: Str) -> Bool { glyph.size == 1 and glyph[0].is_letter() }
-fn is_dash(glyph: Str) -> Bool { glyph is "-" | "−" | "–" | "—" | "─" }
+pub fn is_dash(glyph: Str) -> Bool { glyph is "-" | "−" | "–" | "—" | "─" }
