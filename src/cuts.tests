@@ -1,4 +1,6 @@
+import random
 import ./helpers { page_said }
+import ./sheet { split }
 
 test "lines of working are rows of their own" {
   expect page_said("""
@@ -57,4 +59,47 @@ test "a formula with no equals sign can't start right of a neighbor's first term
   expect page_said("a + b\nc = 1") == "a plus b.\nc equals 1."
   expect page_said("   2n\n3abc = 1").starts_with("1:4: ")
   expect page_said("3abc = 1\n  2n").starts_with("2:3: ")
+}
+
+// Every way to cut the lines from `top` down, tried one by one.
+fn all_cuts(block: Block, top: Int) -> List<List<SharedRow>> {
+  if top == block.bottom() { return [[]] }
+  var found = List<List<SharedRow>>()
+  for bottom in top + 1..=block.bottom() {
+    row = sharing.read(block, top, bottom) catch _ { continue }
+    for rest in all_cuts(block, bottom) {
+      if rest is [next, ..] and (is_indented(row, next) or is_indented(next, row)) { continue }
+      found.push([row] + rest)
+    }
+  }
+
+  found
+}
+
+fn is_indented(row: SharedRow, neighbor: SharedRow) -> Bool {
+  row.is_bare and row.start.column > (neighbor.first_term else Int.max_value())
+}
+
+const scraps: List<Text> = [
+  "2", "2n", "x", "y = x", "= x  + 1", "a + b", "-", "---", "∑ k", "k=1", "[ 1 2 ]", "Take", "So x",
+]
+
+test "the search finds just the rows of the shortest cuts, and two cuts are reported" (seed: Int) {
+  var rng = random.new(seed)
+  for _ in 0..20 {
+    few = rng.sample(scraps, 3) + ["y = x"]
+    typed = List
+      .filled_by(
+        2 + rng.below(6),
+        _ => " ".repeat([0, 0, 1, 4, 5][rng.below(5)]) + few[rng.below(4)],
+      )
+      .join("\n")
+    whole = Block(split(typed)[0])
+    cuts = all_cuts(whole, 1)
+    shortest = cuts.filter(cut => cuts.all(other => cut.size <= other.size))
+
+    lines = Set.of(shortest.flatten().map(shared => (shared.row.top, shared.row.bottom)))
+    expect fewest_rows(whole).map(row => (row.top, row.bottom)) == lines.keys().sorted()
+    if shortest.size > 1 { expect page_said(typed).contains("is between two rows") }
+  }
 }

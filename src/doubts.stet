@@ -20,14 +20,25 @@ pub fn refuse_if_two_ways(block: Block, rows: [PageRow]) {
 fn contested(block: Block, line: Int, first: PageRow, second: PageRow) -> Problem {
   at = block.line(line).ink[0]
   (one, other) = (use_in(first, at), use_in(second, at))
-  Problem { at, reason: :ambiguous("{one.name} is between two rows", one.owner, other.owner) }
+  subject = "{one.name} is between two rows"
+
+  // It may be deep in a part that's in doubt as a whole.
+  owners = if one.owner == other.owner {
+    (title(first), title(second))
+  } else {
+    (one.owner, other.owner)
+  }
+
+  Problem { at, reason: :ambiguous(subject, owners.0, owners.1) }
 }
+
+fn title(row: PageRow) -> Text { "the row at line {row.main_line}" }
 
 // What a character is part of, and what that belongs to, in the words of a report.
 data Use { name: Text, owner: Text }
 
 fn use_in(row: PageRow, at: Position) -> Use {
-  owner = "the row at line {row.main_line}"
+  owner = title(row)
   uses = row.passage.formulas().filter_map(formula => find_use(formula, at, owner))
   uses.first() else Use { name: "this", owner }
 }

@@ -39,6 +39,11 @@ test "so is a line that could be in either of two matrices" {
     == "2:5: the matrix is between two rows, and could belong to the row at line 1 or to the row at line 3"
 }
 
+test "the rows are named if the symbol's own owner is in doubt too" {
+  expect page_said("y = x\n      2\n     n\nz = x")
+    == `2:7: "2" is between two rows, and could belong to the row at line 1 or to the row at line 4`
+}
+
 test "a symbol that only one row could own is read" {
   expect page_said("y = x\n     2\nz = 3x") == "y equals x sub 2 end sub.\nz equals 3 x."
   expect page_said("y = x\n      2\nz = 3x") == "y equals x.\nz equals 3 x squared."

@@ -14,6 +14,9 @@ pub fn stands_on(formula: [Node], line: Int) -> Bool {
     } else {
       stands_on(inside, line)
     }
+
+    // A degree sign may be a raised "o".
+    :symbol(symbol) if symbol.shown == "°" and node != formula[0] => true
     else => node.ink.is_empty() or node.ink.any(at => at.line == line)
   })
 }

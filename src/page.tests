@@ -1,4 +1,9 @@
-import ./helpers { page_said }
+import random { Rng }
+import ./helpers { markup, page_said, said }
+import ./layout { plain }
+import ./sharing
+import ./sheet { split }
+import ./typist
 
 test "a sentence that starts with a small letter of text continues the one above it" {
   expect page_said("""
@@ -28,4 +33,58 @@ test "no other sentence does" {
   expect page_said("Take one\n(then two)") == "Take one\n(then two)"
   expect page_said("Take one\nx = 1 is next") == "Take one\nx equals 1 is next"
   expect page_said("Take one\nx = 1\nthen two") == "Take one\nx equals 1.\nthen two"
+}
+
+// A made-up equation, alone or in a sentence, and its speech.
+fn made_up_row(edit rng: Rng) -> (Text, Text) {
+  loop {
+    equation = typist.joined(plain("y ="), 2, typist.expression(edit rng, 1 + rng.below(2)))
+    _ = markup(equation.page()) catch _ { continue }
+    if has_sure_word(equation.page()) { continue }
+    if rng.chance(0.6) { return (equation.page(), "{said(equation.page())}.") }
+
+    sentence = typist.joined(typist.joined(plain("Take"), 1, equation), 1, plain("now"))
+    alone = page_said(sentence.page())
+    if alone == "Take {said(equation.page())} now" { return (sentence.page(), alone) }
+
+    // Only letters that could be a word make it differ.
+    expect equation.page().lines()[-equation.top].words().any(could_be_word)
+  }
+}
+
+fn could_be_word(typed: Str) -> Bool {
+  typed.bytes.count(byte => byte.is_letter()) >= 2 and not typed.bytes.any(byte => byte.is_digit())
+}
+
+fn has_sure_word(typed: Str) -> Bool {
+  Block(split(typed)[0]).lines.any(line => not line.sure_words().is_empty())
+}
+
+test "stacked rows are read as each is alone, in order, or else a symbol is in doubt" (seed: Int) {
+  var rng = random.new(seed)
+  for _ in 0..3 {
+    stacked = List.filled_by(3, _ => made_up_row(edit rng))
+    heard = page_said(stacked.map(row => row.0).join("\n"))
+    if heard.contains("is between two rows") { continue }
+    if stacked.any(row => not may_share(row.0)) { continue }
+    expect heard == stacked.map(row => row.1).join("\n")
+  }
+}
+
+fn may_share(typed: Str) -> Bool {
+  whole = Block(split(typed)[0])
+  _ = sharing.read(whole, whole.top(), whole.bottom()) catch Problem { reason: :ruled_off(_), .. } {
+    return false
+  }
+
+  true
+}
+
+test "a formula that has no sure word is read as it is without --page" (seed: Int) {
+  var rng = random.new(seed)
+  for depth in 1..=3 {
+    typed = typist.formula(edit rng, depth).page()
+    _ = markup(typed) catch _ { continue }
+    if not has_sure_word(typed) { expect page_said(typed) == "{said(typed)}." }
+  }
 }

@@ -60,6 +60,10 @@ test "nor are they a word if they have an exponent or two limits" {
       + "and <the limit as x tends to 0 of x>"
 }
 
+test "anything raised makes a formula" {
+  expect marked("       o\nTurn 30 .") == "Turn <30 degrees>."
+}
+
 test "a bar or a stroke isn't a sign" {
   expect marked("""
                        ___
