@@ -17,17 +17,21 @@ data Search {
   reach: Reach,
   fewest: Map<Int, Int> = Map(),  // The number of rows above each line that a cut can reach.
   tried: Map<(Int, Int), Placed?> = Map(),  // By top and bottom.
+  unplaced: SharedRow? = none,  // The lowest row that was read, but could follow none.
 }
 
+// No cut gets past `line`. `misfit` is any row that stops it by starting too far right.
+pub data Stuck { line: Int, misfit: SharedRow? }
+
 // Returns each row that's in any of the best cuts, by top and then by bottom. So if the block can
-// be cut in two ways, some of them overlap, and if in none, there aren't any.
+// be cut in two ways, some of them overlap.
 pub fn fewest_rows(block: Block) -> List<PageRow> {
   var search = Search { reach: Reach(block) }
   for line in block.top()..block.bottom() {
     if search.best(block, line, none) is some(cuts) { search.fewest[line] = cuts.count }
   }
 
-  last = search.best(block, block.bottom(), none) else return []
+  last = search.best(block, block.bottom(), none) else fail search.stuck(block)
   search.rows_of(last, block.bottom())
 }
 
@@ -62,7 +66,11 @@ fn Search.try_row(edit self, block: Block, top: Int, bottom: Int) {
   if @tried.has((top, bottom)) { return }
   @tried[(top, bottom)] = none
   shared = sharing.read(block, top, bottom) catch _ { return }
-  above = @best(block, top, shared) else return
+  above = @best(block, top, shared) else {
+    if bottom > (@unplaced?.row.bottom else 0) { @unplaced = shared }
+    return
+  }
+
   @tried[(top, bottom)] = Placed { shared, above }
 }
 
@@ -76,4 +84,15 @@ fn Search.rows_of(self, last: Cuts, bottom: Int) -> List<PageRow> {
   }
 
   found.values().sorted_by(row => (row.top, row.bottom))
+}
+
+fn Search.stuck(edit self, block: Block) -> Stuck {
+  line = @fewest.keys().max() else panic("the top needs no cut")
+  lower = @unplaced.take() else return Stuck { line, misfit: none }
+  if lower.row.bottom <= line { return Stuck { line, misfit: none } }
+
+  above = @best(block, lower.row.top, none) else panic("rows only start where a cut reaches")
+  upper = @tried[(above.tops[0], lower.row.top)]?.shared
+    else panic("a cut has only rows that were placed")
+  Stuck { line, misfit: if upper.fits_beside(lower) { lower } else { upper } }
 }

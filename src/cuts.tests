@@ -99,7 +99,8 @@ test "the search finds just the rows of the shortest cuts, and two cuts are repo
     shortest = cuts.filter(cut => cuts.all(other => cut.size <= other.size))
 
     lines = Set.of(shortest.flatten().map(shared => (shared.row.top, shared.row.bottom)))
-    expect fewest_rows(whole).map(row => (row.top, row.bottom)) == lines.keys().sorted()
+    found = fewest_rows(whole) catch _ { [] }
+    expect found.map(row => (row.top, row.bottom)) == lines.keys().sorted()
     if shortest.size > 1 { expect page_said(typed).contains("is between two rows") }
   }
 }

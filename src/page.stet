@@ -3,6 +3,7 @@ import ./audit
 import ./block { Block }
 import ./cuts
 import ./doubts
+import ./faults
 import ./geometry { Position }
 import ./problem { Problem }
 import ./rows { PageRow, Passage }
@@ -21,9 +22,8 @@ pub fn read_block(sheet: Sheet) -> List<Passage> {
 }
 
 fn rows_of(block: Block) -> List<PageRow> {
-  whole = rows.read(block, block.top(), block.bottom()) catch problem {
-    found = cuts.fewest_rows(block)
-    if found.is_empty() { fail problem }
+  whole = rows.read(block, block.top(), block.bottom()) catch _ {
+    found = cuts.fewest_rows(block) catch stuck { fail faults.blame(block, stuck) }
     doubts.refuse_if_two_ways(block, found)
     return found
   }

@@ -26,6 +26,7 @@ pub type Reason =
   | rows_overlap(Text)
   | not_square
   | ruled_off(Text)
+  | indented_row
   | failed_audit
   | stopped
 
@@ -60,6 +61,8 @@ pub fn Problem.message(self) -> Text {
     :ruled_off(sign) =>
       "these dashes have \"{sign}\" over or under them, so they may only be a rule: "
         + "leave them out, or put blank lines around the fraction"
+    :indented_row => "this has no sign such as \"=\", so it could be part of the row next to it: "
+      + "move it left, or put a blank line between them"
     :failed_audit =>
       "reading this formula lost or repeated a symbol, which is a fault in this program"
     :stopped => "this formula is too large to read, or has met a fault in this program"

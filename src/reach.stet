@@ -15,7 +15,7 @@ const most_in_row = 10
 const openers = `([{|/\⎛⎜⎝⎡⎢⎣│`
 const closers = `)]}|/\⎞⎟⎠⎤⎥⎦│`
 
-pub data Reach { top: Int, free_lines: List<Int> }
+pub data Reach { top: Int, bottom: Int, free_lines: List<Int> }
 
 pub fn Reach.new(block: Block) -> Reach {
   drawn =
@@ -29,7 +29,7 @@ pub fn Reach.new(block: Block) -> Reach {
     not Side.all.any(side => is_tied(block, first, side))
   })
 
-  Reach { top: block.top(), free_lines: free.map(line => line.number) }
+  Reach { top: block.top(), bottom: block.bottom(), free_lines: free.map(line => line.number) }
 }
 
 // The highest top of a row that ends just above `bottom`.
@@ -37,6 +37,12 @@ pub fn Reach.above(self, bottom: Int) -> Int {
   if @free_lines.size <= most_in_short_block { return @top }
   index = @free_lines.partition_point(line => line < bottom) - most_in_row - 1
   if @free_lines.get(index) is some(line) { line + 1 } else { @top }
+}
+
+// The lowest bottom of a row that starts at `top`.
+pub fn Reach.below(self, top: Int) -> Int {
+  if @free_lines.size <= most_in_short_block { return @bottom }
+  @free_lines.get(@free_lines.partition_point(line => line < top) + most_in_row) else @bottom
 }
 
 // The first character of a line that isn't between tall brackets.

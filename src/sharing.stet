@@ -14,9 +14,10 @@ import ./words { Chunk }
 
 pub data SharedRow {
   row: PageRow,
-  is_bare: Bool,     // It's a formula with no sign such as "=" on its main line.
-  start: Position,   // its leftmost character
-  first_term: Int?,  // a column
+  is_bare: Bool,          // It's a formula with no sign such as "=" on its main line.
+  has_spaced_sign: Bool,  // as "a + b" has, and a line of scripts seldom does
+  start: Position,        // its leftmost character
+  first_term: Int?,       // a column
 }
 
 // Fails if the row can't be read, or can't share a block with any other.
@@ -31,8 +32,10 @@ pub fn read(block: Block, top: Int, bottom: Int) -> SharedRow {
   if is_bare and skimmed.pieces is [only] { fail only.as_stray() }
 
   start = sheet.glyphs.keys().min_by(at => (at.column, at.line)) else panic("a row isn't blank")
-  first_term = first_term_of(row, sheet, skimmed, block.line(row.main_line).chunks)
-  SharedRow { row, is_bare, start, first_term }
+  line = block.line(row.main_line).chunks
+  has_spaced_sign = is_bare and line.any(chunk => words.is_sign(skimmed, chunk))
+  first_term = first_term_of(row, sheet, skimmed, line)
+  SharedRow { row, is_bare, has_spaced_sign, start, first_term }
 }
 
 pub fn may_adjoin(upper: SharedRow, lower: SharedRow) -> Bool {

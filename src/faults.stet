@@ -1,0 +1,111 @@
+// Finds what to report of a block that can't be cut into rows.
+//
+// Nothing shows where the row at fault starts and ends, so the lines around the place where cutting
+// got stuck are read in each way. A problem only counts if it's outside the good rows.
+import ./bars
+import ./block { Block }
+import ./cuts { Stuck }
+import ./problem { Problem }
+import ./reach { Reach }
+import ./sharing { SharedRow }
+
+type Cause =
+  | cut_shape  // It may only have come of leaving out some of the row's lines.
+  | layout     // It may have come of that, or of taking in a neighbor's.
+  | typing
+
+// `bottom` is the first line that's outside it.
+data Span { top: Int, bottom: Int }
+
+fn Span.holds(self, other: Span) -> Bool { @top <= other.top and other.bottom <= @bottom }
+
+pub fn blame(block: Block, stuck: Stuck) -> Problem {
+  reach = Reach(block)
+  culprit = stuck.misfit.map(bare => Span { top: bare.row.top, bottom: bare.row.bottom })
+    else Span { top: stuck.line, bottom: stuck.line + 1 }
+  suspect = up_to_good_rows(block, reach, culprit)
+
+  var found = List<(Span, Problem)>()
+  for span in spans_around(reach, culprit) {
+    _ = sharing.read(block, span.top, span.bottom) catch problem {
+      if not (suspect.top <= problem.at.line < suspect.bottom) { continue }
+      if cause(problem) is :typing { return problem }
+      found.push((span, problem))
+    }
+  }
+
+  if stuck.misfit is some(bare)
+      and (found.is_empty() or (suspect == culprit and bare.has_spaced_sign)) {
+    return Problem { at: bare.start, reason: :indented_row }
+  }
+
+  // A row is read from the left, so reading the right lines gets the furthest.
+  likeliest = found.max_by(
+    ((span, problem)) => (
+      span.holds(suspect),
+      cause(problem) is :layout,
+      problem.at.column,
+      problem.reason is :ambiguous(_, _, _),
+      span.top - span.bottom,
+    )
+  )
+  likeliest?.1 else panic("the line where cutting got stuck isn't a row")
+}
+
+fn up_to_good_rows(block: Block, reach: Reach, culprit: Span) -> Span {
+  var span = culprit
+  while span.top > reach.above(culprit.bottom) and not ends_good_row(block, reach, span.top) {
+    span.top -= 1
+  }
+
+  while span.bottom < reach.below(culprit.top) and not starts_good_row(block, reach, span.bottom) {
+    span.bottom += 1
+  }
+
+  span
+}
+
+fn starts_good_row(block: Block, reach: Reach, top: Int) -> Bool {
+  for bottom in top + 1..=reach.below(top) {
+    if is_good_row(block, reach, top, bottom) { return true }
+  }
+
+  false
+}
+
+fn ends_good_row(block: Block, reach: Reach, bottom: Int) -> Bool {
+  for top in reverse reach.above(bottom)..bottom {
+    if is_good_row(block, reach, top, bottom) { return true }
+  }
+
+  false
+}
+
+// Some lines of a row at fault can be read alone too, but they're tied to the others.
+fn is_good_row(block: Block, reach: Reach, top: Int, bottom: Int) -> Bool {
+  shared = sharing.read(block, top, bottom) catch _ { return false }
+  if [top, bottom - 1].any(line => bars.has_fraction(block, line)) { return false }
+
+  is_by_bar = [top - 1, bottom].any(line => not bars.long_runs(block, line).is_empty())
+  not shared.is_bare or (reach.free_lines.has(shared.row.main_line) and not is_by_bar)
+}
+
+// The shortest come first.
+fn spans_around(reach: Reach, culprit: Span) -> List<Span> {
+  var spans = List<Span>()
+  for top in reverse reach.above(culprit.bottom)..=culprit.top {
+    for bottom in culprit.bottom..=reach.below(top) { spans.push(Span { top, bottom }) }
+  }
+
+  spans.sorted_by(span => span.bottom - span.top)
+}
+
+fn cause(problem: Problem) -> Cause {
+  match problem.reason {
+    :not_a_bar | :empty_root | :not_square => :cut_shape
+    :unknown_symbol(typed) if `_\⌠⎮⌡⎛⎜⎝⎞⎟⎠⎡⎢⎣⎤⎥⎦│`.contains(typed) => :cut_shape
+    :unknown_symbol(_) | :unknown_word(_) | :bad_quotes | :unmatched(_) | :ruled_off(_) => :typing
+    :ragged_row(_, _) | :missing_entry | :divided_matrix => :typing
+    else => :layout
+  }
+}

@@ -1,0 +1,73 @@
+import random
+import ./helpers { markup, page_said, said }
+import ./layout { plain }
+import ./page
+import ./sheet { split }
+import ./typist
+
+const good_rows: List<Text> = [
+  "2x + 2 = 8",
+  "Now check that it is right.",
+  "    a + b\nz = -----\n      2",
+  " 2\nz  = 3",
+]
+
+test "a row at fault is reported as it is alone, whichever good rows are around it" {
+  faulty: Str = each(
+    "x = (6/2",
+    "x = 6 @ 2",
+    "x = 6 2",
+    "             2\nx = 1 + 2 + ab",
+    "x = 1 + 2 + ab\n             2",
+    "    x + 10\ny = -----\n      2",
+    "    a + b\ny = ------\n    c + (d",
+    "             2\n            ab\ny = 1 + 2 + --\n            3",
+    "A = [ 1 2 3 ]\n    [ 4 5   ]",
+  )
+  above = good_rows[each(0..good_rows.size)]
+  below = good_rows[each(0..good_rows.size)]
+  alone = said("\n".repeat(above.lines().size) + faulty)
+  expect page_said("{above}\n{faulty}\n{below}") == alone
+}
+
+test "so is a raised symbol with two owners in a sentence" {
+  expect page_said("       2\nSolve xy = 3.")
+    == `1:8: "2" is raised, and could belong to "x" at 2:7 or to "y" at 2:8`
+}
+
+test "an indented row with no equals sign is at fault, and not its neighbor" {
+  advice = `this has no sign such as "=", so it could be part of the row next to it: `
+    + "move it left, or put a blank line between them"
+  expect page_said("x = 1\n    3x + 2\ny = 2") == "2:5: {advice}"
+  expect page_said("    2x + 1\n    a + b\ny = -----\n      2") == "1:5: {advice}"
+}
+
+test "ruled-off equations are reported at the rule" {
+  expect page_said("2x + y = 7\n x + y = 4\n----------\n x     = 3")
+    == `3:1: these dashes have "=" over or under them, so they may only be a rule: `
+      + "leave them out, or put blank lines around the fraction"
+  expect page_said("2x + y = 7\n x + y = 4\n-----\n x     = 3").starts_with("3:1: ")
+}
+
+test "of two rows at fault, the first is reported" {
+  expect page_said("x = 1\nx = (2\nx = 3)").starts_with("2:5: ")
+}
+
+test "no slip in a made-up row is blamed on its neighbors" (seed: Int) {
+  var rng = random.new(seed)
+  slips = "-(),x12@    ".char_list()
+  for _ in 0..10 {
+    var glyphs = typist.joined(plain("y ="), 1, typist.expression(edit rng, 1)).page().char_list()
+    glyphs[rng.below(glyphs.size)] = slips[rng.below(slips.size)]
+    damaged = glyphs.map(glyph => "{glyph}").join("")
+    for typed in split("2x + 3 = 7\n{damaged}\n3x = 12") {
+      _ = page.read_block(typed) catch problem {
+        expect typed.glyphs.has(problem.at) and problem.reason is not :failed_audit
+
+        // A neighbor is rightly in doubt if the slip lets it be a limit, say.
+        if problem.message().contains("is between two rows") { continue }
+        expect 1 < problem.at.line < damaged.count("\n") + 3
+      }
+    }
+  }
+}
