@@ -1,10 +1,11 @@
 // What a block's runs of dashes look like, before it's known which lines their rows have.
 import ./block { Block }
 import ./fractions
+import ./geometry { Area }
 import ./piece { Piece }
 import ./region { Side }
 import ./tokens
-import ./words { Chunk }
+import ./words { Chunk, Letters }
 
 // Those on a line that are too long to be minus signs.
 pub fn long_runs(block: Block, number: Int) -> List<Piece> {
@@ -19,14 +20,38 @@ pub fn has_fraction(block: Block, number: Int) -> Bool {
   }))
 }
 
+// Whether the next line on that side has what could be a numerator or a denominator, and not just
+// prose that runs past.
+pub fn has_part(block: Block, run: Piece, side: Side) -> Bool {
+  if part_of(block, run, side).is_empty() { return false }
+  not block.line(run.line() + side.step).is_sentence
+    or fits(run, part_of(block, run, side, margin: 2))
+}
+
+// The first word that keeps the dashes from being a fraction bar, for want of quotes.
+pub fn unquoted_word(block: Block, run: Piece) -> Letters? {
+  if not Side.all.all(side => has_part(block, run, side)) or is_underline(block, run) {
+    return none
+  }
+
+  Side.all.flat_map(side => part_of(block, run, side)).filter_map(chunk => chunk.sure).first()
+}
+
+// It's alone on its line, and nothing is centered over or under it.
+fn is_underline(block: Block, run: Piece) -> Bool {
+  block.line(run.line()).ink == run.ink
+    and Side.all.all(side => block.line(run.line() + side.step).ink[0].column <= run.area.left)
+}
+
 fn runs(block: Block, number: Int) -> List<Piece> {
   line = block.lines.get(number - block.top()) else return []
   tokens.skim(block.sheet.only(line.ink)).filter(piece => piece.kind is :dashes)
 }
 
-fn part_of(block: Block, run: Piece, side: Side) -> List<Chunk> {
+fn part_of(block: Block, run: Piece, side: Side, margin: Int = 0) -> List<Chunk> {
   line = block.lines.get(run.line() + side.step - block.top()) else return []
-  line.chunks.filter(chunk => chunk.area.meets(run.area.on_line(line.number)))
+  columns = Area { ..run.area, left: run.area.left - margin, right: run.area.right + margin }
+  line.chunks.filter(chunk => chunk.area.meets(columns.on_line(line.number)))
 }
 
 fn fits(run: Piece, part: [Chunk]) -> Bool {

@@ -24,6 +24,11 @@ pub fn blame(block: Block, stuck: Stuck) -> Problem {
   culprit = stuck.misfit.map(bare => Span { top: bare.row.top, bottom: bare.row.bottom })
     else Span { top: stuck.line, bottom: stuck.line + 1 }
   suspect = up_to_good_rows(block, reach, culprit)
+  for line in suspect.top..suspect.bottom {
+    for run in bars.long_runs(block, line) {
+      if bars.unquoted_word(block, run) is some(word) { return word.as_unknown() }
+    }
+  }
 
   var found = List<(Span, Problem)>()
   for span in spans_around(reach, culprit) {

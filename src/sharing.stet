@@ -1,6 +1,7 @@
 // Which rows may share a block. Without these rules, a misplaced exponent could pass for a row, and
 // two equations with a rule between them for a fraction.
 import unicode
+import ./bars
 import ./block { Block }
 import ./formula { Node }
 import ./geometry { Position }
@@ -24,6 +25,7 @@ pub data SharedRow {
 pub fn read(block: Block, top: Int, bottom: Int) -> SharedRow {
   row = rows.read(block, top, bottom)
   for formula in row.passage.formulas() { refuse_if_ruled_off(formula) }
+  if row.passage is :sentence(_) { refuse_if_bar_is_cut(block, row) }
 
   sheet = block.part(top, bottom)
   skimmed = Region { pieces: tokens.skim(sheet) }
@@ -58,6 +60,16 @@ fn refuse_if_ruled_off(row: [Node], bar: Position? = none) {
       :fraction(_, _) => for part in node.form.rows() { refuse_if_ruled_off(part, node.ink[0]) }
       :operation(_, _, _) => for limit in node.form.rows() { refuse_if_ruled_off(limit) }
       else => for part in node.form.rows() { refuse_if_ruled_off(part, bar) }
+    }
+  }
+}
+
+// With its parts cut off as rows, a bar in a sentence would pass for text.
+fn refuse_if_bar_is_cut(block: Block, row: PageRow) {
+  for run in bars.long_runs(block, row.main_line) {
+    if (row.top == row.main_line and bars.has_part(block, run, :above))
+        or (row.bottom == row.main_line + 1 and bars.has_part(block, run, :below)) {
+      fail run.problem(:not_a_bar)
     }
   }
 }
