@@ -37,10 +37,13 @@ pub fn unquoted_word(block: Block, run: Piece) -> Letters? {
   Side.all.flat_map(side => part_of(block, run, side)).filter_map(chunk => chunk.sure).first()
 }
 
-// It's alone on its line, and nothing is centered over or under it.
+// It's alone on its line, and doesn't have two parts with one of them centered.
 fn is_underline(block: Block, run: Piece) -> Bool {
-  block.line(run.line()).ink == run.ink
-    and Side.all.all(side => block.line(run.line() + side.step).ink[0].column <= run.area.left)
+  (above, below) = (block.line(run.line() - 1), block.line(run.line() + 1))
+  has_parts = fits(run, below.chunks)
+    and not block.sheet.text_of(below.ink).has('=')
+    and max(above.ink[0].column, below.ink[0].column) > run.area.left
+  block.line(run.line()).ink == run.ink and not has_parts
 }
 
 fn runs(block: Block, number: Int) -> List<Piece> {

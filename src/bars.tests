@@ -31,7 +31,8 @@ test "a fraction in a sentence isn't taken apart into rows when it can't be read
 }
 
 test "an underlined heading is reported at its dashes, and is no numerator" {
-  expect page_said("{each("SOLUTION", "Solution")}\n--------\nx + 5").starts_with("2:1: ")
+  next: Str = each("x + 5", "  x = 5", "    3x + 2x", "Let x be 5")
+  expect page_said("{each("SOLUTION", "Solution")}\n--------\n{next}").starts_with("2:1: ")
 }
 
 test "long dashes in the middle of a paragraph are text" {
