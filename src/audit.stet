@@ -36,3 +36,22 @@ pub fn matches_sheet(ink: [Position], sheet: Sheet) -> Bool {
 
   sheet.glyphs.all((position, _) => seen.has(position))
 }
+
+pub spec fn is_top_down(inks: [List<Position>]) -> Bool {
+  every later in 1..inks.size {
+    every above in inks[later - 1] {
+      every below in inks[later] { above.line < below.line }
+    }
+  }
+}
+
+pub fn runs_top_down(inks: [List<Position>]) -> Bool {
+  claim if result { is_top_down(inks) }
+
+  for later in 1..inks.size {
+    lowest = inks[later - 1].max_by(at => at.line) else return false
+    if inks[later].any(at => at.line <= lowest.line) { return false }
+  }
+
+  true
+}

@@ -19,3 +19,13 @@ test "a formula that fails the check is reported" {
   damaged.glyphs[Position { line: -1, column: 1 }] = "y"
   expect reader.read_formula(damaged) fails Problem { reason: :failed_audit, .. }
 }
+
+fn accepts_lines(passages: [List<Int>]) -> Bool {
+  runs_top_down(passages.map(lines => lines.map(line => Position { line, column: 1 })))
+}
+
+test "passages that are out of order, or share a line, are caught" {
+  expect accepts_lines([[2, 1], [3], [4, 5]])
+  expect not accepts_lines([[1], [3], [2]])
+  expect not accepts_lines([[1, 2], [3, 2]])
+}

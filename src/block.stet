@@ -21,6 +21,10 @@ pub fn Block.new(sheet: Sheet) -> Block {
   Block { sheet, lines }
 }
 
+pub fn Block.has_sure_word(self) -> Bool {
+  @lines.any(line => line.chunks.any(chunk => chunk.is_sure()))
+}
+
 pub fn Block.top(self) -> Int { @lines[0].number }
 pub fn Block.bottom(self) -> Int { @top() + @lines.size }
 pub fn Block.line(self, number: Int) -> read Line { @lines[number - @top()] }

@@ -61,7 +61,7 @@ test "no slip in a made-up row is blamed on its neighbors" (seed: Int) {
     glyphs[rng.below(glyphs.size)] = slips[rng.below(slips.size)]
     damaged = glyphs.map(glyph => "{glyph}").join("")
     for typed in split("2x + 3 = 7\n{damaged}\n3x = 12") {
-      _ = page.read_block(typed) catch problem {
+      _ = page.read_block(Block(typed)) catch problem {
         expect typed.glyphs.has(problem.at) and problem.reason is not :failed_audit
 
         // A neighbor is rightly in doubt if the slip lets it be a limit, say.

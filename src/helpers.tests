@@ -1,3 +1,4 @@
+import ./block { Block }
 import ./mathml
 import ./page
 import ./reader
@@ -23,7 +24,7 @@ pub fn markup(typed: Str) -> Text {
 // The speech for one block of a page, or else the report on it.
 pub fn page_said(typed: Str) -> Text {
   [only] = sheet.split(typed) else panic("expected one block")
-  passages = page.read_block(only) catch problem {
+  passages = page.read_block(Block(only)) catch problem {
     return "{problem.at.line}:{problem.at.column}: {problem.message()}"
   }
 

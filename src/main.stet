@@ -2,6 +2,7 @@
 import cli
 import io
 import tasks
+import ./block { Block }
 import ./mathml
 import ./page
 import ./problem { Problem }
@@ -50,7 +51,9 @@ fn convert(sheet: Sheet) -> Conversion {
 }
 
 fn convert_block(sheet: Sheet) -> List<Conversion> {
-  passages = page.read_block(sheet) catch problem { return [placeholder(problem)] }
+  claim every conversion in result { xml_reading.is_balanced(conversion.markup) }
+
+  passages = page.read_block(Block(sheet)) catch problem { return [placeholder(problem)] }
   passages.map(passage => written(passage))
 }
 
@@ -106,11 +109,8 @@ fn run(options: Options) -> Outcome {
   var outcome = Outcome.converted
   io.with_stdout(
     add => for sheet in split(notes) {
-      conversions = contained(sheet, block => if options.page {
-        convert_block(block)
-      } else {
-        [convert(block)]
-      })
+      conversions =
+        contained(sheet, only => if options.page { convert_block(only) } else { [convert(only)] })
 
       for conversion in conversions {
         add(conversion.lines(options.format))

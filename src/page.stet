@@ -6,29 +6,42 @@ import ./doubts
 import ./faults
 import ./geometry { Position }
 import ./problem { Problem }
+import ./reader
 import ./rows { PageRow, Passage }
-import ./sheet { Sheet }
 
-pub fn read_block(sheet: Sheet) -> List<Passage> {
+pub fn read_block(block: Block) -> List<Passage> {
   // Every typed character is used exactly once, as text or in a formula.
-  claim if succeeds { audit.has_each_once(ink_of(result), sheet) }
+  claim if succeeds { audit.has_each_once(ink_of(result), block.sheet) }
 
-  passages = joined(rows_of(Block(sheet)))
-  if not audit.matches_sheet(ink_of(passages), sheet) {
-    fail Problem { at: sheet.start(), reason: :failed_audit }
+  // Each formula or paragraph was typed wholly above the next.
+  claim if succeeds { audit.is_top_down(inks_of(result)) }
+
+  // What's read without --page, and has no sure word, is read the same with it.
+  claim if not block.has_sure_word() and reader.read_formula(block.sheet) returns formula {
+    succeeds and result.size == 1 and result[0] is :formula(same) and same == formula
+  }
+
+  passages = read_whole(block) catch _ { joined(cut(block)) }
+  if not audit.matches_sheet(ink_of(passages), block.sheet)
+      or not audit.runs_top_down(inks_of(passages)) {
+    fail Problem { at: block.sheet.start(), reason: :failed_audit }
   }
 
   passages
 }
 
-fn rows_of(block: Block) -> List<PageRow> {
-  whole = rows.read(block, block.top(), block.bottom()) catch _ {
-    found = cuts.fewest_rows(block) catch stuck { fail faults.blame(block, stuck) }
-    doubts.refuse_if_two_ways(block, found)
-    return found
+fn read_whole(block: Block) -> List<Passage> {
+  if block.has_sure_word() {
+    [rows.read(block, block.top(), block.bottom()).passage]
+  } else {
+    [:formula(reader.read_formula(block.sheet))]
   }
+}
 
-  [whole]
+fn cut(block: Block) -> List<PageRow> {
+  found = cuts.fewest_rows(block) catch stuck { fail faults.blame(block, stuck) }
+  doubts.refuse_if_two_ways(block, found)
+  found
 }
 
 fn joined(take typed: List<PageRow>) -> List<Passage> {
@@ -46,10 +59,6 @@ fn joined(take typed: List<PageRow>) -> List<Passage> {
   passages
 }
 
-fn ink_of(passages: [Passage]) -> List<Position> {
-  passages.flat_map(passage => match passage {
-    :formula(formula) => audit.ink_of(formula)
-    :sentence(sentence) =>
-      sentence.ink + sentence.inlines.flat_map(inline => audit.ink_of(inline.formula))
-  })
-}
+fn ink_of(passages: [Passage]) -> List<Position> { inks_of(passages).flatten() }
+
+fn inks_of(passages: [Passage]) -> List<List<Position>> { passages.map(passage => passage.ink()) }

@@ -56,9 +56,7 @@ fn could_be_word(typed: Str) -> Bool {
   typed.bytes.count(byte => byte.is_letter()) >= 2 and not typed.bytes.any(byte => byte.is_digit())
 }
 
-fn has_sure_word(typed: Str) -> Bool {
-  Block(split(typed)[0]).lines.any(line => not line.sure_words().is_empty())
-}
+fn has_sure_word(typed: Str) -> Bool { Block(split(typed)[0]).has_sure_word() }
 
 test "stacked rows are read as each is alone, in order, or else a symbol is in doubt" (seed: Int) {
   var rng = random.new(seed)

@@ -1,6 +1,8 @@
 // Reads some lines of a block as one row of the page: a formula or a sentence.
+import ./audit
 import ./block { Block }
 import ./formula { Node, Row }
+import ./geometry { Position }
 import ./main_line
 import ./reader
 import ./sentences { Sentence }
@@ -12,6 +14,15 @@ pub fn Passage.formulas(self) -> List<[Node]> {
   match self {
     :formula(formula) => [formula]
     :sentence(sentence) => sentence.inlines.map(inline => inline.formula[..])
+  }
+}
+
+// Where each character that it accounts for was typed.
+pub fn Passage.ink(self) -> List<Position> {
+  match self {
+    :formula(formula) => audit.ink_of(formula)
+    :sentence(sentence) =>
+      sentence.ink + sentence.inlines.flat_map(inline => audit.ink_of(inline.formula))
   }
 }
 
