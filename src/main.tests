@@ -101,3 +101,124 @@ test "with --page, a sentence is a paragraph with its formulas inline" with scen
     expect run_command("-f speech", input: "so x") == CommandResult { stdout: "s o x.\n" }
   })
 }
+
+// `report` is part of what it has to say on standard error.
+fn expect_page(options: Str, notes: Str, output: Str, report: Str = "") {
+  with_tool(() => {
+    ran = run_command("--page {options}".trim(), input: "{notes}\n")
+    expect ran.stdout == "{output}\n" and ran.stderr.contains(report)
+    expect ran.exit_code == if report.is_empty() { 0 } else { 1 }
+  })
+}
+
+test "a page with headings, sentences and working" with scenarios {
+  notes = """
+    QUADRATIC EQUATIONS
+
+           2
+    Solve x  - 5x + 6 = 0 by factorising.
+
+    Solution
+            (x - 2)(x - 3) = 0
+    So x = 2 or x = 3.
+    """
+  output = """
+    QUADRATIC EQUATIONS
+    Solve x squared minus 5 x plus 6 equals 0 by factorising.
+    Solution
+    open bracket x minus 2 close bracket open bracket x minus 3 close bracket equals 0.
+    So x equals 2 or x equals 3.
+    """
+  expect_page("--format speech", notes, output)
+}
+
+test "a page in both formats" with scenarios {
+  notes = """
+    Profit & loss:  take the root (since r > 0),
+    and double it.
+    d = 2r
+    """
+  output = """
+    <p>Profit &amp; loss: take the root (since <math xmlns="http://www.w3.org/1998/Math/MathML" display="inline" alttext="r is greater than 0."><mrow><mi>r</mi><mo>&gt;</mo><mn>0</mn></mrow></math>), and double it.</p>
+    Profit & loss: take the root (since r is greater than 0), and double it.
+    <math xmlns="http://www.w3.org/1998/Math/MathML" display="block" alttext="d equals 2 r."><mrow><mi>d</mi><mo>=</mo><mn>2</mn><mi>r</mi></mrow></math>
+    d equals 2 r.
+    """
+  expect_page("", notes, output)
+}
+
+test "a page with exercises" with scenarios {
+  notes = """
+    1. Simplify the following:
+       (a) 3x + 2x
+       (b) 4y - y
+    2. If sin x = 0.5, find x.
+    3. Find ab + cd when a = 2.
+
+             1   1                       ( 1  2 )
+    Work out - + - and the inverse of    ( 3  4 ).
+             2   3
+
+                      2
+    The area is 154 cm .
+    """
+  output = """
+    1. Simplify the following:
+    open bracket a close bracket 3 x plus 2 x.
+    open bracket b close bracket 4 y minus y.
+    2. If sine x equals 0.5, find x.
+    3. Find a b plus c d when a equals 2.
+    Work out the fraction 1 over 2 end fraction plus the fraction 1 over 3 end fraction and the inverse of the 2 by 2 matrix with 1, then 2; next row, 3, then 4; end matrix.
+    The area is 154 c m squared.
+    """
+  expect_page("--format speech", notes, output)
+}
+
+test "a page with a symbol between two rows" with scenarios {
+  notes = """
+         2
+    y = x  + 2x + x
+         2
+      = x  + 3x
+
+    Hence the result.
+    """
+  output = """
+    The formula at line 3 could not be read.
+    Hence the result.
+    """
+  expect_page("--format speech", notes, output, report: "3:6")
+}
+
+test "a page with rows at fault" with scenarios {
+  notes = """
+    2x + 2 = 8
+    2x = 6
+    x = (6/2
+
+    Now check it.
+
+           2
+    Solve xy = 3.
+    """
+  output = """
+    The formula at line 3 could not be read.
+    Now check it.
+    The formula at line 7 could not be read.
+    """
+  expect_page("--format speech", notes, output, report: "3:5")
+}
+
+test "a page with a base in a subscript" with scenarios {
+  notes = """
+    25      = 21
+      eight     ten
+
+    Divide by 4.
+    """
+  output = """
+    The formula at line 2 could not be read.
+    Divide by 4.
+    """
+  expect_page("--format speech", notes, output, report: "eight")
+}

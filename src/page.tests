@@ -86,3 +86,37 @@ test "a formula that has no sure word is read as it is without --page" (seed: In
     if not has_sure_word(typed) { expect page_said(typed) == "{said(typed)}." }
   }
 }
+
+const scraps = `Take so by cm, sin x 2 25 = + - --- ( ) [ ] | / \ √ __ ∑ C " . ? & < (a) ABCD eight`
+
+test "a jumbled page is reported at a typed character, or has all its text in order" (seed: Int) {
+  var rng = random.new(seed)
+  for _ in 0..60 {
+    few = rng.sample(scraps.words().list(), 4) + ["x", "Take", " ", "  "]
+    lines = List.filled_by(
+      1 + rng.below(5),
+      _ => List
+        .filled_by(1 + rng.below(4), _ => few[rng.below(few.size)] + " ".repeat(rng.below(2)))
+        .join(""),
+    )
+    for jumble in split(lines.join("\n")) { expect_sound_page(Block(jumble)) }
+  }
+}
+
+test "so is any text at all" (text: Text) {
+  for typed in split("Take {text}") { expect_sound_page(Block(typed)) }
+}
+
+// The audit sees that each character is accounted for, but not that the text has it.
+fn expect_sound_page(block: Block) {
+  passages = read_block(block) catch problem {
+    expect block.sheet.glyphs.has(problem.at) and problem.reason is not :failed_audit
+    return
+  }
+
+  for passage in passages {
+    :sentence(sentence) = passage else continue
+    text = sentence.inlines.map(inline => inline.before).join("") + sentence.ending
+    expect text.replace(" ", "") == block.sheet.text_of(sentence.ink.sorted()).replace(" ", "")
+  }
+}
