@@ -9,9 +9,11 @@ import ./problem { Problem }
 import ./reach { Reach }
 import ./sharing { SharedRow }
 
+// From the least telling to the most.
 type Cause =
   | cut_shape  // It may only have come of leaving out some of the row's lines.
   | layout     // It may have come of that, or of taking in a neighbor's.
+  | entries    // It may name the wrong row of a matrix that was only partly read.
   | typing
 
 // `bottom` is the first line that's outside it.
@@ -48,9 +50,10 @@ pub fn blame(block: Block, stuck: Stuck) -> Problem {
   likeliest = found.max_by(
     ((span, problem)) => (
       span.holds(suspect),
-      cause(problem) is :layout,
+      Int(cause(problem)),
       problem.at.column,
       problem.reason is :ambiguous(_, _, _),
+      -problem.at.line,
       span.top - span.bottom,
     )
   )
@@ -110,7 +113,7 @@ fn cause(problem: Problem) -> Cause {
     :not_a_bar | :empty_root | :not_square => :cut_shape
     :unknown_symbol(typed) if `_\⌠⎮⌡⎛⎜⎝⎞⎟⎠⎡⎢⎣⎤⎥⎦│`.contains(typed) => :cut_shape
     :unknown_symbol(_) | :unknown_word(_) | :bad_quotes | :unmatched(_) | :ruled_off(_) => :typing
-    :ragged_row(_, _) | :missing_entry | :divided_matrix => :typing
+    :ragged_row(_, _) | :missing_entry | :divided_matrix => :entries
     else => :layout
   }
 }

@@ -23,6 +23,7 @@ test "a row at fault is reported as it is alone, whichever good rows are around 
     "    a + b\ny = ------\n    c + (d",
     "             2\n            ab\ny = 1 + 2 + --\n            3",
     "A = [ 1 2 3 ]\n    [ 4 5   ]",
+    "    [ 1 2 ]\nA = [ 1 2 ]\n    [ 1 2 ]\n    [ 4   ]\n    [ 1 2 ]",
   )
   above = good_rows[each(0..good_rows.size)]
   below = good_rows[each(0..good_rows.size)]

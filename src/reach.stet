@@ -84,7 +84,8 @@ fn is_tied(block: Block, first: Position, side: Side) -> Bool {
       other = dashes_at(block.sheet, at)
       if other >= own { return other > own }
     } else if block.sheet.glyphs.has(at.moved(right: -1)) {
-      return true
+      // Lines of working may each be indented a little more than the last.
+      return not block.line(first.line).ink.any(sign => block.sheet.at(sign) is "=" | "+")
     }
 
     at = at.moved(down: side.step)

@@ -39,3 +39,8 @@ test "however rows are stacked, each has a free line" {
   )
   expect Reach(Block(split("{row}\n".repeat(50))[0])).free_lines.size >= 50
 }
+
+test "even if each starts at the corner of the one above" {
+  stairs = List.filled_by(50, line => " ".repeat(line) + "x = 1").join("\n")
+  expect Reach(Block(split(stairs)[0])).free_lines.size == 50
+}

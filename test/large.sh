@@ -41,3 +41,16 @@ expect_count 300 'capital V sub capital C sub 1'
 
 { repeat 1000 '('; printf x; repeat 1000 ')'; } | "$PROGRAM" > out
 expect_count 1000 '<mo>(</mo>'
+
+repeat 1000 '    x + 1\ny = ----- - 3\n      2\n' | "$PROGRAM" --page > out
+expect_count 1000 '<mfrac>'
+
+repeat 500 '       2\nSolve x  = 4 by factorising.\nx = +/-2\n' | "$PROGRAM" --page > out
+expect_count 500 '<p>'
+expect_count 1000 '<math '
+
+{ repeat 999 '3x - 2y\n'; echo 'x = (1'; } | "$PROGRAM" --page > out 2>&1 && exit 1
+expect_count 1 'stdin:1000:5: '
+
+repeat 1000 'x = (1\n' | "$PROGRAM" --page > out 2>&1 && exit 1
+expect_count 1 'stdin:1:5: '
