@@ -5,9 +5,12 @@
 import ./bars
 import ./block { Block }
 import ./cuts { Stuck }
+import ./geometry { Area }
 import ./problem { Problem }
 import ./reach { Reach }
+import ./rows { PageRow }
 import ./sharing { SharedRow }
+import ./tokens
 
 // From the least telling to the most.
 type Cause =
@@ -58,6 +61,23 @@ pub fn blame(block: Block, stuck: Stuck) -> Problem {
     )
   )
   likeliest?.1 else panic("the line where cutting got stuck isn't a row")
+}
+
+// The lines of a matrix that can't be read can often each be read alone, as row vectors.
+pub fn refuse_if_matrix_is_cut(block: Block, cut: [PageRow]) {
+  for pair in tokens.skim(block.sheet).filter(piece => piece.kind is :tall_brackets(_)) {
+    crossed = cut.filter(row => row.top < pair.area.bottom and pair.area.top < row.bottom)
+    if crossed is [first, .., last] and crossed.any(row => is_slice_of(block, row, pair.area)) {
+      _ = rows.read(block, first.top, last.bottom)
+    }
+  }
+}
+
+// The row has nothing outside the brackets, and unlike "(x + 1)" it has room just inside them.
+fn is_slice_of(block: Block, row: PageRow, brackets: Area) -> Bool {
+  ink = block.lines_in(row.top, row.bottom).flat_map(line => line.ink)
+  brackets.holds(block.sheet.area_of(ink))
+    and [brackets.left + 1, brackets.right - 2].any(column => ink.all(at => at.column != column))
 }
 
 fn up_to_good_rows(block: Block, reach: Reach, culprit: Span) -> Span {

@@ -50,6 +50,21 @@ test "ruled-off equations are reported at the rule" {
   expect page_said("2x + y = 7\n x + y = 4\n-----\n x     = 3").starts_with("3:1: ")
 }
 
+test "tall brackets that can't be read aren't sliced into rows" {
+  typed: Str = each("[ 1, 2, 3 ]\n[ 4, 5    ]", "[ 1 2 | 3 ]\n[ 4 5 | 6 ]", "( n+1   )\n(x + 1  )")
+  expect page_said("Solution\n{typed}") == said("\n{typed}")
+}
+
+test "but rows may have their own brackets one under another" {
+  typed: Str = each(
+    "A = [ 1 2 ]\nB = [ 3 4 ]",
+    "D = | 1 2 |\n    | 3 4 |\nE = | 5 6 |\n    | 7 8 |",
+    "(x + 1) = 2\n(x + 2) = 3",
+    "|x|\n|y|",
+  )
+  expect page_said(typed).lines().size == 2
+}
+
 test "of two rows at fault, the first is reported" {
   expect page_said("x = 1\nx = (2\nx = 3)").starts_with("2:5: ")
 }

@@ -41,6 +41,7 @@ fn read_whole(block: Block) -> List<Passage> {
 fn cut(block: Block) -> List<PageRow> {
   found = cuts.fewest_rows(block) catch stuck { fail faults.blame(block, stuck) }
   doubts.refuse_if_two_ways(block, found)
+  faults.refuse_if_matrix_is_cut(block, found)
   found
 }
 
