@@ -1,6 +1,7 @@
 # Notes
 
 ## Open questions
+- **Is a matrix that can't be read cut into row vectors?** The ticket's rule would do that to a ragged or augmented one, against rules 3 and 5. So it's still reported, if a row would have nothing outside the tall brackets, and a space just inside them.
 - **Does a numerator "hold" the `=` in a sum's limit?** It's taken not to, so a mean with `i=1` under its sum may share a block. Such a sign anywhere else in a fraction is reported, even in brackets.
 - **Do four capitals need quotes in a subscript?** They never did, so `A` with the subscript `ABCD` is read as it is without `--page`. In a fraction or an exponent they do need them, or a heading could become a numerator or a power.
 - **Is a symbol in doubt if the rest of its line can only belong to one row?** It's taken not to be, since blocks are only cut between lines. It goes with the rest of its line.
@@ -75,3 +76,13 @@ With `--page`:
 - A block is cut, between lines, into the fewest rows that can all be read alone. A row is a sentence if its main line has a sure word, and otherwise a formula.
 - A formula with no sign such as `=` shares a block only if it's more than one symbol, and starts no further right than its neighbors' first terms. No fraction in a shared block holds such a sign.
 - A block that can't be cut, or can be cut in two ways, gets one placeholder and one report, which point to the row at fault.
+- If several rows that touch are at fault, the report may be of any of them.
+- A label is a number, a letter or a Roman numeral that ends with `.` or `)`, or a number and one of those, as in `2(b)`. A row starts at its label. A number or a letter of text is a term.
+- A word stands where a subscript would if it starts just after a term on the line above, or goes on after one space in room that was left for it. It doesn't if that term is a sure word that ends its line, if the word's line starts further left, or if the word is under something and any of its line is under a term.
+- Accented letters are letters, but Greek ones aren't. Letters with dots or apostrophes between them, as in `i.e.`, are a word.
+- `sqrt`, `oo`, `sinx`, and short runs of letters under a roof or between tall brackets aren't words.
+- A sign such as `∑`, `∫` or `lim` is an operator that makes a formula only if a term follows it. An upright is never one.
+- `? ; : , .` and unpaired or curly double quotes are punctuation at the end of a formula. `!`, `'` and `...` are part of it.
+- Three or more dashes in a sentence are text, unless their stretch is a formula, or what could be part of a fraction is over or under them.
+- A character that can't be printed is reported, even in text.
+- The room that's left under an exponent isn't a space before punctuation.
