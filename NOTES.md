@@ -1,10 +1,10 @@
 # Notes
 
 ## Open questions
-- **Is a matrix that can't be read cut into row vectors?** The ticket's rule would do that to a ragged or augmented one, against rules 3 and 5. So it's still reported, if a row would have nothing outside the tall brackets, and a space just inside them.
-- **Does a numerator "hold" the `=` in a sum's limit?** It's taken not to, so a mean with `i=1` under its sum may share a block. Such a sign anywhere else in a fraction is reported, even in brackets.
-- **Do four capitals need quotes in a subscript?** They never did, so `A` with the subscript `ABCD` is read as it is without `--page`. In a fraction or an exponent they do need them, or a heading could become a numerator or a power.
-- **Is a symbol in doubt if the rest of its line can only belong to one row?** It's taken not to be, since blocks are only cut between lines. It goes with the rest of its line.
+- **How is a typed `and` said between a whole number and a plain fraction?** By the ticket, 2 `and` ½ would sound just like 2½, against rule 4. So that fraction keeps its full wording: "2 and the fraction 1 over 2 end fraction".
+- **How is a plain fraction said inside another fraction?** By the ticket, ½ over 5 and 1 over ⅖ would both be "the fraction 1 over 2 over 5 end fraction", against rule 4. So it keeps its full wording where its "over" could be taken for the main one. The rules below say where.
+- **Should numbers that a voice may run together be kept apart?** Rule 4 is taken to count a number as one word, since the ticket asks for "1,000 and 7 over 5", which may be heard as 1,007 over 5. So a number straight after a plain fraction gives "1 over 20 3", which may be heard as 1 over 23.
+- **Does rule 4 cover a sentence's text?** It's taken not to, since text is said as it's typed. So with `--page`, "Add 2 and ½" sounds like "Add 2½".
 
 ## Rules that must always hold
 1. Every symbol that I typed is used exactly once. None is dropped, and none is repeated. A comma goes unshown only where it parts two entries of a matrix.
@@ -20,6 +20,8 @@
 11. With `--page`, every character is used exactly once, as text or in a formula, with rows in their typed order, or else its block is reported.
 12. A raised or lowered symbol that could belong to two rows is reported, and never guessed at.
 13. A block that's read without `--page`, and has no sure word, gives the same output with it.
+14. Every number that I typed is said exactly once, in its turn.
+15. How a fraction or a mixed number is said changes nothing in its MathML but the `alttext`.
 
 ## Other rules
 - Only the first problem in a formula is reported.
@@ -71,6 +73,9 @@
 - A space just inside those brackets, or in a quotation, isn't between two symbols. One under a script, or in inner brackets, is.
 - An interval such as `[-180,180 + a)`, whose only comma is in a number, is reported for its unlike brackets.
 - A raised `o` after a number is a degree sign. `!=` means "not equal" only after a space. `Σ` and `Π` are a sum and a product.
+- A plain fraction keeps "the fraction" and "end fraction" after a typed `and` that follows a whole number.
+- It also keeps them directly inside a fraction whose own "over" falls between two whole numbers, or a whole number and a plain fraction. A mixed number is neither of those, and is still said with "and" there.
+- If that outer fraction has a typed `and` directly in it, a mixed number beside its "over" counts as a whole number does, and its mixed numbers then keep the full wording too, with no "and" added.
 
 With `--page`:
 - A block is cut, between lines, into the fewest rows that can all be read alone. A row is a sentence if its main line has a sure word, and otherwise a formula.
@@ -86,3 +91,7 @@ With `--page`:
 - Three or more dashes in a sentence are text, unless their stretch is a formula, or what could be part of a fraction is over or under them.
 - A character that can't be printed is reported, even in text.
 - The room that's left under an exponent isn't a space before punctuation.
+- A matrix that can't be read isn't cut into row vectors. It's reported, if a row would have nothing outside the tall brackets, and a space just inside them.
+- The `=` in a sum's limit doesn't count as being in a numerator, so a mean with `i=1` under its sum may share a block. Such a sign anywhere else in a fraction does count, even in brackets.
+- Four capitals need no quotes in a subscript. In a fraction or an exponent they do.
+- A symbol that two rows could own goes with the rest of its line, if only one row could own that rest.
