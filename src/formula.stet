@@ -45,6 +45,11 @@ pub fn Form.shown(self) -> Str? {
   if self is :symbol(symbol) and symbol.class is not :words { symbol.shown } else { none }
 }
 
+// The digits, if it's a number with no script.
+pub fn Form.number(self) -> Str? {
+  if self is :symbol(symbol) and symbol.class is :number { symbol.shown } else { none }
+}
+
 // The word, if it's a plain name.
 pub fn Form.name(self) -> Str? {
   if self is :symbol(symbol) and symbol.class is :name { symbol.shown } else { none }

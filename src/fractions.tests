@@ -55,7 +55,7 @@ test "a fraction in an exponent leaves the subscript alone" {
     x
      i
     """)
-    == "x sub i end sub to the power the fraction 1 over 2 end fraction end power"
+    == "x sub i end sub to the power 1 over 2 end power"
 }
 
 test "dashes without material on both sides are never a bar" {
@@ -157,7 +157,7 @@ test "the root above a bar of its own length may have any height" {
     -------
        2
     `)
-    == "the fraction the square root of the fraction 3 over 4 end fraction end root over 2 end fraction"
+    == "the fraction the square root of 3 over 4 end root over 2 end fraction"
 
   expect said(`
     (   ___ )
@@ -177,7 +177,7 @@ test "a fraction isn't the limit of a sign that's under a roof" {
 }
 
 test "a bar that isn't under the sign stays inside the root" {
-  inside = "the square root of the fraction 1 over 2 end fraction end root"
+  inside = "the square root of 1 over 2 end root"
   expect said(" ___\n√ 1\n ---\n  2") == inside
   expect said("___\n 1\n---\n√2") == inside
 }
@@ -212,11 +212,10 @@ test "a dash that could be a minus sign between two scripts or limits is reporte
 }
 
 test "but it's a bar in a mixed number, after a function or a space, or with no term after it" {
-  half = "the fraction 1 over 2 end fraction"
-  expect said(" 1\n3-x\n 2") == "3 {half} x"
-  expect said("   1\nsin-x\n   2") == "sine {half} x"
-  expect said("  1\n∫ -x\n  2") == "the integral of {half} x"
-  expect said(" 1\na- + x\n 2") == "a {half} plus x"
+  expect said(" 1\n3-x\n 2") == "3 the fraction 1 over 2 end fraction x"
+  expect said("   1\nsin-x\n   2") == "sine 1 over 2 x"
+  expect said("  1\n∫ -x\n  2") == "the integral of 1 over 2 x"
+  expect said(" 1\na- + x\n 2") == "a 1 over 2 plus x"
 }
 
 test "among scripts and limits, a minus sign is read as a plus sign is, or else reported" {

@@ -13,7 +13,7 @@ pub fn outline_of_sentence(sentence: Str) -> Text {
   whole
 }
 
-const endings = ["end", "over", "of", "up to", "taking", "close", "then", "next row"]
+const endings = ["end", "of", "up to", "taking", "close", "then", "next row"]
 
 const by_words: Map<Text, Symbol> = Map.of(
   vocabulary.spellings().map(vocabulary.known)
@@ -45,12 +45,56 @@ fn Listener.word(edit self) -> Text {
 fn Listener.count(edit self) -> Int { @word().to_int() else panic("expected a count") }
 
 fn Listener.row(edit self) -> Text {
+  with_short_fractions(@terms()) else panic("an \"over\" isn't between two whole numbers")
+}
+
+// Each "over" is left among them, as a word.
+fn Listener.terms(edit self) -> List<Text> {
   var terms = List<Text>()
   while not @rest.is_empty() and not endings.any(ending => @is_at(ending)) {
     terms.push(@scripted())
   }
 
-  terms.join(" ")
+  terms
+}
+
+// Returns none if an "over" is left that isn't part of a plain fraction.
+fn with_short_fractions(terms: [Text]) -> Text? {
+  var row = List<Text>(), at = 0
+  while at < terms.size {
+    if short_fraction(terms[at..]) is some(fraction) {
+      row.push(fraction)
+      at += 3
+    } else {
+      row.push(terms[at])
+      at += 1
+    }
+  }
+
+  if row.has("over") { none } else { row.join(" ") }
+}
+
+fn short_fraction(terms: [Text]) -> Text? {
+  [above, "over", below, ..] = terms else return none
+  if is_whole(above) and is_whole(below) { outline_of("mfrac", [above, below]) } else { none }
+}
+
+fn is_whole(term: Str) -> Bool {
+  term != "," and term.bytes.all(byte => byte.is_digit() or byte == ',')
+}
+
+// Tries each "over" as the main one.
+fn full_fraction(terms: [Text]) -> Text {
+  var readings = List<Text>()
+  for at, term in terms {
+    if term != "over" { continue }
+    above = with_short_fractions(terms[..at]) else continue
+    below = with_short_fractions(terms[at + 1..]) else continue
+    readings.push(outline_of("mfrac", [above, below]))
+  }
+
+  [only] = readings else panic("the fraction doesn't have exactly one reading")
+  only
 }
 
 fn Listener.until(edit self, ending: Str) -> Text {
@@ -92,7 +136,9 @@ fn Listener.term(edit self) -> Text {
 
 fn Listener.structure(edit self) -> Text {
   if @hears("fraction") {
-    return outline_of("mfrac", [@until("over"), @until("end fraction")])
+    terms = @terms()
+    @must_hear("end fraction")
+    return full_fraction(terms)
   }
 
   if @hears("square root of") { return outline_of("msqrt", [@until("end root")]) }

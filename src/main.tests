@@ -168,7 +168,7 @@ test "a page with exercises" with scenarios {
     open bracket b close bracket 4 y minus y.
     2. If sine x equals 0.5, find x.
     3. Find a b plus c d when a equals 2.
-    Work out the fraction 1 over 2 end fraction plus the fraction 1 over 3 end fraction and the inverse of the 2 by 2 matrix with 1, then 2; next row, 3, then 4; end matrix.
+    Work out 1 over 2 plus 1 over 3 and the inverse of the 2 by 2 matrix with 1, then 2; next row, 3, then 4; end matrix.
     The area is 154 c m squared.
     """
   expect_page("--format speech", notes, output)

@@ -28,7 +28,7 @@ test "an entry may be a whole expression" {
     [         ]
     [ 0    y  ]
     """)
-    == "the 2 by 2 matrix with x squared, then minus the fraction 1 over 2 end fraction; next row, 0, then y; end matrix"
+    == "the 2 by 2 matrix with x squared, then minus 1 over 2; next row, 0, then y; end matrix"
 }
 
 test "one line is a matrix only if it's plainly not a product" {

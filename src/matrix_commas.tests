@@ -38,7 +38,7 @@ test "nor at either end of a row, or in brackets that hold one row" {
     | -, 3 |
     \ 2    /
     `)
-    == "open bracket the fraction 1 over 2 end fraction comma 3 close bracket"
+    == "open bracket 1 over 2 comma 3 close bracket"
 
   expect said(`
     { x + y = 5, }

@@ -71,8 +71,7 @@ test "a bar or a stroke isn't a sign" {
     Work out - and   /  - and 3
              2     \\/   4
     """)
-    == "Work out <the fraction 1 over 2 end fraction> and "
-      + "<the square root of the fraction 1 over 4 end fraction end root> and 3"
+    == "Work out <1 over 2> and " + "<the square root of 1 over 4 end root> and 3"
 }
 
 test "nothing stands over or under a word, or is its script" {

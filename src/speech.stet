@@ -1,6 +1,7 @@
 // Words a formula for reading aloud. A listener can't hear punctuation, so the words alone say
 // where each part begins and ends.
 import ./formula { Fence, Form, Node, Row }
+import ./number_fractions { Shortening, Wording, shortening_within, wording_at }
 import ./sentences { Sentence }
 import ./spoken_symbols { spoken, spoken_entries, spoken_form }
 import ./vocabulary { Symbol }
@@ -47,20 +48,26 @@ fn Speech.wording(edit self, words: Str) {
 }
 
 // Says nothing at all for a part that wasn't typed.
-fn Speech.say(edit self, row: [Node], before: Str = "", after: Str = "") {
+fn Speech.say(
+  edit self,
+  row: [Node],
+  before: Str = "",
+  after: Str = "",
+  shortening: Shortening = :all_plain,
+) {
   claim @symbols() == (old self).symbols() + spoken(row)
 
   for index, node in row {
     invariant @symbols() == (old self).symbols() + spoken(row[..index])
 
     @wording(if index == 0 { before } else { " " })
-    @say_form(node.form)
+    @say_form(node.form, wording_at(row, index, shortening))
   }
 
   if not row.is_empty() { @wording(after) }
 }
 
-fn Speech.say_form(edit self, form: Form) {
+fn Speech.say_form(edit self, form: Form, wording: Wording) {
   claim @symbols() == (old self).symbols() + spoken_form(form)
 
   match form {
@@ -70,10 +77,7 @@ fn Speech.say_form(edit self, form: Form) {
       @say(subscript, " sub ", " end sub")
       @say_power(exponent)
     }
-    :fraction(numerator, denominator) => {
-      @say(numerator, "the fraction ")
-      @say(denominator, " over ", " end fraction")
-    }
+    :fraction(numerator, denominator) => @say_fraction(numerator, denominator, wording)
     :root(index, radicand) => {
       @say_index(index)
       @say(radicand, " of ", " end root")
@@ -100,6 +104,14 @@ fn Speech.say_form(edit self, form: Form) {
     }
     :matrix(fence, rows) => @say_matrix(fence, rows)
   }
+}
+
+fn Speech.say_fraction(edit self, numerator: [Node], denominator: [Node], wording: Wording) {
+  claim @symbols() == (old self).symbols() + spoken(numerator) + spoken(denominator)
+
+  shortening = shortening_within(numerator, denominator)
+  @say(numerator, wording.opening, "", shortening)
+  @say(denominator, " over ", wording.closing, shortening)
 }
 
 fn Speech.say_power(edit self, exponent: [Node]) {
@@ -152,9 +164,5 @@ fn before_lower_limit(sign: Symbol) -> Str {
 }
 
 fn lone_number(row: [Node]) -> Str? {
-  if row is [only] and only.form is :symbol(symbol) and symbol.class is :number {
-    symbol.shown
-  } else {
-    none
-  }
+  if row is [only] { only.form.number() } else { none }
 }
