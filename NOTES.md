@@ -75,7 +75,7 @@
 - A raised `o` after a number is a degree sign. `!=` means "not equal" only after a space. `Σ` and `Π` are a sum and a product.
 - A plain fraction keeps "the fraction" and "end fraction" after a typed `and` that follows a whole number.
 - It also keeps them directly inside a fraction whose own "over" falls between two whole numbers, or a whole number and a plain fraction. A mixed number is neither of those, and is still said with "and" there.
-- If that outer fraction has a typed `and` directly in it, a mixed number beside its "over" counts as a whole number does, and its mixed numbers then keep the full wording too, with no "and" added.
+- If that outer fraction has a typed `and` directly in it, the nearer part of a mixed number does count. Wherever its plain fractions then keep those words, so do its mixed numbers, with no "and" added.
 
 With `--page`:
 - A block is cut, between lines, into the fewest rows that can all be read alone. A row is a sentence if its main line has a sure word, and otherwise a formula.

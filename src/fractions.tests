@@ -15,7 +15,7 @@ test "a bar divides what's above it by what's below it" {
     2-
      3
     """)
-    == "2 the fraction 1 over 3 end fraction"
+    == "2 and 1 over 3"
 }
 
 test "the longer of two bars is the main one" {
@@ -212,7 +212,7 @@ test "a dash that could be a minus sign between two scripts or limits is reporte
 }
 
 test "but it's a bar in a mixed number, after a function or a space, or with no term after it" {
-  expect said(" 1\n3-x\n 2") == "3 the fraction 1 over 2 end fraction x"
+  expect said(" 1\n3-x\n 2") == "3 and 1 over 2 x"
   expect said("   1\nsin-x\n   2") == "sine 1 over 2 x"
   expect said("  1\n∫ -x\n  2") == "the integral of 1 over 2 x"
   expect said(" 1\na- + x\n 2") == "a 1 over 2 plus x"

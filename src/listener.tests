@@ -45,7 +45,8 @@ fn Listener.word(edit self) -> Text {
 fn Listener.count(edit self) -> Int { @word().to_int() else panic("expected a count") }
 
 fn Listener.row(edit self) -> Text {
-  with_short_fractions(@terms()) else panic("an \"over\" isn't between two whole numbers")
+  with_short_fractions(@terms())?.join(" ")
+    else panic("an \"over\" isn't between two whole numbers")
 }
 
 // Each "over" is left among them, as a word.
@@ -59,10 +60,11 @@ fn Listener.terms(edit self) -> List<Text> {
 }
 
 // Returns none if an "over" is left that isn't part of a plain fraction.
-fn with_short_fractions(terms: [Text]) -> Text? {
+fn with_short_fractions(terms: [Text]) -> List<Text>? {
   var row = List<Text>(), at = 0
   while at < terms.size {
     if short_fraction(terms[at..]) is some(fraction) {
+      if row.last_items(2) is [number, "and"] and is_whole(number) { _ = row.pop() }
       row.push(fraction)
       at += 3
     } else {
@@ -71,7 +73,7 @@ fn with_short_fractions(terms: [Text]) -> Text? {
     }
   }
 
-  if row.has("over") { none } else { row.join(" ") }
+  if row.has("over") { none } else { row }
 }
 
 fn short_fraction(terms: [Text]) -> Text? {
@@ -83,18 +85,24 @@ fn is_whole(term: Str) -> Bool {
   term != "," and term.bytes.all(byte => byte.is_digit() or byte == ',')
 }
 
-// Tries each "over" as the main one.
+data Reading { outline: Text, has_typed_and: Bool }
+
+// Tries each "over" as the main one. If several fit, each "and" is taken for a mixed number's.
 fn full_fraction(terms: [Text]) -> Text {
-  var readings = List<Text>()
+  var readings = List<Reading>()
   for at, term in terms {
     if term != "over" { continue }
     above = with_short_fractions(terms[..at]) else continue
     below = with_short_fractions(terms[at + 1..]) else continue
-    readings.push(outline_of("mfrac", [above, below]))
+    readings.push(Reading {
+      outline: outline_of("mfrac", [above.join(" "), below.join(" ")]),
+      has_typed_and: above.has("and") or below.has("and"),
+    })
   }
 
+  if readings.size > 1 { readings.retain(reading => not reading.has_typed_and) }
   [only] = readings else panic("the fraction doesn't have exactly one reading")
-  only
+  only.outline
 }
 
 fn Listener.until(edit self, ending: Str) -> Text {

@@ -76,3 +76,59 @@ test "elsewhere in a fraction, it's short" {
     """)
     == "the fraction 4 to the power 1 over 2 end power plus 3 over 5 end fraction"
 }
+
+test "a whole number and a plain fraction make a mixed number" {
+  expect said("""
+      1     2     1
+    2 - + 1 - = 4 -
+      2     3     6
+    """)
+    == "2 and 1 over 2 plus 1 and 2 over 3 equals 4 and 1 over 6"
+
+  expect said("       3\nx = -1 -\n       4") == "x equals minus 1 and 3 over 4"
+  expect said("      7\n1,000 -\n      5") == "1,000 and 7 over 5"
+  expect said("   1\n2  -\n   2") == "2 and 1 over 2"
+}
+
+// `line`, and then a half.
+fn with_half(line: Str) -> Text {
+  margin = " ".repeat(line.char_count())
+  "{margin}1\n{line}-\n{margin}2"
+}
+
+test "nothing else makes a mixed number" {
+  expect said(with_half("x ")) == "x 1 over 2"
+  expect said(with_half("(2) ")) == "open bracket 2 close bracket 1 over 2"
+  expect said(with_half("√2 ")) == "the square root of 2 end root 1 over 2"
+  expect said(with_half("\"2\" ")) == "the word 2 1 over 2"
+  expect said(with_half("2   ")) == "2 followed by 1 over 2"
+  expect said(" 2  1\n5   -\n    4") == "5 squared 1 over 4"
+  expect said("    1\n5   -\n 2  4") == "5 sub 2 end sub 1 over 4"
+}
+
+test "a typed \"and\" doesn't sound like a mixed number" {
+  expect said(with_half("2 and ")) == "2 and the fraction 1 over 2 end fraction"
+  expect said(with_half("2.5 and ")) == "2.5 and 1 over 2"
+  expect said(with_half("2 and 3 ")) == "2 and 3 and 1 over 2"
+  expect said(with_half("2 \"and\" ")) == "2 the word and 1 over 2"
+  expect said("1     3\n- and -\n2     4") == "1 over 2 and 3 over 4"
+}
+
+fn divided(numerator: Str, denominator: Str) -> Text {
+  "{numerator}\n---------------\n{denominator}"
+}
+
+test "a mixed number in a fraction has its \"and\"" {
+  expect said(divided(with_half("12 "), "100"))
+    == "the fraction 12 and 1 over 2 over 100 end fraction"
+  expect said(divided("5", with_half("2 "))) == "the fraction 5 over 2 and 1 over 2 end fraction"
+  expect said(divided("  1   3\n2 - + -\n  2   4", "5"))
+    == "the fraction 2 and 1 over 2 plus the fraction 3 over 4 end fraction over 5 end fraction"
+}
+
+test "but not where it could change places with a typed one" {
+  expect said(divided("2 and 1", with_half("2 + 2 ")))
+    == "the fraction 2 and 1 over 2 plus 2 the fraction 1 over 2 end fraction end fraction"
+  expect said(divided("  1\n2 - + 2 and 1\n  2", "2"))
+    == "the fraction 2 the fraction 1 over 2 end fraction plus 2 and 1 over 2 end fraction"
+}
