@@ -66,7 +66,7 @@ pub fn limit_zone(sign: Piece, side: Side) -> Area {
 pub fn limit_start(region: Region, sign: Piece, side: Side) -> Area {
   zone = limit_zone(sign, side)
   script = Area { ..zone, left: zone.right, right: zone.right + 1 }
-  if region.has_material(zone) or not region.has_material(script) { return zone }
+  if region.has_material(zone) or not region.has_substance(script) { return zone }
   Area { ..zone, top: zone.top + side.step, bottom: zone.bottom + side.step }
 }
 

@@ -162,3 +162,15 @@ test "a comma between entries is never a denominator, a limit or part of a combi
     expect_same_with_commas(page)
   }
 }
+
+test "nor is it the script of a limit, which would then be a line further out" {
+  page = """
+    [  min a    ]
+    [ b    @  2 ]
+    [  n        ]
+    [           ]
+    [ 3@      4 ]
+    """
+  expect said(page.replace("@", " ")).contains("by 2 matrix")
+  expect_same_with_commas(page)
+}
