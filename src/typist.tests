@@ -4,7 +4,7 @@ import random { Rng }
 import ./outline { with_scripts }
 import ./layout { Typed, plain, stand_ins }
 import ./typist_brackets { bracketed, matrix, row_vector }
-import ./typist_fractions { bare_root, fraction, roofed, surd_fraction }
+import ./typist_fractions { bare_root, divided, fraction, roofed, surd_fraction }
 import ./typist_limits { operation, selection }
 import ./typist_words as words { one_of }
 
@@ -119,6 +119,7 @@ pub fn term(edit rng: Rng, depth: Int, place: Place) -> Typed {
     12 => row_vector(edit rng)
     13 => overhung_sign(edit rng)
     14 => degrees(edit rng)
+    15 => number_fraction(edit rng, place)
     else => simple_term(edit rng, place)
   }
 }
@@ -159,6 +160,13 @@ fn overhung_sign(edit rng: Rng) -> Typed {
   typed.put(power, -1, 1)
   typed.outline = "{with_scripts("x", "", power.outline)} {sign.outline}"
   Typed { ..joined(typed, 1, words.atom(edit rng)), has_loose_script: true }
+}
+
+// It may come straight after a number, as in a mixed number.
+fn number_fraction(edit rng: Rng, place: Place) -> Typed {
+  typed = divided(edit rng, words.number(edit rng), words.number(edit rng))
+  var line = words.number(edit rng)
+  if rng.chance(0.5) and add_factor(edit rng, edit line, typed, place) { line } else { typed }
 }
 
 fn degrees(edit rng: Rng) -> Typed {

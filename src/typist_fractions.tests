@@ -32,7 +32,7 @@ pub fn foot_of(root: Typed) -> Int {
     else panic("a root has a sign")
 }
 
-fn divided(edit rng: Rng, numerator: Typed, denominator: Typed, overhang: Int = 0) -> Typed {
+pub fn divided(edit rng: Rng, numerator: Typed, denominator: Typed, overhang: Int = 0) -> Typed {
   width = max(shortest_bar(numerator) - overhang, shortest_bar(denominator)) + rng.below(3)
   var typed = Typed { outline: outline_of("mfrac", [numerator.outline, denominator.outline]) }
   typed.put(plain(one_of(edit rng, dashes).repeat(width)), 0, overhang)
