@@ -222,3 +222,44 @@ test "a page with a base in a subscript" with scenarios {
     """
   expect_page("--format speech", notes, output, report: "eight")
 }
+
+test "a mixed number has \"and\" only in its sentence and its alttext" with scenarios {
+  markup =
+    opening + `"2 and 1 over 2."><mrow><mn>2</mn><mfrac><mn>1</mn><mn>2</mn></mfrac></mrow></math>`
+  with_tool(() => {
+    expect run_command("", input: "  1\n2 -\n  2\n")
+      == CommandResult { stdout: "{markup}\n2 and 1 over 2.\n" }
+  })
+}
+
+test "a page with a mixed number in a sentence" with scenarios {
+  notes = """
+                 1
+    She walked 2 - kilometres in 3 hours.
+                 2
+
+        22
+    C = -- * 14
+        7
+      = 44
+    """
+  output = """
+    She walked 2 and 1 over 2 kilometres in 3 hours.
+    capital C equals 22 over 7 times 14.
+    equals 44.
+    """
+  expect_page("--format speech", notes, output)
+}
+
+test "a page with a plain fraction in both formats" with scenarios {
+  notes = """
+         3
+    Find - of 20.
+         4
+    """
+  output = """
+    <p>Find <math xmlns="http://www.w3.org/1998/Math/MathML" display="inline" alttext="3 over 4."><mfrac><mn>3</mn><mn>4</mn></mfrac></math> of 20.</p>
+    Find 3 over 4 of 20.
+    """
+  expect_page("", notes, output)
+}

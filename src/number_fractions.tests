@@ -132,3 +132,39 @@ test "but not where it could change places with a typed one" {
   expect said(divided("  1\n2 - + 2 and 1\n  2", "2"))
     == "the fraction 2 the fraction 1 over 2 end fraction plus 2 and 1 over 2 end fraction"
 }
+
+test "the same wording is used in exponents, roots and matrices" {
+  expect said("""
+     2
+     -
+     3
+    8  = 4
+    """)
+    == "8 to the power 2 over 3 end power equals 4"
+
+  expect said(`
+        ______
+       /    9
+      /  1 --
+    \/     16
+    `)
+    == "the square root of 1 and 9 over 16 end root"
+
+  expect said("""
+    [  1      ]
+    [ ---   0 ]
+    [  2      ]
+    [         ]
+    [  0    1 ]
+    """)
+    == "the 2 by 2 matrix with 1 over 2, then 0; next row, 0, then 1; end matrix"
+
+  expect said("""
+    [  1      1  ]
+    [ 2--  2  -- ]
+    [  2      2  ]
+    [            ]
+    [ 0    1  2  ]
+    """)
+    == "the 2 by 3 matrix with 2 and 1 over 2, then 2, then 1 over 2; next row, 0, then 1, then 2; end matrix"
+}

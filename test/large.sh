@@ -15,6 +15,9 @@ expect_count 100000 'the fraction x squared plus 1 over y end fraction.'
 { repeat 1000 '1   '; echo; repeat 1000 '- + '; echo x; repeat 1000 '2   '; } | "$PROGRAM" > out
 expect_count 1000 '<mfrac>'
 
+{ repeat 1000 '  1   '; echo; repeat 1000 '2 - + '; echo x; repeat 1000 '  3   '; } | "$PROGRAM" -f speech > out
+expect_count 1000 '2 and 1 over 3 plus'
+
 { repeat 1000 ' _   '; echo; repeat 1000 '√3   '; echo; repeat 1000 '-- + '; echo x; repeat 1000 '2    '; } |
   "$PROGRAM" > out
 expect_count 1000 '<mfrac><msqrt>'
