@@ -13,12 +13,29 @@ pub type Shortening = all_plain | only_mixed | nothing
 
 // Anything but a plain fraction is said in full.
 pub fn wording_at(row: [Node], index: Int, shortening: Shortening) -> Wording {
+  // A listener never has to guess where a fraction ends: it has one whole number on each side.
+  claim if result is not :full {
+    row[index].form is :fraction([above], [below])
+      and is_whole_number(above)
+      and is_whole_number(below)
+  }
+
+  // A product never sounds like a mixed number, and a numerator never runs on from a number.
+  claim if result is :mixed { index > 0 and is_whole_number(row[index - 1]) }
+  claim if result is :short and index > 0 and row[index - 1].form is :symbol(symbol) {
+    symbol.class is not :number
+  }
+
   if shortening is :nothing or not is_plain(row[index]) { return :full }
   if is_whole_at(row, index - 1) { return :mixed }
 
   follows_decimal = number_at(row, index - 1) is not none
   would_sound_mixed = is_whole_at(row, index - 2) and is_and(row[index - 1])
   if shortening is :only_mixed or follows_decimal or would_sound_mixed { :full } else { :short }
+}
+
+spec fn is_whole_number(node: Node) -> Bool {
+  node.form is :symbol(symbol) and symbol.class is :number and not symbol.shown.contains(".")
 }
 
 // A fraction's own "over" could pass for that of a plain fraction inside it, if it falls between
