@@ -1,16 +1,13 @@
 # Notes
 
 ## Open questions
-- **How is a typed `and` said between a whole number and a plain fraction?** By the ticket, 2 `and` ½ would sound just like 2½, against rule 4. So that fraction keeps its full wording: "2 and the fraction 1 over 2 end fraction".
-- **How is a plain fraction said inside another fraction?** By the ticket, ½ over 5 and 1 over ⅖ would both be "the fraction 1 over 2 over 5 end fraction", against rule 4. So it keeps its full wording where its "over" could be taken for the main one. The rules below say where.
-- **Should numbers that a voice may run together be kept apart?** Rule 4 is taken to count a number as one word, since the ticket asks for "1,000 and 7 over 5", which may be heard as 1,007 over 5. So a number straight after a plain fraction gives "1 over 20 3", which may be heard as 1 over 23.
-- **Does rule 4 cover a sentence's text?** It's taken not to, since text is said as it's typed. So with `--page`, "Take 2 and ½" sounds like "Take 2½".
+None.
 
 ## Rules that must always hold
 1. Every symbol that I typed is used exactly once. None is dropped, and none is repeated. A comma goes unshown only where it parts two entries of a matrix.
 2. A run of dashes is a fraction bar only when it has material both above and below it.
 3. A raised symbol that could belong to two parts is reported with its line and column, and never guessed at.
-4. Two different formulas are never read aloud in the same words, except that a matrix's kind of bracket (round, square or curly) isn't said.
+4. Two different formulas are never read aloud in the same words, except that a matrix's kind of bracket (round, square or curly) isn't said. A number counts as one word, and a sentence's text isn't covered, since it's said as it's typed.
 5. The MathML is well formed, whatever I typed, and has the structure that I laid out.
 6. A formula that can't be read never goes missing silently, and doesn't cost me the others.
 7. A bar that's exactly as long as the root above it gives the same MathML and sentence as a bar that's one dash longer at each end, unless a symbol is reported for having two possible owners. This doesn't cover what the two extra dashes themselves run into, such as a space that they use up, or a limit that's then over or under them.
