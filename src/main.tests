@@ -263,3 +263,36 @@ test "a page with a plain fraction in both formats" with scenarios {
     """
   expect_page("", notes, output)
 }
+
+test "a page with lines of working next to fractions" with scenarios {
+  notes = """
+    3x - 1
+    ------ = 4
+      2
+    3x = 9
+
+        12 + 18
+    x = -------
+           5
+        = 6
+
+    3x = 9
+      9
+    ------ = x
+      3
+
+    P(X = 1)
+    --------
+    P(X = 2)
+    """
+  output = """
+    the fraction 3 x minus 1 over 2 end fraction equals 4.
+    3 x equals 9.
+    x equals the fraction 12 plus 18 over 5 end fraction.
+    equals 6.
+    3 x equals 9.
+    9 over 3 equals x.
+    the fraction capital P open bracket capital X equals 1 close bracket over capital P open bracket capital X equals 2 close bracket end fraction.
+    """
+  expect_page("--format speech", notes, output)
+}
