@@ -1,0 +1,64 @@
+import random { Rng }
+import ./block { Block }
+import ./formula { Node }
+import ./geometry { Position }
+import ./layout { Typed, plain }
+import ./page
+import ./sheet { split }
+import ./typist
+import ./typist_words as words { one_of }
+
+fn equation(edit rng: Rng) -> Typed {
+  space = rng.below(2)
+  sign = words.symbol(one_of(edit rng, "= = = ≠ /= < > ≤ <= ≥ >= ≈"))
+  left = plain(one_of(edit rng, "x 3x (x) |x|"))
+  typist.joined(typist.joined(left, space, sign), space, words.number(edit rng))
+}
+
+// Its bar is long enough to reach over or under an equation.
+fn long_fraction(edit rng: Rng) -> Typed {
+  var typed = plain("-".repeat(12))
+  for put_above in [true, false] {
+    part = typist.term(edit rng, rng.below(2), :script)
+    column = rng.below(max(12 - part.width, 1))
+    if put_above { typed.put_above(part, 0, column) } else { typed.put_below(part, 0, column) }
+  }
+
+  typist.joined(typed, 1, plain(["= 4", "+ 1", "metres"][rng.below(3)]))
+}
+
+// What's in a numerator or a denominator, and not in a limit there.
+fn ink_in_fractions(row: [Node], is_inside: Bool = false) -> List<Position> {
+  var ink = List<Position>()
+  for node in row {
+    if is_inside { ink.extend(node.ink) }
+    holds = node.form is :fraction(_, _) or (is_inside and node.form is not :operation(_, _, _))
+    for part in node.form.rows() { ink.append(ink_in_fractions(part, holds)) }
+  }
+
+  ink
+}
+
+test "wherever a line of working stands by a fraction, none of it is taken in" (seed: Int) {
+  var rng = random.new(seed), read = 0
+  for _ in 0..40 {
+    var typed = long_fraction(edit rng)
+    is_above = rng.chance(0.5)
+    typed.put(
+      equation(edit rng),
+      if is_above { typed.top - 1 } else { typed.bottom + 1 },
+      rng.below(8),
+    )
+    [whole] = split(typed.page()) else continue
+    passages = page.read_block(Block(whole)) catch _ { continue }
+
+    line = if is_above { 1 } else { typed.height() }
+    for formula in passages.flat_map(passage => passage.formulas()) {
+      expect ink_in_fractions(formula).all(at => at.line != line)
+    }
+
+    read += 1
+  }
+
+  expect read >= 10
+}
