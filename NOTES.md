@@ -16,9 +16,10 @@ None.
 10. A matrix whose entries stand in columns, with spaces between them, has the same MathML and sentence with or without commas between its entries.
 11. With `--page`, every character is used exactly once, as text or in a formula, with rows in their typed order, or else its block is reported.
 12. A raised or lowered symbol that could belong to two rows is reported, and never guessed at.
-13. A block that's read without `--page`, and has no sure word, gives the same output with it.
+13. A block that's read without `--page`, and has no sure word, gives the same output with it, unless rule 16 forbids that.
 14. Every number that I typed is said exactly once, in its turn.
 15. How a fraction or a mixed number is said changes nothing in its MathML but the `alttext`.
+16. With `--page`, a line with `=` outside brackets is never taken into another row's fraction.
 
 ## Other rules
 - Only the first problem in a formula is reported.
@@ -76,7 +77,7 @@ None.
 
 With `--page`:
 - A block is cut, between lines, into the fewest rows that can all be read alone. A row is a sentence if its main line has a sure word, and otherwise a formula.
-- A formula with no sign such as `=` shares a block only if it's more than one symbol, and starts no further right than its neighbors' first terms. No fraction in a shared block holds such a sign.
+- A formula with no sign such as `=` shares a block only if it's more than one symbol, and starts no further right than its neighbors' first terms.
 - A block that can't be cut, or can be cut in two ways, gets one placeholder and one report, which point to the row at fault.
 - If several rows that touch are at fault, the report may be of any of them.
 - A label is a number, a letter or a Roman numeral that ends with `.` or `)`, or a number and one of those, as in `2(b)`. A row starts at its label. A number or a letter of text is a term.
@@ -89,6 +90,7 @@ With `--page`:
 - A character that can't be printed is reported, even in text.
 - The room that's left under an exponent isn't a space before punctuation.
 - A matrix that can't be read isn't cut into row vectors. It's reported, if a row would have nothing outside the tall brackets, and a space just inside them.
-- The `=` in a sum's limit doesn't count as being in a numerator, so a mean with `i=1` under its sum may share a block. Such a sign anywhere else in a fraction does count, even in brackets.
+- The `=` in a sum's limit doesn't count as being in a numerator, so a mean with `i=1` under its sum may share a block. In a shared block, such a sign anywhere else in a fraction does count, even in brackets.
+- In a block of one row, the brackets that allow such a sign are those inside the numerator or denominator, and may be uprights or a matrix's.
 - Four capitals need no quotes in a subscript. In a fraction or an exponent they do.
 - A symbol that two rows could own goes with the rest of its line, if only one row could own that rest.

@@ -46,7 +46,7 @@ test "an indented row with no equals sign is at fault, and not its neighbor" {
 test "ruled-off equations are reported at the rule" {
   expect page_said("2x + y = 7\n x + y = 4\n----------\n x     = 3")
     == `3:1: these dashes have "=" over or under them, so they may only be a rule: `
-      + "leave them out, or put blank lines around the fraction"
+      + "leave them out, or put blank lines around the fraction and brackets around that part"
   expect page_said("2x + y = 7\n x + y = 4\n-----\n x     = 3").starts_with("3:1: ")
 }
 

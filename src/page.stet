@@ -8,6 +8,7 @@ import ./geometry { Position }
 import ./problem { Problem }
 import ./reader
 import ./rows { PageRow, Passage }
+import ./swallowing
 
 pub fn read_block(block: Block) -> List<Passage> {
   // Every typed character is used exactly once, as text or in a formula.
@@ -16,8 +17,11 @@ pub fn read_block(block: Block) -> List<Passage> {
   // Each formula or paragraph was typed wholly above the next.
   claim if succeeds { audit.is_top_down(inks_of(result)) }
 
-  // What's read without --page, and has no sure word, is read the same with it.
-  claim if not block.has_sure_word() and reader.read_formula(block.sheet) returns formula {
+  // What's read without --page, and has no sure word, is read the same with it, unless it may have
+  // swallowed a row.
+  claim if not block.has_sure_word()
+      and reader.read_formula(block.sheet) returns formula
+      and swallowing.refuse(formula) returns _ {
     succeeds and result.size == 1 and result[0] is :formula(same) and same == formula
   }
 
@@ -32,10 +36,12 @@ pub fn read_block(block: Block) -> List<Passage> {
 
 fn read_whole(block: Block) -> List<Passage> {
   if block.has_sure_word() {
-    [rows.read(block, block.top(), block.bottom()).passage]
-  } else {
-    [:formula(reader.read_formula(block.sheet))]
+    return [rows.read(block, block.top(), block.bottom()).passage]
   }
+
+  formula = reader.read_formula(block.sheet)
+  swallowing.refuse(formula)
+  [:formula(formula)]
 }
 
 fn cut(block: Block) -> List<PageRow> {

@@ -1,4 +1,5 @@
 import random { Rng }
+import ./formula { Node }
 import ./helpers { markup, page_said, said }
 import ./layout { plain }
 import ./sharing
@@ -40,7 +41,7 @@ fn made_up_row(edit rng: Rng) -> (Text, Text) {
   loop {
     equation = typist.joined(plain("y ="), 2, typist.expression(edit rng, 1 + rng.below(2)))
     _ = markup(equation.page()) catch _ { continue }
-    if has_sure_word(equation.page()) { continue }
+    if has_sure_word(equation.page()) or may_be_two_rows(equation.page()) { continue }
     if rng.chance(0.6) { return (equation.page(), "{said(equation.page())}.") }
 
     sentence = typist.joined(typist.joined(plain("Take"), 1, equation), 1, plain("now"))
@@ -57,6 +58,22 @@ fn could_be_word(typed: Str) -> Bool {
 }
 
 fn has_sure_word(typed: Str) -> Bool { Block(split(typed)[0]).has_sure_word() }
+
+// Whether --page has a rule against the way that it's read without.
+fn may_be_two_rows(typed: Str) -> Bool {
+  nodes_in(reader.read_formula(split(typed)[0]))
+    .any(node => node.form is :fraction(above, below) and (above + below).any(has_open_sign))
+}
+
+fn nodes_in(row: [Node]) -> List<Node> {
+  row.flat_map(node => [node] + node.form.rows().flat_map(part => nodes_in(part)))
+}
+
+fn has_open_sign(node: Node) -> Bool {
+  if node.form is :group(_, _, _) | :matrix(_, _) | :operation(_, _, _) { return false }
+  node.form.shown() is some("=" | "≠" | "<" | ">" | "≤" | "≥" | "≈")
+    or node.form.rows().any(part => part.any(has_open_sign))
+}
 
 test "stacked rows are read as each is alone, in order, or else a symbol is in doubt" (seed: Int) {
   var rng = random.new(seed)
@@ -78,12 +95,15 @@ fn may_share(typed: Str) -> Bool {
   true
 }
 
-test "a formula that has no sure word is read as it is without --page" (seed: Int) {
+test "a formula that has no sure word is read as it is without --page, if it's one row" (
+  seed: Int,
+) {
   var rng = random.new(seed)
   for depth in 1..=3 {
     typed = typist.formula(edit rng, depth).page()
     _ = markup(typed) catch _ { continue }
-    if not has_sure_word(typed) { expect page_said(typed) == "{said(typed)}." }
+    if has_sure_word(typed) { continue }
+    expect (page_said(typed) == "{said(typed)}.") == not may_be_two_rows(typed)
   }
 }
 

@@ -60,7 +60,7 @@ pub fn Problem.message(self) -> Text {
     :not_square => "a determinant needs as many columns as rows"
     :ruled_off(sign) =>
       "these dashes have \"{sign}\" over or under them, so they may only be a rule: "
-        + "leave them out, or put blank lines around the fraction"
+        + "leave them out, or put blank lines around the fraction and brackets around that part"
     :indented_row => "this has no sign such as \"=\", so it could be part of the row next to it: "
       + "move it left, or put a blank line between them"
     :failed_audit =>

@@ -6,6 +6,7 @@ import ./geometry { Position }
 import ./main_line
 import ./reader
 import ./sentences { Sentence }
+import ./swallowing
 
 // What gets a line of output in each format.
 pub type Passage = formula(Row) | sentence(Sentence)
@@ -44,6 +45,7 @@ pub fn read(block: Block, top: Int, bottom: Int) -> PageRow {
   sheet = block.part(top, bottom)
   if main is some(line) {
     passage = Passage.sentence(sentences.read(sheet, line.chunks))
+    for formula in passage.formulas() { swallowing.refuse(formula) }
     return PageRow { passage, top, bottom, main_line: line.number }
   }
 
@@ -51,5 +53,6 @@ pub fn read(block: Block, top: Int, bottom: Int) -> PageRow {
   line = lines.first_where(each => main_line.stands_on(formula, each.number))
     else panic("a formula has a baseline")
   if line.sure_words() is [word, ..] { fail word.as_unknown() }
+  swallowing.refuse(formula)
   PageRow { passage: :formula(formula), top, bottom, main_line: line.number }
 }

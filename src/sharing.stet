@@ -3,13 +3,12 @@
 import unicode
 import ./bars
 import ./block { Block }
-import ./formula { Node }
 import ./geometry { Position }
 import ./name_clues
-import ./problem { Problem }
 import ./region { Region }
 import ./rows { PageRow }
 import ./sheet { Sheet }
+import ./swallowing { compares }
 import ./tokens
 import ./words { Chunk }
 
@@ -24,7 +23,10 @@ pub data SharedRow {
 // Fails if the row can't be read, or can't share a block with any other.
 pub fn read(block: Block, top: Int, bottom: Int) -> SharedRow {
   row = rows.read(block, top, bottom)
-  for formula in row.passage.formulas() { refuse_if_ruled_off(formula) }
+  for formula in row.passage.formulas() {
+    swallowing.refuse_if_ruled_off(formula, even_in_brackets: true)
+  }
+
   if row.passage is :sentence(_) { refuse_if_bar_is_cut(block, row) }
 
   sheet = block.part(top, bottom)
@@ -46,22 +48,6 @@ pub fn may_adjoin(upper: SharedRow, lower: SharedRow) -> Bool {
 
 pub fn SharedRow.fits_beside(self, neighbor: SharedRow) -> Bool {
   not (@is_bare and neighbor.first_term is some(column) and @start.column > column)
-}
-
-fn compares(shown: Str?) -> Bool { shown is some("=" | "≠" | "<" | ">" | "≤" | "≥" | "≈") }
-
-// `bar` is that of the nearest fraction around the row. The sign in "k=1" belongs to its limit.
-fn refuse_if_ruled_off(row: [Node], bar: Position? = none) {
-  for node in row {
-    match node.form {
-      :symbol(symbol) => if bar is some(at) and compares(node.form.shown()) {
-        fail Problem { at, reason: :ruled_off(symbol.shown) }
-      }
-      :fraction(_, _) => for part in node.form.rows() { refuse_if_ruled_off(part, node.ink[0]) }
-      :operation(_, _, _) => for limit in node.form.rows() { refuse_if_ruled_off(limit) }
-      else => for part in node.form.rows() { refuse_if_ruled_off(part, bar) }
-    }
-  }
 }
 
 // With its parts cut off as rows, a bar in a sentence would pass for text.

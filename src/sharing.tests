@@ -1,3 +1,4 @@
+import ./problem { Problem }
 import ./sheet { split }
 
 fn shared(typed: Str) -> SharedRow {
