@@ -296,3 +296,26 @@ test "a page with lines of working next to fractions" with scenarios {
     """
   expect_page("--format speech", notes, output)
 }
+
+test "a page with minutes over another row" with scenarios {
+  notes = """
+    t = 5 min
+    d = 300 m
+
+    Convert the time first.
+    t = 5 min 30 s
+    t = 330 s
+
+    2 min f(x)
+      x>0
+    """
+  output = """
+    t equals 5 min.
+    d equals 300 m.
+    Convert the time first.
+    t equals 5 min 30 s.
+    t equals 330 s.
+    2 the minimum across x is greater than 0 of f open bracket x close bracket.
+    """
+  expect_page("--format speech", notes, output)
+}
