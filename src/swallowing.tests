@@ -72,3 +72,34 @@ test "one that's alone in its block may hold the sign in brackets or in a limit"
   typed: Str = each("P(X = 1)\n--------\n   2", "  1\n-------\n[x > 0]", " ∑ k\nk=1\n----\n  n")
   expect page_said(typed) == "{said(typed)}."
 }
+
+test "minutes stay minutes, wherever the next row stands" {
+  timed: Str = each(
+    "t = 5 min",
+    "t = 2.5min",
+    "t = 5   min",
+    "t = 5 min 30 s",
+    "t = 5 min + 3 min",
+    "t = (5 min)",
+    "So t = 5 min + 3",
+    "      2\nt = 10  min",
+    "         -1\nv = 5 min",
+    "    300 m\nv = -----\n    5 min",
+  )
+  next: Str = each("d = 300 m", "d=3", "= 300")
+  for column in 0..12 {
+    heard = page_said("{timed}\n{" ".repeat(column)}{next}")
+    expect not heard.contains("minimum")
+    if column == 0 { expect heard == "{page_said(timed)}\n{page_said(next)}" }
+  }
+}
+
+test "any other min, and any max, keeps its limit" {
+  typed: Str = each(
+    "2 min f(x)\n  x>0",
+    "y = min -x\n    x>0",
+    "2 max -x\n  x>0",
+    "x = 5   min 3y\n        y>0",
+  )
+  expect said(typed).contains("across") and page_said(typed) == "{said(typed)}."
+}
