@@ -16,7 +16,7 @@ None.
 10. A matrix whose entries stand in columns, with spaces between them, has the same MathML and sentence with or without commas between its entries.
 11. With `--page`, every character is used exactly once, as text or in a formula, with rows in their typed order, or else its block is reported.
 12. A raised or lowered symbol that could belong to two rows is reported, and never guessed at.
-13. A block that's read without `--page`, and has no sure word, gives the same output with it, unless rule 16 forbids that.
+13. A block that's read without `--page`, and has no sure word, gives the same output with it, unless it then has a fraction that holds a sign such as `=`, or minutes with a limit, as README.md describes.
 14. Every number that I typed is said exactly once, in its turn.
 15. How a fraction or a mixed number is said changes nothing in its MathML but the `alttext`.
 16. With `--page`, a line with `=` outside brackets is never taken into another row's fraction.
@@ -93,4 +93,5 @@ With `--page`:
 - The `=` in a sum's limit doesn't count as being in a numerator, so a mean with `i=1` under its sum may share a block. In a shared block, such a sign anywhere else in a fraction does count, even in brackets.
 - In a block of one row, the brackets that allow such a sign are those inside the numerator or denominator, and may be uprights or a matrix's.
 - Four capitals need no quotes in a subscript. In a fraction or an exponent they do.
+- `min` is after a number however many spaces part them, and even if the number has a script. A matrix in which such a `min` would take the next row for its limit is reported.
 - A symbol that two rows could own goes with the rest of its line, if only one row could own that rest.

@@ -205,6 +205,20 @@ fn stands_alone(word: Node, before: [Node], after: [Node]) -> Bool {
     and is_within_reach(previous, word)
 }
 
+// Whether the node is a "min" after a number, which would be a plain name if it had no limit.
+pub fn could_be_minutes(row: [Node], index: Int) -> Bool {
+  :operation(sign, _, _) = row[index].form else return false
+  if sign.shown != "min" { return false }
+  name = vocabulary.plain_name(sign.shown) else panic("min may be a plain name")
+  previous = row[..index].last_where(node => node.form.class() != :space)
+  previous?.form.class() == :number
+    and stands_alone(
+      Node { form: :symbol(name), ink: row[index].ink },
+      row[..index],
+      row[index + 1..],
+    )
+}
+
 fn is_within_reach(left: Node, right: Node) -> Bool {
   end = columns(left).max() else panic("a term has some ink")
   columns(right).any(column => column <= end + 1 + reach)

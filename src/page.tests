@@ -61,12 +61,41 @@ fn has_sure_word(typed: Str) -> Bool { Block(split(typed)[0]).has_sure_word() }
 
 // Whether --page has a rule against the way that it's read without.
 fn may_be_two_rows(typed: Str) -> Bool {
-  nodes_in(reader.read_formula(split(typed)[0]))
-    .any(node => node.form is :fraction(above, below) and (above + below).any(has_open_sign))
+  rows_in(reader.read_formula(split(typed)[0])).any(
+    row => has_limit_on_minutes(row)
+      or row.any(
+        node => node.form is :fraction(above, below) and (above + below).any(has_open_sign)
+      )
+  )
 }
 
-fn nodes_in(row: [Node]) -> List<Node> {
-  row.flat_map(node => [node] + node.form.rows().flat_map(part => nodes_in(part)))
+fn rows_in(row: [Node]) -> List<List<Node>> {
+  [copy row] + row.flat_map(node => node.form.rows().flat_map(part => rows_in(part)))
+}
+
+fn has_limit_on_minutes(row: [Node]) -> Bool {
+  terms = row.filter(node => node.form.class() != :space)
+  for index in 1..terms.size {
+    (number, word) = (terms[index - 1], terms[index])
+    :operation(sign, _, _) = word.form else continue
+    if sign.shown != "min" or number.form.class() != :number { continue }
+
+    next = terms.get(index + 1) else return true
+    if not next.form.starts_term() or spaces_between(word.ink, audit.ink_of([next])) > 2 {
+      return true
+    }
+
+    if next.form.class() == :number and spaces_between(audit.ink_of([number]), word.ink) <= 2 {
+      return true
+    }
+  }
+
+  false
+}
+
+fn spaces_between(left: [Position], right: [Position]) -> Int {
+  gaps = left.flat_map(end => right.map(start => start.column - end.column - 1))
+  gaps.min() else panic("a term has some ink")
 }
 
 fn has_open_sign(node: Node) -> Bool {
