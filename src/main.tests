@@ -319,3 +319,36 @@ test "a page with minutes over another row" with scenarios {
     """
   expect_page("--format speech", notes, output)
 }
+
+test "a page with scripts on words" with scenarios {
+  notes = """
+                2             2             2
+    (hypotenuse)  = (opposite)  + (adjacent)
+
+                        -1
+    Frequency = (period)
+
+    Compare CO  with SO  here
+              2        2
+
+    Find max f(x)
+         x>0
+
+    Simplify
+            3x + 2x
+
+    So we get
+      x=5
+    """
+  output = """
+    The formula at line 1 could not be read.
+    The formula at line 4 could not be read.
+    The formula at line 8 could not be read.
+    The formula at line 11 could not be read.
+    Simplify
+    3 x plus 2 x.
+    So we get
+    x equals 5.
+    """
+  expect_page("--format speech", notes, output, report: "1:13")
+}
