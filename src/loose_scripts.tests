@@ -1,0 +1,68 @@
+import random { Rng }
+import ./block { Block }
+import ./helpers { page_said }
+import ./layout { Typed, plain }
+import ./page
+import ./sheet { split }
+import ./typist
+import ./typist_words { one_of }
+
+// It has no word, which would make its line a sentence.
+fn script(edit rng: Rng) -> Typed {
+  loop {
+    typed = typist.expression(edit rng, rng.below(2), :script)
+    is_plain = not typed.is_fragile and not typed.outline.contains("mtable")
+    if is_plain and split(typed.page()) is [only] and not Block(only).has_sure_word() {
+      return typed
+    }
+  }
+}
+
+fn scripted(base: Str, part: Typed, is_raised: Bool) -> Typed {
+  var typed = plain(base)
+  if is_raised {
+    typed.put_above(part, 0, typed.width)
+  } else {
+    typed.put_below(part, 0, typed.width)
+  }
+
+  typed
+}
+
+// The column that the block is reported at.
+fn reported_column(typed: Str) -> Int? {
+  _ = page.read_block(Block(split(typed)[0])) catch problem { return problem.at.column }
+  none
+}
+
+test "whatever is raised or lowered from a sentence's words, the first of it is reported" (
+  seed: Int,
+) {
+  var rng = random.new(seed)
+  for _ in 0..10 {
+    is_raised = rng.chance(0.5)
+    var typed = plain("Take")
+    if rng.chance(0.3) { typed.then(1, scripted("x", plain("2"), is_raised)) }
+
+    word = one_of(edit rng, if is_raised { "(side) speed (cm)" } else { "(side) speed CO" })
+    start = typed.width + 1 + word.size
+    typed.then(1, scripted(word, script(edit rng), is_raised))
+    end = typed.width
+    for _ in 0..rng.below(3) {
+      typed.then(1, plain(one_of(edit rng, "+ = with")))
+      typed.then(1, scripted(one_of(edit rng, "(base) time y"), script(edit rng), is_raised))
+    }
+
+    typed.then(1, plain("now"))
+    notes = ["", "Try\n", "z=1\n"][rng.below(3)] + typed.page() + ["", "\nz=1"][rng.below(2)]
+    expect reported_column(notes) is some(column) and start < column <= end
+  }
+}
+
+test "so is a limit under a word, wherever it starts" {
+  word: Str = each("max", "min", "sum")
+  term: Str = each("f(x)", "  3x", "-f(x)", "|x|")
+  for column in 4..=8 {
+    expect reported_column("Find {word} {term}\n{" ".repeat(column - 1)}x>0") == column
+  }
+}
