@@ -1,7 +1,8 @@
 # Notes
 
 ## Open questions
-None.
+- **Is a limit under `sum` reported, as one under `max` is?** The ticket names only `max` and `min`, but rule 17 covers it, so it's taken to be. So is one under `max -x`, though a sign isn't a term elsewhere.
+- **Is a formula a row if it's below one sentence's end, and just where the next sentence's exponent would be?** That's so of a tab and `3x + 2x`, between `Simplify` and `Solution`. The ticket says both. It's reported, since `-1` over `Frequency = (period)` can stand in just that way.
 
 ## Rules that must always hold
 1. Every symbol that I typed is used exactly once. None is dropped, and none is repeated. A comma goes unshown only where it parts two entries of a matrix.
@@ -20,6 +21,7 @@ None.
 14. Every number that I typed is said exactly once, in its turn.
 15. How a fraction or a mixed number is said changes nothing in its MathML but the `alttext`.
 16. With `--page`, a line with `=` outside brackets is never taken into another row's fraction.
+17. What's raised or lowered from a sentence never comes out as a formula of its own. README.md says which places count as raised or lowered.
 
 ## Other rules
 - Only the first problem in a formula is reported.
@@ -94,4 +96,5 @@ With `--page`:
 - In a block of one row, the brackets that allow such a sign are those inside the numerator or denominator, and may be uprights or a matrix's.
 - Four capitals need no quotes in a subscript. In a fraction or an exponent they do.
 - `min` is after a number however many spaces part them, and even if the number has a script. A matrix in which such a `min` would take the next row for its limit is reported.
+- A sentence's script may have single spaces in it, and may be several lines tall. A limit with no spaces counts as one too, if it's two spaces from anything else on its line.
 - A symbol that two rows could own goes with the rest of its line, if only one row could own that rest.

@@ -6,6 +6,7 @@ import ./bars
 import ./block { Block }
 import ./cuts { Stuck }
 import ./geometry { Area }
+import ./loose_scripts
 import ./problem { Problem }
 import ./reach { Reach }
 import ./rows { PageRow }
@@ -35,8 +36,15 @@ pub fn blame(block: Block, stuck: Stuck) -> Problem {
     }
   }
 
+  spans = spans_around(reach, culprit)
+  for span in spans.reversed() {
+    if loose_scripts.first_unowned(block, span.top, span.bottom) is some(script) {
+      return script.as_stray()
+    }
+  }
+
   var found = List<(Span, Problem)>()
-  for span in spans_around(reach, culprit) {
+  for span in spans {
     _ = sharing.read(block, span.top, span.bottom) catch problem {
       if not (suspect.top <= problem.at.line < suspect.bottom) { continue }
       if cause(problem) is :typing { return problem }

@@ -1,5 +1,4 @@
 import random { Rng }
-import ./block { Block }
 import ./helpers { page_said }
 import ./layout { Typed, plain }
 import ./page
@@ -44,7 +43,7 @@ test "whatever is raised or lowered from a sentence's words, the first of it is 
     var typed = plain("Take")
     if rng.chance(0.3) { typed.then(1, scripted("x", plain("2"), is_raised)) }
 
-    word = one_of(edit rng, if is_raised { "(side) speed (cm)" } else { "(side) speed CO" })
+    word = one_of(edit rng, "(side) speed NaCl ABCD")
     start = typed.width + 1 + word.size
     typed.then(1, scripted(word, script(edit rng), is_raised))
     end = typed.width
@@ -65,4 +64,32 @@ test "so is a limit under a word, wherever it starts" {
   for column in 4..=8 {
     expect reported_column("Find {word} {term}\n{" ".repeat(column - 1)}x>0") == column
   }
+}
+
+test "a line that's partly somewhere else is a row, and so is one below a sentence's end" {
+  (upper, lower) = each(
+    ("Simplify", "        3x + 2x"),
+    ("Simplify", "        3x+2x"),
+    ("So we get", "  x=5"),
+    ("Find max f(x)", "    x = 5"),
+    ("Find the max of x", "        y=5x"),
+    ("Take a min, 3", "       y=5x"),
+    ("It took 5 min", "         t=5"),
+    ("    y=5x", "Find max f(x)"),
+    ("         x = 5", "Solution"),
+  )
+  expect page_said("{upper}\n{lower}") == "{page_said(upper)}\n{page_said(lower)}"
+  expect page_said("        x = 1 + 2\n          = 3\nSolution").lines().size == 3
+}
+
+test "a line that another row can own is that row's" {
+  typed = "Take CO  with SO  here\n       2        2\ny = 3 x  +  4  z"
+  expect page_said(typed) == "Take CO with SO here\ny equals 3 x squared plus 4 z squared."
+  expect page_said("{typed} + (1").starts_with(`3:20: "(" has no`)
+}
+
+test "two limits are reported as one is, and the report is that of a single exponent" {
+  stray = "is off the baseline, and belongs to no part of the formula"
+  expect page_said("Find max f(x) and min g(x)\n     x>0          x<0") == `2:6: "x" ` + stray
+  expect page_said("             {each("2", "2n")}\nArea = (side)") == `1:14: "2" ` + stray
 }

@@ -4,6 +4,7 @@ import unicode
 import ./bars
 import ./block { Block }
 import ./geometry { Position }
+import ./loose_scripts
 import ./name_clues
 import ./region { Region }
 import ./rows { PageRow }
@@ -36,6 +37,10 @@ pub fn read(block: Block, top: Int, bottom: Int) -> SharedRow {
   if is_bare and skimmed.pieces is [only] { fail only.as_stray() }
 
   start = sheet.glyphs.keys().min_by(at => (at.column, at.line)) else panic("a row isn't blank")
+  if loose_scripts.hang_on_sentence(block, top, bottom, is_bare) {
+    fail skimmed.piece_at(start)?.as_stray() else panic("a formula has only known symbols")
+  }
+
   line = block.line(row.main_line).chunks
   has_spaced_sign = is_bare and line.any(chunk => words.is_sign(skimmed, chunk))
   first_term = first_term_of(row, sheet, skimmed, line)

@@ -1,0 +1,152 @@
+// What's raised or lowered from a sentence is no formula of its own, even if it can be read as one.
+//
+//              2         2
+//    Add (side)  to (base)  now.
+//
+// `top` and `bottom` are those of the lines in question, as for a row.
+import ./block { Block, Line }
+import ./geometry { Area, Position }
+import ./name_clues
+import ./piece { Piece }
+import ./region { Region }
+import ./tokens
+import ./words { Chunk }
+
+// Whether all that's on the lines stands where the scripts of a sentence next to them would.
+// `is_bare` says that they have no sign such as "=".
+pub fn hang_on_sentence(block: Block, top: Int, bottom: Int, is_bare: Bool) -> Bool {
+  // A tall script's nearest lines needn't start at its corner. But lines of working that are
+  // indented past a sentence's end are no such thing.
+  var first = top, end = bottom
+  while is_clear_of_sentence(block, first - 1, bottom) { first -= 1 }
+  while is_clear_of_sentence(block, end, top - 1) { end += 1 }
+  if first < top and not is_bare and are_beyond(block.lines_in(top, bottom), block.line(bottom)) {
+    first = top
+  }
+
+  spans = Set.of([(top, bottom), (first, bottom), (top, end)])
+  spans.any(((upper, lower)) => not of_sentences(block, upper, lower).is_empty())
+}
+
+fn are_beyond(lines: [Line], sentence: Line) -> Bool {
+  end = sentence.chunks[sentence.chunks.size - 1].area.right
+  lines.all(line => line.ink[0].column >= end)
+}
+
+fn is_clear_of_sentence(block: Block, number: Int, main_line: Int) -> Bool {
+  main = block.lines.get(main_line - block.top()) else return false
+  line = block.lines.get(number - block.top()) else return false
+  main.is_sentence
+    and line.ink.all(at => not block.sheet.glyphs.has(Position { ..at, line: main_line }))
+}
+
+// If they hang on a sentence, and neither neighbor could own them all, the first symbol that a word
+// has.
+pub fn first_unowned(block: Block, top: Int, bottom: Int) -> Piece? {
+  unowned = try of_sentences(block, top, bottom)
+    .filter(script => script.is_of_word)
+    .min_by(script => script.area.left)
+  for line in neighbors(block, top, bottom) {
+    if scripts_of(block, line, top, bottom)?.all(script => not script.is_of_word) == true {
+      return none
+    }
+  }
+
+  start = Position { line: unowned.area.top, column: unowned.area.left }
+  Region { pieces: tokens.skim(block.part(top, bottom)) }.piece_at(start)
+}
+
+// A chunk that stands where a script or a limit would.
+data Script { area: Area, is_of_word: Bool }
+
+fn of_sentences(block: Block, top: Int, bottom: Int) -> List<Script> {
+  lines = block.lines_in(top, bottom)
+  if lines.any(line => not line.sure_words().is_empty()) { return [] }
+
+  var found = List<Script>()
+  for sentence in neighbors(block, top, bottom).filter(line => line.is_sentence) {
+    if sentence.number < top and are_beyond(lines, sentence) { continue }
+    if scripts_of(block, sentence, top, bottom) is some(scripts) { found.append(scripts) }
+  }
+
+  found
+}
+
+fn neighbors(block: Block, top: Int, bottom: Int) -> List<Line> {
+  [top - 1, bottom].filter_map(number => block.lines.get(number - block.top()))
+}
+
+// A line that may own those next to it. `skimmed` has the pieces of them all.
+data Owner { line: Line, words: List<Chunk>, skimmed: Region }
+
+// Returns none unless all that's on the lines could be scripts or limits of `main`.
+fn scripts_of(block: Block, main: Line, top: Int, bottom: Int) -> List<Script>? {
+  sheet = block.part(min(top, main.number), max(bottom, main.number + 1))
+  skimmed = Region { pieces: tokens.skim(sheet) }
+  owner = Owner {
+    line: main,
+    words: if main.is_sentence { words.in_sentence(sheet, skimmed, main.chunks) } else { [] },
+    skimmed,
+  }
+
+  areas = block.lines_in(top, bottom).flat_map(line => line.chunks.map(chunk => chunk.area))
+  var found = List<Script>(), reached = 0
+  for area in areas.sorted_by(each => each.left) {
+    if owner.base_of(area, reached) is some(base) {
+      found.push(Script { area, is_of_word: owner.words.has(base) })
+      reached = max(reached, area.right)
+    } else {
+      widened = Area { ..area, left: area.left - 2, right: area.right + 2 }
+      if areas.any(other => other != area and other.meets(widened)) { return none }
+      sign = try owner.sign_of(block, area)
+      found.push(Script { area, is_of_word: owner.is_in_word(sign) })
+    }
+  }
+
+  found
+}
+
+// A script stands in the room just after a word or a term, and may have single spaces inside it.
+// `reached` is where the scripts on its left end.
+fn Owner.base_of(self, script: Area, reached: Int) -> Chunk? {
+  base = try @line.chunks.last_where(chunk => chunk.area.left < script.right)
+  corner = base.area.right
+  goes_on = corner < reached and script.left <= reached + 1
+  if script.left != corner and not (goes_on and corner < script.left) { return none }
+
+  last = @skimmed.piece_at(Position { line: @line.number, column: corner - 1 })
+  is_term = last is some(piece) and (piece.may_own_script() or piece.awaits_limits())
+  if is_term or @words.has(base) { base } else { none }
+}
+
+// A limit is in line with a sign that has a term. Only "sum" and the like have one over them, and
+// then they have two.
+fn Owner.sign_of(self, block: Block, limit: Area) -> Piece? {
+  @skimmed.pieces.first_where(sign => {
+    if not sign.awaits_limits() or not sign.area.meets(limit.on_line(@line.number)) { return false }
+    under = block.sheet.typed_in(sign.area.on_line(@line.number + 1))
+    @has_term(sign)
+      and (limit.top > @line.number or (sign.class() != :limit and not under.is_empty()))
+  })
+}
+
+// It may be negative, as in "max -x".
+fn Owner.has_term(self, sign: Piece) -> Bool {
+  var next = @piece_after(sign) else return false
+  if next.kind is :dashes
+      and @piece_after(next) is some(term)
+      and term.area.left == next.area.right {
+    next = term
+  }
+
+  name_clues.opens_term(@skimmed, next) and not @is_in_word(next)
+}
+
+fn Owner.piece_after(self, piece: Piece) -> Piece? {
+  later = @skimmed.pieces.filter(
+    other => other.area.has_line(@line.number) and other.area.left >= piece.area.right
+  )
+  later.min_by(other => other.area.left)
+}
+
+fn Owner.is_in_word(self, piece: Piece) -> Bool { @words.any(word => word.area.meets(piece.area)) }
