@@ -93,3 +93,13 @@ test "two limits are reported as one is, and the report is that of a single expo
   expect page_said("Find max f(x) and min g(x)\n     x>0          x<0") == `2:6: "x" ` + stray
   expect page_said("             {each("2", "2n")}\nArea = (side)") == `1:14: "2" ` + stray
 }
+
+test "a fraction whose short bar touches a word isn't torn into three rows" {
+  expect reported_column("""
+           1                  1
+    Area = -(base x height) = -(6 x 4)
+           2                  2
+    """)
+    == 8
+  expect reported_column("     dy\nFind --,given y = 2x.\n     dx") == 6
+}
