@@ -4,6 +4,7 @@ import ./layout { Typed, plain }
 import ./page
 import ./sheet { split }
 import ./typist
+import ./typist_fractions { divided }
 import ./typist_words { one_of }
 
 // It has no word, which would make its line a sentence.
@@ -102,4 +103,23 @@ test "a fraction whose short bar touches a word isn't torn into three rows" {
     """)
     == 8
   expect reported_column("     dy\nFind --,given y = 2x.\n     dx") == 6
+}
+
+test "whatever its fractions touch, a sentence is one row, or else is reported" (seed: Int) {
+  var rng = random.new(seed)
+  for _ in 0..20 {
+    var typed = plain("Take")
+    for _ in 0..=rng.below(3) {
+      parts = List.filled_by(2, _ => plain(one_of(edit rng, "1 2 dy 22 x+1")))
+      typed.then(rng.below(2), divided(edit rng, parts[0], parts[1]))
+      word = plain(one_of(edit rng, "(base) ,given metres y"))
+      typed.then(
+        rng.below(2),
+        if rng.chance(0.3) { scripted(word.page(), plain("2"), true) } else { word },
+      )
+    }
+
+    passages = page.read_block(Block(split(typed.page())[0])) catch _ { continue }
+    expect passages.size == 1
+  }
 }
