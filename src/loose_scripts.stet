@@ -56,7 +56,7 @@ pub fn first_unowned(block: Block, top: Int, bottom: Int) -> Piece? {
   Region { pieces: tokens.skim(block.part(top, bottom)) }.piece_at(start)
 }
 
-// A chunk that stands where a script or a limit would.
+// A chunk that stands where a script, a limit or a part of a fraction would.
 data Script { area: Area, is_of_word: Bool }
 
 fn of_sentences(block: Block, top: Int, bottom: Int) -> List<Script> {
@@ -79,7 +79,7 @@ fn neighbors(block: Block, top: Int, bottom: Int) -> List<Line> {
 // A line that may own those next to it. `skimmed` has the pieces of them all.
 data Owner { line: Line, words: List<Chunk>, skimmed: Region }
 
-// Returns none unless all that's on the lines could be scripts or limits of `main`.
+// Returns none unless all that's on the lines could be raised or lowered from `main`.
 fn scripts_of(block: Block, main: Line, top: Int, bottom: Int) -> List<Script>? {
   sheet = block.part(min(top, main.number), max(bottom, main.number + 1))
   skimmed = Region { pieces: tokens.skim(sheet) }
@@ -95,6 +95,8 @@ fn scripts_of(block: Block, main: Line, top: Int, bottom: Int) -> List<Script>? 
     if owner.base_of(area, reached) is some(base) {
       found.push(Script { area, is_of_word: owner.words.has(base) })
       reached = max(reached, area.right)
+    } else if owner.bar_of(block, area) is some(bar) {
+      found.push(Script { area, is_of_word: owner.is_in_word(bar) })
     } else {
       widened = Area { ..area, left: area.left - 2, right: area.right + 2 }
       if areas.any(other => other != area and other.meets(widened)) { return none }
@@ -117,6 +119,16 @@ fn Owner.base_of(self, script: Area, reached: Int) -> Chunk? {
   last = @skimmed.piece_at(Position { line: @line.number, column: corner - 1 })
   is_term = last is some(piece) and (piece.may_own_script() or piece.awaits_limits())
   if is_term or @words.has(base) { base } else { none }
+}
+
+// A numerator or a denominator is within its bar, which has something on its other side too.
+fn Owner.bar_of(self, block: Block, part: Area) -> Piece? {
+  opposite = @line.number + (@line.number - part.top).sign()
+  @skimmed.pieces.first_where(
+    bar => bar.kind is :dashes
+      and bar.area.holds(part.on_line(@line.number))
+      and not block.sheet.typed_in(bar.area.on_line(opposite)).is_empty()
+  )
 }
 
 // A limit is in line with a sign that has a term. Only "sum" and the like have one over them, and
