@@ -17,7 +17,7 @@
 10. A matrix whose entries stand in columns, with spaces between them, has the same MathML and sentence with or without commas between its entries.
 11. With `--page`, every character is used exactly once, as text or in a formula, with rows in their typed order, or else its block is reported.
 12. A raised or lowered symbol that could belong to two rows is reported, and never guessed at.
-13. A block that's read without `--page`, and has no sure word, gives the same output with it, unless it then has a fraction that holds a sign such as `=`, or minutes with a limit, as README.md describes.
+13. A block that's read without `--page`, and has no sure word, gives the same output with it, unless it then has a fraction that holds a sign such as `=`, minutes with a limit, or two exercises, as README.md describes.
 14. Every number that I typed is said exactly once, in its turn.
 15. How a fraction or a mixed number is said changes nothing in its MathML but the `alttext`.
 16. With `--page`, a line with `=` outside brackets is never taken into another row's fraction.
@@ -83,6 +83,8 @@ With `--page`:
 - A block that can't be cut, or can be cut in two ways, gets one placeholder and one report, which point to the row at fault.
 - If several rows that touch are at fault, the report may be of any of them.
 - A label is a number, a letter or a Roman numeral that ends with `.` or `)`, or a number and one of those, as in `2(b)`. A row starts at its label. A number or a letter of text is a term.
+- Two exercises such as `(a) (x + 1)` are parted only if their lines touch. Another label may come first, as in `1. (a)`, and an upright counts as an opening bracket. They aren't parted if both brackets go on, over or under them, to a line that's no such exercise.
+- One such exercise may be indented any way beside another.
 - A word stands where a subscript would if it starts just after a term on the line above, or goes on after one space in room that was left for it. It doesn't if that term is a sure word that ends its line, if the word's line starts further left, or if the word is under something and any of its line is under a term.
 - Accented letters are letters, but Greek ones aren't. Letters with dots or apostrophes between them, as in `i.e.`, are a word.
 - `sqrt`, `oo`, `sinx`, and short runs of letters under a roof or between tall brackets aren't words.

@@ -1,11 +1,19 @@
 // The lines between two blank ones on a page, which may hold several rows.
 import ./geometry { Position }
+import ./labels
 import ./lowered_words
 import ./sheet { Sheet }
 import ./words { Chunk, Letters }
 
 pub data Block { sheet: Sheet, lines: List<Line> }
-pub data Line { number: Int, ink: List<Position>, chunks: List<Chunk>, is_sentence: Bool = false }
+
+pub data Line {
+  number: Int,
+  ink: List<Position>,
+  chunks: List<Chunk>,
+  is_sentence: Bool = false,
+  is_exercise: Bool = false,  // It starts as "(a) (x + 1)" does.
+}
 
 pub fn Line.sure_words(self) -> List<Letters> { @chunks.filter_map(chunk => chunk.sure) }
 
@@ -18,7 +26,23 @@ pub fn Block.new(sheet: Sheet) -> Block {
     lines.push(line)
   }
 
+  for index, is_exercise in labels.find_exercises(sheet, lines) {
+    lines[index].is_exercise = is_exercise
+  }
+
   Block { sheet, lines }
+}
+
+// The lines that have to start a row, since two exercises are never one.
+pub fn Block.breaks(self) -> List<Int> {
+  var found = List<Int>()
+  for index in 1..@lines.size {
+    if @lines[index - 1].is_exercise and @lines[index].is_exercise {
+      found.push(@lines[index].number)
+    }
+  }
+
+  found
 }
 
 pub fn Block.has_sure_word(self) -> Bool {

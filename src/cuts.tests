@@ -66,6 +66,10 @@ fn all_cuts(block: Block, top: Int) -> List<List<SharedRow>> {
   if top == block.bottom() { return [[]] }
   var found = List<List<SharedRow>>()
   for bottom in top + 1..=block.bottom() {
+    if bottom - top > 1 and block.lines_in(bottom - 2, bottom).all(line => line.is_exercise) {
+      break
+    }
+
     row = sharing.read(block, top, bottom) catch _ { continue }
     for rest in all_cuts(block, bottom) {
       if rest is [next, ..] and (is_indented(row, next) or is_indented(next, row)) { continue }
@@ -77,11 +81,14 @@ fn all_cuts(block: Block, top: Int) -> List<List<SharedRow>> {
 }
 
 fn is_indented(row: SharedRow, neighbor: SharedRow) -> Bool {
-  row.is_bare and row.start.column > (neighbor.first_term else Int.max_value())
+  not (row.is_exercise and neighbor.is_exercise)
+    and row.is_bare
+    and row.start.column > (neighbor.first_term else Int.max_value())
 }
 
 const scraps: List<Text> = [
   "2", "2n", "x", "y = x", "= x  + 1", "a + b", "-", "---", "∑ k", "k=1", "[ 1 2 ]", "Take", "So x",
+  "(a) (x)",
 ]
 
 test "the search finds just the rows of the shortest cuts, and two cuts are reported" (seed: Int) {

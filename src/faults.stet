@@ -85,6 +85,7 @@ pub fn refuse_if_matrix_is_cut(block: Block, cut: [PageRow]) {
 fn is_slice_of(block: Block, row: PageRow, brackets: Area) -> Bool {
   ink = block.lines_in(row.top, row.bottom).flat_map(line => line.ink)
   brackets.holds(block.sheet.area_of(ink))
+    and not block.line(row.main_line).is_exercise
     and [brackets.left + 1, brackets.right - 2].any(column => ink.all(at => at.column != column))
 }
 

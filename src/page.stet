@@ -20,12 +20,14 @@ pub fn read_block(block: Block) -> List<Passage> {
   // What's read without --page, and has no sure word, is read the same with it, unless it may have
   // swallowed a row.
   claim if not block.has_sure_word()
+      and block.breaks().is_empty()
       and reader.read_formula(block.sheet) returns formula
       and swallowing.refuse(formula) returns _ {
     succeeds and result.size == 1 and result[0] is :formula(same) and same == formula
   }
 
-  passages = read_whole(block) catch _ { joined(cut(block)) }
+  whole = read_whole(block) catch _ { none }
+  passages: List<Passage> = if whole is some(only) { [only] } else { joined(cut(block)) }
   if not audit.matches_sheet(ink_of(passages), block.sheet)
       or not audit.runs_top_down(inks_of(passages)) {
     fail Problem { at: block.sheet.start(), reason: :failed_audit }
@@ -34,14 +36,12 @@ pub fn read_block(block: Block) -> List<Passage> {
   passages
 }
 
-fn read_whole(block: Block) -> List<Passage> {
-  if block.has_sure_word() {
-    return [rows.read(block, block.top(), block.bottom()).passage]
-  }
-
+fn read_whole(block: Block) -> Passage? {
+  if not block.breaks().is_empty() { return none }
+  if block.has_sure_word() { return rows.read(block, block.top(), block.bottom()).passage }
   formula = reader.read_formula(block.sheet)
   swallowing.refuse(formula)
-  [:formula(formula)]
+  Passage.formula(formula)
 }
 
 fn cut(block: Block) -> List<PageRow> {

@@ -61,6 +61,7 @@ fn has_sure_word(typed: Str) -> Bool { Block(split(typed)[0]).has_sure_word() }
 
 // Whether --page has a rule against the way that it's read without.
 fn may_be_two_rows(typed: Str) -> Bool {
+  if not Block(split(typed)[0]).breaks().is_empty() { return true }
   rows_in(reader.read_formula(split(typed)[0])).any(
     row => has_limit_on_minutes(row)
       or row.any(

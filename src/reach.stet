@@ -15,7 +15,8 @@ const most_in_row = 10
 const openers = `([{|/\⎛⎜⎝⎡⎢⎣│`
 const closers = `)]}|/\⎞⎟⎠⎤⎥⎦│`
 
-pub data Reach { top: Int, bottom: Int, free_lines: List<Int> }
+// No row reaches across any of the `edges`, which include the block's own top and bottom.
+pub data Reach { edges: List<Int>, free_lines: List<Int> }
 
 pub fn Reach.new(block: Block) -> Reach {
   drawn =
@@ -29,20 +30,26 @@ pub fn Reach.new(block: Block) -> Reach {
     not Side.all.any(side => is_tied(block, first, side))
   })
 
-  Reach { top: block.top(), bottom: block.bottom(), free_lines: free.map(line => line.number) }
+  Reach {
+    edges: [block.top()] + block.breaks() + [block.bottom()],
+    free_lines: free.map(line => line.number),
+  }
 }
 
 // The highest top of a row that ends just above `bottom`.
 pub fn Reach.above(self, bottom: Int) -> Int {
-  if @free_lines.size <= most_in_short_block { return @top }
+  edge = @edges.get(@edges.partition_point(line => line < bottom) - 1) else bottom
+  if @free_lines.size <= most_in_short_block { return edge }
   index = @free_lines.partition_point(line => line < bottom) - most_in_row - 1
-  if @free_lines.get(index) is some(line) { line + 1 } else { @top }
+  if @free_lines.get(index) is some(line) { max(line + 1, edge) } else { edge }
 }
 
 // The lowest bottom of a row that starts at `top`.
 pub fn Reach.below(self, top: Int) -> Int {
-  if @free_lines.size <= most_in_short_block { return @bottom }
-  @free_lines.get(@free_lines.partition_point(line => line < top) + most_in_row) else @bottom
+  edge = @edges.get(@edges.partition_point(line => line <= top)) else top
+  if @free_lines.size <= most_in_short_block { return edge }
+  index = @free_lines.partition_point(line => line < top) + most_in_row
+  if @free_lines.get(index) is some(line) { min(line, edge) } else { edge }
 }
 
 // The first character of a line that isn't between tall brackets.

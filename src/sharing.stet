@@ -1,9 +1,9 @@
 // Which rows may share a block. Without these rules, a misplaced exponent could pass for a row, and
 // two equations with a rule between them for a fraction.
-import unicode
 import ./bars
 import ./block { Block }
 import ./geometry { Position }
+import ./labels { is_label }
 import ./loose_scripts
 import ./name_clues
 import ./region { Region }
@@ -19,6 +19,7 @@ pub data SharedRow {
   has_spaced_sign: Bool,  // as "a + b" has, and a line of scripts seldom does
   start: Position,        // its leftmost character
   first_term: Int?,       // a column
+  is_exercise: Bool,      // Its main line is one.
 }
 
 // Fails if the row can't be read, or can't share a block with any other.
@@ -44,7 +45,14 @@ pub fn read(block: Block, top: Int, bottom: Int) -> SharedRow {
   line = block.line(row.main_line).chunks
   has_spaced_sign = is_bare and line.any(chunk => words.is_sign(skimmed, chunk))
   first_term = first_term_of(row, sheet, skimmed, line)
-  SharedRow { row, is_bare, has_spaced_sign, start, first_term }
+  SharedRow {
+    row,
+    is_bare,
+    has_spaced_sign,
+    start,
+    first_term,
+    is_exercise: block.line(row.main_line).is_exercise,
+  }
 }
 
 pub fn may_adjoin(upper: SharedRow, lower: SharedRow) -> Bool {
@@ -52,6 +60,7 @@ pub fn may_adjoin(upper: SharedRow, lower: SharedRow) -> Bool {
 }
 
 pub fn SharedRow.fits_beside(self, neighbor: SharedRow) -> Bool {
+  if @is_exercise and neighbor.is_exercise { return true }
   not (@is_bare and neighbor.first_term is some(column) and @start.column > column)
 }
 
@@ -66,8 +75,8 @@ fn refuse_if_bar_is_cut(block: Block, row: PageRow) {
 }
 
 fn first_term_of(row: PageRow, sheet: Sheet, skimmed: Region, line: [Chunk]) -> Int? {
-  labels = line.find_where(chunk => not is_label(sheet.text_of(chunk.ink))) else line.size
-  var skipped = copy line[..labels]
+  label_count = line.find_where(chunk => not is_label(sheet.text_of(chunk.ink))) else line.size
+  var skipped = copy line[..label_count]
   if row.passage is :sentence(_) { skipped.append(words.in_sentence(sheet, skimmed, line)) }
 
   terms = skimmed.pieces.filter(
@@ -76,18 +85,4 @@ fn first_term_of(row: PageRow, sheet: Sheet, skimmed: Region, line: [Chunk]) -> 
       and not skipped.any(chunk => chunk.area.holds(piece.area))
   )
   terms.map(piece => piece.area.left).min()
-}
-
-// As in "1.", "(a)", "iv)" or "2(b)".
-fn is_label(typed: Str) -> Bool {
-  marks = unicode
-    .split_where(typed, glyph => glyph is '(' | ')' | '.')
-    .filter(mark => not mark.is_empty())
-  (typed.ends_with(".") or typed.ends_with(")"))
-    and (marks.size == 1 or (marks.size == 2 and typed[0].is_digit()))
-    and marks.all(
-      mark => (mark.size == 1 and mark[0].is_letter())
-        or mark.bytes.all(byte => byte.is_digit())
-        or mark.bytes.all(byte => byte.lower_ascii() is 'i' | 'v' | 'x')
-    )
 }
