@@ -103,12 +103,16 @@ test "with --page, a sentence is a paragraph with its formulas inline" with scen
 }
 
 // `report` is part of what it has to say on standard error.
-fn expect_page(options: Str, notes: Str, output: Str, report: Str = "") {
+fn expect_output(options: Str, notes: Str, output: Str, report: Str = "") {
   with_tool(() => {
-    ran = run_command("--page {options}".trim(), input: "{notes}\n")
+    ran = run_command(options, input: "{notes}\n")
     expect ran.stdout == "{output}\n" and ran.stderr.contains(report)
     expect ran.exit_code == if report.is_empty() { 0 } else { 1 }
   })
+}
+
+fn expect_page(options: Str, notes: Str, output: Str, report: Str = "") {
+  expect_output("--page {options}".trim(), notes, output, report)
 }
 
 test "a page with headings, sentences and working" with scenarios {
@@ -374,4 +378,38 @@ test "a page with exercises that start with brackets" with scenarios {
     the 2 by 1 matrix with 1; next row, 2; end matrix plus the 2 by 1 matrix with 3; next row, 4; end matrix.
     """
   expect_page("--format speech", notes, output)
+}
+
+test "limits that run on under or over a fraction's bar" with scenarios {
+  notes = """
+         2
+        x  - 4
+    lim -------
+    x->-2 x + 2
+
+          1
+    lim -----
+    x->0- x
+
+      n   1
+      ∑ -----
+    i=k+1 i
+
+    2a x
+    ∫----- dx
+    0  2
+
+           2
+          x  - 4
+    lim   ------
+    x->-2 x + 2
+    """
+  output = """
+    The formula at line 4 could not be read.
+    The formula at line 8 could not be read.
+    The formula at line 12 could not be read.
+    The formula at line 14 could not be read.
+    the limit as x tends to minus 2 of the fraction x squared minus 4 over x plus 2 end fraction.
+    """
+  expect_output("--format speech", notes, output, report: "4:5")
 }
