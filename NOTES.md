@@ -3,6 +3,7 @@
 ## Open questions
 - **Is a limit under `sum` reported, as one under `max` is?** The ticket names only `max` and `min`, but rule 17 covers it, so it's taken to be. So is one under `max -x`, though a sign isn't a term elsewhere.
 - **Is a formula a row if it's below one sentence's end, and just where the next sentence's exponent would be?** That's so of a tab and `3x + 2x`, between `Simplify` and `Solution`. The ticket says both. It's reported, since `-1` over `Frequency = (period)` can stand in just that way.
+- **Do a limit and a fraction touch if they only meet at a corner?** It's taken that they do where the fraction's symbol could well be a script of the limit, as the rules below say. Otherwise `x->0` beside a denominator of x² would be reported.
 
 ## Rules that must always hold
 1. Every symbol that I typed is used exactly once. None is dropped, and none is repeated. A comma goes unshown only where it parts two entries of a matrix.
@@ -22,6 +23,7 @@
 15. How a fraction or a mixed number is said changes nothing in its MathML but the `alttext`.
 16. With `--page`, a line with `=` outside brackets is never taken into another row's fraction.
 17. What's raised or lowered from a sentence never comes out as a formula of its own. README.md says which places count as raised or lowered.
+18. Symbols that touch are never shared out between a limit and a fraction beside it.
 
 ## Other rules
 - Only the first problem in a formula is reported.
@@ -51,6 +53,7 @@
 - Matrices with no sign between them may be reported if they have scripts, or aren't level with each other.
 - A limit, an index or a part of a combination is held together by touching, with at most one space beside an operator. A sign with a space before it and none after starts something else.
 - A limit may be reported if it holds `max`, `min`, another sign that takes limits, or a root with an index. So may a fraction under `max` or `min`.
+- A fraction's symbol touches a limit if it's next to it on one line, or is where a script of the limit's last symbol would start. On the far side from the sign, that leaves out a script of `∞`, a subscript of a number, and a symbol whose numerator or denominator has a sign such as `+` on its baseline.
 - Under `lim`, a limit may end with a sign, as in `x->0+`. What comes next is reported if it could be a neighbor's script.
 - A root's index or a combination's total never holds a relation such as `=`. The root or the letter is then a subscript.
 - A root's index starts with a term, and ends with a number, a letter or a plain name.

@@ -30,8 +30,10 @@ test "wherever a bar starts or ends, a limit is either whole or reported" (seed:
     limit = one_of(edit rng, "x->-2 x->0- x->0 x->a+h i=k+1 i=1 2a n+1 n-k abc 2pi")
     (side, bar) = (if rng.chance(0.6) { 1 } else { -1 }, rng.between(2, 7))
     start = sign_column - rng.below(limit.size)
-    gap = rng.below(3)
     is_after = rng.chance(0.7)
+
+    // A bar that touched the sign from the left would have the other limit at its corner.
+    gap = rng.between(if is_after or side > 0 { 0 } else { 1 }, 2)
     column = if is_after { sign_column + sign.char_count() + gap } else { sign_column - gap - bar }
     page = typed_with(sign, limit, start, side, column, bar)?.page() else continue
 
@@ -43,4 +45,38 @@ test "wherever a bar starts or ends, a limit is either whole or reported" (seed:
         or said(page).contains("could belong to the fraction")
     }
   }
+}
+
+test "the report names both owners, on either side, and in a sentence or a root" {
+  expect said("      1\nlim -----\nx->0- x")
+    == `3:5: "−" is lowered, and could belong to "lim" at 2:1 or to the fraction at 2:5`
+  expect said("2a x\n∫----- dx\n0  2")
+    == `1:2: "a" is raised, and could belong to "∫" at 2:1 or to the fraction at 2:2`
+  expect said("     1\nlim---\nx->a x")
+    .starts_with(`3:4: "a" is lowered, and could belong to "lim"`)
+  expect said(" 1\n--- ∑ k\n  ni=1").starts_with(`3:3: "n" is lowered, and could belong to "∑"`)
+  expect said("     ___\n      1\nlim √---\nx->a+b x").starts_with(`4:6: "b" is lowered`)
+  expect page_said("           1\nFind lim -----\n     x->0- x").starts_with(`3:10: "−" is lowered`)
+}
+
+test "with --page, such a formula isn't cut into rows" {
+  typed = "2ax\n∫-- dx\n0 y"
+  expect page_said("{each("", "Solution\n")}{typed}")
+    .contains(`"a" is raised, and could belong to "∫"`)
+}
+
+test "a limit's script is reported if it's in line with the bar" {
+  expect said("      1\nlim ------\nx->x x - 1\n    0").starts_with(`4:5: "0" is lowered`)
+  expect said("      1\nlim -----\n    + x\nx->0").starts_with(`3:5: "+" is lowered`)
+  expect said(" n\n2 x\n∑----\nk  y").starts_with(`1:2: "n" is raised`)
+}
+
+test "but an ordinary part may start at a limit's corner" {
+  typed: Str = each(
+    "     1\nlim --\nx->0 2\n    x",
+    "       1\nlim -------\nx->a 2    2\n    x  - a",
+    "      1\nlim  --\nx->oo 2\n     x",
+    "pi\n/ 1\n| - dx\n/ x\n0",
+  )
+  expect said(typed).contains("of the fraction 1 over x")
 }

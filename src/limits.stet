@@ -1,7 +1,8 @@
 // Reads the limits of sums, products, integrals and "lim". They may be over and under the sign, or
 // at its right-hand corners.
 import ./baseline { Baseline }
-import ./formula { Form, Row }
+import ./cut_limits
+import ./formula { Form, Node, Row }
 import ./geometry { Area }
 import ./matrices
 import ./neighbors
@@ -20,12 +21,26 @@ pub fn read_all(edit region: Region) {
     :part(:symbol(symbol)) = sign.kind else panic("only a symbol awaits limits")
     upper = remove_limit(edit region, sign, :above)
     lower = remove_limit(edit region, sign, :below)
-    form = Form.operation(symbol, read_limit(lower, sign), read_limit(upper, sign))
+    form = Form.operation(symbol, read_limit(lower, sign), read_limit(upper, sign)) catch problem {
+      // A limit such as "x ->" may be unfinished because a fraction has the rest of it.
+      unfinished = Node {
+        form: :operation(symbol, nodes_of(lower), nodes_of(upper)),
+        ink: sign.ink,
+      }
+
+      cut_limits.refuse(nodes_of(region.pieces) + [unfinished])
+      fail problem
+    }
+
     if lower.is_empty() and not upper.is_empty() { refuse_if_slipped(region, sign) }
 
     area = sign.area_with(upper + lower)
     region.replace(sign, [Piece { ..sign, kind: :part(form), area }])
   }
+}
+
+fn nodes_of(pieces: [Piece]) -> Row {
+  pieces.filter(piece => piece.kind is :part(_)).map(piece => piece.node())
 }
 
 // A drawn integral has room for limits beside its two ends, so those lines aren't its baseline.

@@ -1,6 +1,7 @@
 // Reads a block of a page as its formulas and sentences.
 import ./audit
 import ./block { Block }
+import ./cut_limits
 import ./cuts
 import ./doubts
 import ./faults
@@ -28,6 +29,10 @@ pub fn read_block(block: Block) -> List<Passage> {
 
   whole = read_whole(block) catch _ { none }
   passages: List<Passage> = if whole is some(only) { [only] } else { joined(cut(block)) }
+  for passage in passages {
+    for formula in passage.formulas() { cut_limits.refuse(formula) }
+  }
+
   if not audit.matches_sheet(ink_of(passages), block.sheet)
       or not audit.runs_top_down(inks_of(passages)) {
     fail Problem { at: block.sheet.start(), reason: :failed_audit }
@@ -39,7 +44,7 @@ pub fn read_block(block: Block) -> List<Passage> {
 fn read_whole(block: Block) -> Passage? {
   if not block.breaks().is_empty() { return none }
   if block.has_sure_word() { return rows.read(block, block.top(), block.bottom()).passage }
-  formula = reader.read_formula(block.sheet)
+  formula = reader.read_with_cut_limits(block.sheet)
   swallowing.refuse(formula)
   Passage.formula(formula)
 }

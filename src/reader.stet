@@ -1,6 +1,7 @@
 // Recovers a formula's structure from its layout.
 import ./audit
 import ./baseline { Baseline }
+import ./cut_limits
 import ./formula { Row }
 import ./fractions
 import ./limits
@@ -17,6 +18,16 @@ import ./tokens
 // Fails with a Problem if the layout doesn't have exactly one reading.
 pub fn read_formula(sheet: Sheet) -> Row {
   // Every typed character is used exactly once.
+  claim if succeeds { audit.has_each_once(audit.ink_of(result), sheet) }
+
+  formula = read_with_cut_limits(sheet)
+  cut_limits.refuse(formula)
+  formula
+}
+
+// The same, but a fraction keeps any symbol that a limit could have too. It's for finding the lines
+// that a row has, since a row with such a symbol has to be reported whole.
+pub fn read_with_cut_limits(sheet: Sheet) -> Row {
   claim if succeeds { audit.has_each_once(audit.ink_of(result), sheet) }
 
   formula = names.read_page(sheet, Region { pieces: tokens.tokenize(sheet) })

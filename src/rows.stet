@@ -49,7 +49,7 @@ pub fn read(block: Block, top: Int, bottom: Int) -> PageRow {
     return PageRow { passage, top, bottom, main_line: line.number }
   }
 
-  formula = reader.read_formula(sheet)
+  formula = reader.read_with_cut_limits(sheet)
   line = lines.first_where(each => main_line.stands_on(formula, each.number))
     else panic("a formula has a baseline")
   if line.sure_words() is [word, ..] { fail word.as_unknown() }
