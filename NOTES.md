@@ -75,6 +75,7 @@
 - A run of digits and commas that fits could be a list only if the nearest brackets around it are round, square or curly, one line tall, and on its own line. So it's one number in `|1,200|`, and in a numerator or a script that such brackets hold.
 - A space just inside those brackets, or in a quotation, isn't between two symbols. One under a script, or in inner brackets, is.
 - An interval such as `[-180,180 + a)`, whose only comma is in a number, is reported for its unlike brackets.
+- A dot after a root that ends with a script, or after a combination, is after a script. One after a limit isn't, so it may be a decimal point.
 - A raised `o` after a number is a degree sign. `!=` means "not equal" only after a space. `Σ` and `Π` are a sum and a product.
 - A plain fraction keeps "the fraction" and "end fraction" after a typed `and` that follows a whole number.
 - It also keeps them directly inside a fraction whose own "over" falls between two whole numbers, or a whole number and a plain fraction. A mixed number is neither of those, and is still said with "and" there.

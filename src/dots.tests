@@ -4,7 +4,6 @@ import ./layout { Typed, plain }
 import ./mathml_outline { outline_of_markup }
 import ./typist
 import ./typist_brackets { bracketed }
-import ./typist_fractions { divided, roofed }
 import ./typist_limits { selection }
 import ./typist_words as words { one_of }
 

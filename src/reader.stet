@@ -2,6 +2,7 @@
 import ./audit
 import ./baseline { Baseline }
 import ./cut_limits
+import ./dots
 import ./formula { Row }
 import ./fractions
 import ./limits
@@ -30,7 +31,12 @@ pub fn read_formula(sheet: Sheet) -> Row {
 pub fn read_with_cut_limits(sheet: Sheet) -> Row {
   claim if succeeds { audit.has_each_once(audit.ink_of(result), sheet) }
 
-  formula = names.read_page(sheet, Region { pieces: tokens.tokenize(sheet) })
+  var formula = names.read_page(sheet, Region { pieces: tokens.tokenize(sheet) })
+  misread = dots.after_scripts(formula)
+  if not misread.is_empty() {
+    formula = names.read_page(sheet, Region { pieces: tokens.tokenize(sheet, misread) })
+  }
+
   if not audit.matches_sheet(audit.ink_of(formula), sheet) {
     fail Problem { at: sheet.start(), reason: :failed_audit }
   }

@@ -27,8 +27,11 @@ const root_signs: List<(Text, Row)> = [
 
 data Token { kind: Kind, width: Int }
 
-pub fn tokenize(take sheet: Sheet) -> List<Piece> {
-  scan(sheet, problem => { fail problem })
+// `dots` are known not to be decimal points.
+pub fn tokenize(take sheet: Sheet, dots: [Position] = []) -> List<Piece> {
+  lifted = dots.map(at => symbol_token(vocabulary.known("."), 1).placed(sheet, at))
+  sheet.erase(dots)
+  scan(sheet, problem => { fail problem }) + lifted
 }
 
 // Passes over what isn't known, since it may be text. A word comes out as letters.
@@ -123,9 +126,12 @@ fn bracket(glyph: Str) -> Kind? {
 fn number_at(sheet: Sheet, start: Position) -> Token? {
   var typed = sheet.run(start, is_digit)
 
-  // A dot straight after a term, as in "x.5", isn't a decimal point.
+  // A dot straight after a term, as in "x.5" or "3!.5", isn't a decimal point.
   before = sheet.at(start.moved(right: -1))
-  if typed.is_empty() and (is_letter(before) or is_digit(before) or before == ")") { return none }
+  if typed.is_empty() and (is_letter(before) or is_digit(before) or before is ")" | "!") {
+    return none
+  }
+
   if digits_after(sheet, start.moved(right: typed.size), ".") is some(decimals) {
     typed += ".{decimals}"
   }
