@@ -102,5 +102,5 @@ With `--page`:
 - In a block of one row, the brackets that allow such a sign are those inside the numerator or denominator, and may be uprights or a matrix's.
 - Four capitals need no quotes in a subscript. In a fraction or an exponent they do.
 - `min` is after a number however many spaces part them, and even if the number has a script. A matrix in which such a `min` would take the next row for its limit is reported.
-- A sentence's script may have single spaces in it, and may be several lines tall. A limit with no spaces counts as one too, if it's two spaces from anything else on its line. So does a numerator or a denominator that fits its bar.
+- A sentence's script may have single spaces in it, and may be several lines tall, though beyond the sentence's end such lines are rows if they have a sign such as `=`. A limit with no spaces counts as one too, if it's two spaces from anything else on its line. So does a numerator or a denominator that fits its bar.
 - A symbol that two rows could own goes with the rest of its line, if only one row could own that rest.

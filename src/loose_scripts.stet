@@ -9,28 +9,19 @@ import ./geometry { Area, Position }
 import ./name_clues
 import ./piece { Piece }
 import ./region { Region }
+import ./swallowing { compares }
 import ./tokens
 import ./words { Chunk }
 
 // Whether all that's on the lines stands where the scripts of a sentence next to them would.
-// `is_bare` says that they have no sign such as "=".
-pub fn hang_on_sentence(block: Block, top: Int, bottom: Int, is_bare: Bool) -> Bool {
-  // A tall script's nearest lines needn't start at its corner. But lines of working that are
-  // indented past a sentence's end are no such thing.
+pub fn hang_on_sentence(block: Block, top: Int, bottom: Int) -> Bool {
+  // The nearest lines of a tall script needn't start at its corner.
   var first = top, end = bottom
   while is_clear_of_sentence(block, first - 1, bottom) { first -= 1 }
   while is_clear_of_sentence(block, end, top - 1) { end += 1 }
-  if first < top and not is_bare and are_beyond(block.lines_in(top, bottom), block.line(bottom)) {
-    first = top
-  }
 
   spans = Set.of([(top, bottom), (first, bottom), (top, end)])
   spans.any(((upper, lower)) => not of_sentences(block, upper, lower).is_empty())
-}
-
-fn are_beyond(lines: [Line], sentence: Line) -> Bool {
-  end = sentence.chunks[sentence.chunks.size - 1].area.right
-  lines.all(line => line.ink[0].column >= end)
 }
 
 fn is_clear_of_sentence(block: Block, number: Int, main_line: Int) -> Bool {
@@ -65,11 +56,20 @@ fn of_sentences(block: Block, top: Int, bottom: Int) -> List<Script> {
 
   var found = List<Script>()
   for sentence in neighbors(block, top, bottom).filter(line => line.is_sentence) {
-    if sentence.number < top and are_beyond(lines, sentence) { continue }
+    if are_indented_rows(block, sentence, top, bottom) { continue }
     if scripts_of(block, sentence, top, bottom) is some(scripts) { found.append(scripts) }
   }
 
   found
+}
+
+// Beyond a sentence's end, that's anything below it, and above it an equation of several lines.
+fn are_indented_rows(block: Block, sentence: Line, top: Int, bottom: Int) -> Bool {
+  end = sentence.chunks[sentence.chunks.size - 1].area.right
+  if block.lines_in(top, bottom).any(line => line.ink[0].column < end) { return false }
+  sentence.number < top
+    or (bottom - top > 1
+      and tokens.skim(block.part(top, bottom)).any(piece => compares(piece.shown())))
 }
 
 fn neighbors(block: Block, top: Int, bottom: Int) -> List<Line> {

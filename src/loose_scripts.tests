@@ -78,6 +78,7 @@ test "a line that's partly somewhere else is a row, and so is one below a senten
     ("It took 5 min", "         t=5"),
     ("    y=5x", "Find max f(x)"),
     ("         x = 5", "Solution"),
+    ("            a + b\n        x = -----\n              2", "Solution"),
   )
   expect page_said("{upper}\n{lower}") == "{page_said(upper)}\n{page_said(lower)}"
   expect page_said("        x = 1 + 2\n          = 3\nSolution").lines().size == 3

@@ -38,7 +38,7 @@ pub fn read(block: Block, top: Int, bottom: Int) -> SharedRow {
   if is_bare and skimmed.pieces is [only] { fail only.as_stray() }
 
   start = sheet.glyphs.keys().min_by(at => (at.column, at.line)) else panic("a row isn't blank")
-  if loose_scripts.hang_on_sentence(block, top, bottom, is_bare) {
+  if loose_scripts.hang_on_sentence(block, top, bottom) {
     fail skimmed.piece_at(start)?.as_stray() else panic("a formula has only known symbols")
   }
 
