@@ -89,7 +89,9 @@ fn scripts_of(block: Block, main: Line, top: Int, bottom: Int) -> List<Script>? 
     skimmed,
   }
 
-  areas = block.lines_in(top, bottom).flat_map(line => line.chunks.map(chunk => chunk.area))
+  areas = block.lines_in(top, bottom)
+    .flat_map(line => line.chunks.map(chunk => chunk.area))
+    .filter(area => not owner.is_in_matrix(area))
   var found = List<Script>(), reached = 0
   for area in areas.sorted_by(each => each.left) {
     if owner.base_of(area, reached) is some(base) {
@@ -159,6 +161,15 @@ fn Owner.piece_after(self, piece: Piece) -> Piece? {
     other => other.area.has_line(@line.number) and other.area.left >= piece.area.right
   )
   later.min_by(other => other.area.left)
+}
+
+// A script may share its line with a row of the sentence's matrix.
+fn Owner.is_in_matrix(self, area: Area) -> Bool {
+  @skimmed.pieces.any(
+    pair => pair.kind is :tall_brackets(_)
+      and pair.area.has_line(@line.number)
+      and pair.area.holds(area)
+  )
 }
 
 fn Owner.is_in_word(self, piece: Piece) -> Bool { @words.any(word => word.area.meets(piece.area)) }

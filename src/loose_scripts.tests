@@ -124,3 +124,8 @@ test "whatever its fractions touch, a sentence is one row, or else is reported" 
     expect passages.size == 1
   }
 }
+
+test "a word's script is reported when it shares its line with a row of a matrix" {
+  expect reported_column("     [ 1 2 ]       2\nTake [ 3 4 ] (side)") == 20
+  expect reported_column("Take [ 1 2 ] (side)  now\n     [ 3 4 ]       2") == 20
+}
