@@ -57,3 +57,15 @@ expect_count 1 'stdin:1000:5: '
 
 repeat 1000 'x = (1\n' | "$PROGRAM" --page > out 2>&1 && exit 1
 expect_count 1 'stdin:1:5: '
+
+repeat 1000 '(a) (x + 1)(x + 2)\n' | "$PROGRAM" --page > out
+expect_count 1000 '<math '
+
+repeat 500 't = 5 min\nd = 300 m\n' | "$PROGRAM" --page -f speech > out
+expect_count 500 't equals 5 min.'
+
+{ repeat 1000 '      2   '; echo; repeat 1000 '(side)  + '; echo x; } | "$PROGRAM" --page > out 2>&1 && exit 1
+expect_count 1 'stdin:1:7: '
+
+{ repeat 3000 ' 2 '; echo; repeat 3000 '3 .'; echo 5; } | "$PROGRAM" -f speech > out
+expect_count 3000 'squared full stop'
