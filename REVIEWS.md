@@ -1,5 +1,7 @@
 # Reviews
 
+Bugs 1, 2, 4, 5 and 6 below have been fixed, and so have the exercises that became matrices. Bugs 3 and 7 are open.
+
 ## 2027-01-08, of 8f9a311
 
 **Tried,** on the built program: about 400 formulas and pages typed by hand; 15,000 made-up formulas with known MathML, of which none was misread; 60,000 made-up stacks of rows with `--page`; 190,000 jumbled or damaged blocks, with and without `--page`, which gave no panic and no bad XML; large inputs; CR LF, a cut-off character, a full disk, and the program's own output as input.
