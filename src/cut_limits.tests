@@ -1,4 +1,6 @@
 import random
+import server/scenarios
+import ./command { expect_output }
 import ./helpers { page_said, said }
 import ./layout { Typed, plain }
 import ./typist_words { one_of }
@@ -79,4 +81,38 @@ test "but an ordinary part may start at a limit's corner" {
     "pi\n/ 1\n| - dx\n/ x\n0",
   )
   expect said(typed).contains("of the fraction 1 over x")
+}
+
+test "a limit that runs on under or over a fraction's bar is reported" with scenarios {
+  notes = """
+         2
+        x  - 4
+    lim -------
+    x->-2 x + 2
+
+          1
+    lim -----
+    x->0- x
+
+      n   1
+      ∑ -----
+    i=k+1 i
+
+    2a x
+    ∫----- dx
+    0  2
+
+           2
+          x  - 4
+    lim   ------
+    x->-2 x + 2
+    """
+  output = """
+    The formula at line 4 could not be read.
+    The formula at line 8 could not be read.
+    The formula at line 12 could not be read.
+    The formula at line 14 could not be read.
+    the limit as x tends to minus 2 of the fraction x squared minus 4 over x plus 2 end fraction.
+    """
+  expect_output("--format speech", notes, output, report: "4:5")
 }

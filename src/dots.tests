@@ -1,4 +1,6 @@
 import random
+import server/scenarios
+import ./command { expect_output }
 import ./helpers { markup, page_said, said }
 import ./layout { Typed, plain }
 import ./mathml_outline { outline_of_markup }
@@ -63,4 +65,45 @@ test "anywhere else, the dot is a decimal point" {
     "   2\n2.5",
   )
   expect said(typed).contains(".5") and not said(typed).contains("full stop")
+}
+
+test "a dot straight after a script or a factorial is said as a full stop" with scenarios {
+  notes = """
+           3  2
+    360 = 2 .3 .5
+
+    5!.3!
+
+    a .3
+     1
+
+     2
+    x  .3
+
+    log .5
+       2
+
+    y = 2.3 + .5
+    """
+  output = """
+    360 equals 2 cubed full stop 3 squared full stop 5.
+    5 factorial full stop 3 factorial.
+    a sub 1 end sub full stop 3.
+    x squared .3.
+    log sub 2 end sub .5.
+    y equals 2.3 plus .5.
+    """
+  expect_output("--format speech", notes, output)
+}
+
+test "a dot straight after a script is an operator in the MathML" with scenarios {
+  notes = """
+          3  2
+    72 = 2 .3
+    """
+  output = """
+    <math xmlns="http://www.w3.org/1998/Math/MathML" display="block" alttext="72 equals 2 cubed full stop 3 squared."><mrow><mn>72</mn><mo>=</mo><msup><mn>2</mn><mn>3</mn></msup><mo>.</mo><msup><mn>3</mn><mn>2</mn></msup></mrow></math>
+    72 equals 2 cubed full stop 3 squared.
+    """
+  expect_output("", notes, output)
 }

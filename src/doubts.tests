@@ -1,3 +1,5 @@
+import server/scenarios
+import ./command { expect_page }
 import ./helpers { page_said }
 
 test "a symbol that could be one row's subscript or the next row's exponent is reported" {
@@ -47,4 +49,20 @@ test "the rows are named if the symbol's own owner is in doubt too" {
 test "a symbol that only one row could own is read" {
   expect page_said("y = x\n     2\nz = 3x") == "y equals x sub 2 end sub.\nz equals 3 x."
   expect page_said("y = x\n      2\nz = 3x") == "y equals x.\nz equals 3 x squared."
+}
+
+test "a symbol between two rows costs only its own block" with scenarios {
+  notes = """
+         2
+    y = x  + 2x + x
+         2
+      = x  + 3x
+
+    Hence the result.
+    """
+  output = """
+    The formula at line 3 could not be read.
+    Hence the result.
+    """
+  expect_page("--format speech", notes, output, report: "3:6")
 }

@@ -1,4 +1,6 @@
 import random
+import server/scenarios
+import ./command { expect_page }
 import ./helpers { markup, page_said, said }
 import ./layout { plain }
 import ./page
@@ -86,4 +88,23 @@ test "no slip in a made-up row is blamed on its neighbors" (seed: Int) {
       }
     }
   }
+}
+
+test "a row at fault costs only its own block" with scenarios {
+  notes = """
+    2x + 2 = 8
+    2x = 6
+    x = (6/2
+
+    Now check it.
+
+           2
+    Solve xy = 3.
+    """
+  output = """
+    The formula at line 3 could not be read.
+    Now check it.
+    The formula at line 7 could not be read.
+    """
+  expect_page("--format speech", notes, output, report: "3:5")
 }

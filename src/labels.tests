@@ -1,4 +1,6 @@
 import random
+import server/scenarios
+import ./command { expect_page }
 import ./helpers { page_said, said }
 import ./typist_words { one_of }
 
@@ -74,4 +76,27 @@ test "so do other matrices, and products in a fraction" {
     "(2)(3)\n------\n(4)(5)",
   )
   expect page_said(typed) == "{said(typed)}."
+}
+
+test "exercises that start with brackets are rows, and column vectors stay whole" with scenarios {
+  notes = """
+    (a) (x + 1)(x + 2)
+    (b) (x + 3)(x - 4)
+
+    Plot the points:
+    (a) (1, 2)
+    (b) (3, 4)
+
+    (1) + (3)
+    (2)   (4)
+    """
+  output = """
+    open bracket a close bracket open bracket x plus 1 close bracket open bracket x plus 2 close bracket.
+    open bracket b close bracket open bracket x plus 3 close bracket open bracket x minus 4 close bracket.
+    Plot the points:
+    open bracket a close bracket open bracket 1 comma 2 close bracket.
+    open bracket b close bracket open bracket 3 comma 4 close bracket.
+    the 2 by 1 matrix with 1; next row, 2; end matrix plus the 2 by 1 matrix with 3; next row, 4; end matrix.
+    """
+  expect_page("--format speech", notes, output)
 }

@@ -1,4 +1,6 @@
 import random { Rng }
+import server/scenarios
+import ./command { expect_page }
 import ./helpers { page_said }
 import ./layout { Typed, plain }
 import ./page
@@ -128,4 +130,37 @@ test "whatever its fractions touch, a sentence is one row, or else is reported" 
 test "a word's script is reported when it shares its line with a row of a matrix" {
   expect reported_column("     [ 1 2 ]       2\nTake [ 3 4 ] (side)") == 20
   expect reported_column("Take [ 1 2 ] (side)  now\n     [ 3 4 ]       2") == 20
+}
+
+test "scripts on words are reported, but indented formulas are read" with scenarios {
+  notes = """
+                2             2             2
+    (hypotenuse)  = (opposite)  + (adjacent)
+
+                        -1
+    Frequency = (period)
+
+    Compare CO  with SO  here
+              2        2
+
+    Find max f(x)
+         x>0
+
+    Simplify
+            3x + 2x
+
+    So we get
+      x=5
+    """
+  output = """
+    The formula at line 1 could not be read.
+    The formula at line 4 could not be read.
+    The formula at line 8 could not be read.
+    The formula at line 11 could not be read.
+    Simplify
+    3 x plus 2 x.
+    So we get
+    x equals 5.
+    """
+  expect_page("--format speech", notes, output, report: "1:13")
 }

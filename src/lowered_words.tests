@@ -1,3 +1,5 @@
+import server/scenarios
+import ./command { expect_page }
 import ./helpers { page_said, said }
 
 test "a word in a subscript is reported, as it is without --page" {
@@ -27,4 +29,18 @@ test "a sentence may happen to start at a corner" {
   expect page_said("x = 3\n     is the answer") == "x equals 3.\nis the answer"
   expect page_said("Solution\n        Let x = 5") == "Solution\nLet x equals 5"
   expect page_said(" 2\nx is 4") == "x squared is 4"
+}
+
+test "a number base in a subscript costs only its own block" with scenarios {
+  notes = """
+    25      = 21
+      eight     ten
+
+    Divide by 4.
+    """
+  output = """
+    The formula at line 2 could not be read.
+    Divide by 4.
+    """
+  expect_page("--format speech", notes, output, report: "eight")
 }

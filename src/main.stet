@@ -133,7 +133,7 @@ fn read_input(file: cli.FileOrDash?) -> List<u8> {
   input.read_all()
 }
 
-fn main() -> u8 {
+pub fn main() -> u8 {
   options = cli.read<Options>("formulas") catch e { return cli.report(e) }
   run(options).exit_code
 }

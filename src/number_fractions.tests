@@ -1,3 +1,5 @@
+import server/scenarios
+import ./command { expect_output, expect_page }
 import ./helpers { said }
 
 test "a plain fraction is said as its two numbers" {
@@ -167,4 +169,44 @@ test "the same wording is used in exponents, roots and matrices" {
     [ 0    1  2  ]
     """)
     == "the 2 by 3 matrix with 2 and 1 over 2, then 2, then 1 over 2; next row, 0, then 1, then 2; end matrix"
+}
+
+test "a page has the short wording in its sentences and its working" with scenarios {
+  notes = """
+                 1
+    She walked 2 - kilometres in 3 hours.
+                 2
+
+        22
+    C = -- * 14
+        7
+      = 44
+    """
+  output = """
+    She walked 2 and 1 over 2 kilometres in 3 hours.
+    capital C equals 22 over 7 times 14.
+    equals 44.
+    """
+  expect_page("--format speech", notes, output)
+}
+
+test "a plain fraction in a sentence has the short wording in its alttext too" with scenarios {
+  notes = """
+         3
+    Find - of 20.
+         4
+    """
+  output = """
+    <p>Find <math xmlns="http://www.w3.org/1998/Math/MathML" display="inline" alttext="3 over 4."><mfrac><mn>3</mn><mn>4</mn></mfrac></math> of 20.</p>
+    Find 3 over 4 of 20.
+    """
+  expect_page("", notes, output)
+}
+
+test "a mixed number has \"and\" only in its sentence and its alttext" with scenarios {
+  output = """
+    <math xmlns="http://www.w3.org/1998/Math/MathML" display="block" alttext="2 and 1 over 2."><mrow><mn>2</mn><mfrac><mn>1</mn><mn>2</mn></mfrac></mrow></math>
+    2 and 1 over 2.
+    """
+  expect_output("", "  1\n2 -\n  2", output)
 }

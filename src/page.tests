@@ -1,4 +1,6 @@
 import random { Rng }
+import server/scenarios
+import ./command { expect_page }
 import ./formula { Node }
 import ./helpers { markup, page_said, said }
 import ./layout { plain }
@@ -169,4 +171,67 @@ fn expect_sound_page(block: Block) {
     text = sentence.inlines.map(inline => inline.before).join("") + sentence.ending
     expect text.replace(" ", "") == block.sheet.text_of(sentence.ink.sorted()).replace(" ", "")
   }
+}
+
+test "a page keeps its headings, sentences and working in order" with scenarios {
+  notes = """
+    QUADRATIC EQUATIONS
+
+           2
+    Solve x  - 5x + 6 = 0 by factorising.
+
+    Solution
+            (x - 2)(x - 3) = 0
+    So x = 2 or x = 3.
+    """
+  output = """
+    QUADRATIC EQUATIONS
+    Solve x squared minus 5 x plus 6 equals 0 by factorising.
+    Solution
+    open bracket x minus 2 close bracket open bracket x minus 3 close bracket equals 0.
+    So x equals 2 or x equals 3.
+    """
+  expect_page("--format speech", notes, output)
+}
+
+test "a paragraph and a formula each get a line of MathML and a line of speech" with scenarios {
+  notes = """
+    Profit & loss:  take the root (since r > 0),
+    and double it.
+    d = 2r
+    """
+  output = """
+    <p>Profit &amp; loss: take the root (since <math xmlns="http://www.w3.org/1998/Math/MathML" display="inline" alttext="r is greater than 0."><mrow><mi>r</mi><mo>&gt;</mo><mn>0</mn></mrow></math>), and double it.</p>
+    Profit & loss: take the root (since r is greater than 0), and double it.
+    <math xmlns="http://www.w3.org/1998/Math/MathML" display="block" alttext="d equals 2 r."><mrow><mi>d</mi><mo>=</mo><mn>2</mn><mi>r</mi></mrow></math>
+    d equals 2 r.
+    """
+  expect_page("", notes, output)
+}
+
+test "a page of exercises has formulas both inline and on their own" with scenarios {
+  notes = """
+    1. Simplify the following:
+       (a) 3x + 2x
+       (b) 4y - y
+    2. If sin x = 0.5, find x.
+    3. Find ab + cd when a = 2.
+
+             1   1                       ( 1  2 )
+    Work out - + - and the inverse of    ( 3  4 ).
+             2   3
+
+                      2
+    The area is 154 cm .
+    """
+  output = """
+    1. Simplify the following:
+    open bracket a close bracket 3 x plus 2 x.
+    open bracket b close bracket 4 y minus y.
+    2. If sine x equals 0.5, find x.
+    3. Find a b plus c d when a equals 2.
+    Work out 1 over 2 plus 1 over 3 and the inverse of the 2 by 2 matrix with 1, then 2; next row, 3, then 4; end matrix.
+    The area is 154 c m squared.
+    """
+  expect_page("--format speech", notes, output)
 }

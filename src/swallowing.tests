@@ -1,5 +1,7 @@
 import random { Rng }
+import server/scenarios
 import ./block { Block }
+import ./command { expect_page }
 import ./helpers { page_said, said }
 import ./layout { Typed, plain }
 import ./page
@@ -102,4 +104,60 @@ test "any other min, and any max, keeps its limit" {
     "x = 5   min 3y\n        y>0",
   )
   expect said(typed).contains("across") and page_said(typed) == "{said(typed)}."
+}
+
+test "a line of working next to a fraction is a row of its own" with scenarios {
+  notes = """
+    3x - 1
+    ------ = 4
+      2
+    3x = 9
+
+        12 + 18
+    x = -------
+           5
+        = 6
+
+    3x = 9
+      9
+    ------ = x
+      3
+
+    P(X = 1)
+    --------
+    P(X = 2)
+    """
+  output = """
+    the fraction 3 x minus 1 over 2 end fraction equals 4.
+    3 x equals 9.
+    x equals the fraction 12 plus 18 over 5 end fraction.
+    equals 6.
+    3 x equals 9.
+    9 over 3 equals x.
+    the fraction capital P open bracket capital X equals 1 close bracket over capital P open bracket capital X equals 2 close bracket end fraction.
+    """
+  expect_page("--format speech", notes, output)
+}
+
+test "the row under some minutes isn't their limit" with scenarios {
+  notes = """
+    t = 5 min
+    d = 300 m
+
+    Convert the time first.
+    t = 5 min 30 s
+    t = 330 s
+
+    2 min f(x)
+      x>0
+    """
+  output = """
+    t equals 5 min.
+    d equals 300 m.
+    Convert the time first.
+    t equals 5 min 30 s.
+    t equals 330 s.
+    2 the minimum across x is greater than 0 of f open bracket x close bracket.
+    """
+  expect_page("--format speech", notes, output)
 }
