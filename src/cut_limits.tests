@@ -116,3 +116,22 @@ test "a limit that runs on under or over a fraction's bar is reported" with scen
     """
   expect_output("--format speech", notes, output, report: "4:5")
 }
+
+test "at a limit's corner, a likely script is reported, but a denominator is read" with scenarios {
+  notes = """
+          1
+    lim ------
+    x->x x - 1
+        0
+
+         1
+    lim --
+    x->0 2
+        x
+    """
+  output = """
+    The formula at line 4 could not be read.
+    the limit as x tends to 0 of the fraction 1 over x squared end fraction.
+    """
+  expect_output("--format speech", notes, output, report: "4:5")
+}

@@ -1,3 +1,5 @@
+import server/scenarios
+import ./command { expect_output }
 import ./helpers { said }
 
 test "an integral may be drawn" {
@@ -73,4 +75,28 @@ test "a drawn sign doesn't stand on the first row of the matrix after it" {
     --- (3)
     `)
     == "the sum of the 3 by 1 matrix with 1; next row, 2; next row, 3; end matrix x"
+}
+
+test "drawn signs and quoted words are read aloud" with scenarios {
+  notes = `
+     n
+    ___
+    \    2
+    /__ k
+    k=1
+
+    b
+    /
+    | x dx
+    /
+    a
+
+    "mean speed" = 5 "km"
+    `
+  output = """
+    the sum from k equals 1 up to n of k squared.
+    the integral from a up to b of x d x.
+    the 2 words mean speed equals 5 the word km.
+    """
+  expect_output("-f speech", notes, output)
 }

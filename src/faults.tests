@@ -108,3 +108,31 @@ test "a row at fault costs only its own block" with scenarios {
     """
   expect_page("--format speech", notes, output, report: "3:5")
 }
+
+test "a bar that touches a word, a rule and a ragged matrix each cost one block" with scenarios {
+  notes = """
+         dy
+    Find --,given y = 2x.
+         dx
+
+    2x + y = 7
+     x + y = 4
+    ----------
+     x     = 3
+
+    Solution
+    [ 1 2 3 ]
+    [ 4 5   ]
+
+         dy
+    Find --, given y = 2x.
+         dx
+    """
+  output = """
+    The formula at line 1 could not be read.
+    The formula at line 7 could not be read.
+    The formula at line 12 could not be read.
+    Find the fraction d y over d x end fraction, given y equals 2 x.
+    """
+  expect_page("--format speech", notes, output, report: "7:1")
+}

@@ -164,3 +164,32 @@ test "scripts on words are reported, but indented formulas are read" with scenar
     """
   expect_page("--format speech", notes, output, report: "1:13")
 }
+
+test "a sentence's limit is reported, and so is a formula where its exponent would be"
+    with scenarios {
+  notes = """
+    Find sum f(x)
+         x>0
+
+    Find max -x
+         x>0
+
+    Simplify
+    \t3x + 2x
+    Solution
+
+    Simplify
+    \t3x + 2x
+
+    Solution
+    """
+  output = """
+    The formula at line 2 could not be read.
+    The formula at line 5 could not be read.
+    The formula at line 8 could not be read.
+    Simplify
+    3 x plus 2 x.
+    Solution
+    """
+  expect_page("--format speech", notes, output, report: "8:9")
+}

@@ -9,7 +9,7 @@ fn with_tool(scene: fn()) {
   scenarios.run(
     main,
     autostart: false,
-    files: [("good", "x < 2\n"), ("bad", "a\n\nb @\n\nc\n")],
+    files: [("good", "x < 2\n"), ("bad", "a\n\nb @\n\nc\n"), ("notes.txt", " 2\nxy\n\nx < 2\n")],
     scene,
   )
 }
@@ -37,6 +37,18 @@ test "a formula that can't be read is reported, and keeps its place among the ot
 
     expect run_command("bad -f mathml").stdout.lines().map(line => line.contains("<merror>"))
       == [false, true, false]
+  })
+}
+
+test "a placeholder's MathML shows its apology, and has it as the alttext" with scenarios {
+  output = """
+    <math xmlns="http://www.w3.org/1998/Math/MathML" display="block" alttext="The formula at line 1 could not be read."><merror><mtext>The formula at line 1 could not be read.</mtext></merror></math>
+    <math xmlns="http://www.w3.org/1998/Math/MathML" display="block" alttext="x is less than 2."><mrow><mi>x</mi><mo>&lt;</mo><mn>2</mn></mrow></math>
+    """
+  with_tool(() => {
+    ran = run_command("notes.txt --format mathml")
+    expect ran.exit_code == 1 and ran.stdout == "{output}\n"
+    expect ran.stderr.starts_with("notes.txt:1:2: ")
   })
 }
 
@@ -73,8 +85,11 @@ test "a panic costs only the formula that it happens in" {
 
 test "bad arguments and unreadable input exit with 2" with scenarios {
   with_tool(() => {
-    expect run_command("x")
-      == CommandResult { exit_code: 2, stderr: "formulas: \"x\": no such file or folder\n" }
+    expect run_command("missing.txt") == CommandResult {
+      exit_code: 2,
+      stderr: "formulas: \"missing.txt\": no such file or folder\n",
+    }
+
     expect run_command("", input: [0xff])
       == CommandResult { exit_code: 2, stderr: "formulas: stdin isn't UTF-8 text\n" }
     expect run_command("-f latex").exit_code == 2

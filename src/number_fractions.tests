@@ -210,3 +210,30 @@ test "a mixed number has \"and\" only in its sentence and its alttext" with scen
     """
   expect_output("", "  1\n2 -\n  2", output)
 }
+
+test "a plain fraction keeps its full wording where it could sound like another formula"
+    with scenarios {
+  notes = """
+     1
+     -
+     2
+    ---
+     5
+
+     1
+    ---
+     2
+     -
+     5
+
+          1
+    2 and -
+          2
+    """
+  output = """
+    the fraction the fraction 1 over 2 end fraction over 5 end fraction.
+    the fraction 1 over the fraction 2 over 5 end fraction end fraction.
+    2 and the fraction 1 over 2 end fraction.
+    """
+  expect_output("--format speech", notes, output)
+}

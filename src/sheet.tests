@@ -1,3 +1,5 @@
+import server/scenarios
+import ./command { expect_output }
 import ./helpers { said }
 
 fn listed(notes: Str) -> Text {
@@ -47,4 +49,13 @@ test "no white space lets two characters touch" {
 test "a break at either end of a line changes nothing" {
   mark: Str = each("\r", "\u{b}", "\u{c}", "\u{85}", "\u{2028}", "\u{2029}")
   expect said("  {mark} 2{mark} \r\n{mark}x{mark}") == "x squared"
+}
+
+test "notes may have tabs, and lines that end with CR LF" with scenarios {
+  notes = "\t2\r\ny = 3 +x\r\n \t\r\na <= b\r"
+  output = """
+    y equals 3 plus x squared.
+    a is at most b.
+    """
+  expect_output("--format speech", notes, output)
 }
