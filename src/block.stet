@@ -15,6 +15,7 @@ pub data Line {
   is_exercise: Bool = false,  // It starts as "(a) (x + 1)" does.
 }
 
+pub fn Line.has_sure_word(self) -> Bool { @chunks.any(chunk => chunk.is_sure()) }
 pub fn Line.sure_words(self) -> List<Letters> { @chunks.filter_map(chunk => chunk.sure) }
 
 pub fn Block.new(sheet: Sheet) -> Block {
@@ -45,9 +46,7 @@ pub fn Block.breaks(self) -> List<Int> {
   found
 }
 
-pub fn Block.has_sure_word(self) -> Bool {
-  @lines.any(line => line.chunks.any(chunk => chunk.is_sure()))
-}
+pub fn Block.has_sure_word(self) -> Bool { @lines.any(line => line.has_sure_word()) }
 
 pub fn Block.top(self) -> Int { @lines[0].number }
 pub fn Block.bottom(self) -> Int { @top() + @lines.size }

@@ -9,10 +9,10 @@ import ./geometry { Position }
 import ./problem { Problem }
 import ./region { Side }
 
-// Fails if a limit touches a symbol that a fraction beside it has.
-pub fn refuse(formula: [Node]) {
+// The report on the first symbol that touches a limit, but that a fraction beside it has.
+pub fn find(formula: [Node]) -> Problem? {
   limits = limits_in(formula, [])
-  if limits.is_empty() { return }
+  if limits.is_empty() { return none }
 
   var held = Map<Position, Held>()
   add_held(edit held, formula, none)
@@ -21,9 +21,13 @@ pub fn refuse(formula: [Node]) {
     beside = ink.keys().flat_map(at => [at.moved(right: -1), at.moved(right: 1)])
     for at in (beside + corners(limit, held)).sorted() {
       symbol = held.get(at) else continue
-      if not ink.has(at) and not limit.bars.has(symbol.part.bar) { fail shared(symbol, limit.sign) }
+      if not ink.has(at) and not limit.bars.has(symbol.part.bar) {
+        return shared(symbol, limit.sign)
+      }
     }
   }
+
+  none
 }
 
 // `bars` are those of the fractions that the sign is in.

@@ -7,6 +7,7 @@ import ./geometry { Area }
 import ./matrices
 import ./neighbors
 import ./piece { Piece }
+import ./problem { Problem }
 import ./reader
 import ./region { Region, Side }
 import ./roots
@@ -22,14 +23,8 @@ pub fn read_all(edit region: Region) {
     upper = remove_limit(edit region, sign, :above)
     lower = remove_limit(edit region, sign, :below)
     form = Form.operation(symbol, read_limit(lower, sign), read_limit(upper, sign)) catch problem {
-      // A limit such as "x ->" may be unfinished because a fraction has the rest of it.
-      unfinished = Node {
-        form: :operation(symbol, nodes_of(lower), nodes_of(upper)),
-        ink: sign.ink,
-      }
-
-      cut_limits.refuse(nodes_of(region.pieces) + [unfinished])
-      fail problem
+      fail cut_by_fraction(region, sign, :operation(symbol, nodes_of(lower), nodes_of(upper)))
+        else problem
     }
 
     if lower.is_empty() and not upper.is_empty() { refuse_if_slipped(region, sign) }
@@ -37,6 +32,12 @@ pub fn read_all(edit region: Region) {
     area = sign.area_with(upper + lower)
     region.replace(sign, [Piece { ..sign, kind: :part(form), area }])
   }
+}
+
+// A limit such as "x ->" may be unreadable because a fraction has the rest of it, which makes a
+// better report.
+fn cut_by_fraction(region: Region, sign: Piece, unfinished: Form) -> Problem? {
+  cut_limits.find(nodes_of(region.pieces) + [Node { form: unfinished, ink: sign.ink }])
 }
 
 fn nodes_of(pieces: [Piece]) -> Row {

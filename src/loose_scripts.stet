@@ -9,8 +9,8 @@ import ./geometry { Area, Position }
 import ./name_clues
 import ./piece { Piece }
 import ./region { Region }
-import ./swallowing { compares }
 import ./tokens
+import ./vocabulary { compares }
 import ./words { Chunk }
 
 // Whether all that's on the lines stands where the scripts of a sentence next to them would.

@@ -1,15 +1,14 @@
 // Reads a block of a page as its formulas and sentences.
 import ./audit
 import ./block { Block }
-import ./cut_limits
 import ./cuts
 import ./doubts
 import ./faults
 import ./geometry { Position }
 import ./problem { Problem }
 import ./reader
+import ./refusals
 import ./rows { PageRow, Passage }
-import ./swallowing
 
 pub fn read_block(block: Block) -> List<Passage> {
   // Every typed character is used exactly once, as text or in a formula.
@@ -23,14 +22,14 @@ pub fn read_block(block: Block) -> List<Passage> {
   claim if not block.has_sure_word()
       and block.breaks().is_empty()
       and reader.read_formula(block.sheet) returns formula
-      and swallowing.refuse(formula) returns _ {
+      and refusals.check_row(:formula(formula)) returns _ {
     succeeds and result.size == 1 and result[0] is :formula(same) and same == formula
   }
 
-  whole = read_whole(block) catch _ { none }
+  whole = read_whole(block)
   passages: List<Passage> = if whole is some(only) { [only] } else { joined(cut(block)) }
   for passage in passages {
-    for formula in passage.formulas() { cut_limits.refuse(formula) }
+    for formula in passage.formulas() { refusals.check_formula(formula) }
   }
 
   if not audit.matches_sheet(ink_of(passages), block.sheet)
@@ -41,12 +40,10 @@ pub fn read_block(block: Block) -> List<Passage> {
   passages
 }
 
+// The block as one row, if it can be one.
 fn read_whole(block: Block) -> Passage? {
   if not block.breaks().is_empty() { return none }
-  if block.has_sure_word() { return rows.read(block, block.top(), block.bottom()).passage }
-  formula = reader.read_with_cut_limits(block.sheet)
-  swallowing.refuse(formula)
-  Passage.formula(formula)
+  rows.read_passage(block.sheet, block.lines) catch _ { return none }
 }
 
 fn cut(block: Block) -> List<PageRow> {

@@ -1,7 +1,6 @@
 // Recovers a formula's structure from its layout.
 import ./audit
 import ./baseline { Baseline }
-import ./cut_limits
 import ./dots
 import ./formula { Row }
 import ./fractions
@@ -11,6 +10,7 @@ import ./matrices
 import ./names
 import ./piece { Piece }
 import ./problem { Problem }
+import ./refusals
 import ./region { Region }
 import ./roots
 import ./sheet { Sheet }
@@ -21,14 +21,13 @@ pub fn read_formula(sheet: Sheet) -> Row {
   // Every typed character is used exactly once.
   claim if succeeds { audit.has_each_once(audit.ink_of(result), sheet) }
 
-  formula = read_with_cut_limits(sheet)
-  cut_limits.refuse(formula)
+  formula = read_layout(sheet)
+  refusals.check_formula(formula)
   formula
 }
 
-// The same, but a fraction keeps any symbol that a limit could have too. It's for finding the lines
-// that a row has, since a row with such a symbol has to be reported whole.
-pub fn read_with_cut_limits(sheet: Sheet) -> Row {
+// Only recovers the structure. It's up to the caller to apply refusals.stet's rules to it.
+pub fn read_layout(sheet: Sheet) -> Row {
   claim if succeeds { audit.has_each_once(audit.ink_of(result), sheet) }
 
   var formula = names.read_page(sheet, Region { pieces: tokens.tokenize(sheet) })

@@ -1,12 +1,13 @@
 // Reads some lines of a block as one row of the page: a formula or a sentence.
 import ./audit
-import ./block { Block }
+import ./block { Block, Line }
 import ./formula { Node, Row }
 import ./geometry { Position }
 import ./main_line
 import ./reader
+import ./refusals
 import ./sentences { Sentence }
-import ./swallowing
+import ./sheet { Sheet }
 
 // What gets a line of output in each format.
 pub type Passage = formula(Row) | sentence(Sentence)
@@ -32,9 +33,25 @@ pub data PageRow { passage: Passage, top: Int, bottom: Int, main_line: Int }
 
 pub fn read(block: Block, top: Int, bottom: Int) -> PageRow {
   lines = block.lines_in(top, bottom)
-  main = lines.first_where(line => line.is_sentence)
+  passage = read_passage(block.part(top, bottom), lines)
+  PageRow { top, bottom, main_line: main_line_of(passage, lines).number, passage }
+}
 
-  // Words in fractions and scripts need quotes, except for capitals in a subscript.
+// `sheet` has just what's typed on the lines.
+pub fn read_passage(sheet: Sheet, lines: [Line]) -> Passage {
+  passage = if lines.any(line => line.has_sure_word()) {
+    read_with_words(sheet, lines)
+  } else {
+    Passage.formula(reader.read_layout(sheet))
+  }
+
+  refusals.check_row(passage)
+  passage
+}
+
+// Words in fractions and scripts need quotes, except for capitals in a subscript.
+fn read_with_words(sheet: Sheet, lines: [Line]) -> Passage {
+  main = lines.first_where(line => line.is_sentence)
   for line in lines {
     if line.number == main?.number { continue }
     for word in line.sure_words() {
@@ -42,17 +59,18 @@ pub fn read(block: Block, top: Int, bottom: Int) -> PageRow {
     }
   }
 
-  sheet = block.part(top, bottom)
-  if main is some(line) {
-    passage = Passage.sentence(sentences.read(sheet, line.chunks))
-    for formula in passage.formulas() { swallowing.refuse(formula) }
-    return PageRow { passage, top, bottom, main_line: line.number }
-  }
+  if main is some(line) { return :sentence(sentences.read(sheet, line.chunks)) }
 
-  formula = reader.read_with_cut_limits(sheet)
-  line = lines.first_where(each => main_line.stands_on(formula, each.number))
-    else panic("a formula has a baseline")
-  if line.sure_words() is [word, ..] { fail word.as_unknown() }
-  swallowing.refuse(formula)
-  PageRow { passage: :formula(formula), top, bottom, main_line: line.number }
+  passage = Passage.formula(reader.read_layout(sheet))
+  if main_line_of(passage, lines).sure_words() is [word, ..] { fail word.as_unknown() }
+  passage
+}
+
+fn main_line_of(passage: Passage, lines: [Line]) -> read Line {
+  index = lines.find_where(line => match passage {
+    :formula(formula) => main_line.stands_on(formula, line.number)
+    :sentence(_) => line.is_sentence
+  })
+
+  lines[index else panic("a row has a main line")]
 }

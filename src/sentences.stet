@@ -61,7 +61,7 @@ fn Sentence.add_stretch(edit self, row: Sheet, pieces: [Piece], ink: [Position],
   @add_space()
   stretch = stretches.as_formula(row, pieces, ink, line) else return @add_text(row, ink)
 
-  formula = reader.read_with_cut_limits(row.only(stretch.formula))
+  formula = reader.read_layout(row.only(stretch.formula))
   if not main_line.stands_on(formula, line) {
     fail stray(row, ink.first_where(at => at.line != line) else panic("it stands on some line"))
   }

@@ -39,6 +39,9 @@ pub fn plain_name(word: Str) -> Symbol? {
   Symbol { class: :name, shown: word, spoken: word }
 }
 
+// Whether it's "a sign such as =", which makes a line an equation or an inequality.
+pub fn compares(shown: Str?) -> Bool { shown is some("=" | "≠" | "<" | ">" | "≤" | "≥" | "≈") }
+
 // A line of dots that leads to an equation's number.
 pub fn leader(dots: Int) -> Symbol {
   Symbol { class: :connective, shown: ".".repeat(dots), spoken: "dotted line" }
