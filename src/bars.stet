@@ -47,12 +47,12 @@ fn is_underline(block: Block, run: Piece) -> Bool {
 }
 
 fn runs(block: Block, number: Int) -> List<Piece> {
-  line = block.lines.get(number - block.top()) else return []
+  line = block.get_line(number) else return []
   tokens.skim(block.sheet.only(line.ink)).filter(piece => piece.kind is :dashes)
 }
 
 fn part_of(block: Block, run: Piece, side: Side, margin: Int = 0) -> List<Chunk> {
-  line = block.lines.get(run.line() + side.step - block.top()) else return []
+  line = block.get_line(run.line() + side.step) else return []
   columns = Area { ..run.area, left: run.area.left - margin, right: run.area.right + margin }
   line.chunks.filter(chunk => chunk.area.meets(columns.on_line(line.number)))
 }

@@ -1,5 +1,5 @@
 // The lines between two blank ones on a page, which may hold several rows.
-import ./geometry { Position }
+import ./geometry { Position, Span }
 import ./labels
 import ./lowered_words
 import ./sheet { Sheet }
@@ -50,12 +50,19 @@ pub fn Block.has_sure_word(self) -> Bool { @lines.any(line => line.has_sure_word
 
 pub fn Block.top(self) -> Int { @lines[0].number }
 pub fn Block.bottom(self) -> Int { @top() + @lines.size }
+pub fn Block.span(self) -> Span { Span { top: @top(), bottom: @bottom() } }
+
 pub fn Block.line(self, number: Int) -> read Line { @lines[number - @top()] }
 
-pub fn Block.lines_in(self, top: Int, bottom: Int) -> [Line] {
-  @lines[top - @top()..bottom - @top()]
+// The same, for a line that may be outside the block.
+pub fn Block.get_line(self, number: Int) -> read Line? { @lines.get(number - @top()) }
+
+pub fn Block.lines_in(self, span: Span) -> [Line] {
+  @lines[span.top - @top()..span.bottom - @top()]
 }
 
-pub fn Block.part(self, top: Int, bottom: Int) -> Sheet {
-  @sheet.only(@lines_in(top, bottom).flat_map(line => line.ink))
+pub fn Block.ink_in(self, span: Span) -> List<Position> {
+  @lines_in(span).flat_map(line => line.ink)
 }
+
+pub fn Block.part(self, span: Span) -> Sheet { @sheet.only(@ink_in(span)) }

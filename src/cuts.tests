@@ -66,11 +66,12 @@ fn all_cuts(block: Block, top: Int) -> List<List<SharedRow>> {
   if top == block.bottom() { return [[]] }
   var found = List<List<SharedRow>>()
   for bottom in top + 1..=block.bottom() {
-    if bottom - top > 1 and block.lines_in(bottom - 2, bottom).all(line => line.is_exercise) {
+    if bottom - top > 1
+        and block.lines_in(Span { top: bottom - 2, bottom }).all(line => line.is_exercise) {
       break
     }
 
-    row = sharing.read(block, top, bottom) catch _ { continue }
+    row = sharing.read(block, Span { top, bottom }) catch _ { continue }
     for rest in all_cuts(block, bottom) {
       if rest is [next, ..] and (is_indented(row, next) or is_indented(next, row)) { continue }
       found.push([row] + rest)
@@ -105,9 +106,9 @@ test "the search finds just the rows of the shortest cuts, and two cuts are repo
     cuts = all_cuts(whole, 1)
     shortest = cuts.filter(cut => cuts.all(other => cut.size <= other.size))
 
-    lines = Set.of(shortest.flatten().map(shared => (shared.row.top, shared.row.bottom)))
+    spans = Set.of(shortest.flatten().map(shared => shared.row.span))
     found = fewest_rows(whole) catch _ { [] }
-    expect found.map(row => (row.top, row.bottom)) == lines.keys().sorted()
+    expect found.map(row => row.span) == spans.keys().sorted()
     if shortest.size > 1 { expect page_said(typed).contains("is between two rows") }
   }
 }

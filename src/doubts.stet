@@ -9,11 +9,12 @@ import ./rows { PageRow }
 pub fn refuse_if_two_ways(block: Block, rows: [PageRow]) {
   for index in 1..rows.size {
     (short, long) = (rows[index - 1], rows[index])
-    if short.top != long.top { continue }
-    if short.main_line != long.main_line { fail contested(block, short.top, short, long) }
+    if short.span.top != long.span.top { continue }
+    if short.main_line != long.main_line { fail contested(block, short.span.top, short, long) }
 
-    next = rows.first_where(row => row.top == short.bottom) else panic("a cut reaches the end")
-    fail contested(block, next.top, long, next)
+    next =
+      rows.first_where(row => row.span.top == short.span.bottom) else panic("a cut reaches the end")
+    fail contested(block, next.span.top, long, next)
   }
 }
 

@@ -5,7 +5,7 @@
 import ./bars
 import ./block { Block }
 import ./cuts { Stuck }
-import ./geometry { Area }
+import ./geometry { Area, Span }
 import ./loose_scripts
 import ./problem { Problem }
 import ./reach { Reach }
@@ -20,15 +20,9 @@ type Cause =
   | entries    // It may name the wrong row of a matrix that was only partly read.
   | typing
 
-// `bottom` is the first line that's outside it.
-data Span { top: Int, bottom: Int }
-
-fn Span.holds(self, other: Span) -> Bool { @top <= other.top and other.bottom <= @bottom }
-
 pub fn blame(block: Block, stuck: Stuck) -> Problem {
   reach = Reach(block)
-  culprit = stuck.misfit.map(bare => Span { top: bare.row.top, bottom: bare.row.bottom })
-    else Span { top: stuck.line, bottom: stuck.line + 1 }
+  culprit = stuck.misfit?.row.span else Span(stuck.line)
   suspect = up_to_good_rows(block, reach, culprit)
   for line in suspect.top..suspect.bottom {
     for run in bars.long_runs(block, line) {
@@ -38,15 +32,13 @@ pub fn blame(block: Block, stuck: Stuck) -> Problem {
 
   spans = spans_around(reach, culprit)
   for span in spans.reversed() {
-    if loose_scripts.first_unowned(block, span.top, span.bottom) is some(script) {
-      return script.as_stray()
-    }
+    if loose_scripts.first_unowned(block, span) is some(script) { return script.as_stray() }
   }
 
   var found = List<(Span, Problem)>()
   for span in spans {
-    _ = sharing.read(block, span.top, span.bottom) catch problem {
-      if not (suspect.top <= problem.at.line < suspect.bottom) { continue }
+    _ = sharing.read(block, span) catch problem {
+      if not suspect.has_line(problem.at.line) { continue }
       if cause(problem) is :typing { return problem }
       found.push((span, problem))
     }
@@ -65,7 +57,7 @@ pub fn blame(block: Block, stuck: Stuck) -> Problem {
       problem.at.column,
       problem.reason is :ambiguous(_, _, _),
       -problem.at.line,
-      span.top - span.bottom,
+      -span.height(),
     )
   )
   likeliest?.1 else panic("the line where cutting got stuck isn't a row")
@@ -74,16 +66,16 @@ pub fn blame(block: Block, stuck: Stuck) -> Problem {
 // The lines of a matrix that can't be read can often each be read alone, as row vectors.
 pub fn refuse_if_matrix_is_cut(block: Block, cut: [PageRow]) {
   for pair in tokens.skim(block.sheet).filter(piece => piece.kind is :tall_brackets(_)) {
-    crossed = cut.filter(row => row.top < pair.area.bottom and pair.area.top < row.bottom)
+    crossed = cut.filter(row => row.span.meets(pair.area.span()))
     if crossed is [first, .., last] and crossed.any(row => is_slice_of(block, row, pair.area)) {
-      _ = rows.read(block, first.top, last.bottom)
+      _ = rows.read(block, first.span.union(last.span))
     }
   }
 }
 
 // The row has nothing outside the brackets, and unlike "(x + 1)" it has room just inside them.
 fn is_slice_of(block: Block, row: PageRow, brackets: Area) -> Bool {
-  ink = block.lines_in(row.top, row.bottom).flat_map(line => line.ink)
+  ink = block.ink_in(row.span)
   brackets.holds(block.sheet.area_of(ink))
     and not block.line(row.main_line).is_exercise
     and [brackets.left + 1, brackets.right - 2].any(column => ink.all(at => at.column != column))
@@ -104,7 +96,7 @@ fn up_to_good_rows(block: Block, reach: Reach, culprit: Span) -> Span {
 
 fn starts_good_row(block: Block, reach: Reach, top: Int) -> Bool {
   for bottom in top + 1..=reach.below(top) {
-    if is_good_row(block, reach, top, bottom) { return true }
+    if is_good_row(block, reach, Span { top, bottom }) { return true }
   }
 
   false
@@ -112,18 +104,18 @@ fn starts_good_row(block: Block, reach: Reach, top: Int) -> Bool {
 
 fn ends_good_row(block: Block, reach: Reach, bottom: Int) -> Bool {
   for top in reverse reach.above(bottom)..bottom {
-    if is_good_row(block, reach, top, bottom) { return true }
+    if is_good_row(block, reach, Span { top, bottom }) { return true }
   }
 
   false
 }
 
 // Some lines of a row at fault can be read alone too, but they're tied to the others.
-fn is_good_row(block: Block, reach: Reach, top: Int, bottom: Int) -> Bool {
-  shared = sharing.read(block, top, bottom) catch _ { return false }
-  if [top, bottom - 1].any(line => bars.has_fraction(block, line)) { return false }
+fn is_good_row(block: Block, reach: Reach, span: Span) -> Bool {
+  shared = sharing.read(block, span) catch _ { return false }
+  if span.first_and_last().any(line => bars.has_fraction(block, line)) { return false }
 
-  is_by_bar = [top - 1, bottom].any(line => not bars.long_runs(block, line).is_empty())
+  is_by_bar = span.lines_beside().any(line => not bars.long_runs(block, line).is_empty())
   not shared.is_bare or (reach.free_lines.has(shared.row.main_line) and not is_by_bar)
 }
 
@@ -134,7 +126,7 @@ fn spans_around(reach: Reach, culprit: Span) -> List<Span> {
     for bottom in culprit.bottom..=reach.below(top) { spans.push(Span { top, bottom }) }
   }
 
-  spans.sorted_by(span => span.bottom - span.top)
+  spans.sorted_by(span => span.height())
 }
 
 fn cause(problem: Problem) -> Cause {

@@ -2,10 +2,8 @@
 //
 //              2         2
 //    Add (side)  to (base)  now.
-//
-// `top` and `bottom` are those of the lines in question, as for a row.
 import ./block { Block, Line }
-import ./geometry { Area, Position }
+import ./geometry { Area, Position, Span }
 import ./name_clues
 import ./piece { Piece }
 import ./region { Region }
@@ -14,74 +12,70 @@ import ./vocabulary { compares }
 import ./words { Chunk }
 
 // Whether all that's on the lines stands where the scripts of a sentence next to them would.
-pub fn hang_on_sentence(block: Block, top: Int, bottom: Int) -> Bool {
+pub fn hang_on_sentence(block: Block, span: Span) -> Bool {
   // The nearest lines of a tall script needn't start at its corner.
-  var first = top, end = bottom
-  while is_clear_of_sentence(block, first - 1, bottom) { first -= 1 }
-  while is_clear_of_sentence(block, end, top - 1) { end += 1 }
+  var upward = span, downward = span
+  while is_clear_of_sentence(block, upward.top - 1, span.bottom) { upward.top -= 1 }
+  while is_clear_of_sentence(block, downward.bottom, span.top - 1) { downward.bottom += 1 }
 
-  spans = Set.of([(top, bottom), (first, bottom), (top, end)])
-  spans.any(((upper, lower)) => not of_sentences(block, upper, lower).is_empty())
+  Set.of([span, upward, downward]).any(lines => not of_sentences(block, lines).is_empty())
 }
 
 fn is_clear_of_sentence(block: Block, number: Int, main_line: Int) -> Bool {
-  main = block.lines.get(main_line - block.top()) else return false
-  line = block.lines.get(number - block.top()) else return false
+  main = block.get_line(main_line) else return false
+  line = block.get_line(number) else return false
   main.is_sentence
     and line.ink.all(at => not block.sheet.glyphs.has(Position { ..at, line: main_line }))
 }
 
 // If they hang on a sentence, and neither neighbor could own them all, the first symbol that a word
 // has.
-pub fn first_unowned(block: Block, top: Int, bottom: Int) -> Piece? {
-  unowned = try of_sentences(block, top, bottom)
+pub fn first_unowned(block: Block, span: Span) -> Piece? {
+  unowned = try of_sentences(block, span)
     .filter(script => script.is_of_word)
     .min_by(script => script.area.left)
-  for line in neighbors(block, top, bottom) {
-    if scripts_of(block, line, top, bottom)?.all(script => not script.is_of_word) == true {
-      return none
-    }
+  for line in neighbors(block, span) {
+    if scripts_of(block, line, span)?.all(script => not script.is_of_word) == true { return none }
   }
 
   start = Position { line: unowned.area.top, column: unowned.area.left }
-  Region { pieces: tokens.skim(block.part(top, bottom)) }.piece_at(start)
+  Region { pieces: tokens.skim(block.part(span)) }.piece_at(start)
 }
 
 // A chunk that stands where a script, a limit or a part of a fraction would.
 data Script { area: Area, is_of_word: Bool }
 
-fn of_sentences(block: Block, top: Int, bottom: Int) -> List<Script> {
-  lines = block.lines_in(top, bottom)
+fn of_sentences(block: Block, span: Span) -> List<Script> {
+  lines = block.lines_in(span)
   if lines.any(line => not line.sure_words().is_empty()) { return [] }
 
   var found = List<Script>()
-  for sentence in neighbors(block, top, bottom).filter(line => line.is_sentence) {
-    if are_indented_rows(block, sentence, top, bottom) { continue }
-    if scripts_of(block, sentence, top, bottom) is some(scripts) { found.append(scripts) }
+  for sentence in neighbors(block, span).filter(line => line.is_sentence) {
+    if are_indented_rows(block, sentence, span) { continue }
+    if scripts_of(block, sentence, span) is some(scripts) { found.append(scripts) }
   }
 
   found
 }
 
 // Beyond a sentence's end, that's anything below it, and above it an equation of several lines.
-fn are_indented_rows(block: Block, sentence: Line, top: Int, bottom: Int) -> Bool {
+fn are_indented_rows(block: Block, sentence: Line, span: Span) -> Bool {
   end = sentence.chunks[sentence.chunks.size - 1].area.right
-  if block.lines_in(top, bottom).any(line => line.ink[0].column < end) { return false }
-  sentence.number < top
-    or (bottom - top > 1
-      and tokens.skim(block.part(top, bottom)).any(piece => compares(piece.shown())))
+  if block.lines_in(span).any(line => line.ink[0].column < end) { return false }
+  sentence.number < span.top
+    or (span.height() > 1 and tokens.skim(block.part(span)).any(piece => compares(piece.shown())))
 }
 
-fn neighbors(block: Block, top: Int, bottom: Int) -> List<Line> {
-  [top - 1, bottom].filter_map(number => block.lines.get(number - block.top()))
+fn neighbors(block: Block, span: Span) -> List<Line> {
+  span.lines_beside().filter_map(number => block.get_line(number))
 }
 
 // A line that may own those next to it. `skimmed` has the pieces of them all.
 data Owner { line: Line, words: List<Chunk>, skimmed: Region }
 
 // Returns none unless all that's on the lines could be raised or lowered from `main`.
-fn scripts_of(block: Block, main: Line, top: Int, bottom: Int) -> List<Script>? {
-  sheet = block.part(min(top, main.number), max(bottom, main.number + 1))
+fn scripts_of(block: Block, main: Line, span: Span) -> List<Script>? {
+  sheet = block.part(span.union(Span(main.number)))
   skimmed = Region { pieces: tokens.skim(sheet) }
   owner = Owner {
     line: main,
@@ -89,7 +83,7 @@ fn scripts_of(block: Block, main: Line, top: Int, bottom: Int) -> List<Script>? 
     skimmed,
   }
 
-  areas = block.lines_in(top, bottom)
+  areas = block.lines_in(span)
     .flat_map(line => line.chunks.map(chunk => chunk.area))
     .filter(area => not owner.is_in_matrix(area))
   var found = List<Script>(), reached = 0

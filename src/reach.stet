@@ -86,7 +86,7 @@ fn goes_on(sheet: Sheet, at: Position, side: Side, strokes: Str) -> Bool {
 fn is_tied(block: Block, first: Position, side: Side) -> Bool {
   own = dashes_at(block.sheet, first)
   var at = first.moved(down: side.step)
-  while block.top() <= at.line < block.bottom() {
+  while block.span().has_line(at.line) {
     if block.sheet.glyphs.has(at) {
       other = dashes_at(block.sheet, at)
       if other >= own { return other > own }

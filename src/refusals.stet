@@ -42,7 +42,7 @@ pub fn check_shared_row(block: Block, shared: SharedRow, skimmed: Region) {
 
   if row.passage is :sentence(_) { refuse_if_bar_is_cut(block, row) }
   if shared.is_bare and skimmed.pieces is [only] { fail only.as_stray() }
-  if loose_scripts.hang_on_sentence(block, row.top, row.bottom) {
+  if loose_scripts.hang_on_sentence(block, row.span) {
     fail skimmed.piece_at(shared.start)?.as_stray() else panic("a formula has only known symbols")
   }
 }
@@ -94,8 +94,8 @@ fn refuse_if_minutes_have_limit(row: [Node]) {
 // With its parts cut off as rows, a bar in a sentence would pass for text.
 fn refuse_if_bar_is_cut(block: Block, row: PageRow) {
   for run in bars.long_runs(block, row.main_line) {
-    if (row.top == row.main_line and bars.has_part(block, run, :above))
-        or (row.bottom == row.main_line + 1 and bars.has_part(block, run, :below)) {
+    if (row.span.top == row.main_line and bars.has_part(block, run, :above))
+        or (row.span.bottom == row.main_line + 1 and bars.has_part(block, run, :below)) {
       fail run.problem(:not_a_bar)
     }
   }

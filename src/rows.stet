@@ -2,7 +2,7 @@
 import ./audit
 import ./block { Block, Line }
 import ./formula { Node, Row }
-import ./geometry { Position }
+import ./geometry { Position, Span }
 import ./main_line
 import ./reader
 import ./refusals
@@ -28,13 +28,12 @@ pub fn Passage.ink(self) -> List<Position> {
   }
 }
 
-// `bottom` is the first line that's below it.
-pub data PageRow { passage: Passage, top: Int, bottom: Int, main_line: Int }
+pub data PageRow { passage: Passage, span: Span, main_line: Int }
 
-pub fn read(block: Block, top: Int, bottom: Int) -> PageRow {
-  lines = block.lines_in(top, bottom)
-  passage = read_passage(block.part(top, bottom), lines)
-  PageRow { top, bottom, main_line: main_line_of(passage, lines).number, passage }
+pub fn read(block: Block, span: Span) -> PageRow {
+  lines = block.lines_in(span)
+  passage = read_passage(block.part(span), lines)
+  PageRow { span, main_line: main_line_of(passage, lines).number, passage }
 }
 
 // `sheet` has just what's typed on the lines.

@@ -1,7 +1,7 @@
 // Where a row may stand among others in its block. Without these rules, a misplaced exponent could
 // pass for a row.
 import ./block { Block, Line }
-import ./geometry { Position }
+import ./geometry { Position, Span }
 import ./labels { is_label }
 import ./name_clues
 import ./refusals
@@ -22,9 +22,9 @@ pub data SharedRow {
 }
 
 // Fails if the row can't be read, or can't share a block with any other.
-pub fn read(block: Block, top: Int, bottom: Int) -> SharedRow {
-  row = rows.read(block, top, bottom)
-  sheet = block.part(top, bottom)
+pub fn read(block: Block, span: Span) -> SharedRow {
+  row = rows.read(block, span)
+  sheet = block.part(span)
   skimmed = Region { pieces: tokens.skim(sheet) }
   main = block.line(row.main_line)
   shared = describe(row, main, sheet, skimmed)

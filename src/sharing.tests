@@ -3,7 +3,7 @@ import ./sheet { split }
 
 fn shared(typed: Str) -> SharedRow {
   whole = Block(split(typed)[0])
-  read(whole, whole.top(), whole.bottom())
+  read(whole, whole.span())
 }
 
 test "a formula is bare unless its main line has a sign such as =, however it's spelled" {
