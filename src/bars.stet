@@ -48,7 +48,7 @@ fn is_underline(block: Block, run: Piece) -> Bool {
 
 fn runs(block: Block, number: Int) -> List<Piece> {
   line = block.get_line(number) else return []
-  tokens.skim(block.sheet.only(line.ink)).filter(piece => piece.kind is :dashes)
+  tokens.skim(block.sheet.only(line.ink)).pieces.filter(piece => piece.kind is :dashes)
 }
 
 fn part_of(block: Block, run: Piece, side: Side, margin: Int = 0) -> List<Chunk> {

@@ -65,7 +65,7 @@ pub fn blame(block: Block, stuck: Stuck) -> Problem {
 
 // The lines of a matrix that can't be read can often each be read alone, as row vectors.
 pub fn refuse_if_matrix_is_cut(block: Block, cut: [PageRow]) {
-  for pair in tokens.skim(block.sheet).filter(piece => piece.kind is :tall_brackets(_)) {
+  for pair in tokens.skim(block.sheet).pieces.filter(piece => piece.kind is :tall_brackets(_)) {
     crossed = cut.filter(row => row.span.meets(pair.area.span()))
     if crossed is [first, .., last] and crossed.any(row => is_slice_of(block, row, pair.area)) {
       _ = rows.read(block, first.span.union(last.span))

@@ -39,7 +39,7 @@ pub fn first_unowned(block: Block, span: Span) -> Piece? {
   }
 
   start = Position { line: unowned.area.top, column: unowned.area.left }
-  Region { pieces: tokens.skim(block.part(span)) }.piece_at(start)
+  tokens.skim(block.part(span)).piece_at(start)
 }
 
 // A chunk that stands where a script, a limit or a part of a fraction would.
@@ -63,7 +63,8 @@ fn are_indented_rows(block: Block, sentence: Line, span: Span) -> Bool {
   end = sentence.chunks[sentence.chunks.size - 1].area.right
   if block.lines_in(span).any(line => line.ink[0].column < end) { return false }
   sentence.number < span.top
-    or (span.height() > 1 and tokens.skim(block.part(span)).any(piece => compares(piece.shown())))
+    or (span.height() > 1
+      and tokens.skim(block.part(span)).pieces.any(piece => compares(piece.shown())))
 }
 
 fn neighbors(block: Block, span: Span) -> List<Line> {
@@ -76,7 +77,7 @@ data Owner { line: Line, words: List<Chunk>, skimmed: Region }
 // Returns none unless all that's on the lines could be raised or lowered from `main`.
 fn scripts_of(block: Block, main: Line, span: Span) -> List<Script>? {
   sheet = block.part(span.union(Span(main.number)))
-  skimmed = Region { pieces: tokens.skim(sheet) }
+  skimmed = tokens.skim(sheet)
   owner = Owner {
     line: main,
     words: if main.is_sentence { words.in_sentence(sheet, skimmed, main.chunks) } else { [] },

@@ -13,12 +13,12 @@ pub fn are_subscripts(sheet: Sheet, above: Line, line: Line) -> Bool {
   // The line above then has this one's exponents, and not its owners.
   if line.ink[0].column < above.ink[0].column { return false }
 
-  upper = Region { pieces: tokens.skim(sheet.only(above.ink)) }
+  upper = tokens.skim(sheet.only(above.ink))
   lowered = in_subscript_places(upper, above, line)
   if lowered.is_empty() { return false }
 
   alone = sheet.only(line.ink)
-  found = words.in_sentence(alone, Region { pieces: tokens.skim(alone) }, line.chunks)
+  found = words.in_sentence(alone, tokens.skim(alone), line.chunks)
 
   // A subscript may run on under a sign, but so may the first word of an indented sentence.
   found.all(word => lowered.has(word.area))

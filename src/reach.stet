@@ -19,8 +19,8 @@ const closers = `)]}|/\⎞⎟⎠⎤⎥⎦│`
 pub data Reach { edges: List<Int>, free_lines: List<Int> }
 
 pub fn Reach.new(block: Block) -> Reach {
-  drawn =
-    tokens.skim(block.sheet).filter(piece => piece.awaits_limits() or piece.kind is :radical(_))
+  drawn = tokens.skim(block.sheet).pieces
+    .filter(piece => piece.awaits_limits() or piece.kind is :radical(_))
   strokes = Set.of(drawn.filter(sign => sign.area != sign.head).flat_map(sign => sign.ink))
 
   free = block.lines.filter(line => {

@@ -6,7 +6,6 @@ import ./main_line
 import ./piece { Piece }
 import ./problem { Problem }
 import ./reader
-import ./region { Region }
 import ./sheet { Sheet }
 import ./stretches
 import ./tokens
@@ -20,7 +19,7 @@ pub data Sentence { inlines: List<Inline> = [], ending: Text = "", ink: List<Pos
 
 // `chunks` are those of the row's main line.
 pub fn read(row: Sheet, chunks: [Chunk]) -> Sentence {
-  skimmed = Region { pieces: tokens.skim(row) }
+  skimmed = tokens.skim(row)
   line = chunks[0].area.top
   ink = row.glyphs.keys().sorted_by(at => (at.column, at.line))
 

@@ -25,7 +25,7 @@ pub data SharedRow {
 pub fn read(block: Block, span: Span) -> SharedRow {
   row = rows.read(block, span)
   sheet = block.part(span)
-  skimmed = Region { pieces: tokens.skim(sheet) }
+  skimmed = tokens.skim(sheet)
   main = block.line(row.main_line)
   shared = describe(row, main, sheet, skimmed)
   refusals.check_shared_row(block, shared, skimmed)

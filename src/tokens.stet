@@ -6,6 +6,7 @@ import ./geometry { Area, Position }
 import ./piece { Kind, Piece }
 import ./problem { Problem }
 import ./radicals
+import ./region { Region }
 import ./sheet { Sheet }
 import ./tall_brackets
 import ./thousands
@@ -28,15 +29,15 @@ const root_signs: List<(Text, Row)> = [
 data Token { kind: Kind, width: Int }
 
 // `dots` are known not to be decimal points.
-pub fn tokenize(take sheet: Sheet, dots: [Position] = []) -> List<Piece> {
+pub fn tokenize(take sheet: Sheet, dots: [Position] = []) -> Region {
   lifted = dots.map(at => symbol_token(vocabulary.known("."), 1).placed(sheet, at))
   sheet.erase(dots)
-  scan(sheet, problem => { fail problem }) + lifted
+  Region { pieces: scan(sheet, problem => { fail problem }) + lifted }
 }
 
 // Passes over what isn't known, since it may be text. A word comes out as letters.
-pub fn skim(take sheet: Sheet) -> List<Piece> {
-  scan(sheet, _ => {})
+pub fn skim(take sheet: Sheet) -> Region {
+  Region { pieces: scan(sheet, _ => {}) }
 }
 
 // Quotations go first, so that nothing in one is taken for a stroke of a drawn shape.

@@ -2,7 +2,7 @@ import ./helpers { markup, said }
 import ./sheet as sheets
 
 fn listed(line: Str) -> Text {
-  tokenize(sheets.split(line)[0])
+  tokenize(sheets.split(line)[0]).pieces
     .map(token => if token.kind is :part(:symbol(symbol)) {
       symbol.shown
     } else {
