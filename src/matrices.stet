@@ -4,7 +4,7 @@ import ./formula { Fence, Form }
 import ./geometry { Area, Position }
 import ./matrix_commas
 import ./matrix_rows
-import ./names
+import ./name_rules { is_close, is_duration }
 import ./phrase
 import ./piece { Piece }
 import ./reader
@@ -104,21 +104,17 @@ fn starts_entry(terms: [Base], index: Int) -> Bool {
 
 // "max x" is one entry, even while its word is being tried as a name.
 fn is_term_of_word(terms: [Base], index: Int) -> Bool {
-  word = terms[index - 1].piece
+  word = terms[index - 1]
   term = terms[index]
-  word.class() == :name
+  word.piece.class() == :name
     and term.piece.starts_term()
-    and term.area().left - word.area.right <= names.reach
-    and not (terms.get(index - 2) is some(before) and is_duration(before, terms[index - 1], term))
+    and is_close(term.area().left - word.piece.area.right)
+    and not (terms.get(index - 2) is some(before) and is_in_duration(before, word, term))
 }
 
-// As in "5 min 30".
-fn is_duration(before: Base, word: Base, after: Base) -> Bool {
-  word.piece.kind is :part(form)
-    and form.name() == "min"
-    and before.piece.class() == :number
-    and after.piece.class() == :number
-    and before.space_before(word) <= names.reach
+fn is_in_duration(before: Base, word: Base, term: Base) -> Bool {
+  spaces = before.space_before(word)
+  is_duration(before.piece.class(), spaces, word.piece.shown(), term.piece.class())
 }
 
 // The line down an augmented matrix would be a sign in each row, and join two of its entries.

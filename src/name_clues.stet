@@ -2,7 +2,7 @@
 import ./fractions
 import ./geometry { Area }
 import ./limits
-import ./names
+import ./name_rules { is_close, is_duration }
 import ./piece { Piece }
 import ./region { Region, Side }
 import ./selections
@@ -80,7 +80,7 @@ fn is_plainly_before_term(page: Region, word: Piece) -> Bool {
 // After a name, the upright in "|max|x||" would close a modulus instead of opening one.
 fn is_before_modulus(page: Region, word: Piece) -> Bool {
   upright = next_on_line(page, word) else return false
-  if upright.kind is not :upright or space_between(word, upright) > names.reach { return false }
+  if upright.kind is not :upright or not is_close(space_between(word, upright)) { return false }
   first = next_on_line(page, upright) else return false
   space_between(upright, first) == 0
     and (opens_term(page, first) or space_between(word, upright) > 0)
@@ -108,20 +108,20 @@ pub fn suspicion(whole: Region, word: Piece) -> Int? {
 
 // Tall brackets reach a subscript's line whether or not they stand on it.
 fn is_own_term(page: Region, word: Piece, next: Piece) -> Bool {
-  space_between(word, next) <= names.reach
+  is_close(space_between(word, next))
     and opens_term(page, next)
     and not (next.kind is :tall_brackets(_) and is_at_lower_corner(page, word))
     and not is_in_duration(page, word, next)
 }
 
-// As in "5 min 30 s".
 fn is_in_duration(page: Region, word: Piece, next: Piece) -> Bool {
-  before = Area { ..word.area, left: word.area.left - names.reach - 1, right: word.area.left }
-  near = page.pieces.filter(piece => piece.area.meets(before) and piece.line() == word.line())
-  word.kind is :part(form)
-    and form.name() == "min"
-    and near.max_by(piece => piece.area.left)?.class() == :number
-    and next.class() == :number
+  near = page.pieces.filter(
+    piece => piece.line() == word.line()
+      and piece.area.left < word.area.left
+      and is_close(space_between(piece, word))
+  )
+  before = near.max_by(piece => piece.area.left) else return false
+  is_duration(before.class(), space_between(before, word), word.shown(), next.class())
 }
 
 fn is_later_on_line(piece: Piece, first: Piece) -> Bool {

@@ -6,18 +6,15 @@
 // What it is depends on the parts of the formula, and they depend on what it is, since an operator
 // takes its neighbors for limits. So each word that might be a name is first read as one. Those
 // that turn out not to be become operators, and the formula is read again.
-import ./audit
 import ./formula { Node, Row }
 import ./geometry { Position }
 import ./name_clues
+import ./name_rules
 import ./piece { Piece }
 import ./reader
 import ./region { Region }
 import ./sheet { Sheet }
 import ./vocabulary
-
-// The most spaces between an operator that has no limit and its term.
-pub const reach = 2
 
 // Trying each choice of this many words takes 63 readings. Any more are tried one at a time.
 const most_doubts = 6
@@ -54,7 +51,7 @@ fn read_with_rightful(page: Region, edit names: List<Piece>) -> Row {
   loop {
     formula = reader.read_region(with_names(page, names))
     if names.is_empty() { return formula }
-    confirmed = Set.of(rightful_names(formula))
+    confirmed = Set.of(name_rules.rightful_names(formula))
     if confirmed.size == names.size { return formula }
     names.retain(name => confirmed.has(name.start()))
   }
@@ -139,89 +136,3 @@ fn possible_name(sheet: Sheet, page: Region, piece: Piece) -> Piece? {
   name = Piece { ..piece, kind: :part(:symbol(symbol)) }
   if name_clues.may_be_name(page, name) { name } else { none }
 }
-
-// Where those names start that the rules allow, now that the parts are known. `after` is what
-// follows the row in the same part of the formula.
-fn rightful_names(row: [Node], after: [Node] = []) -> List<Position> {
-  var found = List<Position>()
-  for index, node in row {
-    rest = if index + 1 < row.size { row[index + 1..] } else { after }
-    if node.form is :scripted(_, [only], _) | :selection(_, _, [only]) and is_name(only) {
-      found.push(only.ink[0])
-    }
-
-    word = if node.form is :scripted([base], [], _) { base } else { node }
-    if stands_alone(word, row[..index], rest) { found.push(word.ink[0]) }
-
-    match node.form {
-      :scripted([base], subscript, exponent) if is_name(base) =>
-        found.append(rightful_names(subscript) + rightful_names(exponent))
-
-      // With no roof, nothing parts the radicand from what follows it.
-      :root(degree, radicand) if node.ink.all(at => at.line == node.ink[0].line) =>
-        found.append(rightful_names(degree) + rightful_names(radicand, rest))
-      :matrix(_, rows) => for part in rows.flat_map(entries => parts_of_row(node, entries)) {
-        found.append(rightful_names(part))
-      }
-      else => for part in node.form.rows() { found.append(rightful_names(part)) }
-    }
-  }
-
-  found
-}
-
-// Entries that only spaces part count as one part of the formula.
-fn parts_of_row(matrix: Node, entries: [Row]) -> List<Row> {
-  var parts: List<Row> = [entries[0]]
-  for index in 1..entries.size {
-    if has_comma_between(matrix, entries[index - 1], entries[index]) { parts.push([]) }
-    parts[parts.size - 1].extend(entries[index])
-  }
-
-  parts
-}
-
-// A matrix has no other ink of its own between two entries.
-fn has_comma_between(matrix: Node, left: [Node], right: [Node]) -> Bool {
-  (before, after) = (audit.ink_of(left), audit.ink_of(right))
-  matrix.ink.any(
-    comma => before.any(at => at.line == comma.line and at < comma)
-      and after.any(at => at.line == comma.line and comma < at)
-  )
-}
-
-fn is_name(node: Node) -> Bool { node.form.name() is not none }
-
-// The rule for a word that has no limit, and isn't a subscript.
-fn stands_alone(word: Node, before: [Node], after: [Node]) -> Bool {
-  if word.form.name() is not some("max" | "min") { return false }
-  next = after.first() else return true
-  if not next.form.starts_term() or not is_within_reach(word, next) { return true }
-
-  word.form.name() == "min"
-    and next.form.class() == :number
-    and before.last() is some(previous)
-    and previous.form.class() == :number
-    and is_within_reach(previous, word)
-}
-
-// Whether the node is a "min" after a number, which would be a plain name if it had no limit.
-pub fn could_be_minutes(row: [Node], index: Int) -> Bool {
-  :operation(sign, _, _) = row[index].form else return false
-  if sign.shown != "min" { return false }
-  name = vocabulary.plain_name(sign.shown) else panic("min may be a plain name")
-  previous = row[..index].last_where(node => node.form.class() != :space)
-  previous?.form.class() == :number
-    and stands_alone(
-      Node { form: :symbol(name), ink: row[index].ink },
-      row[..index],
-      row[index + 1..],
-    )
-}
-
-fn is_within_reach(left: Node, right: Node) -> Bool {
-  end = columns(left).max() else panic("a term has some ink")
-  columns(right).any(column => column <= end + 1 + reach)
-}
-
-fn columns(node: Node) -> List<Int> { audit.ink_of([node]).map(at => at.column) }

@@ -7,7 +7,7 @@ import ./cut_limits
 import ./formula { Node }
 import ./geometry { Position }
 import ./loose_scripts
-import ./names
+import ./name_rules
 import ./problem { Problem }
 import ./region { Region }
 import ./rows { PageRow, Passage }
@@ -81,7 +81,7 @@ fn signs_in_fractions(
 // What's under "t = 5 min" is the next row.
 fn refuse_if_minutes_have_limit(row: [Node]) {
   for index, node in row {
-    if node.form is :operation(_, lower, upper) and names.could_be_minutes(row, index) {
+    if node.form is :operation(_, lower, upper) and name_rules.could_be_minutes(row, index) {
       if audit.ink_of(lower + upper).min() is some(at) {
         fail Problem { at, reason: :stray("this") }
       }
