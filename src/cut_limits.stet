@@ -6,7 +6,7 @@
 import ./audit
 import ./formula { Node, Row }
 import ./geometry { Position }
-import ./problem { Problem }
+import ./problem { Problem, part_at }
 import ./region { Side }
 
 // The report on the first symbol that touches a limit, but that a fraction beside it has.
@@ -102,13 +102,13 @@ fn corners(limit: Limit, held: Map<Position, Held>) -> List<Position> {
 }
 
 fn shared(symbol: Held, sign: Node) -> Problem {
-  (at, bar) = (sign.ink[0], symbol.part.bar)
+  bar = symbol.part.bar
   Problem {
     at: symbol.start,
     reason: :ambiguous(
       "{symbol.name} is {if symbol.start.line < bar.line { "raised" } else { "lowered" }}",
-      "{sign.form.title()} at {at.line}:{at.column}",
-      "the fraction at {bar.line}:{bar.column}",
+      sign.located(),
+      part_at("the fraction", bar),
     ),
   }
 }

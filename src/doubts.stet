@@ -50,7 +50,7 @@ fn find_use(row: [Node], at: Position, owner: Str) -> Use? {
     base = if node.form is :scripted([first, ..], _, _) { first } else { node }
     for index, part in node.form.rows() {
       is_level = index == 0 and node.form is :scripted(_, _, _) | :group(_, _, _)
-      located = "{base.form.title()} at {base.ink[0].line}:{base.ink[0].column}"
+      located = base.located()
       if find_use(part, at, if is_level { owner } else { located }) is some(found) { return found }
     }
   }

@@ -1,5 +1,6 @@
 // The structure of a formula, once it has been recovered from its layout.
 import ./geometry { Position }
+import ./problem { part_at }
 import ./vocabulary { Class, Symbol }
 
 // Parts that follow each other on one baseline. A part that wasn't typed is an empty row.
@@ -78,3 +79,5 @@ pub fn Form.title(self) -> Text {
     :matrix(_, _) => "the matrix"
   }
 }
+
+pub fn Node.located(self) -> Text { part_at(@form.title(), @ink[0]) }

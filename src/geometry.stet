@@ -4,6 +4,10 @@ pub data Position { line: Int, column: Int }
 
 pub Position is Ordered
 
+pub Position is Shown {
+  fn text(self) -> Text { "{@line}:{@column}" }
+}
+
 pub fn Position.moved(self, down: Int = 0, right: Int = 0) -> Position {
   Position { line: @line + down, column: @column + right }
 }

@@ -8,9 +8,7 @@ import ./speech
 // The sentence for one formula without its full stop, or else the report on it.
 pub fn said(typed: Str) -> Text {
   [only] = sheet.split(typed) else panic("expected one formula")
-  formula = reader.read_formula(only) catch problem {
-    return "{problem.at.line}:{problem.at.column}: {problem.message()}"
-  }
+  formula = reader.read_formula(only) catch problem { return problem.report() }
 
   speech.sentence(formula).trim_suffix(".")
 }
@@ -24,9 +22,7 @@ pub fn markup(typed: Str) -> Text {
 // The speech for one block of a page, or else the report on it.
 pub fn page_said(typed: Str) -> Text {
   [only] = sheet.split(typed) else panic("expected one block")
-  passages = page.read_block(Block(only)) catch problem {
-    return "{problem.at.line}:{problem.at.column}: {problem.message()}"
-  }
+  passages = page.read_block(Block(only)) catch problem { return problem.report() }
 
   lines = passages.map(passage => match passage {
     :formula(formula) => speech.sentence(formula)

@@ -82,8 +82,7 @@ fn contained(sheet: Sheet, work: concurrent fn(Sheet) -> List<Conversion>) -> Li
 
 fn placeholder(problem: Problem) -> Conversion {
   apology = "The formula at line {problem.at.line} could not be read."
-  report = "{problem.at.line}:{problem.at.column}: {problem.message()}"
-  Conversion { markup: mathml.write_error(apology), sentence: apology, report }
+  Conversion { markup: mathml.write_error(apology), sentence: apology, report: problem.report() }
 }
 
 fn Conversion.lines(self, format: Format) -> Text {

@@ -1,7 +1,7 @@
 // A piece is something on the page whose place in the formula isn't settled yet.
 import ./formula { Fence, Form, Node, Row }
 import ./geometry { Area, Position }
-import ./problem { Problem, Reason }
+import ./problem { Problem, Reason, part_at }
 import ./vocabulary { Class }
 
 pub type Kind =
@@ -109,7 +109,7 @@ pub fn Piece.name(self) -> Text {
   }
 }
 
-pub fn Piece.located(self) -> Text { "{@name()} at {@start().line}:{@start().column}" }
+pub fn Piece.located(self) -> Text { part_at(@name(), @start()) }
 
 pub fn Piece.problem(self, take reason: Reason) -> Problem { Problem { at: @start(), reason } }
 pub fn Piece.as_stray(self) -> Problem { @problem(:stray(@name())) }

@@ -30,6 +30,11 @@ pub type Reason =
   | failed_audit
   | stopped
 
+// How a report points to a part other than the one that it's about.
+pub fn part_at(name: Str, start: Position) -> Text { "{name} at {start}" }
+
+pub fn Problem.report(self) -> Text { "{@at}: {@message()}" }
+
 pub fn Problem.message(self) -> Text {
   match @reason {
     :unknown_symbol(typed) if sheet.is_odd_break(typed) =>

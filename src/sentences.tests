@@ -6,9 +6,7 @@ import ./speech
 fn marked(typed: Str) -> Text {
   lines = Block(split(typed)[0])
   main = lines.lines.first_where(line => line.is_sentence) else panic("expected a sentence")
-  sentence = read(lines.sheet, main.chunks) catch problem {
-    return "{problem.at.line}:{problem.at.column}: {problem.message()}"
-  }
+  sentence = read(lines.sheet, main.chunks) catch problem { return problem.report() }
 
   sentence.inlines
       .map(inline => "{inline.before}<{speech.sentence(inline.formula).trim_suffix(".")}>")
