@@ -13,54 +13,88 @@ import ./rows { PageRow }
 import ./sharing { SharedRow }
 import ./tokens
 
-// From the least telling to the most.
-type Cause =
-  | cut_shape  // It may only have come of leaving out some of the row's lines.
-  | layout     // It may have come of that, or of taking in a neighbor's.
-  | entries    // It may name the wrong row of a matrix that was only partly read.
-  | typing
-
 pub fn blame(block: Block, stuck: Stuck) -> Problem {
   reach = Reach(block)
+
+  // The row at fault has all of the `culprit` lines, and its problem is on a `suspect` one.
   culprit = stuck.misfit?.row.span else Span(stuck.line)
   suspect = up_to_good_rows(block, reach, culprit)
+  if unquoted_word(block, suspect) is some(problem) { return problem }
+
+  spans = spans_around(reach, culprit)
+  if unowned_script(block, spans) is some(problem) { return problem }
+
+  failures = read_each(block, spans, suspect) catch typing_slip { return typing_slip }
+
+  // An indented row may only be the scripts of a row at fault, unless it looks like a formula and
+  // has good rows on both sides.
+  if stuck.misfit is some(bare)
+      and (failures.is_empty() or (suspect == culprit and bare.has_spaced_sign)) {
+    return Problem { at: bare.start, reason: :indented_row }
+  }
+
+  likeliest = failures.max_by(failure => failure.likelihood(suspect))
+  likeliest?.problem else panic("the line where cutting got stuck isn't a row")
+}
+
+// A word that makes a sentence of what was meant as a numerator or a denominator.
+fn unquoted_word(block: Block, suspect: Span) -> Problem? {
   for line in suspect.top..suspect.bottom {
     for run in bars.long_runs(block, line) {
       if bars.unquoted_word(block, run) is some(word) { return word.as_unknown() }
     }
   }
 
-  spans = spans_around(reach, culprit)
-  for span in spans.reversed() {
+  none
+}
+
+// A script on a word of a sentence. It may be several lines tall, so the longest span goes first.
+fn unowned_script(block: Block, spans: [Span]) -> Problem? {
+  for span in reverse spans {
     if loose_scripts.first_unowned(block, span) is some(script) { return script.as_stray() }
   }
 
-  var found = List<(Span, Problem)>()
+  none
+}
+
+// Some lines that were tried as a row, and why they aren't one.
+data Failure { span: Span, problem: Problem }
+
+// Fails at the first slip in typing, which is at fault whichever lines its row has.
+fn read_each(block: Block, spans: [Span], suspect: Span) -> List<Failure> {
+  var failures = List<Failure>()
   for span in spans {
     _ = sharing.read(block, span) catch problem {
       if not suspect.has_line(problem.at.line) { continue }
-      if cause(problem) is :typing { return problem }
-      found.push((span, problem))
+      if cause(problem) is :typing { fail problem }
+      failures.push(Failure { span, problem })
     }
   }
 
-  if stuck.misfit is some(bare)
-      and (found.is_empty() or (suspect == culprit and bare.has_spaced_sign)) {
-    return Problem { at: bare.start, reason: :indented_row }
-  }
+  failures
+}
 
-  // A row is read from the left, so reading the right lines gets the furthest.
-  likeliest = found.max_by(
-    ((span, problem)) => (
-      span.holds(suspect),
-      Int(cause(problem)),
-      problem.at.column,
-      problem.reason is :ambiguous(_, _, _),
-      -problem.at.line,
-      -span.height(),
-    )
-  )
-  likeliest?.1 else panic("the line where cutting got stuck isn't a row")
+// How likely a failure is to be the true one. Each field only breaks a tie in those above it.
+data Likelihood {
+  has_all_suspect_lines: Bool,
+  cause: Int,
+  column: Int,  // A row is read from the left, so reading the right lines gets the furthest.
+  names_two_owners: Bool,  // That tells the typist more than that a symbol has none.
+  earliness: Int,  // Of two rows at fault, the first is reported.
+  shortness: Int,  // Fewer lines are less likely to have some of a neighbor's.
+}
+
+Likelihood is Ordered
+
+fn Failure.likelihood(self, suspect: Span) -> Likelihood {
+  Likelihood {
+    has_all_suspect_lines: @span.holds(suspect),
+    cause: Int(cause(@problem)),
+    column: @problem.at.column,
+    names_two_owners: @problem.reason is :ambiguous(_, _, _),
+    earliness: -@problem.at.line,
+    shortness: -@span.height(),
+  }
 }
 
 // The lines of a matrix that can't be read can often each be read alone, as row vectors.
@@ -128,6 +162,13 @@ fn spans_around(reach: Reach, culprit: Span) -> List<Span> {
 
   spans.sorted_by(span => span.height())
 }
+
+// From the least telling to the most.
+type Cause =
+  | cut_shape  // It may only have come of leaving out some of the row's lines.
+  | layout     // It may have come of that, or of taking in a neighbor's.
+  | entries    // It may name the wrong row of a matrix that was only partly read.
+  | typing
 
 fn cause(problem: Problem) -> Cause {
   match problem.reason {
