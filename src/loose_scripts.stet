@@ -31,11 +31,10 @@ fn is_clear_of_sentence(block: Block, number: Int, main_line: Int) -> Bool {
 // If they hang on a sentence, and neither neighbor could own them all, the first symbol that a word
 // has.
 pub fn first_unowned(block: Block, span: Span) -> Piece? {
-  unowned = try of_sentences(block, span)
-    .filter(script => script.is_of_word)
-    .min_by(script => script.area.left)
+  unowned =
+    try of_sentences(block, span).filter(part => part.is_of_word).min_by(part => part.area.left)
   for line in neighbors(block, span) {
-    if scripts_of(block, line, span)?.all(script => not script.is_of_word) == true { return none }
+    if parts_of(block, line, span)?.all(part => not part.is_of_word) == true { return none }
   }
 
   start = Position { line: unowned.area.top, column: unowned.area.left }
@@ -43,16 +42,16 @@ pub fn first_unowned(block: Block, span: Span) -> Piece? {
 }
 
 // A chunk that stands where a script, a limit or a part of a fraction would.
-data Script { area: Area, is_of_word: Bool }
+data LoosePart { area: Area, is_of_word: Bool }
 
-fn of_sentences(block: Block, span: Span) -> List<Script> {
+fn of_sentences(block: Block, span: Span) -> List<LoosePart> {
   lines = block.lines_in(span)
   if lines.any(line => not line.sure_words().is_empty()) { return [] }
 
-  var found = List<Script>()
+  var found = List<LoosePart>()
   for sentence in neighbors(block, span).filter(line => line.is_sentence) {
     if are_indented_rows(block, sentence, span) { continue }
-    if scripts_of(block, sentence, span) is some(scripts) { found.append(scripts) }
+    if parts_of(block, sentence, span) is some(parts) { found.append(parts) }
   }
 
   found
@@ -72,34 +71,31 @@ fn neighbors(block: Block, span: Span) -> List<Line> {
 }
 
 // A line that may own those next to it. `skimmed` has the pieces of them all.
-data Owner { line: Line, words: List<Chunk>, skimmed: Region }
+data Host { line: Line, words: List<Chunk>, skimmed: Region }
 
-// Returns none unless all that's on the lines could be raised or lowered from `main`.
-fn scripts_of(block: Block, main: Line, span: Span) -> List<Script>? {
-  sheet = block.part(span.union(Span(main.number)))
+fn Host.new(block: Block, line: Line, beside: Span) -> Host {
+  sheet = block.part(beside.union(Span(line.number)))
   skimmed = tokens.skim(sheet)
-  owner = Owner {
-    line: main,
-    words: if main.is_sentence { words.in_sentence(sheet, skimmed, main.chunks) } else { [] },
+  Host {
+    line,
+    words: if line.is_sentence { words.in_sentence(sheet, skimmed, line.chunks) } else { [] },
     skimmed,
   }
+}
 
+// Returns none unless all that's on the lines could be raised or lowered from `main`.
+fn parts_of(block: Block, main: Line, span: Span) -> List<LoosePart>? {
+  host = Host(block, main, span)
   areas = block.lines_in(span)
     .flat_map(line => line.chunks.map(chunk => chunk.area))
-    .filter(area => not owner.is_in_matrix(area))
-  var found = List<Script>(), reached = 0
+    .filter(area => not host.is_in_matrix(area))
+
+  var found = List<LoosePart>(), reached = 0
   for area in areas.sorted_by(each => each.left) {
-    if owner.base_of(area, reached) is some(base) {
-      found.push(Script { area, is_of_word: owner.words.has(base) })
-      reached = max(reached, area.right)
-    } else if owner.bar_of(block, area) is some(bar) {
-      found.push(Script { area, is_of_word: owner.is_in_word(bar) })
-    } else {
-      widened = Area { ..area, left: area.left - 2, right: area.right + 2 }
-      if areas.any(other => other != area and other.meets(widened)) { return none }
-      sign = try owner.sign_of(block, area)
-      found.push(Script { area, is_of_word: owner.is_in_word(sign) })
-    }
+    script = host.as_script(area, reached)
+    if script is not none { reached = max(reached, area.right) }
+    part = script else host.as_fraction_part(block, area) else host.as_limit(block, area, areas)
+    found.push(try part)
   }
 
   found
@@ -107,7 +103,7 @@ fn scripts_of(block: Block, main: Line, span: Span) -> List<Script>? {
 
 // A script stands in the room just after a word or a term, and may have single spaces inside it.
 // `reached` is where the scripts on its left end.
-fn Owner.base_of(self, script: Area, reached: Int) -> Chunk? {
+fn Host.as_script(self, script: Area, reached: Int) -> LoosePart? {
   base = try @line.chunks.last_where(chunk => chunk.area.left < script.right)
   corner = base.area.right
   goes_on = corner < reached and script.left <= reached + 1
@@ -115,32 +111,45 @@ fn Owner.base_of(self, script: Area, reached: Int) -> Chunk? {
 
   last = @skimmed.piece_at(Position { line: @line.number, column: corner - 1 })
   is_term = last is some(piece) and (piece.may_own_script() or piece.awaits_limits())
-  if is_term or @words.has(base) { base } else { none }
+  is_of_word = @words.has(base)
+  if is_term or is_of_word { LoosePart { area: script, is_of_word } } else { none }
 }
 
 // A numerator or a denominator is within its bar, which has something on its other side too.
-fn Owner.bar_of(self, block: Block, part: Area) -> Piece? {
+fn Host.as_fraction_part(self, block: Block, part: Area) -> LoosePart? {
   opposite = @line.number + (@line.number - part.top).sign()
-  @skimmed.pieces.first_where(
-    bar => bar.kind is :dashes
-      and bar.area.holds(part.on_line(@line.number))
-      and not block.sheet.typed_in(bar.area.on_line(opposite)).is_empty()
+  bar = try @skimmed.pieces.first_where(
+    piece => piece.kind is :dashes
+      and piece.area.holds(part.on_line(@line.number))
+      and not block.sheet.typed_in(piece.area.on_line(opposite)).is_empty()
   )
+  LoosePart { area: part, is_of_word: @is_in_word(bar) }
+}
+
+// The spaces that a limit needs on each side. With only one, it may be part of a row such as
+// "x = 5", which happens to pass under the sign.
+const limit_clearance = 2
+
+// `areas` are those of all the chunks in question.
+fn Host.as_limit(self, block: Block, limit: Area, areas: [Area]) -> LoosePart? {
+  room = Area { ..limit, left: limit.left - limit_clearance, right: limit.right + limit_clearance }
+  if areas.any(other => other != limit and other.meets(room)) { return none }
+
+  sign = try @skimmed.pieces.first_where(piece => @could_have_limit(block, piece, limit))
+  LoosePart { area: limit, is_of_word: @is_in_word(sign) }
 }
 
 // A limit is in line with a sign that has a term. Only "sum" and the like have one over them, and
 // then they have two.
-fn Owner.sign_of(self, block: Block, limit: Area) -> Piece? {
-  @skimmed.pieces.first_where(sign => {
-    if not sign.awaits_limits() or not sign.area.meets(limit.on_line(@line.number)) { return false }
-    under = block.sheet.typed_in(sign.area.on_line(@line.number + 1))
-    @has_term(sign)
-      and (limit.top > @line.number or (sign.class() != :limit and not under.is_empty()))
-  })
+fn Host.could_have_limit(self, block: Block, sign: Piece, limit: Area) -> Bool {
+  if not sign.awaits_limits() or not sign.area.meets(limit.on_line(@line.number)) { return false }
+  under = block.sheet.typed_in(sign.area.on_line(@line.number + 1))
+  @has_term(sign)
+    and (limit.top > @line.number or (sign.class() != :limit and not under.is_empty()))
 }
 
 // It may be negative, as in "max -x".
-fn Owner.has_term(self, sign: Piece) -> Bool {
+fn Host.has_term(self, sign: Piece) -> Bool {
   var next = @piece_after(sign) else return false
   if next.kind is :dashes
       and @piece_after(next) is some(term)
@@ -151,7 +160,7 @@ fn Owner.has_term(self, sign: Piece) -> Bool {
   name_clues.opens_term(@skimmed, next) and not @is_in_word(next)
 }
 
-fn Owner.piece_after(self, piece: Piece) -> Piece? {
+fn Host.piece_after(self, piece: Piece) -> Piece? {
   later = @skimmed.pieces.filter(
     other => other.area.has_line(@line.number) and other.area.left >= piece.area.right
   )
@@ -159,7 +168,7 @@ fn Owner.piece_after(self, piece: Piece) -> Piece? {
 }
 
 // A script may share its line with a row of the sentence's matrix.
-fn Owner.is_in_matrix(self, area: Area) -> Bool {
+fn Host.is_in_matrix(self, area: Area) -> Bool {
   @skimmed.pieces.any(
     pair => pair.kind is :tall_brackets(_)
       and pair.area.has_line(@line.number)
@@ -167,4 +176,4 @@ fn Owner.is_in_matrix(self, area: Area) -> Bool {
   )
 }
 
-fn Owner.is_in_word(self, piece: Piece) -> Bool { @words.any(word => word.area.meets(piece.area)) }
+fn Host.is_in_word(self, piece: Piece) -> Bool { @words.any(word => word.area.meets(piece.area)) }
