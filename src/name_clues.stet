@@ -19,7 +19,10 @@ pub fn may_be_name(page: Region, word: Piece) -> Bool {
 pub fn is_in_doubt(page: Region, word: Piece) -> Bool {
   has_term =
     next_on_line(page, word) is some(next) and next.starts_term() and is_own_term(page, word, next)
-  not has_term or (is_at_lower_corner(page, word) and suspicion(page, word) != 3)
+  if not has_term { return true }
+
+  // Where a subscript would start, it takes both limits as well as a term to settle it.
+  is_at_lower_corner(page, word) and evidence_of_operator(page, word)?.is_complete() != true
 }
 
 fn is_extremum(word: Piece) -> Bool {
@@ -87,9 +90,19 @@ fn is_before_modulus(page: Region, word: Piece) -> Bool {
     and page.pieces.any(piece => piece.kind is :upright and is_later_on_line(piece, first))
 }
 
-// Counts the word's limits and its term, if it has enough to be an operator. One limit alone isn't
-// enough: as an operator, a name could hide a true problem by taking the formula for its limit.
-pub fn suspicion(whole: Region, word: Piece) -> Int? {
+// What a word has that an operator would.
+pub type Evidence { limit_count: Int, has_term: Bool }
+
+pub fn Evidence.strength(self) -> Int {
+  @limit_count + if @has_term { 1 } else { 0 }
+}
+
+fn Evidence.has_both_limits(self) -> Bool { @limit_count == Side.all.size }
+fn Evidence.is_complete(self) -> Bool { @has_both_limits() and @has_term }
+
+// Returns none unless there's enough for an operator. One limit alone isn't enough: as an operator,
+// a name could hide a true problem by taking the formula for its limit.
+pub fn evidence_of_operator(whole: Region, word: Piece) -> Evidence? {
   // The brackets and roots that hold the word would be material on every side of it.
   page = Region {
     pieces: whole.pieces.filter(
@@ -102,8 +115,10 @@ pub fn suspicion(whole: Region, word: Piece) -> Int? {
     side => has_limit(page, word, side) and not (side is :above and is_extremum(word))
   )
   next = next_on_line(page, word)
-  if next is some(term) and is_own_term(page, word, term) { return limit_count + 1 }
-  if limit_count == 2 or (limit_count == 1 and next is not none) { limit_count } else { none }
+  has_term = next is some(term) and is_own_term(page, word, term)
+  evidence = Evidence { limit_count, has_term }
+  is_enough = has_term or evidence.has_both_limits() or (limit_count > 0 and next is not none)
+  if is_enough { evidence } else { none }
 }
 
 // Tall brackets reach a subscript's line whether or not they stand on it.

@@ -8,7 +8,7 @@
 // that turn out not to be become operators, and the formula is read again.
 import ./formula { Node, Row }
 import ./geometry { Position }
-import ./name_clues
+import ./name_clues { Evidence }
 import ./name_rules
 import ./piece { Piece }
 import ./reader
@@ -105,18 +105,19 @@ fn choices(words: [Piece]) -> List<List<Piece>> {
 }
 
 // What's known of the names in a formula that couldn't be read.
-data Blame { suspicions: Map<Position, Int?> = Map(), blamed: Int = 0 }
+data Blame { evidence: Map<Position, Evidence?> = Map(), blamed: Int = 0 }
 
 // The names that are likeliest to have caused a problem by being operators.
 fn Blame.culprits(edit self, page: Region, names: [Piece], at: Position) -> Set<Position> {
   var suspects = List<(Int, Position)>()
   for name in names {
-    known = @suspicions.get_or_insert_by(name.start(), () => name_clues.suspicion(page, name))
-    if known is some(suspicion) { suspects.push((suspicion, name.start())) }
+    known =
+      @evidence.get_or_insert_by(name.start(), () => name_clues.evidence_of_operator(page, name))
+    if known is some(evidence) { suspects.push((evidence.strength(), name.start())) }
   }
 
   strongest = suspects.max()?.0
-  suspects.retain(((suspicion, _)) => suspicion == strongest)
+  suspects.retain(((strength, _)) => strength == strongest)
   suspects.sort_by(((_, start)) => (start.line - at.line).abs() + (start.column - at.column).abs())
 
   // Taking more each time keeps the readings few, however many names there are.
