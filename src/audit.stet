@@ -1,4 +1,4 @@
-// Checks a finished reading against the page, without relying on how it was found.
+// Checks a finished reading against what was typed, without relying on how it was found.
 import ./formula { Node }
 import ./geometry { Position }
 import ./sheet { Sheet }

@@ -174,7 +174,8 @@ fn cause(problem: Problem) -> Cause {
   match problem.reason {
     :not_a_bar | :empty_root | :not_square => :cut_shape
     :unknown_symbol(typed) if `_\⌠⎮⌡⎛⎜⎝⎞⎟⎠⎡⎢⎣⎤⎥⎦│`.contains(typed) => :cut_shape
-    :unknown_symbol(_) | :unknown_word(_) | :bad_quotes | :unmatched(_) | :ruled_off(_) => :typing
+    :unknown_symbol(_) | :unknown_word(_) | :bad_quotes | :unmatched(_) | :sign_in_fraction(_) =>
+      :typing
     :ragged_row(_, _) | :missing_entry | :divided_matrix => :entries
     else => :layout
   }

@@ -1,4 +1,4 @@
-// Places on the typed page. Lines and columns count from 1, as an editor shows them.
+// Places in the typed notes. Lines and columns count from 1, as an editor shows them.
 
 pub data Position { line: Int, column: Int }
 

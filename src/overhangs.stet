@@ -64,28 +64,30 @@ fn is_limit(region: Region, bar: Piece, overhang: Area) -> Bool {
   )
 }
 
-data Script { owner: Piece, is_touching: Bool }
+data NeighborScript { owner: Piece, is_touching: Bool }
 
 // The script, of a part on the bar's line, that the overhang could start or continue.
-fn script_before(region: Region, bar: Piece, part: Area, overhang: Area) -> Script? {
+fn script_before(region: Region, bar: Piece, part: Area, overhang: Area) -> NeighborScript? {
   bases = region.pieces.filter(
     piece => piece.area.has_line(bar.line())
       and piece.area.right <= overhang.left
       and piece.may_own_script()
   )
   base = try bases.max_by(piece => piece.area.right)
-  if overhang.covers_corner_of(base.area) { return Script { owner: base, is_touching: true } }
+  if overhang.covers_corner_of(base.area) {
+    return NeighborScript { owner: base, is_touching: true }
+  }
 
   // A script starts at its owner's corner, and may have single spaces inside it.
   between = Area { ..part, left: base.area.right, right: overhang.left }
   script = region.pieces.filter(piece => piece.area.meets(between) and piece.line() != bar.line())
-  var reach = between.left  // The last column that its next piece could start in.
+  var last_start = between.left  // The last column that its next piece could start in.
   for piece in script.sorted_by(each => each.area.left) {
-    if piece.area.left <= reach { reach = max(reach, piece.area.right + 1) }
+    if piece.area.left <= last_start { last_start = max(last_start, piece.area.right + 1) }
   }
 
-  if script.is_empty() or reach < overhang.left { return none }
-  Script { owner: base, is_touching: reach > overhang.left }
+  if script.is_empty() or last_start < overhang.left { return none }
+  NeighborScript { owner: base, is_touching: last_start > overhang.left }
 }
 
 // Symbols on the bar's line don't count, and nor does what's above the fraction.

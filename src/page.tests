@@ -120,7 +120,9 @@ test "stacked rows are read as each is alone, in order, or else a symbol is in d
 
 fn may_share(typed: Str) -> Bool {
   whole = Block(split(typed)[0])
-  _ = sharing.read(whole, whole.span()) catch Problem { reason: :ruled_off(_), .. } { return false }
+  _ = sharing.read(whole, whole.span()) catch Problem { reason: :sign_in_fraction(_), .. } {
+    return false
+  }
 
   true
 }

@@ -1,4 +1,4 @@
-// A piece is something on the page whose place in the formula isn't settled yet.
+// A piece is something on a sheet whose place in the formula isn't settled yet.
 import ./formula { Fence, Form, Node, Row }
 import ./geometry { Area, Position }
 import ./problem { Problem, Reason, part_at }

@@ -25,7 +25,7 @@ pub type Reason =
   | divided_matrix
   | rows_overlap(Text)
   | not_square
-  | ruled_off(Text)
+  | sign_in_fraction(Text)
   | indented_row
   | failed_audit
   | stopped
@@ -63,7 +63,7 @@ pub fn Problem.message(self) -> Text {
     :divided_matrix => "a line that divides a matrix isn't read: leave it out"
     :rows_overlap(name) => "{name} reaches into what looks like another row of a matrix"
     :not_square => "a determinant needs as many columns as rows"
-    :ruled_off(sign) =>
+    :sign_in_fraction(sign) =>
       "these dashes have \"{sign}\" over or under them, so they may only be a rule: "
         + "leave them out, or put blank lines around the fraction and brackets around that part"
     :indented_row => "this has no sign such as \"=\", so it could be part of the row next to it: "

@@ -30,10 +30,10 @@ pub fn read_formula(sheet: Sheet) -> Row {
 pub fn read_layout(sheet: Sheet) -> Row {
   claim if succeeds { audit.has_each_once(audit.ink_of(result), sheet) }
 
-  var formula = names.read_page(sheet, tokens.tokenize(sheet))
+  var formula = names.read_with_names(sheet, tokens.tokenize(sheet))
   misread = dots.after_scripts(formula)
   if not misread.is_empty() {
-    formula = names.read_page(sheet, tokens.tokenize(sheet, misread))
+    formula = names.read_with_names(sheet, tokens.tokenize(sheet, misread))
   }
 
   if not audit.matches_sheet(audit.ink_of(formula), sheet) {

@@ -25,7 +25,7 @@ pub fn check_formula(formula: [Node]) {
 pub fn check_row(passage: Passage) {
   for formula in passage.formulas() {
     if signs_in_fractions(formula).first_where(sign => not sign.is_bracketed) is some(open) {
-      fail open.as_ruled_off()
+      fail open.problem()
     }
 
     refuse_if_minutes_have_limit(formula)
@@ -37,7 +37,7 @@ pub fn check_row(passage: Passage) {
 pub fn check_shared_row(block: Block, shared: SharedRow, skimmed: Region) {
   row = shared.row
   for formula in row.passage.formulas() {
-    if signs_in_fractions(formula) is [sign, ..] { fail sign.as_ruled_off() }
+    if signs_in_fractions(formula) is [sign, ..] { fail sign.problem() }
   }
 
   if row.passage is :sentence(_) { refuse_if_bar_is_cut(block, row) }
@@ -51,7 +51,9 @@ pub fn check_shared_row(block: Block, shared: SharedRow, skimmed: Region) {
 // that fraction count.
 data SignInFraction { shown: Text, bar: Position, is_bracketed: Bool }
 
-fn SignInFraction.as_ruled_off(self) -> Problem { Problem { at: @bar, reason: :ruled_off(@shown) } }
+fn SignInFraction.problem(self) -> Problem {
+  Problem { at: @bar, reason: :sign_in_fraction(@shown) }
+}
 
 // The sign in "k=1" belongs to its limit, so it's left out.
 fn signs_in_fractions(

@@ -1,4 +1,4 @@
-// A part of the page that's read as one expression: a whole formula, a numerator and so on.
+// Pieces that are read together, as one expression: a whole formula, a numerator and so on.
 import ./geometry { Area, Position }
 import ./piece { Piece }
 

@@ -33,7 +33,15 @@ test "signs, words and leading labels aren't terms" {
 }
 
 test "no fraction holds an equation, though a limit in one may" {
-  expect shared("x + y = 4\n---------\n  x = 3") fails Problem { reason: :ruled_off("="), .. }
-  expect shared("      1\nSo -------\n   (x < 3)") fails Problem { reason: :ruled_off("<"), .. }
+  expect shared("x + y = 4\n---------\n  x = 3") fails Problem {
+    reason: :sign_in_fraction("="),
+    ..,
+  }
+
+  expect shared("      1\nSo -------\n   (x < 3)") fails Problem {
+    reason: :sign_in_fraction("<"),
+    ..,
+  }
+
   expect shared(" ∑ k\nk=1\n----\n  n").is_bare
 }

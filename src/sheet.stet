@@ -1,10 +1,11 @@
-// Divides the notes into formulas, and gives each typed character its line and column.
+// Divides the notes at their blank lines, and gives each typed character its line and column.
 import unicode
 import ./geometry { Area, Position }
 
 const tab_width = 8
 
-// The characters of one formula. Each is kept together with its accents.
+// The characters between two blank lines, or some of them, such as one row's or one formula's.
+// Each is kept together with its accents.
 pub data Sheet { glyphs: Map<Position, Text> = Map(), first_line: Int = 0, width: Int = 0 }
 
 // Returns the character that's typed at a position, which is a space if there's none.
