@@ -1,5 +1,5 @@
 import ./problem { Problem }
-import ./reader
+import ./reading/reader
 import ./sheet as sheets
 
 fn accepts(columns: [Int]) -> Bool {

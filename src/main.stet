@@ -2,15 +2,15 @@
 import cli
 import io
 import tasks
-import ./block { Block }
-import ./mathml
-import ./page
+import ./pages/block { Block }
+import ./pages/page
+import ./pages/rows { Passage }
 import ./problem { Problem }
-import ./reader
-import ./rows { Passage }
+import ./reading/reader
 import ./sheet { Sheet, split }
-import ./speech
-import ./xml_reading
+import ./writing/mathml
+import ./writing/speech
+import ./writing/xml_reading
 
 // Turns typewritten formulas into MathML and a sentence for reading aloud.
 // Blank lines separate the formulas. With no FILE, it reads standard input.

@@ -3,7 +3,7 @@
 import random
 import sim
 import server/scenarios { CommandResult, run_command, start_command }
-import ./typist
+import ./testing/typist
 
 fn with_tool(scene: fn()) {
   scenarios.run(

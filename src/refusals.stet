@@ -1,17 +1,17 @@
 // What's refused even though its layout can be read. There are three sets of rules, and each adds
 // to those before it: for every formula, for a page's row, and for a row that shares its block.
 import ./audit
-import ./bars
-import ./block { Block }
-import ./cut_limits
 import ./formula { Node }
 import ./geometry { Position }
-import ./loose_scripts
-import ./name_rules
+import ./pages/bars
+import ./pages/block { Block }
+import ./pages/loose_scripts
+import ./pages/rows { PageRow, Passage }
+import ./pages/sharing { SharedRow }
 import ./problem { Problem }
-import ./region { Region }
-import ./rows { PageRow, Passage }
-import ./sharing { SharedRow }
+import ./reading/cut_limits
+import ./reading/name_rules
+import ./reading/region { Region }
 import ./vocabulary { compares }
 
 // For every formula, with or without --page. On a page, this has to wait until the rows have been

@@ -1,13 +1,13 @@
 import random { Rng }
 import server/scenarios
-import ./block { Block }
-import ./command { expect_page }
-import ./helpers { page_said, said }
-import ./layout { Typed, plain }
-import ./page
+import ./pages/block { Block }
+import ./pages/page
 import ./sheet { split }
-import ./typist
-import ./typist_words as words { one_of }
+import ./testing/command { expect_page }
+import ./testing/helpers { page_said, said }
+import ./testing/layout { Typed, plain }
+import ./testing/typist
+import ./testing/typist_words as words { one_of }
 
 fn equation(edit rng: Rng) -> Typed {
   space = rng.below(2)

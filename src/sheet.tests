@@ -1,6 +1,6 @@
 import server/scenarios
-import ./command { expect_output }
-import ./helpers { said }
+import ./testing/command { expect_output }
+import ./testing/helpers { said }
 
 fn listed(notes: Str) -> Text {
   split(notes)
