@@ -1,6 +1,5 @@
 import random
-import ../sheet { split }
-import ../testing/helpers { page_said }
+import ../testing/helpers { block_of, page_said }
 
 test "lines of working are rows of their own" {
   expect page_said("""
@@ -102,7 +101,7 @@ test "the search finds just the rows of the shortest cuts, and two cuts are repo
         _ => " ".repeat([0, 0, 1, 4, 5][rng.below(5)]) + few[rng.below(4)],
       )
       .join("\n")
-    whole = Block(split(typed)[0])
+    whole = block_of(typed)
     cuts = all_cuts(whole, 1)
     shortest = cuts.filter(cut => cuts.all(other => cut.size <= other.size))
 

@@ -2,7 +2,7 @@ import random { Rng }
 import server/scenarios
 import ../sheet { split }
 import ../testing/command { expect_page }
-import ../testing/helpers { page_said }
+import ../testing/helpers { block_of, page_said }
 import ../testing/layout { Typed, plain }
 import ../testing/typist
 import ../testing/typist_fractions { divided }
@@ -33,7 +33,7 @@ fn scripted(base: Str, part: Typed, is_raised: Bool) -> Typed {
 
 // The column that the block is reported at.
 fn reported_column(typed: Str) -> Int? {
-  _ = page.read_block(Block(split(typed)[0])) catch problem { return problem.at.column }
+  _ = page.read_block(block_of(typed)) catch problem { return problem.at.column }
   none
 }
 
@@ -122,7 +122,7 @@ test "whatever its fractions touch, a sentence is one row, or else is reported" 
       )
     }
 
-    passages = page.read_block(Block(split(typed.page())[0])) catch _ { continue }
+    passages = page.read_block(block_of(typed.page())) catch _ { continue }
     expect passages.size == 1
   }
 }

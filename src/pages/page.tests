@@ -3,7 +3,7 @@ import server/scenarios
 import ../formula { Node }
 import ../sheet { split }
 import ../testing/command { expect_page }
-import ../testing/helpers { markup, page_said, said }
+import ../testing/helpers { block_of, markup, page_said, said }
 import ../testing/layout { plain }
 import ../testing/typist
 import ./sharing
@@ -59,11 +59,11 @@ fn could_be_word(typed: Str) -> Bool {
   typed.bytes.count(byte => byte.is_letter()) >= 2 and not typed.bytes.any(byte => byte.is_digit())
 }
 
-fn has_sure_word(typed: Str) -> Bool { Block(split(typed)[0]).has_sure_word() }
+fn has_sure_word(typed: Str) -> Bool { block_of(typed).has_sure_word() }
 
 // Whether --page has a rule against the way that it's read without.
 fn may_be_two_rows(typed: Str) -> Bool {
-  if not Block(split(typed)[0]).breaks().is_empty() { return true }
+  if not block_of(typed).breaks().is_empty() { return true }
   rows_in(reader.read_formula(split(typed)[0])).any(
     row => has_limit_on_minutes(row)
       or row.any(
@@ -119,7 +119,7 @@ test "stacked rows are read as each is alone, in order, or else a symbol is in d
 }
 
 fn may_share(typed: Str) -> Bool {
-  whole = Block(split(typed)[0])
+  whole = block_of(typed)
   _ = sharing.read(whole, whole.span()) catch Problem { reason: :sign_in_fraction(_), .. } {
     return false
   }

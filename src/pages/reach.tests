@@ -1,5 +1,4 @@
-import ../sheet { split }
-import ../testing/helpers { page_said, said }
+import ../testing/helpers { block_of, page_said, said }
 
 const working = "x = 1\n".repeat(most_in_short_block)
 
@@ -37,10 +36,10 @@ test "however rows are stacked, each has a free line" {
     "v    = 1\n max",
     "Words alone",
   )
-  expect Reach(Block(split("{row}\n".repeat(50))[0])).free_lines.size >= 50
+  expect Reach(block_of("{row}\n".repeat(50))).free_lines.size >= 50
 }
 
 test "even if each starts at the corner of the one above" {
   stairs = List.filled_by(50, line => " ".repeat(line) + "x = 1").join("\n")
-  expect Reach(Block(split(stairs)[0])).free_lines.size == 50
+  expect Reach(block_of(stairs)).free_lines.size == 50
 }

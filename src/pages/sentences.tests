@@ -1,10 +1,9 @@
-import ../sheet { split }
+import ../testing/helpers { block_of }
 import ../writing/speech
-import ./block { Block }
 
 // The sentence with each formula's wording in angle brackets, or else the report on it.
 fn marked(typed: Str) -> Text {
-  lines = Block(split(typed)[0])
+  lines = block_of(typed)
   main = lines.lines.first_where(line => line.is_sentence) else panic("expected a sentence")
   sentence = read(lines.sheet, main.chunks) catch problem { return problem.report() }
 

@@ -1,8 +1,8 @@
 import ../problem { Problem }
-import ../sheet { split }
+import ../testing/helpers { block_of }
 
 fn shared(typed: Str) -> SharedRow {
-  whole = Block(split(typed)[0])
+  whole = block_of(typed)
   read(whole, whole.span())
 }
 

@@ -206,11 +206,11 @@ test "an exact bar reads as one with a dash more at each end, unless a symbol ha
       moved = shifted(neighbor, shift)
       end = moved.map(((_, column, text)) => column + text.size).max() else 0
       if end >= foot { continue }
-      exact = said(typed_out(roots + [start, (4, foot, "--")] + moved, fence) else continue)
+      exact = said(framed(roots + [start, (4, foot, "--")] + moved, fence) else continue)
 
       // If the extra dash widens the fraction, its neighbor makes room.
       parted = if start.1 < foot { moved } else { shifted(moved, -1) }
-      longer = said(typed_out(roots + [start, (4, foot - 1, "----")] + parted, fence) else continue)
+      longer = said(framed(roots + [start, (4, foot - 1, "----")] + parted, fence) else continue)
       are_both_refused = exact.contains(":") and longer.contains(":")
       if are_both_refused or "{exact} {longer}".contains("could belong") { continue }
 
@@ -264,21 +264,14 @@ fn shifted(strokes: [Stroke], right: Int) -> List<Stroke> {
   strokes.map(((line, column, text)) => (line, column + right, text))
 }
 
-// Returns none if two strokes cross.
-fn typed_out(strokes: [Stroke], fence: Brackets?) -> Text? {
-  var cells = Map<(Int, Int), Char>()
-  for (line, left, text) in strokes {
-    for offset, glyph in text.char_list() {
-      if cells.has((line, left + offset)) { return none }
-      cells[(line, left + offset)] = glyph
-    }
+// Returns none if two strokes cross. Any brackets stand in the same place, whatever they hold.
+fn framed(strokes: [Stroke], fence: Brackets?) -> Text? {
+  var typed = Typed { top: 1, bottom: 6, width: foot + 4 }
+  for (line, column, text) in strokes {
+    if not typed.has_room_for(plain(text), line, column) { return none }
+    typed.put(plain(text), line, column)
   }
 
-  lines = List.filled_by(6, above => {
-    glyphs = List.filled_by(foot + 4, column => "{cells.get((above + 1, column)) else ' '}")
-    (left, right) = fence?.on_line(above, 0, 5) else (' ', ' ')
-    "{left}{glyphs.join("")}{right}"
-  })
-
-  lines.join("\n")
+  if fence is some(brackets) { typed = tall(brackets, typed, padding: (0, 0)) }
+  typed.page()
 }

@@ -19,10 +19,14 @@ pub fn markup(typed: Str) -> Text {
   (whole.cut('>').1 else panic("expected a tag")).trim_suffix("</math>")
 }
 
+pub fn block_of(typed: Str) -> Block {
+  [only] = sheet.split(typed) else panic("expected one block")
+  Block(only)
+}
+
 // The speech for one block of a page, or else the report on it.
 pub fn page_said(typed: Str) -> Text {
-  [only] = sheet.split(typed) else panic("expected one block")
-  passages = page.read_block(Block(only)) catch problem { return problem.report() }
+  passages = page.read_block(block_of(typed)) catch problem { return problem.report() }
 
   lines = passages.map(passage => match passage {
     :formula(formula) => speech.sentence(formula)

@@ -77,6 +77,10 @@ pub fn Typed.strike(edit self, cell: Cell, glyph: Char) {
   @width = max(@width, cell.1 + 1)
 }
 
+pub fn Typed.has_room_for(self, part: Typed, down: Int, right: Int) -> Bool {
+  not part.cells.any((cell, _) => @cells.has((cell.0 + down, cell.1 + right)))
+}
+
 pub fn Typed.put(edit self, part: Typed, down: Int, right: Int) {
   for (line, column), glyph in part.cells { @strike((line + down, column + right), glyph) }
   if part.looks_like_rows { @looks_like_rows = true }
