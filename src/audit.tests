@@ -13,7 +13,7 @@ test "a reading that drops, repeats or invents a character is caught" {
   expect not accepts([1, 2, 3, 4])
 }
 
-test "a formula that fails the check is reported" {
+test "a formula whose reading drops a character is reported" {
   // No input has a line -1, and the reader overlooks it.
   var damaged = copy sheets.split("x")[0]
   damaged.glyphs[Position { line: -1, column: 1 }] = "y"

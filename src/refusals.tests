@@ -64,13 +64,13 @@ test "wherever a line of working stands by a fraction, none of it is taken in" (
   expect read >= 10
 }
 
-test "a fraction with such a sign outside brackets is reported, if it can't be cut into rows" {
+test "a fraction with a sign such as = outside brackets is reported, if it can't be cut into rows" {
   typed = "{each("x = 3", "x <= 3", "√x > 1")}\n------{each("", " metres")}\n  2y"
   expect page_said(typed).starts_with("2:1: these dashes have")
   expect page_said("[ x = 3 ]\n[ ----- ]\n[   2   ]").starts_with("2:3: these dashes have")
 }
 
-test "one that's alone in its block may hold the sign in brackets or in a limit" {
+test "a fraction that's alone in its block may hold a sign such as = in brackets or in a limit" {
   typed: Str = each("P(X = 1)\n--------\n   2", "  1\n-------\n[x > 0]", " ∑ k\nk=1\n----\n  n")
   expect page_said(typed) == "{said(typed)}."
 }
@@ -96,7 +96,7 @@ test "minutes stay minutes, wherever the next row stands" {
   }
 }
 
-test "any other min, and any max, keeps its limit" {
+test "on a page, any max keeps its limit, and so does a min that can't be minutes" {
   typed: Str = each(
     "2 min f(x)\n  x>0",
     "y = min -x\n    x>0",

@@ -21,7 +21,7 @@ test "columns are counted as they look on the page" {
 
 test "an invisible character isn't lost" { expect listed("\u{1}a") == "\u{1}@1:1 a@1:2" }
 
-test "nor is anything else but white space, and nothing is repeated" (notes: Text) {
+test "splitting the notes loses nothing but white space, and repeats nothing" (notes: Text) {
   typed = split(notes).flat_map(sheet => sheet.glyphs.keys().sorted().map(at => "{sheet.at(at)}"))
   expect without_spaces(typed.join("")) == without_spaces(notes)
 }

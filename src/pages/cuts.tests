@@ -14,7 +14,7 @@ test "lines of working are rows of their own" {
       """
 }
 
-test "each keeps what's raised or lowered from it" {
+test "each line of working keeps what's raised or lowered from it" {
   expect page_said("""
         PRT
     I = ---

@@ -12,7 +12,7 @@ test "a symbol that could be one row's subscript or the next row's exponent is r
     == `3:6: "2" is between two rows, and could belong to "x" at 2:5 or to "x" at 4:5`
 }
 
-test "so is one between sentences, or one that could be a limit, and only the first" {
+test "the first symbol that two rows could own is reported, between sentences or as a limit too" {
   expect page_said("""
     Take (a   + 1) first,
            10
@@ -31,7 +31,7 @@ test "so is one between sentences, or one that could be a limit, and only the fi
     == `2:6: "n" is between two rows, and could belong to "x" at 1:5 or to "∑" at 3:6`
 }
 
-test "so is a line that could be in either of two matrices" {
+test "a line that could be in either of two matrices is reported" {
   expect page_said("""
     A = [ 1 2 ]
         [ 3 4 ]
@@ -41,7 +41,7 @@ test "so is a line that could be in either of two matrices" {
     == "2:5: the matrix is between two rows, and could belong to the row at line 1 or to the row at line 3"
 }
 
-test "the rows are named if the symbol's own owner is in doubt too" {
+test "a report on a symbol between two rows names the rows, if its own owner is in doubt too" {
   expect page_said("y = x\n      2\n     n\nz = x")
     == `2:7: "2" is between two rows, and could belong to the row at line 1 or to the row at line 4`
 }

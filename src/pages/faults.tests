@@ -33,7 +33,7 @@ test "a row at fault is reported as it is alone, whichever good rows are around 
   expect page_said("{above}\n{faulty}\n{below}") == alone
 }
 
-test "so is a raised symbol with two owners in a sentence" {
+test "a raised symbol with two owners in a sentence is reported as it is in a formula" {
   expect page_said("       2\nSolve xy = 3.")
     == `1:8: "2" is raised, and could belong to "x" at 2:7 or to "y" at 2:8`
 }
@@ -57,7 +57,7 @@ test "tall brackets that can't be read aren't sliced into rows" {
   expect page_said("Solution\n{typed}") == said("\n{typed}")
 }
 
-test "but rows may have their own brackets one under another" {
+test "the rows of a page may have their own brackets one under another" {
   typed: Str = each(
     "A = [ 1 2 ]\nB = [ 3 4 ]",
     "D = | 1 2 |\n    | 3 4 |\nE = | 5 6 |\n    | 7 8 |",

@@ -43,7 +43,7 @@ test "exercises that open with a bracket are read as each is alone" (seed: Int) 
   }
 }
 
-test "they may follow another label, and have scripts" {
+test "exercises that open with a bracket may follow another label, and have scripts" {
   (upper, lower) = each(
     ("1. (a) (x + 1)", "   (b) (x + 2)"),
     ("2(a) (x + 1)", " (b) (x + 2)"),
@@ -68,7 +68,7 @@ test "column vectors with a sign stay as they are, whichever line it's on" {
   expect page_said("Simplify\n{typed}") == "Simplify\n{said(typed)}."
 }
 
-test "so do other matrices, and products in a fraction" {
+test "matrices side by side, and products in a fraction, aren't taken for exercises" {
   typed: Str = each(
     "(1 2)(x)\n(3 4)(y)",
     "( 1 ) ( 3 )\n( 2 ) ( 4 )",

@@ -61,7 +61,7 @@ test "whatever is raised or lowered from a sentence's words, the first of it is 
   }
 }
 
-test "so is a limit under a word, wherever it starts" {
+test "a limit under a sentence's max, min or sum is reported, wherever it starts" {
   word: Str = each("max", "min", "sum")
   term: Str = each("f(x)", "  3x", "-f(x)", "|x|")
   for column in 4..=8 {
@@ -69,7 +69,7 @@ test "so is a limit under a word, wherever it starts" {
   }
 }
 
-test "a line that's partly somewhere else is a row, and so is one below a sentence's end" {
+test "a line that isn't all where a sentence's scripts would be, or is below its end, is a row" {
   (upper, lower) = each(
     ("Simplify", "        3x + 2x"),
     ("Simplify", "        3x+2x"),
@@ -92,7 +92,7 @@ test "a line that another row can own is that row's" {
   expect page_said("{typed} + (1").starts_with(`3:20: "(" has no`)
 }
 
-test "two limits are reported as one is, and the report is that of a single exponent" {
+test "several limits or raised symbols on a sentence's words are reported as a single one is" {
   stray = "is off the baseline, and belongs to no part of the formula"
   expect page_said("Find max f(x) and min g(x)\n     x>0          x<0") == `2:6: "x" ` + stray
   expect page_said("             {each("2", "2n")}\nArea = (side)") == `1:14: "2" ` + stray

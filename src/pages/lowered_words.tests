@@ -13,7 +13,7 @@ test "a word in a subscript is reported, as it is without --page" {
   expect said(typed).contains("isn't a known name") and page_said(typed) == said(typed)
 }
 
-test "so is one under a sentence, and a short one" {
+test "a sure word in a subscript is reported, even if it's short or under a sentence" {
   expect page_said("Convert 25      to base ten.\n          eight").starts_with(`2:11: "eight"`)
   expect page_said("x = 5\n     so").starts_with(`2:6: "so"`)
   expect page_said("Convert 25    now.\n          ten") == "Convert 25 sub t e n end sub now."

@@ -31,7 +31,7 @@ test "a sentence that starts with a small letter of text continues the one above
     == "Take x equals 1 then y equals 2, then stop."
 }
 
-test "no other sentence does" {
+test "a sentence starts a paragraph unless it has a small letter first and a sentence above it" {
   expect page_said("Take one\nThen two") == "Take one\nThen two"
   expect page_said("Take one\n(then two)") == "Take one\n(then two)"
   expect page_said("Take one\nx = 1 is next") == "Take one\nx equals 1 is next"
@@ -155,7 +155,9 @@ test "a jumbled page is reported at a typed character, or has all its text in or
   }
 }
 
-test "so is any text at all" (text: Text) {
+test "a page of any text is reported at a typed character, or has all its text in order" (
+  text: Text,
+) {
   for typed in split("Take {text}") { expect_sound_page(Block(typed)) }
 }
 

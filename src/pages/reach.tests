@@ -39,7 +39,7 @@ test "however rows are stacked, each has a free line" {
   expect Reach(block_of("{row}\n".repeat(50))).free_lines.size >= 50
 }
 
-test "even if each starts at the corner of the one above" {
+test "each row has a free line, even if it starts at the corner of the one above" {
   stairs = List.filled_by(50, line => " ".repeat(line) + "x = 1").join("\n")
   expect Reach(block_of(stairs)).free_lines.size == 50
 }

@@ -47,7 +47,7 @@ test "letters alone are a word, unless they're a name or are next to a spaced si
   expect marked(`So "mean speed" = 5 "km"`) == "So <the 2 words mean speed equals 5 the word km>"
 }
 
-test "nor are they a word if they have an exponent or two limits" {
+test "letters aren't a word if they have an exponent or two limits" {
   expect marked("""
              -1     n
     Find 5 ms, and sum k and lim x
@@ -84,7 +84,7 @@ test "a matrix may have any of its lines on the sentence's" {
     == matrix
 }
 
-test "its entries aren't words" {
+test "the entries of a matrix in a sentence aren't words" {
   expect marked("Take [ ab ] now\n     [ cd ]")
     == "Take <the 2 by 1 matrix with a b; next row, c d; end matrix> now"
 }

@@ -12,7 +12,7 @@ test "four letters together are a sure word if they're capitals, or unknown" {
   expect sure_words("ABC mgh theta cosec where sinx cosA sqrtx infinity 2πrhl ab-cd") == ""
 }
 
-test "so are a few short words, with any punctuation" {
+test "a few short words are sure words, with any punctuation" {
   line = "If For let the so is of to we but now put Let The So Is Of To We But Now Put (so, is:"
   expect sure_words(line) == line
   expect sure_words("if for and or by THE IS 2to is=") == ""

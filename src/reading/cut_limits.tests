@@ -49,7 +49,7 @@ test "wherever a bar starts or ends, a limit is either whole or reported" (seed:
   }
 }
 
-test "the report names both owners, on either side, and in a sentence or a root" {
+test "a cut limit's report names both owners, on either side, and in a sentence or a root" {
   expect said("      1\nlim -----\nx->0- x")
     == `3:5: "−" is lowered, and could belong to "lim" at 2:1 or to the fraction at 2:5`
   expect said("2a x\n∫----- dx\n0  2")
@@ -61,7 +61,7 @@ test "the report names both owners, on either side, and in a sentence or a root"
   expect page_said("           1\nFind lim -----\n     x->0- x").starts_with(`3:10: "−" is lowered`)
 }
 
-test "with --page, such a formula isn't cut into rows" {
+test "with --page, a formula whose limit is cut by a fraction is reported whole" {
   typed = "2ax\n∫-- dx\n0 y"
   expect page_said("{each("", "Solution\n")}{typed}")
     .contains(`"a" is raised, and could belong to "∫"`)
@@ -73,7 +73,7 @@ test "a limit's script is reported if it's in line with the bar" {
   expect said(" n\n2 x\n∑----\nk  y").starts_with(`1:2: "n" is raised`)
 }
 
-test "but an ordinary part may start at a limit's corner" {
+test "an ordinary numerator or denominator may start at a limit's corner" {
   typed: Str = each(
     "     1\nlim --\nx->0 2\n    x",
     "       1\nlim -------\nx->a 2    2\n    x  - a",

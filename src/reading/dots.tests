@@ -36,7 +36,7 @@ test "after any script or factorial, a dot and digits are read as they are after
   }
 }
 
-test "so they are inside any other part" {
+test "a dot after a script isn't a decimal point, whichever part of the formula it's in" {
   typed: Str = each(
     " 2\nx .3\n----\n  5",
     "  2\n x .3\ne",
@@ -50,7 +50,7 @@ test "so they are inside any other part" {
   expect page_said("    2\nSo x .3 = 12 holds") == "So x squared full stop 3 equals 12 holds"
 }
 
-test "anywhere else, the dot is a decimal point" {
+test "a dot that isn't straight after a term's script or a factorial is a decimal point" {
   typed: Str = each(
     " 2\nx  .5",
     "5! .5",

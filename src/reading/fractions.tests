@@ -211,7 +211,7 @@ test "a dash that could be a minus sign between two scripts or limits is reporte
     == `1:3: this is raised, and could belong to "a" at 2:1 or to the fraction at 2:3`
 }
 
-test "but it's a bar in a mixed number, after a function or a space, or with no term after it" {
+test "one dash is a bar in a mixed number, after a function or a space, or with no term after it" {
   expect said(" 1\n3-x\n 2") == "3 and 1 over 2 x"
   expect said("   1\nsin-x\n   2") == "sine 1 over 2 x"
   expect said("  1\n∫ -x\n  2") == "the integral of 1 over 2 x"

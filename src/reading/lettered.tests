@@ -61,7 +61,7 @@ test "a cramped formula is read the same with words and with letters" (seed: Int
   }
 }
 
-test "so is a subscript with a neighbor in any place around it" {
+test "a subscript is read the same with words and with letters, wherever its neighbor stands" {
   fence: Str = each("  ", "[]")
   neighbor: Str = each("y", "2", "=", "-y", "y z", "min", "max y", "∑ y", "√y", "(y)")
   for (letters, _) in stand_ins {
@@ -82,7 +82,7 @@ test "so is a subscript with a neighbor in any place around it" {
   }
 }
 
-test "so are the layouts that once differed" {
+test "the layouts that once differed are read the same with words and with letters" {
   expect_same_as_letters(
     each(
       "n\n C min\n  QIM",

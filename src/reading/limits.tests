@@ -108,7 +108,7 @@ test "a limit doesn't swallow the baseline that its sign hangs from" {
     == `4:8: "∑" is lowered, and could belong to "x" at 2:7 or to the main baseline`
 }
 
-test "nor does it swallow a baseline that starts with a matrix" {
+test "a limit doesn't swallow a baseline that starts with a matrix" {
   expect said("""
           1 - 2
             ∑  1
@@ -156,7 +156,7 @@ test "a limit that could hold the exponent before it is reported" {
     == `1:2: "a" is raised, and could belong to "x" at 2:1 or to "∑" at 2:11`
 }
 
-test "nor does a sum in a script swallow a baseline that starts with an index" {
+test "a sum in a script doesn't swallow a baseline that starts with an index" {
   expect said("""
     3 _    2
      √y + x
@@ -175,7 +175,7 @@ test "a limit may have a root or a C in a script" {
     == "the sum up to 2 to the power capital C end power plus 1 of k"
 }
 
-test "nor does it swallow a matrix that has a subscript too" {
+test "a sum in a matrix's exponent doesn't swallow a matrix that has a subscript too" {
   expect said("""
         ∑ k
        k=1

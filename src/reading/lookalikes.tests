@@ -51,7 +51,7 @@ test "a subscript C or P is read as other letters are, whatever else is on the l
   }
 }
 
-test "and whichever part of the formula it's in" {
+test "a subscript C or P is read as other letters are, whichever part of the formula it's in" {
   for page in [
     "V   + 1\n @\n  1",
     "V   I\n @\n  1",
@@ -78,7 +78,7 @@ test "and whichever part of the formula it's in" {
   }
 }
 
-test "a combination elsewhere in the formula is still one" {
+test "a combination is still read as one beside a subscript C or P" {
   for page in [
     "      n\nV   =  C\n @      r\n  1",
     "n\n C  + V   + 1\n  r    @\n        1",
@@ -90,7 +90,7 @@ test "a combination elsewhere in the formula is still one" {
   }
 }
 
-test "a mistake elsewhere is reported as it is with other letters" {
+test "a mistake beside a subscript C is reported as it is with other letters" {
   page: Str = each("V   = (5\n @\n  1", "       2\nV   + xy\n @\n  1")
   expect said(page.replace("@", "C")) == said(page.replace("@", "R"))
 }

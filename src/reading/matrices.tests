@@ -272,7 +272,7 @@ test "a ruled line never joins the columns on either side of it" {
   expect said(row.repeat(height)).ends_with("a line that divides a matrix isn't read: leave it out")
 }
 
-test "but an entry may have an upright or a colon of its own" {
+test "a matrix entry may have an upright or a colon of its own" {
   expect said(each("[ P(A|B) ]\n[ P(B|A) ]", "[ 1:2 ]\n[ 3:4 ]", "[ 1 : 2 ]\n[ 3 + 4 ]"))
     .starts_with("the 2 by 1 matrix")
 }

@@ -15,7 +15,7 @@ test "a comma parts two entries of a matrix or a determinant" {
     == "the 2 by 2 determinant with a, then b; next row, c, then d; end determinant"
 }
 
-test "but not inside a number, a script or inner brackets" {
+test "a comma inside a number, a script or inner brackets parts no entries" {
   expect said("""
     [ f(x, y),  1,000 ]
     [       0,  2,500 ]
@@ -32,7 +32,7 @@ test "but not inside a number, a script or inner brackets" {
     == "the 2 by 2 matrix with a sub 1 comma 1 end sub, then a sub 1 comma 2 end sub; next row, a sub 2 comma 1 end sub, then a sub 2 comma 2 end sub; end matrix"
 }
 
-test "nor at either end of a row, or in brackets that hold one row" {
+test "a comma at either end of a row, or in brackets that hold one row, parts no entries" {
   expect said(`
     / 1    \
     | -, 3 |
@@ -108,7 +108,7 @@ test "a script may run on over or under the comma after its entry" {
     == "the 2 by 2 matrix with a sub i comma j end sub to the power n plus 1 end power, then b; next row, c, then d; end matrix"
 }
 
-test "but a comma that parts no entries is like any other sign" {
+test "a comma that parts no entries is like any other sign" {
   expect said("""
     ( x,  y  )
     (  1   2 )
@@ -119,7 +119,7 @@ test "but a comma that parts no entries is like any other sign" {
     .ends_with("next row, 1; end matrix")
 }
 
-test "and a row with its own commas isn't a line of scripts, even if it has slipped" {
+test "a row with its own commas isn't a line of scripts, even if it has slipped" {
   expect said("""
     [ 1, 2  ]
     [ 3, 4  ]
@@ -163,7 +163,7 @@ test "a comma between entries is never a denominator, a limit or part of a combi
   }
 }
 
-test "nor is it the script of a limit, which would then be a line further out" {
+test "a comma between entries isn't the script of a limit that would be a line further out" {
   page = """
     [  min a    ]
     [ b    @  2 ]

@@ -14,7 +14,7 @@ test "an operator's word is a plain name if it's the whole of a subscript" {
     == "<mrow><msub><mi>y</mi><mi>{word}</mi></msub><mo>=</mo><mn>4</mn></mrow>"
 }
 
-test "such subscripts may stand side by side, and next to other scripts" {
+test "subscripts that are plain names may stand side by side, and next to other scripts" {
   expect said("""
     x    - x
      max    min
@@ -39,7 +39,7 @@ test "such subscripts may stand side by side, and next to other scripts" {
     == "m sub 1 end sub v sub sum end sub squared t sub 2 end sub"
 }
 
-test "such a subscript may be in an exponent or a limit" {
+test "a subscript that's a plain name may be in an exponent or a limit" {
   expect said("""
      v
       int 2
@@ -57,7 +57,7 @@ test "such a subscript may be in an exponent or a limit" {
     == "the integral from x sub min end sub up to x sub max end sub of x squared d x"
 }
 
-test "such a subscript is reported where letters would be" {
+test "a subscript that's a plain name is reported where letters would be" {
   expect said("""
     v t = 5
      int
@@ -123,7 +123,7 @@ test "max and min are plain names if they have no limit and no term" {
     == "v equals the fraction 300 m over 5 min end fraction"
 }
 
-test "what's in another part of the formula isn't their limit or their term" {
+test "what's in another part of the formula isn't the limit or the term of max or min" {
   expect said("""
      1   2
     --- ---
@@ -174,7 +174,7 @@ test "a plain name is one identifier, set apart from the terms beside it" {
     == "<mrow><mi>m</mi>{thin}<msup><mi>min</mi><mn>2</mn></msup></mrow>"
 }
 
-test "anywhere else these words are operators" {
+test "max, min, sum and int are operators wherever no rule makes them plain names" {
   expect said("max 3x + 4y") == "the maximum of 3 x plus 4 y"
   expect said("max  x") == "the maximum of x"
   expect said("2 min(a, b)") == "2 the minimum of open bracket a comma b close bracket"

@@ -61,7 +61,7 @@ test "a space parts an overhanging index from a neighbor's script" {
     == "e to the power x squared end power the fraction the cube root of 5 end root over 2 end fraction"
 }
 
-test "the neighbor keeps its script beside a longer bar, even between tall brackets" {
+test "a neighbor keeps its script beside a bar that's longer than its root, even in tall brackets" {
   spoken = "x sub i j end sub the fraction the square root of 3 end root over the square root of 2 end root end fraction"
   expect said("""
          _
@@ -224,7 +224,9 @@ test "an exact bar reads as one with a dash more at each end, unless a symbol ha
   }
 }
 
-test "so does any made-up root's bar, between any brackets" (seed: Int) {
+test "any made-up root's exact bar reads as one with a dash more at each end, in any brackets" (
+  seed: Int,
+) {
   var rng = random.new(seed)
   for brackets in Brackets.all {
     numerator = roofed(edit rng, expression(edit rng, 1))

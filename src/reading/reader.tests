@@ -60,7 +60,7 @@ test "a mistyped formula is either read in full, or reported at a typed characte
   }
 }
 
-test "so is a jumble of characters" (seed: Int) {
+test "a jumble of characters is either read in full, or reported at a typed character" (seed: Int) {
   var rng = random.new(seed)
   for _ in 0..100 {
     few = rng.sample(slips.char_list(), 4) + [' ', 'x']
@@ -73,11 +73,15 @@ test "so is a jumble of characters" (seed: Int) {
   }
 }
 
-test "so is any text at all, quoted or not" (text: Text) {
+test "any text, quoted or not, is either read in full, or reported at a typed character" (
+  text: Text,
+) {
   for typed in split("{text}\n\n\"{text}\" = 1") { expect_sound_reading(typed) }
 }
 
-test "so is any line of known symbols" (seed: Int) {
+test "any line of known symbols is either read in full, or reported at a typed character" (
+  seed: Int,
+) {
   var rng = random.new(seed)
   words =
     vocabulary.spellings() + `2 1,000 .5 - ( ) .... "the" "of," sqrt`.words().map(word => "{word}")

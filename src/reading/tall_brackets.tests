@@ -49,7 +49,7 @@ test "a script that could be a row of a column is reported" {
     == `3:5: "n" is lowered, and could belong to the root at 2:3 or to a row of its own`
 }
 
-test "but centered entries are rows if they can't all be scripts, or there are three of them" {
+test "centered entries are rows if they can't all be scripts, or there are three of them" {
   expect said("| x-1  2  |\n|  3  x-4 |").starts_with("the 2 by 2 determinant")
   expect said("[  _____ ]\n[ √x + 1 ]\n[    n   ]").starts_with("the 2 by 1 matrix")
   expect said("""
@@ -60,7 +60,7 @@ test "but centered entries are rows if they can't all be scripts, or there are t
     .starts_with("the 3 by 3 determinant")
 }
 
-test "such a subscript isn't made an operator to save reporting it" {
+test "a plain name that could be a subscript or a row isn't made an operator to save reporting it" {
   expect said("""
     [  _____ (a) ]
     [ √E     (b) ]

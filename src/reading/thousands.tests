@@ -58,7 +58,7 @@ test "a run of digits and commas is one number if it all fits, or else is parted
   }
 }
 
-test "where it could be a pair, it also takes a 0 after a comma to make it one number" {
+test "digits and commas that could be a pair are one number only with a 0 after a comma" {
   (run, fits) = each_run()
   for page in [
     "(@)",

@@ -19,7 +19,7 @@ test "quoted words can't act as markup" {
   expect markup(`"<b>&"`) == "<mtext>&lt;b&gt;&amp;</mtext>"
 }
 
-test "scripts" {
+test "exponents and subscripts have their MathML elements" {
   expect markup(" 2n\nx") == "<msup><mi>x</mi><mrow><mn>2</mn><mi>n</mi></mrow></msup>"
   expect markup("x\n i") == "<msub><mi>x</mi><mi>i</mi></msub>"
   expect markup(" 2\nx\n i") == "<msubsup><mi>x</mi><mi>i</mi><mn>2</mn></msubsup>"

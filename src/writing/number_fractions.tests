@@ -64,7 +64,7 @@ test "a plain fraction is said in full where its bar could be taken for the main
     == "the fraction 1 over 2 plus the fraction 3 over 4 end fraction end fraction"
 }
 
-test "elsewhere in a fraction, it's short" {
+test "a plain fraction inside another is short where its bar can't be taken for the main one" {
   expect said(" 1\n -\n 2\n---\n x") == "the fraction 1 over 2 over x end fraction"
   expect said("1.5\n---\n 2\n -\n 5") == "the fraction 1.5 over 2 over 5 end fraction"
   expect said(" 1\n -\n 2\n---\n 3\n -\n 4") == "the fraction 1 over 2 over 3 over 4 end fraction"
@@ -98,7 +98,7 @@ fn with_half(line: Str) -> Text {
   "{margin}1\n{line}-\n{margin}2"
 }
 
-test "nothing else makes a mixed number" {
+test "only a whole number straight before a plain fraction makes a mixed number" {
   expect said(with_half("x ")) == "x 1 over 2"
   expect said(with_half("(2) ")) == "open bracket 2 close bracket 1 over 2"
   expect said(with_half("√2 ")) == "the square root of 2 end root 1 over 2"
@@ -128,14 +128,14 @@ test "a mixed number in a fraction has its \"and\"" {
     == "the fraction 2 and 1 over 2 plus the fraction 3 over 4 end fraction over 5 end fraction"
 }
 
-test "but not where it could change places with a typed one" {
+test "a mixed number has no \"and\" where that could change places with a typed one" {
   expect said(divided("2 and 1", with_half("2 + 2 ")))
     == "the fraction 2 and 1 over 2 plus 2 the fraction 1 over 2 end fraction end fraction"
   expect said(divided("  1\n2 - + 2 and 1\n  2", "2"))
     == "the fraction 2 the fraction 1 over 2 end fraction plus 2 and 1 over 2 end fraction"
 }
 
-test "the same wording is used in exponents, roots and matrices" {
+test "plain fractions and mixed numbers have the short wording in exponents, roots and matrices" {
   expect said("""
      2
      -
