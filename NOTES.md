@@ -14,7 +14,7 @@
 11. Symbols that touch are never shared out between a limit and a fraction beside it.
 12. A block that's read without `--page`, and has no sure word, gives the same output with it, unless it then has a fraction that holds a sign such as `=`, minutes with a limit, or two exercises.
 13. With `--page`, a line with `=` outside brackets is never taken into another row's fraction.
-14. What's raised or lowered from a sentence never comes out as a formula of its own. README.md says which places count as raised or lowered.
+14. What's raised or lowered from a sentence never comes out as a formula of its own. The last section below says which places count as raised or lowered.
 
 ## Other rules
 
@@ -31,10 +31,11 @@
 - Except in a matrix or a row vector, three spaces between terms are kept, and said as "followed by". Two numbers any closer than that are reported.
 
 ### Numbers
-- A run of digits and commas that fits could be a list only if the nearest brackets around it are round, square or curly, one line tall, and on its own line. So it's one number in `|1,200|`, and in a numerator or a script that such brackets hold.
-- A space just inside those brackets, or in a quotation, isn't between two symbols. One under a script, or in inner brackets, is.
+- A run of digits and commas fits one number if it has one to three digits that don't start with 0, exactly three after each comma, and decimals only at the end. `25,50,100` doesn't.
+- A run that fits could be a list only if the nearest brackets around it are round, square or curly, one line tall, and on its own line. So it's one number in `|1,200|`, and in a numerator or a script that such brackets hold.
+- Where it could be a list, it's one number only if one of its commas is followed by 0, `₦` is directly before it, or those brackets hold a space between two symbols on their line. A space just inside the brackets, or in a quotation, isn't between two symbols. One under a script, or in inner brackets, is.
 - An interval such as `[-180,180 + a)`, whose only comma is in a number, is reported for its unlike brackets.
-- A dot after a root that ends with a script, or after a combination, is after a script. One after a limit isn't, so it may be a decimal point.
+- A dot is straight after a script if only the room that's left for the script comes between, and so is one after a combination, or a root that ends with a script. After a real space, a letter that isn't Latin, a degree sign, a function's script or a limit, `.3` is a number, and `2.3` always is.
 
 ### Fraction bars
 - One or two dashes that aren't a bar are minus signs. Three or more are reported.
@@ -43,7 +44,7 @@
 - A sum, an integral or `lim` with no term beside it can't be a numerator or a denominator.
 
 ### How fractions are said
-- A plain fraction keeps "the fraction" and "end fraction" directly inside a fraction whose own "over" falls between two whole numbers, or a whole number and a plain fraction. A mixed number is neither of those, and is still said with "and" there.
+- A plain fraction keeps "the fraction" and "end fraction" after a whole number and a typed `and`. It also keeps them directly inside a fraction whose own "over" falls between two whole numbers, or a whole number and a plain fraction. A mixed number is neither of those, and is still said with "and" there. So ½ over `x`, ½ over ¾ and 2½ over 5 all have the short wording.
 - If that outer fraction has a typed `and` directly in it, the nearer part of a mixed number does count. Wherever its plain fractions then keep those words, so do its mixed numbers, with no "and" added.
 
 ### Exponents and subscripts
@@ -68,9 +69,11 @@
 - An operator that's typed as a word is reported if it has an upper limit, but nothing under it or later on its line.
 
 ### Plain names
+- A plain name is a term, as a letter is: it takes no limits, and may have a power.
 - The lower part of a combination or a permutation counts as a subscript, so it may be a plain name.
-- The two spaces after `max` or `min` are counted from the word and not from its power, up to the term's leftmost character on any line. A matrix row counts as one part, so it takes a comma or three spaces to end an entry with either word.
-- Three spaces before `min` part it from a number, so `x = 5   min 3y` has an operator.
+- `max` or `min` is a plain name if it has no limit under it or at its lower corner, and no term starts within two spaces after it, in its own part of the formula. A plus or minus sign isn't a term, so `max -x` is a difference.
+- Those two spaces are counted from the word and not from its power, up to the term's leftmost character on any line. A matrix row counts as one part, so it takes a comma or three spaces to end an entry with either word.
+- `min` with no such limit is also a plain name between two numbers. Three spaces before it part it from a number, so `x = 5   min 3y` has an operator.
 - A term directly under `max` or `min` is its limit, even in a matrix. So is a sign, if the word has more on its line, or else the word is an exponent that runs on over the sign.
 - An upright after `max` or `min` opens its term if it touches that term and another upright follows, as in `|max|x||`.
 - If a formula can't be read with a word as a plain name, the word is tried as an operator only where it has a term close after it, or two of these: something under it, something over it (except for `max` and `min`), and something later on its line.
@@ -93,26 +96,30 @@
 - Matrices with no sign between them may be reported if they have scripts, or aren't level with each other.
 
 ### The rows of a page
-- In a block of one row, the brackets that allow a sign such as `=` in a fraction are those inside the numerator or denominator, and may be uprights or a matrix's. The `=` in a limit never counts, so a mean with `i=1` under its sum may share a block.
-- `min` is after a number however many spaces part them, and even if the number has a script. A matrix in which such a `min` would take the next row for its limit is reported.
+- A "sign such as `=`" is any of `= ≠ < > ≤ ≥ ≈`. No numerator or denominator may hold one, except between brackets of its own, which may be uprights or a matrix's. Where rows share a block, it may not even there, so `P(X = 1)` over `P(X = 2)` needs a block of its own. The `=` in a limit never counts, so a mean with `i=1` under its sum may share a block.
+- `min` after a number takes no limit if it would be a plain name without one. So `t = 5 min` over `d = 300 m` is two rows, but `2 min f(x)` may have a limit. It's after a number however many spaces part them, and even if the number has a script. A matrix in which such a `min` would take the next row for its limit is reported.
+- Where rows share a block, a formula with no sign such as `=` on its main line has to be more than one symbol, and start no further right than each neighbor's first term. Words, signs and leading labels aren't terms, but a number or a letter of text is. A row starts at its label.
+- A row may be of any height. But in a block with more than 30 lines that no bar, tall bracket or corner plainly ties to another line, a row with more than ten of them isn't tried. An ordinary row has one to three. One that large needs blank lines around it.
 - A matrix that can't be read isn't cut into row vectors, if a row would have nothing outside the tall brackets, and a space just inside them.
 
 ### Labels and exercises
-- A label is a number, a letter or a Roman numeral that ends with `.` or `)`, or a number and one of those, as in `2(b)`. A row starts at its label. A number or a letter of text is a term.
-- Two exercises such as `(a) (x + 1)` are parted only if their lines touch. Another label may come first, as in `1. (a)`, and an upright counts as an opening bracket. They aren't parted if both brackets go on, over or under them, to a line that's no such exercise.
+- A label is a number, a letter or a Roman numeral that ends with `.` or `)`, or a number and one of those, as in `2(b)`.
+- Lines that each start with a label in round brackets, and go straight on to another opening bracket, are separate rows, whatever spaces follow the label. So `(a) (x + 1)` over `(b) (x + 3)` is two exercises. Column vectors with a sign between them are still vectors.
+- Two such exercises are parted only if their lines touch. Another label may come first, as in `1. (a)`, and an upright counts as an opening bracket. They aren't parted if both brackets go on, over or under them, to a line that's no such exercise.
 - One such exercise may be indented any way beside another.
 
 ### The words of a sentence
+- Words run from space to space, with their punctuation. Besides the sure words, two or more letters alone are a word, unless they name a function, `lim` or a Greek letter, have an exponent or two limits, or are next to an operator or relation that stands between spaces. `sqrt`, `oo`, `sinx`, and short runs of letters under a roof or between tall brackets aren't words either.
 - Accented letters are letters, but Greek ones aren't. Letters with dots or apostrophes between them, as in `i.e.`, are a word.
-- `sqrt`, `oo`, `sinx`, and short runs of letters under a roof or between tall brackets aren't words.
-- A word stands where a subscript would if it starts just after a term on the line above, or goes on after one space in room that was left for it. It doesn't if that term is a sure word that ends its line, if the word's line starts further left, or if the word is under something and any of its line is under a term.
+- A line whose words all stand where subscripts would is no sentence. A word stands there if it starts just after a term on the line above, or goes on after one space in room that was left for it. It doesn't if that term is a sure word that ends its line, if the word's line starts further left, or if the word is under something and any of its line is under a term.
 
 ### The formulas in a sentence
 - A sign such as `∑`, `∫` or `lim` is an operator that makes a formula only if a term follows it. An upright is never one.
-- `? ; : , .` and unpaired or curly double quotes are punctuation at the end of a formula. `!`, `'` and `...` are part of it. The room that's left under an exponent isn't a space before punctuation.
+- `? ; : , .` and unpaired or curly double quotes are punctuation at the end of a formula, and stay outside it, as does an unpartnered bracket at either end. `!`, `'` and `...` are part of it. The room that's left under an exponent isn't a space before punctuation.
 - Three or more dashes in a sentence are text, unless their stretch is a formula, or what could be part of a fraction is over or under them.
 
 ### What's raised or lowered from a sentence
+- A line is never a formula of its own if all of it stands where a sentence's scripts would: just after a word or a term, with nothing of the sentence over or under it. If no row can own such a line, its first symbol that has no owner is reported.
 - A sentence's script may have single spaces in it, and may be several lines tall, though beyond the sentence's end such lines are rows if they have a sign such as `=`. A numerator or a denominator that fits its bar counts as a script too.
-- So does a limit with no spaces, if it's two spaces from anything else on its line. The term after its word may have a minus sign, as in `max -x`.
-- A one-line formula that's just where the next sentence's exponent would be is reported, even if it's also below and beyond the end of the sentence above it.
+- So does a limit with no spaces, under a `max`, `min` or `sum` that has a term after it, if it's two spaces from anything else on its line. That term may have a minus sign, as in `max -x`.
+- A formula below and beyond a sentence's end, like `3x + 2x` indented under `Simplify`, is still a row. But one of a single line is reported if it's also just where the next sentence's exponent would be.

@@ -117,3 +117,17 @@ test "with --page, a sentence is a paragraph with its formulas inline" with scen
     expect run_command("-f speech", input: "so x") == CommandResult { stdout: "s o x.\n" }
   })
 }
+
+const sample_page: [u8] = embed "../examples/page.txt"
+
+test "the sample page is converted as README.md shows" with scenarios {
+  output = """
+    QUADRATIC EQUATIONS
+    Solve x squared equals 9 (since x is greater than 0), and check it.
+    x equals 3.
+    """
+  with_tool(() => {
+    expect run_command("--page --format speech", input: sample_page)
+      == CommandResult { stdout: "{output}\n" }
+  })
+}
