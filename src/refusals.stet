@@ -4,10 +4,9 @@ import ./audit
 import ./formula { Node }
 import ./geometry { Position }
 import ./pages/bars
-import ./pages/block { Block }
+import ./pages/block { Block, Line }
 import ./pages/loose_scripts
 import ./pages/rows { PageRow, Passage }
-import ./pages/sharing { SharedRow }
 import ./problem { Problem }
 import ./reading/cut_limits
 import ./reading/name_rules
@@ -32,18 +31,35 @@ pub fn check_row(passage: Passage) {
   }
 }
 
+// Also for every row of a page: words in fractions and scripts need quotes, except for capitals in
+// a subscript. It's asked first, since it cheaply rules out most of the rows that a search tries.
+pub fn check_words_of_row(lines: [Line]) {
+  claim if not lines.any(line => line.has_sure_word()) { succeeds }
+
+  main = lines.first_where(line => line.is_sentence)?.number
+  for line in lines {
+    if line.number == main or not line.has_sure_word() { continue }
+    for word in line.sure_words() {
+      if line.is_sentence or not word.are_capitals() { fail word.as_unknown() }
+    }
+  }
+}
+
 // For a row that shares its block. It may really be two equations with a rule between them, or
 // only some of a row's lines. `skimmed` has its pieces.
-pub fn check_shared_row(block: Block, shared: SharedRow, skimmed: Region) {
-  row = shared.row
+pub fn check_shared_row(block: Block, row: PageRow, skimmed: Region) {
   for formula in row.passage.formulas() {
     if signs_in_fractions(formula) is [sign, ..] { fail sign.problem() }
   }
 
-  if row.passage is :sentence(_) { refuse_if_bar_is_cut(block, row) }
-  if shared.is_bare and skimmed.pieces is [only] { fail only.as_stray() }
+  match row.passage {
+    :sentence(_) => refuse_if_bar_is_cut(block, row)
+    :formula(_) => refuse_if_lone_symbol(skimmed)
+  }
+
   if loose_scripts.hang_on_sentence(block, row.span) {
-    fail skimmed.piece_at(shared.start)?.as_stray() else panic("a formula has only known symbols")
+    first = skimmed.piece_at(block.leftmost_in(row.span))
+    fail first?.as_stray() else panic("a formula has only known symbols")
   }
 }
 
@@ -101,4 +117,9 @@ fn refuse_if_bar_is_cut(block: Block, row: PageRow) {
       fail run.problem(:not_a_bar)
     }
   }
+}
+
+// It's likelier to be a misplaced script, unless it's a sign such as "=".
+fn refuse_if_lone_symbol(skimmed: Region) {
+  if skimmed.pieces is [only] and not compares(only.shown()) { fail only.as_stray() }
 }

@@ -65,4 +65,9 @@ pub fn Block.ink_in(self, span: Span) -> List<Position> {
   @lines_in(span).flat_map(line => line.ink)
 }
 
+pub fn Block.leftmost_in(self, span: Span) -> Position {
+  line = @lines_in(span).min_by(each => each.ink[0].column) else panic("a row isn't blank")
+  line.ink[0]
+}
+
 pub fn Block.part(self, span: Span) -> Sheet { @sheet.only(@ink_in(span)) }

@@ -46,7 +46,7 @@ data LoosePart { area: Area, is_of_word: Bool }
 
 fn of_sentences(block: Block, span: Span) -> List<LoosePart> {
   lines = block.lines_in(span)
-  if lines.any(line => not line.sure_words().is_empty()) { return [] }
+  if lines.any(line => line.has_sure_word()) { return [] }
 
   var found = List<LoosePart>()
   for sentence in neighbors(block, span).filter(line => line.is_sentence) {
@@ -71,7 +71,7 @@ fn neighbors(block: Block, span: Span) -> List<Line> {
 }
 
 // A line that may own those next to it. `skimmed` has the pieces of them all.
-data Host { line: Line, words: List<Chunk>, skimmed: Region }
+data Host { line: read Line, words: List<Chunk>, skimmed: Region }
 
 fn Host.new(block: Block, line: Line, beside: Span) -> Host {
   sheet = block.part(beside.union(Span(line.number)))

@@ -26,7 +26,7 @@ pub fn read_block(block: Block) -> List<Passage> {
     succeeds and result.size == 1 and result[0] is :formula(same) and same == formula
   }
 
-  whole = read_whole(block)
+  whole = as_one_row(block)
   passages: List<Passage> = if whole is some(only) { [only] } else { joined(cut(block)) }
   for passage in passages {
     for formula in passage.formulas() { refusals.check_formula(formula) }
@@ -40,10 +40,9 @@ pub fn read_block(block: Block) -> List<Passage> {
   passages
 }
 
-// The block as one row, if it can be one.
-fn read_whole(block: Block) -> Passage? {
+fn as_one_row(block: Block) -> Passage? {
   if not block.breaks().is_empty() { return none }
-  rows.read_passage(block.sheet, block.lines) catch _ { return none }
+  rows.read_whole(block) catch _ { return none }
 }
 
 fn cut(block: Block) -> List<PageRow> {

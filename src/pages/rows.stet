@@ -32,36 +32,32 @@ pub data PageRow { passage: Passage, span: Span, main_line: Int }
 
 pub fn read(block: Block, span: Span) -> PageRow {
   lines = block.lines_in(span)
+  refusals.check_words_of_row(lines)
   passage = read_passage(block.part(span), lines)
   PageRow { span, main_line: main_line_of(passage, lines).number, passage }
 }
 
+// The same for all of the block's lines, from the very sheet that's read without --page.
+pub fn read_whole(block: Block) -> Passage {
+  refusals.check_words_of_row(block.lines)
+  read_passage(block.sheet, block.lines)
+}
+
 // `sheet` has just what's typed on the lines.
-pub fn read_passage(sheet: Sheet, lines: [Line]) -> Passage {
-  passage = if lines.any(line => line.has_sure_word()) {
-    read_with_words(sheet, lines)
+fn read_passage(sheet: Sheet, lines: [Line]) -> Passage {
+  has_words = lines.any(line => line.has_sure_word())
+  passage = if has_words and lines.first_where(line => line.is_sentence) is some(main) {
+    Passage.sentence(sentences.read(sheet, main.chunks))
   } else {
     Passage.formula(reader.read_layout(sheet))
   }
 
-  refusals.check_row(passage)
-  passage
-}
-
-// Words in fractions and scripts need quotes, except for capitals in a subscript.
-fn read_with_words(sheet: Sheet, lines: [Line]) -> Passage {
-  main = lines.first_where(line => line.is_sentence)
-  for line in lines {
-    if line.number == main?.number { continue }
-    for word in line.sure_words() {
-      if line.is_sentence or not word.are_capitals() { fail word.as_unknown() }
-    }
+  // Capitals that looked like a subscript may have turned out to be on the main line.
+  if has_words and passage is :formula(_) {
+    if main_line_of(passage, lines).sure_words() is [word, ..] { fail word.as_unknown() }
   }
 
-  if main is some(line) { return :sentence(sentences.read(sheet, line.chunks)) }
-
-  passage = Passage.formula(reader.read_layout(sheet))
-  if main_line_of(passage, lines).sure_words() is [word, ..] { fail word.as_unknown() }
+  refusals.check_row(passage)
   passage
 }
 

@@ -7,7 +7,7 @@ import ../reading/tokens
 import ../refusals
 import ../sheet { Sheet }
 import ../vocabulary { compares }
-import ./block { Block, Line }
+import ./block { Block }
 import ./labels { is_label }
 import ./rows { PageRow }
 import ./words { Chunk }
@@ -26,19 +26,15 @@ pub fn read(block: Block, span: Span) -> SharedRow {
   row = rows.read(block, span)
   sheet = block.part(span)
   skimmed = tokens.skim(sheet)
-  main = block.line(row.main_line)
-  shared = describe(row, main, sheet, skimmed)
-  refusals.check_shared_row(block, shared, skimmed)
-  shared
-}
+  refusals.check_shared_row(block, row, skimmed)
 
-fn describe(take row: PageRow, main: Line, sheet: Sheet, skimmed: Region) -> SharedRow {
+  main = block.line(row.main_line)
   is_bare = row.passage is :formula(_)
     and not skimmed.pieces.any(piece => piece.line() == main.number and compares(piece.shown()))
   SharedRow {
     is_bare,
     has_spaced_sign: is_bare and main.chunks.any(chunk => words.is_sign(skimmed, chunk)),
-    start: sheet.glyphs.keys().min_by(at => (at.column, at.line)) else panic("a row isn't blank"),
+    start: block.leftmost_in(span),
     first_term: first_term_of(row, sheet, skimmed, main.chunks),
     is_exercise: main.is_exercise,
     row,
