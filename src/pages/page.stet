@@ -4,6 +4,7 @@ import ../geometry { Position }
 import ../problem { Problem }
 import ../reading/reader
 import ../refusals
+import ../sheet { Sheet }
 import ./block { Block }
 import ./cuts
 import ./doubts
@@ -32,8 +33,7 @@ pub fn read_block(block: Block) -> List<Passage> {
     for formula in passage.formulas() { refusals.check_formula(formula) }
   }
 
-  if not audit.matches_sheet(ink_of(passages), block.sheet)
-      or not audit.runs_top_down(inks_of(passages)) {
+  if not passes_audit(passages, block.sheet) {
     fail Problem { at: block.sheet.start(), reason: :failed_audit }
   }
 
@@ -65,6 +65,17 @@ fn joined(take typed: List<PageRow>) -> List<Passage> {
   }
 
   passages
+}
+
+fn passes_audit(passages: [Passage], sheet: Sheet) -> Bool {
+  claim if result {
+    audit.has_each_once(ink_of(passages), sheet) and audit.is_top_down(inks_of(passages))
+  }
+
+  // It asks no more of a whole formula than reading it did.
+  claim if passages is [only] and audit.matches_sheet(only.ink(), sheet) { result }
+
+  audit.matches_sheet(ink_of(passages), sheet) and audit.runs_top_down(inks_of(passages))
 }
 
 fn ink_of(passages: [Passage]) -> List<Position> { inks_of(passages).flatten() }

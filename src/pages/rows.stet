@@ -39,6 +39,12 @@ pub fn read(block: Block, span: Span) -> PageRow {
 
 // The same for all of the block's lines, from the very sheet that's read without --page.
 pub fn read_whole(block: Block) -> Passage {
+  claim if not block.has_sure_word()
+      and reader.read_layout(block.sheet) returns formula
+      and refusals.check_row(:formula(formula)) returns _ {
+    succeeds and result == :formula(formula) and audit.matches_sheet(result.ink(), block.sheet)
+  }
+
   refusals.check_words_of_row(block.lines)
   read_passage(block.sheet, block.lines)
 }
